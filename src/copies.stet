@@ -1,0 +1,76 @@
+// Every place where one block is or may be, and what this run has found there.
+import ./fleet { Place }
+
+// An upload that got no answer may still arrive. After this long, it's taken that it won't.
+const upload_lifetime = 1h
+
+pub table Status | words: Str {
+  unchecked      | "not checked"
+  sound          | "sound"
+  absent         | "gone"
+  damaged        | "damaged"
+  unreachable    | "unreachable"
+}
+
+pub data BlockCopy {
+  place: Place,
+  // Set when an upload begins or damage is found, and cleared once the copy has been read in full
+  // and has matched its checksum. It's saved, so that a later run doesn't trust the copy either.
+  doubted_since: Moment? = none,
+  status: Status = :unchecked,
+  // This run has uploaded the block here, or tried to. It doesn't try twice, so that it ends.
+  was_sent: Bool = false,
+}
+
+pub type Copies { pub readonly all: List<BlockCopy> }
+
+pub fn Copies.new(take all: List<BlockCopy>) -> Copies { Copies { all } }
+
+pub fn Copies.is_safe(self) -> Bool { @all.any(held => held.status == :sound) }
+
+pub fn Copies.sound(self) -> List<BlockCopy> { @all.filter(held => held.status == :sound) }
+
+// Whatever was found there, a listed copy keeps its rack, since it may turn up again.
+pub fn Copies.may_be_on(self, rack: Size) -> Bool { @all.any(held => held.place.rack == rack) }
+
+pub fn Copies.was_sent_to(self, place: Place) -> Bool {
+  @all.any(held => held.place == place and held.was_sent)
+}
+
+// Lists the place before anything is uploaded to it.
+pub fn Copies.begin_upload(edit self, place: Place, now: Moment) {
+  claim any held in @all { held.place == place }
+  claim every before in old @all {
+    any held in @all { held.place == before.place }
+  }
+
+  sent = BlockCopy { place, doubted_since: now, was_sent: true }
+  if @all.find_where(held => held.place == place) is some(at) {
+    @all[at] = sent
+  } else {
+    @all.push(sent)
+  }
+}
+
+// Records what a call found of `seen`, unless the block has been uploaded there since it began.
+pub fn Copies.note(edit self, seen: BlockCopy, status: Status, now: Moment) {
+  // A place is forgotten only if the block is gone from it, and is safe somewhere else.
+  claim every before in old @all {
+    (any held in @all { held.place == before.place })
+      or ((any held in @all { held.status == :sound })
+        and (before.status == :absent or (before.place == seen.place and status == :absent)))
+  }
+
+  at = @all.find_where(held => held.place == seen.place and held.was_sent == seen.was_sent)
+    else return
+  @all[at].status = status
+  if status == :sound { @all[at].doubted_since = none }
+  if status == :damaged and @all[at].doubted_since is none { @all[at].doubted_since = now }
+
+  if @is_safe() { @all.retain(held => not held.is_gone_for_good(now)) }
+}
+
+fn BlockCopy.is_gone_for_good(self, now: Moment) -> Bool {
+  may_arrive = @was_sent or (@doubted_since is some(since) and now - since < upload_lifetime)
+  @status == :absent and not may_arrive
+}

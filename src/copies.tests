@@ -1,0 +1,42 @@
+import ./samples { place }
+
+const start = Moment.epoch()
+
+fn on(name: Str) -> BlockCopy { BlockCopy { place: place(name) } }
+
+fn Copies.places(self) -> List<Place> { @all.map(held => held.place) }
+
+test "a block's old place is kept until the block is safe elsewhere" {
+  var copies = Copies([on("a1")])
+  copies.note(on("a1"), :absent, start)
+  copies.begin_upload(place("b1"), start)
+  expect copies.places() == [place("a1"), place("b1")] and not copies.is_safe()
+
+  copies.note(BlockCopy { ..on("b1"), was_sent: true }, :sound, start)
+  expect copies.places() == [place("b1")] and copies.all[0].doubted_since is none
+}
+
+test "a damaged or unreachable copy stays listed, and a damaged one is doubted" {
+  status: Status = each(:damaged, :unreachable)
+  var copies = Copies([on("a1"), on("b1")])
+  copies.note(on("a1"), status, start)
+  copies.note(on("b1"), :sound, start)
+  expect copies.may_be_on(place("a2").rack)
+  expect (copies.all[0].doubted_since == start) == (status == :damaged)
+}
+
+test "an earlier run's upload is waited for until it's an hour old" {
+  age = each(-24h, 0s, 59m, 1h)
+  var copies = Copies([on("a1"), BlockCopy { ..on("b1"), doubted_since: start }])
+  copies.note(on("a1"), :sound, start + age)
+  copies.note(on("b1"), :absent, start + age)
+  expect copies.may_be_on(place("b1").rack) == (age < 1h)
+}
+
+test "a slow read of the old copy says nothing about the one that replaced it" {
+  var copies = Copies([on("a1")])
+  copies.begin_upload(place("a1"), start)
+  copies.note(BlockCopy { ..on("a1"), was_sent: true }, :sound, start)
+  copies.note(on("a1"), :damaged, start)
+  expect copies.is_safe()
+}

@@ -1,0 +1,52 @@
+// The storage servers, and the racks that they're in.
+
+// A server's position in the operator's list.
+pub type ServerId = Size
+
+// A read-only server is given no blocks. A failed one has lost them all, and is never called.
+pub type State = active | read_only | failed
+
+pub data Server { name: Text, rack: Text, state: State = :active }
+
+// A server and its rack, as numbers, since there's one of these for every block in the archive.
+pub type Place { pub readonly server: ServerId, pub readonly rack: Size }
+
+pub Place is Equal
+
+pub type Fleet { pub readonly servers: List<Server>, places: Map<Text, Place> }
+
+pub data DuplicateServer { name: Text }
+
+pub fn Fleet.new(take servers: List<Server>) -> Fleet {
+  var racks = Map<Text, Size>(), places = Map<Text, Place>()
+  for id, server in servers {
+    if places.has(server.name) { fail DuplicateServer { name: server.name } }
+    if not racks.has(server.rack) { racks[server.rack] = racks.size }
+    places[server.name] = Place { server: id, rack: racks[server.rack] }
+  }
+
+  Fleet { servers, places }
+}
+
+pub fn Fleet.place_named(self, name: Str) -> Place? { @places.get(name) }
+
+pub fn Fleet.name_of(self, place: Place) -> Str { @servers[place.server].name }
+
+// Every server's place, by its id.
+pub fn Fleet.all_places(self) -> List<Place> { @places.values() }
+
+test "servers share a rack if they name the same one" {
+  places = Fleet([
+    Server { name: "a1", rack: "a" },
+    Server { name: "b1", rack: "b" },
+    Server { name: "a2", rack: "a" },
+  ]).all_places()
+  expect places.map(place => (place.server, place.rack)) == [(0, 0), (1, 1), (2, 0)]
+}
+
+test "two servers can't have one name" {
+  expect Fleet([
+    Server { name: "a1", rack: "a" },
+    Server { name: "a1", rack: "b" },
+  ]) fails DuplicateServer { name: "a1" }
+}
