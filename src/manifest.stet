@@ -1,0 +1,93 @@
+// The JSON file that describes one observation. README.md has an example.
+import codec
+import json { Json }
+import ./copies { BlockCopy, Copies }
+import ./fleet { Fleet }
+import ./grid { Grid }
+import ./observation { Block, Observation }
+
+// `blocks` has a list for each row of the grid.
+data Manifest { block_size: BlockSize, blocks: List<List<BlockEntry>>, rest: json.Unknown }
+data BlockEntry { sha256: Text, copies: List<CopyEntry> }
+data CopyEntry { server: Text, doubted_since: Moment? = none }
+type BlockSize = Size where it >= 1, "must be at least 1"
+
+Manifest is Json { is_saved = true }
+
+pub data Invalid { reason: Text }
+
+// A name goes into URLs and the report, so it's kept plain.
+fn is_plain(name: Str) -> Bool {
+  name.bytes.all(byte => byte.is_letter() or byte.is_digit() or byte is '.' | '_' | '+' | '-')
+}
+
+fn grid_of(rows: [List<BlockEntry>]) -> Grid? {
+  if rows.size < 2 { return none }
+  columns = rows[rows.size - 1].size
+  if columns == 0 or rows[..rows.size - 1].any(row => row.size != columns + 1) { return none }
+  Grid { rows: rows.size - 1, columns }
+}
+
+fn parse_block(name: Str, entry: BlockEntry, servers: Fleet) -> Block {
+  digest = codec.from_hex(entry.sha256) else []
+  if digest.size != 32 {
+    fail Invalid { reason: "{name}: sha256 must be 64 hex digits" }
+  }
+
+  var checksum: [u8; 32] = [0; 32]
+  for at, byte in digest { checksum[at] = byte }
+
+  var all = List<BlockCopy>()
+  for listed in entry.copies {
+    server = json.quote(listed.server)
+    place = servers.place_named(listed.server)
+      else fail Invalid { reason: "{name}: {server} isn't in the list of servers" }
+    if all.any(held => held.place == place) {
+      fail Invalid { reason: "{name}: {server} is listed twice" }
+    }
+
+    all.push(BlockCopy { place, doubted_since: listed.doubted_since })
+  }
+
+  Block { checksum, copies: Copies(all) }
+}
+
+pub fn parse(name: Str, source: [u8], servers: Fleet) -> Observation {
+  if not is_plain(name) {
+    fail Invalid { reason: "a name may only have ASCII letters, digits and . _ + -" }
+  }
+
+  manifest = json.decode_saved<Manifest>(source) catch e { fail Invalid { reason: "{e}" } }
+  grid = grid_of(manifest.blocks) else fail Invalid {
+    reason: "blocks must be rows of one length, and then a row that's one shorter",
+  }
+
+  var blocks = List<Block>()
+  for row in manifest.blocks {
+    for entry in row {
+      blocks.push(parse_block(grid.name_of(blocks.size), entry, servers))
+    }
+  }
+
+  Observation(name, grid, manifest.block_size, blocks, manifest.rest)
+}
+
+pub fn format(observation: Observation, servers: Fleet) -> Text {
+  entries = observation.blocks.map(block => BlockEntry {
+    sha256: codec.hex(block.checksum),
+    copies: block.copies.all.map(held => CopyEntry {
+      server: servers.name_of(held.place),
+      doubted_since: held.doubted_since,
+    }),
+  })
+
+  var rows = List<List<BlockEntry>>()
+  for row in entries.chunks(observation.grid.columns + 1) { rows.push(copy row) }
+  manifest = Manifest {
+    block_size: observation.block_size,
+    blocks: rows,
+    rest: observation.other_fields,
+  }
+
+  json.pretty(json.encode(manifest)) + "\n"
+}

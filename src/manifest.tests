@@ -1,0 +1,51 @@
+import ./samples { place, sample_fleet }
+
+const digest = "ab".repeat(32)
+
+const template = `
+  {"block_size":4,"blocks":[
+    [{"sha256":"SUM","copies":[{"server":"a1"}]},{"sha256":"SUM","copies":[]}],
+    [{"sha256":"SUM","copies":[
+      {"server":"b1"},{"server":"c2","doubted_since":"2027-01-08T00:00:00.000Z"}
+    ]}]
+  ],"target":{"dec":12.391123}}
+  `
+
+const smallest = template.replace("SUM", digest)
+
+fn problem(source: [u8], name: Str = "m87") -> Text {
+  _ = parse(name, source, sample_fleet()) catch e { return e.reason }
+  "none"
+}
+
+test "a manifest is read, and saved with nothing lost" {
+  m87 = parse("m87", smallest, sample_fleet())
+  expect m87.grid == Grid { rows: 1, columns: 1 }
+  expect m87.record(2).name == "m87.r1c0" and m87.record(2).checksum == [0xab; 32]
+  expect m87.blocks[2].copies.all.map(held => held.place) == [place("b1"), place("c2")]
+  expect format(m87, sample_fleet()).words().list().join("") == smallest.words().list().join("")
+}
+
+test "each mistake is named" {
+  expect problem(smallest, name: "J0437-4715") == "none"
+  expect problem(smallest, name: "a b").starts_with("a name may only have")
+  expect problem(smallest.replace("b1", "z9")) == `r1c0: "z9" isn't in the list of servers`
+  expect problem(smallest.replace("b1", "c2")) == `r1c0: "c2" is listed twice`
+  expect problem(smallest.replace(digest, "abc")) == "r0c0: sha256 must be 64 hex digits"
+  expect problem(smallest.replace(":4,", ":0,")).contains("must be at least 1")
+  expect problem(smallest.replace("doubted_since", "doubted")).contains("isn't known")
+}
+
+test "a grid of the wrong shape is refused" {
+  rows = each("", "[]", "[],[]", "[B],[]", "[B,B]", "[B,B],[B,B]", "[B,B],[B,B,B],[B]")
+  block = `{"sha256":"SUM","copies":[]}`.replace("SUM", digest)
+  source = `{"block_size":4,"blocks":[ROWS]}`.replace("ROWS", rows.replace("B", block))
+  expect problem(source).starts_with("blocks must be rows of one length")
+}
+
+test "a damaged manifest causes no panic" (position: u16, new_byte: u8?) {
+  var source = copy smallest.bytes
+  at = Int(position) % source.size
+  if new_byte is some(byte) { source[at] = byte } else { source.truncate(at) }
+  _ = problem(source)
+}
