@@ -1,0 +1,116 @@
+// Calls to the storage servers, which take HEAD, GET and PUT at URL/BLOCK.
+import sha256
+import streams
+import tasks
+import web
+import ./blocks { Record, Verified }
+import ./fleet { ServerId }
+
+const max_attempts = 3
+const retry_pause = 250ms
+
+// A server that's marked as failed has no client.
+pub type Storage { clients: List<web.Client?> }
+
+pub fn Storage.new(take clients: List<web.Client?>) -> Storage { Storage { clients } }
+
+// Why a server didn't give or take a block.
+pub type Trouble =
+  | absent
+  | damaged
+  | refused(status: u16)
+  | no_answer
+  // These two say nothing about the server.
+  | canceled
+  | out_of_connections
+
+// Checks that the block is there and has the right size, without reading it.
+pub fn Storage.look_for(self, server: ServerId, record: Record) {
+  @with_retries(server, client => {
+    response = accepted(client.send("/{record.name}", web.Request { method: "HEAD" }))
+    if response.content_length() is some(size) and size != record.size { fail Trouble.damaged }
+  })
+}
+
+// Checks the block against its checksum, without keeping it in memory.
+pub fn Storage.verify(self, server: ServerId, record: Record) {
+  @with_retries(server, client => {
+    var hash = sha256.Sha256.new()
+    download(client, record, piece => hash.add(piece))
+    if hash.size() != record.size or hash.digest() != record.checksum { fail Trouble.damaged }
+  })
+}
+
+pub fn Storage.fetch(self, server: ServerId, record: Record) -> Verified {
+  @with_retries(server, client => {
+    var bytes = List<u8>()
+    download(client, record, piece => bytes.extend(piece))
+    blocks.verify(record, bytes) else fail Trouble.damaged
+  })
+}
+
+pub fn Storage.store(self, server: ServerId, block: Verified) {
+  @with_retries(server, client => {
+    _ = accepted(
+      client.upload(
+        "/{block.record.name}",
+        web.Request { method: "PUT", headers: [("content-type", "application/octet-stream")] },
+        block.bytes.size,
+        source: (edit at) => streams.next_from(block.bytes, edit at),
+      )
+    )
+  })
+}
+
+fn download(client: web.Client, record: Record, add: fn([u8])) {
+  {
+    var call = client.open("/{record.name}", web.Request { max_body: record.size })
+    var piece = List<u8>()
+    while call.next(edit piece) { add(piece) }
+  } catch result {
+    fail trouble_of(result)
+  }
+}
+
+fn accepted(take result: web.SendResult) -> web.Response {
+  if result is :response(response) and response.ok() { return response }
+  fail trouble_of(result)
+}
+
+fn trouble_of(result: web.SendResult) -> Trouble {
+  if tasks.is_canceled() { return :canceled }
+  if result is :not_sent(:too_many) { return :out_of_connections }
+
+  match result.status() {
+    some(404 | 410) => :absent
+    some(status) if not 200 <= status < 300 => :refused(status)
+    some(_) if result is :too_large(_, _) => :damaged
+    else => :no_answer
+  }
+}
+
+// How long to wait before another attempt, or none if one wouldn't help. A dead disk gives a 500
+// for each of its blocks, and a pause for every one would add up to hours.
+table pause_after(trouble: Trouble) -> Duration? {
+  :no_answer or :out_of_connections => retry_pause
+  :refused(408 | 429 | 502..=504)   => retry_pause
+  :refused(500)                     => 0s
+  :refused(_)                       => none
+  :absent or :damaged or :canceled  => none
+}
+
+fn Storage.with_retries<T: Owned>(
+  self,
+  server: ServerId,
+  call: fn(web.Client) -> T fails Trouble,
+) -> T fails Trouble {
+  client = @clients[server] else fail Trouble.absent
+  var attempts = 0
+  loop {
+    attempts += 1
+    trouble = { return call(client) } catch e { e }
+    pause = pause_after(trouble) else fail trouble
+    if attempts == max_attempts { fail trouble }
+    if tasks.sleep(pause * attempts) is not :woke { fail Trouble.canceled }
+  }
+}
