@@ -3,6 +3,7 @@ import json
 import ./blocks { Record }
 import ./copies { BlockCopy, Copies, Status }
 import ./damage { Damage }
+import ./fleet { Place }
 import ./grid { Cell, Grid, Stripe }
 
 pub data Block { checksum: [u8; 32], copies: Copies }
@@ -48,4 +49,24 @@ pub fn Observation.damage(self) -> Damage {
 
 pub fn Observation.note(edit self, cell: Cell, seen: BlockCopy, status: Status, now: Moment) {
   @blocks[cell].copies.note(seen, status, now)
+}
+
+// Two blocks of one row or column that are on the same rack. Repairs never cause this, but the
+// catalog may have come that way.
+pub data Clash { first: Cell, second: Cell, place: Place }
+
+pub fn Observation.clashes(self) -> List<Clash> {
+  var seen = Map<Size, List<Cell>>(), clashes = List<Clash>()
+  for cell, block in @blocks {
+    for held in block.copies.sound() {
+      edit on_rack = seen.get_or_insert(held.place.rack, [])
+      if on_rack.first_where(other => @grid.are_neighbors(other, cell)) is some(first) {
+        clashes.push(Clash { first, second: cell, place: held.place })
+      }
+
+      on_rack.push(cell)
+    }
+  }
+
+  clashes
 }

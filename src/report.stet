@@ -1,0 +1,83 @@
+// Says how safe each observation is, and why.
+import ./danger
+import ./fleet { Fleet }
+import ./grid { Cell }
+import ./observation { Observation }
+
+// From worst to best.
+pub table Verdict | words: Str {
+  lost            | "beyond repair"
+  readable        | "merely readable"
+  protected       | "fully protected"
+}
+
+pub fn verdict(observation: Observation) -> Verdict {
+  // Nothing is called fully protected unless every one of its blocks was found.
+  claim if result == :protected {
+    every block in observation.blocks {
+      any held in block.copies.all { held.status == :sound }
+    }
+  }
+
+  is_whole = observation.blocks.all(block => block.copies.is_safe())
+  if not is_whole {
+    return if danger.assess(observation.damage()).is_lost { :lost } else { :readable }
+  }
+
+  is_flawless = observation.bad_stripes.is_empty() and observation.clashes().is_empty()
+  if is_flawless { :protected } else { :readable }
+}
+
+// As in "r0c1 (gone on a1)".
+fn describe_missing(observation: Observation, cell: Cell, servers: Fleet) -> Text {
+  findings = observation.blocks[cell].copies.all.map(
+    held => "{held.status.words} on {servers.name_of(held.place)}"
+  )
+  where = if findings.is_empty() { "on no server" } else { findings.join(", ") }
+  "{observation.grid.name_of(cell)} ({where})"
+}
+
+fn problems(observation: Observation, servers: Fleet) -> List<Text> {
+  grid = observation.grid
+  damage = observation.damage()
+  var lines = List<Text>()
+  for step in damage.plan() {
+    needs = damage.needs(step).map(cell => grid.name_of(cell))
+    order = if needs.is_empty() { "" } else { " after {needs.join(", ")}" }
+    block = describe_missing(observation, step.cell, servers)
+    lines.push("{block} can be rebuilt from {step.stripe.name()}{order}")
+  }
+
+  for cell in damage.beyond_repair() {
+    lines.push("{describe_missing(observation, cell, servers)} can't be rebuilt")
+  }
+
+  for stripe in observation.bad_stripes {
+    lines.push("{stripe.name()} doesn't XOR to its recorded checksums")
+  }
+
+  for clash in observation.clashes() {
+    rack = servers.servers[clash.place.server].rack
+    lines.push("{grid.name_of(clash.first)} and {grid.name_of(clash.second)} share rack {rack}")
+  }
+
+  lines
+}
+
+// Lists the observations that are beyond repair, and then the rest, most endangered first.
+pub fn format(observations: [Observation], servers: Fleet) -> Text {
+  verdicts = observations.map(observation => verdict(observation))
+  dangers = observations.map(observation => danger.assess(observation.damage()))
+  var order = List.filled_by(observations.size, at => at)
+  order.sort_with((a, b) => dangers[a].outranks(dangers[b]))
+  order.sort_by(at => Int(verdicts[at]))
+
+  var text = ""
+  for at in order {
+    text.add("{observations[at].name}: {verdicts[at].words}\n")
+    for line in problems(observations[at], servers) { text.add("  {line}\n") }
+  }
+
+  totals = Verdict.all.reversed().map(kind => "{verdicts.count(it => it == kind)} {kind.words}")
+  text + totals.join(", ") + "\n"
+}
