@@ -1,0 +1,27 @@
+// The folder of manifests.
+import io
+import ./fleet { Fleet }
+import ./manifest
+import ./observation { Observation }
+
+pub data Skipped { file: Text, reason: Text }
+
+// One bad manifest mustn't keep the other observations from being repaired, so it's only skipped.
+pub fn load(folder: Path, servers: Fleet) -> (List<Observation>, List<Skipped>) {
+  var observations = List<Observation>(), skipped = List<Skipped>()
+  for file in io.list_names(folder) {
+    name = file.strip_suffix(".json") else continue
+    if file.starts_with(".") { continue }
+
+    observations.push(manifest.parse(name, io.read("{folder}/{file}"), servers)) catch e {
+      reason = match e {
+        manifest.Invalid(invalid) => invalid.reason
+        io.Error(failure) => "{failure.reason}"
+      }
+
+      skipped.push(Skipped { file, reason })
+    }
+  }
+
+  (observations, skipped)
+}

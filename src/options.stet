@@ -1,0 +1,47 @@
+// What the operator gives: the command line, and the file that lists the servers.
+import cli
+import json { Json }
+import settings
+import system { Setting }
+import web
+import ./fleet { Fleet, Server, State }
+import ./storage { Storage }
+
+// Rebuilds an archive's missing blocks, starting with the observations closest to being lost.
+pub data Options {
+  catalog: cli.File,    // the folder that has a manifest, NAME.json, for each observation
+  servers: cli.File,    // the JSON file that lists the storage servers and their racks
+  verify: Bool,         // first read every block in full, to find those that are there but damaged
+  timeout: Wait = 30s,  // give up on a call after this long without an answer
+}
+
+pub Options is cli.Cli { catalog as "CATALOG" }
+
+pub type Wait = Duration where it > 0s, "must be more than 0s"
+
+data ServerEntry is Json { name: Text, rack: Text, url: Setting?, state: State = :active }
+
+pub data BadServers { reason: Text }
+
+fn client_for(entry: ServerEntry, timeout: Duration) -> web.Client? {
+  if entry.state == :failed { return none }
+
+  bad_url = BadServers { reason: "server {entry.name} needs an http:// or https:// url" }
+  url = settings.parse_url(entry.url else fail bad_url) else fail bad_url
+  web.Client { site: web.site(url) catch _ { fail bad_url }, timeout }
+}
+
+pub fn load_servers(options: Options) -> (Fleet, Storage) {
+  entries = settings.load(
+    () => settings.read_json<List<ServerEntry>>(cli.given<Options>().servers.path())
+  ) catch e {
+    fail BadServers { reason: "{e}" }
+  }
+
+  servers = entries.map(entry => Server { name: entry.name, rack: entry.rack, state: entry.state })
+  listed = Fleet(servers) catch e {
+    fail BadServers { reason: "server {e.name} is listed twice" }
+  }
+
+  (listed, Storage(entries.map(entry => client_for(entry, options.timeout))))
+}

@@ -1,0 +1,68 @@
+// Asks every server, all at once, which of its blocks it still has.
+import tasks
+import ./copies { BlockCopy, Status }
+import ./fleet { Fleet }
+import ./grid { Cell }
+import ./observation { Observation }
+import ./storage { Storage, Trouble }
+
+const servers_at_once = 64
+const calls_per_server = 4
+
+data Question { observation: Size, cell: Cell, held: BlockCopy }
+
+// Passes on a trouble that isn't the server's, since nothing was learned about the copy.
+pub fn status_after(trouble: Trouble) -> Status {
+  match trouble {
+    :absent => :absent
+    :damaged => :damaged
+    :refused(_) | :no_answer => :unreachable
+    :canceled | :out_of_connections => fail trouble
+  }
+}
+
+fn ask(store: Storage, observation: Observation, question: Question, reads_all: Bool) -> Status {
+  server = question.held.place.server
+  record = observation.record(question.cell)
+  {
+    if reads_all or question.held.doubted_since is not none {
+      store.verify(server, record)
+    } else {
+      store.look_for(server, record)
+    }
+  } catch trouble {
+    return status_after(trouble)
+  }
+
+  :sound
+}
+
+pub fn run(edit observations: [Observation], servers: Fleet, store: Storage, reads_all: Bool) {
+  var by_server = List.filled(servers.servers.size, List<Question>())
+  for at, observation in observations {
+    for cell, block in observation.blocks {
+      for held in block.copies.all {
+        by_server[held.place.server].push(Question { observation: at, cell, held })
+      }
+    }
+  }
+
+  // Each server has its own tasks, so that a slow one doesn't hold up the calls to the others.
+  answers = tasks.map(by_server, max_tasks: servers_at_once, questions => {
+    tasks.map(questions, max_tasks: calls_per_server, question => {
+      ask(store, observations[question.observation], question, reads_all)
+    })
+  })
+
+  now = Clock.now()
+  for server, questions in by_server {
+    for at, question in questions {
+      observations[question.observation].note(
+        question.cell,
+        question.held,
+        answers[server][at],
+        now,
+      )
+    }
+  }
+}

@@ -1,0 +1,84 @@
+// Fake storage servers for the tests of the whole command. They're written from the spec, and use
+// none of the program's code.
+import codec
+import json
+import sha256
+import server/scenarios { FakeResponse, PeerRequest, Peers, peer_address }
+
+pub data Original { observation: Text, row: Int, column: Int, bytes: List<u8> }
+
+// A server's rack is the first letter of its name.
+pub shared type Racks {
+  pub originals: Map<Text, Original> = Map(),
+  // By server and block.
+  pub held: Map<(Text, Text), List<u8>> = Map(),
+}
+
+pub Racks is Peers {
+  fn respond(edit self, request: PeerRequest) -> FakeResponse {
+    [method, name] = request.route else panic("a block's path has one part")
+    bytes = @held.get((request.peer, name)) else return FakeResponse { status: 404 }
+    expect method is "GET" | "HEAD"
+    FakeResponse { binary_body: bytes }
+  }
+}
+
+fn contents(observation: Str, row: Int, column: Int) -> List<u8> {
+  copy sha256.sha256("{observation} {row} {column}")[..8]
+}
+
+fn xor(blocks: [List<u8>]) -> List<u8> {
+  var sum = List.filled(8, u8(0))
+  for block in blocks {
+    for at, byte in block { sum[at] ^= byte }
+  }
+
+  sum
+}
+
+// Stores an observation and returns its manifest. In "a1 B1 / c1!", the words are the servers of
+// the blocks, row by row. A block in capitals is gone, and one with a ! is damaged.
+pub fn Racks.add(edit self, observation: Str, picture: Str) -> Text {
+  rows = picture.split('/').map(row => row.words().list())
+  (height, width) = (rows.size - 1, rows[0].size - 1)
+  var listed_rows = List<Text>()
+  for row, words in rows {
+    var entries = List<Text>()
+    for column, word in words {
+      bytes = if row == height {
+        xor(List.filled_by(height, at => contents(observation, at, column)))
+      } else if column == width {
+        xor(List.filled_by(width, at => contents(observation, row, at)))
+      } else {
+        contents(observation, row, column)
+      }
+
+      name = "{observation}.r{row}c{column}"
+      server = word.trim_suffix("!").lower_ascii()
+      @originals[name] = Original { observation, row, column, bytes }
+      if word == server { @held[(server, name)] = bytes }
+      if word.ends_with("!") { @held[(server, name)] = copy "rubbish!".bytes }
+      digest = codec.hex(sha256.sha256(bytes))
+      entries.push("\{\"sha256\":\"{digest}\",\"copies\":[\{\"server\":\"{server}\"}]}")
+    }
+
+    listed_rows.push("[{entries.join(",")}]")
+  }
+
+  "\{\"block_size\":8,\"blocks\":[{listed_rows.join(",")}]}"
+}
+
+// Returns the list of servers for "a1 b1=failed".
+pub fn servers_file(names: Str) -> Text {
+  entries = names.words().map(word => {
+    (name, state) = word.cut('=')
+    json.object()
+      .put("name", name)
+      .put("rack", name[..1])
+      .put("url", peer_address(name))
+      .put("state", state else "active")
+      .finish()
+  })
+
+  "[{entries.join(",")}]"
+}
