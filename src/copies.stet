@@ -37,6 +37,10 @@ pub fn Copies.was_sent_to(self, place: Place) -> Bool {
   @all.any(held => held.place == place and held.was_sent)
 }
 
+pub fn Copies.is_uploading(self) -> Bool {
+  @all.any(held => held.was_sent and held.status == :unchecked)
+}
+
 // Lists the place before anything is uploaded to it.
 pub fn Copies.begin_upload(edit self, place: Place, now: Moment) {
   claim any held in @all { held.place == place }

@@ -55,6 +55,11 @@ pub fn Grid.are_neighbors(self, a: Cell, b: Cell) -> Bool {
   a != b and (@row_of(a) == @row_of(b) or @column_of(a) == @column_of(b))
 }
 
+pub fn Grid.neighbors(self, cell: Cell) -> List<Cell> {
+  lines = @cells_of(:row(@row_of(cell))) + @cells_of(:column(@column_of(cell)))
+  lines.filter(other => other != cell and other < @size())  // The corner has no block.
+}
+
 test "blocks are named and grouped as in the picture" {
   grid = Grid { rows: 2, columns: 3 }
   expect grid.size() == 11
@@ -65,4 +70,6 @@ test "blocks are named and grouped as in the picture" {
   expect grid.stripes_of(grid.cell(2, 0)) == [:column(0)]
   expect grid.are_neighbors(grid.cell(0, 3), grid.cell(1, 3))
   expect not grid.are_neighbors(grid.cell(0, 0), grid.cell(1, 1))
+  (a, b) = (each(0..11), each(0..11))
+  expect grid.neighbors(a).has(b) == grid.are_neighbors(a, b)
 }

@@ -70,3 +70,39 @@ pub fn Observation.clashes(self) -> List<Clash> {
 
   clashes
 }
+
+// The racks that hold, or may hold, another block of this one's row or column.
+pub fn Observation.taken_racks(self, cell: Cell) -> Set<Size> {
+  var racks = Set<Size>()
+  for other in @grid.neighbors(cell) {
+    for held in @blocks[other].copies.all { racks.add(held.place.rack) }
+  }
+
+  racks
+}
+
+// Lists `place` for this block, unless its rack is taken. It has the last word on every placement.
+pub fn Observation.reserve(edit self, cell: Cell, place: Place, now: Moment) -> Bool {
+  // It's refused exactly when another block of the row or the column is listed on that rack.
+  claim result == every other, block in old @blocks {
+    if share_a_line(@grid, cell, other) {
+      every held in block.copies.all { held.place.rack != place.rack }
+    }
+  }
+
+  claim if result {
+    any held in @blocks[cell].copies.all { held.place == place }
+  }
+
+  for other, block in @blocks {
+    if @grid.are_neighbors(cell, other) and block.copies.may_be_on(place.rack) { return false }
+  }
+
+  @blocks[cell].copies.begin_upload(place, now)
+  true
+}
+
+spec fn share_a_line(grid: Grid, a: Int, b: Int) -> Bool {
+  width = grid.columns + 1
+  a != b and (a / width == b / width or a % width == b % width)
+}

@@ -1,0 +1,69 @@
+// Proposes a server for a rebuilt block. `Observation.reserve` decides whether it's allowed.
+import ./fleet { Place }
+import ./grid { Cell }
+import ./observation { Observation }
+
+// Of the `open` servers, those that are on a free rack and haven't been tried for this block.
+fn choices(observation: Observation, cell: Cell, open: [Place]) -> List<Place> {
+  taken = observation.taken_racks(cell)
+  copies = observation.blocks[cell].copies
+  open.filter(place => not taken.has(place.rack) and not copies.was_sent_to(place))
+}
+
+pub fn has_room(observation: Observation, cell: Cell, open: [Place]) -> Bool {
+  not choices(observation, cell, open).is_empty()
+}
+
+// Lower is better. Going back to its own server or rack leaves the spare racks for other blocks.
+fn preference(observation: Observation, cell: Cell, place: Place) -> Int {
+  copies = observation.blocks[cell].copies
+  match copies.all.first_where(held => held.place == place) {
+    some(held) => if held.status == :unreachable { 3 } else { 0 }
+    none => if copies.may_be_on(place.rack) { 1 } else { 2 }
+  }
+}
+
+// Returns none only if the block has no room. `load` has how many blocks each server holds.
+pub fn propose(observation: Observation, cell: Cell, open: [Place], load: [Int]) -> Place? {
+  ranked = choices(observation, cell, open)
+    .sorted_by(place => (preference(observation, cell, place), load[place.server]))
+
+  // The other blocks that will need a rack, and the racks that each could have.
+  var rivals = Map<Cell, Set<Size>>()
+  for step in observation.damage().plan() {
+    if step.cell == cell or observation.blocks[step.cell].copies.is_uploading() { continue }
+    racks = Set.of(choices(observation, step.cell, open).map(place => place.rack))
+    if not racks.is_empty() { rivals[step.cell] = racks }
+  }
+
+  var crowded_out = Map<Size, Int>()
+  for place in ranked {
+    if crowded_out.has(place.rack) { continue }
+    crowded_out[place.rack] = count_crowded_out(observation, cell, place.rack, copy rivals)
+    if crowded_out[place.rack] == 0 { return place }
+  }
+
+  ranked.min_by(place => crowded_out[place.rack])
+}
+
+// Estimates how many rivals would have no rack if `cell` took `rack`, by giving each its first
+// choice, beginning with those that have the fewest.
+fn count_crowded_out(
+  observation: Observation,
+  cell: Cell,
+  rack: Size,
+  take rivals: Map<Cell, Set<Size>>,
+) -> Int {
+  var taker = cell, taken = rack, count = 0
+  loop {
+    for neighbor in observation.grid.neighbors(taker) {
+      if edit rivals.get(neighbor) is some(racks) { racks.swap_remove(taken) }
+    }
+
+    count += rivals.count((_, racks) => racks.is_empty())
+    rivals.retain((_, racks) => not racks.is_empty())
+    taker = rivals.keys().min_by(rival => rivals[rival].size) else return count
+    taken = rivals[taker].keys()[0]
+    rivals.swap_remove(taker)
+  }
+}
