@@ -51,6 +51,8 @@ pub fn Observation.note(edit self, cell: Cell, seen: BlockCopy, status: Status, 
   @blocks[cell].copies.note(seen, status, now)
 }
 
+pub fn Observation.distrust(edit self, stripe: Stripe) { @bad_stripes.add(stripe) }
+
 // Two blocks of one row or column that are on the same rack. Repairs never cause this, but the
 // catalog may have come that way.
 pub data Clash { first: Cell, second: Cell, place: Place }

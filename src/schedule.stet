@@ -1,0 +1,136 @@
+// The state of a run, and the rule for which repair starts next. It does no input or output.
+import ./copies { BlockCopy, Status }
+import ./damage { Step }
+import ./danger { Danger }
+import ./fleet { Fleet, Place }
+import ./grid { Cell, Stripe }
+import ./observation { Observation }
+import ./placement
+
+// An observation's position in the schedule.
+pub type Id = Size
+
+// One block to rebuild and store. `observation` is a copy from when the job began.
+pub data Job { id: Id, cell: Cell, observation: Observation }
+
+// `danger` and `ready` follow from the rest. They're kept because every choice compares them all.
+type Entry { observation: Observation, in_progress: Set<Cell>, danger: Danger, ready: Cell? }
+  claim @danger == danger.assess(@observation.damage())
+
+// `open` has the servers that take blocks, and `load` how many each server has been given.
+pub type Schedule { entries: List<Entry>, open: List<Place>, load: List<Int>, running: Size = 0 }
+
+pub fn Schedule.new(take observations: List<Observation>, servers: Fleet) -> Schedule {
+  open = servers.all_places().filter(place => servers.servers[place.server].state == :active)
+  var load = List.filled(servers.servers.size, 0), entries = List<Entry>()
+  for observation in take observations {
+    for block in observation.blocks {
+      for held in block.copies.sound() { load[held.place.server] += 1 }
+    }
+
+    assessed = danger.assess(observation.damage())
+    ready = ready_block(observation, Set(), open)
+    entries.push(Entry { observation, in_progress: Set(), danger: assessed, ready })
+  }
+
+  Schedule { entries, open, load }
+}
+
+// The block to rebuild next. It needs a rack to go to, and it waits for the repairs that unlock it.
+// But it doesn't wait for a block that has no rack, since its job can rebuild that in memory.
+fn ready_block(observation: Observation, in_progress: Set<Cell>, open: [Place]) -> Cell? {
+  damage = observation.damage()
+  wanted = damage.missing.filter(
+    cell => not in_progress.has(cell) and placement.has_room(observation, cell, open)
+  )
+  in_memory = Set.of(damage.plan(except: in_progress.union(wanted)).map(step => step.cell))
+  unlocked = wanted.filter(cell => {
+    damage.usable_stripes(cell)
+      .any(stripe => damage.needs(Step { cell, stripe }).all(other => in_memory.has(other)))
+  })
+
+  danger.weakest(damage, unlocked.keys())
+}
+
+fn Schedule.find_ready(edit self, id: Id) {
+  edit entry = @entries[id]
+  entry.ready = ready_block(entry.observation, entry.in_progress, @open)
+}
+
+// Every change to an observation goes through here, so that it's ranked again.
+fn Schedule.change(edit self, id: Id, f: fn(edit Observation)) {
+  edit entry = @entries[id]
+  f(edit entry.observation)
+  entry.danger = danger.assess(entry.observation.damage())
+  @find_ready(id)
+}
+
+fn most_endangered(entries: [Entry]) -> Id? {
+  claim (result is none) == every entry in entries { entry.ready is none }
+  claim if result is some(id) {
+    id < entries.size and entries[id].ready is not none and every entry in entries {
+      if entry.ready is not none { not entry.danger.outranks(entries[id].danger) }
+    }
+  }
+
+  var best: Id? = none
+  for id, entry in entries {
+    if entry.ready is none { continue }
+    if best is some(leader) and not entry.danger.outranks(entries[leader].danger) { continue }
+    best = id
+  }
+
+  best
+}
+
+// Gives a free slot its job, or none if no repair can start now.
+pub fn Schedule.start_job(edit self) -> Job? {
+  // No observation that has a repair to start is more endangered than the one that gets the slot.
+  claim if result is some(job) {
+    every entry in old @entries {
+      if entry.ready is not none {
+        not danger.assess(entry.observation.damage())
+          .outranks(danger.assess(job.observation.damage()))
+      }
+    }
+  }
+
+  claim (result is none) == every entry in old @entries { entry.ready is none }
+
+  id = try most_endangered(@entries)
+  cell = @entries[id].ready else panic("only an entry with a ready block is chosen")
+  @entries[id].in_progress.add(cell)
+  @find_ready(id)
+  @running += 1
+  Job { id, cell, observation: @entries[id].observation }
+}
+
+// If the block is still missing, it's offered again for as long as there's a way left to try.
+pub fn Schedule.finish_job(edit self, id: Id, cell: Cell) {
+  @entries[id].in_progress.swap_remove(cell)
+  @find_ready(id)
+  @running -= 1
+}
+
+pub fn Schedule.is_idle(self) -> Bool { @running == 0 }
+
+pub fn Schedule.note(edit self, id: Id, cell: Cell, seen: BlockCopy, status: Status, now: Moment) {
+  @change(id, observation => observation.note(cell, seen, status, now))
+}
+
+pub fn Schedule.distrust(edit self, id: Id, stripe: Stripe) {
+  @change(id, observation => observation.distrust(stripe))
+}
+
+// Chooses a server for a block and takes its rack in one step, so that no other job can.
+pub fn Schedule.reserve(edit self, id: Id, cell: Cell, now: Moment) -> Place? {
+  place = try placement.propose(@entries[id].observation, cell, @open, @load)
+  @change(id, observation => {
+    if not observation.reserve(cell, place, now) { panic("a taken rack was proposed") }
+  })
+
+  @load[place.server] += 1
+  place
+}
+
+pub fn Schedule.observation(self, id: Id) -> Observation { @entries[id].observation }

@@ -1,0 +1,66 @@
+import ./fleet { Server }
+import ./samples { laid_out, sample_fleet }
+
+const now = Moment.epoch()
+
+fn schedule_of(pictures: [(Str, Str)], servers: Fleet = sample_fleet()) -> Schedule {
+  Schedule(pictures.map(((name, picture)) => laid_out(picture, name: name)), servers)
+}
+
+fn Job.name(self) -> Text { @observation.record(@cell).name }
+
+fn Schedule.complete(edit self, job: Job) {
+  place = @reserve(job.id, job.cell, now) else panic("a job's block has a rack")
+  @note(job.id, job.cell, BlockCopy { place, was_sent: true }, :sound, now)
+  @finish_job(job.id, job.cell)
+}
+
+// The blocks that a single slot would repair, in order.
+fn Schedule.drain(edit self) -> List<Text> {
+  var names = List<Text>()
+  while @start_job() is some(job) {
+    names.push(job.name())
+    @complete(job)
+  }
+
+  expect @is_idle()
+  names
+}
+
+test "the ranking is made again after every repair, and a lost observation comes last" {
+  var schedule = schedule_of([
+    ("lost", "A1 b1 C1 / b1 C1 a1 / C1 a1"),
+    ("scratched", "A1 b1 c1 / b1 C1 a1 / c1 a1"),
+    ("whole", "a1 b1 c1 / b1 c1 a1 / c1 a1"),
+    ("weak", "A1 b1 C1 / b1 c1 a1 / c1 a1"),
+  ])
+  expect schedule.drain()
+    == ["weak.r0c0", "scratched.r0c0", "scratched.r1c1", "weak.r0c2", "lost.r1c1"]
+}
+
+test "a slot isn't kept empty for a repair that another has yet to unlock" {
+  var schedule = schedule_of([("scratched", "A1 b1 / c1"), ("weak", "A1 B1 / c1")])
+  first = schedule.start_job() else panic("there's work")
+  expect first.name() == "weak.r0c0"
+  expect schedule.start_job()?.name() == "scratched.r0c0"
+  expect schedule.start_job() is none
+
+  schedule.complete(first)
+  expect schedule.start_job()?.name() == "weak.r0c1"
+}
+
+test "a loss that's found during the run moves its observation up" {
+  var schedule = schedule_of([("first", "A1 b1 / c1"), ("second", "A1 b1 / c1")])
+  schedule.note(1, 1, schedule.observation(1).blocks[1].copies.all[0], :damaged, now)
+  expect schedule.start_job()?.name() == "second.r0c0"
+}
+
+test "a block with no rack gets no job, and doesn't hold up the one that it unlocks" {
+  only_b = sample_fleet().servers.map(server => Server {
+    ..server,
+    state: if server.rack == "b" { :active } else { :read_only },
+  })
+
+  var schedule = schedule_of([("m87", "A1 B1 / c1")], Fleet(only_b))
+  expect schedule.drain() == ["m87.r0c1"]
+}
