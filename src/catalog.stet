@@ -25,3 +25,10 @@ pub fn load(folder: Path, servers: Fleet) -> (List<Observation>, List<Skipped>) 
 
   (observations, skipped)
 }
+
+pub fn save(folder: Path, observation: Observation, servers: Fleet) {
+  io.save("{folder}/{observation.name}.json", manifest.format(observation, servers))
+}
+
+// Keeps other runs from repairing this catalog until the result is dropped.
+pub fn lock(folder: Path) -> io.Lock { io.lock("{folder}/", 0s) }

@@ -26,6 +26,11 @@ pub type Copies { pub readonly all: List<BlockCopy> }
 
 pub fn Copies.new(take all: List<BlockCopy>) -> Copies { Copies { all } }
 
+// What the manifest records.
+pub fn Copies.listing(self) -> List<(Place, Moment?)> {
+  @all.map(held => (held.place, held.doubted_since))
+}
+
 pub fn Copies.is_safe(self) -> Bool { @all.any(held => held.status == :sound) }
 
 pub fn Copies.sound(self) -> List<BlockCopy> { @all.filter(held => held.status == :sound) }

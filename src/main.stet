@@ -1,15 +1,18 @@
 // restripe CATALOG --servers FILE
 //
-// Finds an archive's missing blocks, and reports how safe each observation is.
+// Rebuilds an archive's missing blocks, and reports how safe each observation is.
 import cli
 import client
 import io
 import system
+import tasks
 import web { Http }
 import ./catalog
 import ./observation { Observation }
 import ./options { Options }
+import ./repair { Archive }
 import ./report
+import ./storage
 import ./survey
 
 table Exit      | code: u8 {
@@ -30,12 +33,20 @@ fn exit_for(observations: [Observation]) -> Exit {
   if verdicts.has(:readable) { :some_readable } else { :all_protected }
 }
 
+fn lock_catalog(folder: Path) -> io.Lock {
+  catalog.lock(folder) catch e {
+    message = if e.reason is :busy { "another run is repairing this catalog" } else { "{e}" }
+    fail Stop { exit: :cannot_start, message }
+  }
+}
+
 fn run(given: Options) -> Exit {
   folder = given.catalog.path()
   (servers, store) = options.load_servers(given) catch e {
     fail Stop { exit: :cannot_start, message: e.reason }
   }
 
+  _lock = if given.dry_run { none } else { some(lock_catalog(folder)) }
   var (observations, skipped) = catalog.load(folder, servers) catch e {
     fail Stop { exit: :cannot_start, message: "{e}" }
   }
@@ -47,8 +58,20 @@ fn run(given: Options) -> Exit {
     fail Stop { exit: :cannot_start, message: "the catalog has no usable manifest" }
   }
 
-  survey.run(edit observations, servers, store, given.verify) catch trouble {
-    fail Stop { exit: :incomplete, message: "stopped early: {trouble}" }
+  {
+    survey.run(edit observations, servers, store, given.verify)
+    if not given.dry_run {
+      observations = repair.run(Archive { folder, servers, store }, observations, given.slots)
+    }
+  } catch e {
+    reason = match e {
+      io.Error(failure) => "can't save {failure}"
+      storage.Trouble(:out_of_connections) =>
+        "out of connections, so raise ulimit -n or lower --slots"
+      storage.Trouble(_) | tasks.CancelReason(_) => panic("only a failure cancels the work")
+    }
+
+    fail Stop { exit: :incomplete, message: "stopped early: {reason}" }
   }
 
   io.write_stdout(report.format(observations, servers)) catch e {

@@ -1,5 +1,7 @@
 // These tests run the real main against fake servers, on a simulated network, disk and clock.
-import server/scenarios { CommandResult, Peers, run_command, set_peer, write_file }
+import server/scenarios {
+  CommandResult, Peers, run_command, holds, read_file, set_peer, write_file,
+}
 import ./world { Racks, servers_file }
 
 with scenarios, Peers = Racks {}
@@ -33,7 +35,7 @@ test "a whole archive is reported as protected" {
 test "the survey finds blocks that are gone, unreachable or on a failed server" {
   with_archive("a1 b1 c1 d1 e1=failed", [("m87", "A1 d1 c1 / e1 c1 a1 / c1 a1")], () => {
     set_peer("d1", each(:down, :stall, :status(500)))
-    expect restripe() == CommandResult {
+    expect restripe("--dry-run") == CommandResult {
       exit_code: 1,
       stdout: """
         m87: merely readable
@@ -52,6 +54,48 @@ test "--verify finds damage that the survey otherwise can't see" {
     expect restripe().exit_code == 0
     run = restripe("--verify")
     expect run.exit_code == 3 and run.stdout.contains("r0c0 (damaged on a1) can't be rebuilt")
+  })
+}
+
+// ## Repairs
+
+test "repairs unlock one another, and the next run finds the blocks where they were put" {
+  with_archive("a1=failed b1 c1 d1", [("m87", "A1 B1 c1 / b1 c1 A1 / c1 A1")], () => {
+    expect restripe().exit_code == 0
+    expect Peers.uploads.sorted() == ["m87.r0c0 d1", "m87.r0c1 b1", "m87.r1c2 d1", "m87.r2c1 d1"]
+    expect not holds(read_file("catalog/m87.json"), `"server": "a1"`)
+
+    run = restripe("--verify")
+    expect run.exit_code == 0 and run.stderr == "" and Peers.uploads.size == 4
+  })
+}
+
+test "the most endangered observation is repaired first" {
+  observations = [
+    ("a-lost", "A1 b1 C1 / b1 C1 a1 / C1 a1"),
+    ("b-scratched", "A1 b1 c1 / b1 C1 a1 / c1 a1"),
+    ("c-weak", "A1 b1 C1 / b1 c1 a1 / c1 a1"),
+  ]
+  with_archive("a1 b1 c1", observations, () => {
+    run = restripe("--slots 1")
+    expect run.stderr == """
+      stored c-weak.r0c0 on a1
+      stored b-scratched.r0c0 on a1
+      stored b-scratched.r1c1 on c1
+      stored c-weak.r0c2 on c1
+      stored a-lost.r1c1 on c1
+
+      """
+    expect run.exit_code == 3
+    expect run.stdout.ends_with("2 fully protected, 0 merely readable, 1 beyond repair\n")
+  })
+}
+
+test "a dry run changes nothing" {
+  with_archive("a1 b1 c1", [("m87", "A1 b1! c1 / b1 c1 a1 / c1 a1")], () => {
+    before = read_file("catalog/m87.json")
+    expect restripe("--dry-run --verify").exit_code == 1
+    expect Peers.uploads == [] and read_file("catalog/m87.json") == before
   })
 }
 

@@ -16,6 +16,8 @@ pub type Observation {
   // The manifest's other fields, which are saved back as they came.
   pub readonly other_fields: json.Unknown,
   pub readonly bad_stripes: Set<Stripe> = Set(),
+  // This run has changed something that the manifest records.
+  pub readonly is_changed: Bool = false,
 }
 
 pub fn Observation.new(
@@ -48,7 +50,9 @@ pub fn Observation.damage(self) -> Damage {
 }
 
 pub fn Observation.note(edit self, cell: Cell, seen: BlockCopy, status: Status, now: Moment) {
+  before = @blocks[cell].copies.listing()
   @blocks[cell].copies.note(seen, status, now)
+  if @blocks[cell].copies.listing() != before { @is_changed = true }
 }
 
 pub fn Observation.distrust(edit self, stripe: Stripe) { @bad_stripes.add(stripe) }
@@ -101,6 +105,7 @@ pub fn Observation.reserve(edit self, cell: Cell, place: Place, now: Moment) -> 
   }
 
   @blocks[cell].copies.begin_upload(place, now)
+  @is_changed = true
   true
 }
 

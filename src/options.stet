@@ -11,12 +11,15 @@ import ./storage { Storage }
 pub data Options {
   catalog: cli.File,    // the folder that has a manifest, NAME.json, for each observation
   servers: cli.File,    // the JSON file that lists the storage servers and their racks
+  dry_run: Bool,        // only report what could be rebuilt, and change nothing
+  slots: Slots = 4,     // how many blocks to repair at once
   verify: Bool,         // first read every block in full, to find those that are there but damaged
   timeout: Wait = 30s,  // give up on a call after this long without an answer
 }
 
 pub Options is cli.Cli { catalog as "CATALOG" }
 
+pub type Slots = Int where 1 <= it <= 1024
 pub type Wait = Duration where it > 0s, "must be more than 0s"
 
 data ServerEntry is Json { name: Text, rack: Text, url: Setting?, state: State = :active }

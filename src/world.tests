@@ -12,15 +12,37 @@ pub shared type Racks {
   pub originals: Map<Text, Original> = Map(),
   // By server and block.
   pub held: Map<(Text, Text), List<u8>> = Map(),
+  // Each is a block and its server, as in "m87.r0c0 a1".
+  pub uploads: List<Text> = [],
 }
 
 pub Racks is Peers {
   fn respond(edit self, request: PeerRequest) -> FakeResponse {
     [method, name] = request.route else panic("a block's path has one part")
+    if method == "PUT" {
+      return @put(request.peer, name, request.binary_body else copy request.body.bytes)
+    }
+
     bytes = @held.get((request.peer, name)) else return FakeResponse { status: 404 }
     expect method is "GET" | "HEAD"
     FakeResponse { binary_body: bytes }
   }
+}
+
+// Every upload in every test is held to the rules about checksums and racks.
+fn Racks.put(edit self, server: Str, name: Str, bytes: [u8]) -> FakeResponse {
+  block = @originals[name]
+  expect bytes == block.bytes
+  for (holder, other_name), _ in @held {
+    other = @originals[other_name]
+    if holder[0] == server[0] and other_name != name and other.observation == block.observation {
+      expect other.row != block.row and other.column != block.column
+    }
+  }
+
+  @held[(server, name)] = copy bytes
+  @uploads.push("{name} {server}")
+  FakeResponse { status: 201 }
 }
 
 fn contents(observation: Str, row: Int, column: Int) -> List<u8> {

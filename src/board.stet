@@ -1,0 +1,40 @@
+// The schedule, as the repair slots share it.
+import tasks
+import ./copies { BlockCopy, Status }
+import ./grid { Cell }
+import ./schedule { Id, Job, Schedule }
+
+pub shared port Board = Schedule {
+  start_job,
+  finish_job,
+  is_idle,
+  note,
+  distrust,
+  reserve,
+  observation,
+}
+
+// Wakes the idle slots when there may be a new job, or when all the work may be done.
+const changed = tasks.Notify.new()
+
+type Turn = job(Job) | all_done
+
+fn next_turn() -> Turn? {
+  if Board.start_job() is some(job) { return :job(job) }
+  if Board.is_idle() { :all_done } else { none }
+}
+
+// Waits for a job. Returns none once there's no job, and no other slot that could unlock one.
+pub fn wait_for_job() -> Job? {
+  if changed.wait_for_item(next_turn) is :ok(:job(job)) { job } else { none }
+}
+
+pub fn finish(job: Job) {
+  Board.finish_job(job.id, job.cell)
+  changed.wake_all()
+}
+
+pub fn note(job: Job, cell: Cell, seen: BlockCopy, status: Status) {
+  Board.note(job.id, cell, seen, status, Clock.now())
+  changed.wake_all()
+}

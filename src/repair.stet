@@ -1,0 +1,76 @@
+// Runs the repair slots, each of which rebuilds and stores one block at a time.
+import semaphore { Semaphore }
+import system
+import tasks
+import ./blocks { Verified }
+import ./board { Board }
+import ./catalog
+import ./copies { BlockCopy, Status }
+import ./fleet { Fleet, Place }
+import ./observation { Observation }
+import ./rebuild
+import ./schedule { Id, Job, Schedule }
+import ./storage { Storage }
+import ./survey
+
+pub data Archive { folder: Path, servers: Fleet, store: Storage }
+
+// Saves take turns, or an older manifest could be the last to reach the disk.
+shared port Saving = Semaphore
+
+fn save(archive: Archive, id: Id) {
+  semaphore.with_permit(Saving, () => {
+    latest = Board.observation(id)
+    if latest.is_changed { catalog.save(archive.folder, latest, archive.servers) }
+  })
+}
+
+// A block only counts as stored once it has been read back.
+fn upload(store: Storage, place: Place, block: Verified) -> Status {
+  {
+    store.store(place.server, block)
+    store.verify(place.server, block.record)
+  } catch trouble {
+    return survey.status_after(trouble)
+  }
+
+  :sound
+}
+
+// Tries one server after another, until one has the block or none is left.
+fn place_block(archive: Archive, job: Job, block: Verified) {
+  while Board.reserve(job.id, job.cell, Clock.now()) is some(place) {
+    // This comes first, so that a later run knows of the upload even if this one is killed.
+    save(archive, job.id)
+
+    status = upload(archive.store, place, block)
+    board.note(job, job.cell, BlockCopy { place, was_sent: true }, status)
+    server = archive.servers.name_of(place)
+    if status == :sound { return progress("stored {block.record.name} on {server}") }
+    progress("couldn't store {block.record.name} on {server}")
+  }
+}
+
+fn progress(message: Str) { Log.line("{system.unquoted_line(message)}") }
+
+fn run_slot(archive: Archive) {
+  while board.wait_for_job() is some(job) {
+    if rebuild.run(archive.store, job) is some(block) { place_block(archive, job, block) }
+    board.finish(job)
+    save(archive, job.id)
+  }
+}
+
+// Takes the observations as the survey left them, and returns them as the repairs do.
+pub fn run(
+  archive: Archive,
+  take observations: List<Observation>,
+  slots: Int,
+) -> List<Observation> {
+  count = observations.size
+  with Board = Schedule(observations, archive.servers), Saving = Semaphore.new(1) {
+    for id in 0..count { save(archive, id) }
+    tasks.each_index(slots, _ => run_slot(archive))
+    List.filled_by(count, id => Board.observation(id))
+  }
+}
