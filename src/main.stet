@@ -61,7 +61,11 @@ fn run(given: Options) -> Exit {
   {
     survey.run(edit observations, servers, store, given.verify)
     if not given.dry_run {
-      observations = repair.run(Archive { folder, servers, store }, observations, given.slots)
+      observations = repair.run(
+        Archive { folder, servers, store, stall: given.stall },
+        observations,
+        given.slots,
+      )
     }
   } catch e {
     reason = match e {

@@ -99,6 +99,62 @@ test "a dry run changes nothing" {
   })
 }
 
+// ## Slow reads
+
+// The row of r0c0 is shorter than its column, so it's tried first.
+const tall = "A1 b1 / b1 c1 / c1 d1 / d1"
+
+fn timed_repair(flags: Str) -> Duration {
+  start = Clock.monotonic()
+  expect restripe(flags).exit_code == 0
+  Clock.monotonic() - start
+}
+
+test "a slow read that hasn't stalled is waited for" {
+  with_archive("a1 b1 c1 d1", [("m87", tall)], () => {
+    Peers.read_delays["m87.r0c1"] = 4s
+    expect 4s <= timed_repair("--stall 5s") < 5s
+    expect Peers.reads == ["m87.r0c1", "m87.r0c0"]
+  })
+}
+
+test "when a read stalls, the other direction is used" {
+  with_archive("a1 b1 c1 d1", [("m87", tall)], () => {
+    Peers.read_delays["m87.r0c1"] = 1h
+    expect 5s <= timed_repair("--stall 5s") < 6s
+    expect Peers.uploads == ["m87.r0c0 a1"]
+  })
+}
+
+test "a stalled read can still win, if the other direction is worse" {
+  with_archive("a1 b1 c1 d1", [("m87", tall)], () => {
+    Peers.read_delays["m87.r0c1"] = 12s
+    Peers.read_delays["m87.r2c0"] = 1h
+    expect 12s <= timed_repair("--stall 5s") < 13s
+  })
+}
+
+test "the other direction is used even if a block of it has to be rebuilt first" {
+  with_archive("a1 b1 c1=read_only d1=read_only", [("m87", "A1 b1 / b1 c1 / C1 d1 / d1")], () => {
+    Peers.read_delays["m87.r0c1"] = 1h
+    start = Clock.monotonic()
+    expect restripe().stdout.contains("r2c0 (gone on c1) can be rebuilt")
+    expect Peers.uploads == ["m87.r0c0 a1"] and Clock.monotonic() - start < 4s
+  })
+}
+
+test "a stripe's blocks are read at once, and so are as many stripes as there are slots" {
+  (slots, rounds) = each((1, 4), (2, 2), (4, 1))
+  names = ["m1", "m2", "m3", "m4"]
+  with_archive("a1 b1 c1", names.map(name => (name, "a1 b1 C1 / b1 c1 a1 / c1 a1")), () => {
+    for name in names {
+      for column in 0..2 { Peers.read_delays["{name}.r0c{column}"] = 2s }
+    }
+
+    expect 2s * rounds <= timed_repair("--slots {slots}") < 2s * rounds + 1s
+  })
+}
+
 // ## Bad input
 
 test "a bad manifest is named, and doesn't stop the others" {

@@ -14,6 +14,7 @@ pub data Options {
   dry_run: Bool,        // only report what could be rebuilt, and change nothing
   slots: Slots = 4,     // how many blocks to repair at once
   verify: Bool,         // first read every block in full, to find those that are there but damaged
+  stall: Wait = 3s,     // try the other direction too when a read makes no progress for this long
   timeout: Wait = 30s,  // give up on a call after this long without an answer
 }
 

@@ -8,46 +8,81 @@ import ./schedule { Job }
 import ./storage { Storage, Trouble }
 import ./survey
 
-// This direction doesn't work. The board has been told why, so it won't be offered again.
+// This direction was canceled, or doesn't work. If it doesn't, the board has been told why, so it
+// won't be offered again.
 data DeadEnd {}
 
-fn fetch(store: Storage, job: Job, cell: Cell) -> Verified {
-  source = job.observation.blocks[cell].copies.sound()[0]
-  store.fetch(source.place.server, job.observation.record(cell)) catch trouble {
-    board.note(job, cell, source, survey.status_after(trouble))
+// What the directions of one job share. `blocked` is woken when a read stalls or a direction fails.
+data Attempt { store: read Storage, job: read Job, stall: Duration, blocked: tasks.Notify }
+
+// A read that stalls carries on, since the other direction may be no better.
+fn Attempt.fetch(self, cell: Cell) -> Verified {
+  source = @job.observation.blocks[cell].copies.sound()[0]
+  progress = tasks.Notify.new()
+  tasks.cancel_when(
+    () => @store.fetch(source.place.server, @job.observation.record(cell), progress),
+    () => loop {
+      match progress.wait(@stall) {
+        :woke => {}
+        :timed_out => @blocked.wake_all()
+        :canceled | :malformed => break
+      }
+    },
+  ) catch trouble {
+    if not tasks.is_canceled() { board.note(@job, cell, source, survey.status_after(trouble)) }
     fail DeadEnd {}
   }
 }
 
 // Reads the rest of the stripe, all at once. `unlocked` has the missing blocks that it needs.
-fn take_step(store: Storage, job: Job, step: Step, unlocked: Map<Cell, Verified>) -> Verified {
-  others = job.observation.grid.cells_of(step.stripe).filter(cell => cell != step.cell)
+fn Attempt.take_step(self, step: Step, unlocked: Map<Cell, Verified>) -> Verified {
+  others = @job.observation.grid.cells_of(step.stripe).filter(cell => cell != step.cell)
   sources = tasks.map(others, cell => {
-    if unlocked.get(cell) is some(block) { copy block } else { fetch(store, job, cell) }
+    if unlocked.get(cell) is some(block) { copy block } else { @fetch(cell) }
   })
 
-  blocks.rebuild(job.observation.record(step.cell), sources) else {
-    Board.distrust(job.id, step.stripe)
+  blocks.rebuild(@job.observation.record(step.cell), sources) else {
+    Board.distrust(@job.id, step.stripe)
     fail DeadEnd {}
   }
 }
 
-fn follow(store: Storage, job: Job, recipe: Recipe) -> Verified {
+fn Attempt.follow(self, recipe: Recipe) -> Verified {
   var unlocked = Map<Cell, Verified>()
-  for step in recipe.unlocking { unlocked[step.cell] = take_step(store, job, step, unlocked) }
-  take_step(store, job, recipe.last, unlocked)
+  for step in recipe.unlocking { unlocked[step.cell] = @take_step(step, unlocked) }
+  @take_step(recipe.last, unlocked)
+}
+
+// The first direction to finish cancels the other.
+fn Attempt.race(self, recipe: Recipe) -> Verified? {
+  block = @follow(recipe) catch DeadEnd(_) {
+    @blocked.wake_all()
+    return none
+  }
+
+  tasks.cancel_siblings()
+  block
 }
 
 fn blocks_read(job: Job, recipe: Recipe) -> Int {
   (recipe.unlocking + [recipe.last]).sum(step => job.observation.grid.cells_of(step.stripe).size)
 }
 
-// Returns none if neither direction works.
-pub fn run(store: Storage, job: Job) -> Verified? fails Trouble {
+// Begins with the direction that reads less. Returns none if neither works.
+pub fn run(store: Storage, job: Job, stall: Duration) -> Verified? fails Trouble {
   recipes = job.observation.damage().recipes(job.cell).sorted_by(recipe => blocks_read(job, recipe))
-  for recipe in recipes {
-    return follow(store, job, recipe) catch DeadEnd(_) { continue }
-  }
+  attempt = Attempt { store, job, stall, blocked: tasks.Notify.new() }
 
-  none
+  // The watch begins before the first direction does, so the second can't miss its cue.
+  (second, first) = attempt.blocked.watch(
+    watch => tasks.all(
+      () => if recipes.size > 1 and watch.wait() is :woke {
+        attempt.race(recipes[1])
+      } else {
+        none
+      },
+      () => attempt.race(recipes[0]),
+    )
+  )
+  (take first) else second
 }

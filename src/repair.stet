@@ -13,7 +13,7 @@ import ./schedule { Id, Job, Schedule }
 import ./storage { Storage }
 import ./survey
 
-pub data Archive { folder: Path, servers: Fleet, store: Storage }
+pub data Archive { folder: Path, servers: Fleet, store: Storage, stall: Duration }
 
 // Saves take turns, or an older manifest could be the last to reach the disk.
 shared port Saving = Semaphore
@@ -55,7 +55,10 @@ fn progress(message: Str) { Log.line("{system.unquoted_line(message)}") }
 
 fn run_slot(archive: Archive) {
   while board.wait_for_job() is some(job) {
-    if rebuild.run(archive.store, job) is some(block) { place_block(archive, job, block) }
+    if rebuild.run(archive.store, job, archive.stall) is some(block) {
+      place_block(archive, job, block)
+    }
+
     board.finish(job)
     save(archive, job.id)
   }

@@ -8,6 +8,7 @@ import ./fleet { ServerId }
 
 const max_attempts = 3
 const retry_pause = 250ms
+const progress_bytes = 64 << 10
 
 // A server that's marked as failed has no client.
 pub type Storage { clients: List<web.Client?> }
@@ -41,10 +42,15 @@ pub fn Storage.verify(self, server: ServerId, record: Record) {
   })
 }
 
-pub fn Storage.fetch(self, server: ServerId, record: Record) -> Verified {
+// Wakes `progress` for each `progress_bytes` that arrive, so that a trickle counts as a stall.
+pub fn Storage.fetch(self, server: ServerId, record: Record, progress: tasks.Notify) -> Verified {
   @with_retries(server, client => {
     var bytes = List<u8>()
-    download(client, record, piece => bytes.extend(piece))
+    download(client, record, piece => {
+      if bytes.size % progress_bytes + piece.size >= progress_bytes { progress.wake_all() }
+      bytes.extend(piece)
+    })
+
     blocks.verify(record, bytes) else fail Trouble.damaged
   })
 }

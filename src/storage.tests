@@ -1,19 +1,24 @@
 const pulsar = Record { name: "m87.r0c0", size: 6, checksum: sha256.sha256("pulsar") }
 
+const unwatched = tasks.Notify.new()
+
 fn one_server() -> Storage {
   Storage([web.Client { site: web.site("http://a1.example/blocks") }])
 }
 
 test "a block is fetched by its name, after a passing failure" {
   var http = web.FakeHttp { replies: [web.reply(503), web.reply(500), web.reply(200, "pulsar")] }
-  with Http = edit http { expect one_server().fetch(0, pulsar).bytes == "pulsar".bytes }
+  with Http = edit http {
+    expect one_server().fetch(0, pulsar, unwatched).bytes == "pulsar".bytes
+  }
+
   expect http.sent.size == 3 and http.sent[0].url == "http://a1.example/blocks/m87.r0c0"
 }
 
 test "wrong contents are reported as damage" {
   body = each("quasar", "puls", "pulsars", "")
   with Http = web.FakeHttp { replies: [web.reply(200, body), web.reply(200, body)] } {
-    expect one_server().fetch(0, pulsar) fails :damaged
+    expect one_server().fetch(0, pulsar, unwatched) fails :damaged
     expect one_server().verify(0, pulsar) fails :damaged
   }
 }
@@ -22,7 +27,7 @@ test "only a 404 or a 410 means that a block is gone" {
   with Http = web.FakeHttp {
     replies: [web.reply(404, "a long page"), web.reply(410), web.reply(403)],
   } {
-    expect one_server().fetch(0, pulsar) fails :absent
+    expect one_server().fetch(0, pulsar, unwatched) fails :absent
     expect one_server().look_for(0, pulsar) fails :absent
     expect one_server().look_for(0, pulsar) fails :refused(403)
   }

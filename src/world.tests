@@ -14,6 +14,8 @@ pub shared type Racks {
   pub held: Map<(Text, Text), List<u8>> = Map(),
   // Each is a block and its server, as in "m87.r0c0 a1".
   pub uploads: List<Text> = [],
+  pub reads: List<Text> = [],
+  pub read_delays: Map<Text, Duration> = Map(),
 }
 
 pub Racks is Peers {
@@ -25,7 +27,10 @@ pub Racks is Peers {
 
     bytes = @held.get((request.peer, name)) else return FakeResponse { status: 404 }
     expect method is "GET" | "HEAD"
-    FakeResponse { binary_body: bytes }
+    if method == "HEAD" { return FakeResponse { binary_body: bytes } }
+
+    @reads.push(name)
+    FakeResponse { binary_body: bytes, delay_ms: (@read_delays.get(name) else 0s).ms() }
   }
 }
 
