@@ -2,6 +2,7 @@
 import tasks
 import ./copies { BlockCopy, Status }
 import ./grid { Cell }
+import ./health { Health }
 import ./schedule { Id, Job, Schedule }
 
 pub shared port Board = Schedule {
@@ -11,6 +12,8 @@ pub shared port Board = Schedule {
   note,
   distrust,
   reserve,
+  count_upload,
+  lose_server,
   observation,
 }
 
@@ -20,6 +23,7 @@ const changed = tasks.Notify.new()
 type Turn = job(Job) | all_done
 
 fn next_turn() -> Turn? {
+  for server in Health.down_servers() { Board.lose_server(server, Clock.now()) }
   if Board.start_job() is some(job) { return :job(job) }
   if Board.is_idle() { :all_done } else { none }
 }

@@ -1,6 +1,7 @@
 // These tests run the real main against fake servers, on a simulated network, disk and clock.
 import server/scenarios {
-  CommandResult, Peers, run_command, holds, read_file, set_peer, write_file,
+  CommandResult, Peers, run_command, checkpoint, holds, read_file, set_peer, start_command, wait,
+  write_file,
 }
 import ./world { Racks, servers_file }
 
@@ -152,6 +153,57 @@ test "a stripe's blocks are read at once, and so are as many stripes as there ar
     }
 
     expect 2s * rounds <= timed_repair("--slots {slots}") < 2s * rounds + 1s
+  })
+}
+
+// ## Bad servers
+
+fn with_many(servers: Str, count: Int, picture: Str, scene: fn()) {
+  names = List.filled_by(count, number => "m{number}")
+  with_archive(servers, names.map(name => (name[..], picture)), scene)
+}
+
+test "a silent server is waited for once, and not for each of its blocks" {
+  with_many("a1 b1 c1 d1", 20, "a1 b1 / c1", () => {
+    set_peer("a1", :stall)
+    expect timed_repair("--timeout 10s") < 45s
+    expect Peers.uploads.size == 20 and Peers.uploads.all(upload => upload.ends_with("d1"))
+  })
+}
+
+test "a hung disk doesn't condemn its server's other blocks" {
+  with_many("a1 b1 c1 d1", 9, "a1 b1 / c1", () => {
+    for number in 0..8 { Peers.hung.add("m{number}.r0c0") }
+    expect timed_repair("--timeout 10s") < 45s
+    expect Peers.uploads.size == 8 and not Peers.uploads.any(upload => upload.starts_with("m8"))
+  })
+}
+
+test "once a server has stalled, later repairs begin with the direction that avoids it" {
+  with_many("a1 b1 c1 d1", 3, "A1 b1 / c1", () => {
+    for number in 0..3 { Peers.read_delays["m{number}.r0c1"] = 1h }
+    expect timed_repair("--slots 1 --stall 5s") < 6s
+  })
+}
+
+test "a server that dies during the run has its blocks rebuilt, in every observation" {
+  with_archive("a1 b1 c1 d1", [("m87", "A1 b1 / c1"), ("vela", "a1 b1 / c1")], () => {
+    Peers.read_delays["m87.r0c1"] = 2s
+    Peers.read_delays["m87.r1c0"] = 2s
+    process = start_command("catalog --servers servers.json")
+    wait(1s)
+    set_peer("b1", :down)
+    expect process.wait_for_exit(1m) == 0
+    expect Peers.uploads.sorted() == ["m87.r0c0 a1", "m87.r0c1 d1", "vela.r0c1 d1"]
+  })
+}
+
+test "a full server is passed over, and soon isn't asked" {
+  with_many("a1 b1 c1 d1", 12, "A1 b1 / c1", () => {
+    Peers.full.add("a1")
+    since = checkpoint()
+    expect restripe("--slots 1").exit_code == 0
+    expect since.outgoing_calls("PUT").count(call => call.peer == "a1") == 10
   })
 }
 

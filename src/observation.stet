@@ -3,7 +3,7 @@ import json
 import ./blocks { Record }
 import ./copies { BlockCopy, Copies, Status }
 import ./damage { Damage }
-import ./fleet { Place }
+import ./fleet { Place, ServerId }
 import ./grid { Cell, Grid, Stripe }
 
 pub data Block { checksum: [u8; 32], copies: Copies }
@@ -53,6 +53,15 @@ pub fn Observation.note(edit self, cell: Cell, seen: BlockCopy, status: Status, 
   before = @blocks[cell].copies.listing()
   @blocks[cell].copies.note(seen, status, now)
   if @blocks[cell].copies.listing() != before { @is_changed = true }
+}
+
+// A server that has gone down no longer counts, even for the blocks that it was seen to have.
+pub fn Observation.lose_server(edit self, server: ServerId, now: Moment) {
+  for cell in 0..@blocks.size {
+    for held in @blocks[cell].copies.sound() {
+      if held.place.server == server { @note(cell, held, :unreachable, now) }
+    }
+  }
 }
 
 pub fn Observation.distrust(edit self, stripe: Stripe) { @bad_stripes.add(stripe) }

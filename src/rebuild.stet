@@ -4,6 +4,7 @@ import ./blocks { Verified }
 import ./board { Board }
 import ./damage { Recipe, Step }
 import ./grid { Cell }
+import ./health { Health }
 import ./schedule { Job }
 import ./storage { Storage, Trouble }
 import ./survey
@@ -24,7 +25,10 @@ fn Attempt.fetch(self, cell: Cell) -> Verified {
     () => loop {
       match progress.wait(@stall) {
         :woke => {}
-        :timed_out => @blocked.wake_all()
+        :timed_out => {
+          _ = Health.worsen(source.place.server, :stalls)
+          @blocked.wake_all()
+        }
         :canceled | :malformed => break
       }
     },
@@ -64,13 +68,17 @@ fn Attempt.race(self, recipe: Recipe) -> Verified? {
   block
 }
 
-fn blocks_read(job: Job, recipe: Recipe) -> Int {
-  (recipe.unlocking + [recipe.last]).sum(step => job.observation.grid.cells_of(step.stripe).size)
+// How many of a recipe's reads are likely to stall, and how many there are in all.
+fn cost(job: Job, recipe: Recipe) -> (Int, Int) {
+  sources = (recipe.unlocking + [recipe.last])
+    .flat_map(step => job.observation.grid.cells_of(step.stripe))
+    .filter_map(cell => job.observation.blocks[cell].copies.sound().first()?.place.server)
+  (sources.count(server => Health.condition(server) != :fine), sources.size)
 }
 
-// Begins with the direction that reads less. Returns none if neither works.
+// Begins with the cheaper direction. Returns none if neither works.
 pub fn run(store: Storage, job: Job, stall: Duration) -> Verified? fails Trouble {
-  recipes = job.observation.damage().recipes(job.cell).sorted_by(recipe => blocks_read(job, recipe))
+  recipes = job.observation.damage().recipes(job.cell).sorted_by(recipe => cost(job, recipe))
   attempt = Attempt { store, job, stall, blocked: tasks.Notify.new() }
 
   // The watch begins before the first direction does, so the second can't miss its cue.

@@ -45,6 +45,7 @@ fn place_block(archive: Archive, job: Job, block: Verified) {
 
     status = upload(archive.store, place, block)
     board.note(job, job.cell, BlockCopy { place, was_sent: true }, status)
+    Board.count_upload(place.server, status == :sound)
     server = archive.servers.name_of(place)
     if status == :sound { return progress("stored {block.record.name} on {server}") }
     progress("couldn't store {block.record.name} on {server}")

@@ -2,10 +2,12 @@
 import ./copies { BlockCopy, Status }
 import ./damage { Step }
 import ./danger { Danger }
-import ./fleet { Fleet, Place }
+import ./fleet { Fleet, Place, ServerId }
 import ./grid { Cell, Stripe }
 import ./observation { Observation }
 import ./placement
+
+const max_failed_uploads = 10
 
 // An observation's position in the schedule.
 pub type Id = Size
@@ -17,8 +19,16 @@ pub data Job { id: Id, cell: Cell, observation: Observation }
 type Entry { observation: Observation, in_progress: Set<Cell>, danger: Danger, ready: Cell? }
   claim @danger == danger.assess(@observation.damage())
 
-// `open` has the servers that take blocks, and `load` how many each server has been given.
-pub type Schedule { entries: List<Entry>, open: List<Place>, load: List<Int>, running: Size = 0 }
+pub type Schedule {
+  entries: List<Entry>,
+  running: Size = 0,
+  // The servers that take blocks, and how many each server holds or has been sent.
+  open: List<Place>,
+  load: List<Int>,
+  // How many uploads in a row each server has failed.
+  failures: Map<ServerId, Int> = Map(),
+  down: Set<ServerId> = Set(),
+}
 
 pub fn Schedule.new(take observations: List<Observation>, servers: Fleet) -> Schedule {
   open = servers.all_places().filter(place => servers.servers[place.server].state == :active)
@@ -131,6 +141,27 @@ pub fn Schedule.reserve(edit self, id: Id, cell: Cell, now: Moment) -> Place? {
 
   @load[place.server] += 1
   place
+}
+
+fn Schedule.close(edit self, server: ServerId) {
+  if not @open.any(place => place.server == server) { return }
+  @open.retain(place => place.server != server)
+  for id in 0..@entries.size { @find_ready(id) }
+}
+
+// A server that keeps failing uploads, as a full one does, is offered no more.
+pub fn Schedule.count_upload(edit self, server: ServerId, is_stored: Bool) {
+  edit failures = @failures.get_or_insert(server, 0)
+  failures = if is_stored { 0 } else { failures + 1 }
+  if failures >= max_failed_uploads { @close(server) }
+}
+
+pub fn Schedule.lose_server(edit self, server: ServerId, now: Moment) {
+  if not @down.add(server) { return }
+  @close(server)
+  for id in 0..@entries.size {
+    @change(id, observation => observation.lose_server(server, now))
+  }
 }
 
 pub fn Schedule.observation(self, id: Id) -> Observation { @entries[id].observation }

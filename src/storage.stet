@@ -5,6 +5,7 @@ import tasks
 import web
 import ./blocks { Record, Verified }
 import ./fleet { ServerId }
+import ./health { Health }
 
 const max_attempts = 3
 const retry_pause = 250ms
@@ -21,6 +22,7 @@ pub type Trouble =
   | damaged
   | refused(status: u16)
   | no_answer
+  | timed_out
   // These two say nothing about the server.
   | canceled
   | out_of_connections
@@ -86,6 +88,7 @@ fn accepted(take result: web.SendResult) -> web.Response {
 fn trouble_of(result: web.SendResult) -> Trouble {
   if tasks.is_canceled() { return :canceled }
   if result is :not_sent(:too_many) { return :out_of_connections }
+  if result is :timed_out | :truncated(_, :timed_out) { return :timed_out }
 
   match result.status() {
     some(404 | 410) => :absent
@@ -98,6 +101,7 @@ fn trouble_of(result: web.SendResult) -> Trouble {
 // How long to wait before another attempt, or none if one wouldn't help. A dead disk gives a 500
 // for each of its blocks, and a pause for every one would add up to hours.
 table pause_after(trouble: Trouble) -> Duration? {
+  :timed_out                        => 0s
   :no_answer or :out_of_connections => retry_pause
   :refused(408 | 429 | 502..=504)   => retry_pause
   :refused(500)                     => 0s
@@ -113,10 +117,24 @@ fn Storage.with_retries<T: Owned>(
   client = @clients[server] else fail Trouble.absent
   var attempts = 0
   loop {
+    if Health.condition(server) == :down { fail Trouble.no_answer }
     attempts += 1
     trouble = { return call(client) } catch e { e }
     pause = pause_after(trouble) else fail trouble
-    if attempts == max_attempts { fail trouble }
+    if attempts == max_attempts or (trouble == :timed_out and Health.condition(server) == :hangs) {
+      if trouble is :no_answer | :timed_out { probe(server, client) }
+      fail trouble
+    }
+
     if tasks.sleep(pause * attempts) is not :woke { fail Trouble.canceled }
   }
+}
+
+// One hung disk mustn't condemn a server's other blocks. So this asks for a block that doesn't
+// exist, and any answer shows that the server is up.
+fn probe(server: ServerId, client: web.Client) {
+  result = client.send("/probe", web.Request { method: "HEAD" })
+  trouble = trouble_of(result)
+  if trouble is :canceled | :out_of_connections { return }
+  _ = Health.worsen(server, if result.status() is none { :down } else { :hangs })
 }

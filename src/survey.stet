@@ -3,6 +3,7 @@ import tasks
 import ./copies { BlockCopy, Status }
 import ./fleet { Fleet }
 import ./grid { Cell }
+import ./health { Health }
 import ./observation { Observation }
 import ./storage { Storage, Trouble }
 
@@ -16,7 +17,7 @@ pub fn status_after(trouble: Trouble) -> Status {
   match trouble {
     :absent => :absent
     :damaged => :damaged
-    :refused(_) | :no_answer => :unreachable
+    :refused(_) | :no_answer | :timed_out => :unreachable
     :canceled | :out_of_connections => fail trouble
   }
 }
@@ -64,5 +65,9 @@ pub fn run(edit observations: [Observation], servers: Fleet, store: Storage, rea
         now,
       )
     }
+  }
+
+  for server in Health.down_servers() {
+    for edit observation in observations { observation.lose_server(server, now) }
   }
 }

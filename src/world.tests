@@ -15,6 +15,10 @@ pub shared type Racks {
   // Each is a block and its server, as in "m87.r0c0 a1".
   pub uploads: List<Text> = [],
   pub reads: List<Text> = [],
+  // The survey gets no answer about these blocks.
+  pub hung: Set<Text> = Set(),
+  // These servers refuse every upload.
+  pub full: Set<Text> = Set(),
   pub read_delays: Map<Text, Duration> = Map(),
 }
 
@@ -25,6 +29,7 @@ pub Racks is Peers {
       return @put(request.peer, name, request.binary_body else copy request.body.bytes)
     }
 
+    if @hung.has(name) and method == "HEAD" { return FakeResponse { delay_ms: 3_600_000 } }
     bytes = @held.get((request.peer, name)) else return FakeResponse { status: 404 }
     expect method is "GET" | "HEAD"
     if method == "HEAD" { return FakeResponse { binary_body: bytes } }
@@ -45,6 +50,7 @@ fn Racks.put(edit self, server: Str, name: Str, bytes: [u8]) -> FakeResponse {
     }
   }
 
+  if @full.has(server) { return FakeResponse { status: 507 } }
   @held[(server, name)] = copy bytes
   @uploads.push("{name} {server}")
   FakeResponse { status: 201 }

@@ -1,0 +1,28 @@
+// What this run has learned about the servers, so that it doesn't wait for the same one every time.
+import ./fleet { ServerId }
+
+// From best to worst. A server's condition never improves during a run.
+pub type Condition =
+  | fine
+  | stalls  // A read has stalled, so directions without this server go first.
+  | hangs   // It's up, but a call never got an answer, so a timeout is no longer retried.
+  | down    // It answers nothing, so it's no longer called.
+
+pub shared port Health = Conditions { condition, worsen, down_servers }
+
+default Health = Conditions {}
+
+pub type Conditions { by_server: Map<ServerId, Condition> = Map() }
+
+fn Conditions.condition(self, server: ServerId) -> Condition { @by_server.get(server) else :fine }
+
+// Returns whether that's news.
+fn Conditions.worsen(edit self, server: ServerId, to: Condition) -> Bool {
+  if Int(to) <= Int(@condition(server)) { return false }
+  @by_server[server] = to
+  true
+}
+
+fn Conditions.down_servers(self) -> List<ServerId> {
+  @by_server.keys().filter(server => @condition(server) == :down)
+}
