@@ -8,11 +8,14 @@ pub type Condition =
   | hangs   // It's up, but a call never got an answer, so a timeout is no longer retried.
   | down    // It answers nothing, so it's no longer called.
 
-pub shared port Health = Conditions { condition, worsen, down_servers }
+pub shared port Health = Conditions { condition, worsen, down_servers, is_new_refusal }
 
 default Health = Conditions {}
 
-pub type Conditions { by_server: Map<ServerId, Condition> = Map() }
+pub type Conditions {
+  by_server: Map<ServerId, Condition> = Map(),
+  refusals: Set<(ServerId, u16)> = Set(),
+}
 
 fn Conditions.condition(self, server: ServerId) -> Condition { @by_server.get(server) else :fine }
 
@@ -25,4 +28,8 @@ fn Conditions.worsen(edit self, server: ServerId, to: Condition) -> Bool {
 
 fn Conditions.down_servers(self) -> List<ServerId> {
   @by_server.keys().filter(server => @condition(server) == :down)
+}
+
+fn Conditions.is_new_refusal(edit self, server: ServerId, status: u16) -> Bool {
+  @refusals.add((server, status))
 }

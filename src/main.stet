@@ -4,10 +4,10 @@
 import cli
 import client
 import io
-import system
 import tasks
 import web { Http }
 import ./catalog
+import ./messages { warn }
 import ./observation { Observation }
 import ./options { Options }
 import ./repair { Archive }
@@ -24,8 +24,6 @@ table Exit      | code: u8 {
 }
 
 data Stop { exit: Exit, message: Text }
-
-fn warn(message: Str) { Log.line("restripe: {system.unquoted_line(message)}") }
 
 fn exit_for(observations: [Observation]) -> Exit {
   verdicts = observations.map(observation => report.verdict(observation))
@@ -78,7 +76,7 @@ fn run(given: Options) -> Exit {
     fail Stop { exit: :incomplete, message: "stopped early: {reason}" }
   }
 
-  io.write_stdout(report.format(observations, servers)) catch e {
+  io.write_stdout(report.format(observations, servers, is_repaired: not given.dry_run)) catch e {
     fail Stop { exit: :incomplete, message: "the report was lost: {e}" }
   }
 

@@ -1,7 +1,7 @@
 // These tests run the real main against fake servers, on a simulated network, disk and clock.
 import server/scenarios {
-  CommandResult, Peers, run_command, checkpoint, holds, read_file, set_peer, start_command, wait,
-  write_file,
+  CommandResult, PeerResponse, Peers, run_command, checkpoint, holds, read_file, set_peer,
+  start_command, wait, write_file,
 }
 import ./world { Racks, servers_file }
 
@@ -35,9 +35,17 @@ test "a whole archive is reported as protected" {
 
 test "the survey finds blocks that are gone, unreachable or on a failed server" {
   with_archive("a1 b1 c1 d1 e1=failed", [("m87", "A1 d1 c1 / e1 c1 a1 / c1 a1")], () => {
-    set_peer("d1", each(:down, :stall, :status(500)))
-    expect restripe("--dry-run") == CommandResult {
+    (fault, warning) = each(
+      (PeerResponse.down, "restripe: giving up on d1: "),
+      (PeerResponse.stall, "restripe: giving up on d1: "),
+      (PeerResponse.status(500), "restripe: d1 answered with status 500"),
+    )
+    set_peer("d1", fault)
+    run = restripe("--dry-run")
+    expect run.stderr.lines().size == 1 and run.stderr.starts_with(warning)
+    expect run == CommandResult {
       exit_code: 1,
+      stderr: run.stderr,
       stdout: """
         m87: merely readable
           r0c1 (unreachable on d1) can be rebuilt from column 1
@@ -89,6 +97,21 @@ test "the most endangered observation is repaired first" {
       """
     expect run.exit_code == 3
     expect run.stdout.ends_with("2 fully protected, 0 merely readable, 1 beyond repair\n")
+  })
+}
+
+test "a block with no rack is left out, and still unlocks another" {
+  with_archive("a1=failed b1 b2 c1", [("m87", "A1 B1 / c1")], () => {
+    expect restripe() == CommandResult {
+      exit_code: 1,
+      stdout: """
+        m87: merely readable, 1 block rebuilt
+          r0c0 (gone on a1) can be rebuilt from row 0, but no server on a free rack can take it
+        0 fully protected, 1 merely readable, 0 beyond repair
+
+        """,
+      stderr: "stored m87.r0c1 on b1\n",
+    }
   })
 }
 

@@ -5,7 +5,7 @@ import settings
 import system { Setting }
 import web
 import ./fleet { Fleet, Server, State }
-import ./storage { Storage }
+import ./storage { Endpoint, Storage }
 
 // Rebuilds an archive's missing blocks, starting with the observations closest to being lost.
 pub data Options {
@@ -47,5 +47,7 @@ pub fn load_servers(options: Options) -> (Fleet, Storage) {
     fail BadServers { reason: "server {e.name} is listed twice" }
   }
 
-  (listed, Storage(entries.map(entry => client_for(entry, options.timeout))))
+  endpoints =
+    entries.map(entry => Endpoint { name: entry.name, client: client_for(entry, options.timeout) })
+  (listed, Storage(endpoints))
 }

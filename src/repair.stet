@@ -1,12 +1,12 @@
 // Runs the repair slots, each of which rebuilds and stores one block at a time.
 import semaphore { Semaphore }
-import system
 import tasks
 import ./blocks { Verified }
 import ./board { Board }
 import ./catalog
 import ./copies { BlockCopy, Status }
 import ./fleet { Fleet, Place }
+import ./messages { progress }
 import ./observation { Observation }
 import ./rebuild
 import ./schedule { Id, Job, Schedule }
@@ -51,8 +51,6 @@ fn place_block(archive: Archive, job: Job, block: Verified) {
     progress("couldn't store {block.record.name} on {server}")
   }
 }
-
-fn progress(message: Str) { Log.line("{system.unquoted_line(message)}") }
 
 fn run_slot(archive: Archive) {
   while board.wait_for_job() is some(job) {

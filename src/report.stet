@@ -37,15 +37,16 @@ fn describe_missing(observation: Observation, cell: Cell, servers: Fleet) -> Tex
   "{observation.grid.name_of(cell)} ({where})"
 }
 
-fn problems(observation: Observation, servers: Fleet) -> List<Text> {
+fn problems(observation: Observation, servers: Fleet, is_repaired: Bool) -> List<Text> {
   grid = observation.grid
   damage = observation.damage()
+  obstacle = if is_repaired { ", but no server on a free rack can take it" } else { "" }
   var lines = List<Text>()
   for step in damage.plan() {
     needs = damage.needs(step).map(cell => grid.name_of(cell))
     order = if needs.is_empty() { "" } else { " after {needs.join(", ")}" }
     block = describe_missing(observation, step.cell, servers)
-    lines.push("{block} can be rebuilt from {step.stripe.name()}{order}")
+    lines.push("{block} can be rebuilt from {step.stripe.name()}{order}{obstacle}")
   }
 
   for cell in damage.beyond_repair() {
@@ -65,7 +66,8 @@ fn problems(observation: Observation, servers: Fleet) -> List<Text> {
 }
 
 // Lists the observations that are beyond repair, and then the rest, most endangered first.
-pub fn format(observations: [Observation], servers: Fleet) -> Text {
+// `is_repaired` says that the repairs have been tried.
+pub fn format(observations: [Observation], servers: Fleet, is_repaired: Bool = false) -> Text {
   verdicts = observations.map(observation => verdict(observation))
   dangers = observations.map(observation => danger.assess(observation.damage()))
   var order = List.filled_by(observations.size, at => at)
@@ -74,8 +76,11 @@ pub fn format(observations: [Observation], servers: Fleet) -> Text {
 
   var text = ""
   for at in order {
-    text.add("{observations[at].name}: {verdicts[at].words}\n")
-    for line in problems(observations[at], servers) { text.add("  {line}\n") }
+    rebuilt =
+      observations[at].blocks.count(block => block.copies.sound().any(held => held.was_sent))
+    work = if rebuilt == 0 { "" } else { ", {rebuilt.with_noun("block", "blocks")} rebuilt" }
+    text.add("{observations[at].name}: {verdicts[at].words}{work}\n")
+    for line in problems(observations[at], servers, is_repaired) { text.add("  {line}\n") }
   }
 
   totals = Verdict.all.reversed().map(kind => "{verdicts.count(it => it == kind)} {kind.words}")

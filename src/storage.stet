@@ -6,15 +6,18 @@ import web
 import ./blocks { Record, Verified }
 import ./fleet { ServerId }
 import ./health { Health }
+import ./messages { warn }
 
 const max_attempts = 3
 const retry_pause = 250ms
 const progress_bytes = 64 << 10
 
 // A server that's marked as failed has no client.
-pub type Storage { clients: List<web.Client?> }
+pub data Endpoint { name: Text, client: web.Client? }
 
-pub fn Storage.new(take clients: List<web.Client?>) -> Storage { Storage { clients } }
+pub type Storage { endpoints: List<Endpoint> }
+
+pub fn Storage.new(take endpoints: List<Endpoint>) -> Storage { Storage { endpoints } }
 
 // Why a server didn't give or take a block.
 pub type Trouble =
@@ -114,15 +117,19 @@ fn Storage.with_retries<T: Owned>(
   server: ServerId,
   call: fn(web.Client) -> T fails Trouble,
 ) -> T fails Trouble {
-  client = @clients[server] else fail Trouble.absent
+  client = @endpoints[server].client else fail Trouble.absent
   var attempts = 0
   loop {
     if Health.condition(server) == :down { fail Trouble.no_answer }
     attempts += 1
     trouble = { return call(client) } catch e { e }
+    if trouble is :refused(status) and Health.is_new_refusal(server, status) {
+      warn("{@endpoints[server].name} answered with status {status}")
+    }
+
     pause = pause_after(trouble) else fail trouble
     if attempts == max_attempts or (trouble == :timed_out and Health.condition(server) == :hangs) {
-      if trouble is :no_answer | :timed_out { probe(server, client) }
+      if trouble is :no_answer | :timed_out { @probe(server, client) }
       fail trouble
     }
 
@@ -132,9 +139,15 @@ fn Storage.with_retries<T: Owned>(
 
 // One hung disk mustn't condemn a server's other blocks. So this asks for a block that doesn't
 // exist, and any answer shows that the server is up.
-fn probe(server: ServerId, client: web.Client) {
+fn Storage.probe(self, server: ServerId, client: web.Client) {
   result = client.send("/probe", web.Request { method: "HEAD" })
   trouble = trouble_of(result)
   if trouble is :canceled | :out_of_connections { return }
-  _ = Health.worsen(server, if result.status() is none { :down } else { :hangs })
+
+  name = @endpoints[server].name
+  if result.status() is none {
+    if Health.worsen(server, :down) { warn("giving up on {name}: {result.describe()}") }
+  } else if Health.worsen(server, :hangs) {
+    warn("{name} is up, but doesn't answer for some blocks")
+  }
 }

@@ -3,7 +3,9 @@ const pulsar = Record { name: "m87.r0c0", size: 6, checksum: sha256.sha256("puls
 const unwatched = tasks.Notify.new()
 
 fn one_server() -> Storage {
-  Storage([web.Client { site: web.site("http://a1.example/blocks") }])
+  Storage([
+    Endpoint { name: "a1", client: web.Client { site: web.site("http://a1.example/blocks") } },
+  ])
 }
 
 test "a block is fetched by its name, after a passing failure" {
@@ -41,5 +43,5 @@ test "a call is given up after three attempts" {
 }
 
 test "a failed server has nothing, and isn't called" with Http = web.FakeHttp { replies: [] } {
-  expect Storage([none]).look_for(0, pulsar) fails :absent
+  expect Storage([Endpoint { name: "a1", client: none }]).look_for(0, pulsar) fails :absent
 }
