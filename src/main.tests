@@ -1,8 +1,12 @@
 // These tests run the real main against fake servers, on a simulated network, disk and clock.
+import codec
+import sha256
+import tasks
 import server/scenarios {
-  CommandResult, PeerResponse, Peers, run_command, checkpoint, holds, read_file, set_peer,
-  start_command, wait, write_file,
+  CommandResult, PeerResponse, Peers, run_command, checkpoint, set_disk_fault, holds, read_file,
+  set_peer, start_command, wait, write_file,
 }
+import ./pictures { drawn, model_left_over }
 import ./world { Racks, servers_file }
 
 with scenarios, Peers = Racks {}
@@ -227,6 +231,164 @@ test "a full server is passed over, and soon isn't asked" {
     since = checkpoint()
     expect restripe("--slots 1").exit_code == 0
     expect since.outgoing_calls("PUT").count(call => call.peer == "a1") == 10
+  })
+}
+
+// ## Wrong contents
+
+fn is_whole(name: Str) -> Bool {
+  Peers.holds_all_of(name, read_file("catalog/{name}.json") else panic("the manifest is gone"))
+}
+
+test "a damaged block is never used, and is repaired too" {
+  with_archive("a1 b1 c1", [("m87", "A1 b1! c1 / b1 c1 a1 / c1 a1")], () => {
+    expect restripe().stdout.starts_with("m87: fully protected, 2 blocks rebuilt\n")
+    expect is_whole("m87")
+  })
+}
+
+test "damage that can't be repaired is remembered, and forgiven if the block turns out to be sound" {
+  with_archive("a1=read_only b1 c1", [("m87", "a1! b1 / c1")], () => {
+    expect restripe("--verify").exit_code == 1
+    expect restripe().stdout.contains("r0c0 (damaged on a1)")
+
+    Peers.held[("a1", "m87.r0c0")] = Peers.originals["m87.r0c0"].bytes
+    expect restripe().exit_code == 0
+    expect not holds(read_file("catalog/m87.json"), "doubted_since")
+  })
+}
+
+// Replaces a block and its recorded checksum, as if it had been archived wrongly.
+fn miswrite(server: Str, name: Str) {
+  right = codec.hex(sha256.sha256(Peers.originals[name].bytes))
+  manifest = read_file("catalog/m87.json") else panic("the manifest is gone")
+  write_file("catalog/m87.json", manifest.replace(right, codec.hex(sha256.sha256("mistaken"))))
+  if Peers.held.has((server, name)) { Peers.held[(server, name)] = copy "mistaken".bytes }
+}
+
+test "a row whose parity was wrong from the start gives way to the column" {
+  with_archive("a1 b1 c1", [("m87", "A1 b1 c1 / b1 c1 a1 / c1 a1")], () => {
+    miswrite("c1", "m87.r0c2")
+    run = restripe()
+    expect run.exit_code == 1 and Peers.uploads == ["m87.r0c0 a1"]
+    expect run.stdout.contains("row 0 doesn't XOR to its recorded checksums")
+  })
+}
+
+test "a block that matches its checksum in neither direction is neither stored nor used" {
+  with_archive("a1 b1 c1", [("m87", "A1 b1 C1 / b1 c1 a1 / c1 a1")], () => {
+    miswrite("a1", "m87.r0c0")
+    expect restripe().exit_code == 3 and Peers.uploads == []
+  })
+}
+
+test "an upload that doesn't read back is made again elsewhere" {
+  with_archive("a1 b1 c1 d1", [("m87", "A1 b1 / c1")], () => {
+    Peers.garbling.add("a1")
+    expect restripe().exit_code == 0 and is_whole("m87")
+    expect Peers.uploads == ["m87.r0c0 a1", "m87.r0c0 d1"]
+  })
+}
+
+// ## Crashes and races
+
+test "slots that finish together don't share a spare rack" {
+  with_archive("a1=failed b1=failed c1 d1 e1 f1", [("m87", "A1 B1 c1 / c1 d1 e1 / d1 c1")], () => {
+    _ = simulate(only: [], () => restripe())
+    expect is_whole("m87")
+  })
+}
+
+test "an upload that arrives after its run was killed finds its rack still free" {
+  with_archive("a1=failed b1 c1 d1", [("m87", "a1 b1 / c1")], () => {
+    set_peer("d1", :slow(20s))
+    process = start_command("catalog --servers servers.json")
+    wait(1s)
+    process.signal(:kill)
+
+    // Then a1 comes back, and b1 is lost. The only rack that its block could go to looks empty.
+    set_peer("d1", :ok)
+    write_file("servers.json", servers_file("a1 b1=failed c1=read_only d1"))
+    expect restripe().exit_code == 1 and Peers.uploads == []
+    wait(1m)
+    expect Peers.uploads == ["m87.r0c0 d1"]
+  })
+}
+
+test "a second run is refused while one is repairing, but a dry run isn't" {
+  with_archive("a1 b1 c1", [("m87", "A1 b1 / c1")], () => {
+    Peers.read_delays["m87.r0c1"] = 2s
+    (first, second, dry) = tasks.all(
+      () => restripe(),
+      () => {
+        _ = tasks.sleep(1s)
+        restripe()
+      },
+      () => {
+        _ = tasks.sleep(1s)
+        restripe("--dry-run")
+      },
+    )
+    expect first.exit_code == 0 and dry.exit_code == 1
+    expect second
+      == CommandResult { exit_code: 2, stderr: "restripe: another run is repairing this catalog\n" }
+  })
+}
+
+test "nothing is uploaded if the catalog can't record it" {
+  with_many("a1 b1 c1", 3, "A1 b1 / c1", () => {
+    set_disk_fault(:full)
+    run = restripe()
+    expect run.exit_code == 4 and run.stderr.starts_with("restripe: stopped early: can't save")
+    expect Peers.uploads == []
+  })
+}
+
+test "whatever fails, the report is true and the next run finishes the job" {
+  set_time_limit(120s)
+  with_archive("a1=failed b1 c1 d1 e1 f1", [("m87", "A1 B1 / c1")], () => {
+    run = simulate(() => restripe())
+    if run.stdout.contains("m87: fully protected") { expect is_whole("m87") }
+    expect restripe().exit_code == 0 and is_whole("m87")
+  })
+}
+
+test "flaky servers break no rule" {
+  set_time_limit(120s)
+  servers = "a1 b1 c1 d1 e1 f1 g1"
+  with_archive(servers, [("m87", "A1 B1 c1 / b1 C1 a1 / c1 a1")], () => {
+    for server in servers.words() { set_peer(server, :flaky(40), optional: true) }
+    run = simulate(only: [], () => restripe())
+    if run.exit_code == 0 { expect is_whole("m87") }
+
+    for server in servers.words() { set_peer(server, :ok, optional: true) }
+    expect restripe().exit_code == 0 and is_whole("m87")
+  })
+}
+
+type Fate = kept | also_kept | gone | damaged
+
+test "just the blocks that a slow model can rebuild are rebuilt" (fates: [Fate; 11], slots: u8) {
+  var picture = "", marks = ""
+  for cell, fate in fates {
+    server = ["a1", "b1", "c1", "d1"][(cell / 4 + cell % 4) % 4]
+    picture += match fate {
+      :kept | :also_kept => "{server} "
+      :gone => "{server.upper_ascii()} "
+      :damaged => "{server}! "
+    }
+
+    marks += if fate is :gone | :damaged { "x" } else { "." }
+    if cell % 4 == 3 { (picture, marks) = (picture + "/ ", marks + " ") }
+  }
+
+  damage = drawn(marks)
+  lost = model_left_over(damage)
+  expected = damage.missing.keys().filter(cell => not lost.has(cell))
+  with_archive("a1 b1 c1 d1", [("m87", picture)], () => {
+    expect restripe("--verify --slots {slots % 4 + 1}").exit_code == if lost == [] { 0 } else { 3 }
+    expect Peers.uploads.map(upload => copy upload[4..8]).sorted()
+      == expected.map(cell => "r{cell / 4}c{cell % 4}")
   })
 }
 

@@ -19,6 +19,8 @@ pub shared type Racks {
   pub hung: Set<Text> = Set(),
   // These servers refuse every upload.
   pub full: Set<Text> = Set(),
+  // These accept an upload, and store something else.
+  pub garbling: Set<Text> = Set(),
   pub read_delays: Map<Text, Duration> = Map(),
 }
 
@@ -51,7 +53,7 @@ fn Racks.put(edit self, server: Str, name: Str, bytes: [u8]) -> FakeResponse {
   }
 
   if @full.has(server) { return FakeResponse { status: 507 } }
-  @held[(server, name)] = copy bytes
+  @held[(server, name)] = copy if @garbling.has(server) { "rubbish!".bytes } else { bytes }
   @uploads.push("{name} {server}")
   FakeResponse { status: 201 }
 }
@@ -99,6 +101,22 @@ pub fn Racks.add(edit self, observation: Str, picture: Str) -> Text {
   }
 
   "\{\"block_size\":8,\"blocks\":[{listed_rows.join(",")}]}"
+}
+
+// Whether each of an observation's blocks is intact on a server that this manifest lists for it.
+pub fn Racks.holds_all_of(self, observation: Str, manifest: Str) -> Bool {
+  listed = json.parse(manifest)
+  for name, block in @originals {
+    if block.observation != observation { continue }
+    var is_held = false
+    for entry in listed.at("blocks").item(block.row).item(block.column).at("copies").items() {
+      if @held.get((entry.at("server").text(), name)) == block.bytes { is_held = true }
+    }
+
+    if not is_held { return false }
+  }
+
+  true
 }
 
 // Returns the list of servers for "a1 b1=failed".
