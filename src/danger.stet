@@ -17,6 +17,9 @@ pub data Danger {
 
 // An observation that's lost can't be saved, so it waits for all those that can.
 pub fn Danger.outranks(self, other: Danger) -> Bool {
+  // One that a single loss would destroy never waits for one that could survive any single loss.
+  claim if not @is_lost and @critical > 0 and other.critical == 0 { result }
+
   if @is_lost != other.is_lost { return other.is_lost }
   if @critical != other.critical { return @critical > other.critical }
   @missing > other.missing

@@ -15,6 +15,10 @@ import ./report
 import ./storage
 import ./survey
 
+// Every upload goes through `Storage.store`, which takes only a verified block.
+claim never uses web.Client.upload except [storage.Storage.store]
+claim never uses storage.Storage.store except [repair.place_block]
+
 table Exit      | code: u8 {
   all_protected | 0
   some_readable | 1
@@ -39,6 +43,8 @@ fn lock_catalog(folder: Path) -> io.Lock {
 }
 
 fn run(given: Options) -> Exit {
+  claim if given.dry_run { storage.Storage.store never called and io.save never called }
+
   folder = given.catalog.path()
   (servers, store) = options.load_servers(given) catch e {
     fail Stop { exit: :cannot_start, message: e.reason }

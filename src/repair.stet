@@ -39,6 +39,16 @@ fn upload(store: Storage, place: Place, block: Verified) -> Status {
 
 // Tries one server after another, until one has the block or none is left.
 fn place_block(archive: Archive, job: Job, block: Verified) {
+  require block.record == job.observation.record(job.cell)
+
+  // Each upload goes to the server that was last reserved for it, and the manifest is saved first.
+  claim before Storage.store(_, server, sent) {
+    sent.record == block.record
+      and (last Board.reserve(job.id, job.cell, _) returned some(place) and place.server == server)
+      and save.calls.size == Board.reserve.calls.size
+      and save never failed
+  }
+
   while Board.reserve(job.id, job.cell, Clock.now()) is some(place) {
     // This comes first, so that a later run knows of the upload even if this one is killed.
     save(archive, job.id)
