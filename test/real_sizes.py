@@ -1,0 +1,80 @@
+#!/usr/bin/env python3
+"""Runs the built program against real sockets, with large inputs and with slow transfers."""
+
+import hashlib
+import json
+import os
+import subprocess
+import sys
+import time
+from pathlib import Path
+
+sys.dont_write_bytecode = True
+sys.path.insert(0, str(Path(__file__).resolve().parent.parent / "demo"))
+from toy_archive import Archive
+
+
+def repair(archive, *flags):
+    """Expects a full repair, and checks the result without the program's help."""
+    start = time.monotonic()
+    command = [os.environ["PROGRAM"], *archive.arguments(), *flags]
+    run = subprocess.run(command, capture_output=True, text=True, timeout=120)
+    print(f"{archive.folder}: {time.monotonic() - start:.1f} s")
+    assert run.returncode == 0, run.stdout[:2000] + run.stderr[-2000:]
+
+    for file in (archive.folder / "catalog").iterdir():
+        taken = set()
+        for r, row in enumerate(json.loads(file.read_text())["blocks"]):
+            for c, block in enumerate(row):
+                [server] = [copy["server"] for copy in block["copies"]]
+                contents = archive.held[server, f"{file.stem}.r{r}c{c}"]
+                assert hashlib.sha256(contents).hexdigest() == block["sha256"]
+                lines = {("row", r, server[:-1]), ("column", c, server[:-1])}
+                assert not lines & taken, f"{file.stem}.r{r}c{c} shares a rack"
+                taken |= lines
+
+
+def many_observations():
+    archive = Archive("many", racks=10)
+    for number in range(500):
+        archive.add(f"scan-{number}", rows=4, columns=4, size=256)
+    archive.list_servers(failed=["r0a", "r0b"])
+    repair(archive, "--slots", "16")
+
+
+def large_blocks():
+    archive = Archive("large", racks=4)
+    keys = archive.add("m87", rows=2, columns=2, size=32 << 20)
+    del archive.held[keys[0, 0]], archive.held[keys[0, 1]], archive.held[keys[1, 0]]
+    repair(archive, "--verify")
+
+
+def wide_grid_with_a_long_chain():
+    archive = Archive("wide", racks=36)
+    keys = archive.add("m87", rows=32, columns=32, size=256)
+    for at in range(32):
+        del archive.held[keys[at, at]], archive.held[keys[at, at + 1]]
+    repair(archive)
+
+
+def a_trickle_is_a_stall():
+    archive = Archive("trickle", racks=3)
+    keys = archive.add("m87", rows=2, columns=1, size=1 << 20)
+    del archive.held[keys[0, 0]]
+    archive.pace[keys[0, 1]] = (1, 0.05)  # This would take 14 hours.
+    repair(archive, "--stall", "500ms")
+
+
+def a_steady_read_may_outlast_the_timeout():
+    archive = Archive("steady", racks=3)
+    keys = archive.add("m87", rows=1, columns=1, size=4 << 20)
+    del archive.held[keys[0, 1]]
+    archive.pace[keys[0, 0]] = (64 << 10, 0.1)  # This takes 6 s, and there's no other direction.
+    repair(archive, "--timeout", "4s")
+
+
+many_observations()
+large_blocks()
+wide_grid_with_a_long_chain()
+a_trickle_is_a_stall()
+a_steady_read_may_outlast_the_timeout()
