@@ -9,12 +9,13 @@ pub table Status | words: Str {
   sound          | "sound"
   absent         | "gone"
   damaged        | "damaged"
+  unreadable     | "unreadable"
   unreachable    | "unreachable"
 }
 
 pub data BlockCopy {
   place: Place,
-  // Set when an upload begins or damage is found, and cleared once the copy has been read in full
+  // Set when an upload begins or a read goes wrong, and cleared once the copy has been read in full
   // and has matched its checksum. It's saved, so that a later run doesn't trust the copy either.
   doubted_since: Moment? = none,
   status: Status = :unchecked,
@@ -74,7 +75,9 @@ pub fn Copies.note(edit self, seen: BlockCopy, status: Status, now: Moment) {
     else return
   @all[at].status = status
   if status == :sound { @all[at].doubted_since = none }
-  if status == :damaged and @all[at].doubted_since is none { @all[at].doubted_since = now }
+  if status is :damaged | :unreadable and @all[at].doubted_since is none {
+    @all[at].doubted_since = now
+  }
 
   if @is_safe() { @all.retain(held => not held.is_gone_for_good(now)) }
 }

@@ -258,6 +258,18 @@ test "damage that can't be repaired is remembered, and forgiven if the block tur
   })
 }
 
+test "a block that can be listed but not read isn't counted on by the next run" {
+  with_archive("a1 b1=read_only c1=read_only", [("m87", "A1 b1 / c1")], () => {
+    Peers.on_bad_sectors.add("m87.r0c1")
+    for _ in 0..2 {
+      run = restripe()
+      expect run.exit_code == 1 and run.stdout.contains("r0c1 (unreadable on b1)")
+    }
+
+    expect Peers.uploads == ["m87.r0c0 a1"]
+  })
+}
+
 // Replaces a block and its recorded checksum, as if it had been archived wrongly.
 fn miswrite(server: Str, name: Str) {
   right = codec.hex(sha256.sha256(Peers.originals[name].bytes))

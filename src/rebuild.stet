@@ -33,7 +33,10 @@ fn Attempt.fetch(self, cell: Cell) -> Verified {
       }
     },
   ) catch trouble {
-    if not tasks.is_canceled() { board.note(@job, cell, source, survey.status_after(trouble)) }
+    if not tasks.is_canceled() {
+      board.note(@job, cell, source, survey.status_after_read(trouble))
+    }
+
     fail DeadEnd {}
   }
 }

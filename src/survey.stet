@@ -22,17 +22,18 @@ pub fn status_after(trouble: Trouble) -> Status {
   }
 }
 
+// A block on a failing disk may still look fine to a HEAD, so a failed read has to be remembered.
+pub fn status_after_read(trouble: Trouble) -> Status {
+  if trouble is :refused(500) | :timed_out { :unreadable } else { status_after(trouble) }
+}
+
 fn ask(store: Storage, observation: Observation, question: Question, reads_all: Bool) -> Status {
   server = question.held.place.server
   record = observation.record(question.cell)
-  {
-    if reads_all or question.held.doubted_since is not none {
-      store.verify(server, record)
-    } else {
-      store.look_for(server, record)
-    }
-  } catch trouble {
-    return status_after(trouble)
+  if reads_all or question.held.doubted_since is not none {
+    store.verify(server, record) catch trouble { return status_after_read(trouble) }
+  } else {
+    store.look_for(server, record) catch trouble { return status_after(trouble) }
   }
 
   :sound

@@ -17,6 +17,8 @@ pub shared type Racks {
   pub reads: List<Text> = [],
   // The survey gets no answer about these blocks.
   pub hung: Set<Text> = Set(),
+  // These can be listed, but not read.
+  pub on_bad_sectors: Set<Text> = Set(),
   // These servers refuse every upload.
   pub full: Set<Text> = Set(),
   // These accept an upload, and store something else.
@@ -37,6 +39,7 @@ pub Racks is Peers {
     if method == "HEAD" { return FakeResponse { binary_body: bytes } }
 
     @reads.push(name)
+    if @on_bad_sectors.has(name) { return FakeResponse { status: 500 } }
     FakeResponse { binary_body: bytes, delay_ms: (@read_delays.get(name) else 0s).ms() }
   }
 }
