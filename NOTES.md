@@ -19,3 +19,31 @@
 5. The catalog never forgets where a block may be, until that block is safe somewhere else.
 6. The report never calls an observation safer than it was found to be, and every block that can be
    rebuilt from a row or a column, and has a rack to go to, is rebuilt.
+
+## Other rules
+- "Merely readable" means that all the data can be read or worked out, but a block is missing, a
+  stripe's parity is wrong, or two blocks of a row or column came sharing a rack. Sound blocks are
+  never moved, and nothing is ever deleted from a server.
+- "Beyond repair" means that some data can't be worked out from the servers that answered.
+- Repairs begin once every server has answered the survey, or has been given up on.
+- Equally endangered observations go in the order of their files' names.
+- A slot goes to the next observation if the most endangered one is only waiting for other slots.
+- A block goes back to its own server if it can, then to its own rack, then to the server with the
+  fewest blocks. It passes over a rack that another missing block seems to need more. That's an
+  estimate, so with very few spare racks it may not find the best arrangement.
+- A block with no rack to go to is only rebuilt, in memory, when another repair needs it.
+- An upload counts once it has been read back. Each server is tried once a run for each block, and
+  one that fails ten uploads in a row gets no more in that run.
+- A call is attempted up to three times. A server that then also doesn't answer `HEAD URL/probe` is
+  given up on for the run. One that does answer it has no more of its timeouts retried.
+- A read that stalls and loses to the other direction doesn't count as a lost block.
+- A doubted copy is read in full by every run, and is trusted again once it matches.
+- Every listed copy keeps its rack from the rest of its row and column. It's struck off once it's
+  gone from its server and the block is sound elsewhere, but not within an hour of being doubted,
+  since an upload may still arrive.
+- A stripe's parity is only found to be wrong when a repair uses it, and only that run reports it.
+- One run at a time may repair a catalog. Others who edit manifests have to take the folder's flock.
+- An observation's name may only have ASCII letters, digits and `. _ + -`. Hidden files, and those
+  that don't end in `.json`, are ignored. A catalog with no usable manifest is an error.
+- If a manifest can't be saved, the run stops without a report.
+- No credentials are sent to the servers.
