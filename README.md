@@ -64,9 +64,10 @@ Proved:
 - A slot's job comes from an observation that no other with a repair ready outranks, by a ranking
   that's never stale. One that a single loss would destroy outranks any that could survive one.
   Counting those fatal losses, and finding which repairs are ready, are only tested.
-- A rack is reserved for a block exactly when no other block of its row or column is listed there.
-  Every upload goes to the server that was just reserved, after a call that saves the manifest.
-  What that call writes is only tested.
+- The check that's run on every placement refuses a rack exactly when another block of the row or
+  column is listed there. Every upload goes to the server that was just reserved for it, and the
+  call that saves the manifest comes in between. That the reservation makes that check, what the
+  save writes, and the choice among free racks are only tested.
 - Recording what a server has, or starting an upload, never drops a copy from a block's list,
   unless it was found to be gone and another was found to be sound.
 - The verdict is "fully protected" only if every block has a copy that was found to be sound.

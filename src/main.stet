@@ -16,6 +16,13 @@ import ./storage
 import ./survey
 
 // Every upload goes through `Storage.store`, which takes only a verified block.
+claim never uses web.Http.send except [
+  storage.Storage.look_for,
+  storage.Storage.verify,
+  storage.Storage.fetch,
+  storage.Storage.store,
+]
+
 claim never uses web.Client.upload except [storage.Storage.store]
 claim never uses storage.Storage.store except [repair.place_block]
 

@@ -49,6 +49,10 @@ fn place_block(archive: Archive, job: Job, block: Verified) {
       and save never failed
   }
 
+  claim before save(_, id) {
+    id == job.id and Board.reserve.calls.size == save.calls.size + 1
+  }
+
   while Board.reserve(job.id, job.cell, Clock.now()) is some(place) {
     // This comes first, so that a later run knows of the upload even if this one is killed.
     save(archive, job.id)
