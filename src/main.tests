@@ -198,6 +198,22 @@ test "a silent server is waited for once, and not for each of its blocks" {
   })
 }
 
+test "a server that goes silent during the survey doesn't count for the blocks it answered for" {
+  with_many("a1 b1 c1", 2, "a1 b1 / c1", () => {
+    Peers.hung.add("m1.r0c0")
+    Peers.hung.add("probe")
+    run = restripe("--dry-run")
+    expect run.exit_code == 1 and run.stdout == """
+      m0: merely readable
+        r0c0 (unreachable on a1) can be rebuilt from row 0
+      m1: merely readable
+        r0c0 (unreachable on a1) can be rebuilt from row 0
+      0 fully protected, 2 merely readable, 0 beyond repair
+
+      """
+  })
+}
+
 test "a hung disk doesn't condemn its server's other blocks" {
   with_many("a1 b1 c1 d1", 9, "a1 b1 / c1", () => {
     for number in 0..8 { Peers.hung.add("m{number}.r0c0") }
@@ -231,6 +247,15 @@ test "a full server is passed over, and soon isn't asked" {
     since = checkpoint()
     expect restripe("--slots 1").exit_code == 0
     expect since.outgoing_calls("PUT").count(call => call.peer == "a1") == 10
+  })
+}
+
+test "a server that fails every other upload is still asked" {
+  with_many("a1 b1 c1 d1", 22, "A1 b1 / c1", () => {
+    for number in 0..22 by 2 { Peers.refused.add(("a1", "m{number}.r0c0")) }
+    since = checkpoint()
+    expect restripe("--slots 1").exit_code == 0
+    expect since.outgoing_calls("PUT").count(call => call.peer == "a1") == 22
   })
 }
 

@@ -1,5 +1,5 @@
 import ./fleet { Server }
-import ./samples { laid_out, sample_fleet }
+import ./samples { laid_out, place, sample_fleet }
 
 const now = Moment.epoch()
 
@@ -10,8 +10,8 @@ fn schedule_of(pictures: [(Str, Str)], servers: Fleet = sample_fleet()) -> Sched
 fn Job.name(self) -> Text { @observation.record(@cell).name }
 
 fn Schedule.complete(edit self, job: Job) {
-  place = @reserve(job.id, job.cell, now) else panic("a job's block has a rack")
-  @note(job.id, job.cell, BlockCopy { place, was_sent: true }, :sound, now)
+  chosen = @reserve(job.id, job.cell, now) else panic("a job's block has a rack")
+  @note(job.id, job.cell, BlockCopy { place: chosen, was_sent: true }, :sound, now)
   @finish_job(job.id, job.cell)
 }
 
@@ -63,4 +63,33 @@ test "a block with no rack gets no job, and doesn't hold up the one that it unlo
 
   var schedule = schedule_of([("m87", "A1 B1 / c1")], Fleet(only_b))
   expect schedule.drain() == ["m87.r0c1"]
+}
+
+// Only `name` takes blocks.
+fn fleet_with_only(name: Str) -> Fleet {
+  Fleet(sample_fleet().servers.map(server => Server {
+    ..server,
+    state: if server.name == name { :active } else { :read_only },
+  }))
+}
+
+fn Schedule.fail_uploads(edit self, name: Str, count: Int) {
+  for _ in 0..count { @count_upload(place(name).server, false) }
+}
+
+test "a block gets no job once its only server has been closed, in any observation" {
+  (failures, repaired) = each((9, 2), (10, 0))
+  var schedule = schedule_of([("m87", "A1 b1 / c1"), ("vela", "A1 b1 / c1")], fleet_with_only("a1"))
+  schedule.fail_uploads("a1", failures)
+  expect schedule.drain().size == repaired
+}
+
+test "a server is closed by ten failures in a row of its own, and not by ten in all" {
+  (failures_since, repaired) = each((9, 1), (10, 0))
+  var schedule = schedule_of([("m87", "A1 b1 / c1")], fleet_with_only("a1"))
+  schedule.fail_uploads("a1", 9)
+  schedule.count_upload(place("a1").server, true)
+  schedule.fail_uploads("a2", 9)
+  schedule.fail_uploads("a1", failures_since)
+  expect schedule.drain().size == repaired
 }

@@ -21,6 +21,8 @@ pub shared type Racks {
   pub on_bad_sectors: Set<Text> = Set(),
   // These servers refuse every upload.
   pub full: Set<Text> = Set(),
+  // These servers refuse just these blocks.
+  pub refused: Set<(Text, Text)> = Set(),
   // These accept an upload, and store something else.
   pub garbling: Set<Text> = Set(),
   pub read_delays: Map<Text, Duration> = Map(),
@@ -55,7 +57,7 @@ fn Racks.put(edit self, server: Str, name: Str, bytes: [u8]) -> FakeResponse {
     }
   }
 
-  if @full.has(server) { return FakeResponse { status: 507 } }
+  if @full.has(server) or @refused.has((server, name)) { return FakeResponse { status: 507 } }
   @held[(server, name)] = copy if @garbling.has(server) { "rubbish!".bytes } else { bytes }
   @uploads.push("{name} {server}")
   FakeResponse { status: 201 }
