@@ -35,8 +35,18 @@ pub fn Grid.is_data(self, cell: Cell) -> Bool {
   @row_of(cell) < @rows and @column_of(cell) < @columns
 }
 
+// Whether this is one of the grid's stripes, and the block lies along it.
+pub spec fn Grid.holds(self, stripe: Stripe, cell: Cell) -> Bool {
+  match stripe {
+    :row(row) => row < @rows and cell / (@columns + 1) == row
+    :column(column) => column < @columns and cell % (@columns + 1) == column
+  }
+}
+
 // A data block is in two stripes, and a parity block in one.
 pub fn Grid.stripes_of(self, cell: Cell) -> List<Stripe> {
+  claim every stripe: Stripe { result.has(stripe) == @holds(stripe, cell) }
+
   var stripes = List<Stripe>()
   if @row_of(cell) < @rows { stripes.push(:row(@row_of(cell))) }
   if @column_of(cell) < @columns { stripes.push(:column(@column_of(cell))) }
