@@ -37,6 +37,12 @@ table Exit      | code: u8 {
 data Stop { exit: Exit, message: Text }
 
 fn exit_for(observations: [Observation]) -> Exit {
+  claim (result == :all_protected)
+    == every observation in observations { report.verdict(observation) == :protected }
+  claim (result == :some_lost)
+    == any observation in observations { report.verdict(observation) == :lost }
+  claim result is :all_protected | :some_readable | :some_lost
+
   verdicts = observations.map(observation => report.verdict(observation))
   if verdicts.has(:lost) { return :some_lost }
   if verdicts.has(:readable) { :some_readable } else { :all_protected }

@@ -40,9 +40,22 @@ pub fn Observation.record(self, cell: Cell) -> Record {
   }
 }
 
+pub spec fn Block.was_found(self) -> Bool {
+  any held in @copies.all { held.status == :sound }
+}
+
 pub fn Observation.damage(self) -> Damage {
+  claim result.grid == @grid and result.bad_stripes == @bad_stripes
+  claim every cell: Cell {
+    result.missing.has(cell) == (cell < @blocks.size and not @blocks[cell].was_found())
+  }
+
   var missing = Set<Cell>()
   for cell, block in @blocks {
+    invariant every other: Cell {
+      missing.has(other) == (other < cell and not @blocks[other].was_found())
+    }
+
     if not block.copies.is_safe() { missing.add(cell) }
   }
 
@@ -70,10 +83,60 @@ pub fn Observation.distrust(edit self, stripe: Stripe) { @bad_stripes.add(stripe
 // catalog may have come that way.
 pub data Clash { first: Cell, second: Cell, place: Place }
 
+pub spec fn Block.was_found_on(self, rack: Size) -> Bool {
+  any held in @copies.all { held.status == :sound and held.place.rack == rack }
+}
+
+// No two blocks of a row or a column were found on one rack.
+pub spec fn Observation.is_spread(self) -> Bool {
+  every cell in 0..@blocks.size { is_apart(self, cell, @blocks[cell].copies.all) }
+}
+
+// None of these copies of a block was found on the same rack as an earlier neighbor.
+spec fn is_apart(observation: Observation, cell: Int, copies: [BlockCopy]) -> Bool {
+  require cell <= observation.blocks.size
+
+  every held in copies {
+    every other in 0..cell {
+      if held.status == :sound and share_a_line(observation.grid, other, cell) {
+        not observation.blocks[other].was_found_on(held.place.rack)
+      }
+    }
+  }
+}
+
+spec fn was_seen(seen: Map<Size, List<Cell>>, rack: Size, cell: Cell) -> Bool {
+  seen.get(rack) is some(cells) and cells.has(cell)
+}
+
 pub fn Observation.clashes(self) -> List<Clash> {
+  claim result.is_empty() == @is_spread()
+
   var seen = Map<Size, List<Cell>>(), clashes = List<Clash>()
   for cell, block in @blocks {
-    for held in block.copies.sound() {
+    invariant every rack: Size {
+      every other: Cell {
+        was_seen(seen, rack, other) == (other < cell and @blocks[other].was_found_on(rack))
+      }
+    }
+
+    invariant clashes.is_empty()
+      == every other in 0..cell { is_apart(self, other, @blocks[other].copies.all) }
+
+    sound = block.copies.sound()
+    spec before = seen
+    spec was_spread = clashes.is_empty()
+    for at, held in sound {
+      invariant every rack: Size {
+        every other: Cell {
+          was_seen(seen, rack, other)
+            == (was_seen(before, rack, other)
+              or (other == cell and any done in sound[..at] { done.place.rack == rack }))
+        }
+      }
+
+      invariant clashes.is_empty() == (was_spread and is_apart(self, cell, sound[..at]))
+
       edit on_rack = seen.get_or_insert(held.place.rack, [])
       if on_rack.first_where(other => @grid.are_neighbors(other, cell)) is some(first) {
         clashes.push(Clash { first, second: cell, place: held.place })

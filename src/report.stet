@@ -1,7 +1,7 @@
 // Says how safe each observation is, and why.
 import ./danger
 import ./fleet { Fleet }
-import ./grid { Cell }
+import ./grid { Cell, Grid }
 import ./observation { Observation }
 
 // From worst to best.
@@ -11,17 +11,28 @@ pub table Verdict | words: Str {
   protected       | "fully protected"
 }
 
+spec fn is_data(grid: Grid, cell: Int) -> Bool {
+  cell / (grid.columns + 1) < grid.rows and cell % (grid.columns + 1) < grid.columns
+}
+
 pub fn verdict(observation: Observation) -> Verdict {
-  // Nothing is called fully protected unless every one of its blocks was found.
-  claim if result == :protected {
-    every block in observation.blocks {
-      any held in block.copies.all { held.status == :sound }
-    }
+  // Fully protected means that every block was found, no parity was wrong, and no rack is shared.
+  claim (result == :protected)
+    == ((every block in observation.blocks { block.was_found() })
+      and observation.bad_stripes.is_empty()
+      and observation.is_spread())
+
+  // Beyond repair means that some data wasn't found, and that no order of repairs brings it back.
+  claim (result == :lost) == any cell, block in observation.blocks {
+    is_data(observation.grid, cell)
+      and not block.was_found()
+      and not observation.damage().can_rebuild(cell)
   }
 
   is_whole = observation.blocks.all(block => block.copies.is_safe())
   if not is_whole {
-    return if danger.assess(observation.damage()).is_lost { :lost } else { :readable }
+    is_lost = observation.damage().beyond_repair().any(cell => observation.grid.is_data(cell))
+    return if is_lost { :lost } else { :readable }
   }
 
   is_flawless = observation.bad_stripes.is_empty() and observation.clashes().is_empty()
