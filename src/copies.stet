@@ -24,6 +24,16 @@ pub data BlockCopy {
 }
 
 pub type Copies { pub readonly all: List<BlockCopy> }
+  // A place that this run has uploaded to is never forgotten, whatever is found there.
+  claim every method {
+    every before in old @all {
+      if before.was_sent { @lists_upload(before.place) }
+    }
+  }
+
+pub spec fn Copies.lists_upload(self, place: Place) -> Bool {
+  any held in @all { held.place == place and held.was_sent }
+}
 
 pub fn Copies.new(take all: List<BlockCopy>) -> Copies { Copies { all } }
 
@@ -49,7 +59,8 @@ pub fn Copies.is_uploading(self) -> Bool {
 
 // Lists the place before anything is uploaded to it.
 pub fn Copies.begin_upload(edit self, place: Place, now: Moment) {
-  claim any held in @all { held.place == place }
+  claim @all.has(BlockCopy { place, doubted_since: now, status: :unchecked, was_sent: true })
+  claim every held in @all { held.place == place or (old @all).has(held) }
   claim every before in old @all {
     any held in @all { held.place == before.place }
   }
@@ -69,6 +80,19 @@ pub fn Copies.note(edit self, seen: BlockCopy, status: Status, now: Moment) {
     (any held in @all { held.place == before.place })
       or ((any held in @all { held.status == :sound })
         and (before.status == :absent or (before.place == seen.place and status == :absent)))
+  }
+
+  // An earlier run's upload keeps its place for an hour, since it may still be on its way.
+  claim every before in old @all {
+    if before.doubted_since is some(since) and now - since < 1h {
+      any held in @all { held.place == before.place }
+    }
+  }
+
+  claim every held in @all {
+    any before in old @all {
+      before.place == held.place and before.was_sent == held.was_sent
+    }
   }
 
   at = @all.find_where(held => held.place == seen.place and held.was_sent == seen.was_sent)

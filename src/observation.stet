@@ -19,6 +19,40 @@ pub type Observation {
   // This run has changed something that the manifest records.
   pub readonly is_changed: Bool = false,
 }
+  // No other block of its row or column is listed on a rack that a block was sent to.
+  claim every cell, block in @blocks {
+    every held in block.copies.all {
+      if held.was_sent { is_free(@grid, @blocks, cell, held.place.rack) }
+    }
+  }
+
+  claim @is_changed or every block in @blocks {
+    every held in block.copies.all { not held.was_sent }
+  }
+
+  claim every method { @follows(old self) }
+
+// No other block of this one's row or column is listed on that rack.
+pub spec fn is_free(grid: Grid, blocks: [Block], cell: Int, rack: Size) -> Bool {
+  every other, block in blocks {
+    if share_a_line(grid, cell, other) {
+      every held in block.copies.all { held.place.rack != rack }
+    }
+  }
+}
+
+// It has the same blocks and checksums as it had, and still lists every upload of this run.
+pub spec fn Observation.follows(self, earlier: Observation) -> Bool {
+  @name == earlier.name
+    and @grid == earlier.grid
+    and @block_size == earlier.block_size
+    and @blocks.size == earlier.blocks.size
+    and every cell, block in earlier.blocks {
+      @blocks[cell].checksum == block.checksum and every held in block.copies.all {
+        if held.was_sent { @blocks[cell].copies.lists_upload(held.place) }
+      }
+    }
+}
 
 pub fn Observation.new(
   name: Str,
@@ -28,6 +62,9 @@ pub fn Observation.new(
   take other_fields: json.Unknown = json.Unknown.empty(),
 ) -> Observation {
   require blocks.size == grid.size()
+  proved require every block in blocks {
+    every held in block.copies.all { not held.was_sent }
+  }
 
   Observation { name, grid, block_size, blocks, other_fields }
 }
@@ -162,15 +199,8 @@ pub fn Observation.taken_racks(self, cell: Cell) -> Set<Size> {
 // Lists `place` for this block, unless its rack is taken. It has the last word on every placement.
 pub fn Observation.reserve(edit self, cell: Cell, place: Place, now: Moment) -> Bool {
   // It's refused exactly when another block of the row or the column is listed on that rack.
-  claim result == every other, block in old @blocks {
-    if share_a_line(@grid, cell, other) {
-      every held in block.copies.all { held.place.rack != place.rack }
-    }
-  }
-
-  claim if result {
-    any held in @blocks[cell].copies.all { held.place == place }
-  }
+  claim result == is_free(@grid, old @blocks, cell, place.rack)
+  claim if result { @blocks[cell].copies.lists_upload(place) }
 
   for other, block in @blocks {
     if @grid.are_neighbors(cell, other) and block.copies.may_be_on(place.rack) { return false }

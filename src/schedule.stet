@@ -4,7 +4,7 @@ import ./damage { Step }
 import ./danger { Danger }
 import ./fleet { Fleet, Place, ServerId }
 import ./grid { Cell, Stripe }
-import ./observation { Observation }
+import ./observation { Observation, is_free }
 import ./placement
 
 const max_failed_uploads = 10
@@ -29,6 +29,11 @@ pub type Schedule {
   failures: Map<ServerId, Int> = Map(),
   down: Set<ServerId> = Set(),
 }
+  // Whatever the other slots do, a reservation stays listed.
+  claim every method except [change] {
+    @entries.size == old @entries.size
+      and every id, entry in old @entries { @entries[id].observation.follows(entry.observation) }
+  }
 
 pub fn Schedule.new(take observations: List<Observation>, servers: Fleet) -> Schedule {
   open = servers.all_places().filter(place => servers.servers[place.server].state == :active)
@@ -134,6 +139,12 @@ pub fn Schedule.distrust(edit self, id: Id, stripe: Stripe) {
 
 // Chooses a server for a block and takes its rack in one step, so that no other job can.
 pub fn Schedule.reserve(edit self, id: Id, cell: Cell, now: Moment) -> Place? {
+  claim if result is some(place) {
+    before = (old @entries)[id].observation
+    is_free(before.grid, before.blocks, cell, place.rack)
+      and @entries[id].observation.blocks[cell].copies.lists_upload(place)
+  }
+
   place = try placement.propose(@entries[id].observation, cell, @open, @load)
   @change(id, observation => {
     if not observation.reserve(cell, place, now) { panic("a taken rack was proposed") }
@@ -164,4 +175,8 @@ pub fn Schedule.lose_server(edit self, server: ServerId, now: Moment) {
   }
 }
 
-pub fn Schedule.observation(self, id: Id) -> Observation { @entries[id].observation }
+pub fn Schedule.observation(self, id: Id) -> Observation {
+  claim identical(result, @entries[id].observation)
+
+  @entries[id].observation
+}
