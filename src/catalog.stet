@@ -27,6 +27,12 @@ pub fn load(folder: Path, servers: Fleet) -> (List<Observation>, List<Skipped>) 
 }
 
 pub fn save(folder: Path, observation: Observation, servers: Fleet) {
+  claim if succeeds {
+    any io.save(_, text, is_durable) returned _ {
+      is_durable and text == manifest.format(observation, servers)
+    }
+  }
+
   io.save("{folder}/{observation.name}.json", manifest.format(observation, servers))
 }
 

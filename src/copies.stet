@@ -31,6 +31,10 @@ pub type Copies { pub readonly all: List<BlockCopy> }
     }
   }
 
+pub spec fn Copies.lists(self, place: Place) -> Bool {
+  any held in @all { held.place == place }
+}
+
 pub spec fn Copies.lists_upload(self, place: Place) -> Bool {
   any held in @all { held.place == place and held.was_sent }
 }
@@ -61,9 +65,7 @@ pub fn Copies.is_uploading(self) -> Bool {
 pub fn Copies.begin_upload(edit self, place: Place, now: Moment) {
   claim @all.has(BlockCopy { place, doubted_since: now, status: :unchecked, was_sent: true })
   claim every held in @all { held.place == place or (old @all).has(held) }
-  claim every before in old @all {
-    any held in @all { held.place == before.place }
-  }
+  claim every before in old @all { @lists(before.place) }
 
   sent = BlockCopy { place, doubted_since: now, was_sent: true }
   if @all.find_where(held => held.place == place) is some(at) {
@@ -77,16 +79,14 @@ pub fn Copies.begin_upload(edit self, place: Place, now: Moment) {
 pub fn Copies.note(edit self, seen: BlockCopy, status: Status, now: Moment) {
   // A place is forgotten only if the block is gone from it, and is safe somewhere else.
   claim every before in old @all {
-    (any held in @all { held.place == before.place })
+    @lists(before.place)
       or ((any held in @all { held.status == :sound })
         and (before.status == :absent or (before.place == seen.place and status == :absent)))
   }
 
   // An earlier run's upload keeps its place for an hour, since it may still be on its way.
   claim every before in old @all {
-    if before.doubted_since is some(since) and now - since < 1h {
-      any held in @all { held.place == before.place }
-    }
+    if before.doubted_since is some(since) and now - since < 1h { @lists(before.place) }
   }
 
   claim every held in @all {

@@ -26,6 +26,10 @@ claim never uses web.Http.send except [
 claim never uses web.Client.upload except [storage.Storage.store]
 claim never uses storage.Storage.store except [repair.place_block]
 
+// The only file that's written is a manifest, by the saves that take turns.
+claim never uses files except [files.read, catalog.save, catalog.lock]
+claim never uses catalog.save except [repair.save]
+
 table Exit      | code: u8 {
   all_protected | 0
   some_readable | 1

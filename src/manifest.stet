@@ -53,6 +53,11 @@ fn parse_block(name: Str, entry: BlockEntry, servers: Fleet) -> Block {
 }
 
 pub fn parse(name: Str, source: [u8], servers: Fleet) -> Observation {
+  // Nothing counts as found until this run has asked its server.
+  claim if succeeds {
+    every block in result.blocks { not block.was_found() }
+  }
+
   if not is_plain(name) {
     fail Invalid { reason: "a name may only have ASCII letters, digits and . _ + -" }
   }
@@ -72,22 +77,43 @@ pub fn parse(name: Str, source: [u8], servers: Fleet) -> Observation {
   Observation(name, grid, manifest.block_size, blocks, manifest.rest)
 }
 
-pub fn format(observation: Observation, servers: Fleet) -> Text {
-  entries = observation.blocks.map(block => BlockEntry {
+spec fn describes(entry: BlockEntry, block: Block, servers: Fleet) -> Bool {
+  entry.copies.size == block.copies.all.size and every at, held in block.copies.all {
+    entry.copies[at].doubted_since == held.doubted_since
+      and servers.servers.get(held.place.server) is some(server)
+      and entry.copies[at].server == server.name
+  }
+}
+
+fn entry_of(block: Block, servers: Fleet) -> BlockEntry {
+  claim describes(result, block, servers)
+
+  BlockEntry {
     sha256: codec.hex(block.checksum),
     copies: block.copies.all.map(held => CopyEntry {
       server: servers.name_of(held.place),
       doubted_since: held.doubted_since,
     }),
-  })
+  }
+}
 
+fn manifest_of(observation: Observation, servers: Fleet) -> Manifest {
+  // Read row by row, it lists the server of every copy of every block, with any doubt about it.
+  spec listed = result.blocks.flat_map(row => row)
+  claim listed.size == observation.blocks.size
+    and every cell, block in observation.blocks { describes(listed[cell], block, servers) }
+
+  entries = observation.blocks.map(block => entry_of(block, servers))
   var rows = List<List<BlockEntry>>()
-  for row in entries.chunks(observation.grid.columns + 1) { rows.push(copy row) }
-  manifest = Manifest {
-    block_size: observation.block_size,
-    blocks: rows,
-    rest: observation.other_fields,
+  for row in entries.chunks(observation.grid.columns + 1) {
+    invariant rows.flat_map(done => done) + _rest.remaining().flat_map(left => left) == entries
+
+    rows.push(copy row)
   }
 
-  json.pretty(json.encode(manifest)) + "\n"
+  Manifest { block_size: observation.block_size, blocks: rows, rest: observation.other_fields }
+}
+
+pub fn format(observation: Observation, servers: Fleet) -> Text {
+  json.pretty(json.encode(manifest_of(observation, servers))) + "\n"
 }

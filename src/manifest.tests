@@ -26,6 +26,30 @@ test "a manifest is read, and saved with nothing lost" {
   expect format(m87, sample_fleet()).words().list().join("") == smallest.words().list().join("")
 }
 
+type Side = Size where 1 <= it <= 4
+
+test "a reservation reads back from the saved text" (
+  rows: Side,
+  columns: Side,
+  picks: List<(u8, u8)>,
+) {
+  (grid, servers) = (Grid { rows, columns }, sample_fleet())
+  places = servers.all_places()
+  blocks =
+    List.filled_by(grid.size(), cell => Block { checksum: [u8(cell); 32], copies: Copies([]) })
+  var m87 = Observation("m87", grid, 4, blocks)
+  for at, (cell, server) in picks {
+    _ = m87.reserve(Int(cell) % grid.size(), places[Int(server) % places.size], Moment.from_ms(at))
+  }
+
+  saved = parse("m87", format(m87, servers), servers)
+  expect saved.grid == grid and saved.block_size == 4
+  for cell, block in m87.blocks {
+    expect saved.blocks[cell].checksum == block.checksum
+    expect saved.blocks[cell].copies.listing() == block.copies.listing()
+  }
+}
+
 test "each mistake is named" {
   expect problem(smallest, name: "J0437-4715") == "none"
   expect problem(smallest, name: "a b").starts_with("a name may only have")

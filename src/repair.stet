@@ -7,7 +7,7 @@ import ./catalog
 import ./copies { BlockCopy, Status }
 import ./fleet { Fleet, Place }
 import ./messages { progress }
-import ./observation { Observation }
+import ./observation { Observation, is_free }
 import ./rebuild
 import ./schedule { Id, Job, Schedule }
 import ./storage { Storage }
@@ -18,10 +18,12 @@ pub data Archive { folder: Path, servers: Fleet, store: Storage, stall: Duration
 // Saves take turns, or an older manifest could be the last to reach the disk.
 shared port Saving = Semaphore
 
-fn save(archive: Archive, id: Id) {
+// Returns the observation as the catalog now has it.
+fn save(archive: Archive, id: Id) -> Observation {
   semaphore.with_permit(Saving, () => {
     latest = Board.observation(id)
     if latest.is_changed { catalog.save(archive.folder, latest, archive.servers) }
+    latest
   })
 }
 
@@ -49,13 +51,26 @@ fn place_block(archive: Archive, job: Job, block: Verified) {
       and save never failed
   }
 
+  // The manifest that was saved lists that server for this block, on a rack that's free.
+  claim before Storage.store(_, server, _) {
+    last catalog.save(_, saved, _) returned _
+      and saved.name == job.observation.name
+      and job.cell < saved.blocks.size
+      and any held in saved.blocks[job.cell].copies.all {
+        held.place.server == server and is_free(saved.grid, saved.blocks, job.cell, held.place.rack)
+      }
+  }
+
   claim before save(_, id) {
     id == job.id and Board.reserve.calls.size == save.calls.size + 1
   }
 
   while Board.reserve(job.id, job.cell, Clock.now()) is some(place) {
     // This comes first, so that a later run knows of the upload even if this one is killed.
-    save(archive, job.id)
+    saved = save(archive, job.id)
+    if saved.name != job.observation.name or not saved.blocks[job.cell].copies.was_sent_to(place) {
+      panic("a reservation stays listed")
+    }
 
     status = upload(archive.store, place, block)
     board.note(job, job.cell, BlockCopy { place, was_sent: true }, status)
@@ -73,7 +88,7 @@ fn run_slot(archive: Archive) {
     }
 
     board.finish(job)
-    save(archive, job.id)
+    _ = save(archive, job.id)
   }
 }
 
@@ -85,7 +100,7 @@ pub fn run(
 ) -> List<Observation> {
   count = observations.size
   with Board = Schedule(observations, archive.servers), Saving = Semaphore.new(1) {
-    for id in 0..count { save(archive, id) }
+    for id in 0..count { _ = save(archive, id) }
     tasks.each_index(slots, _ => run_slot(archive))
     List.filled_by(count, id => Board.observation(id))
   }
