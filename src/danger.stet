@@ -20,9 +20,19 @@ pub fn Danger.outranks(self, other: Danger) -> Bool {
   // One that a single loss would destroy never waits for one that could survive any single loss.
   claim if not @is_lost and @critical > 0 and other.critical == 0 { result }
 
+  // Those that can be saved go first, then those with more critical blocks, then more missing ones.
+  claim result
+    == ((not @is_lost, @critical, @missing) > (not other.is_lost, other.critical, other.missing))
+
   if @is_lost != other.is_lost { return other.is_lost }
   if @critical != other.critical { return @critical > other.critical }
   @missing > other.missing
+}
+
+// The ranking has no circle, so some observation always comes first, and the report can be sorted.
+pub proof fn ranking_is_an_order(a: Danger, b: Danger, c: Danger) {
+  claim if a == b { not a.outranks(b) } else { a.outranks(b) != b.outranks(a) }
+  claim if a.outranks(b) and b.outranks(c) { a.outranks(c) }
 }
 
 const ground = 0
@@ -65,6 +75,8 @@ pub fn assess(damage: Damage) -> Danger {
 // Of these missing blocks, returns the first in the largest cluster of losses, since it's clusters
 // that make blocks critical.
 pub fn weakest(damage: Damage, cells: [Cell]) -> Cell? {
+  claim if result is some(cell) { cells.has(cell) } else { cells.is_empty() }
+
   var (clusters, _) = join_missing(damage)
   var cluster_of = Map<Cell, Size>(), sizes = Map<Size, Int>()
   for cell in damage.missing {

@@ -29,6 +29,10 @@ pub type Schedule {
   failures: Map<ServerId, Int> = Map(),
   down: Set<ServerId> = Set(),
 }
+  claim every entry in @entries {
+    entry.ready == ready_block(entry.observation, entry.in_progress, @open)
+  }
+
   // Whatever the other slots do, a reservation stays listed.
   claim every method except [change] {
     @entries.size == old @entries.size
@@ -67,9 +71,8 @@ fn ready_block(observation: Observation, in_progress: Set<Cell>, open: [Place]) 
   danger.weakest(damage, unlocked.keys())
 }
 
-fn Schedule.find_ready(edit self, id: Id) {
-  edit entry = @entries[id]
-  entry.ready = ready_block(entry.observation, entry.in_progress, @open)
+fn Entry.find_ready(edit self, open: [Place]) {
+  @ready = ready_block(@observation, @in_progress, open)
 }
 
 // Every change to an observation goes through here, so that it's ranked again.
@@ -77,7 +80,7 @@ fn Schedule.change(edit self, id: Id, f: fn(edit Observation)) {
   edit entry = @entries[id]
   f(edit entry.observation)
   entry.danger = danger.assess(entry.observation.damage())
-  @find_ready(id)
+  entry.find_ready(@open)
 }
 
 fn most_endangered(entries: [Entry]) -> Id? {
@@ -103,19 +106,29 @@ pub fn Schedule.start_job(edit self) -> Job? {
   // No observation that has a repair to start is more endangered than the one that gets the slot.
   claim if result is some(job) {
     every entry in old @entries {
-      if entry.ready is not none {
+      if ready_block(entry.observation, entry.in_progress, old @open) is not none {
         not danger.assess(entry.observation.damage())
           .outranks(danger.assess(job.observation.damage()))
       }
     }
   }
 
-  claim (result is none) == every entry in old @entries { entry.ready is none }
+  claim (result is none) == every entry in old @entries {
+    ready_block(entry.observation, entry.in_progress, old @open) is none
+  }
+
+  // The job is for that observation's ready block, which no other slot has.
+  claim if result is some(job) {
+    job.id < @entries.size
+      and identical(job.observation, (old @entries)[job.id].observation)
+      and ready_block(job.observation, (old @entries)[job.id].in_progress, old @open) == job.cell
+      and @entries[job.id].in_progress.has(job.cell)
+  }
 
   id = try most_endangered(@entries)
   cell = @entries[id].ready else panic("only an entry with a ready block is chosen")
   @entries[id].in_progress.add(cell)
-  @find_ready(id)
+  @entries[id].find_ready(@open)
   @running += 1
   Job { id, cell, observation: @entries[id].observation }
 }
@@ -123,7 +136,7 @@ pub fn Schedule.start_job(edit self) -> Job? {
 // If the block is still missing, it's offered again for as long as there's a way left to try.
 pub fn Schedule.finish_job(edit self, id: Id, cell: Cell) {
   @entries[id].in_progress.swap_remove(cell)
-  @find_ready(id)
+  @entries[id].find_ready(@open)
   @running -= 1
 }
 
@@ -157,11 +170,18 @@ pub fn Schedule.reserve(edit self, id: Id, cell: Cell, now: Moment) -> Place? {
 fn Schedule.close(edit self, server: ServerId) {
   if not @open.any(place => place.server == server) { return }
   @open.retain(place => place.server != server)
-  for id in 0..@entries.size { @find_ready(id) }
+  for edit entry in @entries { entry.find_ready(@open) }
 }
 
 // A server that keeps failing uploads, as a full one does, is offered no more.
 pub fn Schedule.count_upload(edit self, server: ServerId, is_stored: Bool) {
+  spec in_a_row = if is_stored { 0 } else { ((old @failures).get(server) else 0) + 1 }
+  claim every id: ServerId {
+    @failures.get(id) == if id == server { in_a_row } else { (old @failures).get(id) }
+  }
+
+  claim @open == (old @open).filter(place => place.server != server or in_a_row < 10)
+
   edit failures = @failures.get_or_insert(server, 0)
   failures = if is_stored { 0 } else { failures + 1 }
   if failures >= max_failed_uploads { @close(server) }
