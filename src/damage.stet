@@ -54,6 +54,16 @@ pub fn Damage.usable_stripes(self, cell: Cell) -> List<Stripe> {
 
 // The other missing blocks of a step's stripe, which have to be rebuilt before it.
 pub fn Damage.needs(self, step: Step) -> List<Cell> {
+  claim if @covers(step.stripe, step.cell) {
+    every cell: Cell {
+      if cell < @grid.exact_size() {
+        result.has(cell) == (cell != step.cell and @lacks([], step.stripe, cell))
+      }
+    }
+  }
+
+  claim every cell in result { @missing.has(cell) }
+
   @grid.cells_of(step.stripe).filter(cell => cell != step.cell and @missing.has(cell))
 }
 

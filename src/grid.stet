@@ -23,6 +23,9 @@ pub fn Stripe.name(self) -> Text {
 
 pub fn Grid.size(self) -> Size { (@rows + 1) * (@columns + 1) - 1 }
 
+// The same, for claims, in which it can't overflow.
+pub spec fn Grid.exact_size(self) -> Int { @rows * @columns + @rows + @columns }
+
 pub fn Grid.cell(self, row: Size, column: Size) -> Cell { row * (@columns + 1) + column }
 
 pub fn Grid.row_of(self, cell: Cell) -> Size { cell / (@columns + 1) }
@@ -54,8 +57,25 @@ pub fn Grid.stripes_of(self, cell: Cell) -> List<Stripe> {
 }
 
 pub fn Grid.cells_of(self, stripe: Stripe) -> List<Cell> {
+  claim if stripe is :row(row) {
+    every cell: Cell { result.has(cell) == (cell / (@columns + 1) == row) }
+  }
+
+  claim if stripe is :column(column) and column <= @columns {
+    every cell: Cell {
+      result.has(cell) == (cell % (@columns + 1) == column and cell / (@columns + 1) <= @rows)
+    }
+  }
+
   match stripe {
-    :row(row) => List.filled_by(@columns + 1, column => @cell(row, column))
+    :row(row) => {
+      cells = List.filled_by(@columns + 1, column => @cell(row, column))
+      prove every cell: Cell {
+        if cell / (@columns + 1) == row { cells[cell % (@columns + 1)] == cell }
+      }
+
+      cells
+    }
     :column(column) => List.filled_by(@rows + 1, row => @cell(row, column))
   }
 }
@@ -66,6 +86,10 @@ pub fn Grid.are_neighbors(self, a: Cell, b: Cell) -> Bool {
 }
 
 pub fn Grid.neighbors(self, cell: Cell) -> List<Cell> {
+  claim every other: Cell {
+    result.has(other) == (other < @exact_size() and @are_neighbors(cell, other))
+  }
+
   lines = @cells_of(:row(@row_of(cell))) + @cells_of(:column(@column_of(cell)))
   lines.filter(other => other != cell and other < @size())  // The corner has no block.
 }

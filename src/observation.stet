@@ -19,6 +19,8 @@ pub type Observation {
   // This run has changed something that the manifest records.
   pub readonly is_changed: Bool = false,
 }
+  claim @blocks.size == @grid.exact_size()
+
   // No other block of its row or column is listed on a rack that a block was sent to.
   claim every cell, block in @blocks {
     every held in block.copies.all {
@@ -39,6 +41,13 @@ pub spec fn is_free(grid: Grid, blocks: [Block], cell: Int, rack: Size) -> Bool 
       every held in block.copies.all { held.place.rack != rack }
     }
   }
+}
+
+// This server's rack is free for the block, and this run hasn't tried the server for it yet.
+pub spec fn Observation.suits(self, cell: Cell, place: Place) -> Bool {
+  is_free(@grid, @blocks, cell, place.rack)
+    and @blocks.get(cell) is some(block)
+    and not block.copies.lists_upload(place)
 }
 
 // It has the same blocks and checksums as it had, and still lists every upload of this run.
@@ -188,9 +197,27 @@ pub fn Observation.clashes(self) -> List<Clash> {
 
 // The racks that hold, or may hold, another block of this one's row or column.
 pub fn Observation.taken_racks(self, cell: Cell) -> Set<Size> {
+  claim every rack: Size { result.has(rack) == not is_free(@grid, @blocks, cell, rack) }
+
   var racks = Set<Size>()
-  for other in @grid.neighbors(cell) {
-    for held in @blocks[other].copies.all { racks.add(held.place.rack) }
+  neighbors = @grid.neighbors(cell)
+  for at, other in neighbors {
+    invariant every rack: Size {
+      racks.has(rack) == any done in neighbors[..at] {
+        any held in @blocks[done].copies.all { held.place.rack == rack }
+      }
+    }
+
+    spec before = racks
+    for index, held in @blocks[other].copies.all {
+      invariant every rack: Size {
+        racks.has(rack)
+          == (before.has(rack)
+            or any done in @blocks[other].copies.all[..index] { done.place.rack == rack })
+      }
+
+      racks.add(held.place.rack)
+    }
   }
 
   racks

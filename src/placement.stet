@@ -5,12 +5,18 @@ import ./observation { Observation }
 
 // Of the `open` servers, those that are on a free rack and haven't been tried for this block.
 fn choices(observation: Observation, cell: Cell, open: [Place]) -> List<Place> {
+  claim every place: Place {
+    result.has(place) == (open.has(place) and observation.suits(cell, place))
+  }
+
   taken = observation.taken_racks(cell)
   copies = observation.blocks[cell].copies
   open.filter(place => not taken.has(place.rack) and not copies.was_sent_to(place))
 }
 
 pub fn has_room(observation: Observation, cell: Cell, open: [Place]) -> Bool {
+  claim result == any place in open { observation.suits(cell, place) }
+
   not choices(observation, cell, open).is_empty()
 }
 
@@ -23,8 +29,14 @@ fn preference(observation: Observation, cell: Cell, place: Place) -> Int {
   }
 }
 
-// Returns none only if the block has no room. `load` has how many blocks each server holds.
+// `load` has how many blocks each server holds.
 pub fn propose(observation: Observation, cell: Cell, open: [Place], load: [Int]) -> Place? {
+  claim if result is some(place) {
+    open.has(place) and observation.suits(cell, place)
+  } else {
+    every place in open { not observation.suits(cell, place) }
+  }
+
   ranked = choices(observation, cell, open)
     .sorted_by(place => (preference(observation, cell, place), load[place.server]))
 

@@ -152,6 +152,10 @@ pub fn Schedule.distrust(edit self, id: Id, stripe: Stripe) {
 
 // Chooses a server for a block and takes its rack in one step, so that no other job can.
 pub fn Schedule.reserve(edit self, id: Id, cell: Cell, now: Moment) -> Place? {
+  // A block is only turned away if no open server suits it.
+  claim (result is none)
+    == every place in old @open { not (old @entries)[id].observation.suits(cell, place) }
+  claim if result is some(place) { (old @open).has(place) }
   claim if result is some(place) {
     before = (old @entries)[id].observation
     is_free(before.grid, before.blocks, cell, place.rack)
