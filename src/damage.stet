@@ -46,6 +46,14 @@ pub spec fn Damage.can_rebuild(self, cell: Cell) -> Bool {
   }
 }
 
+pub spec fn Damage.can_rebuild_without(self, busy: Set<Cell>, cell: Cell) -> Bool {
+  any repairs: Repairs {
+    @is_workable(repairs.steps)
+      and rebuilds(repairs.steps, cell)
+      and every step in repairs.steps { not busy.has(step.cell) }
+  }
+}
+
 pub fn Damage.usable_stripes(self, cell: Cell) -> List<Stripe> {
   claim every stripe: Stripe { result.has(stripe) == @covers(stripe, cell) }
 
@@ -188,6 +196,69 @@ pub fn Damage.beyond_repair(self) -> List<Cell> {
   rebuilt = Set.of(plan.map(step => step.cell))
   prove every cell: Cell { rebuilt.has(cell) == rebuilds(plan, cell) }
   @missing.difference(rebuilt).keys().sorted()
+}
+
+// The `wanted` blocks that can be rebuilt without first rebuilding another of them, or a `busy`
+// one.
+pub fn Damage.first_of(self, wanted: Set<Cell>, busy: Set<Cell>) -> List<Cell> {
+  proved require every cell in @missing { cell < @grid.exact_size() }
+  proved require every cell in wanted { @missing.has(cell) }
+  claim every cell: Cell {
+    if result.has(cell) { wanted.has(cell) and @can_rebuild(cell) }
+  }
+
+  claim if result.is_empty() {
+    every cell: Cell {
+      if wanted.has(cell) { not @can_rebuild_without(busy, cell) }
+    }
+  }
+
+  plan = @plan(except: busy.union(wanted))
+  in_memory = Set.of(plan.map(step => step.cell))
+  prove every cell: Cell { in_memory.has(cell) == rebuilds(plan, cell) }
+  var first = List<Cell>()
+  for cell in wanted {
+    invariant every other: Cell {
+      if first.has(other) { wanted.has(other) and @can_rebuild(other) }
+    }
+
+    invariant every step: Step {
+      if first.is_empty() and wanted.has(step.cell) and not _rest.has(step.cell) {
+        not @allows(plan, step)
+      }
+    }
+
+    if @unlocked_step(cell, in_memory) is some(step) {
+      proof one_more_step(self, plan, step)
+      first.push(cell)
+    }
+  }
+
+  proof if first.is_empty() { needs_a_busy_one(self, plan, wanted, busy) }
+  first
+}
+
+// A step for this block whose stripe lacks nothing else, once the `rebuilt` blocks are back.
+fn Damage.unlocked_step(self, cell: Cell, rebuilt: Set<Cell>) -> Step? {
+  proved require every other in @missing { other < @grid.exact_size() }
+  claim if result is some(step) {
+    step.cell == cell and @is_unlocked(step.stripe, cell, rebuilt)
+  } else {
+    every stripe: Stripe { not @is_unlocked(stripe, cell, rebuilt) }
+  }
+
+  for stripe in @usable_stripes(cell) {
+    step = Step { cell, stripe }
+    if @needs(step).all(other => rebuilt.has(other)) { return step }
+  }
+
+  none
+}
+
+spec fn Damage.is_unlocked(self, stripe: Stripe, cell: Cell, rebuilt: Set<Cell>) -> Bool {
+  @covers(stripe, cell) and every other in @missing {
+    if other != cell and @covers(stripe, other) { rebuilt.has(other) }
+  }
 }
 
 // Returns a recipe for each direction in which this missing block can be rebuilt.

@@ -1,6 +1,5 @@
 // The state of a run, and the rule for which repair starts next. It does no input or output.
 import ./copies { BlockCopy, Status }
-import ./damage { Step }
 import ./danger { Danger }
 import ./fleet { Fleet, Place, ServerId }
 import ./grid { Cell, Stripe }
@@ -58,17 +57,40 @@ pub fn Schedule.new(take observations: List<Observation>, servers: Fleet) -> Sch
 // The block to rebuild next. It needs a rack to go to, and it waits for the repairs that unlock it.
 // But it doesn't wait for a block that has no rack, since its job can rebuild that in memory.
 fn ready_block(observation: Observation, in_progress: Set<Cell>, open: [Place]) -> Cell? {
+  claim if result is some(cell) {
+    observation.damage().can_rebuild(cell)
+      and not in_progress.has(cell)
+      and has_room(observation, cell, open)
+  }
+
+  // If there's none, each block that has room is beyond repair, or needs one that's in progress.
+  claim if result is none {
+    every cell: Cell {
+      if observation.damage().can_rebuild_without(in_progress, cell) {
+        not has_room(observation, cell, open)
+      }
+    }
+  }
+
   damage = observation.damage()
   wanted = damage.missing.filter(
     cell => not in_progress.has(cell) and placement.has_room(observation, cell, open)
   )
-  in_memory = Set.of(damage.plan(except: in_progress.union(wanted)).map(step => step.cell))
-  unlocked = wanted.filter(cell => {
-    damage.usable_stripes(cell)
-      .any(stripe => damage.needs(Step { cell, stripe }).all(other => in_memory.has(other)))
-  })
+  prove every cell in damage.missing {
+    if not in_progress.has(cell) and has_room(observation, cell, open) { wanted.has(cell) }
+  }
 
-  danger.weakest(damage, unlocked.keys())
+  prove every cell: Cell {
+    if damage.can_rebuild_without(in_progress, cell) {
+      damage.missing.has(cell) and not in_progress.has(cell)
+    }
+  }
+
+  danger.weakest(damage, damage.first_of(wanted, in_progress))
+}
+
+spec fn has_room(observation: Observation, cell: Cell, open: [Place]) -> Bool {
+  any place in open { observation.suits(cell, place) }
 }
 
 fn Entry.find_ready(edit self, open: [Place]) {
