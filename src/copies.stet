@@ -24,12 +24,20 @@ pub data BlockCopy {
 }
 
 pub type Copies { pub readonly all: List<BlockCopy> }
+  claim has_no_repeats(@all)
+
   // A place that this run has uploaded to is never forgotten, whatever is found there.
   claim every method {
     every before in old @all {
       if before.was_sent { @lists_upload(before.place) }
     }
   }
+
+pub spec fn has_no_repeats(all: [BlockCopy]) -> Bool {
+  every at, held in all {
+    every earlier in 0..at { all[earlier].place != held.place }
+  }
+}
 
 pub spec fn Copies.lists(self, place: Place) -> Bool {
   any held in @all { held.place == place }
@@ -39,7 +47,11 @@ pub spec fn Copies.lists_upload(self, place: Place) -> Bool {
   any held in @all { held.place == place and held.was_sent }
 }
 
-pub fn Copies.new(take all: List<BlockCopy>) -> Copies { Copies { all } }
+pub fn Copies.new(take all: List<BlockCopy>) -> Copies {
+  proved require has_no_repeats(all)
+
+  Copies { all }
+}
 
 // What the manifest records.
 pub fn Copies.listing(self) -> List<(Place, Moment?)> {
@@ -92,6 +104,15 @@ pub fn Copies.note(edit self, seen: BlockCopy, status: Status, now: Moment) {
   claim every held in @all {
     any before in old @all {
       before.place == held.place and before.was_sent == held.was_sent
+    }
+  }
+
+  // The copy that was seen gets this status, and the others stay as they were.
+  claim every held in @all {
+    if held.place == seen.place and held.was_sent == seen.was_sent {
+      held.status == status
+    } else {
+      (old @all).has(held)
     }
   }
 

@@ -14,12 +14,34 @@ pub type Place { pub readonly server: ServerId, pub readonly rack: Size }
 pub Place is Equal
 
 pub type Fleet { pub readonly servers: List<Server>, places: Map<Text, Place> }
+  // A name leads to its own server, and two servers have one rack number if they name one rack.
+  claim every name, place in @places {
+    place.server < @servers.size and @servers[place.server].name == name
+  }
+  claim every _, a in @places {
+    every _, b in @places {
+      (a.rack == b.rack) == (@servers.get(a.server)?.rack == @servers.get(b.server)?.rack)
+    }
+  }
 
 pub data DuplicateServer { name: Text }
 
 pub fn Fleet.new(take servers: List<Server>) -> Fleet {
   var racks = Map<Text, Size>(), places = Map<Text, Place>()
   for id, server in servers {
+    invariant every name, place in places {
+      place.server < id
+        and servers[place.server].name == name
+        and racks.get(servers[place.server].rack) == place.rack
+    }
+
+    invariant every _, number in racks { number < racks.size }
+    invariant every a, first in racks {
+      every b, second in racks {
+        if first == second { a == b }
+      }
+    }
+
     if places.has(server.name) { fail DuplicateServer { name: server.name } }
     if not racks.has(server.rack) { racks[server.rack] = racks.size }
     places[server.name] = Place { server: id, rack: racks[server.rack] }

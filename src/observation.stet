@@ -109,15 +109,57 @@ pub fn Observation.damage(self) -> Damage {
 }
 
 pub fn Observation.note(edit self, cell: Cell, seen: BlockCopy, status: Status, now: Moment) {
+  claim every other, block in old @blocks {
+    if other != cell { @blocks[other] == block }
+  }
+
+  claim every held in @blocks[cell].copies.all {
+    if held.place == seen.place and held.was_sent == seen.was_sent {
+      held.status == status
+    } else {
+      (old @blocks)[cell].copies.all.has(held)
+    }
+  }
+
   before = @blocks[cell].copies.listing()
   @blocks[cell].copies.note(seen, status, now)
   if @blocks[cell].copies.listing() != before { @is_changed = true }
 }
 
+pub spec fn Block.counts_on(self, server: ServerId) -> Bool {
+  any held in @copies.all { held.status == :sound and held.place.server == server }
+}
+
+pub spec fn Observation.counts_on(self, server: ServerId) -> Bool {
+  any block in @blocks { block.counts_on(server) }
+}
+
 // A server that has gone down no longer counts, even for the blocks that it was seen to have.
 pub fn Observation.lose_server(edit self, server: ServerId, now: Moment) {
+  claim not @counts_on(server)
+  claim every other: ServerId {
+    if @counts_on(other) { (old self).counts_on(other) }
+  }
+
   for cell in 0..@blocks.size {
-    for held in @blocks[cell].copies.sound() {
+    invariant @follows(old self)
+    invariant every done in 0..cell { not @blocks[done].counts_on(server) }
+    invariant every other: ServerId {
+      if @counts_on(other) { (old self).counts_on(other) }
+    }
+
+    sound = @blocks[cell].copies.sound()
+    for at, held in sound {
+      invariant @follows(old self)
+      invariant every done in 0..cell { not @blocks[done].counts_on(server) }
+      invariant every other: ServerId {
+        if @counts_on(other) { (old self).counts_on(other) }
+      }
+
+      invariant every left in @blocks[cell].copies.all {
+        if left.status == :sound and left.place.server == server { sound[at..].has(left) }
+      }
+
       if held.place.server == server { @note(cell, held, :unreachable, now) }
     }
   }

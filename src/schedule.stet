@@ -214,6 +214,12 @@ pub fn Schedule.count_upload(edit self, server: ServerId, is_stored: Bool) {
 }
 
 pub fn Schedule.lose_server(edit self, server: ServerId, now: Moment) {
+  claim @down.has(server)
+  claim if not (old @down).has(server) {
+    (every place in @open { place.server != server })
+      and every entry in @entries { not entry.observation.counts_on(server) }
+  }
+
   if not @down.add(server) { return }
   @close(server)
   for id in 0..@entries.size {

@@ -40,6 +40,13 @@ fn ask(store: Storage, observation: Observation, question: Question, reads_all: 
 }
 
 pub fn run(edit observations: [Observation], servers: Fleet, store: Storage, reads_all: Bool) {
+  // A server that was given up on counts for no block, even one that it had answered for.
+  claim if succeeds {
+    last Health.down_servers() returned down and every server in down {
+      every observation in observations { not observation.counts_on(server) }
+    }
+  }
+
   var by_server = List.filled(servers.servers.size, List<Question>())
   for at, observation in observations {
     for cell, block in observation.blocks {
@@ -68,7 +75,12 @@ pub fn run(edit observations: [Observation], servers: Fleet, store: Storage, rea
     }
   }
 
-  for server in Health.down_servers() {
+  down = Health.down_servers()
+  for at, server in down {
+    invariant every lost in down[..at] {
+      every observation in observations { not observation.counts_on(lost) }
+    }
+
     for edit observation in observations { observation.lose_server(server, now) }
   }
 }
