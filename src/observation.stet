@@ -32,7 +32,7 @@ pub type Observation {
     every held in block.copies.all { not held.was_sent }
   }
 
-  claim every method { @follows(old self) }
+  claim every method { @follows(old self) and @remembers(old self) }
 
 // No other block of this one's row or column is listed on that rack.
 pub spec fn is_free(grid: Grid, blocks: [Block], cell: Int, rack: Size) -> Bool {
@@ -63,6 +63,15 @@ pub spec fn Observation.follows(self, earlier: Observation) -> Bool {
     }
 }
 
+// It has forgotten no place of a block that wasn't found, either then or now.
+pub spec fn Observation.remembers(self, earlier: Observation) -> Bool {
+  @blocks.size == earlier.blocks.size and every cell, block in earlier.blocks {
+    if not block.was_found() and not @blocks[cell].was_found() {
+      every held in block.copies.all { @blocks[cell].copies.lists(held.place) }
+    }
+  }
+}
+
 pub fn Observation.new(
   name: Str,
   grid: Grid,
@@ -79,6 +88,8 @@ pub fn Observation.new(
 }
 
 pub fn Observation.record(self, cell: Cell) -> Record {
+  claim result.checksum == @blocks[cell].checksum and result.size == @block_size
+
   Record {
     name: "{@name}.{@grid.name_of(cell)}",
     size: @block_size,
@@ -142,7 +153,10 @@ pub fn Observation.lose_server(edit self, server: ServerId, now: Moment) {
   }
 
   for cell in 0..@blocks.size {
-    invariant @follows(old self)
+    invariant @follows(old self) and every other, block in old @blocks {
+      if not block.was_found() { @blocks[other] == block }
+    }
+
     invariant every done in 0..cell { not @blocks[done].counts_on(server) }
     invariant every other: ServerId {
       if @counts_on(other) { (old self).counts_on(other) }
@@ -150,7 +164,10 @@ pub fn Observation.lose_server(edit self, server: ServerId, now: Moment) {
 
     sound = @blocks[cell].copies.sound()
     for at, held in sound {
-      invariant @follows(old self)
+      invariant @follows(old self) and every other, block in old @blocks {
+        if not block.was_found() { @blocks[other] == block }
+      }
+
       invariant every done in 0..cell { not @blocks[done].counts_on(server) }
       invariant every other: ServerId {
         if @counts_on(other) { (old self).counts_on(other) }

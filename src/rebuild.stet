@@ -43,6 +43,9 @@ fn Attempt.fetch(self, cell: Cell) -> Verified {
 
 // Reads the rest of the stripe, all at once. `unlocked` has the missing blocks that it needs.
 fn Attempt.take_step(self, step: Step, unlocked: Map<Cell, Verified>) -> Verified {
+  // It has been checked against the catalog's record of this very block.
+  claim if succeeds { result.record == @job.observation.record(step.cell) }
+
   others = @job.observation.grid.cells_of(step.stripe).filter(cell => cell != step.cell)
   sources = tasks.map(others, cell => {
     if unlocked.get(cell) is some(block) { copy block } else { @fetch(cell) }
