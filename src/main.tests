@@ -6,6 +6,7 @@ import server/scenarios {
   CommandResult, PeerResponse, Peers, run_command, checkpoint, set_disk_fault, holds, read_file,
   set_peer, start_command, wait, write_file,
 }
+import ./damage { Damage }
 import ./pictures { drawn, model_left_over }
 import ./world { Racks, servers_file }
 
@@ -183,6 +184,15 @@ test "a stripe's blocks are read at once, and so are as many stripes as there ar
   })
 }
 
+test "a slot with nothing to do stays, and takes up a loss as soon as another slot finds it" {
+  with_archive("a1 b1 c1", [("m87", "A1 b1! c1 / b1 c1 a1 / c1 a1")], () => {
+    Peers.read_delays["m87.r1c0"] = 2s
+    Peers.read_delays["m87.r1c1"] = 2s
+    expect 2s <= timed_repair("--slots 2") < 3s
+    expect Peers.uploads.size == 2
+  })
+}
+
 // ## Bad servers
 
 fn with_many(servers: Str, count: Int, picture: Str, scene: fn()) {
@@ -268,6 +278,13 @@ fn is_whole(name: Str) -> Bool {
 test "a damaged block is never used, and is repaired too" {
   with_archive("a1 b1 c1", [("m87", "A1 b1! c1 / b1 c1 a1 / c1 a1")], () => {
     expect restripe().stdout.starts_with("m87: fully protected, 2 blocks rebuilt\n")
+    expect is_whole("m87")
+  })
+}
+
+test "a block whose row and column both fail is tried again once they've been repaired" {
+  with_archive("a1 b1 c1", [("m87", "A1 b1! c1 / b1! c1 a1 / c1 a1")], () => {
+    expect restripe("--slots {each(1, 4)}").stdout.starts_with("m87: fully protected, 3 blocks")
     expect is_whole("m87")
   })
 }
@@ -405,7 +422,8 @@ test "flaky servers break no rule" {
 
 type Fate = kept | also_kept | gone | damaged
 
-test "just the blocks that a slow model can rebuild are rebuilt" (fates: [Fate; 11], slots: u8) {
+// Returns the picture of these fates for `Racks.add`, and the damage that they amount to.
+fn grid_with(fates: [Fate; 11]) -> (Text, Damage) {
   var picture = "", marks = ""
   for cell, fate in fates {
     server = ["a1", "b1", "c1", "d1"][(cell / 4 + cell % 4) % 4]
@@ -419,13 +437,36 @@ test "just the blocks that a slow model can rebuild are rebuilt" (fates: [Fate; 
     if cell % 4 == 3 { (picture, marks) = (picture + "/ ", marks + " ") }
   }
 
-  damage = drawn(marks)
+  (picture, drawn(marks))
+}
+
+fn name_of(cell: Int) -> Text { "r{cell / 4}c{cell % 4}" }
+
+test "just the blocks that a slow model can rebuild are rebuilt" (fates: [Fate; 11], slots: u8) {
+  (picture, damage) = grid_with(fates)
   lost = model_left_over(damage)
   expected = damage.missing.keys().filter(cell => not lost.has(cell))
   with_archive("a1 b1 c1 d1", [("m87", picture)], () => {
     expect restripe("--verify --slots {slots % 4 + 1}").exit_code == if lost == [] { 0 } else { 3 }
     expect Peers.uploads.map(upload => copy upload[4..8]).sorted()
-      == expected.map(cell => "r{cell / 4}c{cell % 4}")
+      == expected.map(cell => name_of(cell))
+  })
+}
+
+test "damage that's only found on the way keeps no block from being rebuilt" (
+  fates: [Fate; 11],
+  slots: u8,
+) {
+  (picture, damage) = grid_with(fates)
+  lost = model_left_over(damage)
+  with_archive("a1 b1 c1 d1", [("m87", picture)], () => {
+    run = restripe("--slots {slots % 4 + 1}")
+    for cell, fate in fates {
+      if fate != :gone { continue }
+      is_rebuilt = Peers.uploads.any(upload => upload[4..8] == name_of(cell))
+      expect is_rebuilt == not lost.has(cell)
+      if not is_rebuilt { expect run.exit_code == 3 }
+    }
   })
 }
 

@@ -32,6 +32,14 @@ pub type Schedule {
     entry.ready == ready_block(entry.observation, entry.in_progress, @open)
   }
 
+  claim every entry in @entries {
+    if entry.ready is none and entry.in_progress.is_empty() {
+      is_finished(entry.observation, @open)
+    }
+  }
+
+  claim @running == @entries.sum(entry => entry.in_progress.size)
+
   // Whatever the other slots do, a reservation stays listed.
   claim every method except [change] {
     @entries.size == old @entries.size
@@ -72,7 +80,15 @@ fn ready_block(observation: Observation, in_progress: Set<Cell>, open: [Place]) 
     }
   }
 
+  claim if result is none and in_progress.is_empty() { is_finished(observation, open) }
+
   damage = observation.damage()
+  prove if in_progress.is_empty() {
+    every cell: Cell {
+      damage.can_rebuild(cell) == damage.can_rebuild_without(in_progress, cell)
+    }
+  }
+
   wanted = damage.missing.filter(
     cell => not in_progress.has(cell) and placement.has_room(observation, cell, open)
   )
@@ -91,6 +107,14 @@ fn ready_block(observation: Observation, in_progress: Set<Cell>, open: [Place]) 
 
 spec fn has_room(observation: Observation, cell: Cell, open: [Place]) -> Bool {
   any place in open { observation.suits(cell, place) }
+}
+
+// No block that can be rebuilt has a server to go to.
+spec fn is_finished(observation: Observation, open: [Place]) -> Bool {
+  opaque
+  every cell: Cell {
+    if observation.damage().can_rebuild(cell) { not has_room(observation, cell, open) }
+  }
 }
 
 fn Entry.find_ready(edit self, open: [Place]) {
@@ -147,6 +171,15 @@ pub fn Schedule.start_job(edit self) -> Job? {
       and @entries[job.id].in_progress.has(job.cell)
   }
 
+  // The work only runs out once no block that can be rebuilt has a server to go to.
+  claim if result is none and @running == 0 {
+    every entry in @entries { is_finished(entry.observation, @open) }
+  }
+
+  prove if @running == 0 {
+    every entry in @entries { entry.in_progress.is_empty() }
+  }
+
   id = try most_endangered(@entries)
   cell = @entries[id].ready else panic("only an entry with a ready block is chosen")
   @entries[id].in_progress.add(cell)
@@ -157,12 +190,19 @@ pub fn Schedule.start_job(edit self) -> Job? {
 
 // If the block is still missing, it's offered again for as long as there's a way left to try.
 pub fn Schedule.finish_job(edit self, id: Id, cell: Cell) {
+  require @entries[id].in_progress.has(cell)
+  claim not @entries[id].in_progress.has(cell)
+
   @entries[id].in_progress.swap_remove(cell)
   @entries[id].find_ready(@open)
   @running -= 1
 }
 
-pub fn Schedule.is_idle(self) -> Bool { @running == 0 }
+pub fn Schedule.is_idle(self) -> Bool {
+  claim result == every entry in @entries { entry.in_progress.is_empty() }
+
+  @running == 0
+}
 
 pub fn Schedule.note(edit self, id: Id, cell: Cell, seen: BlockCopy, status: Status, now: Moment) {
   @change(id, observation => observation.note(cell, seen, status, now))
