@@ -1,4 +1,4 @@
-import ./pictures { drawn, for_every_small_damage, model_left_over }
+import ./pictures { drawn, for_every_small_damage, large_damage, model_left_over }
 
 // Each step has to find the rest of its stripe in place.
 fn expect_workable(damage: Damage, steps: [Step]) {
@@ -35,16 +35,32 @@ test "a plan rebuilds all that the model does, in an order that works" {
   })
 }
 
-test "just the blocks that can be rebuilt have recipes, and they all work" {
-  for_every_small_damage(damage => {
-    lost = model_left_over(damage)
-    for cell in damage.missing {
-      recipes = damage.recipes(cell)
-      expect recipes.is_empty() == lost.has(cell)
-      for recipe in recipes {
-        expect recipe.last.cell == cell
-        expect_workable(damage, recipe.unlocking + [recipe.last])
-      }
+// A stall can only be got around if each direction that can work has a recipe.
+fn expect_a_recipe_for_each_direction(damage: Damage) {
+  lost = model_left_over(damage)
+  for cell in damage.missing {
+    recipes = damage.recipes(cell)
+    expect recipes.is_empty() == lost.has(cell)
+    for recipe in recipes {
+      expect recipe.last.cell == cell
+      expect_workable(damage, recipe.unlocking + [recipe.last])
     }
-  })
+
+    for stripe in damage.grid.stripes_of(cell) {
+      others = Set.of(damage.grid.stripes_of(cell).filter(other => other != stripe))
+      one_way = Damage { ..damage, bad_stripes: damage.bad_stripes.union(others) }
+      expect recipes.any(recipe => recipe.last.stripe == stripe)
+        == not model_left_over(one_way).has(cell)
+    }
+  }
+}
+
+test "just the blocks that can be rebuilt have recipes, and they all work" {
+  for_every_small_damage(expect_a_recipe_for_each_direction)
+}
+
+test "plans and recipes agree with the model on large grids" (seed: u64) {
+  damage = large_damage(seed)
+  expect damage.beyond_repair() == model_left_over(damage)
+  expect_a_recipe_for_each_direction(damage)
 }

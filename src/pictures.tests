@@ -1,4 +1,5 @@
 // Ways for tests to make damaged grids, and a slow model of what can be rebuilt in them.
+import random
 import ./damage { Damage }
 import ./grid { Cell, Grid, Stripe }
 
@@ -26,6 +27,18 @@ pub fn for_every_small_damage(check: fn(Damage)) {
       for bad in bad_choices { check(Damage { grid, missing, bad_stripes: Set.of(bad) }) }
     }
   }
+}
+
+// A grid of up to 12 by 12, with about as many losses as make long chains of repairs and then
+// loops.
+pub fn large_damage(seed: u64) -> Damage {
+  var rng = random.new(seed)
+  grid = Grid { rows: 1 + rng.below(12), columns: 1 + rng.below(12) }
+  var missing = Set<Cell>(), bad_stripes = Set<Stripe>()
+  for _ in 0..rng.below(grid.rows + grid.columns + 4) { missing.add(rng.below(grid.size())) }
+  if rng.below(4) == 0 { bad_stripes.add(:row(rng.below(grid.rows))) }
+  if rng.below(4) == 0 { bad_stripes.add(:column(rng.below(grid.columns))) }
+  Damage { grid, missing, bad_stripes }
 }
 
 // Fills in any row or column that lacks just one block, until none does, and returns what's left.
