@@ -21,12 +21,20 @@ fn Conditions.condition(self, server: ServerId) -> Condition { @by_server.get(se
 
 // Returns whether that's news.
 fn Conditions.worsen(edit self, server: ServerId, to: Condition) -> Bool {
+  // A server that was given up on isn't brought back by milder news, such as a stall.
+  claim Int(@condition(server)) == max(Int((old self).condition(server)), Int(to))
+  claim every other: ServerId {
+    other == server or @condition(other) == (old self).condition(other)
+  }
+
   if Int(to) <= Int(@condition(server)) { return false }
   @by_server[server] = to
   true
 }
 
 fn Conditions.down_servers(self) -> List<ServerId> {
+  claim every server: ServerId { result.has(server) == (@condition(server) == :down) }
+
   @by_server.keys().filter(server => @condition(server) == :down)
 }
 

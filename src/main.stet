@@ -62,6 +62,9 @@ fn lock_catalog(folder: Path) -> io.Lock {
 fn run(given: Options) -> Exit {
   claim if given.dry_run { storage.Storage.store never called and io.save never called }
 
+  // A run that repairs reads the catalog under its lock, so it can't undo another's reservations.
+  claim before catalog.load(_, _) { given.dry_run or catalog.lock returned _ }
+
   folder = given.catalog.path()
   (servers, store) = options.load_servers(given) catch e {
     fail Stop { exit: :cannot_start, message: e.reason }

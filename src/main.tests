@@ -71,6 +71,31 @@ test "--verify finds damage that the survey otherwise can't see" {
   })
 }
 
+test "a block that was cut short is found without --verify, and replaced" {
+  with_archive("a1 b1 c1", [("m87", whole)], () => {
+    Peers.held[("b1", "m87.r0c1")].truncate(7)
+    expect restripe("--dry-run").stdout.contains("r0c1 (damaged on b1) can be rebuilt")
+    expect restripe().exit_code == 0 and is_whole("m87")
+  })
+}
+
+test "the exit code is that of the worst observation, wherever it comes" {
+  (picture, code) = each(("A1 b1 / c1", 1), ("A1 B1 / C1", 3))
+  name = each("a", "m", "z")
+  with_archive("a1 b1 c1", [("b", whole), (name, picture), ("y", whole)], () => {
+    expect Int(restripe("--dry-run").exit_code) == code
+  })
+}
+
+test "a copy that's gone is struck off if the block is sound elsewhere, with no repair" {
+  with_archive("a1 b1 c1 d1", [("m87", "a1 b1 / c1")], () => {
+    manifest = read_file("catalog/m87.json") else panic("the manifest is gone")
+    write_file("catalog/m87.json", manifest.replace(`"a1"}`, `"a1"},{"server":"d1"}`))
+    expect restripe().exit_code == 0 and Peers.uploads == []
+    expect not holds(read_file("catalog/m87.json"), `"d1"`) and is_whole("m87")
+  })
+}
+
 // ## Repairs
 
 test "repairs unlock one another, and the next run finds the blocks where they were put" {
@@ -353,6 +378,13 @@ test "slots that finish together don't share a spare rack" {
   })
 }
 
+test "slots that save one manifest together leave the latest of it" {
+  with_archive("a1=failed b1 c1 d1", [("m87", "A1 b1 c1 / b1 c1 A1 / c1 A1")], () => {
+    expect simulate(only: [], () => restripe()).exit_code == 0
+    expect is_whole("m87") and not holds(read_file("catalog/m87.json"), "doubted_since")
+  })
+}
+
 test "an upload that arrives after its run was killed finds its rack still free" {
   with_archive("a1=failed b1 c1 d1", [("m87", "a1 b1 / c1")], () => {
     set_peer("d1", :slow(20s))
@@ -477,6 +509,15 @@ test "a bad manifest is named, and doesn't stop the others" {
     run = restripe()
     expect run.exit_code == 4 and run.stdout.starts_with("m87: fully protected\n")
     expect run.stderr == "restripe: skipped vela.json: r0c1: \"z1\" isn't in the list of servers\n"
+  })
+}
+
+test "hidden files, and those that aren't JSON, are ignored" {
+  with_archive("a1 b1 c1", [("m87", whole)], () => {
+    write_file("catalog/.m87.json", "half a manifest")
+    write_file("catalog/notes.txt", "not one at all")
+    run = restripe()
+    expect run.exit_code == 0 and run.stderr == ""
   })
 }
 

@@ -27,8 +27,16 @@ fn save(archive: Archive, id: Id) -> Observation {
   })
 }
 
-// A block only counts as stored once it has been read back.
 fn upload(store: Storage, place: Place, block: Verified) -> Status {
+  // A block only counts as stored once it has been read back.
+  claim if succeeds and result == :sound {
+    any Storage.verify(_, server, record) returned _ {
+      server == place.server and record == block.record
+    }
+  }
+
+  claim before Storage.verify(_, _, _) { Storage.store returned _ }
+
   {
     store.store(place.server, block)
     store.verify(place.server, block.record)

@@ -45,3 +45,24 @@ test "a call is given up after three attempts" {
 test "a failed server has nothing, and isn't called" with Http = web.FakeHttp { replies: [] } {
   expect Storage([Endpoint { name: "a1", client: none }]).look_for(0, pulsar) fails :absent
 }
+
+test "a block of the wrong size is damaged, even if it isn't read" {
+  length = each(0, 5, 7)
+  var http = web.FakeHttp { replies: [web.reply(200, headers: [("content-length", "{length}")])] }
+  with Http = edit http { expect one_server().look_for(0, pulsar) fails :damaged }
+}
+
+test "a server that's busy or behind a failing proxy is asked again" {
+  status: u16 = each(408, 429, 502, 503, 504)
+  with Http = web.FakeHttp { replies: [web.reply(status), web.reply(200, "pulsar")] } {
+    expect one_server().verify(0, pulsar) succeeds
+  }
+}
+
+test "running out of connections isn't held against the server" {
+  with Http = web.FakeHttp { replies: List.filled(3, web.SendResult.not_sent(:too_many)) } {
+    expect one_server().look_for(0, pulsar) fails :out_of_connections
+  }
+
+  expect Health.condition(0) == :fine
+}

@@ -14,6 +14,11 @@ data Question { observation: Size, cell: Cell, held: BlockCopy }
 
 // Passes on a trouble that isn't the server's, since nothing was learned about the copy.
 pub fn status_after(trouble: Trouble) -> Status {
+  // No trouble makes a copy sound, and only the server's own word makes it gone.
+  claim if succeeds {
+    result != :sound and (result == :absent) == (trouble == :absent)
+  }
+
   match trouble {
     :absent => :absent
     :damaged => :damaged

@@ -1,0 +1,13 @@
+test status_after_read {
+  :absent       => :absent
+  :damaged      => :damaged
+  :refused(500) => :unreadable
+  :timed_out    => :unreadable
+  :refused(403) => :unreachable
+  :no_answer    => :unreachable
+}
+
+test "a trouble of our own says nothing about a copy" {
+  expect status_after_read(:out_of_connections) fails :out_of_connections
+  expect status_after_read(:canceled) fails :canceled
+}
