@@ -40,3 +40,9 @@ test "a slow read of the old copy says nothing about the one that replaced it" {
   copies.note(on("a1"), :damaged, start)
   expect copies.is_safe()
 }
+
+test "a doubt keeps the time when it began" {
+  var copies = Copies([BlockCopy { ..on("a1"), doubted_since: start }])
+  copies.note(on("a1"), each(:damaged, :unreadable, :unreachable, :absent), start + 2h)
+  expect copies.all[0].doubted_since == start
+}

@@ -96,6 +96,15 @@ test "a copy that's gone is struck off if the block is sound elsewhere, with no 
   })
 }
 
+test "a block that's listed on no server is missing, and is rebuilt" {
+  with_archive("a1 b1 c1", [("m87", "A1 b1 / c1")], () => {
+    manifest = read_file("catalog/m87.json") else panic("the manifest is gone")
+    write_file("catalog/m87.json", manifest.replace(`{"server":"a1"}`, ""))
+    expect restripe("--dry-run").stdout.contains("r0c0 (on no server) can be rebuilt")
+    expect restripe().exit_code == 0 and is_whole("m87")
+  })
+}
+
 // ## Repairs
 
 test "repairs unlock one another, and the next run finds the blocks where they were put" {
@@ -169,6 +178,12 @@ test "a slow read that hasn't stalled is waited for" {
     Peers.read_delays["m87.r0c1"] = 4s
     expect 4s <= timed_repair("--stall 5s") < 5s
     expect Peers.reads == ["m87.r0c1", "m87.r0c0"]
+  })
+}
+
+test "a column that's shorter than the row is read instead" {
+  with_archive("a1 b1 c1", [("m87", "A1 b1 c1 / b1 c1")], () => {
+    expect restripe().exit_code == 0 and Peers.reads == ["m87.r1c0", "m87.r0c0"]
   })
 }
 

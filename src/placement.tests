@@ -47,3 +47,16 @@ test "two spare racks can replace two lost ones, in whatever order the blocks co
     load[chosen.server] += 1
   }
 }
+
+test "a server that couldn't give the block is its last choice" {
+  var m87 = laid_out("a1 b1 / c1")
+  m87.note(0, m87.blocks[0].copies.all[0], each(:unreadable, :unreachable), now)
+  expect propose(m87, 0, places("a1 d1"), no_load) == place("d1")
+  expect propose(m87, 0, places("a1"), no_load) == place("a1")
+}
+
+test "if every rack is wanted, a block takes the one that leaves the fewest without" {
+  // Only rack e suits r0c1 and r1c0, and only rack f suits r2c0.
+  m87 = laid_out("A1 B1 c1 / D1 f1 g1 / H1 d1 e1 / g1 c1")
+  expect propose(m87, 0, places("e1 f1"), no_load) == place("f1")
+}

@@ -93,3 +93,16 @@ test "a server is closed by ten failures in a row of its own, and not by ten in 
   schedule.fail_uploads("a1", failures_since)
   expect schedule.drain().size == repaired
 }
+
+test "within an observation, a cluster of losses is repaired before a lone one" {
+  var schedule = schedule_of([("m87", "A1 b1 c1 d1 / b1 C1 D1 a1 / c1 D1 a1 b1 / d1 a1 b1")])
+  expect schedule.start_job()?.name() == "m87.r1c2"
+}
+
+test "blocks that are being sent count toward a server's load" {
+  var schedule = schedule_of([("m87", "A1 b1 / c1"), ("vela", "A1 b1 / c1")])
+  schedule.lose_server(place("a1").server, now)
+  schedule.lose_server(place("a2").server, now)
+  expect schedule.reserve(0, 0, now) == place("d1")
+  expect schedule.reserve(1, 0, now) == place("d2")
+}
