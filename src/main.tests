@@ -226,8 +226,7 @@ test "a stripe's blocks are read at once, and so are as many stripes as there ar
 
 test "a slot with nothing to do stays, and takes up a loss as soon as another slot finds it" {
   with_archive("a1 b1 c1", [("m87", "A1 b1! c1 / b1 c1 a1 / c1 a1")], () => {
-    Peers.read_delays["m87.r1c0"] = 2s
-    Peers.read_delays["m87.r1c1"] = 2s
+    for block in ["r0c2", "r1c0", "r1c1"] { Peers.read_delays["m87.{block}"] = 2s }
     expect 2s <= timed_repair("--slots 2") < 3s
     expect Peers.uploads.size == 2
   })
