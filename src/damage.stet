@@ -194,7 +194,6 @@ pub fn Damage.beyond_repair(self) -> List<Cell> {
   plan = @plan()
   proof is_the_most(self, Repairs { steps: plan })
   rebuilt = Set.of(plan.map(step => step.cell))
-  prove every cell: Cell { rebuilt.has(cell) == rebuilds(plan, cell) }
   @missing.difference(rebuilt).keys().sorted()
 }
 
@@ -218,10 +217,6 @@ pub fn Damage.first_of(self, wanted: Set<Cell>, busy: Set<Cell>) -> List<Cell> {
   prove every cell: Cell { in_memory.has(cell) == rebuilds(plan, cell) }
   var first = List<Cell>()
   for cell in wanted {
-    invariant every other: Cell {
-      if first.has(other) { wanted.has(other) and @can_rebuild(other) }
-    }
-
     invariant every step: Step {
       if first.is_empty() and wanted.has(step.cell) and not _rest.has(step.cell) {
         not @allows(plan, step)

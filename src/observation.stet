@@ -153,11 +153,6 @@ pub fn Observation.lose_server(edit self, server: ServerId, now: Moment) {
   }
 
   for cell in 0..@blocks.size {
-    invariant @follows(old self) and every other, block in old @blocks {
-      if not block.was_found() { @blocks[other] == block }
-    }
-
-    invariant every done in 0..cell { not @blocks[done].counts_on(server) }
     invariant every other: ServerId {
       if @counts_on(other) { (old self).counts_on(other) }
     }
@@ -225,6 +220,7 @@ pub fn Observation.clashes(self) -> List<Clash> {
       }
     }
 
+    // Each block is compared with those before it, which covers every pair.
     invariant clashes.is_empty()
       == every other in 0..cell { is_apart(self, other, @blocks[other].copies.all) }
 

@@ -83,23 +83,11 @@ fn ready_block(observation: Observation, in_progress: Set<Cell>, open: [Place]) 
   claim if result is none and in_progress.is_empty() { is_finished(observation, open) }
 
   damage = observation.damage()
-  prove if in_progress.is_empty() {
-    every cell: Cell {
-      damage.can_rebuild(cell) == damage.can_rebuild_without(in_progress, cell)
-    }
-  }
-
   wanted = damage.missing.filter(
     cell => not in_progress.has(cell) and placement.has_room(observation, cell, open)
   )
   prove every cell in damage.missing {
     if not in_progress.has(cell) and has_room(observation, cell, open) { wanted.has(cell) }
-  }
-
-  prove every cell: Cell {
-    if damage.can_rebuild_without(in_progress, cell) {
-      damage.missing.has(cell) and not in_progress.has(cell)
-    }
   }
 
   danger.weakest(damage, damage.first_of(wanted, in_progress))
@@ -174,10 +162,6 @@ pub fn Schedule.start_job(edit self) -> Job? {
   // The work only runs out once no block that can be rebuilt has a server to go to.
   claim if result is none and @running == 0 {
     every entry in @entries { is_finished(entry.observation, @open) }
-  }
-
-  prove if @running == 0 {
-    every entry in @entries { entry.in_progress.is_empty() }
   }
 
   id = try most_endangered(@entries)

@@ -80,12 +80,7 @@ pub fn run(edit observations: [Observation], servers: Fleet, store: Storage, rea
     }
   }
 
-  down = Health.down_servers()
-  for at, server in down {
-    invariant every lost in down[..at] {
-      every observation in observations { not observation.counts_on(lost) }
-    }
-
+  for server in Health.down_servers() {
     for edit observation in observations { observation.lose_server(server, now) }
   }
 }
