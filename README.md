@@ -58,24 +58,65 @@ restripe keeps `copies` up to date, and keeps any top-level fields of your own. 
 
 ## What's proved and what's tested
 
-Proved:
+"Found" means that this run recorded a copy as sound. Turning the servers' answers into those
+records is mostly only tested, and every proof below starts from them.
+
+**Checksums.** Proved:
 - The code that uploads a block, and the code that XORs blocks, can only be given blocks that have
-  passed a check of their size and SHA-256. That check runs on every block.
-- A slot's job comes from an observation that no other with a repair ready outranks, by a ranking
-  that's never stale. One that a single loss would destroy outranks any that could survive one.
-  Counting those fatal losses, and finding which repairs are ready, are only tested.
-- The check that's run on every placement refuses a rack exactly when another block of the row or
-  column is listed there. Every upload goes to the server that was just reserved for it, and the
-  call that saves the manifest comes in between. That the reservation makes that check, what the
-  save writes, and the choice among free racks are only tested.
+  passed a check of their size and SHA-256. That check runs on every block. A rebuilt block is held
+  to its own recorded checksum, which no change to an observation alters.
+- An upload's outcome is only "sound" if the call that reads it back and checks it has succeeded.
+  What the HTTP calls send and read is only tested.
+
+**Which blocks can be rebuilt.** Proved, for a grid of any size:
+- Each step of a plan rebuilds a block from a row or a column that lacks nothing else by then. The
+  blocks that are given up on are exactly those that no order of such steps could bring back.
+- A slot is only given a block that can be rebuilt, has a server to go to and isn't in another slot.
+  If there's no job and none is running, no block that can be rebuilt has a server to go to. That
+  means an open server, on a free rack, that hasn't been tried for it.
+- That the slots then carry out every job is only tested, as are the recipes that a job follows.
+
+**Order.** Proved:
+- A slot's job comes from an observation that no other with a repair ready outranks. Neither the
+  ranking nor the choice of ready block is ever stale.
+- Those that can be saved rank first, then those with more blocks whose loss would be fatal, then
+  those with more missing. The ranking's own count of those blocks, and its own test of whether an
+  observation can be saved, are only tested.
+
+**Racks.** Proved:
+- No other block of its row or column is ever listed on a rack that this run has reserved for a
+  block. Two servers count as one rack exactly when the list of servers gives them the same one.
+- A reservation is for an open server, stays listed for the rest of the run, and is only refused if
+  no open server suits the block. The choice among those that do is only tested.
+- Every upload goes to the server that was just reserved for it, after the successful save of an
+  observation that lists that server for the block, on a free rack. Part of that is checked on
+  every upload: the run panics if what it saved lacks the reservation.
+- The manifest that's built for a save lists every copy's server, and any doubt about it. Its JSON
+  text, its file's name and the order of saves that overlap are only tested.
+- The schedule's count closes a server at its tenth failed upload in a row, and not before.
+
+**The catalog.** Proved:
 - Recording what a server has, or starting an upload, never drops a copy from a block's list,
-  unless it was found to be gone and another was found to be sound.
-- The verdict is "fully protected" only if every block has a copy that was found to be sound.
+  unless it was found to be gone and another was found to be sound. Even then it stays if this run
+  sent it, or if it was first doubted less than an hour ago.
+- A run that repairs takes the lock before it reads the catalog. That it keeps it is only tested.
 - A dry run uploads no block and saves no manifest.
 
-Only tested:
-- Which blocks can be rebuilt, and how endangered an observation is, against a slow model on every
-  pattern of losses in two small grids.
+**The report.** Proved:
+- The verdict is "fully protected" exactly when every block was found, no stripe's parity was found
+  to be wrong, and no two blocks of a row or column were found on one rack. It's "beyond repair"
+  exactly when some data wasn't found, and no order of repairs could bring it back.
+- No block counts as found just because its manifest lists it. A server that has been given up on
+  counts for no block at the end of the survey, or just after the schedule is first told of it.
+  That the schedule is told is only tested.
+- The choice among exit codes 0, 1 and 3 follows the worst verdict.
+
+**Only tested:**
+- Recipes, and how endangered an observation is, against a slow model on every pattern of losses in
+  two small grids, and on random grids of up to 12 by 12. On those, also that data is only called
+  lost if solving all the XOR equations together couldn't work it out.
 - Stalls, retries, dead and full servers, racing slots, kills, power cuts and the report's text, by
   running the whole command against simulated servers that check every upload's contents and rack.
 - 500 observations, 32 MiB blocks and a 32 by 32 grid, over real sockets.
+
+No proof says that a run ends, or that it never panics.
