@@ -3,8 +3,8 @@ import codec
 import sha256
 import tasks
 import server/scenarios {
-  CommandResult, PeerResponse, Peers, run_command, checkpoint, set_disk_fault, holds, read_file,
-  set_peer, start_command, wait, write_file,
+  CommandResult, FakeResponse, PeerResponse, Peers, run_command, checkpoint, set_disk_fault, holds,
+  read_file, set_peer, start_command, wait, write_file,
 }
 import ./damage { Damage }
 import ./pictures { drawn, model_left_over }
@@ -348,6 +348,15 @@ test "a block that can be listed but not read isn't counted on by the next run" 
     }
 
     expect Peers.uploads == ["m87.r0c0 a1"]
+  })
+}
+
+test "data whose reads end in a dropped connection is still beyond repair in the next run" {
+  with_archive("a1 b1 c1", [("m87", "a1 b1 / c1")], () => {
+    Peers.on_bad_sectors.extend(["m87.r0c0", "m87.r0c1", "m87.r1c0"])
+    Peers.failed_read = FakeResponse { status: 0 }
+    expect restripe("--verify").exit_code == 3
+    expect restripe().exit_code == 3
   })
 }
 

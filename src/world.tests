@@ -19,6 +19,8 @@ pub shared type Racks {
   pub hung: Set<Text> = Set(),
   // These can be listed, but not read.
   pub on_bad_sectors: Set<Text> = Set(),
+  // What a read of one of those gets.
+  pub failed_read: FakeResponse = FakeResponse { status: 500 },
   // These servers refuse every upload.
   pub full: Set<Text> = Set(),
   // These servers refuse just these blocks.
@@ -41,7 +43,7 @@ pub Racks is Peers {
     if method == "HEAD" { return FakeResponse { binary_body: bytes } }
 
     @reads.push(name)
-    if @on_bad_sectors.has(name) { return FakeResponse { status: 500 } }
+    if @on_bad_sectors.has(name) { return @failed_read }
     FakeResponse { binary_body: bytes, delay_ms: (@read_delays.get(name) else 0s).ms() }
   }
 }
