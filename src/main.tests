@@ -360,6 +360,32 @@ test "data whose reads end in a dropped connection is still beyond repair in the
   })
 }
 
+// No answer at all, a late one, half of one, and every status without the block.
+fn failed_reads() -> List<FakeResponse> {
+  List.filled_by(400, at => FakeResponse { status: 200 + at }) + [
+    FakeResponse { status: 0 },
+    FakeResponse { delay_ms: 3_600_000 },
+    FakeResponse { headers: [("content-length", "8"), ("connection", "close")], body: "half" },
+  ]
+}
+
+test "however a read fails, its copy isn't counted on again until it has been read" {
+  set_time_limit(120s)
+  failure = each(failed_reads())
+
+  // The survey reads r0c0, or else the repair of r0c1 does. No server can take a new copy of it.
+  (picture, flags) = each(("a1 b1 / c1", "--verify"), ("a1 B1 / c1", ""))
+  with_archive("a1=read_only b1 c1=read_only", [("m87", picture)], () => {
+    Peers.on_bad_sectors.add("m87.r0c0")
+    Peers.failed_read = failure
+    expect restripe(flags).exit_code == 1
+    expect restripe().exit_code == 1
+
+    Peers.on_bad_sectors.clear()
+    expect restripe().exit_code == 0
+  })
+}
+
 // Replaces a block and its recorded checksum, as if it had been archived wrongly.
 fn miswrite(server: Str, name: Str) {
   right = codec.hex(sha256.sha256(Peers.originals[name].bytes))
