@@ -38,7 +38,8 @@
 - A call is attempted up to three times. A server that then also doesn't answer `HEAD URL/probe` is
   given up on for the run. One that does answer it has no more of its timeouts retried.
 - A read that stalls and loses to the other direction doesn't count as a lost block.
-- A doubted copy is read in full by every run, and is trusted again once it matches.
+- A copy is doubted if a read of it fails in any way, unless a HEAD too says that it's gone. A
+  doubted copy is read in full by every run, and is trusted again once it matches.
 - Every listed copy keeps its rack from the rest of its row and column. It's struck off once it's
   gone from its server and the block is sound elsewhere, but not within an hour of being doubted,
   since an upload may still arrive.

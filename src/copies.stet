@@ -116,6 +116,13 @@ pub fn Copies.note(edit self, seen: BlockCopy, status: Status, now: Moment) {
     }
   }
 
+  // A copy that was found to be damaged or unreadable is doubted.
+  claim every held in @all {
+    if held.place == seen.place and held.was_sent == seen.was_sent {
+      if status is :damaged | :unreadable { held.doubted_since is not none }
+    }
+  }
+
   at = @all.find_where(held => held.place == seen.place and held.was_sent == seen.was_sent)
     else return
   @all[at].status = status

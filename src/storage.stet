@@ -26,16 +26,15 @@ pub type Trouble =
   | refused(status: u16)
   | no_answer
   | timed_out
+  // The server wasn't called, since it had been given up on.
+  | given_up
   // These two say nothing about the server.
   | canceled
   | out_of_connections
 
 // Checks that the block is there and has the right size, without reading it.
 pub fn Storage.look_for(self, server: ServerId, record: Record) {
-  @with_retries(server, client => {
-    response = accepted(client.send("/{record.name}", web.Request { method: "HEAD" }))
-    if response.content_length() is some(size) and size != record.size { fail Trouble.damaged }
-  })
+  @with_retries(server, client => check_size(client, record))
 }
 
 // Checks the block against its checksum, without keeping it in memory.
@@ -73,12 +72,23 @@ pub fn Storage.store(self, server: ServerId, block: Verified) {
   })
 }
 
+fn check_size(client: web.Client, record: Record) {
+  response = accepted(client.send("/{record.name}", web.Request { method: "HEAD" }))
+  if response.content_length() is some(size) and size != record.size { fail Trouble.damaged }
+}
+
 fn download(client: web.Client, record: Record, add: fn([u8])) {
   {
     var call = client.open("/{record.name}", web.Request { max_body: record.size })
     var piece = List<u8>()
     while call.next(edit piece) { add(piece) }
   } catch result {
+    // A server may still list a block whose contents it has lost. It's only gone if a HEAD agrees.
+    if result.status() is some(status) and trouble_of(result) == :absent {
+      check_size(client, record)
+      fail Trouble.refused(status)
+    }
+
     fail trouble_of(result)
   }
 }
@@ -108,7 +118,7 @@ table pause_after(trouble: Trouble) -> Duration? {
   :no_answer or :out_of_connections => retry_pause
   :refused(408 | 429 | 502..=504)   => retry_pause
   :refused(500)                     => 0s
-  :refused(_)                       => none
+  :refused(_) or :given_up          => none
   :absent or :damaged or :canceled  => none
 }
 
@@ -118,9 +128,10 @@ fn Storage.with_retries<T: Owned>(
   call: fn(web.Client) -> T fails Trouble,
 ) -> T fails Trouble {
   client = @endpoints[server].client else fail Trouble.absent
+  if Health.condition(server) == :down { fail Trouble.given_up }
+
   var attempts = 0
   loop {
-    if Health.condition(server) == :down { fail Trouble.no_answer }
     attempts += 1
     trouble = { return call(client) } catch e { e }
     if trouble is :refused(status) and Health.is_new_refusal(server, status) {
@@ -134,6 +145,7 @@ fn Storage.with_retries<T: Owned>(
     }
 
     if tasks.sleep(pause * attempts) is not :woke { fail Trouble.canceled }
+    if Health.condition(server) == :down { fail trouble }
   }
 }
 

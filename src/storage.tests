@@ -27,11 +27,18 @@ test "wrong contents are reported as damage" {
 
 test "only a 404 or a 410 means that a block is gone" {
   with Http = web.FakeHttp {
-    replies: [web.reply(404, "a long page"), web.reply(410), web.reply(403)],
+    replies: [web.reply(404, "a long page"), web.reply(404), web.reply(410), web.reply(403)],
   } {
     expect one_server().fetch(0, pulsar, unwatched) fails :absent
     expect one_server().look_for(0, pulsar) fails :absent
     expect one_server().look_for(0, pulsar) fails :refused(403)
+  }
+}
+
+test "a block that's still listed isn't gone, whatever a read says" {
+  listed = web.reply(200, headers: [("content-length", "6")])
+  with Http = web.FakeHttp { replies: [web.reply(404), listed] } {
+    expect one_server().verify(0, pulsar) fails :refused(404)
   }
 }
 

@@ -22,14 +22,18 @@ pub fn status_after(trouble: Trouble) -> Status {
   match trouble {
     :absent => :absent
     :damaged => :damaged
-    :refused(_) | :no_answer | :timed_out => :unreachable
+    :refused(_) | :no_answer | :timed_out | :given_up => :unreachable
     :canceled | :out_of_connections => fail trouble
   }
 }
 
 // A block on a failing disk may still look fine to a HEAD, so a failed read has to be remembered.
 pub fn status_after_read(trouble: Trouble) -> Status {
-  if trouble is :refused(500) | :timed_out { :unreadable } else { status_after(trouble) }
+  // Unless its server wasn't called, a copy that didn't come is either gone or to be doubted.
+  claim if succeeds and trouble != :given_up { result is :absent | :damaged | :unreadable }
+
+  status = status_after(trouble)
+  if status == :unreachable and trouble != :given_up { :unreadable } else { status }
 }
 
 fn ask(store: Storage, observation: Observation, question: Question, reads_all: Bool) -> Status {

@@ -3,8 +3,9 @@ test status_after_read {
   :damaged      => :damaged
   :refused(500) => :unreadable
   :timed_out    => :unreadable
-  :refused(403) => :unreachable
-  :no_answer    => :unreachable
+  :refused(403) => :unreadable
+  :no_answer    => :unreadable
+  :given_up     => :unreachable
 }
 
 test "a trouble of our own says nothing about a copy" {
