@@ -65,6 +65,17 @@ def a_trickle_is_a_stall():
     repair(archive, "--stall", "500ms")
 
 
+def a_trickle_in_the_survey_is_given_up_on():
+    archive = Archive("survey", racks=3)
+    keys = archive.add("m87", rows=1, columns=1, size=1 << 20)
+    archive.pace[keys[0, 1]] = (1, 0.05)  # This would take 14 hours.
+    lost = archive.add("vela", rows=1, columns=1, size=256)[0, 0]
+    del archive.held[lost]
+    command = [os.environ["PROGRAM"], *archive.arguments(), "--verify", "--timeout", "2s"]
+    run = subprocess.run(command, capture_output=True, text=True, timeout=60)
+    assert "vela: fully protected, 1 block rebuilt" in run.stdout, run.stdout + run.stderr
+
+
 def a_steady_read_may_outlast_the_timeout():
     archive = Archive("steady", racks=3)
     keys = archive.add("m87", rows=1, columns=1, size=4 << 20)
@@ -77,4 +88,5 @@ many_observations()
 large_blocks()
 wide_grid_with_a_long_chain()
 a_trickle_is_a_stall()
+a_trickle_in_the_survey_is_given_up_on()
 a_steady_read_may_outlast_the_timeout()
