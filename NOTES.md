@@ -25,8 +25,9 @@
   stripe's parity is wrong, or two blocks of a row or column came sharing a rack. Sound blocks are
   never moved, and nothing is ever deleted from a server.
 - "Beyond repair" means that some data can't be worked out from the servers that answered.
-- Repairs begin once every server has answered the survey, or has been given up on. `--stall`
-  doesn't apply to the survey's reads or to reading an upload back, so a trickle there is waited for.
+- Repairs begin once every server has answered the survey, or has been given up on.
+- A read that's too slow for `--timeout` fails even if there's no other way to get the data. The
+  copy is kept, so a run with a longer `--timeout` can still use it.
 - Equally endangered observations go in the order of their files' names.
 - A slot goes to the next observation if the most endangered one is only waiting for other slots.
 - A block goes back to its own server if it can, then to its own rack, then to the server with the

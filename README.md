@@ -21,7 +21,7 @@ reports each observation as fully protected, merely readable or beyond repair.
 | `--slots 4` | How many blocks to repair at once. A slot holds a row and a column in memory, and more during a chain of repairs. |
 | `--verify` | First read every block. Otherwise only presence and size are checked, until a repair reads it. |
 | `--stall 3s` | Start the other direction when a read brings less than 64 KiB in this time. |
-| `--timeout 30s` | Give up on a call after this long with nothing from the server. |
+| `--timeout 30s` | Give up on a call that gets no answer in this time, or a read that brings less than 64 KiB. |
 
 Progress goes to standard error, and the report to standard output. This one is from a dry run:
 

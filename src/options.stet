@@ -15,7 +15,7 @@ pub data Options {
   slots: Slots = 4,     // how many blocks to repair at once
   verify: Bool,         // first read every block in full, to find those that are there but damaged
   stall: Wait = 3s,     // try the other direction too when a read makes no progress for this long
-  timeout: Wait = 30s,  // give up on a call after this long without an answer
+  timeout: Wait = 30s,  // give up on a call that makes no progress for this long
 }
 
 pub Options is cli.Cli { catalog as "CATALOG" }
@@ -49,5 +49,5 @@ pub fn load_servers(options: Options) -> (Fleet, Storage) {
 
   endpoints =
     entries.map(entry => Endpoint { name: entry.name, client: client_for(entry, options.timeout) })
-  (listed, Storage(endpoints))
+  (listed, Storage(endpoints, options.timeout))
 }

@@ -15,9 +15,11 @@ const progress_bytes = 64 << 10
 // A server that's marked as failed has no client.
 pub data Endpoint { name: Text, client: web.Client? }
 
-pub type Storage { endpoints: List<Endpoint> }
+pub type Storage { endpoints: List<Endpoint>, timeout: Duration }
 
-pub fn Storage.new(take endpoints: List<Endpoint>) -> Storage { Storage { endpoints } }
+pub fn Storage.new(take endpoints: List<Endpoint>, timeout: Duration) -> Storage {
+  Storage { endpoints, timeout }
+}
 
 // Why a server didn't give or take a block.
 pub type Trouble =
@@ -41,7 +43,7 @@ pub fn Storage.look_for(self, server: ServerId, record: Record) {
 pub fn Storage.verify(self, server: ServerId, record: Record) {
   @with_retries(server, client => {
     var hash = sha256.Sha256.new()
-    download(client, record, piece => hash.add(piece))
+    @download(client, record, tasks.Notify.new(), piece => hash.add(piece))
     if hash.size() != record.size or hash.digest() != record.checksum { fail Trouble.damaged }
   })
 }
@@ -50,21 +52,25 @@ pub fn Storage.verify(self, server: ServerId, record: Record) {
 pub fn Storage.fetch(self, server: ServerId, record: Record, progress: tasks.Notify) -> Verified {
   @with_retries(server, client => {
     var bytes = List<u8>()
-    download(client, record, piece => {
-      if bytes.size % progress_bytes + piece.size >= progress_bytes { progress.wake_all() }
-      bytes.extend(piece)
-    })
-
+    @download(client, record, progress, piece => bytes.extend(piece))
     blocks.verify(record, bytes) else fail Trouble.damaged
   })
 }
 
 pub fn Storage.store(self, server: ServerId, block: Verified) {
+  // The answer's body isn't read, so it can't hold the call up.
+  request = web.Request {
+    method: "PUT",
+    headers: [("content-type", "application/octet-stream")],
+    max_body: 0,
+    truncate_body: true,
+  }
+
   @with_retries(server, client => {
     _ = accepted(
       client.upload(
         "/{block.record.name}",
-        web.Request { method: "PUT", headers: [("content-type", "application/octet-stream")] },
+        request,
         block.bytes.size,
         source: (edit at) => streams.next_from(block.bytes, edit at),
       )
@@ -77,12 +83,28 @@ fn check_size(client: web.Client, record: Record) {
   if response.content_length() is some(size) and size != record.size { fail Trouble.damaged }
 }
 
-fn download(client: web.Client, record: Record, add: fn([u8])) {
-  {
-    var call = client.open("/{record.name}", web.Request { max_body: record.size })
-    var piece = List<u8>()
-    while call.next(edit piece) { add(piece) }
-  } catch result {
+// The client's own timeout starts again at every byte, so this one waits for `progress` instead.
+fn Storage.download(
+  self,
+  client: web.Client,
+  record: Record,
+  progress: tasks.Notify,
+  add: fn([u8]),
+) {
+  tasks.cancel_when(
+    () => {
+      var call = client.open("/{record.name}", web.Request { max_body: record.size })
+      var piece = List<u8>(), received = 0
+      while call.next(edit piece) {
+        if received % progress_bytes + piece.size >= progress_bytes { progress.wake_all() }
+        received += piece.size
+        add(piece)
+      }
+    },
+    () => while progress.wait(@timeout) is :woke {},
+  ) catch result {
+    if result is :canceled(_) and not tasks.is_canceled() { fail Trouble.timed_out }
+
     // A server may still list a block whose contents it has lost. It's only gone if a HEAD agrees.
     if result.status() is some(status) and trouble_of(result) == :absent {
       check_size(client, record)

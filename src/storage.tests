@@ -3,9 +3,10 @@ const pulsar = Record { name: "m87.r0c0", size: 6, checksum: sha256.sha256("puls
 const unwatched = tasks.Notify.new()
 
 fn one_server() -> Storage {
-  Storage([
-    Endpoint { name: "a1", client: web.Client { site: web.site("http://a1.example/blocks") } },
-  ])
+  Storage(
+    [Endpoint { name: "a1", client: web.Client { site: web.site("http://a1.example/blocks") } }],
+    10s,
+  )
 }
 
 test "a block is fetched by its name, after a passing failure" {
@@ -50,7 +51,7 @@ test "a call is given up after three attempts" {
 }
 
 test "a failed server has nothing, and isn't called" with Http = web.FakeHttp { replies: [] } {
-  expect Storage([Endpoint { name: "a1", client: none }]).look_for(0, pulsar) fails :absent
+  expect Storage([Endpoint { name: "a1", client: none }], 10s).look_for(0, pulsar) fails :absent
 }
 
 test "a block of the wrong size is damaged, even if it isn't read" {
