@@ -247,6 +247,15 @@ test "a silent server is waited for once, and not for each of its blocks" {
   })
 }
 
+test "a dead server behind a proxy doesn't hold up the repairs for each of its blocks" {
+  with_many("a1 b1 c1", 400, "a1 b1 / c1", () => {
+    set_peer("a1", :status(502))
+    start = Clock.monotonic()
+    expect restripe("--dry-run --timeout 10s").exit_code == 1
+    expect Clock.monotonic() - start < 45s
+  })
+}
+
 test "a server that goes silent during the survey doesn't count for the blocks it answered for" {
   with_many("a1 b1 c1", 2, "a1 b1 / c1", () => {
     Peers.hung.add("m1.r0c0")
