@@ -256,6 +256,26 @@ test "a dead server behind a proxy doesn't hold up the repairs for each of its b
   })
 }
 
+// How long a dry run takes, if a server that has `count` blocks meets every call with `fault`.
+fn survey_time(count: Int, fault: PeerResponse) -> Duration {
+  var taken = 0s
+  with_many("a1 b1 c1", count, "a1 b1 / c1", () => {
+    set_peer("a1", fault)
+    start = Clock.monotonic()
+    expect restripe("--dry-run --timeout 2s").exit_code == 1
+    taken = Clock.monotonic() - start
+  })
+
+  taken
+}
+
+test "however a whole server fails, more blocks on it don't mean more waiting" {
+  set_time_limit(120s)
+  statuses = List.filled_by(12, at => PeerResponse.status(500 + at))
+  fault = each([PeerResponse.down, :stall, :drop] + statuses)
+  expect survey_time(40, fault) < survey_time(8, fault) + 1s
+}
+
 test "a server that goes silent during the survey doesn't count for the blocks it answered for" {
   with_many("a1 b1 c1", 2, "a1 b1 / c1", () => {
     Peers.hung.add("m1.r0c0")
