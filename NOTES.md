@@ -37,7 +37,8 @@
 - An upload counts once it has been read back. Each server is tried once a run for each block, and
   one that fails ten uploads in a row gets no more in that run.
 - A call is attempted up to three times. A server that then also doesn't answer `HEAD URL/probe` is
-  given up on for the run. One that does answer it has no more of its timeouts retried.
+  given up on for the run. So is one that only answers it with 502, 503 or 504 until `--timeout`
+  has passed. One that was silent for a block but answers it has no more of its timeouts retried.
 - A read that stalls and loses to the other direction doesn't count as a lost block.
 - A copy is doubted if a read of it fails in any way, unless a HEAD too says that it's gone. A
   doubted copy is read in full by every run, and is trusted again once it matches.

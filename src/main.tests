@@ -276,6 +276,18 @@ test "however a whole server fails, more blocks on it don't mean more waiting" {
   expect survey_time(40, fault) < survey_time(8, fault) + 1s
 }
 
+test "a server that's unavailable for less than the timeout keeps its other blocks" {
+  with_many("a1 b1 c1 d1", 40, "a1 b1 / c1", () => {
+    set_peer("a1", :status(503))
+    process = start_command("catalog --servers servers.json --timeout 10s")
+    wait(8s)
+    set_peer("a1", :ok)
+
+    // Only the four that it was being asked about are rebuilt.
+    expect process.wait_for_exit(1m) == 0 and Peers.uploads.size == 4
+  })
+}
+
 test "a server that goes silent during the survey doesn't count for the blocks it answered for" {
   with_many("a1 b1 c1", 2, "a1 b1 / c1", () => {
     Peers.hung.add("m1.r0c0")

@@ -10,6 +10,7 @@ import ./messages { warn }
 
 const max_attempts = 3
 const retry_pause = 250ms
+const probe_pause = 1s
 const progress_bytes = 64 << 10
 
 // A server that's marked as failed has no client.
@@ -162,7 +163,10 @@ fn Storage.with_retries<T: Owned>(
 
     pause = pause_after(trouble) else fail trouble
     if attempts == max_attempts or (trouble == :timed_out and Health.condition(server) == :hangs) {
-      if trouble is :no_answer | :timed_out { @probe(server, client) }
+      if trouble is :no_answer | :timed_out or is_unavailable(trouble) {
+        @probe(server, client, trouble)
+      }
+
       fail trouble
     }
 
@@ -171,17 +175,27 @@ fn Storage.with_retries<T: Owned>(
   }
 }
 
+// It's what a proxy says for a server that's dead, and what a live one may say for a moment.
+fn is_unavailable(trouble: Trouble) -> Bool { trouble is :refused(502..=504) }
+
 // One hung disk mustn't condemn a server's other blocks. So this asks for a block that doesn't
-// exist, and any answer shows that the server is up.
-fn Storage.probe(self, server: ServerId, client: web.Client) {
-  result = client.send("/probe", web.Request { method: "HEAD" })
+// exist, and any answer of the server's own shows that it's up. `cause` is what went wrong before.
+fn Storage.probe(self, server: ServerId, client: web.Client, cause: Trouble) {
+  request = web.Request { method: "HEAD" }
+  deadline = Clock.monotonic() + @timeout
+  var result = client.send("/probe", request)
+  while is_unavailable(trouble_of(result)) and Clock.monotonic() < deadline {
+    if tasks.sleep(probe_pause) is not :woke { return }
+    result = client.send("/probe", request)
+  }
+
   trouble = trouble_of(result)
   if trouble is :canceled | :out_of_connections { return }
 
   name = @endpoints[server].name
-  if result.status() is none {
+  if result.status() is none or is_unavailable(trouble) {
     if Health.worsen(server, :down) { warn("giving up on {name}: {result.describe()}") }
-  } else if Health.worsen(server, :hangs) {
+  } else if not is_unavailable(cause) and Health.worsen(server, :hangs) {
     warn("{name} is up, but doesn't answer for some blocks")
   }
 }
