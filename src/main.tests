@@ -427,6 +427,16 @@ test "however a read fails, its copy isn't counted on again until it has been re
   })
 }
 
+test "a failed read counts, even if the other direction wins while its server is being probed" {
+  with_archive("a1 b1=read_only c1=read_only", [("m87", "A1 b1 / c1")], () => {
+    Peers.on_bad_sectors.add("m87.r0c1")
+    Peers.failed_read = FakeResponse { status: each(0, 502) }
+    Peers.hung.add("probe")
+    run = restripe()
+    expect run.exit_code == 1 and run.stdout.contains("r0c1 (unreadable on b1)")
+  })
+}
+
 // Replaces a block and its recorded checksum, as if it had been archived wrongly.
 fn miswrite(server: Str, name: Str) {
   right = codec.hex(sha256.sha256(Peers.originals[name].bytes))
