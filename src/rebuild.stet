@@ -18,6 +18,11 @@ data Attempt { store: read Storage, job: read Job, stall: Duration, blocked: tas
 
 // A read that stalls carries on, since the other direction may be no better.
 fn Attempt.fetch(self, cell: Cell) -> Verified {
+  // The board is told of every read that failed, even if this direction is no longer needed.
+  claim after Storage.fetch(_, _, _, _) failed trouble {
+    trouble is :canceled | :out_of_connections or board.note(_, cell, _, _) called
+  }
+
   source = @job.observation.blocks[cell].copies.sound()[0]
   progress = tasks.Notify.new()
   tasks.cancel_when(
