@@ -38,7 +38,7 @@ fn Attempt.fetch(self, cell: Cell) -> Verified {
       }
     },
   ) catch trouble {
-    if not tasks.is_canceled() {
+    if trouble != :canceled {
       board.note(@job, cell, source, survey.status_after_read(trouble))
     }
 
