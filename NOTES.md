@@ -5,10 +5,30 @@
   destroy data, and after that the one with the most blocks missing. One that's already beyond
   repair can't be saved, so it comes last, and then gets whichever blocks can still be rebuilt.
 - **Is a block lost when its server doesn't answer?** Taken to be so, since a spare copy costs less
-  than a wrong guess. So a run during an outage makes extra copies. The catalog keeps the old
-  copy's address too.
+  than a wrong guess. So a run during an outage makes extra copies, or says "beyond repair" of data
+  that's intact. A second of refused connections is enough. The catalog keeps the old address too.
 - **Is there a parity of the parities?** The spec names none, so the grid has no corner block. For
   placement, the row parities still count as one column, and the column parities as one row.
+- **Should repairs wait for the whole survey?** They do, so that the ranking is right. But a hung
+  disk on a live server then costs `--timeout` for every four of its blocks, or two hours for 1,000,
+  and a 429 or a 502 for each block costs three minutes. The alternative is to give up on such a
+  server, and lose its good disks for the run.
+- **How slow a read is worth waiting for?** One that brings 64 KiB within `--timeout`. A slower one
+  fails even if there's no other way to get the data. The copy is kept, so a run with a longer
+  `--timeout` can still use it. The alternative is to let it hold a slot for as long as it takes.
+- **Is a read that stalls and loses to the other direction a sign of damage?** Taken not to be, so
+  a block that hangs on every read can be in a "fully protected" observation until a `--verify`.
+  The alternative is to doubt it, which has the next run read it in full.
+- **Should a wrong parity be remembered?** It's only found when a repair uses it, and only that run
+  reports it. The next says "fully protected", even with `--verify`. Remembering it needs a new
+  field in the manifest, and a way to clear that.
+- **Should placement search for the best arrangement?** It estimates, so with few spare racks a
+  block can be left with none though all could have had one. Sound blocks are never moved, so
+  later runs don't mend that. Two missing neighbors that were on one rack also keep each other off it.
+- **Should a manifest that can't be saved stop the run?** It does, without a report. So one that's
+  a symbolic link stops the other repairs too. The alternative is to skip its observation.
+- **Should two servers with one URL be refused?** They aren't, so that slip in servers.json can put
+  neighbors on one machine, in an observation that's called "fully protected".
 
 ## Rules that must always hold
 1. No rebuilt block is stored, or used to rebuild another, unless it matches its recorded checksum.
@@ -26,28 +46,22 @@
   never moved, and nothing is ever deleted from a server.
 - "Beyond repair" means that some data can't be worked out from the servers that answered.
 - Repairs begin once every server has answered the survey, or has been given up on.
-- A read that's too slow for `--timeout` fails even if there's no other way to get the data. The
-  copy is kept, so a run with a longer `--timeout` can still use it.
 - Equally endangered observations go in the order of their files' names.
 - A slot goes to the next observation if the most endangered one is only waiting for other slots.
 - A block goes back to its own server if it can, then to its own rack, then to the server with the
-  fewest blocks. It passes over a rack that another missing block seems to need more. That's an
-  estimate, so with very few spare racks it may not find the best arrangement.
+  fewest blocks. It passes over a rack that another missing block seems to need more.
 - A block with no rack to go to is only rebuilt, in memory, when another repair needs it.
 - An upload counts once it has been read back. Each server is tried once a run for each block, and
   one that fails ten uploads in a row gets no more in that run.
 - A call is attempted up to three times. A server that then also doesn't answer `HEAD URL/probe` is
   given up on for the run. So is one that only answers it with 502, 503 or 504 until `--timeout`
   has passed. One that was silent for a block but answers it has no more of its timeouts retried.
-- A read that stalls and loses to the other direction doesn't count as a lost block.
 - A copy is doubted if a read of it fails in any way, unless a HEAD too says that it's gone. A
   doubted copy is read in full by every run, and is trusted again once it matches.
 - Every listed copy keeps its rack from the rest of its row and column. It's struck off once it's
   gone from its server and the block is sound elsewhere, but not within an hour of being doubted,
   since an upload may still arrive.
-- A stripe's parity is only found to be wrong when a repair uses it, and only that run reports it.
 - One run at a time may repair a catalog. Others who edit manifests have to take the folder's flock.
 - An observation's name may only have ASCII letters, digits and `. _ + -`. Hidden files, and those
   that don't end in `.json`, are ignored. A catalog with no usable manifest is an error.
-- If a manifest can't be saved, the run stops without a report.
 - No credentials are sent to the servers.

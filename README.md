@@ -36,7 +36,8 @@ repair. 2 means that it couldn't start, and 4 that it skipped a bad manifest or 
 safe to kill it and run it again.
 
 **servers.json** lists the servers. A `read_only` one is given no blocks, and a `failed` one is taken
-to have lost them all. The others have to answer HEAD, GET and PUT at `URL/OBSERVATION.r0c0`.
+to have lost them all. The others have to answer HEAD, GET and PUT at `URL/OBSERVATION.r0c0`. If a
+HEAD gives no Content-Length, a block that was cut short isn't noticed until it's read.
 
     [
       {"name": "a1", "rack": "a", "url": "http://a1.example/blocks"},
@@ -99,6 +100,9 @@ records is mostly only tested, and every proof below starts from them.
 - Recording what a server has, or starting an upload, never drops a copy from a block's list,
   unless it was found to be gone and another was found to be sound. Even then it stays if this run
   sent it, or if it was first doubted less than an hour ago.
+- A failed call to read a copy is classed as gone, damaged or unreadable, and a copy that's recorded
+  as damaged or unreadable is doubted. A repair tells the schedule of each read that fails. That the
+  doubt is then saved, and heeded by the next run, is only tested.
 - A run that repairs takes the lock before it reads the catalog. That it keeps it is only tested.
 - A dry run uploads no block and saves no manifest.
 
@@ -117,6 +121,7 @@ records is mostly only tested, and every proof below starts from them.
   lost if solving all the XOR equations together couldn't work it out.
 - Stalls, retries, dead and full servers, racing slots, kills, power cuts and the report's text, by
   running the whole command against simulated servers that check every upload's contents and rack.
-- 500 observations, 32 MiB blocks and a 32 by 32 grid, over real sockets.
+- 500 observations, 32 MiB blocks and a 32 by 32 grid, and a trickle in each call of a repair, over
+  real sockets.
 
 No proof says that a run ends, or that it never panics.
