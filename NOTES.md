@@ -24,7 +24,7 @@
   field in the manifest, and a way to clear that.
 - **Should placement search for the best arrangement?** It estimates, so with few spare racks a
   block can be left with none though all could have had one. Sound blocks are never moved, so
-  later runs don't mend that. Two missing neighbors that were on one rack also keep each other off it.
+  later runs don't mend that. Two missing neighbors from one rack also keep each other off it.
 - **Should a manifest that can't be saved stop the run?** It does, without a report. So one that's
   a symbolic link stops the other repairs too. The alternative is to skip its observation.
 - **Should two servers with one URL be refused?** They aren't, so that slip in servers.json can put

@@ -100,9 +100,8 @@ records is mostly only tested, and every proof below starts from them.
 - Recording what a server has, or starting an upload, never drops a copy from a block's list,
   unless it was found to be gone and another was found to be sound. Even then it stays if this run
   sent it, or if it was first doubted less than an hour ago.
-- A failed call to read a copy is classed as gone, damaged or unreadable, and a copy that's recorded
-  as damaged or unreadable is doubted. A repair tells the schedule of each read that fails. That the
-  doubt is then saved, and heeded by the next run, is only tested.
+- A repair reports each read that fails, and a copy that's recorded as damaged or unreadable is
+  doubted. That a failed read leads all the way to a doubt that the next run heeds is only tested.
 - A run that repairs takes the lock before it reads the catalog. That it keeps it is only tested.
 - A dry run uploads no block and saves no manifest.
 
