@@ -3,8 +3,8 @@ import codec
 import sha256
 import tasks
 import server/scenarios {
-  CommandResult, FakeResponse, PeerResponse, Peers, run_command, checkpoint, set_disk_fault, holds,
-  read_file, set_peer, start_command, wait, write_file,
+  Behavior, set_peer_behavior, CommandResult, FakeResponse, PeerResponse, Peers, run_command,
+  checkpoint, set_disk_fault, holds, read_file, set_peer, start_command, wait, write_file,
 }
 import ./damage { Damage }
 import ./pictures { drawn, model_left_over }
@@ -105,6 +105,21 @@ test "a block that's listed on no server is missing, and is rebuilt" {
   })
 }
 
+test "the servers are surveyed at once" {
+  servers = "abcdefghijklmnopqrst".char_list().map(rack => "{rack}1")
+  pictures = List.filled_by(40, number => {
+    on = List.filled_by(8, cell => servers[(8 * number + cell) % 20])
+    ("m{number}", "{on[..3].join(" ")} / {on[3..6].join(" ")} / {on[6..].join(" ")}")
+  })
+
+  with_archive(servers.join(" "), pictures.map(pair => (pair.0[..], pair.1[..])), () => {
+    for server in servers { set_peer(server, :slow(200ms)) }
+
+    // Each has 16 blocks, and is asked about four at a time.
+    expect 800ms <= timed_repair("") < 1.6s
+  })
+}
+
 // ## Repairs
 
 test "repairs unlock one another, and the next run finds the blocks where they were put" {
@@ -178,6 +193,23 @@ test "a slow read that hasn't stalled is waited for" {
     Peers.read_delays["m87.r0c1"] = 4s
     expect 4s <= timed_repair("--stall 5s") < 5s
     expect Peers.reads == ["m87.r0c1", "m87.r0c0"]
+  })
+}
+
+test "a read goes on if its small pieces add up to 64 KiB within each timeout" {
+  contents = "x".repeat(256 << 10)
+  (send_duration, verdict) = each((3s, "merely readable"), (5s, "beyond repair"))
+  with_archive("a1 b1 c1", [("m87", "A1 b1 / C1")], () => {
+    manifest = read_file("catalog/m87.json") else panic("the manifest is gone")
+    digest = codec.hex(sha256.sha256(Peers.originals["m87.r0c1"].bytes))
+    write_file(
+      "catalog/m87.json",
+      manifest
+        .replace(":8,", ":{contents.size},")
+        .replace(digest, codec.hex(sha256.sha256(contents))),
+    )
+    set_peer_behavior("b1", Behavior { response: :status(200), body: contents, send_duration })
+    expect restripe("--dry-run --verify --timeout 1s").stdout.starts_with("m87: {verdict}\n")
   })
 }
 

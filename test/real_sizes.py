@@ -84,9 +84,18 @@ def a_steady_read_may_outlast_the_timeout():
     repair(archive, "--timeout", "4s")
 
 
+def small_pieces_add_up_to_progress():
+    archive = Archive("pieces", racks=3)
+    keys = archive.add("m87", rows=1, columns=1, size=1 << 20)
+    archive.pace = {key: (8 << 10, 1 / 32) for key in archive.held}  # This is 256 KiB/s.
+    del archive.held[keys[0, 0]]
+    repair(archive, "--timeout", "1s")
+
+
 many_observations()
 large_blocks()
 wide_grid_with_a_long_chain()
 a_trickle_is_a_stall()
 a_trickle_in_the_survey_is_given_up_on()
 a_steady_read_may_outlast_the_timeout()
+small_pieces_add_up_to_progress()
