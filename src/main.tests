@@ -381,6 +381,30 @@ test "a server that fails every other upload is still asked" {
   })
 }
 
+// ## A bad disk in a live server
+
+// Server a1 has a block of `count` observations on a bad disk, and then as many on a good one.
+fn with_bad_disk(count: Int, others: [(Str, Str)], scene: fn()) {
+  names = ["bad", "good"].flat_map(disk => List.filled_by(count, number => "{disk}{number}"))
+  with_archive("a1 b1 c1 d1 e1", names.map(name => (name[..], "a1 b1 / c1")) + others, () => {
+    for number in 0..count { Peers.hung.add("bad{number}.r0c0") }
+    scene()
+  })
+}
+
+fn has_uploaded(block: Str) -> Bool { Peers.uploads.any(upload => upload.starts_with("{block} ")) }
+
+test "a hung disk doesn't hold up the repair of an observation that has nothing on its server" {
+  with_bad_disk(160, [("vela", "D1 b1 / c1")], () => {
+    Peers.failed_look =
+      each(Peers.failed_look, FakeResponse { status: 429 }, FakeResponse { status: 502 })
+    process = start_command("catalog --servers servers.json --timeout 1s")
+    wait(10s)
+    expect has_uploaded("vela.r0c0")
+    expect process.wait_for_exit(1m) == 0 and Peers.uploads.size == 161
+  })
+}
+
 // ## Wrong contents
 
 fn is_whole(name: Str) -> Bool {

@@ -17,6 +17,8 @@ pub shared type Racks {
   pub reads: List<Text> = [],
   // The survey gets no answer about these blocks.
   pub hung: Set<Text> = Set(),
+  // What a HEAD for one of those gets.
+  pub failed_look: FakeResponse = FakeResponse { delay_ms: 3_600_000 },
   // These can be listed, but not read.
   pub on_bad_sectors: Set<Text> = Set(),
   // What a read of one of those gets.
@@ -37,7 +39,7 @@ pub Racks is Peers {
       return @put(request.peer, name, request.binary_body else copy request.body.bytes)
     }
 
-    if @hung.has(name) and method == "HEAD" { return FakeResponse { delay_ms: 3_600_000 } }
+    if @hung.has(name) and method == "HEAD" { return @failed_look }
     bytes = @held.get((request.peer, name)) else return FakeResponse { status: 404 }
     expect method is "GET" | "HEAD"
     if method == "HEAD" { return FakeResponse { binary_body: bytes } }
