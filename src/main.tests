@@ -405,6 +405,39 @@ test "a hung disk doesn't hold up the repair of an observation that has nothing 
   })
 }
 
+// Silence, a dropped connection and each kind of refusal, at once or just within the timeout.
+fn failed_calls(timeout: Duration) -> List<FakeResponse> {
+  [FakeResponse { delay_ms: 3_600_000 }]
+    + [0, 403, 408, 429, 500, 502, 503].flat_map(
+      status => [0, timeout.ms() * 3 / 4].map(delay_ms => FakeResponse { status, delay_ms })
+    )
+}
+
+type BadDisk = fails_looks | fails_reads | fails_twice
+
+test "however a disk fails, repairs that can do without it begin within ten timeouts" {
+  set_time_limit(120s)
+  (timeout, disk) = (each(60ms, 1s), each(BadDisk.all))
+  failure = each(failed_calls(timeout))
+
+  // The row of crab's missing block has the last block that a1 is asked about. Its column doesn't.
+  with_bad_disk(60, [("vela", "D1 b1 / c1"), ("z-crab", "D1 a1 / c1")], () => {
+    (Peers.failed_look, Peers.failed_read) = (failure, failure)
+    if disk == :fails_reads { Peers.on_bad_sectors = Peers.hung }
+    if disk == :fails_twice { Peers.recovers_after = 2 }
+    flags = if disk == :fails_reads { "--verify" } else { "" }
+    process = start_command("catalog --servers servers.json --timeout {timeout} {flags}")
+    wait(timeout * 10)
+    expect has_uploaded("vela.r0c0") and has_uploaded("z-crab.r0c0")
+
+    // In the end, every block that a1 didn't answer for has been rebuilt, and no other.
+    expect process.wait_for_exit(10m) == 0
+    unanswered = if disk == :fails_twice and failure.status != 403 { 0 } else { 60 }
+    expect Peers.uploads.count(upload => upload.starts_with("bad")) == unanswered
+    expect Peers.uploads.size == unanswered + 2
+  })
+}
+
 // ## Wrong contents
 
 fn is_whole(name: Str) -> Bool {

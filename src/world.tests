@@ -19,6 +19,9 @@ pub shared type Racks {
   pub hung: Set<Text> = Set(),
   // What a HEAD for one of those gets.
   pub failed_look: FakeResponse = FakeResponse { delay_ms: 3_600_000 },
+  // If it's set, each of those is served once it has been asked about this many times.
+  pub recovers_after: Int? = none,
+  pub looks: Map<Text, Int> = Map(),
   // These can be listed, but not read.
   pub on_bad_sectors: Set<Text> = Set(),
   // What a read of one of those gets.
@@ -39,7 +42,12 @@ pub Racks is Peers {
       return @put(request.peer, name, request.binary_body else copy request.body.bytes)
     }
 
-    if @hung.has(name) and method == "HEAD" { return @failed_look }
+    if @hung.has(name) and method == "HEAD" {
+      @looks.increment(name)
+      if @looks[name] == @recovers_after { @hung.swap_remove(name) }
+      return @failed_look
+    }
+
     bytes = @held.get((request.peer, name)) else return FakeResponse { status: 404 }
     expect method is "GET" | "HEAD"
     if method == "HEAD" { return FakeResponse { binary_body: bytes } }
