@@ -9,7 +9,9 @@ pub shared port Board = Schedule {
   start_job,
   finish_job,
   is_idle,
+  is_surveyed,
   note,
+  note_answer,
   distrust,
   reserve,
   count_upload,
@@ -25,10 +27,10 @@ type Turn = job(Job) | all_done
 fn next_turn() -> Turn? {
   for server in Health.down_servers() { Board.lose_server(server, Clock.now()) }
   if Board.start_job() is some(job) { return :job(job) }
-  if Board.is_idle() { :all_done } else { none }
+  if Board.is_idle() and Board.is_surveyed() { :all_done } else { none }
 }
 
-// Waits for a job. Returns none once there's no job, and no other slot that could unlock one.
+// Waits for a job. Returns none once there's no job, and no other slot or answer could bring one.
 pub fn wait_for_job() -> Job? {
   if changed.wait_for_item(next_turn) is :ok(:job(job)) { job } else { none }
 }

@@ -23,6 +23,9 @@ pub data BlockCopy {
   was_sent: Bool = false,
 }
 
+// The survey has yet to hear from its server, so it's neither found nor missing.
+pub fn BlockCopy.is_unanswered(self) -> Bool { @status == :unchecked and not @was_sent }
+
 pub type Copies { pub readonly all: List<BlockCopy> }
   claim has_no_repeats(@all)
 
@@ -61,6 +64,8 @@ pub fn Copies.listing(self) -> List<(Place, Moment?)> {
 pub fn Copies.is_safe(self) -> Bool { @all.any(held => held.status == :sound) }
 
 pub fn Copies.sound(self) -> List<BlockCopy> { @all.filter(held => held.status == :sound) }
+
+pub fn Copies.has_unanswered(self) -> Bool { @all.any(held => held.is_unanswered()) }
 
 // Whatever was found there, a listed copy keeps its rack, since it may turn up again.
 pub fn Copies.may_be_on(self, rack: Size) -> Bool { @all.any(held => held.place.rack == rack) }

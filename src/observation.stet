@@ -101,6 +101,7 @@ pub spec fn Block.was_found(self) -> Bool {
   any held in @copies.all { held.status == :sound }
 }
 
+// Every block that hasn't been found is missing here, since a repair can't count on it.
 pub fn Observation.damage(self) -> Damage {
   claim result.grid == @grid and result.bad_stripes == @bad_stripes
   claim every cell: Cell {
@@ -117,6 +118,34 @@ pub fn Observation.damage(self) -> Damage {
   }
 
   Damage { grid: @grid, missing, bad_stripes: @bad_stripes }
+}
+
+// The same, but a block isn't missing until all of its servers have answered.
+pub fn Observation.known_damage(self) -> Damage {
+  claim result.grid == @grid and result.bad_stripes == @bad_stripes
+  claim every cell: Cell { result.missing.has(cell) == @is_known_missing(cell) }
+  claim every cell in result.missing { @damage().missing.has(cell) }
+
+  damage = @damage()
+  Damage {
+    ..damage,
+    missing: damage.missing.filter(cell => not @blocks[cell].copies.has_unanswered()),
+  }
+}
+
+pub spec fn Observation.is_known_missing(self, cell: Cell) -> Bool {
+  opaque
+  @blocks.get(cell) is some(block) and every held in block.copies.all {
+    held.status != :sound and (held.status != :unchecked or held.was_sent)
+  }
+}
+
+pub fn Observation.is_surveyed(self) -> Bool {
+  claim result == every block in @blocks {
+    every held in block.copies.all { held.status != :unchecked or held.was_sent }
+  }
+
+  not @blocks.any(block => block.copies.has_unanswered())
 }
 
 pub fn Observation.note(edit self, cell: Cell, seen: BlockCopy, status: Status, now: Moment) {

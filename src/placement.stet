@@ -42,7 +42,7 @@ pub fn propose(observation: Observation, cell: Cell, open: [Place], load: [Int])
 
   // The other blocks that will need a rack, and the racks that each could have.
   var rivals = Map<Cell, Set<Size>>()
-  for step in observation.damage().plan() {
+  for step in observation.known_damage().plan() {
     if step.cell == cell or observation.blocks[step.cell].copies.is_uploading() { continue }
     racks = Set.of(choices(observation, step.cell, open).map(place => place.rack))
     if not racks.is_empty() { rivals[step.cell] = racks }

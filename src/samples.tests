@@ -21,13 +21,21 @@ pub fn place(name: Str) -> Place {
 }
 
 // In "a1 b1 / B2", the words are the servers that hold the blocks, and capitals mark one as gone.
+// One with a ? hasn't been answered for.
 pub fn laid_out(picture: Str, name: Str = "m87") -> Observation {
   rows = picture.split('/').map(row => row.words().list())
   var blocks = List<Block>()
   for row in rows {
     for word in row {
-      server = word.lower_ascii()
-      status: Status = if server == word { :sound } else { :absent }
+      server = word.trim_suffix("?").lower_ascii()
+      status: Status = if word.ends_with("?") {
+        :unchecked
+      } else if server == word {
+        :sound
+      } else {
+        :absent
+      }
+
       copies = Copies([BlockCopy { place: place(server), status }])
       blocks.push(Block { checksum: [0; 32], copies })
     }

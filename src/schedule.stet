@@ -14,14 +14,21 @@ pub type Id = Size
 // One block to rebuild and store. `observation` is a copy from when the job began.
 pub data Job { id: Id, cell: Cell, observation: Observation }
 
-// `danger` and `ready` follow from the rest. They're kept because every choice compares them all.
-type Entry { observation: Observation, in_progress: Set<Cell>, danger: Danger, ready: Cell? }
-  claim @danger == danger.assess(@observation.damage())
+// The last three follow from the rest. They're kept because every choice looks at them all.
+type Entry {
+  observation: Observation,
+  in_progress: Set<Cell>,
+  danger: Danger,
+  ready: Cell?,
+  is_surveyed: Bool,
+}
+  claim @danger == danger.assess(@observation.known_damage())
+  claim @is_surveyed == @observation.is_surveyed()
 
 pub type Schedule {
   entries: List<Entry>,
   running: Size = 0,
-  // The servers that take blocks, and how many each server holds or has been sent.
+  // The servers that take blocks, and how many each server may hold or has been sent.
   open: List<Place>,
   load: List<Int>,
   // How many uploads in a row each server has failed.
@@ -51,57 +58,62 @@ pub fn Schedule.new(take observations: List<Observation>, servers: Fleet) -> Sch
   var load = List.filled(servers.servers.size, 0), entries = List<Entry>()
   for observation in take observations {
     for block in observation.blocks {
-      for held in block.copies.sound() { load[held.place.server] += 1 }
+      for held in block.copies.all {
+        if held.status is :sound | :unchecked { load[held.place.server] += 1 }
+      }
     }
 
-    assessed = danger.assess(observation.damage())
+    assessed = danger.assess(observation.known_damage())
     ready = ready_block(observation, Set(), open)
-    entries.push(Entry { observation, in_progress: Set(), danger: assessed, ready })
+    is_surveyed = observation.is_surveyed()
+    entries.push(Entry { observation, in_progress: Set(), danger: assessed, ready, is_surveyed })
   }
 
   Schedule { entries, open, load }
 }
 
 // The block to rebuild next. It needs a rack to go to, and it waits for the repairs that unlock it.
-// But it doesn't wait for a block that has no rack, since its job can rebuild that in memory.
+// But it doesn't wait for a block that has no rack or isn't answered for, if its job can rebuild
+// that in memory.
 fn ready_block(observation: Observation, in_progress: Set<Cell>, open: [Place]) -> Cell? {
   claim if result is some(cell) {
     observation.damage().can_rebuild(cell)
       and not in_progress.has(cell)
-      and has_room(observation, cell, open)
+      and is_wanted(observation, cell, open)
   }
 
-  // If there's none, each block that has room is beyond repair, or needs one that's in progress.
+  // If there's none, each block that's wanted can't be rebuilt, or needs one that's in progress.
   claim if result is none {
     every cell: Cell {
       if observation.damage().can_rebuild_without(in_progress, cell) {
-        not has_room(observation, cell, open)
+        not is_wanted(observation, cell, open)
       }
     }
   }
 
   claim if result is none and in_progress.is_empty() { is_finished(observation, open) }
 
-  damage = observation.damage()
-  wanted = damage.missing.filter(
+  (damage, known) = (observation.damage(), observation.known_damage())
+  wanted = known.missing.filter(
     cell => not in_progress.has(cell) and placement.has_room(observation, cell, open)
   )
-  prove every cell in damage.missing {
-    if not in_progress.has(cell) and has_room(observation, cell, open) { wanted.has(cell) }
+  prove every cell in known.missing {
+    if not in_progress.has(cell) and is_wanted(observation, cell, open) { wanted.has(cell) }
   }
 
-  danger.weakest(damage, damage.first_of(wanted, in_progress))
+  danger.weakest(known, damage.first_of(wanted, in_progress))
 }
 
-spec fn has_room(observation: Observation, cell: Cell, open: [Place]) -> Bool {
-  any place in open { observation.suits(cell, place) }
+// It's known to be missing, and has a server to go to.
+spec fn is_wanted(observation: Observation, cell: Cell, open: [Place]) -> Bool {
+  observation.is_known_missing(cell) and any place in open { observation.suits(cell, place) }
 }
 
-// No block that can be rebuilt has a server to go to.
+// No block that can be rebuilt is wanted.
 spec fn is_finished(observation: Observation, open: [Place]) -> Bool {
   opaque
   every cell: Cell {
-    if observation.damage().can_rebuild(cell) { not has_room(observation, cell, open) }
+    if observation.damage().can_rebuild(cell) { not is_wanted(observation, cell, open) }
   }
 }
 
@@ -113,7 +125,8 @@ fn Entry.find_ready(edit self, open: [Place]) {
 fn Schedule.change(edit self, id: Id, f: fn(edit Observation)) {
   edit entry = @entries[id]
   f(edit entry.observation)
-  entry.danger = danger.assess(entry.observation.damage())
+  entry.danger = danger.assess(entry.observation.known_damage())
+  entry.is_surveyed = entry.observation.is_surveyed()
   entry.find_ready(@open)
 }
 
@@ -141,8 +154,8 @@ pub fn Schedule.start_job(edit self) -> Job? {
   claim if result is some(job) {
     every entry in old @entries {
       if ready_block(entry.observation, entry.in_progress, old @open) is not none {
-        not danger.assess(entry.observation.damage())
-          .outranks(danger.assess(job.observation.damage()))
+        not danger.assess(entry.observation.known_damage())
+          .outranks(danger.assess(job.observation.known_damage()))
       }
     }
   }
@@ -159,7 +172,7 @@ pub fn Schedule.start_job(edit self) -> Job? {
       and @entries[job.id].in_progress.has(job.cell)
   }
 
-  // The work only runs out once no block that can be rebuilt has a server to go to.
+  // The work only runs out once no block that can be rebuilt is wanted.
   claim if result is none and @running == 0 {
     every entry in @entries { is_finished(entry.observation, @open) }
   }
@@ -188,8 +201,28 @@ pub fn Schedule.is_idle(self) -> Bool {
   @running == 0
 }
 
+// Until it is, an answer may still bring more work.
+pub fn Schedule.is_surveyed(self) -> Bool {
+  claim result == every entry in @entries { entry.observation.is_surveyed() }
+
+  @entries.all(entry => entry.is_surveyed)
+}
+
 pub fn Schedule.note(edit self, id: Id, cell: Cell, seen: BlockCopy, status: Status, now: Moment) {
   @change(id, observation => observation.note(cell, seen, status, now))
+}
+
+// Records an answer to the survey, which may have been on its way when its server was given up on.
+pub fn Schedule.note_answer(
+  edit self,
+  id: Id,
+  cell: Cell,
+  seen: BlockCopy,
+  status: Status,
+  now: Moment,
+) {
+  is_void = status == :sound and @down.has(seen.place.server)
+  @note(id, cell, seen, if is_void { :unreachable } else { status }, now)
 }
 
 pub fn Schedule.distrust(edit self, id: Id, stripe: Stripe) {

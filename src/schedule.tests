@@ -106,3 +106,50 @@ test "blocks that are being sent count toward a server's load" {
   expect schedule.reserve(0, 0, now) == place("d1")
   expect schedule.reserve(1, 0, now) == place("d2")
 }
+
+// ## Blocks that aren't answered for
+
+fn Schedule.answer(edit self, id: Id, cell: Cell, status: Status) {
+  @note_answer(id, cell, @observation(id).blocks[cell].copies.all[0], status, now)
+}
+
+test "a block isn't ranked as missing until its server has answered" {
+  var schedule = schedule_of([
+    ("first", "A1 b1 c1 / b1 c1 a1 / c1 a1"),
+    ("second", "A1 b1 c1 / b1 c1? a1 / c1 a1"),
+  ])
+  expect not schedule.is_surveyed()
+  (status, order) = each(
+    (Status.unchecked, "first.r0c0 second.r0c0"),
+    (:sound, "first.r0c0 second.r0c0"),
+    (:unreachable, "second.r0c0 first.r0c0 second.r1c1"),
+  )
+  schedule.answer(1, 4, status)
+  expect schedule.drain().join(" ") == order
+  expect schedule.is_surveyed() == (status != :unchecked)
+}
+
+test "a repair waits for an answer only if it can't do without that block" {
+  var schedule = schedule_of([("waits", "a1? B1 / c1?"), ("goes", "a1? B1 / c1")])
+  expect schedule.drain() == ["goes.r0c1"]
+  schedule.answer(0, 2, :sound)
+  expect schedule.drain() == ["waits.r0c1"]
+}
+
+test "a block that isn't answered for keeps its rack" {
+  var schedule = schedule_of([("m87", "A1 b1? / c1")], fleet_with_only("b2"))
+  expect schedule.drain() == []
+}
+
+test "blocks that aren't answered for count toward a server's load" {
+  var schedule = schedule_of([("m87", "A1 b1 / c1"), ("vela", "d1? b1 / c1")])
+  for name in ["a1", "a2"] { schedule.lose_server(place(name).server, now) }
+  expect schedule.reserve(0, 0, now) == place("d2")
+}
+
+test "an answer doesn't count if its server has been given up on meanwhile" {
+  var schedule = schedule_of([("m87", "a1? b1 / c1")])
+  schedule.lose_server(place("a1").server, now)
+  schedule.answer(0, 0, :sound)
+  expect schedule.drain() == ["m87.r0c0"]
+}
