@@ -9,10 +9,6 @@
   that's intact. A second of refused connections is enough. The catalog keeps the old address too.
 - **Is there a parity of the parities?** The spec names none, so the grid has no corner block. For
   placement, the row parities still count as one column, and the column parities as one row.
-- **Should repairs wait for the whole survey?** They do, so that the ranking is right. But a hung
-  disk on a live server then costs `--timeout` for every four of its blocks, or two hours for 1,000,
-  and a 429 or a 502 for each block costs three minutes. The alternative is to give up on such a
-  server, and lose its good disks for the run.
 - **How slow a read is worth waiting for?** One that brings 64 KiB within `--timeout`. A slower one
   fails even if there's no other way to get the data. The copy is kept, so a run with a longer
   `--timeout` can still use it. The alternative is to let it hold a slot for as long as it takes.
@@ -32,21 +28,28 @@
 
 ## Rules that must always hold
 1. No rebuilt block is stored, or used to rebuild another, unless it matches its recorded checksum.
-2. The next free repair slot goes to the most endangered observation that has a repair to start.
+2. The next free repair slot goes to the most endangered observation that has a repair to start, by
+   all that's known by then.
 3. No block is placed on a rack that holds another block of its row or column, or that might,
    such as after an upload that got no answer or a run that was killed.
 4. A stalled read doesn't hold up a repair that can be done in the other direction.
 5. The catalog never forgets where a block may be, until that block is safe somewhere else.
 6. The report never calls an observation safer than it was found to be, and every block that can be
    rebuilt from a row or a column, and has a rack to go to, is rebuilt.
+7. No block is reported as found without its server's answer.
 
 ## Other rules
 - "Merely readable" means that all the data can be read or worked out, but a block is missing, a
   stripe's parity is wrong, or two blocks of a row or column came sharing a rack. Sound blocks are
   never moved, and nothing is ever deleted from a server.
 - "Beyond repair" means that some data can't be worked out from the servers that answered.
-- Repairs begin once every server has answered the survey, or has been given up on.
-- Equally endangered observations go in the order of their files' names.
+- Repairs begin once every server has answered the survey, has been given up on, or has wasted about
+  five times `--timeout` on calls that failed. Such a server is asked the rest during the repairs.
+  A server that's only slow is waited for, and a dry run waits for every answer.
+- A block that's not yet answered for keeps its rack, and isn't ranked as missing. It isn't read or
+  replaced either, so a repair that needs it works it out from other blocks, or waits.
+- Equally endangered observations go in the order of their files' names. But those with a block that
+  a live server failed to answer for in the survey go after the others.
 - A slot goes to the next observation if the most endangered one is only waiting for other slots.
 - A block goes back to its own server if it can, then to its own rack, then to the server with the
   fewest blocks. It passes over a rack that another missing block seems to need more.

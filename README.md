@@ -6,7 +6,9 @@ Each observation is a grid of blocks, with an XOR parity block for every row and
 asks the storage servers what's left, works out which repairs unlock which, and runs several at
 once. It reads a row's blocks in parallel, tries the column too if a read stalls (or the other way
 round), and stores each rebuilt block on a rack that has no other from its row or column. Then it
-reports each observation as fully protected, merely readable or beyond repair.
+reports each observation as fully protected, merely readable or beyond repair. If a server hangs on
+many of its blocks, the repairs begin after about five times `--timeout`, and it's asked about the
+rest as they go on.
 
     stet release -o out/restripe       # builds it. Ship the whole of out/
     python3 demo/run.py out/restripe   # makes a small archive, damages it and repairs it

@@ -17,6 +17,7 @@ pub shared port Board = Schedule {
   count_upload,
   lose_server,
   observation,
+  record,
 }
 
 // Wakes the idle slots when there may be a new job, or when all the work may be done.
@@ -42,5 +43,10 @@ pub fn finish(job: Job) {
 
 pub fn note(job: Job, cell: Cell, seen: BlockCopy, status: Status) {
   Board.note(job.id, cell, seen, status, Clock.now())
+  changed.wake_all()
+}
+
+pub fn note_answer(id: Id, cell: Cell, seen: BlockCopy, status: Status) {
+  Board.note_answer(id, cell, seen, status, Clock.now())
   changed.wake_all()
 }

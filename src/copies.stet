@@ -13,6 +13,9 @@ pub table Status | words: Str {
   unreachable    | "unreachable"
 }
 
+// A call for the copy failed, so it may yet be sound.
+pub fn Status.may_come_back(self) -> Bool { self is :unreadable | :unreachable }
+
 pub data BlockCopy {
   place: Place,
   // Set when an upload begins or a read goes wrong, and cleared once the copy has been read in full

@@ -83,10 +83,10 @@ fn run(given: Options) -> Exit {
   }
 
   {
-    survey.run(edit observations, servers, store, given.verify)
+    survey.run(edit observations, servers, store, given.verify, can_finish_later: not given.dry_run)
     if not given.dry_run {
       observations = repair.run(
-        Archive { folder, servers, store, stall: given.stall },
+        Archive { folder, servers, store, stall: given.stall, reads_all: given.verify },
         observations,
         given.slots,
       )

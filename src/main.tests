@@ -427,6 +427,7 @@ test "however a disk fails, repairs that can do without it begin within ten time
     if disk == :fails_twice { Peers.recovers_after = 2 }
     flags = if disk == :fails_reads { "--verify" } else { "" }
     process = start_command("catalog --servers servers.json --timeout {timeout} {flags}")
+    while Peers.looks.is_empty() and Peers.reads.is_empty() { wait(5ms) }  // It loads the catalog.
     wait(timeout * 10)
     expect has_uploaded("vela.r0c0") and has_uploaded("z-crab.r0c0")
 
@@ -435,6 +436,75 @@ test "however a disk fails, repairs that can do without it begin within ten time
     unanswered = if disk == :fails_twice and failure.status != 403 { 0 } else { 60 }
     expect Peers.uploads.count(upload => upload.starts_with("bad")) == unanswered
     expect Peers.uploads.size == unanswered + 2
+  })
+}
+
+test "slow repairs of a bad disk's blocks don't hold up one that's just as endangered" {
+  with_bad_disk(40, [("vela", "D1 b1 / c1")], () => {
+    Peers.failed_look = FakeResponse { status: 429 }
+    for number in 0..40 { Peers.read_delays["bad{number}.r0c1"] = 900ms }
+    process = start_command("catalog --servers servers.json --timeout 1s --slots 1")
+    wait(10s)
+    expect has_uploaded("vela.r0c0") and process.wait_for_exit(1m) == 0
+  })
+}
+
+test "a slow survey is waited for in full, so long as few of its calls fail" {
+  names = List.filled_by(80, number => "m{number}")
+  others = [("scratched", "D1 b1 / c1"), ("weak", "A1 B1 / c1")]
+  with_archive("a1 b1 c1 d1", names.map(name => (name[..], "a1 b1 / c1")) + others, () => {
+    set_peer("a1", :slow(500ms))
+    Peers.hung.add("m0.r0c0")
+    Peers.recovers_after = 1
+    expect timed_repair("--timeout 1s --slots 1") > 10s
+    expect Peers.uploads[0] == "weak.r0c0 a1"
+  })
+}
+
+test "a silent server's blocks are ranked as missing from the first repair" {
+  with_archive("a1 b1 c1 d1", [("m87", "a1 b1 / c1"), ("vela", "D1 b1 / c1")], () => {
+    set_peer("a1", :stall)
+    expect restripe("--slots 1").exit_code == 0 and Peers.uploads == ["m87.r0c0 d1", "vela.r0c0 d1"]
+  })
+}
+
+test "what's found behind a bad disk is repaired, saved and reported" {
+  others = [("x-damaged", "a1! b1 / c1"), ("y-doubled", "d1 b1 / c1"), ("z-lost", "A1 B1 / C1")]
+  with_bad_disk(40, others, () => {
+    manifest = read_file("catalog/y-doubled.json") else panic("the manifest is gone")
+    write_file("catalog/y-doubled.json", manifest.replace(`"d1"}`, `"d1"},{"server":"a1"}`))
+    Peers.on_bad_sectors = Peers.hung
+    Peers.failed_read = Peers.failed_look
+    run = restripe("--timeout 1s --verify")
+    expect run.stderr.contains("the repairs won't wait for the rest of a1's answers")
+    expect run.stdout.starts_with("z-lost: beyond repair\n  r0c0 (gone on a1) can't be rebuilt\n")
+    expect run.stdout.ends_with("82 fully protected, 0 merely readable, 1 beyond repair\n")
+    expect is_whole("x-damaged") and not holds(read_file("catalog/y-doubled.json"), `"a1"`)
+  })
+}
+
+test "a dry run waits for every answer" {
+  with_bad_disk(40, [], () => {
+    run = restripe("--timeout 1s --dry-run")
+    expect run.stdout.count("(unreachable on a1)") == 40
+    expect run.stdout.ends_with("40 fully protected, 40 merely readable, 0 beyond repair\n")
+  })
+}
+
+test "a server that dies while the repairs go on counts for none of its blocks" {
+  with_bad_disk(40, [], () => {
+    process = start_command("catalog --servers servers.json --timeout 1s")
+    wait(7s)
+    set_peer("a1", :down)
+    expect process.wait_for_exit(1m) == 0 and Peers.uploads.size == 80
+  })
+}
+
+test "late answers and repairs can come in any order" {
+  set_time_limit(120s)
+  with_bad_disk(20, [("m87", "A1 B1 c1 / b1 C1 a1 / c1 a1")], () => {
+    run = simulate(only: [], () => restripe("--timeout 1s"))
+    expect run.exit_code == 0 and is_whole("m87") and Peers.uploads.size == 23
   })
 }
 

@@ -24,7 +24,7 @@ pub fn has_room(observation: Observation, cell: Cell, open: [Place]) -> Bool {
 fn preference(observation: Observation, cell: Cell, place: Place) -> Int {
   copies = observation.blocks[cell].copies
   match copies.all.first_where(held => held.place == place) {
-    some(held) => if held.status is :unreadable | :unreachable { 3 } else { 0 }
+    some(held) => if held.status.may_come_back() { 3 } else { 0 }
     none => if copies.may_be_on(place.rack) { 1 } else { 2 }
   }
 }

@@ -6,14 +6,15 @@ import ./board { Board }
 import ./catalog
 import ./copies { BlockCopy, Status }
 import ./fleet { Fleet, Place }
+import ./health { Health }
 import ./messages { progress }
 import ./observation { Observation, is_free }
 import ./rebuild
 import ./schedule { Id, Job, Schedule }
 import ./storage { Storage }
-import ./survey
+import ./survey { Question }
 
-pub data Archive { folder: Path, servers: Fleet, store: Storage, stall: Duration }
+pub data Archive { folder: Path, servers: Fleet, store: Storage, stall: Duration, reads_all: Bool }
 
 // Saves take turns, or an older manifest could be the last to reach the disk.
 shared port Saving = Semaphore
@@ -100,16 +101,31 @@ fn run_slot(archive: Archive) {
   }
 }
 
-// Takes the observations as the survey left them, and returns them as the repairs do.
+// Saves what the survey has found, and asks the rest of its questions.
+fn finish_survey(archive: Archive, changed: [Id], by_server: [List<Question>]) {
+  for id in changed { _ = save(archive, id) }
+  survey.finish(by_server, archive.store, archive.reads_all)
+
+  // An answer may have changed a manifest without leading to a job.
+  asked = by_server.flat_map(questions => questions.map(question => question.observation))
+  for id in Set.of(asked) { _ = save(archive, id) }
+}
+
+// Takes the observations as the survey has left them so far, and returns them as the repairs do.
 pub fn run(
   archive: Archive,
   take observations: List<Observation>,
   slots: Int,
 ) -> List<Observation> {
-  count = observations.size
-  with Board = Schedule(observations, archive.servers), Saving = Semaphore.new(1) {
-    for id in 0..count { _ = save(archive, id) }
-    tasks.each_index(slots, _ => run_slot(archive))
-    List.filled_by(count, id => Board.observation(id))
+  ids = List<Id>.filled_by(observations.size, id => id)
+  changed = ids.filter(id => observations[id].is_changed)
+  questions = survey.open_questions(observations, archive.servers)
+  schedule = Schedule(observations, archive.servers, Health.down_servers())
+  with Board = schedule, Saving = Semaphore.new(1) {
+    _ = tasks.all(
+      () => tasks.each_index(slots, _ => run_slot(archive)),
+      () => finish_survey(archive, changed, questions),
+    )
+    ids.map(id => Board.observation(id))
   }
 }

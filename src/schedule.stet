@@ -1,4 +1,5 @@
 // The state of a run, and the rule for which repair starts next. It does no input or output.
+import ./blocks { Record }
 import ./copies { BlockCopy, Status }
 import ./danger { Danger }
 import ./fleet { Fleet, Place, ServerId }
@@ -14,13 +15,17 @@ pub type Id = Size
 // One block to rebuild and store. `observation` is a copy from when the job began.
 pub data Job { id: Id, cell: Cell, observation: Observation }
 
-// The last three follow from the rest. They're kept because every choice looks at them all.
+// `danger`, `ready` and `is_surveyed` follow from the rest. They're kept because every choice looks
+// at them all.
 type Entry {
   observation: Observation,
   in_progress: Set<Cell>,
   danger: Danger,
   ready: Cell?,
   is_surveyed: Bool,
+  // A live server failed the survey's call for one of its blocks. A bad disk may have any number of
+  // those, so they don't get ahead of an observation that's just as endangered.
+  loses_ties: Bool,
 }
   claim @danger == danger.assess(@observation.known_damage())
   claim @is_surveyed == @observation.is_surveyed()
@@ -53,7 +58,12 @@ pub type Schedule {
       and every id, entry in old @entries { @entries[id].observation.follows(entry.observation) }
   }
 
-pub fn Schedule.new(take observations: List<Observation>, servers: Fleet) -> Schedule {
+// `down` has the servers that the survey gave up on.
+pub fn Schedule.new(
+  take observations: List<Observation>,
+  servers: Fleet,
+  down: [ServerId] = [],
+) -> Schedule {
   open = servers.all_places().filter(place => servers.servers[place.server].state == :active)
   var load = List.filled(servers.servers.size, 0), entries = List<Entry>()
   for observation in take observations {
@@ -66,7 +76,19 @@ pub fn Schedule.new(take observations: List<Observation>, servers: Fleet) -> Sch
     assessed = danger.assess(observation.known_damage())
     ready = ready_block(observation, Set(), open)
     is_surveyed = observation.is_surveyed()
-    entries.push(Entry { observation, in_progress: Set(), danger: assessed, ready, is_surveyed })
+    loses_ties = observation.blocks.any(
+      block => block.copies.all.any(
+        held => held.status.may_come_back() and not down.has(held.place.server)
+      )
+    )
+    entries.push(Entry {
+      observation,
+      in_progress: Set(),
+      danger: assessed,
+      ready,
+      is_surveyed,
+      loses_ties,
+    })
   }
 
   Schedule { entries, open, load }
@@ -130,6 +152,14 @@ fn Schedule.change(edit self, id: Id, f: fn(edit Observation)) {
   entry.find_ready(@open)
 }
 
+fn Entry.goes_before(self, other: Entry) -> Bool {
+  if @danger == other.danger {
+    other.loses_ties and not @loses_ties
+  } else {
+    @danger.outranks(other.danger)
+  }
+}
+
 fn most_endangered(entries: [Entry]) -> Id? {
   claim (result is none) == every entry in entries { entry.ready is none }
   claim if result is some(id) {
@@ -141,7 +171,7 @@ fn most_endangered(entries: [Entry]) -> Id? {
   var best: Id? = none
   for id, entry in entries {
     if entry.ready is none { continue }
-    if best is some(leader) and not entry.danger.outranks(entries[leader].danger) { continue }
+    if best is some(leader) and not entry.goes_before(entries[leader]) { continue }
     best = id
   }
 
@@ -221,8 +251,9 @@ pub fn Schedule.note_answer(
   status: Status,
   now: Moment,
 ) {
-  is_void = status == :sound and @down.has(seen.place.server)
-  @note(id, cell, seen, if is_void { :unreachable } else { status }, now)
+  is_down = @down.has(seen.place.server)
+  @note(id, cell, seen, if is_down and status == :sound { :unreachable } else { status }, now)
+  if status.may_come_back() and not is_down { @entries[id].loses_ties = true }
 }
 
 pub fn Schedule.distrust(edit self, id: Id, stripe: Stripe) {
@@ -289,3 +320,5 @@ pub fn Schedule.observation(self, id: Id) -> Observation {
 
   @entries[id].observation
 }
+
+pub fn Schedule.record(self, id: Id, cell: Cell) -> Record { @entries[id].observation.record(cell) }

@@ -129,6 +129,18 @@ test "a block isn't ranked as missing until its server has answered" {
   expect schedule.is_surveyed() == (status != :unchecked)
 }
 
+test "a bad disk's blocks go first if they're more endangered, but not in a tie" {
+  var schedule = schedule_of([
+    ("failed", "a1? b1 / c1"),
+    ("gone", "a1? b1 / c1"),
+    ("other", "A1 b1 / c1"),
+    ("weak", "a1? B1 / c1"),
+  ])
+  for id in [0, 3] { schedule.answer(id, 0, :unreachable) }
+  schedule.answer(1, 0, :absent)
+  expect schedule.drain() == ["weak.r0c0", "gone.r0c0", "other.r0c0", "failed.r0c0", "weak.r0c1"]
+}
+
 test "a repair waits for an answer only if it can't do without that block" {
   var schedule = schedule_of([("waits", "a1? B1 / c1?"), ("goes", "a1? B1 / c1")])
   expect schedule.drain() == ["goes.r0c1"]

@@ -16,7 +16,7 @@ const progress_bytes = 64 << 10
 // A server that's marked as failed has no client.
 pub data Endpoint { name: Text, client: web.Client? }
 
-pub type Storage { endpoints: List<Endpoint>, timeout: Duration }
+pub type Storage { endpoints: List<Endpoint>, pub readonly timeout: Duration }
 
 pub fn Storage.new(take endpoints: List<Endpoint>, timeout: Duration) -> Storage {
   Storage { endpoints, timeout }
@@ -156,7 +156,9 @@ fn Storage.with_retries<T: Owned>(
   var attempts = 0
   loop {
     attempts += 1
+    start = Clock.monotonic()
     trouble = { return call(client) } catch e { e }
+    if trouble is not :absent | :damaged { Health.waste(server, Clock.monotonic() - start) }
     if trouble is :refused(status) and Health.is_new_refusal(server, status) {
       warn("{@endpoints[server].name} answered with status {status}")
     }
@@ -170,6 +172,7 @@ fn Storage.with_retries<T: Owned>(
       fail trouble
     }
 
+    Health.waste(server, pause * attempts)
     if tasks.sleep(pause * attempts) is not :woke { fail Trouble.canceled }
     if Health.condition(server) == :down { fail trouble }
   }
@@ -182,13 +185,14 @@ fn is_unavailable(trouble: Trouble) -> Bool { trouble is :refused(502..=504) }
 // exist, and any answer of the server's own shows that it's up. `cause` is what went wrong before.
 fn Storage.probe(self, server: ServerId, client: web.Client, cause: Trouble) {
   request = web.Request { method: "HEAD" }
-  deadline = Clock.monotonic() + @timeout
+  start = Clock.monotonic()
   var result = client.send("/probe", request)
-  while is_unavailable(trouble_of(result)) and Clock.monotonic() < deadline {
+  while is_unavailable(trouble_of(result)) and Clock.monotonic() - start < @timeout {
     if tasks.sleep(probe_pause) is not :woke { return }
     result = client.send("/probe", request)
   }
 
+  Health.waste(server, Clock.monotonic() - start)
   trouble = trouble_of(result)
   if trouble is :canceled | :out_of_connections { return }
 

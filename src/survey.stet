@@ -1,16 +1,23 @@
 // Asks every server, all at once, which of its blocks it still has.
 import tasks
+import ./blocks { Record }
+import ./board { Board }
 import ./copies { BlockCopy, Status }
 import ./fleet { Fleet }
 import ./grid { Cell }
 import ./health { Health }
+import ./messages { warn }
 import ./observation { Observation }
 import ./storage { Storage, Trouble }
 
 const servers_at_once = 64
 const calls_per_server = 4
 
-data Question { observation: Size, cell: Cell, held: BlockCopy }
+// The repairs stop waiting for a server whose failed calls have cost this many timeouts, after the
+// first. It takes three more to find that a server is silent, and the ranking should know of that.
+const max_wasted_timeouts = 4
+
+pub data Question { observation: Size, cell: Cell, held: BlockCopy }
 
 // Passes on a trouble that isn't the server's, since nothing was learned about the copy.
 pub fn status_after(trouble: Trouble) -> Status {
@@ -36,19 +43,54 @@ pub fn status_after_read(trouble: Trouble) -> Status {
   if status == :unreachable and trouble != :given_up { :unreadable } else { status }
 }
 
-fn ask(store: Storage, observation: Observation, question: Question, reads_all: Bool) -> Status {
-  server = question.held.place.server
-  record = observation.record(question.cell)
-  if reads_all or question.held.doubted_since is not none {
-    store.verify(server, record) catch trouble { return status_after_read(trouble) }
+fn ask(store: Storage, record: Record, held: BlockCopy, reads_all: Bool) -> Status {
+  if reads_all or held.doubted_since is not none {
+    store.verify(held.place.server, record) catch trouble { return status_after_read(trouble) }
   } else {
-    store.look_for(server, record) catch trouble { return status_after(trouble) }
+    store.look_for(held.place.server, record) catch trouble { return status_after(trouble) }
   }
 
   :sound
 }
 
-pub fn run(edit observations: [Observation], servers: Fleet, store: Storage, reads_all: Bool) {
+// What each server has yet to answer.
+pub fn open_questions(observations: [Observation], servers: Fleet) -> List<List<Question>> {
+  var by_server = List.filled(servers.servers.size, List<Question>())
+  for at, observation in observations {
+    for cell, block in observation.blocks {
+      for held in block.copies.all {
+        if not held.is_unanswered() { continue }
+        by_server[held.place.server].push(Question { observation: at, cell, held })
+      }
+    }
+  }
+
+  by_server
+}
+
+// Returns each question's answer, or none if the task was canceled before it came.
+fn ask_server(
+  store: Storage,
+  observations: [Observation],
+  questions: [Question],
+  reads_all: Bool,
+) -> List<Status?> {
+  tasks.map(questions, max_tasks: calls_per_server, question => {
+    if tasks.is_canceled() { return none }
+    record = observations[question.observation].record(question.cell)
+    some(ask(store, record, question.held, reads_all) catch :canceled { return none })
+  })
+}
+
+// If `can_finish_later`, a server whose failed calls take too long has the rest of its questions
+// left open, for `finish`.
+pub fn run(
+  edit observations: [Observation],
+  servers: Fleet,
+  store: Storage,
+  reads_all: Bool,
+  can_finish_later: Bool,
+) {
   // A server that was given up on counts for no block, even one that it had answered for.
   claim if succeeds {
     last Health.down_servers() returned down and every server in down {
@@ -56,35 +98,43 @@ pub fn run(edit observations: [Observation], servers: Fleet, store: Storage, rea
     }
   }
 
-  var by_server = List.filled(servers.servers.size, List<Question>())
-  for at, observation in observations {
-    for cell, block in observation.blocks {
-      for held in block.copies.all {
-        by_server[held.place.server].push(Question { observation: at, cell, held })
-      }
-    }
-  }
-
   // Each server has its own tasks, so that a slow one doesn't hold up the calls to the others.
-  answers = tasks.map(by_server, max_tasks: servers_at_once, questions => {
-    tasks.map(questions, max_tasks: calls_per_server, question => {
-      ask(store, observations[question.observation], question, reads_all)
-    })
+  by_server = open_questions(observations, servers)
+  answers = tasks.map_index(by_server.size, max_tasks: servers_at_once, server => {
+    if not can_finish_later {
+      return ask_server(store, observations, by_server[server], reads_all)
+    }
+
+    tasks.cancel_when(
+      () => ask_server(store, observations, by_server[server], reads_all),
+      () => health.wait_for_waste(server, store.timeout, max_wasted_timeouts),
+    )
   })
 
   now = Clock.now()
   for server, questions in by_server {
+    if answers[server].has(none) {
+      warn("the repairs won't wait for the rest of {servers.servers[server].name}'s answers")
+    }
+
     for at, question in questions {
-      observations[question.observation].note(
-        question.cell,
-        question.held,
-        answers[server][at],
-        now,
-      )
+      status = answers[server][at] else continue
+      observations[question.observation].note(question.cell, question.held, status, now)
     }
   }
 
   for server in Health.down_servers() {
     for edit observation in observations { observation.lose_server(server, now) }
   }
+}
+
+// Asks the questions that `run` left open, and tells the board of each answer as it comes.
+pub fn finish(by_server: [List<Question>], store: Storage, reads_all: Bool) {
+  _ = tasks.map(by_server, max_tasks: servers_at_once, questions => {
+    tasks.map(questions, max_tasks: calls_per_server, question => {
+      record = Board.record(question.observation, question.cell)
+      status = ask(store, record, question.held, reads_all)
+      board.note_answer(question.observation, question.cell, question.held, status)
+    })
+  })
 }

@@ -22,7 +22,7 @@ pub shared type Racks {
   // If it's set, each of those is served once it has been asked about this many times.
   pub recovers_after: Int? = none,
   pub looks: Map<Text, Int> = Map(),
-  // These can be listed, but not read.
+  // These can be listed, but not read until they've been uploaded again.
   pub on_bad_sectors: Set<Text> = Set(),
   // What a read of one of those gets.
   pub failed_read: FakeResponse = FakeResponse { status: 500 },
@@ -71,6 +71,7 @@ fn Racks.put(edit self, server: Str, name: Str, bytes: [u8]) -> FakeResponse {
 
   if @full.has(server) or @refused.has((server, name)) { return FakeResponse { status: 507 } }
   @held[(server, name)] = copy if @garbling.has(server) { "rubbish!".bytes } else { bytes }
+  @on_bad_sectors.swap_remove(name)
   @uploads.push("{name} {server}")
   FakeResponse { status: 201 }
 }
