@@ -613,6 +613,29 @@ test "a row whose parity was wrong from the start gives way to the column" {
   })
 }
 
+test "a wrong parity is reported by every later run, until an operator clears it" {
+  with_archive("a1 b1 c1", [("m87", "A1 b1 c1 / b1 c1 a1 / c1 a1")], () => {
+    miswrite("c1", "m87.r0c2")
+    expect restripe().exit_code == 1
+    for flags in ["", "--dry-run", "--verify"] {
+      expect restripe(flags) == CommandResult {
+        exit_code: 1,
+        stdout: """
+          m87: merely readable
+            row 0 doesn't XOR to its recorded checksums
+          0 fully protected, 1 merely readable, 0 beyond repair
+
+          """,
+      }
+    }
+
+    manifest = (read_file("catalog/m87.json") else panic("it's gone")).words().list().join(" ")
+    expect manifest.contains(`"wrong_stripes": [ "row 0" ]`)
+    write_file("catalog/m87.json", manifest.replace(`"row 0"`, ""))
+    expect restripe().exit_code == 0
+  })
+}
+
 test "a block that matches its checksum in neither direction is neither stored nor used" {
   with_archive("a1 b1 c1", [("m87", "A1 b1 C1 / b1 c1 a1 / c1 a1")], () => {
     miswrite("a1", "m87.r0c0")
