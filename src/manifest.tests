@@ -50,6 +50,23 @@ test "a reservation reads back from the saved text" (
   }
 }
 
+test "any stripes that were found to be wrong read back from the saved text" (
+  rows: Side,
+  columns: Side,
+  picks: List<(Bool, u8)>,
+) {
+  (grid, servers) = (Grid { rows, columns }, sample_fleet())
+  blocks = List.filled(grid.size(), Block { checksum: [0; 32], copies: Copies([]) })
+  var m87 = Observation("m87", grid, 4, blocks)
+  for (is_row, at) in picks {
+    m87.distrust(if is_row { :row(Int(at) % rows) } else { :column(Int(at) % columns) })
+  }
+
+  text = format(m87, servers)
+  expect parse("m87", text, servers).bad_stripes.keys() == m87.bad_stripes.keys()
+  expect text.contains("wrong_stripes") == not picks.is_empty()
+}
+
 test "each mistake is named" {
   expect problem(smallest, name: "J0437-4715") == "none"
   expect problem(smallest, name: "a b").starts_with("a name may only have")

@@ -34,6 +34,12 @@ pub type Observation {
 
   claim every method { @follows(old self) and @remembers(old self) }
 
+  // A stripe that's known to be wrong stays so, and a new one is a change that has to be saved.
+  claim every method {
+    (every stripe in old @bad_stripes { @bad_stripes.has(stripe) })
+      and (@is_changed or (not old @is_changed and @bad_stripes == old @bad_stripes))
+  }
+
 // No other block of this one's row or column is listed on that rack.
 pub spec fn is_free(grid: Grid, blocks: [Block], cell: Int, rack: Size) -> Bool {
   every other, block in blocks {
