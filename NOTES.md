@@ -15,9 +15,6 @@
 - **Is a read that stalls and loses to the other direction a sign of damage?** Taken not to be, so
   a block that hangs on every read can be in a "fully protected" observation until a `--verify`.
   The alternative is to doubt it, which has the next run read it in full.
-- **Should a wrong parity be remembered?** It's only found when a repair uses it, and only that run
-  reports it. The next says "fully protected", even with `--verify`. Remembering it needs a new
-  field in the manifest, and a way to clear that.
 - **Should placement search for the best arrangement?** It estimates, so with few spare racks a
   block can be left with none though all could have had one. Sound blocks are never moved, so
   later runs don't mend that. Two missing neighbors from one rack also keep each other off it.
@@ -37,6 +34,7 @@
 6. The report never calls an observation safer than it was found to be, and every block that can be
    rebuilt from a row or a column, and has a rack to go to, is rebuilt.
 7. No block is reported as found without its server's answer.
+8. An observation with a stripe recorded as wrong is never called fully protected.
 
 ## Other rules
 - "Merely readable" means that all the data can be read or worked out, but a block is missing, a

@@ -56,6 +56,14 @@ pub fn Grid.stripes_of(self, cell: Cell) -> List<Stripe> {
   stripes
 }
 
+pub fn Grid.stripe_named(self, name: Str) -> Stripe? {
+  claim if result is some(stripe) { stripe.name() == name }
+
+  stripes = List.filled_by(@rows, row => Stripe.row(row))
+    + List.filled_by(@columns, column => Stripe.column(column))
+  stripes.first_where(stripe => stripe.name() == name)
+}
+
 pub fn Grid.cells_of(self, stripe: Stripe) -> List<Cell> {
   claim if stripe is :row(row) {
     every cell: Cell { result.has(cell) == (cell / (@columns + 1) == row) }

@@ -3,16 +3,25 @@ import codec
 import json { Json }
 import ./copies { BlockCopy, Copies }
 import ./fleet { Fleet }
-import ./grid { Grid }
+import ./grid { Grid, Stripe }
 import ./observation { Block, Observation }
 
 // `blocks` has a list for each row of the grid.
-data Manifest { block_size: BlockSize, blocks: List<List<BlockEntry>>, rest: json.Unknown }
+data Manifest {
+  block_size: BlockSize,
+  blocks: List<List<BlockEntry>>,
+  wrong_stripes: List<Text> = [],
+  rest: json.Unknown,
+}
+
 data BlockEntry { sha256: Text, copies: List<CopyEntry> }
 data CopyEntry { server: Text, doubted_since: Moment? = none }
 type BlockSize = Size where it >= 1, "must be at least 1"
 
-Manifest is Json { is_saved = true }
+Manifest is Json {
+  is_saved = true
+  omits_defaults = true
+}
 
 pub data Invalid { reason: Text }
 
@@ -52,10 +61,35 @@ fn parse_block(name: Str, entry: BlockEntry, servers: Fleet) -> Block {
   Block { checksum, copies: Copies(all) }
 }
 
+fn parse_stripes(names: [Text], grid: Grid) -> Set<Stripe> {
+  claim if succeeds {
+    every name in names {
+      any stripe in result { stripe.name() == name }
+    }
+  }
+
+  var stripes = Set<Stripe>()
+  for name in names {
+    stripe = grid.stripe_named(name)
+      else fail Invalid { reason: "wrong_stripes: the grid has no {json.quote(name)}" }
+    stripes.add(stripe)
+  }
+
+  stripes
+}
+
 pub fn parse(name: Str, source: [u8], servers: Fleet) -> Observation {
   // Nothing counts as found until this run has asked its server.
   claim if succeeds {
     every block in result.blocks { not block.was_found() }
+  }
+
+  // Every stripe that the manifest records as wrong is taken to be.
+  claim if succeeds {
+    last json.decode_saved<Manifest>(_) returned manifest
+      and every recorded in manifest.wrong_stripes {
+        any stripe in result.bad_stripes { stripe.name() == recorded }
+      }
   }
 
   if not is_plain(name) {
@@ -74,7 +108,14 @@ pub fn parse(name: Str, source: [u8], servers: Fleet) -> Observation {
     }
   }
 
-  Observation(name, grid, manifest.block_size, blocks, manifest.rest)
+  Observation(
+    name,
+    grid,
+    manifest.block_size,
+    blocks,
+    manifest.rest,
+    parse_stripes(manifest.wrong_stripes, grid),
+  )
 }
 
 spec fn describes(entry: BlockEntry, block: Block, servers: Fleet) -> Bool {
@@ -103,6 +144,8 @@ fn manifest_of(observation: Observation, servers: Fleet) -> Manifest {
   claim listed.size == observation.blocks.size
     and every cell, block in observation.blocks { describes(listed[cell], block, servers) }
 
+  claim every stripe in observation.bad_stripes { result.wrong_stripes.has(stripe.name()) }
+
   entries = observation.blocks.map(block => entry_of(block, servers))
   var rows = List<List<BlockEntry>>()
   for row in entries.chunks(observation.grid.columns + 1) {
@@ -111,7 +154,12 @@ fn manifest_of(observation: Observation, servers: Fleet) -> Manifest {
     rows.push(copy row)
   }
 
-  Manifest { block_size: observation.block_size, blocks: rows, rest: observation.other_fields }
+  Manifest {
+    block_size: observation.block_size,
+    blocks: rows,
+    wrong_stripes: observation.bad_stripes.keys().map(stripe => stripe.name()),
+    rest: observation.other_fields,
+  }
 }
 
 pub fn format(observation: Observation, servers: Fleet) -> Text {

@@ -77,6 +77,16 @@ test "each mistake is named" {
   expect problem(smallest.replace("doubted_since", "doubted")).contains("isn't known")
 }
 
+fn with_wrong_stripes(names: Str) -> Text {
+  smallest.replace(`"target"`, `"wrong_stripes":[NAMES],"target"`.replace("NAMES", names))
+}
+
+test "only the grid's own stripes can be recorded as wrong" {
+  expect problem(with_wrong_stripes(`"column 0","row 0","row 0"`)) == "none"
+  name = json.quote(each("row 1", "column 1", "row -1", "row 00", "Row 0", "row", ""))
+  expect problem(with_wrong_stripes(name)) == "wrong_stripes: the grid has no {name}"
+}
+
 test "a grid of the wrong shape is refused" {
   rows = each("", "[]", "[],[]", "[B],[]", "[B,B]", "[B,B],[B,B]", "[B,B],[B,B,B],[B]")
   block = `{"sha256":"SUM","copies":[]}`.replace("SUM", digest)

@@ -15,7 +15,7 @@ pub type Observation {
   pub readonly blocks: List<Block>,
   // The manifest's other fields, which are saved back as they came.
   pub readonly other_fields: json.Unknown,
-  pub readonly bad_stripes: Set<Stripe> = Set(),
+  pub readonly bad_stripes: Set<Stripe>,
   // This run has changed something that the manifest records.
   pub readonly is_changed: Bool = false,
 }
@@ -84,13 +84,14 @@ pub fn Observation.new(
   block_size: Size,
   take blocks: List<Block>,
   take other_fields: json.Unknown = json.Unknown.empty(),
+  take bad_stripes: Set<Stripe> = Set(),
 ) -> Observation {
   require blocks.size == grid.size()
   proved require every block in blocks {
     every held in block.copies.all { not held.was_sent }
   }
 
-  Observation { name, grid, block_size, blocks, other_fields }
+  Observation { name, grid, block_size, blocks, other_fields, bad_stripes }
 }
 
 pub fn Observation.record(self, cell: Cell) -> Record {
@@ -212,7 +213,11 @@ pub fn Observation.lose_server(edit self, server: ServerId, now: Moment) {
   }
 }
 
-pub fn Observation.distrust(edit self, stripe: Stripe) { @bad_stripes.add(stripe) }
+pub fn Observation.distrust(edit self, stripe: Stripe) {
+  claim @bad_stripes.has(stripe)
+
+  if @bad_stripes.add(stripe) { @is_changed = true }
+}
 
 // Two blocks of one row or column that are on the same rack. Repairs never cause this, but the
 // catalog may have come that way.
