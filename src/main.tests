@@ -596,6 +596,18 @@ test "a failed read counts, even if the other direction wins while its server is
   })
 }
 
+test "a block whose read hung and lost to the other direction is read by the next run" {
+  with_archive("a1 b1=read_only c1=read_only", [("m87", "A1 b1 / c1")], () => {
+    Peers.read_delays["m87.r0c1"] = 1h
+    expect restripe().stdout.starts_with("m87: fully protected, 1 block rebuilt\n")
+    run = restripe()
+    expect run.exit_code == 1 and run.stdout.contains("r0c1 (unreadable on b1)")
+
+    Peers.read_delays.clear()
+    expect restripe().exit_code == 0 and not holds(read_file("catalog/m87.json"), "doubted_since")
+  })
+}
+
 // Replaces a block and its recorded checksum, as if it had been archived wrongly.
 fn miswrite(server: Str, name: Str) {
   right = codec.hex(sha256.sha256(Peers.originals[name].bytes))
