@@ -1,5 +1,6 @@
 // These tests run the real main against fake servers, on a simulated network, disk and clock.
 import codec
+import json
 import sha256
 import tasks
 import server/scenarios {
@@ -606,6 +607,42 @@ test "a block whose read hung and lost to the other direction is read by the nex
     Peers.read_delays.clear()
     expect restripe().exit_code == 0 and not holds(read_file("catalog/m87.json"), "doubted_since")
   })
+}
+
+fn is_doubted(cell: Int) -> Bool {
+  manifest = json.parse(read_file("catalog/m87.json") else panic("the manifest is gone"))
+  listed = manifest.at("blocks").item(cell / 3).item(cell % 3).at("copies").item(0)
+  listed.at("doubted_since").opt_text() is not none
+}
+
+type Pace = quick | late | hangs | fails_late
+
+test "whatever ends a read that hangs, its copy is doubted, and a quick one never is" {
+  set_time_limit(120s)
+  sources = [1, 2, 3, 6].map(cell => (cell, each(Pace.all)))
+  with_archive(
+    "a1 b1=read_only c1=read_only d1=read_only",
+    [("m87", "A1 b1 c1 / b1 c1 d1 / c1 d1")],
+    () => {
+      Peers.failed_read = FakeResponse { status: 403, delay_ms: 10_000 }
+      for (cell, pace) in sources {
+        name = "m87.r{cell / 3}c{cell % 3}"
+        match pace {
+          :quick => {}
+          :late => Peers.read_delays[name] = 10s
+          :hangs => Peers.read_delays[name] = 1h
+          :fails_late => Peers.on_bad_sectors.add(name)
+        }
+      }
+
+      _ = restripe()
+      for (cell, pace) in sources {
+        was_read = Peers.reads.has("m87.r{cell / 3}c{cell % 3}")
+        if pace == :hangs and was_read { expect is_doubted(cell) }
+        if pace == :quick or not was_read { expect not is_doubted(cell) }
+      }
+    },
+  )
 }
 
 // Replaces a block and its recorded checksum, as if it had been archived wrongly.
