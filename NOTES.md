@@ -12,9 +12,6 @@
 - **How slow a read is worth waiting for?** One that brings 64 KiB within `--timeout`. A slower one
   fails even if there's no other way to get the data. The copy is kept, so a run with a longer
   `--timeout` can still use it. The alternative is to let it hold a slot for as long as it takes.
-- **Is a read that stalls and loses to the other direction a sign of damage?** Taken not to be, so
-  a block that hangs on every read can be in a "fully protected" observation until a `--verify`.
-  The alternative is to doubt it, which has the next run read it in full.
 - **Should placement search for the best arrangement?** It estimates, so with few spare racks a
   block can be left with none though all could have had one. Sound blocks are never moved, so
   later runs don't mend that. Two missing neighbors from one rack also keep each other off it.
@@ -59,6 +56,8 @@
   has passed. One that was silent for a block but answers it has no more of its timeouts retried.
 - A copy is doubted if a read of it fails in any way, unless a HEAD too says that it's gone. A
   doubted copy is read in full by every run, and is trusted again once it matches.
+- A copy is also doubted if its read was stalled when it was canceled, whether the other direction
+  won or another read of its own direction failed. It still counts as found in that run.
 - Every listed copy keeps its rack from the rest of its row and column. It's struck off once it's
   gone from its server and the block is sound elsewhere, but not within an hour of being doubted,
   since an upload may still arrive.

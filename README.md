@@ -57,7 +57,8 @@ a single block of data. Each `…` is 64 hex digits.
     ]}
 
 restripe keeps `copies` up to date, and keeps any top-level fields of your own. It adds
-`doubted_since` to a copy that's damaged, unreadable or not yet confirmed, so don't rely on those.
+`doubted_since` to a copy that's damaged, unreadable, stalled or not yet confirmed, so don't rely on
+those.
 
 When a repair finds that a row or a column doesn't XOR to its recorded checksums, the manifest gets
 a field such as `"wrong_stripes": ["row 0", "column 1"]`. Every later run reports those and repairs

@@ -12,6 +12,7 @@ pub shared port Board = Schedule {
   is_surveyed,
   note,
   note_answer,
+  doubt,
   distrust,
   reserve,
   count_upload,

@@ -131,8 +131,7 @@ pub fn Copies.note(edit self, seen: BlockCopy, status: Status, now: Moment) {
     }
   }
 
-  at = @all.find_where(held => held.place == seen.place and held.was_sent == seen.was_sent)
-    else return
+  at = @position_of(seen) else return
   @all[at].status = status
   if status == :sound { @all[at].doubted_since = none }
   if status is :damaged | :unreadable and @all[at].doubted_since is none {
@@ -140,6 +139,30 @@ pub fn Copies.note(edit self, seen: BlockCopy, status: Status, now: Moment) {
   }
 
   if @is_safe() { @all.retain(held => not held.is_gone_for_good(now)) }
+}
+
+// Has the next run read `seen`, unless the block has been uploaded there since. Returns whether
+// that's news.
+pub fn Copies.doubt(edit self, seen: BlockCopy, now: Moment) -> Bool {
+  claim every held in @all {
+    if held.place == seen.place and held.was_sent == seen.was_sent {
+      held.doubted_since is not none
+    }
+  }
+
+  // What this run has found stays as it was.
+  claim @all.size == (old @all).size and every at, before in old @all {
+    @all[at] == BlockCopy { ..before, doubted_since: @all[at].doubted_since }
+  }
+
+  at = @position_of(seen) else return false
+  if @all[at].doubted_since is not none { return false }
+  @all[at].doubted_since = now
+  true
+}
+
+fn Copies.position_of(self, seen: BlockCopy) -> Size? {
+  @all.find_where(held => held.place == seen.place and held.was_sent == seen.was_sent)
 }
 
 fn BlockCopy.is_gone_for_good(self, now: Moment) -> Bool {

@@ -197,19 +197,24 @@ test "a slow read that hasn't stalled is waited for" {
   })
 }
 
+const large_block = "x".repeat(256 << 10)
+
+// Makes m87's blocks large. It has to have one block of data, so that all three are the same.
+fn enlarge() {
+  digest = codec.hex(sha256.sha256(Peers.originals["m87.r0c0"].bytes))
+  manifest = (read_file("catalog/m87.json") else panic("the manifest is gone"))
+    .replace(":8,", ":{large_block.size},")
+    .replace(digest, codec.hex(sha256.sha256(large_block)))
+  write_file("catalog/m87.json", manifest)
+  Peers.originals["m87.r0c0"].bytes = copy large_block.bytes
+  for key in Peers.held.keys() { Peers.held[key] = copy large_block.bytes }
+}
+
 test "a read goes on if its small pieces add up to 64 KiB within each timeout" {
-  contents = "x".repeat(256 << 10)
   (send_duration, verdict) = each((3s, "merely readable"), (5s, "beyond repair"))
   with_archive("a1 b1 c1", [("m87", "A1 b1 / C1")], () => {
-    manifest = read_file("catalog/m87.json") else panic("the manifest is gone")
-    digest = codec.hex(sha256.sha256(Peers.originals["m87.r0c1"].bytes))
-    write_file(
-      "catalog/m87.json",
-      manifest
-        .replace(":8,", ":{contents.size},")
-        .replace(digest, codec.hex(sha256.sha256(contents))),
-    )
-    set_peer_behavior("b1", Behavior { response: :status(200), body: contents, send_duration })
+    enlarge()
+    set_peer_behavior("b1", Behavior { send_duration })
     expect restripe("--dry-run --verify --timeout 1s").stdout.starts_with("m87: {verdict}\n")
   })
 }
@@ -643,6 +648,19 @@ test "whatever ends a read that hangs, its copy is doubted, and a quick one neve
       }
     },
   )
+}
+
+test "a read that has got going again isn't doubted for losing" {
+  with_archive("a1 b1 c1", [("m87", "A1 b1 / c1")], () => {
+    enlarge()
+
+    // The row stalls at 3 s, and brings 64 KiB every 2 s from 6 s. The column wins at 8 s or 5 s.
+    (column_delay, was_stalled) = each((5s, false), (2s, true))
+    Peers.read_delays["m87.r0c1"] = 4s
+    Peers.read_delays["m87.r1c0"] = column_delay
+    set_peer_behavior("b1", Behavior { send_duration: 8s })
+    expect restripe().exit_code == 0 and is_doubted(1) == was_stalled
+  })
 }
 
 // Replaces a block and its recorded checksum, as if it had been archived wrongly.

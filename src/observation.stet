@@ -173,6 +173,10 @@ pub fn Observation.note(edit self, cell: Cell, seen: BlockCopy, status: Status, 
   if @blocks[cell].copies.listing() != before { @is_changed = true }
 }
 
+pub fn Observation.doubt(edit self, cell: Cell, seen: BlockCopy, now: Moment) {
+  if @blocks[cell].copies.doubt(seen, now) { @is_changed = true }
+}
+
 pub spec fn Block.counts_on(self, server: ServerId) -> Bool {
   any held in @copies.all { held.status == :sound and held.place.server == server }
 }

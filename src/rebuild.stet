@@ -16,7 +16,8 @@ data DeadEnd {}
 // What the directions of one job share. `blocked` is woken when a read stalls or a direction fails.
 data Attempt { store: read Storage, job: read Job, stall: Duration, blocked: tasks.Notify }
 
-// A read that stalls carries on, since the other direction may be no better.
+// A read that stalls carries on, since the other direction may be no better. If it's still stalled
+// when it's canceled, it might never have come, so the next run has to read that copy.
 fn Attempt.fetch(self, cell: Cell) -> Verified {
   // The board is told of every read that failed, even if this direction is no longer needed.
   claim after Storage.fetch(_, _, _, _) failed trouble {
@@ -25,12 +26,15 @@ fn Attempt.fetch(self, cell: Cell) -> Verified {
 
   source = @job.observation.blocks[cell].copies.sound()[0]
   progress = tasks.Notify.new()
-  tasks.cancel_when(
+  var is_stalled = false
+  tasks.cancel_when_with(
+    edit is_stalled,
     () => @store.fetch(source.place.server, @job.observation.record(cell), progress),
-    () => loop {
+    stalled => loop {
       match progress.wait(@stall) {
-        :woke => {}
+        :woke => stalled = false
         :timed_out => {
+          stalled = true
           _ = Health.worsen(source.place.server, :stalls)
           @blocked.wake_all()
         }
@@ -40,6 +44,8 @@ fn Attempt.fetch(self, cell: Cell) -> Verified {
   ) catch trouble {
     if trouble != :canceled {
       board.note(@job, cell, source, survey.status_after_read(trouble))
+    } else if is_stalled {
+      Board.doubt(@job.id, cell, source, Clock.now())
     }
 
     fail DeadEnd {}

@@ -256,6 +256,10 @@ pub fn Schedule.note_answer(
   if status.may_come_back() and not is_down { @entries[id].loses_ties = true }
 }
 
+pub fn Schedule.doubt(edit self, id: Id, cell: Cell, seen: BlockCopy, now: Moment) {
+  @change(id, observation => observation.doubt(cell, seen, now))
+}
+
 pub fn Schedule.distrust(edit self, id: Id, stripe: Stripe) {
   @change(id, observation => observation.distrust(stripe))
 }
