@@ -1,11 +1,13 @@
 // These tests run the real main against fake servers, on a simulated network, disk and clock.
 import codec
+import file_details
 import json
 import sha256
 import tasks
 import server/scenarios {
-  Behavior, set_peer_behavior, CommandResult, FakeResponse, PeerResponse, Peers, run_command,
-  checkpoint, set_disk_fault, holds, read_file, set_peer, start_command, wait, write_file,
+  Behavior, main_host, remove_file, set_peer_behavior, CommandResult, FakeResponse, PeerResponse,
+  Peers, run_command, checkpoint, set_disk_fault, holds, read_file, set_peer, start_command, wait,
+  write_file,
 }
 import ./damage { Damage }
 import ./pictures { drawn, model_left_over }
@@ -776,6 +778,29 @@ test "nothing is uploaded if the catalog can't record it" {
     run = restripe()
     expect run.exit_code == 4 and run.stderr.starts_with("restripe: stopped early: can't save")
     expect Peers.uploads == []
+  })
+}
+
+test "a manifest that's a symbolic link doesn't stop the other repairs, or the report" {
+  with_archive("a1 b1 c1", ["a", "b", "c"].map(name => (name, "A1 b1 / c1")), () => {
+    write_file("catalog/a.v2", read_file("catalog/a.json") else panic("the manifest is gone"))
+    remove_file("catalog/a.json")
+    main_host().edit_disk(disk => {
+      with Fs, Disk, FileInfo, FileControl = edit disk {
+        file_details.make_symlink("a.v2", "catalog/a.json")
+      }
+    })
+
+    run = restripe()
+    expect run.stderr.count("a.json") == 1 and Peers.uploads.sorted() == ["b.r0c0 a1", "c.r0c0 a1"]
+    expect run.exit_code == 4 and run.stdout == """
+      a: merely readable
+        r0c0 (gone on a1) can be rebuilt from row 0, but its manifest can't be saved
+      b: fully protected, 1 block rebuilt
+      c: fully protected, 1 block rebuilt
+      2 fully protected, 1 merely readable, 0 beyond repair
+
+      """
   })
 }
 
