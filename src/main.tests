@@ -804,6 +804,37 @@ test "a manifest that's a symbolic link doesn't stop the other repairs, or the r
   })
 }
 
+test "whichever save fails, only its own observation is left unrepaired" {
+  set_time_limit(120s)
+  (changes_before, slots) = (each(0..40), each(1, 4))
+  names = ["m1", "m2", "m3"]
+
+  // The survey changes each manifest. Then one block goes back to its server, and one to another.
+  pictures = names.map(name => (name, "a1! b1 c1 / b1 C2 a1 / c1 a1"))
+  with_archive("a1 b1 c1 c2=failed", pictures, () => {
+    main_host().edit_disk(disk => disk.failing_changes = [changes_before])
+    run = restripe("--verify --slots {slots}")
+    [unsaved] = names.filter(name => run.stderr.contains("{name}.json")) else panic("one is named")
+    expect run.exit_code == 4 and run.stdout.ends_with(" 0 beyond repair\n")
+    for name in names {
+      if name != unsaved {
+        expect run.stdout.contains("{name}: fully protected, 2 blocks rebuilt\n")
+      }
+
+      expect run.stdout.contains("{name}: fully protected") == is_whole(name)
+    }
+
+    // Only an upload that had begun is finished, and each block that's left is described as it was.
+    since = run.stderr.cut_text("{unsaved}.json").1 else ""
+    expect since.count("stored {unsaved}.") <= if slots == 1 { 0 } else { 1 }
+    left = [("r0c0", "damaged on a1"), ("r1c1", "gone on c2")]
+      .filter(((block, _)) => not has_uploaded("{unsaved}.{block}"))
+      .map(((block, finding)) => "  {block} ({finding}) can be rebuilt from row {block[1..2]}")
+    expect run.stdout.lines().filter(line => line.starts_with(" ")).map(line => Text(line))
+      == left.map(line => "{line}, but its manifest can't be saved")
+  })
+}
+
 test "whatever fails, the report is true and the next run finishes the job" {
   set_time_limit(120s)
   with_archive("a1=failed b1 c1 d1 e1 f1", [("m87", "A1 B1 / c1")], () => {
