@@ -15,8 +15,6 @@
 - **Should placement search for the best arrangement?** It estimates, so with few spare racks a
   block can be left with none though all could have had one. Sound blocks are never moved, so
   later runs don't mend that. Two missing neighbors from one rack also keep each other off it.
-- **Should a manifest that can't be saved stop the run?** It does, without a report. So one that's
-  a symbolic link stops the other repairs too. The alternative is to skip its observation.
 - **Should two servers with one URL be refused?** They aren't, so that slip in servers.json can put
   neighbors on one machine, in an observation that's called "fully protected".
 
@@ -30,7 +28,8 @@
 5. The catalog never forgets where a block may be, until that block is safe somewhere else.
 6. The report never calls an observation safer than it was found to be, and every block that can be
    rebuilt from a row or a column, and has a rack to go to, is rebuilt.
-7. No block is reported as found without its server's answer.
+7. No block is reported as found without its server's answer, or uploaded without its manifest
+   listing the place.
 8. An observation with a stripe recorded as wrong is never called fully protected.
 
 ## Other rules
@@ -61,6 +60,8 @@
 - Every listed copy keeps its rack from the rest of its row and column. It's struck off once it's
   gone from its server and the block is sound elsewhere, but not within an hour of being doubted,
   since an upload may still arrive.
+- A manifest that fails to save once isn't tried again in that run, though an upload that it already
+  lists is finished. One that doesn't need saving, as in a dry run, isn't found to be at fault.
 - One run at a time may repair a catalog. Others who edit manifests have to take the folder's flock.
 - An observation's name may only have ASCII letters, digits and `. _ + -`. Hidden files, and those
   that don't end in `.json`, are ignored. A catalog with no usable manifest is an error.

@@ -34,7 +34,9 @@ Progress goes to standard error, and the report to standard output. This one is 
     1 fully protected, 1 merely readable, 0 beyond repair
 
 It exits with 0 if all are fully protected, 1 if some are merely readable, and 3 if some are beyond
-repair. 2 means that it couldn't start, and 4 that it skipped a bad manifest or stopped early. It's
+repair. 2 means that it couldn't start, and 4 that it skipped a bad manifest, couldn't save one or
+stopped early. A manifest that can't be saved, such as a symbolic link, is named on standard error.
+Nothing more is uploaded for its observation, and the rest are still repaired and reported. It's
 safe to kill it and run it again.
 
 **servers.json** lists the servers. A `read_only` one is given no blocks, and a `failed` one is taken

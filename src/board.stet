@@ -14,6 +14,7 @@ pub shared port Board = Schedule {
   note_answer,
   doubt,
   distrust,
+  stop_saving,
   reserve,
   count_upload,
   lose_server,

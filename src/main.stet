@@ -93,7 +93,6 @@ fn run(given: Options) -> Exit {
     }
   } catch e {
     reason = match e {
-      io.Error(failure) => "can't save {failure}"
       storage.Trouble(:out_of_connections) =>
         "out of connections, so raise ulimit -n or lower --slots"
       storage.Trouble(_) | tasks.CancelReason(_) => panic("only a failure cancels the work")
@@ -106,7 +105,8 @@ fn run(given: Options) -> Exit {
     fail Stop { exit: :incomplete, message: "the report was lost: {e}" }
   }
 
-  if skipped.is_empty() { exit_for(observations) } else { :incomplete }
+  is_complete = skipped.is_empty() and not observations.any(observation => observation.is_unsavable)
+  if is_complete { exit_for(observations) } else { :incomplete }
 }
 
 fn main() -> u8 {

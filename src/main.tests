@@ -776,7 +776,8 @@ test "nothing is uploaded if the catalog can't record it" {
   with_many("a1 b1 c1", 3, "A1 b1 / c1", () => {
     set_disk_fault(:full)
     run = restripe()
-    expect run.exit_code == 4 and run.stderr.starts_with("restripe: stopped early: can't save")
+    expect run.exit_code == 4 and run.stderr.count("restripe: can't save m") == 3
+    expect run.stdout.count(", but its manifest can't be saved\n") == 3
     expect Peers.uploads == []
   })
 }
@@ -814,6 +815,13 @@ test "whichever save fails, only its own observation is left unrepaired" {
   with_archive("a1 b1 c1 c2=failed", pictures, () => {
     main_host().edit_disk(disk => disk.failing_changes = [changes_before])
     run = restripe("--verify --slots {slots}")
+
+    // A save makes six changes, and `io.save` succeeds without the second.
+    if changes_before % 6 == 1 {
+      expect run.exit_code == 0 and names.all(name => is_whole(name))
+      return
+    }
+
     [unsaved] = names.filter(name => run.stderr.contains("{name}.json")) else panic("one is named")
     expect run.exit_code == 4 and run.stdout.ends_with(" 0 beyond repair\n")
     for name in names {

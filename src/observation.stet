@@ -18,6 +18,8 @@ pub type Observation {
   pub readonly bad_stripes: Set<Stripe>,
   // This run has changed something that the manifest records.
   pub readonly is_changed: Bool = false,
+  // A save of its manifest has failed in this run, so it gets no more uploads.
+  pub readonly is_unsavable: Bool = false,
 }
   claim @blocks.size == @grid.exact_size()
 
@@ -222,6 +224,8 @@ pub fn Observation.distrust(edit self, stripe: Stripe) {
 
   if @bad_stripes.add(stripe) { @is_changed = true }
 }
+
+pub fn Observation.stop_saving(edit self) { @is_unsavable = true }
 
 // Two blocks of one row or column that are on the same rack. Repairs never cause this, but the
 // catalog may have come that way.

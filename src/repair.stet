@@ -7,11 +7,11 @@ import ./catalog
 import ./copies { BlockCopy, Status }
 import ./fleet { Fleet, Place }
 import ./health { Health }
-import ./messages { progress }
+import ./messages { progress, warn }
 import ./observation { Observation, is_free }
 import ./rebuild
 import ./schedule { Id, Job, Schedule }
-import ./storage { Storage }
+import ./storage { Storage, Trouble }
 import ./survey { Question }
 
 pub data Archive { folder: Path, servers: Fleet, store: Storage, stall: Duration, reads_all: Bool }
@@ -19,13 +19,29 @@ pub data Archive { folder: Path, servers: Fleet, store: Storage, stall: Duration
 // Saves take turns, or an older manifest could be the last to reach the disk.
 shared port Saving = Semaphore
 
-// Returns the observation as the catalog now has it.
-fn save(archive: Archive, id: Id) -> Observation {
+// Returns the observation as the catalog now has it, or none once a save of it has failed.
+fn save(archive: Archive, id: Id) -> Observation? {
   semaphore.with_permit(Saving, () => {
     latest = Board.observation(id)
-    if latest.is_changed { catalog.save(archive.folder, latest, archive.servers) }
-    latest
+    if latest.is_unsavable { return none }
+    if latest.is_changed {
+      catalog.save(archive.folder, latest, archive.servers) catch e {
+        if tasks.is_canceled() { fail Trouble.canceled }
+        warn("can't save {latest.name}.json: {e.reason}")
+        Board.stop_saving(id)
+        return none
+      }
+    }
+
+    some(latest)
   })
+}
+
+// Nothing was sent to this reserved place, so what had been found there still stands.
+fn restore_finding(job: Job, place: Place) {
+  before =
+    job.observation.blocks[job.cell].copies.all.first_where(held => held.place == place) else return
+  board.note(job, job.cell, BlockCopy { place, was_sent: true }, before.status)
 }
 
 fn upload(store: Storage, place: Place, block: Verified) -> Status {
@@ -58,6 +74,7 @@ fn place_block(archive: Archive, job: Job, block: Verified) {
       and (last Board.reserve(job.id, job.cell, _) returned some(place) and place.server == server)
       and save.calls.size == Board.reserve.calls.size
       and save never failed
+      and save never returned none
   }
 
   // The manifest that was saved lists that server for this block, on a rack that's free.
@@ -76,7 +93,7 @@ fn place_block(archive: Archive, job: Job, block: Verified) {
 
   while Board.reserve(job.id, job.cell, Clock.now()) is some(place) {
     // This comes first, so that a later run knows of the upload even if this one is killed.
-    saved = save(archive, job.id)
+    saved = save(archive, job.id) else return restore_finding(job, place)
     if saved.name != job.observation.name or not saved.blocks[job.cell].copies.was_sent_to(place) {
       panic("a reservation stays listed")
     }

@@ -41,9 +41,10 @@ pub fn verdict(observation: Observation) -> Verdict {
 
 // As in "r0c1 (gone on a1)".
 fn describe_missing(observation: Observation, cell: Cell, servers: Fleet) -> Text {
-  findings = observation.blocks[cell].copies.all.map(
-    held => "{held.status.words} on {servers.name_of(held.place)}"
-  )
+  // A place is only left unchecked if it was reserved, and then the manifest couldn't be saved.
+  findings = observation.blocks[cell].copies.all
+    .filter(held => held.status != :unchecked)
+    .map(held => "{held.status.words} on {servers.name_of(held.place)}")
   where = if findings.is_empty() { "on no server" } else { findings.join(", ") }
   "{observation.grid.name_of(cell)} ({where})"
 }
@@ -51,7 +52,14 @@ fn describe_missing(observation: Observation, cell: Cell, servers: Fleet) -> Tex
 fn problems(observation: Observation, servers: Fleet, is_repaired: Bool) -> List<Text> {
   grid = observation.grid
   damage = observation.damage()
-  obstacle = if is_repaired { ", but no server on a free rack can take it" } else { "" }
+  obstacle = if observation.is_unsavable {
+    ", but its manifest can't be saved"
+  } else if is_repaired {
+    ", but no server on a free rack can take it"
+  } else {
+    ""
+  }
+
   var lines = List<Text>()
   for step in damage.plan() {
     needs = damage.needs(step).map(cell => grid.name_of(cell))

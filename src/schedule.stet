@@ -115,6 +115,8 @@ fn ready_block(observation: Observation, in_progress: Set<Cell>, open: [Place]) 
 
   claim if result is none and in_progress.is_empty() { is_finished(observation, open) }
 
+  if observation.is_unsavable { return none }
+
   (damage, known) = (observation.damage(), observation.known_damage())
   wanted = known.missing.filter(
     cell => not in_progress.has(cell) and placement.has_room(observation, cell, open)
@@ -126,9 +128,11 @@ fn ready_block(observation: Observation, in_progress: Set<Cell>, open: [Place]) 
   danger.weakest(known, damage.first_of(wanted, in_progress))
 }
 
-// It's known to be missing, and has a server to go to.
+// It's known to be missing, and has a server to go to that its manifest could list.
 spec fn is_wanted(observation: Observation, cell: Cell, open: [Place]) -> Bool {
-  observation.is_known_missing(cell) and any place in open { observation.suits(cell, place) }
+  observation.is_known_missing(cell)
+    and not observation.is_unsavable
+    and any place in open { observation.suits(cell, place) }
 }
 
 // No block that can be rebuilt is wanted.
@@ -262,6 +266,10 @@ pub fn Schedule.doubt(edit self, id: Id, cell: Cell, seen: BlockCopy, now: Momen
 
 pub fn Schedule.distrust(edit self, id: Id, stripe: Stripe) {
   @change(id, observation => observation.distrust(stripe))
+}
+
+pub fn Schedule.stop_saving(edit self, id: Id) {
+  @change(id, observation => observation.stop_saving())
 }
 
 // Chooses a server for a block and takes its rack in one step, so that no other job can.
