@@ -949,6 +949,19 @@ test "a bad list of servers stops the command" {
   })
 }
 
+test "two servers with one URL are refused" {
+  with_archive("a1 b1 c1", [("m87", "a1 b1 / c1")], () => {
+    listed = `
+      [{"name": "a1", "rack": "a", "state": "failed"},
+      {"name": "b1", "rack": "b", "url": "http://localhost:1/blocks"},
+      {"name": "c1", "rack": "c", "url": "http://LOCALHOST:1/blocks/", "state": "read_only"}]
+      `
+    write_file("servers.json", listed)
+    expect restripe(each("", "--dry-run"))
+      == CommandResult { exit_code: 2, stderr: "restripe: servers b1 and c1 have the same url\n" }
+  })
+}
+
 test "a bad command line stops the command" {
   with_archive("a1 b1 c1", [("m87", whole)], () => {
     expect restripe("--timeout 0s").exit_code == 2
