@@ -962,6 +962,51 @@ test "two servers with one URL are refused" {
   })
 }
 
+// Each list has the spellings of one URL.
+const urls: List<List<Text>> = [
+  ["http://h:1/blocks", "http://h:1/blocks/", "HTTP://h:1/blocks", "Http://H:1/blocks/"],
+  ["http://h:1/Blocks"],
+  ["http://h:2/blocks"],
+  ["http://i:1/blocks"],
+  ["https://h:1/blocks"],
+  ["http://h:1", "http://H:1/"],
+  ["http://h:1/blocks?disk=a", "http://H:1/blocks/?disk=a"],
+  ["http://h:1/blocks?disk=A"],
+]
+
+test "a list is refused exactly when two servers that haven't failed are at one URL" {
+  set_time_limit(120s)
+  (first, second) = (each(urls.flat_map(same => same)), each(urls.flat_map(same => same)))
+  (first_state, second_state) =
+    each(("active", "read_only"), ("failed", "active"), ("active", "failed"))
+  with_archive("a1", [], () => {
+    entries = [
+      ("a1", first, first_state),
+      ("b1", "http://j:1", "active"),
+      ("c1", second, second_state),
+    ].map(
+      ((name, url, state)) => json.object()
+        .put("name", name)
+        .put("rack", name)
+        .put("url", url)
+        .put("state", state)
+        .finish()
+    )
+    write_file("servers.json", "[{entries.join(",")}]")
+    write_file("catalog/notes.txt", "")
+    is_shared = first_state != "failed"
+      and second_state != "failed"
+      and urls.any(same => same.has(first) and same.has(second))
+    reason = if is_shared {
+      "servers a1 and c1 have the same url"
+    } else {
+      "the catalog has no usable manifest"
+    }
+
+    expect restripe() == CommandResult { exit_code: 2, stderr: "restripe: {reason}\n" }
+  })
+}
+
 test "a bad command line stops the command" {
   with_archive("a1 b1 c1", [("m87", whole)], () => {
     expect restripe("--timeout 0s").exit_code == 2
