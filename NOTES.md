@@ -15,8 +15,6 @@
 - **Should placement search for the best arrangement?** It estimates, so with few spare racks a
   block can be left with none though all could have had one. Sound blocks are never moved, so
   later runs don't mend that. Two missing neighbors from one rack also keep each other off it.
-- **Should two servers with one URL be refused?** They aren't, so that slip in servers.json can put
-  neighbors on one machine, in an observation that's called "fully protected".
 
 ## Rules that must always hold
 1. No rebuilt block is stored, or used to rebuild another, unless it matches its recorded checksum.

@@ -43,6 +43,10 @@ safe to kill it and run it again.
 to have lost them all. The others have to answer HEAD, GET and PUT at `URL/OBSERVATION.r0c0`. If a
 HEAD gives no Content-Length, a block that was cut short isn't noticed until it's read.
 
+Two servers can't have one URL, unless one is `failed`. A final slash and the case of the scheme and
+host are ignored. Other aliases, such as a second host name or a `:80`, go unnoticed, and can put
+neighbors on one machine.
+
     [
       {"name": "a1", "rack": "a", "url": "http://a1.example/blocks"},
       {"name": "b1", "rack": "b", "url": "http://b1.example/blocks", "state": "read_only"},

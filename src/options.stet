@@ -35,6 +35,28 @@ fn client_for(entry: ServerEntry, timeout: Duration) -> web.Client? {
   web.Client { site: web.site(url) catch _ { fail bad_url }, timeout }
 }
 
+// The same for URLs that differ only by a final slash, or by the case of the scheme and the host.
+fn normalized(url: Str) -> Text {
+  (base, query) = url.cut('?')
+  origin = base.split('/').list().first_items(3).join("/")
+  path = base[origin.size..].trim_suffix("/")
+  "{origin.lower_ascii()}{path}?{query else ""}"
+}
+
+// Two names for one server could put neighbors on one machine, whatever racks they give.
+fn refuse_shared_urls(entries: [ServerEntry]) {
+  var names = Map<Text, Text>()
+  for entry in entries {
+    if entry.state == :failed { continue }
+    url = normalized(entry.url else panic("a server that hasn't failed has a url"))
+    if names.get(url) is some(other) {
+      fail BadServers { reason: "servers {other} and {entry.name} have the same url" }
+    }
+
+    names[url] = entry.name
+  }
+}
+
 pub fn load_servers(options: Options) -> (Fleet, Storage) {
   entries = settings.load(
     () => settings.read_json<List<ServerEntry>>(cli.given<Options>().servers.path())
@@ -49,5 +71,6 @@ pub fn load_servers(options: Options) -> (Fleet, Storage) {
 
   endpoints =
     entries.map(entry => Endpoint { name: entry.name, client: client_for(entry, options.timeout) })
+  refuse_shared_urls(entries)
   (listed, Storage(endpoints, options.timeout))
 }
