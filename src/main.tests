@@ -344,6 +344,23 @@ test "a server that goes silent during the survey doesn't count for the blocks i
   })
 }
 
+test "an outage isn't reported like a loss" {
+  with_many("a1 b1 c1", 30, "a1 b1 / c1", () => {
+    for server in ["a1", "b1", "c1"] { set_peer(server, :drop) }
+    run = restripe()
+    expect run.exit_code == 3 and run.stdout.count("may be recovered") == 30
+    expect run.stdout.ends_with("""
+      m9: beyond repair
+        r0c0 (unreachable on a1) can't be rebuilt
+        r0c1 (unreachable on b1) can't be rebuilt
+        r1c0 (unreachable on c1) can't be rebuilt
+        may be recovered if its unreachable or unreadable copies come back
+      0 fully protected, 0 merely readable, 30 beyond repair
+
+      """)
+  })
+}
+
 test "a hung disk doesn't condemn its server's other blocks" {
   with_many("a1 b1 c1 d1", 9, "a1 b1 / c1", () => {
     for number in 0..8 { Peers.hung.add("m{number}.r0c0") }
