@@ -33,6 +33,10 @@ Progress goes to standard error, and the report to standard output. This one is 
     andromeda: fully protected
     1 fully protected, 1 merely readable, 0 beyond repair
 
+An outage can make intact data "beyond repair". If an observation wouldn't be, were its unreachable
+and unreadable copies sound, its entry ends with `may be recovered if its unreachable or unreadable
+copies come back`.
+
 It exits with 0 if all are fully protected, 1 if some are merely readable, and 3 if some are beyond
 repair. 2 means that it couldn't start, and 4 that it skipped a bad manifest, couldn't save one or
 stopped early. A manifest that can't be saved, such as a symbolic link, is named on standard error.

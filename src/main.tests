@@ -361,6 +361,51 @@ test "an outage isn't reported like a loss" {
   })
 }
 
+test "an observation that's lost whatever comes back isn't said to be recoverable" {
+  with_archive("a1=failed b1=failed c1=failed d1", [("vela", "a1 b1 c1 / d1 a1")], () => {
+    set_peer("d1", :down)
+    run = restripe("--timeout 1s --dry-run")
+    expect run.exit_code == 3 and run.stdout == """
+      vela: beyond repair
+        r0c0 (gone on a1) can't be rebuilt
+        r0c1 (gone on b1) can't be rebuilt
+        r0c2 (gone on c1) can't be rebuilt
+        r1c0 (unreachable on d1) can't be rebuilt
+        r1c1 (gone on a1) can't be rebuilt
+      0 fully protected, 0 merely readable, 1 beyond repair
+
+      """
+  })
+}
+
+fn record_as_wrong(name: Str, stripe: Str) {
+  manifest = read_file("catalog/{name}.json") else panic("the manifest is gone")
+  write_file("catalog/{name}.json", "\{\"wrong_stripes\":[\"{stripe}\"],{manifest[1..]}")
+}
+
+test "a copy that comes back is no help if its stripe is recorded as wrong" {
+  (stripe, hope) = each(
+    ("column 0", "  may be recovered if its unreachable or unreadable copies come back\n"),
+    ("row 0", ""),
+  )
+  with_archive("a1=failed b1 c1=failed", [("vela", "a1 b1 / c1")], () => {
+    record_as_wrong("vela", stripe)
+    set_peer("b1", :down)
+    for flags in ["", "--dry-run"] {
+      run = restripe("--timeout 1s {flags}")
+      expect run.exit_code == 3 and run.stdout == """
+        vela: beyond repair
+          r0c0 (gone on a1) can't be rebuilt
+          r0c1 (unreachable on b1) can't be rebuilt
+          r1c0 (gone on c1) can't be rebuilt
+          {stripe} doesn't XOR to its recorded checksums
+        {hope}0 fully protected, 0 merely readable, 1 beyond repair
+
+        """
+    }
+  })
+}
+
 test "a hung disk doesn't condemn its server's other blocks" {
   with_many("a1 b1 c1 d1", 9, "a1 b1 / c1", () => {
     for number in 0..8 { Peers.hung.add("m{number}.r0c0") }
@@ -939,6 +984,17 @@ test "a bad manifest is named, and doesn't stop the others" {
     run = restripe()
     expect run.exit_code == 4 and run.stdout.starts_with("m87: fully protected\n")
     expect run.stderr == "restripe: skipped vela.json: r0c1: \"z1\" isn't in the list of servers\n"
+  })
+}
+
+test "a manifest that records a stripe which its grid lacks is a bad one" {
+  with_archive("a1 b1 c1", [("lyra", "a1 b1 / c1"), ("vela", "a1 b1 / c1")], () => {
+    record_as_wrong("lyra", "row 1")
+    expect restripe("--dry-run") == CommandResult {
+      exit_code: 4,
+      stdout: "vela: fully protected\n1 fully protected, 0 merely readable, 0 beyond repair\n",
+      stderr: "restripe: skipped lyra.json: wrong_stripes: the grid has no \"row 1\"\n",
+    }
   })
 }
 

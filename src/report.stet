@@ -1,4 +1,5 @@
 // Says how safe each observation is, and why.
+import ./damage { Damage }
 import ./danger
 import ./fleet { Fleet }
 import ./grid { Cell, Grid }
@@ -13,6 +14,10 @@ pub table Verdict | words: Str {
 
 spec fn is_data(grid: Grid, cell: Int) -> Bool {
   cell / (grid.columns + 1) < grid.rows and cell % (grid.columns + 1) < grid.columns
+}
+
+fn loses_data(damage: Damage) -> Bool {
+  damage.beyond_repair().any(cell => damage.grid.is_data(cell))
 }
 
 pub fn verdict(observation: Observation) -> Verdict {
@@ -31,12 +36,20 @@ pub fn verdict(observation: Observation) -> Verdict {
 
   is_whole = observation.blocks.all(block => block.copies.is_safe())
   if not is_whole {
-    is_lost = observation.damage().beyond_repair().any(cell => observation.grid.is_data(cell))
-    return if is_lost { :lost } else { :readable }
+    return if loses_data(observation.damage()) { :lost } else { :readable }
   }
 
   is_flawless = observation.bad_stripes.is_empty() and observation.clashes().is_empty()
   if is_flawless { :protected } else { :readable }
+}
+
+// It's beyond repair, but wouldn't be if its unreachable and unreadable copies were sound.
+fn may_be_recovered(observation: Observation) -> Bool {
+  damage = observation.damage()
+  gone = damage.missing.filter(
+    cell => not observation.blocks[cell].copies.all.any(held => held.status.may_come_back())
+  )
+  loses_data(damage) and not loses_data(Damage { ..damage, missing: gone })
 }
 
 // As in "r0c1 (gone on a1)".
@@ -79,6 +92,10 @@ fn problems(observation: Observation, servers: Fleet, is_repaired: Bool) -> List
   for clash in observation.clashes() {
     rack = servers.servers[clash.place.server].rack
     lines.push("{grid.name_of(clash.first)} and {grid.name_of(clash.second)} share rack {rack}")
+  }
+
+  if may_be_recovered(observation) {
+    lines.push("may be recovered if its unreachable or unreadable copies come back")
   }
 
   lines
