@@ -531,6 +531,15 @@ test "a slow survey is waited for in full, so long as few of its calls fail" {
   })
 }
 
+test "a server with a bad disk goes on being asked while the repairs wait for another" {
+  with_bad_disk(16, [], () => {
+    // a1 is overdue after 5 s, and done after 6 s. b1 takes 7 s.
+    set_peer("b1", :slow(900ms))
+    run = restripe("--timeout 1s")
+    expect run.exit_code == 0 and not run.stderr.contains("won't wait")
+  })
+}
+
 test "a silent server's blocks are ranked as missing from the first repair" {
   with_archive("a1 b1 c1 d1", [("m87", "a1 b1 / c1"), ("vela", "D1 b1 / c1")], () => {
     set_peer("a1", :stall)

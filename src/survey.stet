@@ -8,14 +8,11 @@ import ./grid { Cell }
 import ./health { Health }
 import ./messages { warn }
 import ./observation { Observation }
+import ./patience { Patience, Turns }
 import ./storage { Storage, Trouble }
 
 const servers_at_once = 64
 const calls_per_server = 4
-
-// The repairs stop waiting for a server whose failed calls have cost this many timeouts, after the
-// first. It takes three more to find that a server is silent, and the ranking should know of that.
-const max_wasted_timeouts = 4
 
 pub data Question { observation: Size, cell: Cell, held: BlockCopy }
 
@@ -100,16 +97,19 @@ pub fn run(
 
   // Each server has its own tasks, so that a slow one doesn't hold up the calls to the others.
   by_server = open_questions(observations, servers)
-  answers = tasks.map_index(by_server.size, max_tasks: servers_at_once, server => {
-    if not can_finish_later {
-      return ask_server(store, observations, by_server[server], reads_all)
-    }
+  answers = with Patience = Turns(by_server.size) {
+    tasks.map_index(by_server.size, max_tasks: servers_at_once, server => {
+      if not can_finish_later {
+        return ask_server(store, observations, by_server[server], reads_all)
+      }
 
-    tasks.cancel_when(
-      () => ask_server(store, observations, by_server[server], reads_all),
-      () => health.wait_for_waste(server, store.timeout, max_wasted_timeouts),
-    )
-  })
+      patience.limit(
+        server,
+        store.timeout,
+        () => ask_server(store, observations, by_server[server], reads_all),
+      )
+    })
+  }
 
   now = Clock.now()
   for server, questions in by_server {
