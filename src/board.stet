@@ -49,6 +49,5 @@ pub fn note(job: Job, cell: Cell, seen: BlockCopy, status: Status) {
 }
 
 pub fn note_answer(id: Id, cell: Cell, seen: BlockCopy, status: Status) {
-  Board.note_answer(id, cell, seen, status, Clock.now())
-  changed.wake_all()
+  if Board.note_answer(id, cell, seen, status, Clock.now()) { changed.wake_all() }
 }

@@ -562,6 +562,17 @@ test "what's found behind a bad disk is repaired, saved and reported" {
   })
 }
 
+test "a repair starts as soon as the answer that it needs comes" {
+  with_bad_disk(40, [("good0-weak", "a1 B1 / C1")], () => {
+    // The survey of a1 gets past the bad disk after 13 s, and then hangs again until 20 s.
+    for number in 10..40 { Peers.hung.add("good{number}.r0c0") }
+    process = start_command("catalog --servers servers.json --timeout 1s")
+    wait(15s)
+    expect has_uploaded("good0-weak.r0c1") and process.exit_code() is none
+    expect process.wait_for_exit(1m) == 0
+  })
+}
+
 test "a dry run waits for every answer" {
   with_bad_disk(40, [], () => {
     run = restripe("--timeout 1s --dry-run")

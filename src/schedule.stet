@@ -247,6 +247,7 @@ pub fn Schedule.note(edit self, id: Id, cell: Cell, seen: BlockCopy, status: Sta
 }
 
 // Records an answer to the survey, which may have been on its way when its server was given up on.
+// Returns whether an idle slot should look again, for a job, a dead server or the end of the work.
 pub fn Schedule.note_answer(
   edit self,
   id: Id,
@@ -254,10 +255,11 @@ pub fn Schedule.note_answer(
   seen: BlockCopy,
   status: Status,
   now: Moment,
-) {
+) -> Bool {
   is_down = @down.has(seen.place.server)
   @note(id, cell, seen, if is_down and status == :sound { :unreachable } else { status }, now)
   if status.may_come_back() and not is_down { @entries[id].loses_ties = true }
+  status != :sound or @entries[id].ready is not none or @is_surveyed()
 }
 
 pub fn Schedule.doubt(edit self, id: Id, cell: Cell, seen: BlockCopy, now: Moment) {

@@ -110,7 +110,7 @@ test "blocks that are being sent count toward a server's load" {
 // ## Blocks that aren't answered for
 
 fn Schedule.answer(edit self, id: Id, cell: Cell, status: Status) {
-  @note_answer(id, cell, @observation(id).blocks[cell].copies.all[0], status, now)
+  _ = @note_answer(id, cell, @observation(id).blocks[cell].copies.all[0], status, now)
 }
 
 test "a block isn't ranked as missing until its server has answered" {
