@@ -1,20 +1,10 @@
 # Notes
 
 ## Open questions about the spec
-- **What is "most endangered"?** Taken to be the observation with the most blocks whose loss would
-  destroy data, and after that the one with the most blocks missing. One that's already beyond
-  repair can't be saved, so it comes last, and then gets whichever blocks can still be rebuilt.
-- **Is a block lost when its server doesn't answer?** Taken to be so, since a spare copy costs less
-  than a wrong guess. So a run during an outage makes extra copies, or says "beyond repair" of data
-  that's intact. A second of refused connections is enough. The catalog keeps the old address too.
-- **Is there a parity of the parities?** The spec names none, so the grid has no corner block. For
-  placement, the row parities still count as one column, and the column parities as one row.
-- **How slow a read is worth waiting for?** One that brings 64 KiB within `--timeout`. A slower one
-  fails even if there's no other way to get the data. The copy is kept, so a run with a longer
-  `--timeout` can still use it. The alternative is to let it hold a slot for as long as it takes.
-- **Should placement search for the best arrangement?** It estimates, so with few spare racks a
-  block can be left with none though all could have had one. Sound blocks are never moved, so
-  later runs don't mend that. Two missing neighbors from one rack also keep each other off it.
+- **May a bad disk's own repairs delay others by more than ten times `--timeout`?** They may, if
+  they're more endangered, since rule 2 comes first. That includes a disk that answers HEAD and
+  only hangs on reads: each repair that has to read from it holds a slot until the read times out.
+  The alternative is to keep a slot for repairs that avoid such a server.
 
 ## Rules that must always hold
 1. No rebuilt block is stored, or used to rebuild another, unless it matches its recorded checksum.
@@ -25,19 +15,30 @@
 4. A stalled read doesn't hold up a repair that can be done in the other direction.
 5. The catalog never forgets where a block may be, until that block is safe somewhere else.
 6. The report never calls an observation safer than it was found to be, and every block that can be
-   rebuilt from a row or a column, and has a rack to go to, is rebuilt.
+   rebuilt from a row or a column, and has a rack to go to, is rebuilt if its manifest can be
+   saved.
 7. No block is reported as found without its server's answer, or uploaded without its manifest
    listing the place.
 8. An observation with a stripe recorded as wrong is never called fully protected.
 
 ## Other rules
+- The most endangered observation has the most blocks whose loss would destroy data, and after that
+  the most blocks missing. One that's already beyond repair comes last, and then gets whichever
+  blocks can still be rebuilt.
+- A block counts as lost when its server doesn't answer, even for a second. So a run during an
+  outage makes extra copies. The catalog keeps the old address too.
+- The grid has no corner block. For placement, the row parities still count as one column, and the
+  column parities as one row.
+- A read that brings less than 64 KiB within `--timeout` fails, even if there's no other way to get
+  the data. The copy is kept, so a run with a longer `--timeout` can still use it.
 - "Merely readable" means that all the data can be read or worked out, but a block is missing, a
   stripe's parity is wrong, or two blocks of a row or column came sharing a rack. Sound blocks are
   never moved, and nothing is ever deleted from a server.
 - "Beyond repair" means that some data can't be worked out from the servers that answered.
 - Repairs begin once every server has answered the survey, has been given up on, or has wasted about
   five times `--timeout` on calls that failed. Such a server is asked the rest during the repairs.
-  A server that's only slow is waited for, and a dry run waits for every answer.
+  A server that's only slow is waited for, and a dry run waits for every answer. Servers are asked
+  64 at a time, so each further 64 with bad disks can cost that wait again.
 - A block that's not yet answered for keeps its rack, and isn't ranked as missing. It isn't read or
   replaced either, so a repair that needs it works it out from other blocks, or waits.
 - Equally endangered observations go in the order of their files' names. But those with a block that

@@ -74,6 +74,14 @@ When a repair finds that a row or a column doesn't XOR to its recorded checksums
 a field such as `"wrong_stripes": ["row 0", "column 1"]`. Every later run reports those and repairs
 nothing from them, until you remove them. Naming a stripe that the grid lacks makes a bad manifest.
 
+## Limits
+
+- **Placement is an estimate.** With few spare racks, a block can be left with none though all could
+  have had one. Two missing neighbors from one rack also keep each other off it. Sound blocks are
+  never moved, so later runs don't mend that.
+- **Parity is only checked when a repair uses it.** Even `--verify` only compares each block with
+  its own checksum. So a "fully protected" observation may have a wrong parity that nothing used.
+
 ## What's proved and what's tested
 
 "Found" means that this run recorded a copy as sound. Turning the servers' answers into those
@@ -89,14 +97,16 @@ records is mostly only tested, and every proof below starts from them.
 **Which blocks can be rebuilt.** Proved, for a grid of any size:
 - Each step of a plan rebuilds a block from a row or a column that lacks nothing else by then. The
   blocks that are given up on are exactly those that no order of such steps could bring back.
-- A slot is only given a block that can be rebuilt, has a server to go to and isn't in another slot.
-  If there's no job and none is running, no block that can be rebuilt has a server to go to. That
-  means an open server, on a free rack, that hasn't been tried for it.
+- A slot is only given a block that can be rebuilt, is wanted and isn't in another slot. If there's
+  no job and none is running, no block that can be rebuilt is wanted. That means that all of its
+  servers have answered, its manifest isn't marked as unsavable, and there's an open server, on a
+  free rack, that hasn't been tried for it.
 - That the slots then carry out every job is only tested, as are the recipes that a job follows.
 
 **Order.** Proved:
 - A slot's job comes from an observation that no other with a repair ready outranks. Neither the
-  ranking nor the choice of ready block is ever stale.
+  ranking nor the choice of ready block is ever stale. A block isn't ranked as missing while one of
+  its servers has yet to answer.
 - Those that can be saved rank first, then those with more blocks whose loss would be fatal, then
   those with more missing. The ranking's own count of those blocks, and its own test of whether an
   observation can be saved, are only tested.
@@ -119,16 +129,21 @@ records is mostly only tested, and every proof below starts from them.
   sent it, or if it was first doubted less than an hour ago.
 - A repair reports each read that fails, and a copy that's recorded as damaged or unreadable is
   doubted. That a failed read leads all the way to a doubt that the next run heeds is only tested.
+- Doubting a copy changes nothing that this run has found. That a stalled read leads to a doubt is
+  only tested.
+- Every stripe in a manifest's `wrong_stripes` is loaded as wrong, no change to an observation
+  clears one, and the manifest that's built for a save names them all. That a repair's finding
+  reaches the disk is only tested.
 - A run that repairs takes the lock before it reads the catalog. That it keeps it is only tested.
 - A dry run uploads no block and saves no manifest.
 
 **The report.** Proved:
-- The verdict is "fully protected" exactly when every block was found, no stripe's parity was found
+- The verdict is "fully protected" exactly when every block was found, no stripe's parity is known
   to be wrong, and no two blocks of a row or column were found on one rack. It's "beyond repair"
   exactly when some data wasn't found, and no order of repairs could bring it back.
 - No block counts as found just because its manifest lists it. A server that has been given up on
-  counts for no block at the end of the survey, or just after the schedule is first told of it.
-  That the schedule is told is only tested.
+  counts for no block when the repairs or a dry run's report begin, or just after the schedule is
+  first told of it. That it's told, and ignores that server's late answers, is only tested.
 - The choice among exit codes 0, 1 and 3 follows the worst verdict.
 
 **Only tested:**
@@ -137,6 +152,9 @@ records is mostly only tested, and every proof below starts from them.
   lost if solving all the XOR equations together couldn't work it out.
 - Stalls, retries, dead and full servers, racing slots, kills, power cuts and the report's text, by
   running the whole command against simulated servers that check every upload's contents and rack.
+- The same way, how soon repairs begin beside a bad disk, that every block is asked about in the
+  end, that a failed save stops only its own observation, and which URLs count as the same.
+- Which observations "may be recovered", against a slow model.
 - 500 observations, 32 MiB blocks and a 32 by 32 grid, and a trickle in each call of a repair, over
   real sockets.
 
