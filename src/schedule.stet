@@ -144,6 +144,9 @@ spec fn is_finished(observation: Observation, open: [Place]) -> Bool {
 }
 
 fn Entry.find_ready(edit self, open: [Place]) {
+  claim @ready == ready_block(@observation, @in_progress, open)
+  claim if @ready is none and @in_progress.is_empty() { is_finished(@observation, open) }
+
   @ready = ready_block(@observation, @in_progress, open)
 }
 
