@@ -3,6 +3,7 @@ import codec
 import file_details
 import json
 import sha256
+import sim
 import tasks
 import server/scenarios {
   Behavior, main_host, remove_file, set_peer_behavior, CommandResult, FakeResponse, PeerResponse,
@@ -592,6 +593,9 @@ test "a server that dies while the repairs go on counts for none of its blocks" 
 
 test "late answers and repairs can come in any order" {
   set_time_limit(120s)
+
+  // If the whole program were paused for a timeout, its calls for good blocks would time out too.
+  sim.set_max_delay(50ms)
   with_bad_disk(20, [("m87", "A1 B1 c1 / b1 C1 a1 / c1 a1")], () => {
     run = simulate(only: [], () => restripe("--timeout 1s"))
     expect run.exit_code == 0 and is_whole("m87") and Peers.uploads.size == 23
