@@ -1,10 +1,10 @@
 # Notes
 
 ## Open questions about the spec
-- **May a bad disk's own repairs delay others by more than ten times `--timeout`?** They may, if
-  they're more endangered, since rule 2 comes first. That includes a disk that answers HEAD and
-  only hangs on reads: each repair that has to read from it holds a slot until the read times out.
-  The alternative is to keep a slot for repairs that avoid such a server.
+- **What should a run do if a block's only sound copy may yet be taken by a DELETE?** That happens if
+  the copy that was kept is lost within the hour. The copy still counts as found, but any repair run
+  stores another, even with no draining server or `--rebalance`, and counts that as rebuilt. The
+  alternative is to leave the block to be rebuilt after it has gone.
 
 ## Rules that must always hold
 1. No rebuilt block is stored, or used to rebuild another, unless it matches its recorded checksum.
@@ -20,6 +20,12 @@
 7. No block is reported as found without its server's answer, or uploaded without its manifest
    listing the place.
 8. An observation with a stripe recorded as wrong is never called fully protected.
+9. No copy is deleted unless this run has read another in full and matched its checksum, on a server
+   that isn't draining, and that one is kept and listed in the saved manifest.
+10. A server is never called safe to retire while it may hold a listed copy.
+11. Moves and removals never worsen an observation's verdict, wherever the run is killed.
+12. A DELETE that got no answer, even in a run that was killed, never takes the copy that a later
+    run chose to keep.
 
 ## Other rules
 - The most endangered observation has the most blocks whose loss would destroy data, and after that
@@ -32,8 +38,7 @@
 - A read that brings less than 64 KiB within `--timeout` fails, even if there's no other way to get
   the data. The copy is kept, so a run with a longer `--timeout` can still use it.
 - "Merely readable" means that all the data can be read or worked out, but a block is missing, a
-  stripe's parity is wrong, or two blocks of a row or column came sharing a rack. Sound blocks are
-  never moved, and nothing is ever deleted from a server.
+  stripe's parity is wrong, or two blocks of a row or column came sharing a rack.
 - "Beyond repair" means that some data can't be worked out from the servers that answered.
 - Repairs begin once every server has answered the survey, has been given up on, or has wasted about
   five times `--timeout` on calls that failed. Such a server is asked the rest during the repairs.
@@ -43,6 +48,8 @@
   replaced either, so a repair that needs it works it out from other blocks, or waits.
 - Equally endangered observations go in the order of their files' names. But those with a block that
   a live server failed to answer for in the survey go after the others.
+- A bad disk's own repairs may delay others by more than ten times `--timeout`, if they're more
+  endangered, since rule 2 comes first. That includes a disk that only hangs on reads.
 - A slot goes to the next observation if the most endangered one is only waiting for other slots.
 - A block goes back to its own server if it can, then to its own rack, then to the server with the
   fewest blocks. It passes over a rack that another missing block seems to need more.
@@ -59,6 +66,24 @@
 - Every listed copy keeps its rack from the rest of its row and column. It's struck off once it's
   gone from its server and the block is sound elsewhere, but not within an hour of being doubted,
   since an upload may still arrive.
+- Moves and removals only get a slot that no repair can use, most endangered first. They wait for
+  their own observation's running repairs, and until all of its servers have answered.
+- In one observation, removals go first, then moves off draining servers, and last, one at a time,
+  moves off shared racks. A rack that's freed is offered to waiting blocks in the same run.
+- A move is stored under all the rules for a rebuilt block, and counts as a move even if its block
+  had to be worked out. A block that was already known to be missing counts as rebuilt.
+- Blocks choose the copy to keep in reading order, and ignore a neighbor's copies that are about to
+  be removed. If no copy is clear of all of its neighbors' listed ones, the first that's clear of
+  their sound ones is kept. A block keeps to its choice for the run, unless it's moved.
+- A copy on a read-only server never "should leave". If neither of two neighbors can leave their
+  rack, the report names the later one that's on an active server.
+- Each copy's removal is tried once a run. A 404 or a 410 counts as a removal. None is tried on a
+  server that has been given up on, or for an upload of this run that isn't known to have arrived.
+- A 502, 503 or 504 is no answer to a DELETE, since it may be a proxy's. For an hour after one that
+  got no answer, that server is given no copy of that block, and its copy isn't the one to keep.
+- An upload may still arrive for an hour, unless it was read back and each attempt was answered. So
+  may one to a copy that was doubted in the last hour, if its manifest has no `unanswered_calls`.
+  Until then the copy stays listed, and counts as left on a draining server.
 - A manifest that fails to save once isn't tried again in that run, though an upload that it already
   lists is finished. One that doesn't need saving, as in a dry run, isn't found to be at fault.
 - One run at a time may repair a catalog. Others who edit manifests have to take the folder's flock.
