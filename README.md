@@ -70,6 +70,9 @@ restripe keeps `copies` up to date, and keeps any top-level fields of your own. 
 `doubted_since` to a copy that's damaged, unreadable, stalled or not yet confirmed, so don't rely on
 those.
 
+An upload that got no answer may still arrive, so the manifest's `unanswered_calls` lists it for an
+hour. That list is restripe's own, so leave it as it is.
+
 When a repair finds that a row or a column doesn't XOR to its recorded checksums, the manifest gets
 a field such as `"wrong_stripes": ["row 0", "column 1"]`. Every later run reports those and repairs
 nothing from them, until you remove them. Naming a stripe that the grid lacks makes a bad manifest.

@@ -13,6 +13,7 @@ pub shared port Board = Schedule {
   note,
   note_answer,
   doubt,
+  settle,
   distrust,
   stop_saving,
   reserve,

@@ -9,11 +9,12 @@ pub data Skipped { file: Text, reason: Text }
 // One bad manifest mustn't keep the other observations from being repaired, so it's only skipped.
 pub fn load(folder: Path, servers: Fleet) -> (List<Observation>, List<Skipped>) {
   var observations = List<Observation>(), skipped = List<Skipped>()
+  now = Clock.now()
   for file in io.list_names(folder) {
     name = file.strip_suffix(".json") else continue
     if file.starts_with(".") { continue }
 
-    observations.push(manifest.parse(name, io.read("{folder}/{file}"), servers)) catch e {
+    observations.push(manifest.parse(name, io.read("{folder}/{file}"), servers, now)) catch e {
       reason = match e {
         manifest.Invalid(invalid) => invalid.reason
         io.Error(failure) => "{failure.reason}"

@@ -1,8 +1,8 @@
 // Every place where one block is or may be, and what this run has found there.
 import ./fleet { Place }
 
-// An upload that got no answer may still arrive. After this long, it's taken that it won't.
-const upload_lifetime = 1h
+// A call that got no answer may still arrive. After this long, it's taken that it won't.
+pub const call_lifetime = 1h
 
 pub table Status | words: Str {
   unchecked      | "not checked"
@@ -29,7 +29,13 @@ pub data BlockCopy {
 // The survey has yet to hear from its server, so it's neither found nor missing.
 pub fn BlockCopy.is_unanswered(self) -> Bool { @status == :unchecked and not @was_sent }
 
-pub type Copies { pub readonly all: List<BlockCopy> }
+pub type Method = put
+
+// A call that changes a copy, and is about to be sent or got no answer. One that's past `until`
+// when the catalog is loaded is dropped, and any other is heeded for the whole run.
+pub data Call { method: Method, place: Place, until: Moment }
+
+pub type Copies { pub readonly all: List<BlockCopy>, pub readonly calls: List<Call> }
   claim has_no_repeats(@all)
 
   // A place that this run has uploaded to is never forgotten, whatever is found there.
@@ -53,10 +59,10 @@ pub spec fn Copies.lists_upload(self, place: Place) -> Bool {
   any held in @all { held.place == place and held.was_sent }
 }
 
-pub fn Copies.new(take all: List<BlockCopy>) -> Copies {
+pub fn Copies.new(take all: List<BlockCopy>, take calls: List<Call> = []) -> Copies {
   proved require has_no_repeats(all)
 
-  Copies { all }
+  Copies { all, calls }
 }
 
 // What the manifest records.
@@ -81,6 +87,22 @@ pub fn Copies.is_uploading(self) -> Bool {
   @all.any(held => held.was_sent and held.status == :unchecked)
 }
 
+pub fn Copies.may_get(self, method: Method, place: Place) -> Bool {
+  has_call(@calls, method, place)
+}
+
+fn has_call(calls: [Call], method: Method, place: Place) -> Bool {
+  calls.any(call => call.method == method and call.place == place)
+}
+
+// This run's call can no longer arrive. An earlier run's still may, and comes before it in the
+// list.
+pub fn Copies.settle(edit self, method: Method, place: Place) {
+  at = @calls.find_last_where(call => call.method == method and call.place == place)
+    else panic("a call is listed before it's sent")
+  @calls.remove(at)
+}
+
 // Lists the place before anything is uploaded to it.
 pub fn Copies.begin_upload(edit self, place: Place, now: Moment) {
   claim @all.has(BlockCopy { place, doubted_since: now, status: :unchecked, was_sent: true })
@@ -93,6 +115,8 @@ pub fn Copies.begin_upload(edit self, place: Place, now: Moment) {
   } else {
     @all.push(sent)
   }
+
+  @calls.push(Call { method: :put, place, until: now + call_lifetime })
 }
 
 // Records what a call found of `seen`, unless the block has been uploaded there since it began.
@@ -138,7 +162,9 @@ pub fn Copies.note(edit self, seen: BlockCopy, status: Status, now: Moment) {
     @all[at].doubted_since = now
   }
 
-  if @is_safe() { @all.retain(held => not held.is_gone_for_good(now)) }
+  if @is_safe() {
+    @all.retain(held => not held.is_gone_for_good(now) or has_call(@calls, :put, held.place))
+  }
 }
 
 // Has the next run read `seen`, unless the block has been uploaded there since. Returns whether
@@ -166,6 +192,6 @@ fn Copies.position_of(self, seen: BlockCopy) -> Size? {
 }
 
 fn BlockCopy.is_gone_for_good(self, now: Moment) -> Bool {
-  may_arrive = @was_sent or (@doubted_since is some(since) and now - since < upload_lifetime)
+  may_arrive = @was_sent or (@doubted_since is some(since) and now - since < call_lifetime)
   @status == :absent and not may_arrive
 }

@@ -30,6 +30,18 @@ fn restripe(flags: Str = "") -> CommandResult {
   run_command("catalog --servers servers.json {flags}")
 }
 
+fn manifest_text(name: Str = "m87") -> Text {
+  read_file("catalog/{name}.json") else panic("the manifest is gone")
+}
+
+// The servers that m87's manifest lists for a block, as in "a1 d1".
+fn listed(block: Str) -> Text { Peers.listed("m87.{block}", manifest_text()).join(" ") }
+
+// Gives a block of m87 one more copy. `word` is as in the pictures of `Racks.add`.
+fn add_copy(block: Str, word: Str) {
+  write_file("catalog/m87.json", Peers.add_copy("m87.{block}", word, manifest_text()))
+}
+
 const whole = "a1 b1 c1 / b1 c1 a1 / c1 a1"
 
 // ## The survey
@@ -704,8 +716,8 @@ test "a block whose read hung and lost to the other direction is read by the nex
 
 fn is_doubted(cell: Int) -> Bool {
   manifest = json.parse(read_file("catalog/m87.json") else panic("the manifest is gone"))
-  listed = manifest.at("blocks").item(cell / 3).item(cell % 3).at("copies").item(0)
-  listed.at("doubted_since").opt_text() is not none
+  first = manifest.at("blocks").item(cell / 3).item(cell % 3).at("copies").item(0)
+  first.at("doubted_since").opt_text() is not none
 }
 
 type Pace = quick | late | hangs | fails_late
@@ -835,6 +847,30 @@ test "an upload that arrives after its run was killed finds its rack still free"
     expect restripe().exit_code == 1 and Peers.uploads == []
     wait(1m)
     expect Peers.uploads == ["m87.r0c0 d1"]
+  })
+}
+
+// Silence, a dropped connection, and a proxy's word that it got no answer.
+const no_answers: List<FakeResponse> = [
+  FakeResponse { delay_ms: 3_600_000 },
+  FakeResponse { status: 0 },
+  FakeResponse { status: 504 },
+]
+
+test "an upload that may still arrive keeps its rack, even if a second attempt was read back" {
+  first_answer = each([FakeResponse { status: 500 }] + no_answers)
+  with_archive("a1=failed b1 c1 d1 e1=read_only", [("m87", "a1 b1 / c1")], () => {
+    Peers.next_answers["PUT"] = [first_answer]
+    expect restripe().exit_code == 0
+
+    // The block turns up on e1, and is gone from d1.
+    add_copy("r0c0", "e1")
+    Peers.held.swap_remove(("d1", "m87.r0c0"))
+    expect restripe().exit_code == 0
+    expect listed("r0c0") == if first_answer.status == 500 { "e1" } else { "d1 e1" }
+    wait(1h)
+    expect restripe().exit_code == 0 and listed("r0c0") == "e1"
+    expect not holds(read_file("catalog/m87.json"), "unanswered_calls")
   })
 }
 
@@ -1032,7 +1068,7 @@ test "hidden files, and those that aren't JSON, are ignored" {
 }
 
 test "a bad list of servers stops the command" {
-  (listed, message) = each(
+  (entries, message) = each(
     (`[{"name":"a1","rack":"a"}]`, "server a1 needs an http:// or https:// url"),
     (`[{"name":"a1","rack":"a","url":"a1"}]`, "server a1 needs an http:// or https:// url"),
     (`[{"name":"a1","rack":"a"},{"name":"a1","rack":"b"}]`, "server a1 is listed twice"),
@@ -1040,7 +1076,7 @@ test "a bad list of servers stops the command" {
     (`[]`, "the catalog has no usable manifest"),
   )
   with_archive("a1 b1 c1", [("m87", whole)], () => {
-    write_file("servers.json", listed)
+    write_file("servers.json", entries)
     run = restripe()
     expect run.exit_code == 2 and run.stdout == "" and run.stderr.contains(message)
   })
@@ -1048,12 +1084,12 @@ test "a bad list of servers stops the command" {
 
 test "two servers with one URL are refused" {
   with_archive("a1 b1 c1", [("m87", "a1 b1 / c1")], () => {
-    listed = `
+    entries = `
       [{"name": "a1", "rack": "a", "state": "failed"},
       {"name": "b1", "rack": "b", "url": "http://localhost:1/blocks"},
       {"name": "c1", "rack": "c", "url": "http://LOCALHOST:1/blocks/", "state": "read_only"}]
       `
-    write_file("servers.json", listed)
+    write_file("servers.json", entries)
     expect restripe(each("", "--dry-run"))
       == CommandResult { exit_code: 2, stderr: "restripe: servers b1 and c1 have the same url\n" }
   })

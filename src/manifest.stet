@@ -1,7 +1,7 @@
 // The JSON file that describes one observation. README.md has an example.
 import codec
 import json { Json }
-import ./copies { BlockCopy, Copies }
+import ./copies { BlockCopy, Call, Copies, Method, call_lifetime }
 import ./fleet { Fleet }
 import ./grid { Grid, Stripe }
 import ./observation { Block, Observation }
@@ -11,11 +11,14 @@ data Manifest {
   block_size: BlockSize,
   blocks: List<List<BlockEntry>>,
   wrong_stripes: List<Text> = [],
+  // If there's no such list, as in an older build's manifest, any doubt may be for an upload.
+  unanswered_calls: List<CallEntry>? = none,
   rest: json.Unknown,
 }
 
 data BlockEntry { sha256: Text, copies: List<CopyEntry> }
 data CopyEntry { server: Text, doubted_since: Moment? = none }
+data CallEntry { method: Method, block: Text, server: Text, until: Moment }
 type BlockSize = Size where it >= 1, "must be at least 1"
 
 Manifest is Json {
@@ -37,7 +40,30 @@ fn grid_of(rows: [List<BlockEntry>]) -> Grid? {
   Grid { rows: rows.size - 1, columns }
 }
 
-fn parse_block(name: Str, entry: BlockEntry, servers: Fleet) -> Block {
+// A server that has been retired may have left the list, and then its calls no longer matter.
+fn parse_calls(name: Str, entries: [CallEntry], servers: Fleet) -> List<Call> {
+  entries.filter(entry => entry.block == name).filter_map(entry => Call {
+    method: entry.method,
+    place: try servers.place_named(entry.server),
+    until: entry.until,
+  })
+}
+
+fn possible_uploads(all: [BlockCopy]) -> List<Call> {
+  all.filter_map(held => Call {
+    method: :put,
+    place: held.place,
+    until: (try held.doubted_since) + call_lifetime,
+  })
+}
+
+fn parse_block(
+  name: Str,
+  entry: BlockEntry,
+  unanswered: List<CallEntry>?,
+  servers: Fleet,
+  now: Moment,
+) -> Block {
   digest = codec.from_hex(entry.sha256) else []
   if digest.size != 32 {
     fail Invalid { reason: "{name}: sha256 must be 64 hex digits" }
@@ -58,7 +84,12 @@ fn parse_block(name: Str, entry: BlockEntry, servers: Fleet) -> Block {
     all.push(BlockCopy { place, doubted_since: listed.doubted_since })
   }
 
-  Block { checksum, copies: Copies(all) }
+  calls = match unanswered {
+    some(entries) => parse_calls(name, entries, servers)
+    none => possible_uploads(all)
+  }
+
+  Block { checksum, copies: Copies(all, calls.filter(call => now < call.until)) }
 }
 
 fn parse_stripes(names: [Text], grid: Grid) -> Set<Stripe> {
@@ -78,7 +109,7 @@ fn parse_stripes(names: [Text], grid: Grid) -> Set<Stripe> {
   stripes
 }
 
-pub fn parse(name: Str, source: [u8], servers: Fleet) -> Observation {
+pub fn parse(name: Str, source: [u8], servers: Fleet, now: Moment) -> Observation {
   // Nothing counts as found until this run has asked its server.
   claim if succeeds {
     every block in result.blocks { not block.was_found() }
@@ -104,7 +135,8 @@ pub fn parse(name: Str, source: [u8], servers: Fleet) -> Observation {
   var blocks = List<Block>()
   for row in manifest.blocks {
     for entry in row {
-      blocks.push(parse_block(grid.name_of(blocks.size), entry, servers))
+      block = grid.name_of(blocks.size)
+      blocks.push(parse_block(block, entry, manifest.unanswered_calls, servers, now))
     }
   }
 
@@ -138,6 +170,25 @@ fn entry_of(block: Block, servers: Fleet) -> BlockEntry {
   }
 }
 
+// An empty list is only saved beside a doubt, to say that it isn't for an upload.
+fn calls_of(observation: Observation, servers: Fleet) -> List<CallEntry>? {
+  var entries = List<CallEntry>()
+  for cell, block in observation.blocks {
+    for call in block.copies.calls {
+      entries.push(CallEntry {
+        method: call.method,
+        block: observation.grid.name_of(cell),
+        server: servers.name_of(call.place),
+        until: call.until,
+      })
+    }
+  }
+
+  has_doubts =
+    observation.blocks.any(block => block.copies.all.any(held => held.doubted_since is not none))
+  if has_doubts or not entries.is_empty() { entries } else { none }
+}
+
 fn manifest_of(observation: Observation, servers: Fleet) -> Manifest {
   // Read row by row, it lists the server of every copy of every block, with any doubt about it.
   spec listed = result.blocks.flat_map(row => row)
@@ -158,6 +209,7 @@ fn manifest_of(observation: Observation, servers: Fleet) -> Manifest {
     block_size: observation.block_size,
     blocks: rows,
     wrong_stripes: observation.bad_stripes.keys().map(stripe => stripe.name()),
+    unanswered_calls: calls_of(observation, servers),
     rest: observation.other_fields,
   }
 }

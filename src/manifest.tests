@@ -1,5 +1,9 @@
-import ./samples { place, sample_fleet }
+import time
+import ./fleet { Place }
+import ./samples { laid_out, place, sample_fleet }
 
+const now = Moment.epoch()
+const doubted_at = time.parse("2027-01-08T00:00:00Z") else panic("it is a time")
 const digest = "ab".repeat(32)
 
 const template = `
@@ -8,18 +12,20 @@ const template = `
     [{"sha256":"SUM","copies":[
       {"server":"b1"},{"server":"c2","doubted_since":"2027-01-08T00:00:00.000Z"}
     ]}]
+  ],"unanswered_calls":[
+    {"method":"put","block":"r1c0","server":"b1","until":"2027-01-08T01:00:00.000Z"}
   ],"target":{"dec":12.391123}}
   `
 
 const smallest = template.replace("SUM", digest)
 
 fn problem(source: [u8], name: Str = "m87") -> Text {
-  _ = parse(name, source, sample_fleet()) catch e { return e.reason }
+  _ = parse(name, source, sample_fleet(), now) catch e { return e.reason }
   "none"
 }
 
 test "a manifest is read, and saved with nothing lost" {
-  m87 = parse("m87", smallest, sample_fleet())
+  m87 = parse("m87", smallest, sample_fleet(), now)
   expect m87.grid == Grid { rows: 1, columns: 1 }
   expect m87.record(2).name == "m87.r1c0" and m87.record(2).checksum == [0xab; 32]
   expect m87.blocks[2].copies.all.map(held => held.place) == [place("b1"), place("c2")]
@@ -42,12 +48,35 @@ test "a reservation reads back from the saved text" (
     _ = m87.reserve(Int(cell) % grid.size(), places[Int(server) % places.size], Moment.from_ms(at))
   }
 
-  saved = parse("m87", format(m87, servers), servers)
+  saved = parse("m87", format(m87, servers), servers, now)
   expect saved.grid == grid and saved.block_size == 4
   for cell, block in m87.blocks {
     expect saved.blocks[cell].checksum == block.checksum
     expect saved.blocks[cell].copies.listing() == block.copies.listing()
+    expect saved.blocks[cell].copies.calls == block.copies.calls
   }
+}
+
+// The servers that an upload of r1c0 may still reach, this long after its copy on c2 was doubted.
+fn awaited(source: Str, age: Duration) -> List<Place> {
+  m87 = parse("m87", source, sample_fleet(), doubted_at + age)
+  m87.blocks[2].copies.calls.map(call => call.place)
+}
+
+test "a call is heeded until its time is up, if its server is still in the list" {
+  expect awaited(smallest, 59m) == [place("b1")] and awaited(smallest, 1h) == []
+  expect awaited(smallest.replace(`"b1","until"`, `"z9","until"`), 0s) == []
+}
+
+test "any doubt in an older build's manifest may be for an upload" {
+  older = smallest.replace("unanswered_calls", "notes")
+  expect awaited(older, 59m) == [place("c2")] and awaited(older, 1h) == []
+}
+
+test "a doubt that's for a read isn't taken for an upload by the next run" {
+  var m87 = laid_out("a1 b1 / c1")
+  m87.note(2, m87.blocks[2].copies.all[0], :damaged, doubted_at)
+  expect awaited(format(m87, sample_fleet()), 0s) == []
 }
 
 test "any stripes that were found to be wrong read back from the saved text" (
@@ -63,7 +92,7 @@ test "any stripes that were found to be wrong read back from the saved text" (
   }
 
   text = format(m87, servers)
-  expect parse("m87", text, servers).bad_stripes.keys() == m87.bad_stripes.keys()
+  expect parse("m87", text, servers, now).bad_stripes.keys() == m87.bad_stripes.keys()
   expect text.contains("wrong_stripes") == not picks.is_empty()
 }
 

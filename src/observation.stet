@@ -1,7 +1,7 @@
 // One observation's blocks, and where they are.
 import json
 import ./blocks { Record }
-import ./copies { BlockCopy, Copies, Status }
+import ./copies { BlockCopy, Copies, Method, Status }
 import ./damage { Damage }
 import ./fleet { Place, ServerId }
 import ./grid { Cell, Grid, Stripe }
@@ -177,6 +177,11 @@ pub fn Observation.note(edit self, cell: Cell, seen: BlockCopy, status: Status, 
 
 pub fn Observation.doubt(edit self, cell: Cell, seen: BlockCopy, now: Moment) {
   if @blocks[cell].copies.doubt(seen, now) { @is_changed = true }
+}
+
+pub fn Observation.settle(edit self, cell: Cell, method: Method, place: Place) {
+  @blocks[cell].copies.settle(method, place)
+  @is_changed = true
 }
 
 pub spec fn Block.counts_on(self, server: ServerId) -> Bool {

@@ -44,7 +44,7 @@ fn restore_finding(job: Job, place: Place) {
   board.note(job, job.cell, BlockCopy { place, was_sent: true }, before.status)
 }
 
-fn upload(store: Storage, place: Place, block: Verified) -> Status {
+fn upload(store: Storage, job: Job, place: Place, block: Verified) -> Status {
   // A block only counts as stored once it has been read back.
   claim if succeeds and result == :sound {
     any Storage.verify(_, server, record) returned _ {
@@ -55,8 +55,9 @@ fn upload(store: Storage, place: Place, block: Verified) -> Status {
   claim before Storage.verify(_, _, _) { Storage.store returned _ }
 
   {
-    store.store(place.server, block)
+    is_settled = store.store(place.server, block)
     store.verify(place.server, block.record)
+    if is_settled { Board.settle(job.id, job.cell, :put, place) }
   } catch trouble {
     return survey.status_after(trouble)
   }
@@ -98,7 +99,7 @@ fn place_block(archive: Archive, job: Job, block: Verified) {
       panic("a reservation stays listed")
     }
 
-    status = upload(archive.store, place, block)
+    status = upload(archive.store, job, place, block)
     board.note(job, job.cell, BlockCopy { place, was_sent: true }, status)
     Board.count_upload(place.server, status == :sound)
     server = archive.servers.name_of(place)

@@ -1,6 +1,6 @@
 // The state of a run, and the rule for which repair starts next. It does no input or output.
 import ./blocks { Record }
-import ./copies { BlockCopy, Status }
+import ./copies { BlockCopy, Method, Status }
 import ./danger { Danger }
 import ./fleet { Fleet, Place, ServerId }
 import ./grid { Cell, Stripe }
@@ -267,6 +267,10 @@ pub fn Schedule.note_answer(
 
 pub fn Schedule.doubt(edit self, id: Id, cell: Cell, seen: BlockCopy, now: Moment) {
   @change(id, observation => observation.doubt(cell, seen, now))
+}
+
+pub fn Schedule.settle(edit self, id: Id, cell: Cell, method: Method, place: Place) {
+  @change(id, observation => observation.settle(cell, method, place))
 }
 
 pub fn Schedule.distrust(edit self, id: Id, stripe: Stripe) {

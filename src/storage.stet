@@ -58,7 +58,8 @@ pub fn Storage.fetch(self, server: ServerId, record: Record, progress: tasks.Not
   })
 }
 
-pub fn Storage.store(self, server: ServerId, block: Verified) {
+// Returns whether every attempt was answered, so that none can arrive later.
+pub fn Storage.store(self, server: ServerId, block: Verified) -> Bool {
   // The answer's body isn't read, so it can't hold the call up.
   request = web.Request {
     method: "PUT",
@@ -67,16 +68,25 @@ pub fn Storage.store(self, server: ServerId, block: Verified) {
     truncate_body: true,
   }
 
+  var is_settled = true
   @with_retries(server, client => {
-    _ = accepted(
-      client.upload(
-        "/{block.record.name}",
-        request,
-        block.bytes.size,
-        source: (edit at) => streams.next_from(block.bytes, edit at),
-      )
+    result = client.upload(
+      "/{block.record.name}",
+      request,
+      block.bytes.size,
+      source: (edit at) => streams.next_from(block.bytes, edit at),
     )
+    if may_still_arrive(result) { is_settled = false }
+    _ = accepted(result)
   })
+
+  is_settled
+}
+
+// The call may have been sent, and no answer of the server's own has come.
+fn may_still_arrive(result: web.SendResult) -> Bool {
+  if result is :not_sent(_) | :invalid(_) { return false }
+  result.status() is none or is_unavailable(trouble_of(result))
 }
 
 fn check_size(client: web.Client, record: Record) {

@@ -33,11 +33,17 @@ pub shared type Racks {
   // These accept an upload, and store something else.
   pub garbling: Set<Text> = Set(),
   pub read_delays: Map<Text, Duration> = Map(),
+  // By method, what the next calls get in place of being carried out.
+  pub next_answers: Map<Text, List<FakeResponse>> = Map(),
 }
 
 pub Racks is Peers {
   fn respond(edit self, request: PeerRequest) -> FakeResponse {
     [method, name] = request.route else panic("a block's path has one part")
+    if edit @next_answers.get(method) is some(answers) and not answers.is_empty() {
+      return answers.remove(0)
+    }
+
     if method == "PUT" {
       return @put(request.peer, name, request.binary_body else copy request.body.bytes)
     }
@@ -89,6 +95,14 @@ fn xor(blocks: [List<u8>]) -> List<u8> {
   sum
 }
 
+// Puts a block where a word of a picture says, and returns the server.
+fn Racks.lay(edit self, name: Str, word: Str) -> Text {
+  server = word.trim_suffix("!").lower_ascii()
+  if word == server { @held[(server, name)] = @originals[name].bytes }
+  if word.ends_with("!") { @held[(server, name)] = copy "rubbish!".bytes }
+  server
+}
+
 // Stores an observation and returns its manifest. In "a1 B1 / c1!", the words are the servers of
 // the blocks, row by row. A block in capitals is gone, and one with a ! is damaged.
 pub fn Racks.add(edit self, observation: Str, picture: Str) -> Text {
@@ -107,10 +121,8 @@ pub fn Racks.add(edit self, observation: Str, picture: Str) -> Text {
       }
 
       name = "{observation}.r{row}c{column}"
-      server = word.trim_suffix("!").lower_ascii()
       @originals[name] = Original { observation, row, column, bytes }
-      if word == server { @held[(server, name)] = bytes }
-      if word.ends_with("!") { @held[(server, name)] = copy "rubbish!".bytes }
+      server = @lay(name, word)
       digest = codec.hex(sha256.sha256(bytes))
       entries.push("\{\"sha256\":\"{digest}\",\"copies\":[\{\"server\":\"{server}\"}]}")
     }
@@ -119,6 +131,23 @@ pub fn Racks.add(edit self, observation: Str, picture: Str) -> Text {
   }
 
   "\{\"block_size\":8,\"blocks\":[{listed_rows.join(",")}]}"
+}
+
+// Returns the manifest with one more copy at the end of this block's list.
+pub fn Racks.add_copy(edit self, name: Str, word: Str, manifest: Str) -> Text fails json.Error {
+  block = @originals[name]
+  width = json.parse(manifest).at("blocks").item(0).items().count()
+  var parts = manifest.split_text(`"copies"`).map(part => Text(part))
+  edit part = parts[1 + block.row * width + block.column]
+  part.insert(part.find(']') else panic("a list ends"), ",\{\"server\":\"{@lay(name, word)}\"}")
+  parts.join(`"copies"`)
+}
+
+// The servers that this manifest lists for a block.
+pub fn Racks.listed(self, name: Str, manifest: Str) -> List<Text> {
+  block = @originals[name]
+  entry = json.parse(manifest).at("blocks").item(block.row).item(block.column)
+  entry.at("copies").items().map(held => Text(held.at("server").text()))
 }
 
 // Whether each of an observation's blocks is intact on a server that this manifest lists for it.
