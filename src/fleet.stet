@@ -3,8 +3,9 @@
 // A server's position in the operator's list.
 pub type ServerId = Size
 
-// A read-only server is given no blocks. A failed one has lost them all, and is never called.
-pub type State = active | read_only | failed
+// A read-only server is given no blocks. Nor is a draining one, which is emptied as well. A failed
+// one has lost them all, and is never called.
+pub type State = active | read_only | failed | draining
 
 pub data Server { name: Text, rack: Text, state: State = :active }
 
@@ -56,6 +57,12 @@ pub fn Fleet.name_of(self, place: Place) -> Str { @servers[place.server].name }
 
 // Every server's place, by its id.
 pub fn Fleet.all_places(self) -> List<Place> { @places.values() }
+
+pub fn Fleet.draining(self) -> List<ServerId> {
+  claim every id: ServerId { result.has(id) == (@servers.get(id)?.state == :draining) }
+
+  List<ServerId>.filled_by(@servers.size, id => id).filter(id => @servers[id].state == :draining)
+}
 
 test "servers share a rack if they name the same one" {
   places = Fleet([

@@ -7,11 +7,13 @@ import io
 import tasks
 import web { Http }
 import ./catalog
+import ./fleet { Fleet }
 import ./messages { warn }
 import ./observation { Observation }
 import ./options { Options }
 import ./repair { Archive }
 import ./report
+import ./retirement
 import ./storage
 import ./survey
 
@@ -36,20 +38,31 @@ table Exit      | code: u8 {
   cannot_start  | 2
   some_lost     | 3
   incomplete    | 4
+  not_drained   | 5
 }
 
 data Stop { exit: Exit, message: Text }
 
-fn exit_for(observations: [Observation]) -> Exit {
-  claim (result == :all_protected)
+fn all_can_retire(observations: [Observation], servers: Fleet) -> Bool {
+  claim result == every id, server in servers.servers {
+    if server.state == :draining { retirement.outlook(id, observations, false) == :safe }
+  }
+
+  servers.draining().all(id => retirement.outlook(id, observations, has_skipped: false) == :safe)
+}
+
+fn exit_for(observations: [Observation], is_drained: Bool) -> Exit {
+  claim (result is :all_protected | :not_drained)
     == every observation in observations { report.verdict(observation) == :protected }
+  claim result != if is_drained { Exit.not_drained } else { Exit.all_protected }
   claim (result == :some_lost)
     == any observation in observations { report.verdict(observation) == :lost }
-  claim result is :all_protected | :some_readable | :some_lost
+  claim result is :all_protected | :some_readable | :some_lost | :not_drained
 
   verdicts = observations.map(observation => report.verdict(observation))
   if verdicts.has(:lost) { return :some_lost }
-  if verdicts.has(:readable) { :some_readable } else { :all_protected }
+  if verdicts.has(:readable) { return :some_readable }
+  if is_drained { :all_protected } else { :not_drained }
 }
 
 fn lock_catalog(folder: Path) -> io.Lock {
@@ -101,12 +114,15 @@ fn run(given: Options) -> Exit {
     fail Stop { exit: :incomplete, message: "stopped early: {reason}" }
   }
 
-  io.write_stdout(report.format(observations, servers, is_repaired: not given.dry_run)) catch e {
+  has_skipped = not skipped.is_empty()
+  text =
+    report.format(observations, servers, is_repaired: not given.dry_run, has_skipped: has_skipped)
+  io.write_stdout(text) catch e {
     fail Stop { exit: :incomplete, message: "the report was lost: {e}" }
   }
 
-  is_complete = skipped.is_empty() and not observations.any(observation => observation.is_unsavable)
-  if is_complete { exit_for(observations) } else { :incomplete }
+  if has_skipped or observations.any(observation => observation.is_unsavable) { return :incomplete }
+  exit_for(observations, all_can_retire(observations, servers))
 }
 
 fn main() -> u8 {

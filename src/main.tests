@@ -1037,6 +1037,102 @@ test "damage that's only found on the way keeps no block from being rebuilt" (
   })
 }
 
+// ## Retiring a server
+
+test "a draining server is read from, and is given no blocks" {
+  with_archive("a1=draining b1=draining c1=failed d1", [("m87", "A1 b1 / c1")], () => {
+    _ = restripe()
+    expect Peers.uploads == ["m87.r0c0 d1"]
+  })
+}
+
+test "a run that would exit with 0 exits with 5 until every draining server is safe to retire" {
+  (state, code, line) = each(("active", 0, ""), ("draining", 5, "draining a1: 3 copies left\n"))
+  with_archive("z1=draining a1={state} b1 c1", [("m87", "a1 b1 c1 / b1 c1 a1 / c1 a1")], () => {
+    run = restripe(each("", "--dry-run"))
+    expect Int(run.exit_code) == code
+      and run.stdout.ends_with(
+        "\ndraining z1: safe to retire\n{line}1 fully protected, 0 merely readable, 0 beyond repair\n"
+      )
+  })
+}
+
+test "a copy is left on a draining server unless it's known to be gone" {
+  (word, fault, outlook) = each(
+    ("a1", PeerResponse.ok, "1 copy left"),
+    ("a1!", :ok, "1 copy left"),
+    ("A1", :status(500), "1 copy left"),
+    ("A1", :down, "1 copy left"),
+    ("A1", :ok, "safe to retire"),
+  )
+  with_archive("a1=draining b1 c1", [("m87", "{word} b1 / c1")], () => {
+    set_peer("a1", fault)
+    expect restripe("--verify").stdout.contains("\ndraining a1: {outlook}\n")
+  })
+}
+
+test "a server isn't safe to retire while a killed run's upload may still arrive" {
+  with_archive("a1=failed b1 c1 d1 e1", [("m87", "a1 b1 / c1")], () => {
+    Peers.next_answers["PUT"] = [no_answers[0]]
+    process = start_command("catalog --servers servers.json")
+    wait(1s)
+    process.signal(:kill)
+
+    write_file("servers.json", servers_file("a1=failed b1 c1 d1=draining e1"))
+    for (pause, code) in [(0s, 5), (59m, 5), (1m, 0)] {
+      wait(pause)
+      expect Int(restripe().exit_code) == code
+    }
+
+    expect listed("r0c0") == "e1"
+  })
+}
+
+test "servers that don't answer are never safe to retire" {
+  observations = [("lyra", "a1 b1 / c1"), ("vela", "b1 a1 / a1")]
+  with_archive("z1=draining b1=failed a1=draining c1=read_only d1=draining", observations, () => {
+    write_file("catalog/lyra.json", Peers.add_copy("lyra.r0c0", "d1", manifest_text("lyra")))
+    for server in ["z1", "a1", "c1", "d1"] { set_peer(server, :down, optional: true) }
+    run = restripe("--timeout 1s {each("", "--dry-run")}")
+    expect run.exit_code == 3 and run.stdout == """
+      lyra: beyond repair
+        r0c0 (unreachable on a1, unreachable on d1) can't be rebuilt
+        r0c1 (gone on b1) can't be rebuilt
+        r1c0 (unreachable on c1) can't be rebuilt
+        may be recovered if its unreachable or unreadable copies come back
+      vela: beyond repair
+        r0c0 (gone on b1) can't be rebuilt
+        r0c1 (unreachable on a1) can't be rebuilt
+        r1c0 (unreachable on a1) can't be rebuilt
+        may be recovered if its unreachable or unreadable copies come back
+      draining z1: safe to retire
+      draining a1: 3 copies left
+      draining d1: 1 copy left
+      0 fully protected, 0 merely readable, 2 beyond repair
+
+      """
+  })
+}
+
+test "a skipped manifest may list a copy on any draining server" {
+  with_archive("a1=draining b1=failed c1=failed z1=draining", [("vela", "a1 b1 / c1")], () => {
+    write_file("catalog/lyra.json", "\{}")
+    set_peer("a1", :down)
+    run = restripe("--timeout 1s --dry-run")
+    expect run.exit_code == 4 and run.stderr.contains("lyra.json") and run.stdout == """
+      vela: beyond repair
+        r0c0 (unreachable on a1) can't be rebuilt
+        r0c1 (gone on b1) can't be rebuilt
+        r1c0 (gone on c1) can't be rebuilt
+        may be recovered if its unreachable or unreadable copies come back
+      draining a1: 1 copy left
+      draining z1: unknown, since a manifest was skipped
+      0 fully protected, 0 merely readable, 1 beyond repair
+
+      """
+  })
+}
+
 // ## Bad input
 
 test "a bad manifest is named, and doesn't stop the others" {
@@ -1072,6 +1168,12 @@ test "a bad list of servers stops the command" {
     (`[{"name":"a1","rack":"a"}]`, "server a1 needs an http:// or https:// url"),
     (`[{"name":"a1","rack":"a","url":"a1"}]`, "server a1 needs an http:// or https:// url"),
     (`[{"name":"a1","rack":"a"},{"name":"a1","rack":"b"}]`, "server a1 is listed twice"),
+    (`[{"name":"a1","rack":"a","state":"draining"}]`, "server a1 needs an http:// or https:// url"),
+    (
+      `[{"name":"a1","rack":"a","url":"http://h:1/a1","state":"draining"},`
+        + `{"name":"d1","rack":"d","url":"http://h:1/a1/"}]`,
+      "servers a1 and d1 have the same url",
+    ),
     (`[{"name":"a1"}]`, "rack"),
     (`[]`, "the catalog has no usable manifest"),
   )

@@ -4,6 +4,7 @@ import ./danger
 import ./fleet { Fleet }
 import ./grid { Cell, Grid }
 import ./observation { Observation }
+import ./retirement
 
 // From worst to best.
 pub table Verdict | words: Str {
@@ -102,8 +103,14 @@ fn problems(observation: Observation, servers: Fleet, is_repaired: Bool) -> List
 }
 
 // Lists the observations that are beyond repair, and then the rest, most endangered first.
-// `is_repaired` says that the repairs have been tried.
-pub fn format(observations: [Observation], servers: Fleet, is_repaired: Bool = false) -> Text {
+// `is_repaired` says that the repairs have been tried, and `has_skipped` that a manifest is left
+// out.
+pub fn format(
+  observations: [Observation],
+  servers: Fleet,
+  is_repaired: Bool = false,
+  has_skipped: Bool = false,
+) -> Text {
   verdicts = observations.map(observation => verdict(observation))
   dangers = observations.map(observation => danger.assess(observation.damage()))
   var order = List.filled_by(observations.size, at => at)
@@ -117,6 +124,11 @@ pub fn format(observations: [Observation], servers: Fleet, is_repaired: Bool = f
     work = if rebuilt == 0 { "" } else { ", {rebuilt.with_noun("block", "blocks")} rebuilt" }
     text.add("{observations[at].name}: {verdicts[at].words}{work}\n")
     for line in problems(observations[at], servers, is_repaired) { text.add("  {line}\n") }
+  }
+
+  for server in servers.draining() {
+    outlook = retirement.outlook(server, observations, has_skipped)
+    text.add("draining {servers.servers[server].name}: {outlook.words()}\n")
   }
 
   totals = Verdict.all.reversed().map(kind => "{verdicts.count(it => it == kind)} {kind.words}")
