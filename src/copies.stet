@@ -16,6 +16,10 @@ pub table Status | words: Str {
 // A call for the copy failed, so it may yet be sound.
 pub fn Status.may_come_back(self) -> Bool { self is :unreadable | :unreachable }
 
+// A copy is `kept` once it has been read in full so that another could go. One that's `dismissed`
+// has had this run's only try at removing it.
+pub type Fate = undecided | kept | dismissed
+
 pub data BlockCopy {
   place: Place,
   // Set when an upload begins or a read goes wrong, and cleared once the copy has been read in full
@@ -24,12 +28,16 @@ pub data BlockCopy {
   status: Status = :unchecked,
   // This run has uploaded the block here, or tried to. It doesn't try twice, so that it ends.
   was_sent: Bool = false,
+  fate: Fate = :undecided,
 }
+
+// This run has read it in full and matched its checksum, to keep it or to confirm its upload.
+pub fn BlockCopy.was_read(self) -> Bool { @status == :sound and (@was_sent or @fate == :kept) }
 
 // The survey has yet to hear from its server, so it's neither found nor missing.
 pub fn BlockCopy.is_unanswered(self) -> Bool { @status == :unchecked and not @was_sent }
 
-pub type Method = put
+pub type Method = put | delete
 
 // A call that changes a copy, and is about to be sent or got no answer. One that's past `until`
 // when the catalog is loaded is dropped, and any other is heeded for the whole run.
@@ -81,6 +89,10 @@ pub fn Copies.may_be_on(self, rack: Size) -> Bool { @all.any(held => held.place.
 
 pub fn Copies.was_sent_to(self, place: Place) -> Bool {
   @all.any(held => held.place == place and held.was_sent)
+}
+
+pub fn Copies.can_be_sent_to(self, place: Place) -> Bool {
+  not @was_sent_to(place) and not @may_get(:delete, place)
 }
 
 pub fn Copies.is_uploading(self) -> Bool {
@@ -185,6 +197,53 @@ pub fn Copies.doubt(edit self, seen: BlockCopy, now: Moment) -> Bool {
   if @all[at].doubted_since is not none { return false }
   @all[at].doubted_since = now
   true
+}
+
+// It was found, and no DELETE is on its way to it.
+pub fn Copies.can_keep(self, place: Place) -> Bool {
+  claim result
+    == ((any held in @all { held.place == place and held.status == :sound })
+      and every call in @calls { call.method != :delete or call.place != place })
+
+  @all.any(held => held.place == place and held.status == :sound) and not @may_get(:delete, place)
+}
+
+// Lists a DELETE before it's sent, unless `kept` can't take over from that copy.
+pub fn Copies.begin_removal(edit self, place: Place, kept: Place, until: Moment) -> Bool {
+  claim result == (place != kept and (old self).can_keep(kept))
+  claim if result { @can_keep(kept) and @may_get(:delete, place) }
+
+  if place == kept or not @can_keep(kept) { return false }
+  at = @all.find_where(held => held.place == kept) else panic("it was found")
+  @all[at].fate = :kept
+  @calls.push(Call { method: :delete, place, until })
+  true
+}
+
+// Records the outcome of a DELETE. `is_gone` is its server's word.
+pub fn Copies.end_removal(edit self, place: Place, is_gone: Bool, now: Moment) {
+  // The other copies stay as they were.
+  claim every before in old @all { before.place == place or @all.has(before) }
+
+  // This one is struck off exactly if it's gone for good, and the block is safe somewhere else.
+  claim if (old self).lists(place) {
+    @lists(place)
+      != (is_gone
+        and @is_safe()
+        and not (old self).lists_upload(place)
+        and not @may_get(:put, place))
+  }
+
+  at = @all.find_where(held => held.place == place) else return
+  @all[at].fate = :dismissed
+  if not is_gone { return }
+
+  @all[at].status = :absent
+  if @all[at].was_sent or @may_get(:put, place) or not @is_safe() {
+    @all[at].doubted_since = @all[at].doubted_since else now
+  } else {
+    @all.remove(at)
+  }
 }
 
 fn Copies.position_of(self, seen: BlockCopy) -> Size? {

@@ -46,3 +46,36 @@ test "a doubt keeps the time when it began" {
   copies.note(on("a1"), each(:damaged, :unreadable, :unreachable, :absent), start + 2h)
   expect copies.all[0].doubted_since == start
 }
+
+// ## Removals
+
+fn found_on(name: Str) -> BlockCopy { BlockCopy { ..on(name), status: :sound } }
+
+test "a removed copy is struck off at once, even if it's doubted, unless an upload may arrive" {
+  is_awaited = each(false, true)
+  upload = Call { method: :put, place: place("a1"), until: start + 1h }
+  var copies = Copies([found_on("a1"), found_on("b1")], if is_awaited { [upload] } else { [] })
+  copies.note(on("a1"), each(:sound, :damaged), start)
+  expect copies.begin_removal(place("a1"), place("b1"), start + 1h)
+  copies.end_removal(place("a1"), true, start)
+  expect copies.may_be_on(place("a1").rack) == is_awaited and copies.sound().size == 1
+}
+
+test "a removed copy stays listed if the one that was kept has been lost meanwhile" {
+  var copies = Copies([found_on("a1"), found_on("b1")])
+  expect copies.begin_removal(place("a1"), place("b1"), start + 1h)
+  copies.note(on("b1"), :unreachable, start)
+  copies.end_removal(place("a1"), true, start)
+  expect copies.places() == [place("a1"), place("b1")] and not copies.is_safe()
+}
+
+test "an answer to this run's DELETE says nothing about an earlier run's" {
+  earlier = Call { method: :delete, place: place("a1"), until: start + 30m }
+  var copies = Copies([found_on("a1"), found_on("b1")], [earlier])
+  expect not copies.begin_removal(place("b1"), place("a1"), start + 1h)
+  expect copies.begin_removal(place("a1"), place("b1"), start + 1h)
+  copies.settle(:delete, place("a1"))
+  copies.end_removal(place("a1"), true, start)
+  expect copies.calls == [earlier] and copies.places() == [place("b1")]
+  expect not copies.can_be_sent_to(place("a1"))
+}

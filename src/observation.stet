@@ -18,8 +18,10 @@ pub type Observation {
   pub readonly bad_stripes: Set<Stripe>,
   // This run has changed something that the manifest records.
   pub readonly is_changed: Bool = false,
-  // A save of its manifest has failed in this run, so it gets no more uploads.
+  // A save of its manifest has failed in this run, so it gets no more uploads or removals.
   pub readonly is_unsavable: Bool = false,
+  // How many copies this run has removed.
+  pub readonly removed: Size = 0,
 }
   claim @blocks.size == @grid.exact_size()
 
@@ -51,11 +53,13 @@ pub spec fn is_free(grid: Grid, blocks: [Block], cell: Int, rack: Size) -> Bool 
   }
 }
 
-// This server's rack is free for the block, and this run hasn't tried the server for it yet.
+// This server's rack is free for the block, and this run hasn't tried the server for it yet. No
+// DELETE of the block is on its way there.
 pub spec fn Observation.suits(self, cell: Cell, place: Place) -> Bool {
   is_free(@grid, @blocks, cell, place.rack)
     and @blocks.get(cell) is some(block)
     and not block.copies.lists_upload(place)
+    and not block.copies.may_get(:delete, place)
 }
 
 // It has the same blocks and checksums as it had, and still lists every upload of this run.
@@ -182,6 +186,24 @@ pub fn Observation.doubt(edit self, cell: Cell, seen: BlockCopy, now: Moment) {
 pub fn Observation.settle(edit self, cell: Cell, method: Method, place: Place) {
   @blocks[cell].copies.settle(method, place)
   @is_changed = true
+}
+
+pub fn Observation.begin_removal(
+  edit self,
+  cell: Cell,
+  place: Place,
+  kept: Place,
+  until: Moment,
+) -> Bool {
+  if not @blocks[cell].copies.begin_removal(place, kept, until) { return false }
+  @is_changed = true
+  true
+}
+
+pub fn Observation.end_removal(edit self, cell: Cell, place: Place, is_gone: Bool, now: Moment) {
+  @blocks[cell].copies.end_removal(place, is_gone, now)
+  @is_changed = true
+  if is_gone { @removed += 1 }
 }
 
 pub spec fn Block.counts_on(self, server: ServerId) -> Bool {

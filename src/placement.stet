@@ -3,7 +3,7 @@ import ./fleet { Place }
 import ./grid { Cell }
 import ./observation { Observation }
 
-// Of the `open` servers, those that are on a free rack and haven't been tried for this block.
+// Of the `open` servers, those that are on a free rack and can be sent this block.
 fn choices(observation: Observation, cell: Cell, open: [Place]) -> List<Place> {
   claim every place: Place {
     result.has(place) == (open.has(place) and observation.suits(cell, place))
@@ -11,7 +11,7 @@ fn choices(observation: Observation, cell: Cell, open: [Place]) -> List<Place> {
 
   taken = observation.taken_racks(cell)
   copies = observation.blocks[cell].copies
-  open.filter(place => not taken.has(place.rack) and not copies.was_sent_to(place))
+  open.filter(place => not taken.has(place.rack) and copies.can_be_sent_to(place))
 }
 
 pub fn has_room(observation: Observation, cell: Cell, open: [Place]) -> Bool {

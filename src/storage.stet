@@ -1,4 +1,4 @@
-// Calls to the storage servers, which take HEAD, GET and PUT at URL/BLOCK.
+// Calls to the storage servers, which take HEAD, GET, PUT and DELETE at URL/BLOCK.
 import sha256
 import streams
 import tasks
@@ -81,6 +81,28 @@ pub fn Storage.store(self, server: ServerId, block: Verified) -> Bool {
   })
 
   is_settled
+}
+
+// `is_settled` says that no attempt can arrive later.
+pub data Deletion { is_gone: Bool, is_settled: Bool }
+
+// No attempt of `remove` begins later than this after the first.
+pub fn Storage.retry_time(self) -> Duration { (@timeout + retry_pause) * max_attempts }
+
+pub fn Storage.remove(self, server: ServerId, record: Record) -> Deletion {
+  // With `status_only`, the client never repeats a call by itself, which would hide a lost one.
+  request = web.Request { method: "DELETE", status_only: true, max_body: 0 }
+  var is_settled = true
+  @with_retries(server, client => {
+    result = client.send("/{record.name}", request)
+    if may_still_arrive(result) { is_settled = false }
+    _ = accepted(result)
+  }) catch trouble {
+    if trouble is :canceled | :out_of_connections { fail trouble }
+    return Deletion { is_gone: trouble == :absent, is_settled }
+  }
+
+  Deletion { is_gone: true, is_settled }
 }
 
 // The call may have been sent, and no answer of the server's own has come.

@@ -74,3 +74,23 @@ test "running out of connections isn't held against the server" {
 
   expect Health.condition(0) == :fine
 }
+
+test "a copy is only removed by a 2xx, a 404 or a 410" {
+  status = u16(each(200..600))
+  var http = web.FakeHttp { replies: List.filled(20, web.reply(status)) }
+  with Http = edit http {
+    expect one_server().remove(0, pulsar)
+      == Deletion { is_gone: status is 200..=299 | 404 | 410, is_settled: status is not 502..=504 }
+  }
+
+  expect http.sent[0].method == "DELETE" and http.sent[0].url == "http://a1.example/blocks/m87.r0c0"
+}
+
+test "a DELETE that got no answer may still arrive, whatever its next attempt gets" {
+  (first, is_settled) =
+    each((web.SendResult.timed_out, false), (web.SendResult.not_sent(:too_many), true))
+  (second, is_gone) = each((web.reply(204), true), (web.reply(404), true), (web.reply(403), false))
+  with Http = web.FakeHttp { replies: [first, second] } {
+    expect one_server().remove(0, pulsar) == Deletion { is_gone, is_settled }
+  }
+}
