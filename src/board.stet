@@ -17,6 +17,8 @@ pub shared port Board = Schedule {
   distrust,
   stop_saving,
   reserve,
+  begin_removal,
+  end_removal,
   count_upload,
   lose_server,
   observation,

@@ -55,8 +55,14 @@ pub fn Fleet.place_named(self, name: Str) -> Place? { @places.get(name) }
 
 pub fn Fleet.name_of(self, place: Place) -> Str { @servers[place.server].name }
 
+pub fn Fleet.state_of(self, place: Place) -> State { @servers[place.server].state }
+
 // Every server's place, by its id.
 pub fn Fleet.all_places(self) -> List<Place> { @places.values() }
+
+pub fn Fleet.active_places(self) -> List<Place> {
+  @all_places().filter(place => @state_of(place) == :active)
+}
 
 pub fn Fleet.draining(self) -> List<ServerId> {
   claim every id: ServerId { result.has(id) == (@servers.get(id)?.state == :draining) }

@@ -8,6 +8,7 @@ import tasks
 import web { Http }
 import ./catalog
 import ./fleet { Fleet }
+import ./health { Health }
 import ./messages { warn }
 import ./observation { Observation }
 import ./options { Options }
@@ -16,6 +17,7 @@ import ./report
 import ./retirement
 import ./storage
 import ./survey
+import ./tidy { Scope }
 
 // Every upload goes through `Storage.store`, which takes only a verified block.
 claim never uses web.Http.send except [
@@ -23,10 +25,12 @@ claim never uses web.Http.send except [
   storage.Storage.verify,
   storage.Storage.fetch,
   storage.Storage.store,
+  storage.Storage.remove,
 ]
 
 claim never uses web.Client.upload except [storage.Storage.store]
 claim never uses storage.Storage.store except [repair.place_block]
+claim never uses storage.Storage.remove except [repair.remove_copy]
 
 // The only file that's written is a manifest, by the saves that take turns.
 claim never uses files except [files.read, catalog.save, catalog.lock]
@@ -73,7 +77,11 @@ fn lock_catalog(folder: Path) -> io.Lock {
 }
 
 fn run(given: Options) -> Exit {
-  claim if given.dry_run { storage.Storage.store never called and io.save never called }
+  claim if given.dry_run {
+    storage.Storage.store never called
+      and storage.Storage.remove never called
+      and io.save never called
+  }
 
   // A run that repairs reads the catalog under its lock, so it can't undo another's reservations.
   claim before catalog.load(_, _) { given.dry_run or catalog.lock returned _ }
@@ -115,8 +123,9 @@ fn run(given: Options) -> Exit {
   }
 
   has_skipped = not skipped.is_empty()
+  scope = Scope { servers, down: Set.of(Health.down_servers()) }
   text =
-    report.format(observations, servers, is_repaired: not given.dry_run, has_skipped: has_skipped)
+    report.format(observations, scope, is_repaired: not given.dry_run, has_skipped: has_skipped)
   io.write_stdout(text) catch e {
     fail Stop { exit: :incomplete, message: "the report was lost: {e}" }
   }

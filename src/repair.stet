@@ -1,10 +1,10 @@
-// Runs the repair slots, each of which rebuilds and stores one block at a time.
+// Runs the repair slots, each of which rebuilds one block or removes one copy at a time.
 import semaphore { Semaphore }
 import tasks
 import ./blocks { Verified }
 import ./board { Board }
 import ./catalog
-import ./copies { BlockCopy, Status }
+import ./copies { BlockCopy, Status, call_lifetime }
 import ./fleet { Fleet, Place }
 import ./health { Health }
 import ./messages { progress, warn }
@@ -13,6 +13,7 @@ import ./rebuild
 import ./schedule { Id, Job, Schedule }
 import ./storage { Storage, Trouble }
 import ./survey { Question }
+import ./tidy { Removal }
 
 pub data Archive { folder: Path, servers: Fleet, store: Storage, stall: Duration, reads_all: Bool }
 
@@ -108,10 +109,66 @@ fn place_block(archive: Archive, job: Job, block: Verified) {
   }
 }
 
+fn remove_copy(archive: Archive, job: Job, removal: Removal) {
+  require removal.kept.place != removal.place
+  require archive.servers.state_of(removal.kept.place) != :draining
+  require archive.servers.state_of(removal.place) is :active | :draining
+
+  // The copy that's kept has been read in full, and has matched this block's checksum.
+  claim before Storage.remove(_, server, record) {
+    server == removal.place.server
+      and record == job.observation.record(job.cell)
+      and (removal.kept.was_read()
+        or any Storage.verify(_, source, checked) returned _ {
+          source == removal.kept.place.server and checked == record
+        })
+  }
+
+  // The manifest that was saved lists that copy, with no DELETE on its way to it, and lists this
+  // one.
+  claim before Storage.remove(_, _, _) {
+    last catalog.save(_, saved, _) returned _
+      and saved.name == job.observation.name
+      and job.cell < saved.blocks.size
+      and saved.blocks[job.cell].copies.can_keep(removal.kept.place)
+      and saved.blocks[job.cell].copies.may_get(:delete, removal.place)
+  }
+
+  Removal { place, kept } = removal
+  record = job.observation.record(job.cell)
+  if not kept.was_read() {
+    archive.store.verify(kept.place.server, record) catch trouble {
+      return board.note(job, job.cell, kept, survey.status_after_read(trouble))
+    }
+  }
+
+  // The DELETE is saved first, so that a later run knows of it even if this one is killed.
+  until = Clock.now() + archive.store.retry_time() + call_lifetime
+  if not Board.begin_removal(job.id, job.cell, removal, until) { return }
+  saved = save(archive, job.id) else return Board.settle(job.id, job.cell, :delete, place)
+  copies = saved.blocks[job.cell].copies
+  if saved.name != job.observation.name
+      or not saved.is_changed
+      or not copies.may_get(:delete, place) {
+    panic("a DELETE stays listed")
+  }
+
+  if not copies.can_keep(kept.place) { return Board.settle(job.id, job.cell, :delete, place) }
+
+  deletion = archive.store.remove(place.server, record)
+  if deletion.is_settled { Board.settle(job.id, job.cell, :delete, place) }
+  Board.end_removal(job.id, job.cell, place, deletion.is_gone, Clock.now())
+  outcome = if deletion.is_gone { "removed" } else { "couldn't remove" }
+  progress("{outcome} {record.name} from {archive.servers.name_of(place)}")
+}
+
 fn run_slot(archive: Archive) {
   while board.wait_for_job() is some(job) {
-    if rebuild.run(archive.store, job, archive.stall) is some(block) {
-      place_block(archive, job, block)
+    match job.task {
+      none => if rebuild.run(archive.store, job, archive.stall) is some(block) {
+        place_block(archive, job, block)
+      }
+      some(:remove(removal)) => remove_copy(archive, job, removal)
     }
 
     board.finish(job)

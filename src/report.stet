@@ -5,6 +5,7 @@ import ./fleet { Fleet }
 import ./grid { Cell, Grid }
 import ./observation { Observation }
 import ./retirement
+import ./tidy { Scope, Tidier }
 
 // From worst to best.
 pub table Verdict | words: Str {
@@ -63,27 +64,37 @@ fn describe_missing(observation: Observation, cell: Cell, servers: Fleet) -> Tex
   "{observation.grid.name_of(cell)} ({where})"
 }
 
-fn problems(observation: Observation, servers: Fleet, is_repaired: Bool) -> List<Text> {
+// Why a run left something undone. `needs_rack` says that a block had to be stored for it.
+table obstacle(is_repaired: Bool, is_unsavable: Bool, needs_rack: Bool) -> Str {
+  false | _     | _     => ""
+  true  | true  | _     => ", but its manifest can't be saved"
+  true  | false | true  => ", but no server on a free rack can take it"
+  true  | false | false => ", but it couldn't be removed"
+}
+
+fn problems(tidier: Tidier, is_repaired: Bool) -> List<Text> {
+  observation = tidier.observation
+  servers = tidier.scope.servers
   grid = observation.grid
   damage = observation.damage()
-  obstacle = if observation.is_unsavable {
-    ", but its manifest can't be saved"
-  } else if is_repaired {
-    ", but no server on a free rack can take it"
-  } else {
-    ""
-  }
 
   var lines = List<Text>()
   for step in damage.plan() {
     needs = damage.needs(step).map(cell => grid.name_of(cell))
     order = if needs.is_empty() { "" } else { " after {needs.join(", ")}" }
     block = describe_missing(observation, step.cell, servers)
-    lines.push("{block} can be rebuilt from {step.stripe.name()}{order}{obstacle}")
+    why = obstacle(is_repaired, observation.is_unsavable, needs_rack: true)
+    lines.push("{block} can be rebuilt from {step.stripe.name()}{order}{why}")
   }
 
   for cell in damage.beyond_repair() {
     lines.push("{describe_missing(observation, cell, servers)} can't be rebuilt")
+  }
+
+  for leaver in tidier.leavers() {
+    if leaver.held.status != :sound { continue }
+    why = obstacle(is_repaired, observation.is_unsavable, needs_rack: leaver.kept is none)
+    lines.push("{grid.name_of(leaver.cell)} should leave {servers.name_of(leaver.held.place)}{why}")
   }
 
   for stripe in observation.bad_stripes {
@@ -102,12 +113,24 @@ fn problems(observation: Observation, servers: Fleet, is_repaired: Bool) -> List
   lines
 }
 
+// As in ", 1 block rebuilt, 2 copies removed".
+fn describe_work(observation: Observation) -> Text {
+  rebuilt = observation.blocks.count(block => block.copies.sound().any(held => held.was_sent))
+  var text = ""
+  if rebuilt > 0 { text.add(", {rebuilt.with_noun("block", "blocks")} rebuilt") }
+  if observation.removed > 0 {
+    text.add(", {observation.removed.with_noun("copy", "copies")} removed")
+  }
+
+  text
+}
+
 // Lists the observations that are beyond repair, and then the rest, most endangered first.
 // `is_repaired` says that the repairs have been tried, and `has_skipped` that a manifest is left
 // out.
 pub fn format(
   observations: [Observation],
-  servers: Fleet,
+  scope: Scope,
   is_repaired: Bool = false,
   has_skipped: Bool = false,
 ) -> Text {
@@ -117,13 +140,15 @@ pub fn format(
   order.sort_with((a, b) => dangers[a].outranks(dangers[b]))
   order.sort_by(at => Int(verdicts[at]))
 
+  servers = scope.servers
+  open = servers.active_places().filter(place => not scope.down.has(place.server))
   var text = ""
   for at in order {
-    rebuilt =
-      observations[at].blocks.count(block => block.copies.sound().any(held => held.was_sent))
-    work = if rebuilt == 0 { "" } else { ", {rebuilt.with_noun("block", "blocks")} rebuilt" }
-    text.add("{observations[at].name}: {verdicts[at].words}{work}\n")
-    for line in problems(observations[at], servers, is_repaired) { text.add("  {line}\n") }
+    observation = observations[at]
+    text.add("{observation.name}: {verdicts[at].words}{describe_work(observation)}\n")
+    for line in problems(Tidier { observation, scope, open }, is_repaired) {
+      text.add("  {line}\n")
+    }
   }
 
   for server in servers.draining() {

@@ -5,6 +5,8 @@ import ./observation { Block }
 import ./pictures { model_left_over }
 import ./samples { laid_out, place, sample_fleet }
 
+fn plain_scope() -> Scope { Scope { servers: sample_fleet() } }
+
 test "the report puts the worst first, and explains each" {
   observations = [
     laid_out("a1 b1 c1 / b1 c1 a1 / c1 a1", name: "whole"),
@@ -13,7 +15,7 @@ test "the report puts the worst first, and explains each" {
     laid_out("A1 b1 C1 / b1 c1 a1 / c1 a1", name: "weak"),
     laid_out("A1 b1 C1 / b1 C1 a1 / C1 a1", name: "lost"),
   ]
-  expect format(observations, sample_fleet()) == """
+  expect format(observations, plain_scope()) == """
     lost: beyond repair
       r1c1 (gone on c1) can be rebuilt from row 1
       r0c0 (gone on a1) can't be rebuilt
@@ -32,7 +34,7 @@ test "the report puts the worst first, and explains each" {
     """
 }
 
-expect format([], sample_fleet()) == "0 fully protected, 0 merely readable, 0 beyond repair\n"
+expect format([], plain_scope()) == "0 fully protected, 0 merely readable, 0 beyond repair\n"
 
 // Whether a slow model loses data, if it has just the copies with these statuses.
 fn model_loses(found: [List<Status>], usable: [Status], grid: Grid, wrong: Set<Stripe>) -> Bool {
@@ -65,7 +67,7 @@ test "an entry ends with hope exactly if the copies that failed to come would sa
 
   has_hope = model_loses(found, [:sound], grid, wrong)
     and not model_loses(found, [:sound, :unreachable, :unreadable], grid, wrong)
-  text = format([Observation("m87", grid, 1, blocks, bad_stripes: wrong)], sample_fleet())
+  text = format([Observation("m87", grid, 1, blocks, bad_stripes: wrong)], plain_scope())
   hope = "  may be recovered if its unreachable or unreadable copies come back"
   expect text.count("may be recovered") == if has_hope { 1 } else { 0 }
   expect (text.lines().reversed()[1] == hope) == has_hope

@@ -1,4 +1,4 @@
-// The state of a run, and the rule for which repair starts next. It does no input or output.
+// The state of a run, and the rule for which job starts next. It does no input or output.
 import ./blocks { Record }
 import ./copies { BlockCopy, Method, Status }
 import ./danger { Danger }
@@ -6,22 +6,27 @@ import ./fleet { Fleet, Place, ServerId }
 import ./grid { Cell, Stripe }
 import ./observation { Observation, is_free }
 import ./placement
+import ./tidy { Chore, Removal, Scope, Task, Tidier }
 
 const max_failed_uploads = 10
 
 // An observation's position in the schedule.
 pub type Id = Size
 
-// One block to rebuild and store. `observation` is a copy from when the job began.
-pub data Job { id: Id, cell: Cell, observation: Observation }
+// One block to work on. With no `task`, it's a repair: the block is rebuilt and stored.
+// `observation` is a copy from when the job began.
+pub data Job { id: Id, cell: Cell, observation: Observation, task: Task? = none }
 
-// `danger`, `ready` and `is_surveyed` follow from the rest. They're kept because every choice looks
-// at them all.
+// `danger`, `ready`, `chore` and `is_surveyed` follow from the rest. They're kept because every
+// choice looks at them all.
 type Entry {
   observation: Observation,
   in_progress: Set<Cell>,
+  // The jobs in progress that aren't repairs.
+  tasks: Map<Cell, Task> = Map(),
   danger: Danger,
   ready: Cell?,
+  chore: Chore? = none,
   is_surveyed: Bool,
   // A live server failed the survey's call for one of its blocks. A bad disk may have any number of
   // those, so they don't get ahead of an observation that's just as endangered.
@@ -38,7 +43,7 @@ pub type Schedule {
   load: List<Int>,
   // How many uploads in a row each server has failed.
   failures: Map<ServerId, Int> = Map(),
-  down: Set<ServerId> = Set(),
+  scope: Scope,
 }
   claim every entry in @entries {
     entry.ready == ready_block(entry.observation, entry.in_progress, @open)
@@ -50,6 +55,7 @@ pub type Schedule {
     }
   }
 
+  claim every entry in @entries { entry.chore == entry.next_chore(@open, @scope) }
   claim @running == @entries.sum(entry => entry.in_progress.size)
 
   // Whatever the other slots do, a reservation stays listed.
@@ -64,7 +70,7 @@ pub fn Schedule.new(
   servers: Fleet,
   down: [ServerId] = [],
 ) -> Schedule {
-  open = servers.all_places().filter(place => servers.servers[place.server].state == :active)
+  (open, scope) = (servers.active_places(), Scope { servers })
   var load = List.filled(servers.servers.size, 0), entries = List<Entry>()
   for observation in take observations {
     for block in observation.blocks {
@@ -81,17 +87,20 @@ pub fn Schedule.new(
         held => held.status.may_come_back() and not down.has(held.place.server)
       )
     )
-    entries.push(Entry {
+    var entry = Entry {
       observation,
       in_progress: Set(),
       danger: assessed,
       ready,
       is_surveyed,
       loses_ties,
-    })
+    }
+
+    entry.chore = entry.next_chore(open, scope)
+    entries.push(entry)
   }
 
-  Schedule { entries, open, load }
+  Schedule { entries, open, load, scope }
 }
 
 // The block to rebuild next. It needs a rack to go to, and it waits for the repairs that unlock it.
@@ -143,11 +152,21 @@ spec fn is_finished(observation: Observation, open: [Place]) -> Bool {
   }
 }
 
-fn Entry.find_ready(edit self, open: [Place]) {
+fn Entry.is_repairing(self) -> Bool { @in_progress.any(cell => not @tasks.has(cell)) }
+
+// Moves and removals wait for their own observation's repairs, which need its copies and racks.
+fn Entry.next_chore(self, open: [Place], scope: Scope) -> Chore? {
+  if @ready is not none or @is_repairing() { return none }
+  Tidier { observation: @observation, scope, open }.next_chore(@in_progress)
+}
+
+fn Entry.find_ready(edit self, open: [Place], scope: Scope) {
+  claim @chore == @next_chore(open, scope)
   claim @ready == ready_block(@observation, @in_progress, open)
   claim if @ready is none and @in_progress.is_empty() { is_finished(@observation, open) }
 
   @ready = ready_block(@observation, @in_progress, open)
+  @chore = @next_chore(open, scope)
 }
 
 // Every change to an observation goes through here, so that it's ranked again.
@@ -156,7 +175,7 @@ fn Schedule.change(edit self, id: Id, f: fn(edit Observation)) {
   f(edit entry.observation)
   entry.danger = danger.assess(entry.observation.known_damage())
   entry.is_surveyed = entry.observation.is_surveyed()
-  entry.find_ready(@open)
+  entry.find_ready(@open, @scope)
 }
 
 fn Entry.goes_before(self, other: Entry) -> Bool {
@@ -167,17 +186,26 @@ fn Entry.goes_before(self, other: Entry) -> Bool {
   }
 }
 
-fn most_endangered(entries: [Entry]) -> Id? {
-  claim (result is none) == every entry in entries { entry.ready is none }
+type Work = repair | chore
+
+fn Entry.has(self, work: Work) -> Bool {
+  match work {
+    :repair => @ready is not none
+    :chore => @chore is not none
+  }
+}
+
+fn most_endangered(entries: [Entry], work: Work) -> Id? {
+  claim (result is none) == every entry in entries { not entry.has(work) }
   claim if result is some(id) {
-    id < entries.size and entries[id].ready is not none and every entry in entries {
-      if entry.ready is not none { not entry.danger.outranks(entries[id].danger) }
+    id < entries.size and entries[id].has(work) and every entry in entries {
+      if entry.has(work) { not entry.danger.outranks(entries[id].danger) }
     }
   }
 
   var best: Id? = none
   for id, entry in entries {
-    if entry.ready is none { continue }
+    if not entry.has(work) { continue }
     if best is some(leader) and not entry.goes_before(entries[leader]) { continue }
     best = id
   }
@@ -185,8 +213,13 @@ fn most_endangered(entries: [Entry]) -> Id? {
   best
 }
 
-// Gives a free slot its job, or none if no repair can start now.
+// Gives a free slot its job, or none if nothing can start now.
 pub fn Schedule.start_job(edit self) -> Job? {
+  // A move or a removal only gets a slot that no repair can use.
+  claim (result is some(job) and job.task is none) == any entry in old @entries {
+    ready_block(entry.observation, entry.in_progress, old @open) is not none
+  }
+
   // No observation that has a repair to start is more endangered than the one that gets the slot.
   claim if result is some(job) {
     every entry in old @entries {
@@ -197,16 +230,32 @@ pub fn Schedule.start_job(edit self) -> Job? {
     }
   }
 
-  claim (result is none) == every entry in old @entries {
-    ready_block(entry.observation, entry.in_progress, old @open) is none
+  // The same goes for the others' moves and removals, and none starts beside its own repairs.
+  claim if result is some(job) and job.task is not none {
+    job.id < @entries.size
+      and not (old @entries)[job.id].is_repairing()
+      and every entry in old @entries {
+        if entry.next_chore(old @open, old @scope) is not none {
+          not entry.danger.outranks((old @entries)[job.id].danger)
+        }
+      }
   }
 
-  // The job is for that observation's ready block, which no other slot has.
+  claim (result is none) == every entry in old @entries {
+    ready_block(entry.observation, entry.in_progress, old @open) is none
+      and entry.next_chore(old @open, old @scope) is none
+  }
+
+  // The job is that observation's ready block or its next chore, which no other slot has.
   claim if result is some(job) {
     job.id < @entries.size
       and identical(job.observation, (old @entries)[job.id].observation)
-      and ready_block(job.observation, (old @entries)[job.id].in_progress, old @open) == job.cell
       and @entries[job.id].in_progress.has(job.cell)
+      and if job.task is some(task) {
+        (old @entries)[job.id].next_chore(old @open, old @scope) == Chore { cell: job.cell, task }
+      } else {
+        ready_block(job.observation, (old @entries)[job.id].in_progress, old @open) == job.cell
+      }
   }
 
   // The work only runs out once no block that can be rebuilt is wanted.
@@ -214,12 +263,14 @@ pub fn Schedule.start_job(edit self) -> Job? {
     every entry in @entries { is_finished(entry.observation, @open) }
   }
 
-  id = try most_endangered(@entries)
-  cell = @entries[id].ready else panic("only an entry with a ready block is chosen")
+  id = try (most_endangered(@entries, :repair) else most_endangered(@entries, :chore))
+  task = @entries[id].chore?.task
+  cell = @entries[id].ready else @entries[id].chore?.cell else panic("the entry has work to start")
   @entries[id].in_progress.add(cell)
-  @entries[id].find_ready(@open)
+  if task is some(chosen) { @entries[id].tasks[cell] = chosen }
+  @entries[id].find_ready(@open, @scope)
   @running += 1
-  Job { id, cell, observation: @entries[id].observation }
+  Job { id, cell, observation: @entries[id].observation, task }
 }
 
 // If the block is still missing, it's offered again for as long as there's a way left to try.
@@ -228,7 +279,8 @@ pub fn Schedule.finish_job(edit self, id: Id, cell: Cell) {
   claim not @entries[id].in_progress.has(cell)
 
   @entries[id].in_progress.swap_remove(cell)
-  @entries[id].find_ready(@open)
+  @entries[id].tasks.swap_remove(cell)
+  @entries[id].find_ready(@open, @scope)
   @running -= 1
 }
 
@@ -259,10 +311,10 @@ pub fn Schedule.note_answer(
   status: Status,
   now: Moment,
 ) -> Bool {
-  is_down = @down.has(seen.place.server)
+  is_down = @scope.down.has(seen.place.server)
   @note(id, cell, seen, if is_down and status == :sound { :unreachable } else { status }, now)
   if status.may_come_back() and not is_down { @entries[id].loses_ties = true }
-  status != :sound or @entries[id].ready is not none or @is_surveyed()
+  status != :sound or @entries[id].has(:repair) or @entries[id].has(:chore) or @is_surveyed()
 }
 
 pub fn Schedule.doubt(edit self, id: Id, cell: Cell, seen: BlockCopy, now: Moment) {
@@ -302,10 +354,42 @@ pub fn Schedule.reserve(edit self, id: Id, cell: Cell, now: Moment) -> Place? {
   place
 }
 
+// Lists the DELETE, unless a repair has begun since the job did or the kept copy has been lost.
+pub fn Schedule.begin_removal(
+  edit self,
+  id: Id,
+  cell: Cell,
+  removal: Removal,
+  until: Moment,
+) -> Bool {
+  if @entries[id].is_repairing() { return false }
+
+  var has_begun = false
+  @change(id, observation => {
+    has_begun = observation.begin_removal(cell, removal.place, removal.kept.place, until)
+  })
+
+  has_begun
+}
+
+pub fn Schedule.end_removal(
+  edit self,
+  id: Id,
+  cell: Cell,
+  place: Place,
+  is_gone: Bool,
+  now: Moment,
+) {
+  was_counted =
+    @entries[id].observation.blocks[cell].copies.sound().any(held => held.place == place)
+  if is_gone and was_counted { @load[place.server] -= 1 }
+  @change(id, observation => observation.end_removal(cell, place, is_gone, now))
+}
+
 fn Schedule.close(edit self, server: ServerId) {
   if not @open.any(place => place.server == server) { return }
   @open.retain(place => place.server != server)
-  for edit entry in @entries { entry.find_ready(@open) }
+  for edit entry in @entries { entry.find_ready(@open, @scope) }
 }
 
 // A server that keeps failing uploads, as a full one does, is offered no more.
@@ -323,13 +407,14 @@ pub fn Schedule.count_upload(edit self, server: ServerId, is_stored: Bool) {
 }
 
 pub fn Schedule.lose_server(edit self, server: ServerId, now: Moment) {
-  claim @down.has(server)
-  claim if not (old @down).has(server) {
+  claim @scope.down.has(server)
+  claim if not (old @scope).down.has(server) {
     (every place in @open { place.server != server })
       and every entry in @entries { not entry.observation.counts_on(server) }
   }
 
-  if not @down.add(server) { return }
+  if not @scope.down.add(server) { return }
+  for edit entry in @entries { entry.chore = entry.next_chore(@open, @scope) }
   @close(server)
   for id in 0..@entries.size {
     @change(id, observation => observation.lose_server(server, now))

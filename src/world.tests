@@ -14,7 +14,10 @@ pub shared type Racks {
   pub held: Map<(Text, Text), List<u8>> = Map(),
   // Each is a block and its server, as in "m87.r0c0 a1".
   pub uploads: List<Text> = [],
+  pub removals: List<Text> = [],
   pub reads: List<Text> = [],
+  // The servers and blocks that have been sent out intact.
+  pub served: Set<(Text, Text)> = Set(),
   // The survey gets no answer about these blocks.
   pub hung: Set<Text> = Set(),
   // What a HEAD for one of those gets.
@@ -48,6 +51,8 @@ pub Racks is Peers {
       return @put(request.peer, name, request.binary_body else copy request.body.bytes)
     }
 
+    if method == "DELETE" { return @delete(request.peer, name) }
+
     if @hung.has(name) and method == "HEAD" {
       @looks.increment(name)
       if @looks[name] == @recovers_after { @hung.swap_remove(name) }
@@ -60,6 +65,7 @@ pub Racks is Peers {
 
     @reads.push(name)
     if @on_bad_sectors.has(name) { return @failed_read }
+    if bytes == @originals[name].bytes { @served.add((request.peer, name)) }
     FakeResponse { binary_body: bytes, delay_ms: (@read_delays.get(name) else 0s).ms() }
   }
 }
@@ -80,6 +86,15 @@ fn Racks.put(edit self, server: Str, name: Str, bytes: [u8]) -> FakeResponse {
   @on_bad_sectors.swap_remove(name)
   @uploads.push("{name} {server}")
   FakeResponse { status: 201 }
+}
+
+// Every DELETE in every test has to leave an intact copy that has been read.
+pub fn Racks.delete(edit self, server: Str, name: Str) -> FakeResponse {
+  if @held.swap_remove((server, name)) is none { return FakeResponse { status: 404 } }
+  expect @served.any(key => key.1 == name and @held.get(key) == @originals[name].bytes)
+
+  @removals.push("{name} {server}")
+  FakeResponse { status: 204 }
 }
 
 fn contents(observation: Str, row: Int, column: Int) -> List<u8> {
