@@ -28,6 +28,8 @@ pub data BlockCopy {
   status: Status = :unchecked,
   // This run has uploaded the block here, or tried to. It doesn't try twice, so that it ends.
   was_sent: Bool = false,
+  // That upload was for a move, and not for a repair.
+  is_move: Bool = false,
   fate: Fate = :undecided,
 }
 
@@ -87,12 +89,17 @@ pub fn Copies.has_unanswered(self) -> Bool { @all.any(held => held.is_unanswered
 // Whatever was found there, a listed copy keeps its rack, since it may turn up again.
 pub fn Copies.may_be_on(self, rack: Size) -> Bool { @all.any(held => held.place.rack == rack) }
 
+pub fn Copies.was_found_at(self, place: Place) -> Bool {
+  @all.any(held => held.place == place and held.status == :sound)
+}
+
 pub fn Copies.was_sent_to(self, place: Place) -> Bool {
   @all.any(held => held.place == place and held.was_sent)
 }
 
+// An upload that went wrong would spoil a sound copy, and a late DELETE would take a new one.
 pub fn Copies.can_be_sent_to(self, place: Place) -> Bool {
-  not @was_sent_to(place) and not @may_get(:delete, place)
+  not @was_sent_to(place) and not @was_found_at(place) and not @may_get(:delete, place)
 }
 
 pub fn Copies.is_uploading(self) -> Bool {
@@ -116,12 +123,19 @@ pub fn Copies.settle(edit self, method: Method, place: Place) {
 }
 
 // Lists the place before anything is uploaded to it.
-pub fn Copies.begin_upload(edit self, place: Place, now: Moment) {
-  claim @all.has(BlockCopy { place, doubted_since: now, status: :unchecked, was_sent: true })
+pub fn Copies.begin_upload(edit self, place: Place, now: Moment, is_move: Bool = false) {
+  claim @all.has(BlockCopy {
+    place,
+    doubted_since: now,
+    status: :unchecked,
+    was_sent: true,
+    is_move,
+  })
+
   claim every held in @all { held.place == place or (old @all).has(held) }
   claim every before in old @all { @lists(before.place) }
 
-  sent = BlockCopy { place, doubted_since: now, was_sent: true }
+  sent = BlockCopy { place, doubted_since: now, was_sent: true, is_move }
   if @all.find_where(held => held.place == place) is some(at) {
     @all[at] = sent
   } else {
@@ -205,7 +219,7 @@ pub fn Copies.can_keep(self, place: Place) -> Bool {
     == ((any held in @all { held.place == place and held.status == :sound })
       and every call in @calls { call.method != :delete or call.place != place })
 
-  @all.any(held => held.place == place and held.status == :sound) and not @may_get(:delete, place)
+  @was_found_at(place) and not @may_get(:delete, place)
 }
 
 // Lists a DELETE before it's sent, unless `kept` can't take over from that copy.

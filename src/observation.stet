@@ -53,12 +53,13 @@ pub spec fn is_free(grid: Grid, blocks: [Block], cell: Int, rack: Size) -> Bool 
   }
 }
 
-// This server's rack is free for the block, and this run hasn't tried the server for it yet. No
-// DELETE of the block is on its way there.
+// This server's rack is free for the block, and this run hasn't tried the server for it yet. The
+// block wasn't found there, and no DELETE of it is on its way there.
 pub spec fn Observation.suits(self, cell: Cell, place: Place) -> Bool {
   is_free(@grid, @blocks, cell, place.rack)
     and @blocks.get(cell) is some(block)
     and not block.copies.lists_upload(place)
+    and not block.copies.was_found_at(place)
     and not block.copies.may_get(:delete, place)
 }
 
@@ -354,7 +355,13 @@ pub fn Observation.taken_racks(self, cell: Cell) -> Set<Size> {
 }
 
 // Lists `place` for this block, unless its rack is taken. It has the last word on every placement.
-pub fn Observation.reserve(edit self, cell: Cell, place: Place, now: Moment) -> Bool {
+pub fn Observation.reserve(
+  edit self,
+  cell: Cell,
+  place: Place,
+  now: Moment,
+  is_move: Bool = false,
+) -> Bool {
   // It's refused exactly when another block of the row or the column is listed on that rack.
   claim result == is_free(@grid, old @blocks, cell, place.rack)
   claim if result { @blocks[cell].copies.lists_upload(place) }
@@ -363,7 +370,7 @@ pub fn Observation.reserve(edit self, cell: Cell, place: Place, now: Moment) -> 
     if @grid.are_neighbors(cell, other) and block.copies.may_be_on(place.rack) { return false }
   }
 
-  @blocks[cell].copies.begin_upload(place, now)
+  @blocks[cell].copies.begin_upload(place, now, is_move)
   @is_changed = true
   true
 }

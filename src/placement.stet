@@ -1,4 +1,5 @@
-// Proposes a server for a rebuilt block. `Observation.reserve` decides whether it's allowed.
+// Proposes a server for a block that's rebuilt or moved. `Observation.reserve` decides whether it's
+// allowed.
 import ./fleet { Place }
 import ./grid { Cell }
 import ./observation { Observation }
@@ -29,8 +30,15 @@ fn preference(observation: Observation, cell: Cell, place: Place) -> Int {
   }
 }
 
-// `load` has how many blocks each server holds.
-pub fn propose(observation: Observation, cell: Cell, open: [Place], load: [Int]) -> Place? {
+// `load` has how many blocks each server holds. `movers` are blocks that need a rack as much as
+// this one, though they aren't missing.
+pub fn propose(
+  observation: Observation,
+  cell: Cell,
+  open: [Place],
+  load: [Int],
+  movers: [Cell] = [],
+) -> Place? {
   claim if result is some(place) {
     open.has(place) and observation.suits(cell, place)
   } else {
@@ -42,10 +50,10 @@ pub fn propose(observation: Observation, cell: Cell, open: [Place], load: [Int])
 
   // The other blocks that will need a rack, and the racks that each could have.
   var rivals = Map<Cell, Set<Size>>()
-  for step in observation.known_damage().plan() {
-    if step.cell == cell or observation.blocks[step.cell].copies.is_uploading() { continue }
-    racks = Set.of(choices(observation, step.cell, open).map(place => place.rack))
-    if not racks.is_empty() { rivals[step.cell] = racks }
+  for rival in observation.known_damage().plan().map(step => step.cell) + movers {
+    if rival == cell or observation.blocks[rival].copies.is_uploading() { continue }
+    racks = Set.of(choices(observation, rival, open).map(place => place.rack))
+    if not racks.is_empty() { rivals[rival] = racks }
   }
 
   var crowded_out = Map<Size, Int>()

@@ -1,8 +1,8 @@
-// Rebuilds a job's block in memory, from whichever direction works.
+// Gets a job's block into memory, from whichever direction works.
 import tasks
 import ./blocks { Verified }
 import ./board { Board }
-import ./damage { Recipe, Step }
+import ./damage { Damage, Recipe, Step }
 import ./grid { Cell }
 import ./health { Health }
 import ./schedule { Job }
@@ -75,8 +75,8 @@ fn Attempt.follow(self, recipe: Recipe) -> Verified {
 }
 
 // The first direction to finish cancels the other.
-fn Attempt.race(self, recipe: Recipe) -> Verified? {
-  block = @follow(recipe) catch DeadEnd(_) {
+fn Attempt.race(self, direction: fn() -> Verified fails DeadEnd | Trouble) -> Verified? {
+  block = direction() catch DeadEnd(_) {
     @blocked.wake_all()
     return none
   }
@@ -95,19 +95,40 @@ fn cost(job: Job, recipe: Recipe) -> (Int, Int) {
 
 // Begins with the cheaper direction. Returns none if neither works.
 pub fn run(store: Storage, job: Job, stall: Duration) -> Verified? fails Trouble {
-  recipes = job.observation.damage().recipes(job.cell).sorted_by(recipe => cost(job, recipe))
+  // A block that's being moved isn't missing, but no recipe may read it.
+  damage = job.observation.damage()
+  recipes = Damage { ..damage, missing: damage.missing.union(Set.of([job.cell])) }.recipes(job.cell)
+    .sorted_by(recipe => cost(job, recipe))
+  if recipes.is_empty() { return none }
+
   attempt = Attempt { store, job, stall, blocked: tasks.Notify.new() }
 
   // The watch begins before the first direction does, so the second can't miss its cue.
   (second, first) = attempt.blocked.watch(
     watch => tasks.all(
       () => if recipes.size > 1 and watch.wait() is :woke {
-        attempt.race(recipes[1])
+        attempt.race(() => attempt.follow(recipes[1]))
       } else {
         none
       },
-      () => attempt.race(recipes[0]),
+      () => attempt.race(() => attempt.follow(recipes[0])),
     )
   )
   (take first) else second
+}
+
+// Reads a block that's being moved, and rebuilds it as well if that stalls or fails.
+pub fn fetch_or_run(store: Storage, job: Job, stall: Duration) -> Verified? fails Trouble {
+  attempt = Attempt { store, job, stall, blocked: tasks.Notify.new() }
+  (rebuilt, fetched) = attempt.blocked.watch(
+    watch => tasks.all(
+      () => if watch.wait() is :woke {
+        attempt.race(() => run(store, job, stall) else fail DeadEnd {})
+      } else {
+        none
+      },
+      () => attempt.race(() => attempt.fetch(job.cell)),
+    )
+  )
+  (take fetched) else rebuilt
 }

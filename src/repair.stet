@@ -1,4 +1,4 @@
-// Runs the repair slots, each of which rebuilds one block or removes one copy at a time.
+// Runs the repair slots, each of which rebuilds or moves one block, or removes one copy, at a time.
 import semaphore { Semaphore }
 import tasks
 import ./blocks { Verified }
@@ -166,6 +166,9 @@ fn run_slot(archive: Archive) {
   while board.wait_for_job() is some(job) {
     match job.task {
       none => if rebuild.run(archive.store, job, archive.stall) is some(block) {
+        place_block(archive, job, block)
+      }
+      some(:move) => if rebuild.fetch_or_run(archive.store, job, archive.stall) is some(block) {
         place_block(archive, job, block)
       }
       some(:remove(removal)) => remove_copy(archive, job, removal)

@@ -115,9 +115,14 @@ fn problems(tidier: Tidier, is_repaired: Bool) -> List<Text> {
 
 // As in ", 1 block rebuilt, 2 copies removed".
 fn describe_work(observation: Observation) -> Text {
-  rebuilt = observation.blocks.count(block => block.copies.sound().any(held => held.was_sent))
   var text = ""
-  if rebuilt > 0 { text.add(", {rebuilt.with_noun("block", "blocks")} rebuilt") }
+  for (is_move, verb) in [(false, "rebuilt"), (true, "moved")] {
+    stored = observation.blocks.count(
+      block => block.copies.sound().any(held => held.was_sent and held.is_move == is_move)
+    )
+    if stored > 0 { text.add(", {stored.with_noun("block", "blocks")} {verb}") }
+  }
+
   if observation.removed > 0 {
     text.add(", {observation.removed.with_noun("copy", "copies")} removed")
   }

@@ -345,9 +345,13 @@ pub fn Schedule.reserve(edit self, id: Id, cell: Cell, now: Moment) -> Place? {
       and @entries[id].observation.blocks[cell].copies.lists_upload(place)
   }
 
-  place = try placement.propose(@entries[id].observation, cell, @open, @load)
+  // A repair leaves no rack to a move.
+  is_move = @entries[id].tasks.get(cell) is some(:move)
+  tidier = Tidier { observation: @entries[id].observation, scope: @scope, open: @open }
+  movers = if is_move { tidier.movers() } else { [] }
+  place = try placement.propose(@entries[id].observation, cell, @open, @load, movers)
   @change(id, observation => {
-    if not observation.reserve(cell, place, now) { panic("a taken rack was proposed") }
+    if not observation.reserve(cell, place, now, is_move) { panic("a taken rack was proposed") }
   })
 
   @load[place.server] += 1

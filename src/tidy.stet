@@ -3,6 +3,7 @@ import ./copies { BlockCopy }
 import ./fleet { Fleet, Place, ServerId }
 import ./grid { Cell }
 import ./observation { Observation }
+import ./placement
 
 // `down` has the servers that have been given up on.
 pub data Scope { servers: Fleet, down: Set<ServerId> = Set() }
@@ -10,7 +11,7 @@ pub data Scope { servers: Fleet, down: Set<ServerId> = Set() }
 // Removes the block's copy at `place`, and relies on `kept` instead.
 pub data Removal { place: Place, kept: BlockCopy }
 
-pub type Task = remove(Removal)
+pub type Task = move | remove(Removal)
 
 pub data Chore { cell: Cell, task: Task }
 
@@ -58,7 +59,14 @@ fn Tidier.removal_of(self, leaver: Leaver) -> Removal? {
   Removal { place, kept: try leaver.kept }
 }
 
-// `busy` has the blocks that other slots are working on.
+// The blocks that were found, but have to be stored somewhere else.
+pub fn Tidier.movers(self) -> List<Cell> {
+  @leavers()
+    .filter(leaver => leaver.kept is none and leaver.held.status == :sound)
+    .map(leaver => leaver.cell)
+}
+
+// Removals go first, since they free racks. `busy` has the blocks that other slots are working on.
 pub fn Tidier.next_chore(self, busy: Set<Cell>) -> Chore? {
   if @observation.is_unsavable or not @observation.is_surveyed() { return none }
 
@@ -68,5 +76,7 @@ pub fn Tidier.next_chore(self, busy: Set<Cell>) -> Chore? {
     }
   }
 
-  none
+  cell = try @movers()
+    .first_where(mover => not busy.has(mover) and placement.has_room(@observation, mover, @open))
+  Chore { cell, task: :move }
 }
