@@ -107,7 +107,14 @@ fn run(given: Options) -> Exit {
     survey.run(edit observations, servers, store, given.verify, can_finish_later: not given.dry_run)
     if not given.dry_run {
       observations = repair.run(
-        Archive { folder, servers, store, stall: given.stall, reads_all: given.verify },
+        Archive {
+          folder,
+          servers,
+          store,
+          stall: given.stall,
+          reads_all: given.verify,
+          rebalances: given.rebalance,
+        },
         observations,
         given.slots,
       )
@@ -123,7 +130,7 @@ fn run(given: Options) -> Exit {
   }
 
   has_skipped = not skipped.is_empty()
-  scope = Scope { servers, down: Set.of(Health.down_servers()) }
+  scope = Scope { servers, rebalances: given.rebalance, down: Set.of(Health.down_servers()) }
   text =
     report.format(observations, scope, is_repaired: not given.dry_run, has_skipped: has_skipped)
   io.write_stdout(text) catch e {

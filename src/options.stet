@@ -12,7 +12,8 @@ pub data Options {
   catalog: cli.File,    // the folder that has a manifest, NAME.json, for each observation
   servers: cli.File,    // the JSON file that lists the storage servers and their racks
   dry_run: Bool,        // only report what could be rebuilt, and change nothing
-  slots: Slots = 4,     // how many blocks to repair at once
+  rebalance: Bool,      // also remove spare copies, and move blocks off the racks that they share
+  slots: Slots = 4,     // how many blocks to repair, move or remove at once
   verify: Bool,         // first read every block in full, to find those that are there but damaged
   stall: Wait = 3s,     // try the other direction too when a read makes no progress for this long
   timeout: Wait = 30s,  // give up on a call that makes no progress for this long

@@ -15,7 +15,14 @@ import ./storage { Storage, Trouble }
 import ./survey { Question }
 import ./tidy { Removal }
 
-pub data Archive { folder: Path, servers: Fleet, store: Storage, stall: Duration, reads_all: Bool }
+pub data Archive {
+  folder: Path,
+  servers: Fleet,
+  store: Storage,
+  stall: Duration,
+  reads_all: Bool,
+  rebalances: Bool,
+}
 
 // Saves take turns, or an older manifest could be the last to reach the disk.
 shared port Saving = Semaphore
@@ -198,7 +205,7 @@ pub fn run(
   ids = List<Id>.filled_by(observations.size, id => id)
   changed = ids.filter(id => observations[id].is_changed)
   questions = survey.open_questions(observations, archive.servers)
-  schedule = Schedule(observations, archive.servers, Health.down_servers())
+  schedule = Schedule(observations, archive.servers, Health.down_servers(), archive.rebalances)
   with Board = schedule, Saving = Semaphore.new(1) {
     _ = tasks.all(
       () => tasks.each_index(slots, _ => run_slot(archive)),

@@ -69,8 +69,9 @@ pub fn Schedule.new(
   take observations: List<Observation>,
   servers: Fleet,
   down: [ServerId] = [],
+  rebalances: Bool = false,
 ) -> Schedule {
-  (open, scope) = (servers.active_places(), Scope { servers })
+  (open, scope) = (servers.active_places(), Scope { servers, rebalances })
   var load = List.filled(servers.servers.size, 0), entries = List<Entry>()
   for observation in take observations {
     for block in observation.blocks {
