@@ -28,11 +28,15 @@ fn Scope.may_remove_from(self, place: Place) -> Bool {
   @is_draining(place) or (@rebalances and @servers.state_of(place) == :active)
 }
 
-// Listed copies that are about to be removed, so that no choice need allow for them.
-type Going = Set<(Cell, ServerId)>
+type CopySet = Set<(Cell, ServerId)>
 
-// The copies of this block's neighbors that will still be listed.
-fn Tidier.beside(self, cell: Cell, going: Going) -> List<BlockCopy> {
+fn Leaver.key(self) -> (Cell, ServerId) { (@cell, @held.place.server) }
+
+fn set_of(leavers: [Leaver]) -> CopySet { Set.of(leavers.map(leaver => leaver.key())) }
+
+// The copies of this block's neighbors that will still be listed, once those that are `going` have
+// gone.
+fn Tidier.beside(self, cell: Cell, going: CopySet) -> List<BlockCopy> {
   @observation.grid.neighbors(cell).flat_map(
     other => @observation.blocks[other].copies.all.filter(
       held => not going.has((other, held.place.server))
@@ -41,7 +45,7 @@ fn Tidier.beside(self, cell: Cell, going: Going) -> List<BlockCopy> {
 }
 
 // The copy that stays when the block's others go.
-fn Tidier.keeper(self, cell: Cell, going: Going) -> BlockCopy? {
+fn Tidier.keeper(self, cell: Cell, going: CopySet) -> BlockCopy? {
   copies = @observation.blocks[cell].copies
   candidates =
     copies.all.filter(held => copies.can_keep(held.place) and not @scope.is_draining(held.place))
@@ -56,9 +60,9 @@ fn Tidier.keeper(self, cell: Cell, going: Going) -> BlockCopy? {
   })
 }
 
-// In reading order.
-pub fn Tidier.leavers(self) -> List<Leaver> {
-  var leavers = List<Leaver>(), going = Going()
+// The copies on draining servers, and the spare ones, in reading order.
+fn Tidier.surplus(self) -> List<Leaver> {
+  var leavers = List<Leaver>(), going = CopySet()
   for cell, block in @observation.blocks {
     if not block.copies.all.any(held => @scope.may_remove_from(held.place)) { continue }
 
@@ -67,7 +71,7 @@ pub fn Tidier.leavers(self) -> List<Leaver> {
       is_spare = kept is some(other) and other.place != held.place
       if @scope.is_draining(held.place) or (is_spare and @scope.may_remove_from(held.place)) {
         leaver = Leaver { cell, held, kept }
-        if @removal_of(leaver) is not none { going.add((cell, held.place.server)) }
+        if @removal_of(leaver) is not none { going.add(leaver.key()) }
         leavers.push(leaver)
       }
     }
@@ -89,24 +93,97 @@ fn Tidier.removal_of(self, leaver: Leaver) -> Removal? {
   Removal { place: held.place, kept: try leaver.kept }
 }
 
+// Whether the block will have a server to go to, once these copies have gone.
+fn Tidier.will_have_room(self, cell: Cell, going: CopySet) -> Bool {
+  taken = Set.of(@beside(cell, going).map(held => held.place.rack))
+  copies = @observation.blocks[cell].copies
+  @open.any(place => not taken.has(place.rack) and copies.can_be_sent_to(place))
+}
+
+// Every two sound copies of neighbors that are on one rack, the later first, in reading order.
+fn pairs_on_one_rack(observation: Observation) -> List<[Leaver; 2]> {
+  var by_rack = Map<Size, List<Leaver>>(), pairs = List<[Leaver; 2]>()
+  for cell, block in observation.blocks {
+    for held in block.copies.sound() {
+      later = Leaver { cell, held, kept: none }
+      edit on_rack = by_rack.get_or_insert(held.place.rack, [])
+      for earlier in on_rack {
+        if observation.grid.are_neighbors(earlier.cell, cell) { pairs.push([later, earlier]) }
+      }
+
+      on_rack.push(later)
+    }
+  }
+
+  pairs
+}
+
+// The copies that should go because they would still share a rack after the `surplus` has gone.
+fn Tidier.crowded(self, surplus: [Leaver]) -> List<Leaver> {
+  if not @scope.rebalances { return [] }
+
+  pairs = pairs_on_one_rack(@observation)
+  going = set_of(surplus.filter(leaver => @removal_of(leaver) is not none))
+  with_room = Set.of(pairs.flat_map(pair => [pair[0].cell, pair[1].cell]))
+    .filter(cell => @will_have_room(cell, going))
+
+  // A draining server's copy that has nowhere to go is still in its neighbor's way.
+  var settled =
+    set_of(surplus.filter(leaver => leaver.kept is not none or with_room.has(leaver.cell)))
+  var crowded = List<Leaver>()
+
+  // First come those that can be moved, and then one is named for each pair that's left.
+  for needs_room in [true, false] {
+    for pair in pairs {
+      if pair.any(leaver => settled.has(leaver.key())) { continue }
+      chosen = pair.first_where(
+        leaver => @scope.servers.state_of(leaver.held.place) == :active
+          and (with_room.has(leaver.cell) or not needs_room)
+      ) else continue
+      settled.add(chosen.key())
+      crowded.push(chosen)
+    }
+
+    settled.add_all(set_of(surplus))
+  }
+
+  crowded
+}
+
+// Every copy that should go, in reading order.
+pub fn Tidier.leavers(self) -> List<Leaver> {
+  surplus = @surplus()
+  (surplus + @crowded(surplus)).sorted_by(leaver => leaver.cell)
+}
+
 // The blocks that were found, but have to be stored somewhere else.
-pub fn Tidier.movers(self) -> List<Cell> {
-  @leavers()
+pub fn Tidier.movers(self) -> List<Cell> { movers_among(@leavers()) }
+
+fn movers_among(leavers: [Leaver]) -> List<Cell> {
+  leavers
     .filter(leaver => leaver.kept is none and leaver.held.status == :sound)
     .map(leaver => leaver.cell)
+}
+
+fn Tidier.first_move(self, leavers: [Leaver], busy: Set<Cell>) -> Chore? {
+  cell = try movers_among(leavers)
+    .first_where(mover => not busy.has(mover) and placement.has_room(@observation, mover, @open))
+  Chore { cell, task: :move }
 }
 
 // Removals go first, since they free racks. `busy` has the blocks that other slots are working on.
 pub fn Tidier.next_chore(self, busy: Set<Cell>) -> Chore? {
   if @observation.is_unsavable or not @observation.is_surveyed() { return none }
 
-  for leaver in @leavers() {
+  surplus = @surplus()
+  for leaver in surplus {
     if not busy.has(leaver.cell) and @removal_of(leaver) is some(removal) {
       return Chore { cell: leaver.cell, task: :remove(removal) }
     }
   }
 
-  cell = try @movers()
-    .first_where(mover => not busy.has(mover) and placement.has_room(@observation, mover, @open))
-  Chore { cell, task: :move }
+  if @first_move(surplus, busy) is some(chore) { return chore }
+
+  // Any other job may change which neighbors still share a rack, and which of them can be moved.
+  if busy.is_empty() { @first_move(@crowded(surplus), busy) } else { none }
 }
