@@ -1506,6 +1506,76 @@ test "a moved block whose old copy can't be removed isn't moved again, and nor i
   })
 }
 
+// ## DELETEs that arrive late
+
+type Cutoff = timed_out | dropped | proxied | killed
+
+// Drains a1 of r0c0, which is on d1 too. The first DELETE stays on its way, and a1 keeps the copy
+// unless `is_retried`.
+fn lose_a_delete(cutoff: Cutoff, is_retried: Bool) {
+  lost = no_answers[Int(cutoff) % 3]
+  Peers.next_answers["DELETE"] = List.filled(if is_retried { 1 } else { 3 }, lost)
+  process = start_command("catalog --servers servers.json")
+  if cutoff == :killed {
+    wait(1s)
+    process.signal(:kill)
+    if is_retried { _ = restripe() }
+  } else {
+    _ = process.wait_for_exit(5m)
+  }
+
+  Peers.next_answers.clear()
+  expect listed("r0c0") == if is_retried { "d1" } else { "a1 d1" }
+}
+
+test "a late DELETE never takes the copy that a later run relies on" {
+  set_time_limit(120s)
+  (cutoff, is_retried) = (each(Cutoff.all), each(false, true))
+  (d1, flags) = each(("active", "--rebalance"), ("draining", ""), ("failed", ""))
+  with_spare("a1=draining b1 c1 d1 e1", "a1", () => {
+    lose_a_delete(cutoff, is_retried)
+
+    // But for that DELETE, a1 would be the first choice to keep the block or to be sent it.
+    wait(58m)
+    write_file("servers.json", servers_file("a1 b1 c1 d1={d1} e1"))
+    run = restripe(flags)
+    expect run.exit_code == 0
+      and (flags == "--rebalance"
+        or run.stdout.contains(
+          if d1 == "failed" { "protected, 1 block rebuilt\n" } else { "protected, 1 block moved, " }
+        ))
+
+    _ = Peers.delete("a1", "m87.r0c0")
+    expect Peers.uploads == if d1 == "active" { [] } else { [Text("m87.r0c0 e1")] }
+    expect is_whole("m87")
+  })
+}
+
+test "a server can keep the block again an hour after a lost DELETE, or at once after a refusal" {
+  is_lost = each(true, false)
+  with_spare("a1=draining b1 c1 d1", "a1", () => {
+    Peers.next_answers["DELETE"] =
+      List.filled(3, FakeResponse { status: if is_lost { 0 } else { 500 } })
+    expect restripe().exit_code == 5
+    write_file("servers.json", servers_file("a1 b1 c1 d1=draining"))
+    if is_lost {
+      wait(59m)
+      expect restripe().stdout.contains("r0c0 should leave d1, but no server on a free rack")
+      wait(3m)
+    }
+
+    expect restripe().exit_code == 0 and listed("r0c0") == "a1"
+  })
+}
+
+test "a manifest that lists a DELETE can be read back, however long the timeout" {
+  with_spare("a1=draining b1 c1 d1", "a1", () => {
+    Peers.next_answers["DELETE"] = List.filled(3, FakeResponse { status: 0 })
+    expect restripe("--timeout {each("1000000h", "100000000h")}").exit_code == 5
+    expect restripe().exit_code == 0
+  })
+}
+
 // ## Bad input
 
 test "a bad manifest is named, and doesn't stop the others" {

@@ -175,7 +175,8 @@ fn run_slot(archive: Archive) {
       none => if rebuild.run(archive.store, job, archive.stall) is some(block) {
         place_block(archive, job, block)
       }
-      some(:move) => if rebuild.fetch_or_run(archive.store, job, archive.stall) is some(block) {
+      some(:move | :back_up) => if rebuild.fetch_or_run(archive.store, job, archive.stall)
+          is some(block) {
         place_block(archive, job, block)
       }
       some(:remove(removal)) => remove_copy(archive, job, removal)

@@ -11,7 +11,8 @@ pub data Scope { servers: Fleet, rebalances: Bool = false, down: Set<ServerId> =
 // Removes the block's copy at `place`, and relies on `kept` instead.
 pub data Removal { place: Place, kept: BlockCopy }
 
-pub type Task = move | remove(Removal)
+// `back_up` stores another copy of a block, and counts as rebuilding it.
+pub type Task = move | back_up | remove(Removal)
 
 pub data Chore { cell: Cell, task: Task }
 
@@ -165,15 +166,33 @@ fn movers_among(leavers: [Leaver]) -> List<Cell> {
     .map(leaver => leaver.cell)
 }
 
+fn Tidier.can_store(self, cell: Cell, busy: Set<Cell>) -> Bool {
+  not busy.has(cell) and placement.has_room(@observation, cell, @open)
+}
+
 fn Tidier.first_move(self, leavers: [Leaver], busy: Set<Cell>) -> Chore? {
-  cell = try movers_among(leavers)
-    .first_where(mover => not busy.has(mover) and placement.has_room(@observation, mover, @open))
+  cell = try movers_among(leavers).first_where(mover => @can_store(mover, busy))
   Chore { cell, task: :move }
 }
 
-// Removals go first, since they free racks. `busy` has the blocks that other slots are working on.
+// The block was found, but a DELETE that got no answer may yet take each sound copy. One on a
+// draining server is left to its move.
+fn Tidier.may_vanish(self, cell: Cell) -> Bool {
+  copies = @observation.blocks[cell].copies
+  not copies.calls.is_empty()
+    and copies.is_safe()
+    and copies.sound()
+      .all(held => copies.may_get(:delete, held.place) and not @scope.is_draining(held.place))
+}
+
+// Removals go before moves, since they free racks. `busy` has the blocks that other slots are
+// working on.
 pub fn Tidier.next_chore(self, busy: Set<Cell>) -> Chore? {
   if @observation.is_unsavable or not @observation.is_surveyed() { return none }
+
+  for cell in 0..@observation.blocks.size {
+    if @may_vanish(cell) and @can_store(cell, busy) { return Chore { cell, task: :back_up } }
+  }
 
   surplus = @surplus()
   for leaver in surplus {
