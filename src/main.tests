@@ -1576,6 +1576,203 @@ test "a manifest that lists a DELETE can be read back, however long the timeout"
   })
 }
 
+// ## Moves and removals against a slow model
+
+// The model has only the saved manifest and what the servers hold, for a grid of 2 by 2.
+const model_blocks: List<Text> = ["r0c0", "r0c1", "r0c2", "r1c0", "r1c1", "r1c2", "r2c0", "r2c1"]
+
+fn are_neighbors(a: Str, b: Str) -> Bool { a != b and (a[1] == b[1] or a[3] == b[3]) }
+
+// By block, the listed servers that hold it intact.
+fn intact_copies() -> Map<Text, List<Text>> {
+  manifest = manifest_text()
+  Map.of(model_blocks, block => {
+    name = "m87.{block}"
+    servers = Peers.listed(name, manifest)
+    (block, servers.filter(server => Peers.held.get((server, name)) == Peers.originals[name].bytes))
+  })
+}
+
+// Each is two blocks, with their servers.
+fn shared_racks(copies: Map<Text, List<Text>>) -> List<[(Text, Text); 2]> {
+  all = copies.keys().flat_map(block => copies[block].map(server => (block, server)))
+  all.flat_map(
+    a => all
+      .filter(b => a.0 < b.0 and are_neighbors(a.0, b.0) and a.1[0] == b.1[0])
+      .map(b => [a, b])
+  )
+}
+
+// 0 is beyond repair, 1 is merely readable and 2 is fully protected.
+fn model_verdict() -> Int {
+  copies = intact_copies()
+  marks = model_blocks.map(block => if copies[block].is_empty() { "x" } else { "." })
+  damage = drawn("{marks[..3].join("")} {marks[3..6].join("")} {marks[6..].join("")}")
+  if model_left_over(damage).any(cell => cell / 3 < 2 and cell % 3 < 2) { return 0 }
+  if damage.missing.is_empty() and shared_racks(copies).is_empty() { 2 } else { 1 }
+}
+
+fn has_free_rack(block: Str, active: [Text]) -> Bool {
+  taken = model_blocks.filter(other => are_neighbors(block, other)).map(other => listed(other))
+  active.any(
+    server => not taken.any(servers => servers.words().any(other => other[0] == server[0]))
+  )
+}
+
+type Host = a1 | a2 | b1 | b2 | c1 | d1 | e1 | f1
+type Role = active | also_active | read_only | draining
+data Holding { host: Host, fate: Fate }
+data Layout { roles: [Role; 8], firsts: [Holding; 8], seconds: [Holding?; 8] }
+
+fn Holding.word(self) -> Text {
+  match @fate {
+    :kept | :also_kept => @host.name
+    :gone => @host.name.upper_ascii()
+    :damaged => "{@host.name}!"
+  }
+}
+
+fn Layout.hosts(self, roles: [Role]) -> List<Text> {
+  Host.all.filter(host => roles.has(@roles[Int(host)])).map(host => Text(host.name))
+}
+
+fn with_layout(layout: Layout, scene: fn()) {
+  servers = Host.all.map(host => "{host.name}={layout.roles[Int(host)].name.trim_prefix("also_")}")
+  words = layout.firsts.map(first => first.word())
+  picture = "{words[..3].join(" ")} / {words[3..6].join(" ")} / {words[6..].join(" ")}"
+  with_archive(servers.join(" "), [("m87", picture)], () => {
+    for cell, second in layout.seconds {
+      if second is some(extra) and extra.host != layout.firsts[cell].host {
+        add_copy(model_blocks[cell], extra.word())
+      }
+    }
+
+    scene()
+  })
+}
+
+test "a run does all the moves and removals that it can, and no others" (
+  layout: Layout,
+  rebalances: Bool,
+  slots: u8,
+) {
+  set_time_limit(120s)
+  (active, draining) = (layout.hosts([:active, :also_active]), layout.hosts([:draining]))
+  with_layout(layout, () => {
+    (verdict_before, copies_before) = (model_verdict(), intact_copies())
+    run = restripe("--verify --slots {slots % 4 + 1} {if rebalances { "--rebalance" } else { "" }}")
+    copies = intact_copies()
+    expect model_verdict() >= verdict_before
+    expect run.stdout.starts_with(
+      "m87: {["beyond repair", "merely readable", "fully protected"][model_verdict()]}"
+    )
+
+    for removal in Peers.removals {
+      expect draining.has(removal[9..]) or (rebalances and active.has(removal[9..]))
+    }
+
+    for block, servers in copies {
+      (leaving, staying) =
+        (servers.filter(it => draining.has(it)), servers.filter(it => not draining.has(it)))
+      expect copies_before[block].is_empty() or not servers.is_empty()
+      for server in leaving {
+        expect staying.is_empty() and not has_free_rack(block, active)
+        expect run.stdout.contains("{block} should leave {server}, but no server on a free rack")
+      }
+
+      if not staying.is_empty() {
+        all = listed(block).words().map(server => Text(server))
+        expect not all.any(server => draining.has(server))
+        if rebalances { expect all.count(server => active.has(server)) <= 1 }
+      }
+
+      // A block that could stay where it was is only moved off a shared rack.
+      if copies_before[block].any(it => not draining.has(it)) and has_uploaded("m87.{block}") {
+        expect rebalances and shared_racks(copies_before).any(pair => pair.any(it => it.0 == block))
+      }
+    }
+
+    for pair in shared_racks(copies) {
+      for (block, server) in pair {
+        expect not (rebalances and active.has(server) and has_free_rack(block, active))
+      }
+    }
+
+    for server in draining {
+      left = Peers.held.count((key, _) => key.0 == server)
+      outlook = if left == 0 { "safe to retire" } else { "{left.with_noun("copy", "copies")} left" }
+      expect run.stdout.contains("draining {server}: {outlook}\n")
+    }
+  })
+}
+
+// r0c0 has to leave a1, r1c1 has a spare copy, and r2c0 and r2c1 may share a rack.
+fn with_untidy(last: Str, scene: fn()) {
+  with_archive(
+    "a1=draining b1 c1 d1 d2 e1 f1",
+    [("m87", "a1 b1 c1 / b1 c1 d1 / d1 {last}")],
+    () => {
+      add_copy("r1c1", "f1")
+      scene()
+    },
+  )
+}
+
+// Whatever has been removed is intact on a server that's listed, has been read and isn't draining.
+fn removals_are_covered() -> Bool {
+  copies = intact_copies()
+  Peers.removals.all(
+    removal => copies[removal[4..8]].any(
+      server => server != "a1" and Peers.served.has((server, removal[..8]))
+    )
+  )
+}
+
+test "wherever a run is killed, no verdict is worse, and the next run finishes the job" {
+  set_time_limit(120s)
+  (last, slots) = each(("d2", 1), ("e1", 4))
+  calls = each(9..20)  // The survey makes 9 calls, and the whole run up to 19.
+  with_untidy(last, () => {
+    verdict_before = model_verdict()
+    since = checkpoint()
+    process = start_command("catalog --servers servers.json --rebalance --slots {slots}")
+    while process.exit_code() is none and since.outgoing_calls("").size < calls {
+      expect model_verdict() >= verdict_before and removals_are_covered()
+      wait(1ms)
+    }
+
+    if process.exit_code() is none { process.signal(:kill) }
+    expect model_verdict() >= verdict_before and removals_are_covered()
+    expect restripe("--rebalance").exit_code == 0
+    expect model_verdict() == 2 and Peers.held.size == 8
+  })
+}
+
+test "whatever fails, moves and removals lose nothing, and the report is true" {
+  set_time_limit(120s)
+  with_untidy("e1", () => {
+    run = simulate(() => restripe("--rebalance"))
+    expect model_verdict() == 2 and removals_are_covered()
+    if run.stdout.contains("safe to retire") { expect not Peers.held.has(("a1", "m87.r0c0")) }
+    expect restripe("--rebalance").exit_code == 0 and model_verdict() == 2
+  })
+}
+
+test "repairs, moves and removals can race on flaky servers" {
+  set_time_limit(120s)
+  with_untidy("d2", () => {
+    Peers.held.swap_remove(("c1", "m87.r0c2"))
+    servers = ["a1", "b1", "c1", "d1", "d2", "e1", "f1"]
+    for server in servers { set_peer(server, :flaky(25), optional: true) }
+    _ = simulate(only: [], () => restripe("--rebalance"))
+    expect intact_copies().all((block, copies) => block == "r0c2" or not copies.is_empty())
+
+    for server in servers { set_peer(server, :ok, optional: true) }
+    wait(2h)
+    expect restripe("--rebalance").exit_code == 0 and model_verdict() == 2
+  })
+}
+
 // ## Bad input
 
 test "a bad manifest is named, and doesn't stop the others" {
