@@ -107,6 +107,8 @@ pub fn Copies.is_uploading(self) -> Bool {
 }
 
 pub fn Copies.may_get(self, method: Method, place: Place) -> Bool {
+  claim result == any call in @calls { call.method == method and call.place == place }
+
   has_call(@calls, method, place)
 }
 

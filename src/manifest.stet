@@ -3,7 +3,7 @@ import codec
 import json { Json }
 import ./copies { BlockCopy, Call, Copies, Method, call_lifetime }
 import ./fleet { Fleet }
-import ./grid { Grid, Stripe }
+import ./grid { Cell, Grid, Stripe }
 import ./observation { Block, Observation }
 
 // `blocks` has a list for each row of the grid.
@@ -170,18 +170,34 @@ fn entry_of(block: Block, servers: Fleet) -> BlockEntry {
   }
 }
 
+fn call_entry(grid: Grid, cell: Cell, call: Call, servers: Fleet) -> CallEntry {
+  CallEntry {
+    method: call.method,
+    block: grid.name_of(cell),
+    server: servers.name_of(call.place),
+    until: call.until,
+  }
+}
+
 // An empty list is only saved beside a doubt, to say that it isn't for an upload.
 fn calls_of(observation: Observation, servers: Fleet) -> List<CallEntry>? {
+  claim every cell, block in observation.blocks {
+    every call in block.copies.calls {
+      result is some(saved) and saved.has(call_entry(observation.grid, cell, call, servers))
+    }
+  }
+
   var entries = List<CallEntry>()
   for cell, block in observation.blocks {
-    for call in block.copies.calls {
-      entries.push(CallEntry {
-        method: call.method,
-        block: observation.grid.name_of(cell),
-        server: servers.name_of(call.place),
-        until: call.until,
-      })
+    invariant every done in 0..cell {
+      every call in observation.blocks[done].copies.calls {
+        entries.has(call_entry(observation.grid, done, call, servers))
+      }
     }
+
+    entries.append(
+      block.copies.calls.map(call => call_entry(observation.grid, cell, call, servers))
+    )
   }
 
   has_doubts =
@@ -196,6 +212,13 @@ fn manifest_of(observation: Observation, servers: Fleet) -> Manifest {
     and every cell, block in observation.blocks { describes(listed[cell], block, servers) }
 
   claim every stripe in observation.bad_stripes { result.wrong_stripes.has(stripe.name()) }
+
+  claim every cell, block in observation.blocks {
+    every call in block.copies.calls {
+      result.unanswered_calls is some(saved)
+        and saved.has(call_entry(observation.grid, cell, call, servers))
+    }
+  }
 
   entries = observation.blocks.map(block => entry_of(block, servers))
   var rows = List<List<BlockEntry>>()

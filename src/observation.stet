@@ -202,6 +202,19 @@ pub fn Observation.begin_removal(
 }
 
 pub fn Observation.end_removal(edit self, cell: Cell, place: Place, is_gone: Bool, now: Moment) {
+  // While another copy is sound, a removal loses no block, and brings no two onto one rack.
+  claim if any held in (old @blocks)[cell].copies.all {
+    held.status == :sound and held.place != place
+  } {
+    every other, block in old @blocks { @blocks[other].was_found() == block.was_found() }
+  }
+
+  claim every other, block in @blocks {
+    every rack: Size {
+      if block.was_found_on(rack) { (old @blocks)[other].was_found_on(rack) }
+    }
+  }
+
   @blocks[cell].copies.end_removal(place, is_gone, now)
   @is_changed = true
   if is_gone { @removed += 1 }

@@ -131,6 +131,11 @@ fn remove_copy(archive: Archive, job: Job, removal: Removal) {
         })
   }
 
+  // That's also the only way for a copy to be marked as kept, which spares it a second read.
+  claim before Board.begin_removal(_, _, begun, _) {
+    begun == removal and (removal.kept.was_read() or Storage.verify returned _)
+  }
+
   // The manifest that was saved lists that copy, with no DELETE on its way to it, and lists this
   // one.
   claim before Storage.remove(_, _, _) {

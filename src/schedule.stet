@@ -343,6 +343,7 @@ pub fn Schedule.reserve(edit self, id: Id, cell: Cell, now: Moment) -> Place? {
   claim if result is some(place) {
     before = (old @entries)[id].observation
     is_free(before.grid, before.blocks, cell, place.rack)
+      and before.suits(cell, place)
       and @entries[id].observation.blocks[cell].copies.lists_upload(place)
   }
 

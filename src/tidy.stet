@@ -63,6 +63,11 @@ fn Tidier.keeper(self, cell: Cell, going: CopySet) -> BlockCopy? {
 
 // The copies on draining servers, and the spare ones, in reading order.
 fn Tidier.surplus(self) -> List<Leaver> {
+  claim every leaver in result {
+    state = @scope.servers.servers.get(leaver.held.place.server)?.state
+    state == :draining or (state == :active and @scope.rebalances)
+  }
+
   var leavers = List<Leaver>(), going = CopySet()
   for cell, block in @observation.blocks {
     if not block.copies.all.any(held => @scope.may_remove_from(held.place)) { continue }
@@ -188,6 +193,19 @@ fn Tidier.may_vanish(self, cell: Cell) -> Bool {
 // Removals go before moves, since they free racks. `busy` has the blocks that other slots are
 // working on.
 pub fn Tidier.next_chore(self, busy: Set<Cell>) -> Chore? {
+  claim if result is some(chore) { not busy.has(chore.cell) and not @observation.is_unsavable }
+
+  // Nothing is removed from a read-only server, or from an active one without --rebalance.
+  claim if result is some(chore) and chore.task is :remove(removal) {
+    state = @scope.servers.servers.get(removal.place.server)?.state
+    state == :draining or (state == :active and @scope.rebalances)
+  }
+
+  // Nothing is moved without a draining server or --rebalance.
+  claim if result is some(chore) and chore.task is :move {
+    @scope.rebalances or any server in @scope.servers.servers { server.state == :draining }
+  }
+
   if @observation.is_unsavable or not @observation.is_surveyed() { return none }
 
   for cell in 0..@observation.blocks.size {
