@@ -1,10 +1,16 @@
-"""Builds a small archive, damages it and repairs it: python3 demo/run.py PROGRAM"""
+"""Builds a small archive, damages it, repairs it and retires a server: python3 demo/run.py PROGRAM"""
 
 import subprocess
 import sys
 import tempfile
 
 from toy_archive import Archive
+
+
+def restripe(archive, *flags):
+    print("\n$ restripe catalog --servers servers.json", *flags, flush=True)
+    subprocess.run([sys.argv[1], *archive.arguments(), *flags], timeout=60)
+
 
 with tempfile.TemporaryDirectory() as folder:
     archive = Archive(folder, racks=5, latency=0.2)
@@ -21,6 +27,10 @@ with tempfile.TemporaryDirectory() as folder:
         if name == "crab":
             archive.pace[keys[1, 0]] = (1, 60)  # This read stalls.
 
-    for flags in (["--dry-run"], ["--slots", "2"]):
-        print("\n$ restripe catalog --servers servers.json", *flags, flush=True)
-        subprocess.run([sys.argv[1], *archive.arguments(), *flags], timeout=60)
+    restripe(archive, "--dry-run")
+    restripe(archive, "--slots", "2")
+
+    print("\nNow r0a is marked as draining.")
+    archive.pace.clear()
+    archive.list_servers(draining=["r0a"])
+    restripe(archive)

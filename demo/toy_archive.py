@@ -48,6 +48,9 @@ class Handler(BaseHTTPRequestHandler):
         self.server.held[self.key()] = self.rfile.read(int(self.headers["Content-Length"]))
         self.answer(201)
 
+    def do_DELETE(self):
+        self.answer(204 if self.server.held.pop(self.key(), None) else 404)
+
     def log_message(self, *_):
         pass
 
@@ -70,28 +73,31 @@ class Archive(ThreadingHTTPServer):
     def handle_error(self, *_):
         pass  # The command hangs up on the reads that it no longer needs.
 
-    def list_servers(self, failed=()):
+    def list_servers(self, failed=(), draining=()):
+        states = {name: "failed" for name in failed} | {name: "draining" for name in draining}
         servers = [
             {
                 "name": name,
                 "rack": name[:-1],
                 "url": f"http://127.0.0.1:{self.server_port}/{name}",
-                "state": "failed" if name in failed else "active",
+                "state": states.get(name, "active"),
             }
             for name in (f"r{rack}{letter}" for rack in range(self.racks) for letter in "ab")
         ]
         (self.folder / "servers.json").write_text(json.dumps(servers, indent=2))
         self.held = {key: block for key, block in self.held.items() if key[0] not in failed}
 
-    def add(self, name, rows, columns, size):
-        """Stores an observation of random data, and returns each block's key in `held`."""
+    def add(self, name, rows, columns, size, spread=None):
+        """Stores an observation of random data, on `spread` racks if that's given. Returns each
+        block's key in `held`."""
         data = [[self.random.randbytes(size) for _ in range(columns)] for _ in range(rows)]
         grid = [row + [xor(row)] for row in data] + [[xor(column) for column in zip(*data)]]
         first_rack = self.random.randrange(self.racks)
         keys, listed = {}, [[] for _ in grid]
         for r, row in enumerate(grid):
             for c, block in enumerate(row):
-                server = f"r{(first_rack + r + c) % self.racks}{self.random.choice('ab')}"
+                rack = (first_rack + (r + c) % (spread or self.racks)) % self.racks
+                server = f"r{rack}{self.random.choice('ab')}"
                 keys[r, c] = (server, f"{name}.r{r}c{c}")
                 self.held[keys[r, c]] = block
                 digest = hashlib.sha256(block).hexdigest()

@@ -32,6 +32,29 @@ def repair(archive, *flags):
                 lines = {("row", r, server[:-1]), ("column", c, server[:-1])}
                 assert not lines & taken, f"{file.stem}.r{r}c{c} shares a rack"
                 taken |= lines
+    return run.stdout
+
+
+def retire(archive, servers, *flags):
+    """Drains these servers, and expects every block to end up with just one copy."""
+    count = len({name for _, name in archive.held})
+    archive.list_servers(draining=servers)
+    report = repair(archive, *flags)
+    assert report.count("safe to retire") == len(servers) and len(archive.held) == count
+    assert not any(server in servers for server, _ in archive.held)
+
+
+def three_of_twenty_servers_are_retired():
+    archive = Archive("retire", racks=10)
+    for number in range(300):
+        archive.add(f"scan-{number}", rows=3, columns=3, size=256)
+    retire(archive, ["r0a", "r0b", "r1a"], "--slots", "16")
+
+
+def a_crowded_grid_is_rebalanced():
+    archive = Archive("crowded", racks=40)
+    archive.add("m87", rows=12, columns=12, size=256, spread=4)
+    retire(archive, [], "--rebalance")
 
 
 def many_observations():
@@ -47,6 +70,7 @@ def large_blocks():
     keys = archive.add("m87", rows=2, columns=2, size=32 << 20)
     del archive.held[keys[0, 0]], archive.held[keys[0, 1]], archive.held[keys[1, 0]]
     repair(archive, "--verify")
+    retire(archive, [keys[1, 1][0]])
 
 
 def wide_grid_with_a_long_chain():
@@ -93,6 +117,8 @@ def small_pieces_add_up_to_progress():
 
 
 many_observations()
+three_of_twenty_servers_are_retired()
+a_crowded_grid_is_rebalanced()
 large_blocks()
 wide_grid_with_a_long_chain()
 a_trickle_is_a_stall()
