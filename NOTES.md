@@ -69,7 +69,8 @@
 - Moves and removals only get a slot that no repair can use, most endangered first. They wait for
   their own observation's running repairs, and until all of its servers have answered.
 - In one observation, removals go first, then moves off draining servers, and last, one at a time,
-  moves off shared racks. A rack that's freed is offered to waiting blocks in the same run.
+  moves off shared racks. A rack that's freed is offered to waiting blocks in the same run. While a
+  missing block is waiting for a rack, moves wait for the removals to end.
 - A move is stored under all the rules for a rebuilt block, and counts as a move even if its block
   had to be worked out. A block that was already known to be missing counts as rebuilt.
 - Blocks choose the copy to keep in reading order, and ignore a neighbor's copies that are about to

@@ -1280,6 +1280,15 @@ test "a rack that a removal frees goes to a block that was waiting for one" {
   })
 }
 
+test "a move doesn't take the rack that a removal is freeing for a missing block" {
+  servers = "a1=draining c1=read_only d1=read_only e1=draining e2 d2 f1=failed"
+  with_archive(servers, [("m87", "a1 f1 c1 / c1 d1")], () => {
+    add_copy("r1c1", "e1")
+    Peers.read_delays["m87.r1c1"] = 1s
+    expect restripe().exit_code == 0 and Peers.uploads == ["m87.r0c1 e2", "m87.r0c0 d2"]
+  })
+}
+
 test "a move leaves a rack to another that has no other" {
   with_archive(
     "a1=draining b1=draining c1 d1 e1 f1",

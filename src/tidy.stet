@@ -219,6 +219,11 @@ pub fn Tidier.next_chore(self, busy: Set<Cell>) -> Chore? {
     }
   }
 
+  // A removal that's under way may free a rack for a missing block, which a move mustn't take
+  // first.
+  is_removing = surplus.any(leaver => @removal_of(leaver) is not none)
+  if is_removing and not @observation.damage().plan().is_empty() { return none }
+
   if @first_move(surplus, busy) is some(chore) { return chore }
 
   // Any other job may change which neighbors still share a rack, and which of them can be moved.
