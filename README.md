@@ -8,10 +8,11 @@ once. It reads a row's blocks in parallel, tries the column too if a read stalls
 round), and stores each rebuilt block on a rack that has no other from its row or column. Then it
 reports each observation as fully protected, merely readable or beyond repair. If a server hangs on
 many of its blocks, the repairs begin after about five times `--timeout`, and it's asked about the
-rest as they go on.
+rest as they go on. It also empties servers that are being retired, and can move blocks off racks
+that they share.
 
     stet release -o out/restripe       # builds it. Ship the whole of out/
-    python3 demo/run.py out/restripe   # makes a small archive, damages it and repairs it
+    python3 demo/run.py out/restripe   # makes a small archive, repairs it and retires a server
 
 ## Running it
 
@@ -19,8 +20,9 @@ rest as they go on.
 
 | Option | |
 |-|-|
-| `--dry-run` | Only report what can be rebuilt and in what order. Nothing is changed. |
-| `--slots 4` | How many blocks to repair at once. A slot holds a row and a column in memory, and more during a chain of repairs. |
+| `--dry-run` | Only report what can be rebuilt and in what order, and which copies should go. Nothing is changed. |
+| `--rebalance` | Also remove spare copies, and move blocks off the racks that they share. |
+| `--slots 4` | How many blocks to repair, move or remove at once. A slot holds a row and a column in memory, and more during a chain of repairs. |
 | `--verify` | First read every block. Otherwise only presence and size are checked, until a repair reads it. |
 | `--stall 3s` | Start the other direction when a read brings less than 64 KiB in this time. |
 | `--timeout 30s` | Give up on a call that gets no answer in this time, or a read that brings less than 64 KiB. |
@@ -39,17 +41,23 @@ copies come back`.
 
 It exits with 0 if all are fully protected, 1 if some are merely readable, and 3 if some are beyond
 repair. 2 means that it couldn't start, and 4 that it skipped a bad manifest, couldn't save one or
-stopped early. A manifest that can't be saved, such as a symbolic link, is named on standard error.
-Nothing more is uploaded for its observation, and the rest are still repaired and reported. It's
-safe to kill it and run it again.
+stopped early. 5 takes the place of 0 until every draining server is safe to retire. A manifest that
+can't be saved, such as a symbolic link, is named on standard error. Nothing more is uploaded or
+removed for its observation, and the rest are still repaired and reported. It's safe to kill it and
+run it again.
 
-**servers.json** lists the servers. A `read_only` one is given no blocks, and a `failed` one is taken
-to have lost them all. The others have to answer HEAD, GET and PUT at `URL/OBSERVATION.r0c0`. If a
-HEAD gives no Content-Length, a block that was cut short isn't noticed until it's read.
+**servers.json** lists the servers. A `read_only` one is given no blocks, a `draining` one is
+emptied as well, and a `failed` one is taken to have lost them all. Servers have to answer HEAD, GET
+and PUT at `URL/OBSERVATION.r0c0`, and DELETE if copies are to be removed. If a HEAD gives no
+Content-Length, a block that was cut short isn't noticed until it's read.
 
 Two servers can't have one URL, unless one is `failed`. A final slash and the case of the scheme and
 host are ignored. Other aliases, such as a second host name or a `:80`, go unnoticed, and can put
 neighbors on one machine.
+
+**An unnoticed alias can now lose a block.** If two names lead to one machine, its one copy looks
+like two, and draining or `--rebalance` will read it under one name and delete it under the other.
+Check the list for aliases before you use either.
 
     [
       {"name": "a1", "rack": "a", "url": "http://a1.example/blocks"},
@@ -70,18 +78,60 @@ restripe keeps `copies` up to date, and keeps any top-level fields of your own. 
 `doubted_since` to a copy that's damaged, unreadable, stalled or not yet confirmed, so don't rely on
 those.
 
-An upload that got no answer may still arrive, so the manifest's `unanswered_calls` lists it for an
-hour. That list is restripe's own, so leave it as it is.
+An upload or a DELETE that got no answer may still arrive, so the manifest's `unanswered_calls`
+lists it, and runs heed it for an hour. That list is restripe's own, so leave it as it is. Older
+builds keep the list, but don't heed it.
 
 When a repair finds that a row or a column doesn't XOR to its recorded checksums, the manifest gets
 a field such as `"wrong_stripes": ["row 0", "column 1"]`. Every later run reports those and repairs
 nothing from them, until you remove them. Naming a stripe that the grid lacks makes a bad manifest.
 
+## Retiring a server
+
+Set its state to `draining`, and run restripe as usual.
+
+    {"name": "a1", "rack": "a", "url": "http://a1.example/blocks", "state": "draining"}
+
+Each of its blocks is moved, unless it's sound on a server that isn't draining, and then its copy is
+removed. Repairs still come first. A copy is only removed once this run has read another in full,
+and the saved manifest lists that one. Here one block has nowhere to go, so the run exits with 5:
+
+    andromeda: fully protected, 2 blocks moved, 2 copies removed
+    vela: fully protected, 1 block moved, 1 copy removed
+      r0c1 should leave a1, but no server on a free rack can take it
+    draining a1: 1 copy left
+    2 fully protected, 0 merely readable, 0 beyond repair
+
+Add a server, such as another in a1's rack, and run it again:
+
+    andromeda: fully protected
+    vela: fully protected, 1 block moved, 1 copy removed
+    draining a1: safe to retire
+    2 fully protected, 0 merely readable, 0 beyond repair
+
+Now switch a1 off, and set its state to `failed`. Keep its name in the list, since a manifest may
+still name it for a block that's missing.
+
+A copy also counts as left if it's damaged and its block can't be rebuilt, if its server doesn't
+answer, or for an hour if an upload to it may still arrive. If a manifest was skipped, a server with
+no copies left is `unknown, since a manifest was skipped`.
+
+## Rebalancing
+
+With `--rebalance`, a block with several copies keeps one sound copy, and loses its others on active
+servers. It keeps the first listed that shares no rack with a neighbor, or else the first, and never
+a draining one. Then, where two neighbors still share a rack, the later is moved, unless only the
+earlier can be. Nothing is removed from a read-only server. Try it with `--dry-run` first, which
+names each sound copy that should go.
+
 ## Limits
 
 - **Placement is an estimate.** With few spare racks, a block can be left with none though all could
-  have had one. Two missing neighbors from one rack also keep each other off it. Sound blocks are
-  never moved, so later runs don't mend that.
+  have had one. Two missing neighbors from one rack also keep each other off it. No block is moved
+  just to make room for another, so later runs don't mend that.
+- **A DELETE that got no answer is allowed an hour to arrive.** Until then that server isn't given
+  the block again. If its copy is the only sound one, another is stored, but if there's no rack for
+  that, the block still counts as found.
 - **Parity is only checked when a repair uses it.** Even `--verify` only compares each block with
   its own checksum. So a "fully protected" observation may have a wrong parity that nothing used.
 
@@ -100,16 +150,18 @@ records is mostly only tested, and every proof below starts from them.
 **Which blocks can be rebuilt.** Proved, for a grid of any size:
 - Each step of a plan rebuilds a block from a row or a column that lacks nothing else by then. The
   blocks that are given up on are exactly those that no order of such steps could bring back.
-- A slot is only given a block that can be rebuilt, is wanted and isn't in another slot. If there's
+- A repair is only for a block that can be rebuilt, is wanted and isn't in another slot. If there's
   no job and none is running, no block that can be rebuilt is wanted. That means that all of its
   servers have answered, its manifest isn't marked as unsavable, and there's an open server, on a
-  free rack, that hasn't been tried for it.
+  free rack, that hasn't been tried for it and that no DELETE of it may still reach.
 - That the slots then carry out every job is only tested, as are the recipes that a job follows.
 
 **Order.** Proved:
 - A slot's job comes from an observation that no other with a repair ready outranks. Neither the
   ranking nor the choice of ready block is ever stale. A block isn't ranked as missing while one of
   its servers has yet to answer.
+- A move or a removal only starts if no repair is ready, and none is running in its observation. No
+  other observation with one to start outranks it.
 - Those that can be saved rank first, then those with more blocks whose loss would be fatal, then
   those with more missing. The ranking's own count of those blocks, and its own test of whether an
   observation can be saved, are only tested.
@@ -122,9 +174,25 @@ records is mostly only tested, and every proof below starts from them.
 - Every upload goes to the server that was just reserved for it, after the successful save of an
   observation that lists that server for the block, on a free rack. Part of that is checked on
   every upload: the run panics if what it saved lacks the reservation.
-- The manifest that's built for a save lists every copy's server, and any doubt about it. Its JSON
-  text, its file's name and the order of saves that overlap are only tested.
+- The manifest that's built for a save lists every copy's server, any doubt about it, and every call
+  that's recorded as unanswered. Its JSON text, its file's name, reading those calls back and the
+  order of saves that overlap are only tested.
 - The schedule's count closes a server at its tenth failed upload in a row, and not before.
+
+**Moves and removals.** Proved:
+- Every DELETE follows a call that read the kept copy in full and checked it, unless that copy is
+  marked as already read in this run. That those marks are right is only tested.
+- It also follows the successful save of an observation that lists the DELETE, and has the kept copy
+  as found, with no DELETE on its way to it. That the saved observation has all that, and that the
+  kept copy is on another server that isn't draining, is checked on every call.
+- A removal is only chosen for a draining server, or for an active one with `--rebalance`. No move
+  is chosen without one or the other.
+- No block is reserved a server where it was found, or that a recorded DELETE of it may still reach.
+- Recording a removal changes no other copy of the block, and leaves every block found that was, so
+  long as another copy is sound. The copy is struck off exactly if it's gone, the block is sound
+  elsewhere, this run didn't upload it and no upload to it is recorded as unanswered.
+- Which copy is kept, which neighbor is moved, that all the work is done, and which calls count as
+  unanswered are only tested. So is the rule that no kill leaves a worse verdict.
 
 **The catalog.** Proved:
 - Recording what a server has, or starting an upload, never drops a copy from a block's list,
@@ -138,7 +206,7 @@ records is mostly only tested, and every proof below starts from them.
   clears one, and the manifest that's built for a save names them all. That a repair's finding
   reaches the disk is only tested.
 - A run that repairs takes the lock before it reads the catalog. That it keeps it is only tested.
-- A dry run uploads no block and saves no manifest.
+- A dry run uploads no block, removes no copy and saves no manifest.
 
 **The report.** Proved:
 - The verdict is "fully protected" exactly when every block was found, no stripe's parity is known
@@ -147,7 +215,9 @@ records is mostly only tested, and every proof below starts from them.
 - No block counts as found just because its manifest lists it. A server that has been given up on
   counts for no block when the repairs or a dry run's report begin, or just after the schedule is
   first told of it. That it's told, and ignores that server's late answers, is only tested.
-- The choice among exit codes 0, 1 and 3 follows the worst verdict.
+- A server is judged safe to retire exactly if no manifest was skipped, and each of its listed copies
+  was found to be gone, with no upload to it recorded as unanswered. The line's text is only tested.
+- The choice among exit codes 0, 1, 3 and 5 follows the worst verdict, and then that judgment.
 
 **Only tested:**
 - Recipes, and how endangered an observation is, against a slow model on every pattern of losses in
@@ -158,7 +228,9 @@ records is mostly only tested, and every proof below starts from them.
 - The same way, how soon repairs begin beside a bad disk, that every block is asked about in the
   end, that a failed save stops only its own observation, and which URLs count as the same.
 - Which observations "may be recovered", against a slow model.
+- Draining and rebalancing against a slow model on random layouts, killed at each call, with
+  simulated faults, and with DELETEs that arrive late.
 - 500 observations, 32 MiB blocks and a 32 by 32 grid, and a trickle in each call of a repair, over
-  real sockets.
+  real sockets. So too draining three of 20 servers, and rebalancing a 12 by 12 grid.
 
 No proof says that a run ends, or that it never panics.
