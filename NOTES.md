@@ -64,8 +64,8 @@
 - A copy is also doubted if its read was stalled when it was canceled, whether the other direction
   won or another read of its own direction failed. It still counts as found in that run.
 - Every listed copy keeps its rack from the rest of its row and column. It's struck off once it's
-  gone from its server and the block is sound elsewhere, but not within an hour of being doubted,
-  since an upload may still arrive.
+  gone from its server and the block is sound elsewhere, but not while an upload may still arrive.
+  Unless this run removed it, that includes the hour after it was first doubted.
 - Moves and removals only get a slot that no repair can use, most endangered first. They wait for
   their own observation's running repairs, and until all of its servers have answered.
 - In one observation, removals go first, then moves off draining servers, and last, one at a time,
@@ -80,8 +80,9 @@
   rack, the report names the later one that's on an active server.
 - Each copy's removal is tried once a run. A 404 or a 410 counts as a removal. None is tried on a
   server that has been given up on, or for an upload of this run that isn't known to have arrived.
-- A 502, 503 or 504 is no answer to a DELETE, since it may be a proxy's. For an hour after one that
-  got no answer, that server is given no copy of that block, and its copy isn't the one to keep.
+- A 502, 503 or 504 is no answer to an upload or a DELETE, since it may be a proxy's. For an hour
+  and about three times `--timeout` after a DELETE that got no answer, that server's copy isn't the
+  one to keep. Nor does it count as a place for that block to go, even if there's no other.
 - An upload may still arrive for an hour, unless it was read back and each attempt was answered. So
   may one to a copy that was doubted in the last hour, if its manifest has no `unanswered_calls`.
   Until then the copy stays listed, and counts as left on a draining server.

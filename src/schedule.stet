@@ -34,6 +34,7 @@ type Entry {
 }
   claim @danger == danger.assess(@observation.known_damage())
   claim @is_surveyed == @observation.is_surveyed()
+  claim every cell, _ in @tasks { @in_progress.has(cell) }
 
 pub type Schedule {
   entries: List<Entry>,
@@ -153,7 +154,11 @@ spec fn is_finished(observation: Observation, open: [Place]) -> Bool {
   }
 }
 
-fn Entry.is_repairing(self) -> Bool { @in_progress.any(cell => not @tasks.has(cell)) }
+fn Entry.is_repairing(self) -> Bool {
+  claim result == any cell in @in_progress { @tasks.get(cell) is none }
+
+  @in_progress.any(cell => not @tasks.has(cell))
+}
 
 // Moves and removals wait for their own observation's repairs, which need its copies and racks.
 fn Entry.next_chore(self, open: [Place], scope: Scope) -> Chore? {
@@ -252,6 +257,7 @@ pub fn Schedule.start_job(edit self) -> Job? {
     job.id < @entries.size
       and identical(job.observation, (old @entries)[job.id].observation)
       and @entries[job.id].in_progress.has(job.cell)
+      and @entries[job.id].tasks.get(job.cell) == job.task
       and if job.task is some(task) {
         (old @entries)[job.id].next_chore(old @open, old @scope) == Chore { cell: job.cell, task }
       } else {
@@ -279,8 +285,8 @@ pub fn Schedule.finish_job(edit self, id: Id, cell: Cell) {
   require @entries[id].in_progress.has(cell)
   claim not @entries[id].in_progress.has(cell)
 
-  @entries[id].in_progress.swap_remove(cell)
   @entries[id].tasks.swap_remove(cell)
+  @entries[id].in_progress.swap_remove(cell)
   @entries[id].find_ready(@open, @scope)
   @running -= 1
 }
