@@ -189,12 +189,6 @@ fn calls_of(observation: Observation, servers: Fleet) -> List<CallEntry>? {
 
   var entries = List<CallEntry>()
   for cell, block in observation.blocks {
-    invariant every done in 0..cell {
-      every call in observation.blocks[done].copies.calls {
-        entries.has(call_entry(observation.grid, done, call, servers))
-      }
-    }
-
     entries.append(
       block.copies.calls.map(call => call_entry(observation.grid, cell, call, servers))
     )

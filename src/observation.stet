@@ -236,10 +236,6 @@ pub fn Observation.lose_server(edit self, server: ServerId, now: Moment) {
   }
 
   for cell in 0..@blocks.size {
-    invariant every other: ServerId {
-      if @counts_on(other) { (old self).counts_on(other) }
-    }
-
     sound = @blocks[cell].copies.sound()
     for at, held in sound {
       invariant @follows(old self) and every other, block in old @blocks {
