@@ -1,10 +1,11 @@
 # Notes
 
 ## Open questions about the spec
-- **What should a run do if a block's only sound copy may yet be taken by a DELETE?** That happens if
-  the copy that was kept is lost within the hour. The copy still counts as found, but any repair run
-  stores another, even with no draining server or `--rebalance`, and counts that as rebuilt. The
-  alternative is to leave the block to be rebuilt after it has gone.
+- **What should `--only` say of a draining server?** Taken as though the catalog held only the named
+  manifests, it could be "safe to retire" with the others' blocks still on it, against rule 10. So if
+  a manifest wasn't named, that line says `unknown, since some observations weren't named`. The exit
+  code does cover just those named, as the ticket says, so such a run can exit with 0. The
+  alternative is 5, if any script takes a 0 from `--only` as leave to switch a server off.
 
 ## Rules that must always hold
 1. No rebuilt block is stored, or used to rebuild another, unless it matches its recorded checksum.
@@ -26,6 +27,9 @@
 11. Moves and removals never worsen an observation's verdict, wherever the run is killed.
 12. A DELETE that got no answer, even in a run that was killed, never takes the copy that a later
     run chose to keep.
+13. With `--only`, no server is asked about a block of an observation that wasn't named, and its
+    manifest isn't changed.
+14. A named observation is repaired and judged by the same rules as in a full run.
 
 ## Other rules
 - The most endangered observation has the most blocks whose loss would destroy data, and after that
@@ -52,7 +56,8 @@
   endangered, since rule 2 comes first. That includes a disk that only hangs on reads.
 - A slot goes to the next observation if the most endangered one is only waiting for other slots.
 - A block goes back to its own server if it can, then to its own rack, then to the server with the
-  fewest blocks. It passes over a rack that another missing block seems to need more.
+  fewest blocks. It passes over a rack that another missing block seems to need more. With `--only`,
+  just the named observations' blocks are counted.
 - A block with no rack to go to is only rebuilt, in memory, when another repair needs it.
 - An upload counts once it has been read back. Each server is tried once a run for each block, and
   one that fails ten uploads in a row gets no more in that run.
@@ -83,12 +88,17 @@
 - A 502, 503 or 504 is no answer to an upload or a DELETE, since it may be a proxy's. For an hour
   and about three times `--timeout` after a DELETE that got no answer, that server's copy isn't the
   one to keep. Nor does it count as a place for that block to go, even if there's no other.
+- If such a DELETE could take a block's only sound copy, the copy still counts as found. But any
+  repair run stores another, even with no draining server or `--rebalance`, and counts it as rebuilt.
 - An upload may still arrive for an hour, unless it was read back and each attempt was answered. So
   may one to a copy that was doubted in the last hour, if its manifest has no `unanswered_calls`.
   Until then the copy stays listed, and counts as left on a draining server.
 - A manifest that fails to save once isn't tried again in that run, though an upload that it already
   lists is finished. One that doesn't need saving, as in a dry run, isn't found to be at fault.
-- One run at a time may repair a catalog. Others who edit manifests have to take the folder's flock.
+- One run at a time may repair a catalog, even if `--only` gives them different observations. Others
+  who edit manifests have to take the folder's flock.
 - An observation's name may only have ASCII letters, digits and `. _ + -`. Hidden files, and those
   that don't end in `.json`, are ignored. A catalog with no usable manifest is an error.
+- `--only` takes the next argument as a name, even if it's empty or begins with a dash. Every name
+  that has no manifest is given in the error, and no manifest is read.
 - No credentials are sent to the servers.
