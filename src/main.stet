@@ -6,7 +6,7 @@ import client
 import io
 import tasks
 import web { Http }
-import ./catalog
+import ./catalog { Loaded }
 import ./fleet { Fleet }
 import ./health { Health }
 import ./messages { warn }
@@ -14,7 +14,7 @@ import ./observation { Observation }
 import ./options { Options }
 import ./repair { Archive }
 import ./report
-import ./retirement
+import ./retirement { Gap }
 import ./storage
 import ./survey
 import ./tidy { Scope }
@@ -47,12 +47,13 @@ table Exit      | code: u8 {
 
 data Stop { exit: Exit, message: Text }
 
-fn all_can_retire(observations: [Observation], servers: Fleet) -> Bool {
+// These observations have nothing left on a draining server, though others may.
+fn are_drained(observations: [Observation], servers: Fleet) -> Bool {
   claim result == every id, server in servers.servers {
-    if server.state == :draining { retirement.outlook(id, observations, false) == :safe }
+    if server.state == :draining { retirement.outlook(id, observations, none) == :safe }
   }
 
-  servers.draining().all(id => retirement.outlook(id, observations, has_skipped: false) == :safe)
+  servers.draining().all(id => retirement.outlook(id, observations, gap: none) == :safe)
 }
 
 fn exit_for(observations: [Observation], is_drained: Bool) -> Exit {
@@ -84,7 +85,7 @@ fn run(given: Options) -> Exit {
   }
 
   // A run that repairs reads the catalog under its lock, so it can't undo another's reservations.
-  claim before catalog.load(_, _) { given.dry_run or catalog.lock returned _ }
+  claim before catalog.load(_, _, _) { given.dry_run or catalog.lock returned _ }
 
   folder = given.catalog.path()
   (servers, store) = options.load_servers(given) catch e {
@@ -92,8 +93,15 @@ fn run(given: Options) -> Exit {
   }
 
   _lock = if given.dry_run { none } else { some(lock_catalog(folder)) }
-  var (observations, skipped) = catalog.load(folder, servers) catch e {
-    fail Stop { exit: :cannot_start, message: "{e}" }
+  only = given.only.map(name => name.text())
+  var Loaded { observations, skipped, has_unnamed } = catalog.load(folder, servers, only) catch e {
+    message = match e {
+      catalog.NoManifest(missing) =>
+        "the catalog has no manifest for {missing.names.map(name => "\"{name}\"").join(", ")}"
+      io.Error(failure) => "{failure}"
+    }
+
+    fail Stop { exit: :cannot_start, message }
   }
 
   for bad in skipped { warn("skipped {bad.file}: {bad.reason}") }
@@ -130,15 +138,15 @@ fn run(given: Options) -> Exit {
   }
 
   has_skipped = not skipped.is_empty()
+  gap: Gap? = if has_skipped { :skipped } else if has_unnamed { :unnamed } else { none }
   scope = Scope { servers, rebalances: given.rebalance, down: Set.of(Health.down_servers()) }
-  text =
-    report.format(observations, scope, is_repaired: not given.dry_run, has_skipped: has_skipped)
+  text = report.format(observations, scope, is_repaired: not given.dry_run, gap: gap)
   io.write_stdout(text) catch e {
     fail Stop { exit: :incomplete, message: "the report was lost: {e}" }
   }
 
   if has_skipped or observations.any(observation => observation.is_unsavable) { return :incomplete }
-  exit_for(observations, all_can_retire(observations, servers))
+  exit_for(observations, are_drained(observations, servers))
 }
 
 fn main() -> u8 {

@@ -1782,6 +1782,154 @@ test "repairs, moves and removals can race on flaky servers" {
   })
 }
 
+// ## Named observations
+
+const all_failed = "a1=failed b1=failed c1=failed"
+
+const vela_is_lost = """
+  vela: beyond repair
+    r0c0 (gone on a1) can't be rebuilt
+    r0c1 (gone on b1) can't be rebuilt
+    r1c0 (gone on c1) can't be rebuilt
+  0 fully protected, 0 merely readable, 1 beyond repair
+
+  """
+
+fn with_four_lost(scene: fn()) {
+  observations = [
+    ("crab", "b1 c1 / a1"),
+    ("lyra", "a1 b1 c1 / b1 c1"),
+    ("vela", "a1 b1 / c1"),
+    ("vela-2", "b1 c1 / a1"),
+  ]
+  with_archive(all_failed, observations, scene)
+}
+
+test "--only covers the observation with exactly that name" {
+  with_four_lost(() => {
+    expect restripe("--only vela") == CommandResult { exit_code: 3, stdout: vela_is_lost }
+  })
+}
+
+test "names can be repeated, and come in any order" {
+  with_four_lost(() => {
+    run = restripe("--dry-run --verify --only vela --only crab --only lyra --only vela")
+    expect run.exit_code == 3 and run.stdout == """
+      lyra: beyond repair
+        r0c0 (gone on a1) can't be rebuilt
+        r0c1 (gone on b1) can't be rebuilt
+        r0c2 (gone on c1) can't be rebuilt
+        r1c0 (gone on b1) can't be rebuilt
+        r1c1 (gone on c1) can't be rebuilt
+      crab: beyond repair
+        r0c0 (gone on b1) can't be rebuilt
+        r0c1 (gone on c1) can't be rebuilt
+        r1c0 (gone on a1) can't be rebuilt
+      vela: beyond repair
+        r0c0 (gone on a1) can't be rebuilt
+        r0c1 (gone on b1) can't be rebuilt
+        r1c0 (gone on c1) can't be rebuilt
+      0 fully protected, 0 merely readable, 3 beyond repair
+
+      """
+  })
+}
+
+test "the most endangered of those named goes first, and ties go by their files' names" {
+  scratched = "A1 b1 c1 / b1 c1 a1 / c1 a1"
+  observations = [
+    ("-north", scratched),
+    ("crab", "A1 B1 c1 / B1 c1 a1 / c1 a1"),
+    ("vela", scratched),
+    ("vela-2", scratched),
+    ("weak", "A1 b1 C1 / b1 c1 a1 / c1 a1"),
+  ]
+  names = each(["-north", "vela", "vela-2", "weak"], ["weak", "vela-2", "vela", "-north"])
+  with_archive("a1 b1 c1", observations, () => {
+    run = restripe("--slots 1 --only {names.join(" --only ")}")
+    expect run.exit_code == 0
+    expect Peers.uploads
+      == ["weak.r0c0 a1", "-north.r0c0 a1", "vela-2.r0c0 a1", "vela.r0c0 a1", "weak.r0c2 c1"]
+  })
+}
+
+test "a name with no manifest stops the command before it does anything" {
+  name =
+    each("orion", "", "vel", "Vela", "vel*", "vela.json", "./vela", "../spare", ".old", "notes")
+  with_archive("a1 b1 c1", [("vela", "A1 b1 / c1")], () => {
+    before = manifest_text("vela")
+    for file in ["spare.json", "catalog/.old.json", "catalog/.json", "catalog/notes"] {
+      write_file(file, before)
+    }
+
+    since = checkpoint()
+    expect restripe("--only vela --only '{name}' {each("", "--dry-run")}") == CommandResult {
+      exit_code: 2,
+      stderr: "restripe: the catalog has no manifest for \"{name}\"\n",
+    }
+
+    expect since.outgoing_calls("").is_empty() and manifest_text("vela") == before
+  })
+}
+
+test "every name with no manifest is given, once" {
+  with_four_lost(() => {
+    expect restripe("--only orion --only vela --only m31 --only orion") == CommandResult {
+      exit_code: 2,
+      stderr: "restripe: the catalog has no manifest for \"m31\", \"orion\"\n",
+    }
+  })
+}
+
+test "a bad manifest is only remarked on if it's named" {
+  bad = each("torn", "two words")
+  with_archive(all_failed, [("vela", "a1 b1 / c1")], () => {
+    write_file("catalog/{bad}.json", "\{}\n")
+    expect restripe("--only vela") == CommandResult { exit_code: 3, stdout: vela_is_lost }
+
+    warning = restripe().stderr
+    expect warning.starts_with("restripe: skipped {bad}.json: ")
+    expect restripe("--only '{bad}' --only vela")
+      == CommandResult { exit_code: 4, stdout: vela_is_lost, stderr: warning }
+    expect restripe("--only '{bad}'") == CommandResult {
+      exit_code: 2,
+      stderr: "{warning}restripe: the catalog has no usable manifest\n",
+    }
+  })
+}
+
+test "a server isn't called safe to retire until every observation is named" {
+  with_archive("a1=draining b1 c1 d1", [("crab", "a1 b1 / c1"), ("vela", "a1 b1 / c1")], () => {
+    write_file("catalog/notes.txt", "not a manifest")
+    dry = restripe("--only vela --dry-run")
+    expect dry.exit_code == 5 and dry.stdout.contains("\ndraining a1: 1 copy left\n")
+
+    run = restripe("--only vela --only vela")
+    expect Peers.held.has(("a1", "crab.r0c0"))
+    expect run.exit_code == 0 and run.stdout == """
+      vela: fully protected, 1 block moved, 1 copy removed
+      draining a1: unknown, since some observations weren't named
+      1 fully protected, 0 merely readable, 0 beyond repair
+
+      """
+
+    both = restripe("--only vela --only crab")
+    expect both.exit_code == 0 and both.stdout.contains("\ndraining a1: safe to retire\n")
+  })
+}
+
+test "a bad manifest that isn't named may list a copy on any draining server" {
+  with_archive("a1 b1 c1 z1=draining", [("crab", whole), ("vela", whole)], () => {
+    write_file("catalog/torn.json", "\{}")
+    (flags, code, reason) = each(
+      ("--only crab --only vela", 0, "some observations weren't named"),
+      ("--only torn --only vela", 4, "a manifest was skipped"),
+    )
+    run = restripe(flags)
+    expect run.exit_code == code and run.stdout.contains("\ndraining z1: unknown, since {reason}\n")
+  })
+}
+
 // ## Bad input
 
 test "a bad manifest is named, and doesn't stop the others" {

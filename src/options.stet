@@ -11,6 +11,7 @@ import ./storage { Endpoint, Storage }
 pub data Options {
   catalog: cli.File,    // the folder that has a manifest, NAME.json, for each observation
   servers: cli.File,    // the JSON file that lists the storage servers and their racks
+  only: Names,          // cover only the observations that are named
   dry_run: Bool,        // only report what could be rebuilt, and change nothing
   rebalance: Bool,      // also remove spare copies, and move blocks off the racks that they share
   slots: Slots = 4,     // how many blocks to repair, move or remove at once
@@ -19,8 +20,9 @@ pub data Options {
   timeout: Wait = 30s,  // give up on a call that makes no progress for this long
 }
 
-pub Options is cli.Cli { catalog as "CATALOG" }
+pub Options is cli.Cli { catalog as "CATALOG", only as "--only NAME" }
 
+pub type Names = List<cli.AnyText>  // An observation's name may begin with a dash.
 pub type Slots = Int where 1 <= it <= 1024
 pub type Wait = Duration where it > 0s, "must be more than 0s"
 

@@ -4,7 +4,7 @@ import ./danger
 import ./fleet { Fleet }
 import ./grid { Cell, Grid }
 import ./observation { Observation }
-import ./retirement
+import ./retirement { Gap }
 import ./tidy { Scope, Tidier }
 
 // From worst to best.
@@ -131,13 +131,12 @@ fn describe_work(observation: Observation) -> Text {
 }
 
 // Lists the observations that are beyond repair, and then the rest, most endangered first.
-// `is_repaired` says that the repairs have been tried, and `has_skipped` that a manifest is left
-// out.
+// `is_repaired` says that the repairs have been tried, and `gap` why any manifest is left out.
 pub fn format(
   observations: [Observation],
   scope: Scope,
   is_repaired: Bool = false,
-  has_skipped: Bool = false,
+  gap: Gap? = none,
 ) -> Text {
   verdicts = observations.map(observation => verdict(observation))
   dangers = observations.map(observation => danger.assess(observation.damage()))
@@ -157,7 +156,7 @@ pub fn format(
   }
 
   for server in servers.draining() {
-    outlook = retirement.outlook(server, observations, has_skipped)
+    outlook = retirement.outlook(server, observations, gap)
     text.add("draining {servers.servers[server].name}: {outlook.words()}\n")
   }
 

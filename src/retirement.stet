@@ -2,7 +2,13 @@
 import ./fleet { ServerId }
 import ./observation { Block, Observation }
 
-pub type Outlook = safe | unknown | copies_left(Size)
+// Why some of the catalog's manifests aren't among a run's observations.
+pub table Gap | words: Str {
+  skipped     | "a manifest was skipped"
+  unnamed     | "some observations weren't named"
+}
+
+pub type Outlook = safe | unknown(Gap) | copies_left(Size)
 
 // The server said that it's gone, and no upload is on its way there.
 spec fn is_gone_from(block: Block, server: ServerId) -> Bool {
@@ -23,21 +29,21 @@ fn may_hold(server: ServerId, block: Block) -> Bool {
   )
 }
 
-// `has_skipped` says that some manifest isn't among the observations.
-pub fn outlook(server: ServerId, observations: [Observation], has_skipped: Bool) -> Outlook {
+// A manifest that's left out may list a copy on any server.
+pub fn outlook(server: ServerId, observations: [Observation], gap: Gap?) -> Outlook {
   claim (result == :safe)
-    == (not has_skipped and every observation in observations {
+    == (gap is none and every observation in observations {
       every block in observation.blocks { is_gone_from(block, server) }
     })
 
   left = observations.sum(observation => observation.blocks.count(block => may_hold(server, block)))
-  if left > 0 { :copies_left(left) } else if has_skipped { :unknown } else { :safe }
+  if left > 0 { :copies_left(left) } else if gap is some(why) { :unknown(why) } else { :safe }
 }
 
 pub fn Outlook.words(self) -> Text {
   match self {
     :safe => "safe to retire"
-    :unknown => "unknown, since a manifest was skipped"
+    :unknown(gap) => "unknown, since {gap.words}"
     :copies_left(count) => "{count.with_noun("copy", "copies")} left"
   }
 }
