@@ -6,9 +6,9 @@ import sha256
 import sim
 import tasks
 import server/scenarios {
-  Behavior, main_host, remove_file, set_peer_behavior, CommandResult, FakeResponse, PeerResponse,
-  Peers, run_command, checkpoint, set_disk_fault, holds, read_file, set_peer, start_command, wait,
-  write_file,
+  Behavior, Checkpoint, main_host, remove_file, set_peer_behavior, CommandResult, FakeResponse,
+  PeerResponse, Peers, run_command, checkpoint, set_disk_fault, holds, read_file, set_peer,
+  start_command, wait, write_file,
 }
 import ./damage { Damage }
 import ./pictures { drawn, model_left_over }
@@ -1645,11 +1645,14 @@ fn Layout.hosts(self, roles: [Role]) -> List<Text> {
   Host.all.filter(host => roles.has(@roles[Int(host)])).map(host => Text(host.name))
 }
 
+fn servers_with(roles: [Role; 8]) -> Text {
+  Host.all.map(host => "{host.name}={roles[Int(host)].name.trim_prefix("also_")}").join(" ")
+}
+
 fn with_layout(layout: Layout, scene: fn()) {
-  servers = Host.all.map(host => "{host.name}={layout.roles[Int(host)].name.trim_prefix("also_")}")
   words = layout.firsts.map(first => first.word())
   picture = "{words[..3].join(" ")} / {words[3..6].join(" ")} / {words[6..].join(" ")}"
-  with_archive(servers.join(" "), [("m87", picture)], () => {
+  with_archive(servers_with(layout.roles), [("m87", picture)], () => {
     for cell, second in layout.seconds {
       if second is some(extra) and extra.host != layout.firsts[cell].host {
         add_copy(model_blocks[cell], extra.word())
@@ -1927,6 +1930,96 @@ test "a bad manifest that isn't named may list a copy on any draining server" {
     )
     run = restripe(flags)
     expect run.exit_code == code and run.stdout.contains("\ndraining z1: unknown, since {reason}\n")
+  })
+}
+
+data Listing { is_named: Bool, blocks: [Holding; 5] }
+
+// Each observation is a grid of 1 by 2, and at least the first is named.
+data Selection { roles: [Role; 8], listings: [Listing; 3] }
+
+const selection_names: List<Text> = ["vela", "crab", "vela-2"]
+
+fn Selection.names(self, are_named: Bool) -> List<Text> {
+  [0, 1, 2]
+    .filter(at => (at == 0 or @listings[at].is_named) == are_named)
+    .map(at => selection_names[at])
+}
+
+fn Selection.flags(self) -> Text { "--only {@names(are_named: true).join(" --only ")}" }
+
+fn with_selection(selection: Selection, scene: fn()) {
+  pictures = selection.listings.map(listing => {
+    words = listing.blocks.map(held => held.word())
+    "{words[..3].join(" ")} / {words[3..].join(" ")}"
+  })
+
+  observations = [0, 1, 2].map(at => (selection_names[at][..], pictures[at][..]))
+  with_archive(servers_with(selection.roles), observations, scene)
+}
+
+fn was_asked_about(name: Str, since: Checkpoint) -> Bool {
+  since.outgoing_calls("").any(call => call.contains("/{name}.r"))
+}
+
+test "a run with --only is a run on a catalog of just those manifests" (
+  selection: Selection,
+  has_options: [Bool; 3],
+) {
+  set_time_limit(120s)
+  options = ["--dry-run", "--verify", "--rebalance"]
+  flags = "--slots 1 {[0, 1, 2].filter(at => has_options[at]).map(at => options[at]).join(" ")}"
+  (named, others) = (selection.names(are_named: true), selection.names(are_named: false))
+  with_selection(selection, () => {
+    manifests = Map.of(selection_names, name => (name, manifest_text(name)))
+    (held_before, since) = (copy Peers.held, checkpoint())
+    run = restripe("{flags} {selection.flags()}")
+    held_after = copy Peers.held
+    for name in named { expect was_asked_about(name, since) }
+    for name in others {
+      expect not was_asked_about(name, since) and manifest_text(name) == manifests[name]
+    }
+
+    Peers.held = held_before
+    for name in named { write_file("catalog/{name}.json", manifests[name]) }
+    for name in others { remove_file("catalog/{name}.json") }
+    model = restripe(flags)
+    safe = if others.is_empty() {
+      "safe to retire"
+    } else {
+      "unknown, since some observations weren't named"
+    }
+
+    expect run == CommandResult { ..model, stdout: model.stdout.replace("safe to retire", safe) }
+    expect held_after == Peers.held
+  })
+}
+
+test "whatever fails, the others are left alone, and the next run finishes those named" {
+  set_time_limit(120s)
+  observations = [("crab", "a1 B1 / c1"), ("m87", "a1 B1 / c1")]
+  with_archive("a1=draining b1 c1 d1 e1", observations, () => {
+    (before, since) = (manifest_text("crab"), checkpoint())
+    run = simulate(() => restripe("--only m87"))
+    expect not run.stdout.contains("safe to retire")
+    expect restripe("--only m87").stdout.starts_with("m87: fully protected") and is_whole("m87")
+    expect not was_asked_about("crab", since) and manifest_text("crab") == before
+  })
+}
+
+test "two runs can't repair one catalog at once, even if they name different observations" {
+  with_archive("a1 b1 c1", [("crab", "A1 b1 / c1"), ("m87", "A1 b1 / c1")], () => {
+    Peers.read_delays["m87.r0c1"] = 2s
+    (first, second) = tasks.all(
+      () => restripe("--only m87"),
+      () => {
+        _ = tasks.sleep(1s)
+        restripe("--only crab")
+      },
+    )
+    expect first.exit_code == 0 and Peers.uploads == ["m87.r0c0 a1"]
+    expect second
+      == CommandResult { exit_code: 2, stderr: "restripe: another run is repairing this catalog\n" }
   })
 }
 
