@@ -87,6 +87,14 @@ fn run(given: Options) -> Exit {
   // A run that repairs reads the catalog under its lock, so it can't undo another's reservations.
   claim before catalog.load(_, _, _) { given.dry_run or catalog.lock returned _ }
 
+  claim before catalog.load(_, _, names) { names == given.only.map(name => name.text()) }
+
+  // The report is told whenever a manifest is left out, so that it calls no server safe to retire.
+  claim before report.format(_, _, _, told) {
+    last catalog.load(_, _, _) returned loaded
+      and (told is none) == (loaded.skipped.is_empty() and not loaded.has_unnamed)
+  }
+
   folder = given.catalog.path()
   (servers, store) = options.load_servers(given) catch e {
     fail Stop { exit: :cannot_start, message: e.reason }

@@ -110,6 +110,8 @@ fn parse_stripes(names: [Text], grid: Grid) -> Set<Stripe> {
 }
 
 pub fn parse(name: Str, source: [u8], servers: Fleet, now: Moment) -> Observation {
+  claim if succeeds { result.name == name }
+
   // Nothing counts as found until this run has asked its server.
   claim if succeeds {
     every block in result.blocks { not block.was_found() }
