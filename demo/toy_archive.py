@@ -23,7 +23,9 @@ class Handler(BaseHTTPRequestHandler):
     disable_nagle_algorithm = True
 
     def key(self):
-        return tuple(self.path.split("/")[1:])
+        key = tuple(self.path.split("/")[1:])
+        self.server.asked.add(key[-1])
+        return key
 
     def answer(self, status, size=0):
         self.send_response(status)
@@ -64,6 +66,7 @@ class Archive(ThreadingHTTPServer):
         super().__init__(("127.0.0.1", 0), Handler)
         self.folder, self.racks, self.latency = Path(folder), racks, latency
         self.held = {}  # By server and block.
+        self.asked = set()  # The blocks that any call has named.
         self.pace = {}  # Those that are sent slowly, as a number of bytes and a pause.
         self.random = random.Random(1)
         (self.folder / "catalog").mkdir(parents=True)

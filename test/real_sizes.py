@@ -65,6 +65,27 @@ def many_observations():
     repair(archive, "--slots", "16")
 
 
+def two_of_many_observations_are_named():
+    archive = Archive("named", racks=10)
+    for number in range(1500):
+        keys = archive.add(f"scan-{number}", rows=4, columns=4, size=16)
+        del archive.held[keys[0, 0]]
+    files = list((archive.folder / "catalog").iterdir())
+    before = {file: file.read_bytes() for file in files}
+
+    command = [os.environ["PROGRAM"], "--only", "scan-7", *archive.arguments(), "--only", "scan-12"]
+    run = subprocess.run([*command, "--verify"], capture_output=True, text=True, timeout=60)
+    assert run.returncode == 0, run.stdout[:2000] + run.stderr[-2000:]
+    assert run.stdout.splitlines() == [
+        "scan-12: fully protected, 1 block rebuilt",
+        "scan-7: fully protected, 1 block rebuilt",
+        "2 fully protected, 0 merely readable, 0 beyond repair",
+    ]
+    assert {name.partition(".")[0] for name in archive.asked} == {"scan-7", "scan-12"}
+    changed = {file.stem for file in files if file.read_bytes() != before[file]}
+    assert changed == {"scan-7", "scan-12"}
+
+
 def large_blocks():
     archive = Archive("large", racks=4)
     keys = archive.add("m87", rows=2, columns=2, size=32 << 20)
@@ -117,6 +138,7 @@ def small_pieces_add_up_to_progress():
 
 
 many_observations()
+two_of_many_observations_are_named()
 three_of_twenty_servers_are_retired()
 a_crowded_grid_is_rebalanced()
 large_blocks()
