@@ -20,6 +20,7 @@ that they share.
 
 | Option | |
 |-|-|
+| `--only NAME` | Cover just this observation. It may be given several times, and with any other option. |
 | `--dry-run` | Only report what can be rebuilt and in what order, and which copies should go. Nothing is changed. |
 | `--rebalance` | Also remove spare copies, and move blocks off the racks that they share. |
 | `--slots 4` | How many blocks to repair, move or remove at once. A slot holds a row and a column in memory, and more during a chain of repairs. |
@@ -41,10 +42,10 @@ copies come back`.
 
 It exits with 0 if all are fully protected, 1 if some are merely readable, and 3 if some are beyond
 repair. 2 means that it couldn't start, and 4 that it skipped a bad manifest, couldn't save one or
-stopped early. 5 takes the place of 0 until every draining server is safe to retire. A manifest that
-can't be saved, such as a symbolic link, is named on standard error. Nothing more is uploaded or
-removed for its observation, and the rest are still repaired and reported. It's safe to kill it and
-run it again.
+stopped early. 5 takes the place of 0 until every draining server is safe to retire, or with `--only`,
+is rid of the named observations' copies. A manifest that can't be saved, such as a symbolic link,
+is named on standard error. Nothing more is uploaded or removed for its observation, and the rest
+are still repaired and reported. It's safe to kill it and run it again.
 
 **servers.json** lists the servers. A `read_only` one is given no blocks, a `draining` one is
 emptied as well, and a `failed` one is taken to have lost them all. Servers have to answer HEAD, GET
@@ -85,6 +86,22 @@ builds keep the list, but don't heed it.
 When a repair finds that a row or a column doesn't XOR to its recorded checksums, the manifest gets
 a field such as `"wrong_stripes": ["row 0", "column 1"]`. Every later run reports those and repairs
 nothing from them, until you remove them. Naming a stripe that the grid lacks makes a bad manifest.
+
+## Repairing just some observations
+
+    restripe catalog --servers servers.json --only vela --only crab
+
+The run covers just those, as though the catalog held only their manifests, and so do the totals and
+the exit code. The others aren't read, checked, repaired or reported. The most endangered still goes
+first, whatever the order of the names.
+
+A name is exact, and has no `.json`. If one has no manifest, the run does nothing, gives that name on
+standard error and exits with 2. A named manifest that's bad is skipped, with exit 4, or 2 if none
+of those named is usable.
+
+**Don't retire a server on the word of such a run.** It only counts the named observations' copies
+on a draining server, and can exit with 0 once those are gone. Unless every manifest was named, the
+server's line then says `unknown, since some observations weren't named`, and not `safe to retire`.
 
 ## Retiring a server
 
@@ -207,6 +224,8 @@ records is mostly only tested, and every proof below starts from them.
   reaches the disk is only tested.
 - A run that repairs takes the lock before it reads the catalog. That it keeps it is only tested.
 - A dry run uploads no block, removes no copy and saves no manifest.
+- With `--only`, no observation is loaded that wasn't named. That no server is then asked about the
+  others, and that their manifests stay as they are, is only tested.
 
 **The report.** Proved:
 - The verdict is "fully protected" exactly when every block was found, no stripe's parity is known
@@ -215,9 +234,12 @@ records is mostly only tested, and every proof below starts from them.
 - No block counts as found just because its manifest lists it. A server that has been given up on
   counts for no block when the repairs or a dry run's report begin, or just after the schedule is
   first told of it. That it's told, and ignores that server's late answers, is only tested.
-- A server is judged safe to retire exactly if no manifest was skipped, and each of its listed copies
-  was found to be gone, with no upload to it recorded as unanswered. The line's text is only tested.
-- The choice among exit codes 0, 1, 3 and 5 follows the worst verdict, and then that judgment.
+- A server is judged safe to retire exactly if no manifest was left out, and each of its listed
+  copies was found to be gone, with no upload to it recorded as unanswered. The report is told of
+  any manifest that wasn't loaded, whether it was skipped or not named. That it passes this on to
+  the judgment is only tested, as is the line's text.
+- The choice among exit codes 0, 1, 3 and 5 follows the worst verdict, and then that judgment, made
+  as though the run's observations were the whole catalog.
 
 **Only tested:**
 - Recipes, and how endangered an observation is, against a slow model on every pattern of losses in
@@ -230,6 +252,8 @@ records is mostly only tested, and every proof below starts from them.
 - Which observations "may be recovered", against a slow model.
 - Draining and rebalancing against a slow model on random layouts, killed at each call, with
   simulated faults, and with DELETEs that arrive late.
+- `--only`, against a run on a catalog of just those manifests, on random layouts. So too with
+  simulated faults, and on two of 1,500 observations over real sockets.
 - 500 observations, 32 MiB blocks and a 32 by 32 grid, and a trickle in each call of a repair, over
   real sockets. So too draining three of 20 servers, and rebalancing a 12 by 12 grid.
 
