@@ -1971,6 +1971,11 @@ test "a run with --only is a run on a catalog of just those manifests" (
   flags = "--slots 1 {[0, 1, 2].filter(at => has_options[at]).map(at => options[at]).join(" ")}"
   (named, others) = (selection.names(are_named: true), selection.names(are_named: false))
   with_selection(selection, () => {
+    // A read that finds damage cancels those beside it, so both runs need the same one to win.
+    for name, block in copy Peers.originals {
+      Peers.read_delays[name] = 20ms * (1 << (3 * block.row + block.column))
+    }
+
     manifests = Map.of(selection_names, name => (name, manifest_text(name)))
     (held_before, since) = (copy Peers.held, checkpoint())
     run = restripe("{flags} {selection.flags()}")
