@@ -2,9 +2,9 @@
 
 ## Open questions about the spec
 - **What should `--only` say of a draining server?** Taken as though the catalog held only the named
-  manifests, it could be "safe to retire" with the others' blocks still on it, against rule 10. So if
-  a manifest wasn't named, that line says `unknown, since some observations weren't named`. The exit
-  code does cover just those named, as the ticket says, so such a run can exit with 0. The
+  manifests, it could be "safe to retire" with the others' blocks still on it, against rule 10. So
+  if a manifest wasn't named, that line says `unknown, since some observations weren't named`. The
+  exit code does cover just those named, as the ticket says, so such a run can exit with 0. The
   alternative is 5, if any script takes a 0 from `--only` as leave to switch a server off.
 
 ## Rules that must always hold

@@ -42,10 +42,10 @@ copies come back`.
 
 It exits with 0 if all are fully protected, 1 if some are merely readable, and 3 if some are beyond
 repair. 2 means that it couldn't start, and 4 that it skipped a bad manifest, couldn't save one or
-stopped early. 5 takes the place of 0 until every draining server is safe to retire, or with `--only`,
-is rid of the named observations' copies. A manifest that can't be saved, such as a symbolic link,
-is named on standard error. Nothing more is uploaded or removed for its observation, and the rest
-are still repaired and reported. It's safe to kill it and run it again.
+stopped early. 5 takes the place of 0 until every draining server is safe to retire, or with
+`--only`, is rid of the named observations' copies. A manifest that can't be saved, such as a
+symbolic link, is named on standard error. Nothing more is uploaded or removed for its observation,
+and the rest are still repaired and reported. It's safe to kill it and run it again.
 
 **servers.json** lists the servers. A `read_only` one is given no blocks, a `draining` one is
 emptied as well, and a `failed` one is taken to have lost them all. Servers have to answer HEAD, GET
@@ -95,9 +95,9 @@ The run covers just those, as though the catalog held only their manifests, and 
 the exit code. The others aren't read, checked, repaired or reported. The most endangered still goes
 first, whatever the order of the names.
 
-A name is exact, and has no `.json`. If one has no manifest, the run does nothing, gives that name on
-standard error and exits with 2. A named manifest that's bad is skipped, with exit 4, or 2 if none
-of those named is usable.
+A name is exact, and has no `.json`. If one has no manifest, the run does nothing, gives that name
+on standard error and exits with 2. A named manifest that's bad is skipped, with exit 4, or 2 if
+none of those named is usable.
 
 **Don't retire a server on the word of such a run.** It only counts the named observations' copies
 on a draining server, and can exit with 0 once those are gone. Unless every manifest was named, the
