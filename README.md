@@ -154,97 +154,92 @@ names each sound copy that should go.
 
 ## What's proved and what's tested
 
-"Found" means that this run recorded a copy as sound. Turning the servers' answers into those
-records is mostly only tested, and every proof below starts from them.
+The proofs are about what a run decides from what it knows. A block is "found" if the run has
+recorded a copy of it as sound, and its "neighbors" are the other blocks of its row and column.
+Every proof below relies on these jobs, which are only tested:
+- Reading each block's checksum, copies and unanswered calls from its manifest, and passing on
+  options such as `--rebalance`.
+- Calling the servers, and recording what they answer. That includes comparing the checksum when a
+  copy is read back after an upload, read before a DELETE or read by `--verify`.
+- Writing the text of the report and of the manifests, checksums included.
 
 **Checksums.** Proved:
-- The code that uploads a block, and the code that XORs blocks, can only be given blocks that have
-  passed a check of their size and SHA-256. That check runs on every block. A rebuilt block is held
-  to its own recorded checksum, which no change to an observation alters.
-- An upload's outcome is only "sound" if the call that reads it back and checks it has succeeded.
-  What the HTTP calls send and read is only tested.
+- A block can't be uploaded, or used to rebuild another, until it has passed a check of its size and
+  SHA-256. A rebuilt block is checked against its own checksum, as loaded from the manifest.
+- An upload only counts once the call that reads it back has succeeded.
 
 **Which blocks can be rebuilt.** Proved, for a grid of any size:
-- Each step of a plan rebuilds a block from a row or a column that lacks nothing else by then. The
-  blocks that are given up on are exactly those that no order of such steps could bring back.
-- A repair is only for a block that can be rebuilt, is wanted and isn't in another slot. If there's
-  no job and none is running, no block that can be rebuilt is wanted. That means that all of its
-  servers have answered, its manifest isn't marked as unsavable, and there's an open server, on a
-  free rack, that hasn't been tried for it and that no DELETE of it may still reach.
-- That the slots then carry out every job is only tested, as are the recipes that a job follows.
+- Each planned repair uses a row or a column that lacks nothing else by then. A block "can't be
+  rebuilt" exactly when no order of such repairs could bring it back.
+- A repair only starts for a missing block that can be rebuilt, and that no other slot has.
+- The work doesn't run out while such a block has a server to go to, unless its manifest can't be
+  saved or one of its servers has yet to answer.
+- Carrying out each repair, and choosing the blocks that it reads, is only tested.
 
 **Order.** Proved:
-- A slot's job comes from an observation that no other with a repair ready outranks. Neither the
-  ranking nor the choice of ready block is ever stale. A block isn't ranked as missing while one of
-  its servers has yet to answer.
-- A move or a removal only starts if no repair is ready, and none is running in its observation. No
-  other observation with one to start outranks it.
-- Those that can be saved rank first, then those with more blocks whose loss would be fatal, then
-  those with more missing. The ranking's own count of those blocks, and its own test of whether an
-  observation can be saved, are only tested.
+- A free slot goes to the most endangered observation that has a repair ready, by all that's known
+  by then. A block that a server has yet to answer for isn't counted as missing.
+- A move or a removal only starts if no repair is ready anywhere, and none is running in its own
+  observation. These go most endangered first, too.
+- Observations that can be saved go first, then those with more blocks whose loss would destroy
+  data, then those with more missing. Working out the first two for the ranking is only tested.
 
-**Racks.** Proved:
-- No other block of its row or column is ever listed on a rack that this run has reserved for a
-  block. Two servers count as one rack exactly when the list of servers gives them the same one.
-- A reservation is for an open server, stays listed for the rest of the run, and is only refused if
-  no open server suits the block. The choice among those that do is only tested.
-- Every upload goes to the server that was just reserved for it, after the successful save of an
-  observation that lists that server for the block, on a free rack. Part of that is checked on
-  every upload: the run panics if what it saved lacks the reservation.
-- The manifest that's built for a save lists every copy's server, any doubt about it, and every call
-  that's recorded as unanswered. Its JSON text, its file's name, reading those calls back and the
-  order of saves that overlap are only tested.
-- The schedule's count closes a server at its tenth failed upload in a row, and not before.
+**Racks.** A block reserves a server before it's uploaded. Proved:
+- No neighbor is ever listed on a rack that this run has reserved for a block. Two servers share a
+  rack exactly when the list of servers says so.
+- A block is only given a server that still takes uploads. It's never one that this run has tried
+  for it or found it on, or that a recorded DELETE of it may still reach. If any server on a free
+  rack is left, the block gets one.
+- A server is closed to uploads at the tenth failure in a row that's counted against it. That it
+  stays closed, that only active servers take uploads, and the choice among them are only tested.
+- Every upload goes to the server that was just reserved, after a manifest that lists it has been
+  saved. That the saved manifest has the reservation is checked on every upload, and the run panics
+  if it doesn't.
+- Each save is given every copy's server, any doubt about it, and every call that's recorded as
+  unanswered. That saves reach the right file, in the right order, is only tested.
 
 **Moves and removals.** Proved:
-- Every DELETE follows a call that read the kept copy in full and checked it, unless that copy is
-  marked as already read in this run. That those marks are right is only tested.
-- It also follows the successful save of an observation that lists the DELETE, and has the kept copy
-  as found, with no DELETE on its way to it. That the saved observation has all that, and that the
-  kept copy is on another server that isn't draining, is checked on every call.
-- A removal is only chosen for a draining server, or for an active one with `--rebalance`. No move
-  is chosen without one or the other.
-- No block is reserved a server where it was found, or that a recorded DELETE of it may still reach.
-- Recording a removal changes no other copy of the block, and leaves every block found that was, so
-  long as another copy is sound. The copy is struck off exactly if it's gone, the block is sound
-  elsewhere, this run didn't upload it and no upload to it is recorded as unanswered.
+- No copy is deleted until the call that reads the kept copy has succeeded, or that copy is marked
+  as already read in this run. That those marks are right is only tested.
+- The manifest is saved first, and lists both the DELETE and the kept copy. It's checked on every
+  removal that the kept copy was found, is on another server that isn't draining, and has no DELETE
+  on its way to it.
+- Copies are only removed from draining servers, or from active ones with `--rebalance`. Nothing is
+  moved without a draining server or `--rebalance`.
+- Recording a removal changes no other copy. The removed one is struck off exactly if it's gone and
+  the block is sound elsewhere, unless this run uploaded it or an upload to it may still arrive.
 - Which copy is kept, which neighbor is moved, that all the work is done, and which calls count as
   unanswered are only tested. So is the rule that no kill leaves a worse verdict.
 
 **The catalog.** Proved:
-- Recording what a server has, or starting an upload, never drops a copy from a block's list,
-  unless it was found to be gone and another was found to be sound. Even then it stays if this run
-  sent it, or if it was first doubted less than an hour ago.
+- Starting an upload strikes off no copy. A server's answer only does if the copy is gone and
+  another was found, and never if this run uploaded it or it was first doubted in the last hour.
 - A repair reports each read that fails, and a copy that's recorded as damaged or unreadable is
-  doubted. That a failed read leads all the way to a doubt that the next run heeds is only tested.
-- Doubting a copy changes nothing that this run has found. That a stalled read leads to a doubt is
-  only tested.
-- Every stripe in a manifest's `wrong_stripes` is loaded as wrong, no change to an observation
-  clears one, and the manifest that's built for a save names them all. That a repair's finding
-  reaches the disk is only tested.
+  doubted. That a failed or stalled read ends in a doubt that the next run heeds is only tested.
+- A stripe in `wrong_stripes` is loaded as wrong, is never cleared, and is in every save. That a
+  newly found one reaches the disk is only tested.
 - A run that repairs takes the lock before it reads the catalog. That it keeps it is only tested.
 - A dry run uploads no block, removes no copy and saves no manifest.
-- With `--only`, no observation is loaded that wasn't named. That no server is then asked about the
-  others, and that their manifests stay as they are, is only tested.
+- With `--only`, no observation is loaded that wasn't named. That all those named are covered, and
+  that the others' blocks and manifests are left alone, is only tested.
 
 **The report.** Proved:
-- The verdict is "fully protected" exactly when every block was found, no stripe's parity is known
-  to be wrong, and no two blocks of a row or column were found on one rack. It's "beyond repair"
-  exactly when some data wasn't found, and no order of repairs could bring it back.
-- No block counts as found just because its manifest lists it. A server that has been given up on
-  counts for no block when the repairs or a dry run's report begin, or just after the schedule is
-  first told of it. That it's told, and ignores that server's late answers, is only tested.
-- A server is judged safe to retire exactly if no manifest was left out, and each of its listed
-  copies was found to be gone, with no upload to it recorded as unanswered. The report is told of
-  any manifest that wasn't loaded, whether it was skipped or not named. That it passes this on to
-  the judgment is only tested, as is the line's text.
-- The choice among exit codes 0, 1, 3 and 5 follows the worst verdict, and then that judgment, made
-  as though the run's observations were the whole catalog.
+- An observation is "fully protected" exactly when every block was found, no parity is known to be
+  wrong, and no two neighbors were found on one rack. It's "beyond repair" exactly when some data
+  wasn't found and can't be rebuilt.
+- No block counts as found just because its manifest lists it.
+- When the repairs or a dry run's report begin, no copy counts as found on a server that has been
+  given up on. That this stays true during the repairs is only tested.
+- A server is judged safe to retire exactly if no manifest was skipped or left out by `--only`, each
+  of its listed copies was found to be gone, and no upload to it is recorded as unanswered. The
+  report is told of any such manifest, but that it heeds this is only tested.
+- The choice among exit codes 0, 1, 3 and 5 follows the worst verdict, and then whether this run's
+  observations have a copy left on a draining server.
 
 **Only tested:**
-- Recipes, and how endangered an observation is, against a slow model on every pattern of losses in
-  two small grids, and on random grids of up to 12 by 12. On those, also that data is only called
-  lost if solving all the XOR equations together couldn't work it out.
+- Which blocks a repair reads, and how endangered an observation is, against a slow model on every
+  pattern of losses in two small grids, and on random grids of up to 12 by 12. On those, also that
+  data is only called lost if solving all the XOR equations together couldn't work it out.
 - Stalls, retries, dead and full servers, racing slots, kills, power cuts and the report's text, by
   running the whole command against simulated servers that check every upload's contents and rack.
 - The same way, how soon repairs begin beside a bad disk, that every block is asked about in the
@@ -257,4 +252,4 @@ records is mostly only tested, and every proof below starts from them.
 - 500 observations, 32 MiB blocks and a 32 by 32 grid, and a trickle in each call of a repair, over
   real sockets. So too draining three of 20 servers, and rebalancing a 12 by 12 grid.
 
-No proof says that a run ends, or that it never panics.
+No proof says that a run ends, that it never panics, or that a stalled read holds nothing up.
