@@ -1071,6 +1071,43 @@ test "a copy is left on a draining server unless it's known to be gone" {
   })
 }
 
+test "a server whose disk isn't mounted isn't safe to retire, unless it's marked as failed" {
+  with_archive("a1=draining b1=failed c1=failed d1=draining", [("vela", "A1 b1 / c1")], () => {
+    flags = each("", "--dry-run", "--only vela")
+    for (state, line) in [("draining", "draining a1: 1 copy left\n"), ("failed", "")] {
+      write_file("servers.json", servers_file("a1={state} b1=failed c1=failed d1=draining"))
+      expect restripe(flags) == CommandResult {
+        exit_code: 3,
+        stdout: """
+          vela: beyond repair
+            r0c0 (gone on a1) can't be rebuilt
+            r0c1 (gone on b1) can't be rebuilt
+            r1c0 (gone on c1) can't be rebuilt
+          {line}draining d1: safe to retire
+          0 fully protected, 0 merely readable, 1 beyond repair
+
+          """,
+      }
+    }
+  })
+}
+
+type LostCopy = is_damaged | server_dies
+
+test "a copy that's gone from a draining server counts again if the one that was found is lost" {
+  (how, flags) = each((LostCopy.is_damaged, ""), (:server_dies, ""), (:server_dies, "--dry-run"))
+  observations = [("m87", "A1 B1 / c2"), ("vela", "d1 b1 / c1")]
+  with_archive("a1=draining b1 c1 c2=failed d1", observations, () => {
+    add_copy("r0c0", if how == :is_damaged { "d1!" } else { "d1" })
+    if how == :server_dies { Peers.hung.extend(["vela.r0c0", "probe"]) }
+    for _ in 0..2 {
+      run = restripe(flags)
+      expect run.stdout.starts_with("m87: beyond repair\n") and listed("r0c0").contains("a1")
+      expect run.stdout.contains("\ndraining a1: 1 copy left\n")
+    }
+  })
+}
+
 test "a server isn't safe to retire while a killed run's upload may still arrive" {
   with_archive("a1=failed b1 c1 d1 e1", [("m87", "a1 b1 / c1")], () => {
     Peers.next_answers["PUT"] = [no_answers[0]]
