@@ -1755,6 +1755,21 @@ test "a run does all the moves and removals that it can, and no others" (
   })
 }
 
+test "no server that's safe to retire is listed for a block that the report calls missing" (
+  layout: Layout,
+  flags: [Bool; 2],
+) {
+  set_time_limit(120s)
+  with_layout(layout, () => {
+    run = restripe(if flags[0] { "--dry-run" } else if flags[1] { "--verify" } else { "" })
+    for block in model_blocks.filter(it => run.stdout.contains("\n  {it} (")) {
+      for server in listed(block).words() {
+        expect not run.stdout.contains("draining {server}: safe to retire")
+      }
+    }
+  })
+}
+
 // r0c0 has to leave a1, r1c1 has a spare copy, and r2c0 and r2c1 may share a rack.
 fn with_untidy(last: Str, scene: fn()) {
   with_archive(

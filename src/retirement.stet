@@ -36,6 +36,15 @@ pub fn outlook(server: ServerId, observations: [Observation], gap: Gap?) -> Outl
       every block in observation.blocks { is_gone_from(block, server) }
     })
 
+  // Switching it off can't destroy a block that this run hasn't found somewhere else.
+  claim if result == :safe {
+    every observation in observations {
+      every block in observation.blocks {
+        block.was_found() or every held in block.copies.all { held.place.server != server }
+      }
+    }
+  }
+
   left = observations.sum(observation => observation.blocks.count(block => may_hold(server, block)))
   if left > 0 { :copies_left(left) } else if gap is some(why) { :unknown(why) } else { :safe }
 }
