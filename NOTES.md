@@ -1,11 +1,7 @@
 # Notes
 
 ## Open questions about the spec
-- **What should `--only` say of a draining server?** Taken as though the catalog held only the named
-  manifests, it could be "safe to retire" with the others' blocks still on it, against rule 10. So
-  if a manifest wasn't named, that line says `unknown, since some observations weren't named`. The
-  exit code does cover just those named, as the ticket says, so such a run can exit with 0. The
-  alternative is 5, if any script takes a 0 from `--only` as leave to switch a server off.
+None.
 
 ## Rules that must always hold
 1. No rebuilt block is stored, or used to rebuild another, unless it matches its recorded checksum.
@@ -23,7 +19,8 @@
 8. An observation with a stripe recorded as wrong is never called fully protected.
 9. No copy is deleted unless this run has read another in full and matched its checksum, on a server
    that isn't draining, and that one is kept and listed in the saved manifest.
-10. A server is never called safe to retire while it may hold a listed copy.
+10. A server is never called safe to retire while it may hold a listed copy, or while it's listed for
+    a missing block.
 11. Moves and removals never worsen an observation's verdict, wherever the run is killed.
 12. A DELETE that got no answer, even in a run that was killed, never takes the copy that a later
     run chose to keep.
@@ -71,6 +68,8 @@
 - Every listed copy keeps its rack from the rest of its row and column. It's struck off once it's
   gone from its server and the block is sound elsewhere, but not while an upload may still arrive.
   Unless this run removed it, that includes the hour after it was first doubted.
+- If a draining server's copy was struck off as gone, and the same run then loses the block's other
+  copies, it's listed again, unless a neighbor has been sent to its rack meanwhile.
 - Moves and removals only get a slot that no repair can use, most endangered first. They wait for
   their own observation's running repairs, and until all of its servers have answered.
 - In one observation, removals go first, then moves off draining servers, and last, one at a time,

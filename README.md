@@ -133,6 +133,10 @@ A copy also counts as left if it's damaged and its block can't be rebuilt, if it
 answer, or for an hour if an upload to it may still arrive. If a manifest was skipped, a server with
 no copies left is `unknown, since a manifest was skipped`.
 
+A server whose disk isn't mounted answers 404, just as if its blocks were lost. So a copy that's gone
+counts as left, in a dry run too, until its block is found or stored on another server. **If a
+server's blocks are truly lost, mark it `failed`.**
+
 ## Rebalancing
 
 With `--rebalance`, a block with several copies keeps one sound copy, and loses its others on active
@@ -231,8 +235,9 @@ Every proof below relies on these jobs, which are only tested:
 - When the repairs or a dry run's report begin, no copy counts as found on a server that has been
   given up on. That this stays true during the repairs is only tested.
 - A server is judged safe to retire exactly if no manifest was skipped or left out by `--only`, each
-  of its listed copies was found to be gone, and no upload to it is recorded as unanswered. The
-  report is told of any such manifest, but that it heeds this is only tested.
+  of its listed copies was found to be gone, with its block found on another server, and no upload
+  to it is recorded as unanswered. The report is told of any such manifest, but that it heeds this
+  is only tested. So is listing a copy again when its block is lost after it was struck off.
 - The choice among exit codes 0, 1, 3 and 5 follows the worst verdict, and then whether this run's
   observations have a copy left on a draining server.
 

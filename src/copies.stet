@@ -45,7 +45,12 @@ pub type Method = put | delete
 // when the catalog is loaded is dropped, and any other is heeded for the whole run.
 pub data Call { method: Method, place: Place, until: Moment }
 
-pub type Copies { pub readonly all: List<BlockCopy>, pub readonly calls: List<Call> }
+pub type Copies {
+  pub readonly all: List<BlockCopy>,
+  pub readonly calls: List<Call>,
+  // The copies that this run has struck off on their server's word, without a DELETE.
+  pub readonly struck_off: List<BlockCopy> = [],
+}
   claim has_no_repeats(@all)
 
   // A place that this run has uploaded to is never forgotten, whatever is found there.
@@ -191,8 +196,20 @@ pub fn Copies.note(edit self, seen: BlockCopy, status: Status, now: Moment) {
   }
 
   if @is_safe() {
-    @all.retain(held => not held.is_gone_for_good(now) or has_call(@calls, :put, held.place))
+    gone =
+      @all.filter(held => held.is_gone_for_good(now) and not has_call(@calls, :put, held.place))
+    @all.retain(held => not gone.has(held))
+    @struck_off.append(gone)
   }
+}
+
+// Lists a copy that was struck off, with any doubt that there was about it.
+pub fn Copies.recall(edit self, gone: BlockCopy) {
+  spec listed = BlockCopy { place: gone.place, doubted_since: gone.doubted_since, status: :absent }
+  claim @all == old @all or @all == old @all + [listed]
+
+  if @all.any(held => held.place == gone.place) { return }
+  @all.push(BlockCopy { place: gone.place, doubted_since: gone.doubted_since, status: :absent })
 }
 
 // Has the next run read `seen`, unless the block has been uploaded there since. Returns whether

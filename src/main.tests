@@ -1057,17 +1057,22 @@ test "a run that would exit with 0 exits with 5 until every draining server is s
   })
 }
 
-test "a copy is left on a draining server unless it's known to be gone" {
-  (word, fault, outlook) = each(
-    ("a1", PeerResponse.ok, "1 copy left"),
-    ("a1!", :ok, "1 copy left"),
-    ("A1", :status(500), "1 copy left"),
-    ("A1", :down, "1 copy left"),
-    ("A1", :ok, "safe to retire"),
-  )
+test "a copy is left on a draining server while its block has no rack to go to" {
+  (word, fault) =
+    each(("a1", PeerResponse.ok), ("a1!", :ok), ("A1", :status(500)), ("A1", :down), ("A1", :ok))
   with_archive("a1=draining b1 c1", [("m87", "{word} b1 / c1")], () => {
     set_peer("a1", fault)
-    expect restripe("--verify").stdout.contains("\ndraining a1: {outlook}\n")
+    expect restripe("--verify").stdout.contains("\ndraining a1: 1 copy left\n")
+  })
+}
+
+test "a copy that's gone from a draining server is left until its block is found or stored" {
+  (is_on_d1, is_dry) = (each(false, true), each(false, true))
+  with_archive("a1=draining b1 c1 d1", [("m87", "A1 b1 / c1")], () => {
+    if is_on_d1 { add_copy("r0c0", "d1") }
+    outlook = if is_dry and not is_on_d1 { "1 copy left" } else { "safe to retire" }
+    expect restripe(if is_dry { "--dry-run" } else { "" }).stdout
+      .contains("\ndraining a1: {outlook}\n")
   })
 }
 
@@ -1748,7 +1753,10 @@ test "a run does all the moves and removals that it can, and no others" (
     }
 
     for server in draining {
-      left = Peers.held.count((key, _) => key.0 == server)
+      left = model_blocks.count(
+        block => Peers.held.has((server, "m87.{block}"))
+          or (copies[block].is_empty() and listed(block).words().has(server))
+      )
       outlook = if left == 0 { "safe to retire" } else { "{left.with_noun("copy", "copies")} left" }
       expect run.stdout.contains("draining {server}: {outlook}\n")
     }

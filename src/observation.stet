@@ -3,7 +3,7 @@ import json
 import ./blocks { Record }
 import ./copies { BlockCopy, Copies, Method, Status }
 import ./damage { Damage }
-import ./fleet { Place, ServerId }
+import ./fleet { Fleet, Place, ServerId }
 import ./grid { Cell, Grid, Stripe }
 
 pub data Block { checksum: [u8; 32], copies: Copies }
@@ -254,6 +254,36 @@ pub fn Observation.lose_server(edit self, server: ServerId, now: Moment) {
       if held.place.server == server { @note(cell, held, :unreachable, now) }
     }
   }
+}
+
+// A draining server may have the last of a block whose other copies were found and then lost. So
+// it's listed again.
+pub fn Observation.recall_draining(edit self, servers: Fleet) {
+  claim every server: ServerId {
+    if @counts_on(server) { (old self).counts_on(server) }
+  }
+
+  for cell in 0..@blocks.size {
+    if @blocks[cell].copies.is_safe() { continue }
+    for gone in copy @blocks[cell].copies.struck_off {
+      if servers.state_of(gone.place) == :draining { @recall(cell, gone) }
+    }
+  }
+}
+
+// It's too late if a neighbor has been sent to that rack.
+fn Observation.recall(edit self, cell: Cell, gone: BlockCopy) {
+  claim every server: ServerId {
+    if @counts_on(server) { (old self).counts_on(server) }
+  }
+
+  for other, block in @blocks {
+    was_sent = block.copies.all.any(held => held.was_sent and held.place.rack == gone.place.rack)
+    if was_sent and @grid.are_neighbors(cell, other) { return }
+  }
+
+  @blocks[cell].copies.recall(gone)
+  @is_changed = true
 }
 
 pub fn Observation.distrust(edit self, stripe: Stripe) {

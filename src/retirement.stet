@@ -10,11 +10,13 @@ pub table Gap | words: Str {
 
 pub type Outlook = safe | unknown(Gap) | copies_left(Size)
 
-// The server said that it's gone, and no upload is on its way there.
+// The server said that it's gone, and no upload is on its way there. It would say so too if its
+// disk weren't mounted, so the block also has to have been found on another.
 spec fn is_gone_from(block: Block, server: ServerId) -> Bool {
   every held in block.copies.all {
     if held.place.server == server {
       held.status == :absent
+        and block.was_found()
         and every call in block.copies.calls { call.method != :put or call.place != held.place }
     }
   }
@@ -25,7 +27,9 @@ fn may_hold(server: ServerId, block: Block) -> Bool {
 
   block.copies.all.any(
     held => held.place.server == server
-      and (held.status != :absent or block.copies.may_get(:put, held.place))
+      and (held.status != :absent
+        or not block.copies.is_safe()
+        or block.copies.may_get(:put, held.place))
   )
 }
 

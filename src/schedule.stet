@@ -179,6 +179,7 @@ fn Entry.find_ready(edit self, open: [Place], scope: Scope) {
 fn Schedule.change(edit self, id: Id, f: fn(edit Observation)) {
   edit entry = @entries[id]
   f(edit entry.observation)
+  entry.observation.recall_draining(@scope.servers)
   entry.danger = danger.assess(entry.observation.known_damage())
   entry.is_surveyed = entry.observation.is_surveyed()
   entry.find_ready(@open, @scope)

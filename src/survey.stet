@@ -126,6 +126,8 @@ pub fn run(
   for server in Health.down_servers() {
     for edit observation in observations { observation.lose_server(server, now) }
   }
+
+  for edit observation in observations { observation.recall_draining(servers) }
 }
 
 // Asks the questions that `run` left open, and tells the board of each answer as it comes.
