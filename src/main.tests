@@ -1602,6 +1602,25 @@ test "a late DELETE never takes the copy that a later run relies on" {
   })
 }
 
+test "a block doesn't go back to a server that has only queued its DELETE" {
+  with_archive("a1=draining a2 b1 c1", [("m87", "a1 b1 / c1")], () => {
+    Peers.next_answers["DELETE"] = [FakeResponse { status: 202 }]
+    run = restripe()
+    expect run.exit_code == 5 and run.stdout == """
+      m87: fully protected, 1 block moved
+        r0c0 should leave a1, but it couldn't be removed
+      draining a1: 1 copy left
+      {one_protected}
+      """
+
+    write_file("servers.json", servers_file("a1 a2=draining b1 c1"))
+    second = restripe()
+    expect second.exit_code == 5 and second.stdout.contains("\ndraining a2: 1 copy left\n")
+    _ = Peers.delete("a1", "m87.r0c0")
+    expect is_whole("m87")
+  })
+}
+
 test "a server can keep the block again an hour after a lost DELETE, or at once after a refusal" {
   is_lost = each(true, false)
   with_spare("a1=draining b1 c1 d1", "a1", () => {
