@@ -1621,6 +1621,29 @@ test "a block doesn't go back to a server that has only queued its DELETE" {
   })
 }
 
+// A server that gives one of these may still carry the call out.
+const inconclusive_answers = no_answers + [202, 502, 503].map(status => FakeResponse { status })
+
+test "whatever follows an answer that leaves a DELETE open, it can't take the only copy" {
+  set_time_limit(120s)
+  first = each(inconclusive_answers)
+  later = each([first, FakeResponse { status: 202 }, FakeResponse { status: 403 }])
+  (before, flags) = each(("draining", ""), ("active", "--rebalance"))
+  d1 = each("active", "draining", "failed")
+  with_archive("a1={before} b1 c1 d1 e1", [("m87", "d1 b1 / c1")], () => {
+    add_copy("r0c0", "a1")
+    Peers.next_answers["DELETE"] = [first, later, later]
+    run = restripe(flags)
+    expect run.stdout.starts_with("m87: fully protected\n  r0c0 should leave a1, but it couldn't")
+
+    Peers.next_answers.clear()
+    write_file("servers.json", servers_file("a1 b1 c1 d1={d1} e1"))
+    expect restripe(flags).exit_code == 0
+    _ = Peers.delete("a1", "m87.r0c0")
+    expect is_whole("m87") and listed("r0c0").contains(if d1 == "active" { "d1" } else { "e1" })
+  })
+}
+
 test "a server can keep the block again an hour after a lost DELETE, or at once after a refusal" {
   is_lost = each(true, false)
   with_spare("a1=draining b1 c1 d1", "a1", () => {
