@@ -84,9 +84,11 @@ None.
   rack, the report names the later one that's on an active server.
 - Each copy's removal is tried once a run. A 404 or a 410 counts as a removal. None is tried on a
   server that has been given up on, or for an upload of this run that isn't known to have arrived.
-- A 502, 503 or 504 is no answer to an upload or a DELETE, since it may be a proxy's. For an hour
-  and about three times `--timeout` after a DELETE that got no answer, that server's copy isn't the
-  one to keep. Nor does it count as a place for that block to go, even if there's no other.
+- A 502, 503 or 504 is no answer to an upload or a DELETE, since it may be a proxy's. A 202 is no
+  answer to a DELETE either, but it isn't repeated. An upload that gets a 202 is read back as usual.
+- For an hour and about three times `--timeout` after a DELETE that got no answer, that server's
+  copy isn't the one to keep. Nor does it count as a place for that block to go, even if there's no
+  other.
 - If such a DELETE could take a block's only sound copy, the copy still counts as found. But any
   repair run stores another, even with no draining server or `--rebalance`, and counts it as rebuilt.
 - An upload may still arrive for an hour, unless it was read back and each attempt was answered. So

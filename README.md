@@ -80,8 +80,9 @@ restripe keeps `copies` up to date, and keeps any top-level fields of your own. 
 those.
 
 An upload or a DELETE that got no answer may still arrive, so the manifest's `unanswered_calls`
-lists it, and runs heed it for an hour. That list is restripe's own, so leave it as it is. Older
-builds keep the list, but don't heed it.
+lists it, and runs heed it for an hour. The same goes for a DELETE that's answered with 202, whose
+copy is left until a later run finds it gone. That list is restripe's own, so leave it as it is.
+Older builds keep the list, but don't heed it.
 
 When a repair finds that a row or a column doesn't XOR to its recorded checksums, the manifest gets
 a field such as `"wrong_stripes": ["row 0", "column 1"]`. Every later run reports those and repairs
@@ -150,9 +151,9 @@ names each sound copy that should go.
 - **Placement is an estimate.** With few spare racks, a block can be left with none though all could
   have had one. Two missing neighbors from one rack also keep each other off it. No block is moved
   just to make room for another, so later runs don't mend that.
-- **A DELETE that got no answer is allowed an hour to arrive.** Until then that server isn't given
-  the block again. If its copy is the only sound one, another is stored, but if there's no rack for
-  that, the block still counts as found.
+- **A DELETE that got no answer, or a 202, is allowed an hour to take effect.** Until then that
+  server isn't given the block again. If its copy is the only sound one, another is stored, but if
+  there's no rack for that, the block still counts as found.
 - **Parity is only checked when a repair uses it.** Even `--verify` only compares each block with
   its own checksum. So a "fully protected" observation may have a wrong parity that nothing used.
 

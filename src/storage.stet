@@ -93,14 +93,17 @@ pub fn Storage.remove(self, server: ServerId, record: Record) -> Deletion {
   // With `status_only`, the client never repeats a call by itself, which would hide a lost one.
   request = web.Request { method: "DELETE", status_only: true, max_body: 0 }
   var is_settled = true
-  @with_retries(server, client => {
+  status = @with_retries(server, client => {
     result = client.send("/{record.name}", request)
     if may_still_arrive(result) { is_settled = false }
-    _ = accepted(result)
+    accepted(result).status
   }) catch trouble {
     if trouble is :canceled | :out_of_connections { fail trouble }
     return Deletion { is_gone: trouble == :absent, is_settled }
   }
+
+  // The server has only queued it, and may carry it out at any time.
+  if status == 202 { return Deletion { is_gone: false, is_settled: false } }
 
   Deletion { is_gone: true, is_settled }
 }

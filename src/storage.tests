@@ -75,12 +75,14 @@ test "running out of connections isn't held against the server" {
   expect Health.condition(0) == :fine
 }
 
-test "a copy is only removed by a 2xx, a 404 or a 410" {
+test "a copy is only removed by a 404, a 410 or a 2xx that isn't 202" {
   status = u16(each(200..600))
   var http = web.FakeHttp { replies: List.filled(20, web.reply(status)) }
   with Http = edit http {
-    expect one_server().remove(0, pulsar)
-      == Deletion { is_gone: status is 200..=299 | 404 | 410, is_settled: status is not 502..=504 }
+    expect one_server().remove(0, pulsar) == Deletion {
+      is_gone: status is 200 | 201 | 203..=299 | 404 | 410,
+      is_settled: status is not 202 | 502..=504,
+    }
   }
 
   expect http.sent[0].method == "DELETE" and http.sent[0].url == "http://a1.example/blocks/m87.r0c0"
