@@ -62,9 +62,10 @@ class Archive(ThreadingHTTPServer):
 
     request_queue_size = 1024
 
-    def __init__(self, folder, racks, latency=0):
+    def __init__(self, folder, racks, latency=0, letters="ab"):
         super().__init__(("127.0.0.1", 0), Handler)
-        self.folder, self.racks, self.latency = Path(folder), racks, latency
+        self.folder, self.racks, self.latency, self.letters = Path(folder), racks, latency, letters
+        self.servers = [f"r{rack}{letter}" for rack in range(racks) for letter in letters]
         self.held = {}  # By server and block.
         self.asked = set()  # The blocks that any call has named.
         self.pace = {}  # Those that are sent slowly, as a number of bytes and a pause.
@@ -76,16 +77,16 @@ class Archive(ThreadingHTTPServer):
     def handle_error(self, *_):
         pass  # The command hangs up on the reads that it no longer needs.
 
-    def list_servers(self, failed=(), draining=()):
+    def list_servers(self, failed=(), draining=(), refusing=()):
         states = {name: "failed" for name in failed} | {name: "draining" for name in draining}
         servers = [
             {
                 "name": name,
                 "rack": name[:-1],
-                "url": f"http://127.0.0.1:{self.server_port}/{name}",
+                "url": f"http://127.0.0.1:{1 if name in refusing else self.server_port}/{name}",
                 "state": states.get(name, "active"),
             }
-            for name in (f"r{rack}{letter}" for rack in range(self.racks) for letter in "ab")
+            for name in self.servers
         ]
         (self.folder / "servers.json").write_text(json.dumps(servers, indent=2))
         self.held = {key: block for key, block in self.held.items() if key[0] not in failed}
@@ -100,7 +101,7 @@ class Archive(ThreadingHTTPServer):
         for r, row in enumerate(grid):
             for c, block in enumerate(row):
                 rack = (first_rack + (r + c) % (spread or self.racks)) % self.racks
-                server = f"r{rack}{self.random.choice('ab')}"
+                server = f"r{rack}{self.random.choice(self.letters)}"
                 keys[r, c] = (server, f"{name}.r{r}c{c}")
                 self.held[keys[r, c]] = block
                 digest = hashlib.sha256(block).hexdigest()

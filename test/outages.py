@@ -1,0 +1,73 @@
+#!/usr/bin/env python3
+"""Expects an outage among 800 servers to cost little computing. An argument sets the number of
+observations."""
+
+import os
+import resource
+import string
+import subprocess
+import sys
+import time
+from pathlib import Path
+
+sys.dont_write_bytecode = True
+sys.path.insert(0, str(Path(__file__).resolve().parent.parent / "demo"))
+from toy_archive import Archive, Handler
+
+COUNT = int(sys.argv[1]) if len(sys.argv) > 1 else 1500
+
+
+class Timed(Handler):
+    """Notes how long the first upload came after the last HEAD."""
+
+    def parse_request(self):
+        if not super().parse_request():
+            return False
+        if self.command == "HEAD":
+            self.server.last_head = time.monotonic()
+        if self.command == "PUT" and self.server.delay is None:
+            self.server.delay = time.monotonic() - self.server.last_head
+        return True
+
+
+def large_archive(folder):
+    archive = Archive(folder, racks=20, letters=string.ascii_letters[:40])
+    archive.RequestHandlerClass, archive.delay = Timed, None
+    for number in range(COUNT):
+        archive.add(f"scan-{number}", rows=4, columns=4, size=16)
+    return archive
+
+
+def timed_run(archive, *flags):
+    """Returns the report, and the seconds that the run spent computing."""
+    before = resource.getrusage(resource.RUSAGE_CHILDREN).ru_utime
+    command = [os.environ["PROGRAM"], *archive.arguments(), *flags]
+    run = subprocess.run(command, capture_output=True, text=True, timeout=600)
+    assert run.returncode in (0, 1, 3), run.stderr[-2000:]
+    return run.stdout, resource.getrusage(resource.RUSAGE_CHILDREN).ru_utime - before
+
+
+def repairs_begin_soon_after_the_survey():
+    archive = large_archive("racks")
+    archive.list_servers(refusing=[name for name in archive.servers if int(name[1:-1]) % 5 == 0])
+    command = [os.environ["PROGRAM"], *archive.arguments()]
+    with subprocess.Popen(command, stdout=subprocess.DEVNULL, stderr=subprocess.DEVNULL) as run:
+        while archive.delay is None and run.poll() is None:
+            time.sleep(0.1)
+        run.kill()
+    print(f"four racks refuse: the first upload came after {archive.delay:.1f} s")
+    assert archive.delay < 2
+
+
+def a_run_that_reaches_no_server_is_like_a_dry_run():
+    archive = large_archive("all")
+    archive.list_servers(refusing=archive.servers)
+    dry_report, dry_time = timed_run(archive, "--dry-run")
+    report, seconds = timed_run(archive)
+    print(f"all refuse: it computed for {seconds:.1f} s, and a dry run for {dry_time:.1f} s")
+    assert report == dry_report and report.endswith(f" {COUNT} beyond repair\n")
+    assert seconds < 2 * dry_time + 1
+
+
+repairs_begin_soon_after_the_survey()
+a_run_that_reaches_no_server_is_like_a_dry_run()
