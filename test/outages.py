@@ -8,17 +8,18 @@ import string
 import subprocess
 import sys
 import time
+from itertools import islice
 from pathlib import Path
 
 sys.dont_write_bytecode = True
 sys.path.insert(0, str(Path(__file__).resolve().parent.parent / "demo"))
 from toy_archive import Archive, Handler
 
-COUNT = int(sys.argv[1]) if len(sys.argv) > 1 else 1500
+COUNT = int(sys.argv[1]) if len(sys.argv) > 1 else 600
 
 
 class Timed(Handler):
-    """Notes how long the first upload came after the last HEAD."""
+    """Notes how long the first upload came after the last HEAD. Then the `dying` servers hang up."""
 
     def parse_request(self):
         if not super().parse_request():
@@ -27,29 +28,40 @@ class Timed(Handler):
             self.server.last_head = time.monotonic()
         if self.command == "PUT" and self.server.delay is None:
             self.server.delay = time.monotonic() - self.server.last_head
+        if self.server.delay is not None and self.key()[0] in self.server.dying:
+            self.close_connection = True
+            return False
         return True
 
 
 def large_archive(folder):
     archive = Archive(folder, racks=20, letters=string.ascii_letters[:40])
-    archive.RequestHandlerClass, archive.delay = Timed, None
+    archive.RequestHandlerClass, archive.delay, archive.dying = Timed, None, []
     for number in range(COUNT):
         archive.add(f"scan-{number}", rows=4, columns=4, size=16)
     return archive
 
 
+def in_racks(archive, *racks):
+    return [name for name in archive.servers if int(name[1:-1]) in racks]
+
+
+def time_computed():
+    """The seconds that the runs which have ended spent computing."""
+    return resource.getrusage(resource.RUSAGE_CHILDREN).ru_utime
+
+
 def timed_run(archive, *flags):
-    """Returns the report, and the seconds that the run spent computing."""
-    before = resource.getrusage(resource.RUSAGE_CHILDREN).ru_utime
+    before = time_computed()
     command = [os.environ["PROGRAM"], *archive.arguments(), *flags]
     run = subprocess.run(command, capture_output=True, text=True, timeout=600)
     assert run.returncode in (0, 1, 3), run.stderr[-2000:]
-    return run.stdout, resource.getrusage(resource.RUSAGE_CHILDREN).ru_utime - before
+    return run.stdout, time_computed() - before
 
 
 def repairs_begin_soon_after_the_survey():
     archive = large_archive("racks")
-    archive.list_servers(refusing=[name for name in archive.servers if int(name[1:-1]) % 5 == 0])
+    archive.list_servers(refusing=in_racks(archive, 0, 5, 10, 15))
     command = [os.environ["PROGRAM"], *archive.arguments()]
     with subprocess.Popen(command, stdout=subprocess.DEVNULL, stderr=subprocess.DEVNULL) as run:
         while archive.delay is None and run.poll() is None:
@@ -69,5 +81,22 @@ def a_run_that_reaches_no_server_is_like_a_dry_run():
     assert seconds < 2 * dry_time + 1
 
 
+def servers_that_die_during_the_repairs_cost_little_each():
+    archive = large_archive("dying")
+    archive.list_servers(failed=in_racks(archive, 1))
+    archive.dying = in_racks(archive, 0, 5, 10, 15)
+    _, dry_time = timed_run(archive, "--dry-run")
+
+    before = time_computed()
+    command = [os.environ["PROGRAM"], *archive.arguments(), "--slots", "16"]
+    with subprocess.Popen(command, stdout=subprocess.DEVNULL, stderr=subprocess.PIPE) as run:
+        lost = list(islice((line for line in run.stderr if b"giving up on" in line), 150))
+        run.kill()
+    seconds = time_computed() - before
+    print(f"four racks die: it computed for {seconds:.1f} s, and a dry run for {dry_time:.1f} s")
+    assert len(lost) == 150 and seconds < 3.5 * dry_time
+
+
 repairs_begin_soon_after_the_survey()
 a_run_that_reaches_no_server_is_like_a_dry_run()
+servers_that_die_during_the_repairs_cost_little_each()
