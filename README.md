@@ -257,5 +257,6 @@ Every proof below relies on these jobs, which are only tested:
   simulated faults, and on two of 1,500 observations over real sockets.
 - 500 observations, 32 MiB blocks and a 32 by 32 grid, and a trickle in each call of a repair, over
   real sockets. So too draining three of 20 servers, and rebalancing a 12 by 12 grid.
+- That an outage among 800 servers costs little computing, before the repairs or during them.
 
 No proof says that a run ends, that it never panics, or that a stalled read holds nothing up.

@@ -20,7 +20,7 @@ pub shared port Board = Schedule {
   begin_removal,
   end_removal,
   count_upload,
-  lose_server,
+  lose_servers,
   observation,
   record,
 }
@@ -31,7 +31,7 @@ const changed = tasks.Notify.new()
 type Turn = job(Job) | all_done
 
 fn next_turn() -> Turn? {
-  for server in Health.down_servers() { Board.lose_server(server, Clock.now()) }
+  Board.lose_servers(Health.down_servers(), Clock.now())
   if Board.start_job() is some(job) { return :job(job) }
   if Board.is_idle() and Board.is_surveyed() { :all_done } else { none }
 }

@@ -374,6 +374,43 @@ test "an outage isn't reported like a loss" {
   })
 }
 
+test "servers that refuse, that have failed and that are listed many times are each reported" {
+  servers = "abc".char_list().flat_map(
+    rack => List.filled_by(23, at => "{rack}{at + 1}{if at == 1 { "=failed" } else { "" }}")
+  )
+  observations = [("crab", "a1 b1 / c1"), ("lyra", "a2 b2 / c2"), ("vela", "a3 b3 / c3")]
+  with_archive(servers.join(" "), observations, () => {
+    var vela = ""
+    for (block, rack) in [("r0c0", "a"), ("r0c1", "b"), ("r1c0", "c")] {
+      for number in 4..=23 {
+        manifest = Peers.add_copy("vela.{block}", "{rack}{number}", manifest_text("vela"))
+        write_file("catalog/vela.json", manifest)
+      }
+
+      findings = List.filled_by(21, at => "unreachable on {rack}{at + 3}")
+      vela.add("  {block} ({findings.join(", ")}) can't be rebuilt\n")
+    }
+
+    for server in servers { set_peer(server.cut('=').0, :down, optional: true) }
+    run = restripe("--timeout 1s {each("", "--dry-run")}")
+    expect run.exit_code == 3 and run.stdout == """
+      crab: beyond repair
+        r0c0 (unreachable on a1) can't be rebuilt
+        r0c1 (unreachable on b1) can't be rebuilt
+        r1c0 (unreachable on c1) can't be rebuilt
+        may be recovered if its unreachable or unreadable copies come back
+      lyra: beyond repair
+        r0c0 (gone on a2) can't be rebuilt
+        r0c1 (gone on b2) can't be rebuilt
+        r1c0 (gone on c2) can't be rebuilt
+      vela: beyond repair
+      {vela}  may be recovered if its unreachable or unreadable copies come back
+      0 fully protected, 0 merely readable, 3 beyond repair
+
+      """
+  })
+}
+
 test "an observation that's lost whatever comes back isn't said to be recoverable" {
   with_archive("a1=failed b1=failed c1=failed d1", [("vela", "a1 b1 c1 / d1 a1")], () => {
     set_peer("d1", :down)

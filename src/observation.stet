@@ -229,8 +229,8 @@ pub spec fn Observation.counts_on(self, server: ServerId) -> Bool {
 }
 
 // A server that has gone down no longer counts, even for the blocks that it was seen to have.
-pub fn Observation.lose_server(edit self, server: ServerId, now: Moment) {
-  claim not @counts_on(server)
+pub fn Observation.lose_servers(edit self, down: Set<ServerId>, now: Moment) {
+  claim every server in down { not @counts_on(server) }
   claim every other: ServerId {
     if @counts_on(other) { (old self).counts_on(other) }
   }
@@ -242,16 +242,19 @@ pub fn Observation.lose_server(edit self, server: ServerId, now: Moment) {
         if not block.was_found() { @blocks[other] == block }
       }
 
-      invariant every done in 0..cell { not @blocks[done].counts_on(server) }
+      invariant every done in 0..cell {
+        every server in down { not @blocks[done].counts_on(server) }
+      }
+
       invariant every other: ServerId {
         if @counts_on(other) { (old self).counts_on(other) }
       }
 
       invariant every left in @blocks[cell].copies.all {
-        if left.status == :sound and left.place.server == server { sound[at..].has(left) }
+        if left.status == :sound and down.has(left.place.server) { sound[at..].has(left) }
       }
 
-      if held.place.server == server { @note(cell, held, :unreachable, now) }
+      if down.has(held.place.server) { @note(cell, held, :unreachable, now) }
     }
   }
 }

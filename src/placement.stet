@@ -18,7 +18,10 @@ fn choices(observation: Observation, cell: Cell, open: [Place]) -> List<Place> {
 pub fn has_room(observation: Observation, cell: Cell, open: [Place]) -> Bool {
   claim result == any place in open { observation.suits(cell, place) }
 
-  not choices(observation, cell, open).is_empty()
+  // This is asked of every missing block whenever a server is lost, so it stops at the first.
+  taken = observation.taken_racks(cell)
+  copies = observation.blocks[cell].copies
+  open.any(place => not taken.has(place.rack) and copies.can_be_sent_to(place))
 }
 
 // Lower is better. Going back to its own server or rack leaves the spare racks for other blocks.

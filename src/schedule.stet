@@ -65,14 +65,17 @@ pub type Schedule {
       and every id, entry in old @entries { @entries[id].observation.follows(entry.observation) }
   }
 
-// `down` has the servers that the survey gave up on.
+// `down` has the servers that the survey gave up on, which the observations no longer count on.
 pub fn Schedule.new(
   take observations: List<Observation>,
   servers: Fleet,
   down: [ServerId] = [],
   rebalances: Bool = false,
 ) -> Schedule {
-  (open, scope) = (servers.active_places(), Scope { servers, rebalances })
+  claim every place in result.open { not down.has(place.server) }
+
+  scope = Scope { servers, rebalances, down: Set.of(down) }
+  open = servers.active_places().filter(place => not scope.down.has(place.server))
   var load = List.filled(servers.servers.size, 0), entries = List<Entry>()
   for observation in take observations {
     for block in observation.blocks {
@@ -86,7 +89,7 @@ pub fn Schedule.new(
     is_surveyed = observation.is_surveyed()
     loses_ties = observation.blocks.any(
       block => block.copies.all.any(
-        held => held.status.may_come_back() and not down.has(held.place.server)
+        held => held.status.may_come_back() and not scope.down.has(held.place.server)
       )
     )
     var entry = Entry {
@@ -176,13 +179,16 @@ fn Entry.find_ready(edit self, open: [Place], scope: Scope) {
 }
 
 // Every change to an observation goes through here, so that it's ranked again.
+fn Entry.change(edit self, open: [Place], scope: Scope, f: fn(edit Observation)) {
+  f(edit @observation)
+  @observation.recall_draining(scope.servers)
+  @danger = danger.assess(@observation.known_damage())
+  @is_surveyed = @observation.is_surveyed()
+  @find_ready(open, scope)
+}
+
 fn Schedule.change(edit self, id: Id, f: fn(edit Observation)) {
-  edit entry = @entries[id]
-  f(edit entry.observation)
-  entry.observation.recall_draining(@scope.servers)
-  entry.danger = danger.assess(entry.observation.known_damage())
-  entry.is_surveyed = entry.observation.is_surveyed()
-  entry.find_ready(@open, @scope)
+  @entries[id].change(@open, @scope, f)
 }
 
 fn Entry.goes_before(self, other: Entry) -> Bool {
@@ -419,18 +425,32 @@ pub fn Schedule.count_upload(edit self, server: ServerId, is_stored: Bool) {
   if failures >= max_failed_uploads { @close(server) }
 }
 
-pub fn Schedule.lose_server(edit self, server: ServerId, now: Moment) {
-  claim @scope.down.has(server)
-  claim if not (old @scope).down.has(server) {
-    (every place in @open { place.server != server })
-      and every entry in @entries { not entry.observation.counts_on(server) }
+fn Entry.lose_servers(edit self, open: [Place], scope: Scope, lost: Set<ServerId>, now: Moment) {
+  claim @observation.follows(old @observation)
+  claim every server in lost { not @observation.counts_on(server) }
+
+  @change(open, scope, observation => observation.lose_servers(lost, now))
+}
+
+// It takes one pass over the observations, however many of these servers are news.
+pub fn Schedule.lose_servers(edit self, down: [ServerId], now: Moment) {
+  claim every server in down { @scope.down.has(server) }
+  claim every server in down {
+    if not (old @scope).down.has(server) {
+      (every place in @open { place.server != server })
+        and every entry in @entries { not entry.observation.counts_on(server) }
+    }
   }
 
-  if not @scope.down.add(server) { return }
-  for edit entry in @entries { entry.chore = entry.next_chore(@open, @scope) }
-  @close(server)
-  for id in 0..@entries.size {
-    @change(id, observation => observation.lose_server(server, now))
+  lost = Set.of(down.filter(server => not @scope.down.has(server)))
+  prove every server in down { @scope.down.has(server) or lost.has(server) }
+  if lost.is_empty() { return }
+
+  @scope.down.add_all(lost)
+  @open.retain(place => not lost.has(place.server))
+  for edit entry in @entries { entry.lose_servers(@open, @scope, lost, now) }
+  prove every server in lost {
+    every entry in @entries { not entry.observation.counts_on(server) }
   }
 }
 

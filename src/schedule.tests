@@ -101,8 +101,7 @@ test "within an observation, a cluster of losses is repaired before a lone one" 
 
 test "blocks that are being sent count toward a server's load" {
   var schedule = schedule_of([("m87", "A1 b1 / c1"), ("vela", "A1 b1 / c1")])
-  schedule.lose_server(place("a1").server, now)
-  schedule.lose_server(place("a2").server, now)
+  schedule.lose_servers([place("a1").server, place("a2").server], now)
   expect schedule.reserve(0, 0, now) == place("d1")
   expect schedule.reserve(1, 0, now) == place("d2")
 }
@@ -155,13 +154,13 @@ test "a block that isn't answered for keeps its rack" {
 
 test "blocks that aren't answered for count toward a server's load" {
   var schedule = schedule_of([("m87", "A1 b1 / c1"), ("vela", "d1? b1 / c1")])
-  for name in ["a1", "a2"] { schedule.lose_server(place(name).server, now) }
+  schedule.lose_servers([place("a1").server, place("a2").server], now)
   expect schedule.reserve(0, 0, now) == place("d2")
 }
 
 test "an answer doesn't count if its server has been given up on meanwhile" {
   var schedule = schedule_of([("m87", "a1? b1 / c1")])
-  schedule.lose_server(place("a1").server, now)
+  schedule.lose_servers([place("a1").server], now)
   schedule.answer(0, 0, :sound)
   expect schedule.drain() == ["m87.r0c0"]
 }

@@ -123,11 +123,11 @@ pub fn run(
     }
   }
 
-  for server in Health.down_servers() {
-    for edit observation in observations { observation.lose_server(server, now) }
+  given_up = Set.of(Health.down_servers())
+  for edit observation in observations {
+    observation.lose_servers(given_up, now)
+    observation.recall_draining(servers)
   }
-
-  for edit observation in observations { observation.recall_draining(servers) }
 }
 
 // Asks the questions that `run` left open, and tells the board of each answer as it comes.
