@@ -1594,6 +1594,39 @@ test "a moved block whose old copy can't be removed isn't moved again, and nor i
   })
 }
 
+// ## What a dry run names
+
+// The report's lines about copies that should go.
+fn leaving(run: CommandResult) -> List<Text> {
+  run.stdout.lines().filter(line => line.contains(" should leave ")).map(line => Text(line.trim()))
+}
+
+test "a copy that only becomes spare once its neighbor has moved waits for the next run" {
+  with_archive("a1=read_only a2 b1 c1 d1", [("m87", "a1 a2 / c1")], () => {
+    add_copy("r0c0", "b1")
+    expect leaving(restripe("--rebalance --dry-run")) == ["r0c1 should leave a2"]
+    run = restripe("--rebalance --slots {each(1, 4)}")
+    expect run.exit_code == 0 and Peers.removals == ["m87.r0c1 a2"]
+    expect leaving(run) == ["r0c0 should leave b1, but that waits for the next run"]
+  })
+}
+
+test "a block isn't moved in place of the neighbor that was named" {
+  with_archive("a1 a2 b1 c1", [("m87", "a1 b1 b1 a1 / b1 a1 a1")], () => {
+    expect leaving(restripe("--rebalance --dry-run"))
+      == ["r0c2 should leave b1", "r0c3 should leave a1", "r1c2 should leave a1"]
+    run = restripe("--rebalance --slots {each(1, 4)}")
+    expect run.exit_code == 1 and Peers.removals == ["m87.r0c2 b1"]
+    expect leaving(run) == [
+      "r0c3 should leave a1, but no server on a free rack can take it",
+      "r1c1 should leave a1, but that waits for the next run",
+    ]
+
+    _ = restripe("--rebalance")
+    expect Peers.removals == ["m87.r0c2 b1", "m87.r1c1 a1"]
+  })
+}
+
 // ## DELETEs that arrive late
 
 type Cutoff = timed_out | dropped | proxied | killed
