@@ -2,6 +2,7 @@
 import codec
 import file_details
 import json
+import random
 import sha256
 import sim
 import tasks
@@ -1871,6 +1872,63 @@ test "a run does all the moves and removals that it can, and no others" (
       )
       outlook = if left == 0 { "safe to retire" } else { "{left.with_noun("copy", "copies")} left" }
       expect run.stdout.contains("draining {server}: {outlook}\n")
+    }
+  })
+}
+
+// Few of its blocks are lost, and many have two copies or share a rack.
+fn crowded_layout(seed: u64) -> Layout {
+  var rng = random.new(seed)
+  var layout = Layout {
+    roles: [:active; 8],
+    firsts: [Holding { host: :a1, fate: :kept }; 8],
+    seconds: [none; 8],
+  }
+
+  for at in 0..8 {
+    if rng.below(3) == 0 {
+      layout.roles[at] = if rng.below(4) == 0 { :draining } else { :read_only }
+    }
+
+    layout.firsts[at].host = Host.all[rng.below(6)]
+    if rng.below(6) == 0 { layout.firsts[at].fate = Fate.all[rng.below(4)] }
+    if rng.below(3) == 0 {
+      layout.seconds[at] = Holding { host: Host.all[rng.below(8)], fate: :kept }
+    }
+  }
+
+  layout
+}
+
+test "a run only removes the sound copies that its dry run named, and says truly what's left" {
+  set_time_limit(120s)
+  run_as_written()
+  seed = each(0..400)
+  layout = crowded_layout(u64(seed))
+  active = layout.hosts([:active])
+  flags = "--verify --rebalance --slots {seed % 4 + 1}"
+  with_layout(layout, () => {
+    var named = leaving(restripe("{flags} --dry-run"))
+    loop {
+      sound = intact_copies()
+      Peers.removals.clear()
+      left = leaving(restripe(flags))
+      for removal in Peers.removals {
+        (block, server) = (Text(removal[4..8]), Text(removal[9..]))
+        expect named.has("{block} should leave {server}") or not sound[block].has(server)
+      }
+
+      // The report names all that the next run would, and only puts off what that run can do.
+      named = leaving(restripe("{flags} --dry-run"))
+      expect left.map(line => Text(line.cut(',').0)) == named
+      for line in left.filter(it => not it.ends_with(", but that waits for the next run")) {
+        expect line.ends_with(", but no server on a free rack can take it")
+        block = line[..4]
+        expect not has_free_rack(block, active.filter(it => not intact_copies()[block].has(it)))
+      }
+
+      if not left.any(line => line.ends_with("next run")) { break }
+      expect not Peers.removals.is_empty()
     }
   })
 }
