@@ -27,6 +27,8 @@ None.
 13. With `--only`, no server is asked about a block of an observation that wasn't named, and its
     manifest isn't changed.
 14. A named observation is repaired and judged by the same rules as in a full run.
+15. If nothing has changed since a dry run, no call fails and no new damage is found, a run removes
+    only sound copies that the dry run named.
 
 ## Other rules
 - The most endangered observation has the most blocks whose loss would destroy data, and after that
@@ -80,6 +82,12 @@ None.
 - Blocks choose the copy to keep in reading order, and ignore a neighbor's copies that are about to
   be removed. If no copy is clear of all of its neighbors' listed ones, the first that's clear of
   their sound ones is kept. A block keeps to its choice for the run, unless it's moved.
+- A run stops keeping to what a dry run would name for an observation once one of its copies can't
+  be read, stored or removed, or if its survey was left unfinished. It stops for all of them once a
+  server is given up on, or closed to uploads, during the repairs.
+- A run's report names the copies that the next run would choose, but a copy whose removal failed
+  is still the one to go. One that has a place to go, or needs none, and wasn't tried "waits for
+  the next run". That alone doesn't change the exit code.
 - A copy on a read-only server never "should leave". If neither of two neighbors can leave their
   rack, the report names the later one that's on an active server.
 - Each copy's removal is tried once a run. A 404 or a 410 counts as a removal. None is tried on a

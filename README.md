@@ -146,6 +146,12 @@ a draining one. Then, where two neighbors still share a rack, the later is moved
 earlier can be. Nothing is removed from a read-only server. Try it with `--dry-run` first, which
 names each sound copy that should go.
 
+The real run removes no other sound copy, unless something has changed in between, a call fails or
+it finds new damage. Its moves can bring further work to light, which the report names:
+
+    vela: fully protected, 1 block moved, 1 copy removed
+      r0c0 should leave b1, but that waits for the next run
+
 ## Limits
 
 - **Placement is an estimate.** With few spare racks, a block can be left with none though all could
@@ -211,6 +217,9 @@ Every proof below relies on these jobs, which are only tested:
   on its way to it.
 - Copies are only removed from draining servers, or from active ones with `--rebalance`. Nothing is
   moved without a draining server or `--rebalance`.
+- While a run holds a list of named copies for an observation, it starts no removal of a sound copy
+  that isn't on it. That the list is the dry run's, and is held until something fails, is only
+  tested.
 - Recording a removal changes no other copy. The removed one is struck off exactly if it's gone and
   the block is sound elsewhere, unless this run uploaded it or an upload to it may still arrive.
 - Which copy is kept, which neighbor is moved, that all the work is done, and which calls count as
@@ -239,6 +248,9 @@ Every proof below relies on these jobs, which are only tested:
   of its listed copies was found to be gone, with its block found on another server, and no upload
   to it is recorded as unanswered. The report is told of any such manifest, but that it heeds this
   is only tested. So is listing a copy again when its block is lost after it was struck off.
+- Unless its manifest can't be saved, a copy that should leave is said to lack a rack exactly if it
+  has to be moved and no server that takes uploads suits it. It's only said that it "couldn't be
+  removed" if its removal was recorded as tried.
 - The choice among exit codes 0, 1, 3 and 5 follows the worst verdict, and then whether this run's
   observations have a copy left on a draining server.
 
@@ -252,7 +264,7 @@ Every proof below relies on these jobs, which are only tested:
   end, that a failed save stops only its own observation, and which URLs count as the same.
 - Which observations "may be recovered", against a slow model.
 - Draining and rebalancing against a slow model on random layouts, killed at each call, with
-  simulated faults, and with DELETEs that arrive late.
+  simulated faults, and with DELETEs that arrive late. Each run against its dry run, on 400 layouts.
 - `--only`, against a run on a catalog of just those manifests, on random layouts. So too with
   simulated faults, and on two of 1,500 observations over real sockets.
 - 500 observations, 32 MiB blocks and a 32 by 32 grid, and a trickle in each call of a repair, over

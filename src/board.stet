@@ -21,6 +21,7 @@ pub shared port Board = Schedule {
   end_removal,
   count_upload,
   lose_servers,
+  closed_servers,
   observation,
   record,
 }

@@ -7,7 +7,7 @@ import io
 import tasks
 import web { Http }
 import ./catalog { Loaded }
-import ./fleet { Fleet }
+import ./fleet { Fleet, ServerId }
 import ./health { Health }
 import ./messages { warn }
 import ./observation { Observation }
@@ -119,10 +119,11 @@ fn run(given: Options) -> Exit {
     fail Stop { exit: :cannot_start, message: "the catalog has no usable manifest" }
   }
 
+  var closed = Set<ServerId>()
   {
     survey.run(edit observations, servers, store, given.verify, can_finish_later: not given.dry_run)
     if not given.dry_run {
-      observations = repair.run(
+      (observations, closed) = repair.run(
         Archive {
           folder,
           servers,
@@ -147,7 +148,13 @@ fn run(given: Options) -> Exit {
 
   has_skipped = not skipped.is_empty()
   gap: Gap? = if has_skipped { :skipped } else if has_unnamed { :unnamed } else { none }
-  scope = Scope { servers, rebalances: given.rebalance, down: Set.of(Health.down_servers()) }
+  scope = Scope {
+    servers,
+    rebalances: given.rebalance,
+    down: Set.of(Health.down_servers()),
+    closed,
+  }
+
   text = report.format(observations, scope, is_repaired: not given.dry_run, gap: gap)
   io.write_stdout(text) catch e {
     fail Stop { exit: :incomplete, message: "the report was lost: {e}" }

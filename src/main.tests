@@ -1628,6 +1628,30 @@ test "a block isn't moved in place of the neighbor that was named" {
   })
 }
 
+test "a neighbor that wasn't named is moved if the one that was can't be stored" {
+  // Rack d suits r0c0, but has another neighbor of r0c1.
+  with_archive("a1 a2 c1 d1 e1", [("m87", "a1 a2 c1 / c1 d1")], () => {
+    expect leaving(restripe("--rebalance --dry-run")) == ["r0c1 should leave a2"]
+    Peers.full.add("e1")
+    expect restripe("--rebalance").exit_code == 0 and Peers.removals == ["m87.r0c0 a1"]
+  })
+}
+
+test "a copy that was named is kept if the other turns out to be damaged" {
+  with_spare("a1 b1 c1 d1", "a1!", () => {
+    expect leaving(restripe("--rebalance --dry-run")) == ["r0c0 should leave d1"]
+    expect restripe("--rebalance").exit_code == 0 and listed("r0c0") == "d1"
+  })
+}
+
+test "a move isn't said to wait for the next run if its only server was closed to uploads" {
+  with_many("a1=draining b1 c1 d1", 12, "a1 b1 / c1", () => {
+    Peers.full.add("d1")
+    expect leaving(restripe("--slots 1"))
+      == List.filled(12, Text("r0c0 should leave a1, but no server on a free rack can take it"))
+  })
+}
+
 // ## DELETEs that arrive late
 
 type Cutoff = timed_out | dropped | proxied | killed
@@ -1818,7 +1842,7 @@ fn with_layout(layout: Layout, scene: fn()) {
   })
 }
 
-test "a run does all the moves and removals that it can, and no others" (
+test "runs do all the moves and removals that they can, and no others" (
   layout: Layout,
   rebalances: Bool,
   slots: u8,
@@ -1827,7 +1851,10 @@ test "a run does all the moves and removals that it can, and no others" (
   (active, draining) = (layout.hosts([:active, :also_active]), layout.hosts([:draining]))
   with_layout(layout, () => {
     (verdict_before, copies_before) = (model_verdict(), intact_copies())
-    run = restripe("--verify --slots {slots % 4 + 1} {if rebalances { "--rebalance" } else { "" }}")
+    flags = "--verify --slots {slots % 4 + 1} {if rebalances { "--rebalance" } else { "" }}"
+    var run = restripe(flags)
+    while rebalances and run.stdout.contains("waits for the next run") { run = restripe(flags) }
+
     copies = intact_copies()
     expect model_verdict() >= verdict_before
     expect run.stdout.starts_with(
@@ -1911,7 +1938,7 @@ test "a run only removes the sound copies that its dry run named, and says truly
     var named = leaving(restripe("{flags} --dry-run"))
     loop {
       sound = intact_copies()
-      Peers.removals.clear()
+      (Peers.uploads, Peers.removals) = ([], [])
       left = leaving(restripe(flags))
       for removal in Peers.removals {
         (block, server) = (Text(removal[4..8]), Text(removal[9..]))
@@ -1928,7 +1955,7 @@ test "a run only removes the sound copies that its dry run named, and says truly
       }
 
       if not left.any(line => line.ends_with("next run")) { break }
-      expect not Peers.removals.is_empty()
+      expect Peers.uploads.size + Peers.removals.size > 0
     }
   })
 }

@@ -5,7 +5,7 @@ import ./blocks { Verified }
 import ./board { Board }
 import ./catalog
 import ./copies { BlockCopy, Status, call_lifetime }
-import ./fleet { Fleet, Place }
+import ./fleet { Fleet, Place, ServerId }
 import ./health { Health }
 import ./messages { progress, warn }
 import ./observation { Observation, is_free }
@@ -202,12 +202,13 @@ fn finish_survey(archive: Archive, changed: [Id], by_server: [List<Question>]) {
   for id in Set.of(asked) { _ = save(archive, id) }
 }
 
-// Takes the observations as the survey has left them so far, and returns them as the repairs do.
+// Takes the observations as the survey has left them so far, and returns them as the repairs do,
+// with the servers that were closed to uploads.
 pub fn run(
   archive: Archive,
   take observations: List<Observation>,
   slots: Int,
-) -> List<Observation> {
+) -> (List<Observation>, Set<ServerId>) {
   ids = List<Id>.filled_by(observations.size, id => id)
   changed = ids.filter(id => observations[id].is_changed)
   questions = survey.open_questions(observations, archive.servers)
@@ -217,6 +218,6 @@ pub fn run(
       () => tasks.each_index(slots, _ => run_slot(archive)),
       () => finish_survey(archive, changed, questions),
     )
-    ids.map(id => Board.observation(id))
+    (ids.map(id => Board.observation(id)), Board.closed_servers())
   }
 }

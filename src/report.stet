@@ -4,8 +4,9 @@ import ./danger
 import ./fleet { Fleet }
 import ./grid { Cell, Grid }
 import ./observation { Observation }
+import ./placement
 import ./retirement { Gap }
-import ./tidy { Scope, Tidier }
+import ./tidy { Leaver, Scope, Tidier }
 
 // From worst to best.
 pub table Verdict | words: Str {
@@ -64,12 +65,34 @@ fn describe_missing(observation: Observation, cell: Cell, servers: Fleet) -> Tex
   "{observation.grid.name_of(cell)} ({where})"
 }
 
-// Why a run left something undone. `needs_rack` says that a block had to be stored for it.
-table obstacle(is_repaired: Bool, is_unsavable: Bool, needs_rack: Bool) -> Str {
-  false | _     | _     => ""
-  true  | true  | _     => ", but its manifest can't be saved"
-  true  | false | true  => ", but no server on a free rack can take it"
-  true  | false | false => ", but it couldn't be removed"
+// Why a run left something undone. It's `put_off` if the run's dry run wouldn't have named it.
+table Obstacle | words: Str {
+  no_rack      | "no server on a free rack can take it"
+  not_removed  | "it couldn't be removed"
+  put_off      | "that waits for the next run"
+}
+
+fn obstacle_to(leaver: Leaver, tidier: Tidier) -> Obstacle {
+  // Racks are blamed exactly if a move has no server to go to, and a DELETE only if it was tried.
+  claim (result == :no_rack)
+    == (leaver.kept is none
+      and every place in tidier.open { not tidier.observation.suits(leaver.cell, place) })
+  claim if result == :not_removed { leaver.held.fate == :dismissed }
+
+  if leaver.kept is none {
+    if placement.has_room(tidier.observation, leaver.cell, tidier.open) {
+      :put_off
+    } else {
+      :no_rack
+    }
+  } else {
+    if leaver.held.fate == :dismissed { :not_removed } else { :put_off }
+  }
+}
+
+fn excuse(observation: Observation, is_repaired: Bool, obstacle: Obstacle) -> Text {
+  if not is_repaired { return "" }
+  ", but {if observation.is_unsavable { "its manifest can't be saved" } else { obstacle.words }}"
 }
 
 fn problems(tidier: Tidier, is_repaired: Bool) -> List<Text> {
@@ -83,7 +106,7 @@ fn problems(tidier: Tidier, is_repaired: Bool) -> List<Text> {
     needs = damage.needs(step).map(cell => grid.name_of(cell))
     order = if needs.is_empty() { "" } else { " after {needs.join(", ")}" }
     block = describe_missing(observation, step.cell, servers)
-    why = obstacle(is_repaired, observation.is_unsavable, needs_rack: true)
+    why = excuse(observation, is_repaired, :no_rack)
     lines.push("{block} can be rebuilt from {step.stripe.name()}{order}{why}")
   }
 
@@ -93,7 +116,7 @@ fn problems(tidier: Tidier, is_repaired: Bool) -> List<Text> {
 
   for leaver in tidier.leavers() {
     if leaver.held.status != :sound { continue }
-    why = obstacle(is_repaired, observation.is_unsavable, needs_rack: leaver.kept is none)
+    why = excuse(observation, is_repaired, obstacle_to(leaver, tidier))
     lines.push("{grid.name_of(leaver.cell)} should leave {servers.name_of(leaver.held.place)}{why}")
   }
 
@@ -145,12 +168,12 @@ pub fn format(
   order.sort_by(at => Int(verdicts[at]))
 
   servers = scope.servers
-  open = servers.active_places().filter(place => not scope.down.has(place.server))
+  open = scope.open()
   var text = ""
   for at in order {
     observation = observations[at]
     text.add("{observation.name}: {verdicts[at].words}{describe_work(observation)}\n")
-    for line in problems(Tidier { observation, scope, open }, is_repaired) {
+    for line in problems(Tidier { observation, scope, open, is_run_over: true }, is_repaired) {
       text.add("  {line}\n")
     }
   }

@@ -6,7 +6,7 @@ import ./fleet { Fleet, Place, ServerId }
 import ./grid { Cell, Stripe }
 import ./observation { Observation, is_free }
 import ./placement
-import ./tidy { Chore, Removal, Scope, Task, Tidier }
+import ./tidy { Chore, Named, Removal, Scope, Task, Tidier }
 
 const max_failed_uploads = 10
 
@@ -31,6 +31,9 @@ type Entry {
   // A live server failed the survey's call for one of its blocks. A bad disk may have any number of
   // those, so they don't get ahead of an observation that's just as endangered.
   loses_ties: Bool,
+  // What a dry run of --rebalance would have named. The run keeps to that until something goes
+  // wrong, when another copy may have to go instead.
+  named: Named? = none,
 }
   claim @danger == danger.assess(@observation.known_damage())
   claim @is_surveyed == @observation.is_surveyed()
@@ -75,7 +78,7 @@ pub fn Schedule.new(
   claim every place in result.open { not down.has(place.server) }
 
   scope = Scope { servers, rebalances, down: Set.of(down) }
-  open = servers.active_places().filter(place => not scope.down.has(place.server))
+  open = scope.open()
   var load = List.filled(servers.servers.size, 0), entries = List<Entry>()
   for observation in take observations {
     for block in observation.blocks {
@@ -101,6 +104,7 @@ pub fn Schedule.new(
       loses_ties,
     }
 
+    if rebalances and is_surveyed { entry.named = entry.tidier(open, scope).name_leavers() }
     entry.chore = entry.next_chore(open, scope)
     entries.push(entry)
   }
@@ -163,10 +167,14 @@ fn Entry.is_repairing(self) -> Bool {
   @in_progress.any(cell => not @tasks.has(cell))
 }
 
+fn Entry.tidier(self, open: [Place], scope: Scope) -> Tidier {
+  Tidier { observation: @observation, scope, open, named: @named }
+}
+
 // Moves and removals wait for their own observation's repairs, which need its copies and racks.
 fn Entry.next_chore(self, open: [Place], scope: Scope) -> Chore? {
   if @ready is not none or @is_repairing() { return none }
-  Tidier { observation: @observation, scope, open }.next_chore(@in_progress)
+  @tidier(open, scope).next_chore(@in_progress)
 }
 
 fn Entry.find_ready(edit self, open: [Place], scope: Scope) {
@@ -180,6 +188,10 @@ fn Entry.find_ready(edit self, open: [Place], scope: Scope) {
 
 // Every change to an observation goes through here, so that it's ranked again.
 fn Entry.change(edit self, open: [Place], scope: Scope, f: fn(edit Observation)) {
+  claim @chore == @next_chore(open, scope)
+  claim @ready == ready_block(@observation, @in_progress, open)
+  claim if @ready is none and @in_progress.is_empty() { is_finished(@observation, open) }
+
   f(edit @observation)
   @observation.recall_draining(scope.servers)
   @danger = danger.assess(@observation.known_damage())
@@ -189,6 +201,11 @@ fn Entry.change(edit self, open: [Place], scope: Scope, f: fn(edit Observation))
 
 fn Schedule.change(edit self, id: Id, f: fn(edit Observation)) {
   @entries[id].change(@open, @scope, f)
+}
+
+// A call has failed or found damage, which no dry run could have foreseen.
+fn Schedule.forget_named(edit self, id: Id) {
+  if @entries[id].named.take() is not none { @entries[id].find_ready(@open, @scope) }
 }
 
 fn Entry.goes_before(self, other: Entry) -> Bool {
@@ -312,6 +329,7 @@ pub fn Schedule.is_surveyed(self) -> Bool {
 }
 
 pub fn Schedule.note(edit self, id: Id, cell: Cell, seen: BlockCopy, status: Status, now: Moment) {
+  if status != :sound { @forget_named(id) }
   @change(id, observation => observation.note(cell, seen, status, now))
 }
 
@@ -362,8 +380,7 @@ pub fn Schedule.reserve(edit self, id: Id, cell: Cell, now: Moment) -> Place? {
 
   // A repair leaves no rack to a move.
   is_move = @entries[id].tasks.get(cell) is some(:move)
-  tidier = Tidier { observation: @entries[id].observation, scope: @scope, open: @open }
-  movers = if is_move { tidier.movers() } else { [] }
+  movers = if is_move { @entries[id].tidier(@open, @scope).movers() } else { [] }
   place = try placement.propose(@entries[id].observation, cell, @open, @load, movers)
   @change(id, observation => {
     if not observation.reserve(cell, place, now, is_move) { panic("a taken rack was proposed") }
@@ -402,13 +419,18 @@ pub fn Schedule.end_removal(
   was_counted =
     @entries[id].observation.blocks[cell].copies.sound().any(held => held.place == place)
   if is_gone and was_counted { @load[place.server] -= 1 }
+  if not is_gone { @forget_named(id) }
   @change(id, observation => observation.end_removal(cell, place, is_gone, now))
 }
 
 fn Schedule.close(edit self, server: ServerId) {
   if not @open.any(place => place.server == server) { return }
   @open.retain(place => place.server != server)
-  for edit entry in @entries { entry.find_ready(@open, @scope) }
+  @scope.closed.add(server)
+  for edit entry in @entries {
+    entry.named = none
+    entry.find_ready(@open, @scope)
+  }
 }
 
 // A server that keeps failing uploads, as a full one does, is offered no more.
@@ -429,6 +451,7 @@ fn Entry.lose_servers(edit self, open: [Place], scope: Scope, lost: Set<ServerId
   claim @observation.follows(old @observation)
   claim every server in lost { not @observation.counts_on(server) }
 
+  @named = none
   @change(open, scope, observation => observation.lose_servers(lost, now))
 }
 
@@ -459,5 +482,7 @@ pub fn Schedule.observation(self, id: Id) -> Observation {
 
   @entries[id].observation
 }
+
+pub fn Schedule.closed_servers(self) -> Set<ServerId> { @scope.closed }
 
 pub fn Schedule.record(self, id: Id, cell: Cell) -> Record { @entries[id].observation.record(cell) }

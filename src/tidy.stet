@@ -5,8 +5,13 @@ import ./grid { Cell }
 import ./observation { Observation }
 import ./placement
 
-// `down` has the servers that have been given up on.
-pub data Scope { servers: Fleet, rebalances: Bool = false, down: Set<ServerId> = Set() }
+// `down` has the servers that have been given up on, and `closed` those that kept failing uploads.
+pub data Scope {
+  servers: Fleet,
+  rebalances: Bool = false,
+  down: Set<ServerId> = Set(),
+  closed: Set<ServerId> = Set(),
+}
 
 // Removes the block's copy at `place`, and relies on `kept` instead.
 pub data Removal { place: Place, kept: BlockCopy }
@@ -19,8 +24,24 @@ pub data Chore { cell: Cell, task: Task }
 // A listed copy that should go. If no copy can be `kept` in its place, the block has to be moved.
 pub data Leaver { cell: Cell, held: BlockCopy, kept: BlockCopy? }
 
-// `open` has the servers that take blocks.
-pub data Tidier { observation: read Observation, scope: read Scope, open: [Place] }
+// The sound copies that a dry run names, and which of them are to go without a move.
+pub type Named { all: CopySet, spare: CopySet }
+
+pub data Tidier {
+  observation: read Observation,
+  scope: read Scope,
+  // The servers that take blocks.
+  open: [Place],
+  // If it's given, no other sound copy goes.
+  named: read Named? = none,
+  // The run has ended, so its choices no longer stand, and these are the next run's.
+  is_run_over: Bool = false,
+}
+
+pub fn Scope.open(self) -> List<Place> {
+  @servers.active_places()
+    .filter(place => not @down.has(place.server) and not @closed.has(place.server))
+}
 
 fn Scope.is_draining(self, place: Place) -> Bool { @servers.state_of(place) == :draining }
 
@@ -45,6 +66,22 @@ fn Tidier.beside(self, cell: Cell, going: CopySet) -> List<BlockCopy> {
   )
 }
 
+fn Tidier.may_go(self, leaver: Leaver) -> Bool {
+  named = @named else return true
+  leaver.held.status != :sound or named.all.has(leaver.key())
+}
+
+// Lower is better to keep. A choice stands for the run, unless the block is moved.
+fn Tidier.standing(self, cell: Cell, held: BlockCopy) -> Int {
+  if @is_run_over {
+    return if held.fate == :dismissed { 1 } else { 0 }
+  }
+
+  if held.was_sent { return 0 }
+  if held.fate == :kept { return 1 }
+  if @named is some(named) and named.spare.has((cell, held.place.server)) { 3 } else { 2 }
+}
+
 // The copy that stays when the block's others go.
 fn Tidier.keeper(self, cell: Cell, going: CopySet) -> BlockCopy? {
   copies = @observation.blocks[cell].copies
@@ -52,12 +89,11 @@ fn Tidier.keeper(self, cell: Cell, going: CopySet) -> BlockCopy? {
     copies.all.filter(held => copies.can_keep(held.place) and not @scope.is_draining(held.place))
   if candidates.size < 2 { return candidates.first() }
 
-  // A choice stands for the run, unless the block is moved.
   beside = @beside(cell, going)
   candidates.min_by(held => {
     on_rack = beside.filter(other => other.place.rack == held.place.rack)
     shares_rack = on_rack.any(other => other.status == :sound)
-    (not held.was_sent, held.fate != :kept, shares_rack, not on_rack.is_empty())
+    (@standing(cell, held), shares_rack, not on_rack.is_empty())
   })
 }
 
@@ -66,6 +102,12 @@ fn Tidier.surplus(self) -> List<Leaver> {
   claim every leaver in result {
     state = @scope.servers.servers.get(leaver.held.place.server)?.state
     state == :draining or (state == :active and @scope.rebalances)
+  }
+
+  claim every leaver in result {
+    @may_go(leaver)
+      and @observation.blocks.get(leaver.cell) is some(block)
+      and block.copies.all.has(leaver.held)
   }
 
   var leavers = List<Leaver>(), going = CopySet()
@@ -77,6 +119,7 @@ fn Tidier.surplus(self) -> List<Leaver> {
       is_spare = kept is some(other) and other.place != held.place
       if @scope.is_draining(held.place) or (is_spare and @scope.may_remove_from(held.place)) {
         leaver = Leaver { cell, held, kept }
+        if not @may_go(leaver) { continue }
         if @removal_of(leaver) is not none { going.add(leaver.key()) }
         leavers.push(leaver)
       }
@@ -144,6 +187,7 @@ fn Tidier.crowded(self, surplus: [Leaver]) -> List<Leaver> {
       if pair.any(leaver => settled.has(leaver.key())) { continue }
       chosen = pair.first_where(
         leaver => @scope.servers.state_of(leaver.held.place) == :active
+          and @may_go(leaver)
           and (with_room.has(leaver.cell) or not needs_room)
       ) else continue
       settled.add(chosen.key())
@@ -160,6 +204,11 @@ fn Tidier.crowded(self, surplus: [Leaver]) -> List<Leaver> {
 pub fn Tidier.leavers(self) -> List<Leaver> {
   surplus = @surplus()
   (surplus + @crowded(surplus)).sorted_by(leaver => leaver.cell)
+}
+
+pub fn Tidier.name_leavers(self) -> Named {
+  sound = @leavers().filter(leaver => leaver.held.status == :sound)
+  Named { all: set_of(sound), spare: set_of(sound.filter(leaver => leaver.kept is not none)) }
 }
 
 // The blocks that were found, but have to be stored somewhere else.
@@ -199,6 +248,12 @@ pub fn Tidier.next_chore(self, busy: Set<Cell>) -> Chore? {
   claim if result is some(chore) and chore.task is :remove(removal) {
     state = @scope.servers.servers.get(removal.place.server)?.state
     state == :draining or (state == :active and @scope.rebalances)
+  }
+
+  // If copies were named, one that's removed is among them, or wasn't found to be sound.
+  claim if result is some(chore) and chore.task is :remove(removal) and @named is some(named) {
+    named.all.has((chore.cell, removal.place.server))
+      or not @observation.blocks[chore.cell].copies.was_found_at(removal.place)
   }
 
   // Nothing is moved without a draining server or --rebalance.
