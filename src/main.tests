@@ -266,6 +266,17 @@ test "the other direction is used even if a block of it has to be rebuilt first"
   })
 }
 
+const eight_racks = "a1 b1 c1 d1 e1 f1 g1 h1"
+
+test "the other direction is used even if it first met a damaged block" {
+  (delay, slots) = (each(16s, 1h), each(1, 4))
+  with_archive(eight_racks, [("m87", "A1 b1! c1 / d1 e1 f1 / g1 h1")], () => {
+    Peers.read_delays["m87.r1c0"] = delay
+    expect 3s <= timed_repair("--slots {slots}") < 4s
+    expect Peers.uploads.sorted() == ["m87.r0c0 a1", "m87.r0c1 b1"]
+  })
+}
+
 test "a stripe's blocks are read at once, and so are as many stripes as there are slots" {
   (slots, rounds) = each((1, 4), (2, 2), (4, 1))
   names = ["m1", "m2", "m3", "m4"]

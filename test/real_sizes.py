@@ -110,6 +110,17 @@ def a_trickle_is_a_stall():
     repair(archive, "--stall", "500ms")
 
 
+def a_trickle_gives_way_to_a_row_that_met_damage():
+    archive = Archive("damage", racks=5)
+    keys = archive.add("vela", rows=2, columns=2, size=64)
+    del archive.held[keys[0, 0]]
+    archive.held[keys[0, 1]] = bytes(64)
+    archive.pace[keys[1, 0]] = (1, 1)  # This would take a minute.
+    start = time.monotonic()
+    repair(archive, "--stall", "500ms", "--slots", "1")
+    assert time.monotonic() - start < 20
+
+
 def a_trickle_in_the_survey_is_given_up_on():
     archive = Archive("survey", racks=3)
     keys = archive.add("m87", rows=1, columns=1, size=1 << 20)
@@ -144,6 +155,7 @@ a_crowded_grid_is_rebalanced()
 large_blocks()
 wide_grid_with_a_long_chain()
 a_trickle_is_a_stall()
+a_trickle_gives_way_to_a_row_that_met_damage()
 a_trickle_in_the_survey_is_given_up_on()
 a_steady_read_may_outlast_the_timeout()
 small_pieces_add_up_to_progress()
