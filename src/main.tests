@@ -277,6 +277,85 @@ test "the other direction is used even if it first met a damaged block" {
   })
 }
 
+// All but `gone` look sound until they're read. One that's `doubled` has a second, sound copy.
+type Source = sound | also_sound | gone | damaged | unreadable | doubled
+
+// The blocks that rows and columns can bring back, without reading or rebuilding the stalled one.
+fn model_without(stalled: Int, lost: [Int]) -> List<Int> {
+  var left = lost + [stalled]
+  for _ in lost {
+    for stripe in [[0, 1, 2], [3, 4, 5], [0, 3, 6], [1, 4, 7]] {
+      if left.filter(cell => stripe.has(cell)) is [only] and only != stalled {
+        left.retain(cell => cell != only)
+      }
+    }
+  }
+
+  lost.filter(cell => not left.has(cell))
+}
+
+test "whatever else a repair meets, it doesn't wait for a stalled read that it can do without" (
+  sources: [Source; 8],
+  stalled_at: u8,
+  has_one_slot: Bool,
+) {
+  set_time_limit(120s)
+  (stalled, cells) = (Int(stalled_at % 8), List.filled_by(8, cell => cell))
+  fates = cells.map(cell => if cell == stalled { Source.sound } else { sources[cell] })
+  words = cells.map(cell => {
+    server = eight_racks[3 * cell..3 * cell + 2]
+    match fates[cell] {
+      :gone => server.upper_ascii()
+      :damaged | :doubled => "{server}!"
+      :sound | :also_sound | :unreadable => Text(server)
+    }
+  })
+
+  lost = cells.filter(cell => fates[cell] is :gone | :damaged | :unreadable)
+  expected = model_without(stalled, lost)
+  picture = "{words[..3].join(" ")} / {words[3..6].join(" ")} / {words[6..].join(" ")}"
+  with_archive("{eight_racks} z1=read_only", [("m87", picture)], () => {
+    for cell, block in model_blocks {
+      if cell == stalled { Peers.read_delays["m87.{block}"] = 1h }
+      if fates[cell] == :unreadable { Peers.on_bad_sectors.add("m87.{block}") }
+      if fates[cell] == :doubled { add_copy(block, "z1") }
+    }
+
+    // A repair that has no other way keeps its slot.
+    slots = if has_one_slot and expected == lost { 1 } else { 8 }
+    process = start_command("catalog --servers servers.json --stall 5s --slots {slots}")
+    wait(6s)
+    for cell in expected {
+      if fates[cell] == :gone { expect has_uploaded("m87.{model_blocks[cell]}") }
+    }
+
+    _ = process.wait_for_exit(10m)
+  })
+}
+
+test "the other direction is used once the answer that it needs has come" {
+  with_bad_disk(24, [("z-crab", "D1 a1 / c1")], () => {
+    // The repairs begin after 98 s, and a1 gets to z-crab after 116 s. The column fails after 158
+    // s.
+    Peers.failed_look = FakeResponse { status: 403, delay_ms: 18_000 }
+    Peers.read_delays["z-crab.r1c0"] = 1h
+    process = start_command("catalog --servers servers.json --timeout 20s")
+    wait(110s)
+    expect Peers.reads.has("z-crab.r1c0") and not has_uploaded("z-crab.r0c0")
+    wait(10s)
+    expect has_uploaded("z-crab.r0c0") and process.wait_for_exit(10m) is not none
+  })
+}
+
+test "a move whose own read stalls is worked out, even if its row and column both met damage" {
+  with_archive("{eight_racks} z1=draining", [("m87", "z1 b1! c1 / d1! e1 f1 / g1 h1")], () => {
+    Peers.read_delays["m87.r0c0"] = 1h
+    process = start_command("catalog --servers servers.json --slots {each(1, 4)}")
+    wait(4s)
+    expect has_uploaded("m87.r0c0") and process.wait_for_exit(10m) == 0
+  })
+}
+
 test "a stripe's blocks are read at once, and so are as many stripes as there are slots" {
   (slots, rounds) = each((1, 4), (2, 2), (4, 1))
   names = ["m1", "m2", "m3", "m4"]
