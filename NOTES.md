@@ -9,7 +9,7 @@ None.
    all that's known by then.
 3. No block is placed on a rack that holds another block of its row or column, or that might,
    such as after an upload that got no answer or a run that was killed.
-4. A stalled read doesn't hold up a repair that can be done in the other direction.
+4. A stalled read never holds up a repair that can be done in the other direction.
 5. The catalog never forgets where a block may be, until that block is safe somewhere else.
 6. The report never calls an observation safer than it was found to be, and every block that can be
    rebuilt from a row or a column, and has a rack to go to, is rebuilt if its manifest can be
@@ -40,6 +40,10 @@ None.
   column parities as one row.
 - A read that brings less than 64 KiB within `--timeout` fails, even if there's no other way to get
   the data. The copy is kept, so a run with a longer `--timeout` can still use it.
+- While a read is stalled, its job looks for another way every `--stall`, by all that's known by
+  then. So a direction that met damage is tried again, with that block worked out in memory or read
+  from another copy. A stalled block isn't itself worked out, or read from a second copy. A job
+  that has no other way keeps its slot while it waits.
 - "Merely readable" means that all the data can be read or worked out, but a block is missing, a
   stripe's parity is wrong, or two blocks of a row or column came sharing a rack.
 - "Beyond repair" means that some data can't be worked out from the servers that answered.

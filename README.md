@@ -260,7 +260,9 @@ Every proof below relies on these jobs, which are only tested:
   data is only called lost if solving all the XOR equations together couldn't work it out.
 - Stalls, retries, dead and full servers, racing slots, kills, power cuts and the report's text, by
   running the whole command against simulated servers that check every upload's contents and rack.
-- The same way, how soon repairs begin beside a bad disk, that every block is asked about in the
+- That no repair waits for a stalled read that it can do without, against a slow model on random
+  grids with hidden damage.
+- With simulated servers too, how soon repairs begin beside a bad disk, that every block is asked about in the
   end, that a failed save stops only its own observation, and which URLs count as the same.
 - Which observations "may be recovered", against a slow model.
 - Draining and rebalancing against a slow model on random layouts, killed at each call, with

@@ -333,6 +333,32 @@ test "whatever else a repair meets, it doesn't wait for a stalled read that it c
   })
 }
 
+test "a stalled direction isn't begun again, and gives way once its missing block is stored" {
+  with_archive(eight_racks, [("m87", "A1 b1! c1 / d1 e1 f1 / g1 h1")], () => {
+    // Only the first read of r1c1, for r0c1's own repair, gets an answer.
+    Peers.read_delays["m87.r1c0"] = 1h
+    Peers.read_delays["m87.r1c1"] = 20s
+    process = start_command("catalog --servers servers.json")
+    wait(1s)
+    Peers.read_delays["m87.r1c1"] = 1h
+    expect process.wait_for_exit(23s) == 0
+
+    // Each of the two repairs has read both, in one direction or the other.
+    for block in ["m87.r1c0", "m87.r1c1"] { expect Peers.reads.count(name => name == block) == 2 }
+  })
+}
+
+test "slots can race to work around stalls and damage" {
+  set_time_limit(120s)
+  sim.set_max_delay(50ms)
+  with_archive(eight_racks, [("m87", "A1 b1! c1 / d1 e1! f1 / g1 h1")], () => {
+    Peers.read_delays["m87.r2c0"] = 1h
+    start = Clock.monotonic()
+    expect simulate(only: [], () => restripe()).exit_code == 0 and is_whole("m87")
+    expect Clock.monotonic() - start < 20s
+  })
+}
+
 test "the other direction is used once the answer that it needs has come" {
   with_bad_disk(24, [("z-crab", "D1 a1 / c1")], () => {
     // The repairs begin after 98 s, and a1 gets to z-crab after 116 s. The column fails after 158
@@ -351,7 +377,9 @@ test "a move whose own read stalls is worked out, even if its row and column bot
   with_archive("{eight_racks} z1=draining", [("m87", "z1 b1! c1 / d1! e1 f1 / g1 h1")], () => {
     Peers.read_delays["m87.r0c0"] = 1h
     process = start_command("catalog --servers servers.json --slots {each(1, 4)}")
-    wait(4s)
+    wait(1s)
+    Peers.read_delays.clear()  // Its new copy has to be read back.
+    wait(3s)
     expect has_uploaded("m87.r0c0") and process.wait_for_exit(10m) == 0
   })
 }

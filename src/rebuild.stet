@@ -3,6 +3,7 @@ import tasks
 import ./blocks { Verified }
 import ./board { Board }
 import ./damage { Damage, Recipe, Step }
+import ./fleet { ServerId }
 import ./grid { Cell }
 import ./health { Health }
 import ./schedule { Job }
@@ -13,8 +14,18 @@ import ./survey
 // won't be offered again.
 data DeadEnd {}
 
-// What the directions of one job share. `blocked` is woken when a read stalls or a direction fails.
-data Attempt { store: read Storage, job: read Job, stall: Duration, blocked: tasks.Notify }
+// One try at a job's block. `blocked` is woken when it fails, and every `stall` while a read of it
+// is stalled.
+data Attempt {
+  store: read Storage,
+  job: read Job,
+  stall: Duration,
+  blocked: tasks.Notify,
+  failed: tasks.Notify,
+}
+
+// A copy that a recipe reads. One that this run has sent isn't the one that it replaced.
+data Source { cell: Cell, server: ServerId, was_sent: Bool }
 
 // A read that stalls carries on, since the other direction may be no better. If it's still stalled
 // when it's canceled, it might never have come, so the next run has to read that copy.
@@ -74,61 +85,98 @@ fn Attempt.follow(self, recipe: Recipe) -> Verified {
   @take_step(recipe.last, unlocked)
 }
 
-// The first direction to finish cancels the other.
-fn Attempt.race(self, direction: fn() -> Verified fails DeadEnd | Trouble) -> Verified? {
-  block = direction() catch DeadEnd(_) {
-    @blocked.wake_all()
-    return none
-  }
-
-  tasks.cancel_siblings()
-  block
+fn sources_of(job: Job, recipe: Recipe) -> List<Source> {
+  (recipe.unlocking + [recipe.last])
+    .flat_map(step => job.observation.grid.cells_of(step.stripe))
+    .filter_map(cell => {
+      held = try job.observation.blocks[cell].copies.sound().first()
+      Source { cell, server: held.place.server, was_sent: held.was_sent }
+    })
 }
 
 // How many of a recipe's reads are likely to stall, and how many there are in all.
 fn cost(job: Job, recipe: Recipe) -> (Int, Int) {
-  sources = (recipe.unlocking + [recipe.last])
-    .flat_map(step => job.observation.grid.cells_of(step.stripe))
-    .filter_map(cell => job.observation.blocks[cell].copies.sound().first()?.place.server)
-  (sources.count(server => Health.condition(server) != :fine), sources.size)
+  sources = sources_of(job, recipe)
+  (sources.count(source => Health.condition(source.server) != :fine), sources.size)
+}
+
+// One for each direction that can work, the cheaper first.
+fn recipes(job: Job) -> List<Recipe> {
+  // A block that's being moved isn't missing, but no recipe may read it.
+  damage = job.observation.damage()
+  Damage { ..damage, missing: damage.missing.union(Set.of([job.cell])) }.recipes(job.cell)
+    .sorted_by(recipe => cost(job, recipe))
+}
+
+// The job, with all that any slot has found or stored since it began.
+fn up_to_date(job: Job) -> Job { Job { ..job, observation: Board.observation(job.id) } }
+
+// While this attempt is stalled, tries each recipe that there is by then, but for those `begun`.
+// One that fails isn't offered again, though its direction may be, with other sources.
+fn Attempt.work_around(self, failure: tasks.Watch, begun: [Set<Source>]) -> Verified?
+    fails Trouble {
+  while not failure.was_woken() and @blocked.wait() is :woke {
+    while not failure.was_woken() and not tasks.is_canceled() {
+      job = up_to_date(@job)
+      recipe = recipes(job).first_where(it => not begun.has(Set.of(sources_of(job, it)))) else break
+      if pursue(@store, job, @stall, recipe, begun) is some(block) { return block }
+    }
+  }
+
+  none
+}
+
+// Follows the recipe, or with none, reads the block itself. If that stalls, it races the other ways
+// to get the block. `earlier` has the sources of the attempts that this one is racing.
+fn pursue(
+  store: Storage,
+  job: Job,
+  stall: Duration,
+  recipe: Recipe?,
+  earlier: [Set<Source>] = [],
+) -> Verified? fails Trouble {
+  attempt = Attempt { store, job, stall, blocked: tasks.Notify.new(), failed: tasks.Notify.new() }
+  var begun = copy earlier
+  if recipe is some(chosen) { begun.push(Set.of(sources_of(job, chosen))) }
+
+  (other, own) = attempt.failed.watch(
+    failure => tasks.all(
+      () => win(try attempt.work_around(failure, begun)),
+      () => {
+        block = (if recipe is some(chosen) {
+          attempt.follow(chosen)
+        } else {
+          attempt.fetch(job.cell)
+        }) catch DeadEnd(_) {
+          attempt.failed.wake_all()
+          attempt.blocked.wake_all()
+          return none
+        }
+
+        win(block)
+      },
+    )
+  )
+  (take own) else other
+}
+
+// The first to get the block cancels the other.
+fn win(take block: Verified) -> Verified? {
+  tasks.cancel_siblings()
+  block
 }
 
 // Begins with the cheaper direction. Returns none if neither works.
 pub fn run(store: Storage, job: Job, stall: Duration) -> Verified? fails Trouble {
-  // A block that's being moved isn't missing, but no recipe may read it.
-  damage = job.observation.damage()
-  recipes = Damage { ..damage, missing: damage.missing.union(Set.of([job.cell])) }.recipes(job.cell)
-    .sorted_by(recipe => cost(job, recipe))
-  if recipes.is_empty() { return none }
+  first = try recipes(job).first()
+  if pursue(store, job, stall, first) is some(block) { return block }
 
-  attempt = Attempt { store, job, stall, blocked: tasks.Notify.new() }
-
-  // The watch begins before the first direction does, so the second can't miss its cue.
-  (second, first) = attempt.blocked.watch(
-    watch => tasks.all(
-      () => if recipes.size > 1 and watch.wait() is :woke {
-        attempt.race(() => attempt.follow(recipes[1]))
-      } else {
-        none
-      },
-      () => attempt.race(() => attempt.follow(recipes[0])),
-    )
-  )
-  (take first) else second
+  latest = up_to_date(job)
+  second = try recipes(latest).first_where(recipe => recipe.last.stripe != first.last.stripe)
+  pursue(store, latest, stall, second)
 }
 
 // Reads a block that's being moved, and rebuilds it as well if that stalls or fails.
 pub fn fetch_or_run(store: Storage, job: Job, stall: Duration) -> Verified? fails Trouble {
-  attempt = Attempt { store, job, stall, blocked: tasks.Notify.new() }
-  (rebuilt, fetched) = attempt.blocked.watch(
-    watch => tasks.all(
-      () => if watch.wait() is :woke {
-        attempt.race(() => run(store, job, stall) else fail DeadEnd {})
-      } else {
-        none
-      },
-      () => attempt.race(() => attempt.fetch(job.cell)),
-    )
-  )
-  (take fetched) else rebuilt
+  pursue(store, job, stall, recipe: none) else run(store, up_to_date(job), stall)
 }
