@@ -1253,6 +1253,32 @@ test "a server whose disk isn't mounted isn't safe to retire, unless it's marked
   })
 }
 
+test "a draining server that refuses connections has its copy left, even with a DELETE on its way" {
+  has_delete = each(false, true)
+  with_archive("a1=draining a2 b1=failed c1=failed d1=draining", [("vela", "a1 b1 / c1")], () => {
+    for server in ["a1", "a2"] { set_peer(server, :down, optional: true) }
+    if has_delete {
+      call =
+        `{"method": "delete", "block": "r0c0", "server": "a1", "until": "2099-01-01T00:00:00Z"}`
+      manifest = Peers.add_copy("vela.r0c0", "a2", manifest_text("vela"))
+      write_file("catalog/vela.json", "\{\"unanswered_calls\":[{call}],{manifest[1..]}")
+    }
+
+    run = restripe("--timeout 1s")
+    expect run.exit_code == 3 and run.stdout == """
+      vela: beyond repair
+        r0c0 (unreachable on a1{if has_delete { ", unreachable on a2" } else { "" }}) can't be rebuilt
+        r0c1 (gone on b1) can't be rebuilt
+        r1c0 (gone on c1) can't be rebuilt
+        may be recovered if its unreachable or unreadable copies come back
+      draining a1: 1 copy left
+      draining d1: safe to retire
+      0 fully protected, 0 merely readable, 1 beyond repair
+
+      """
+  })
+}
+
 type LostCopy = is_damaged | server_dies
 
 test "a copy that's gone from a draining server counts again if the one that was found is lost" {
@@ -2293,6 +2319,25 @@ test "a server isn't called safe to retire until every observation is named" {
 
     both = restripe("--only vela --only crab")
     expect both.exit_code == 0 and both.stdout.contains("\ndraining a1: safe to retire\n")
+  })
+}
+
+test "the exit code covers just those named, whatever a draining server holds of the others" {
+  observations = [("crab", "a1 b1 / c1"), ("vela", "b1 c1 / d1")]
+  with_archive("a1=draining b1=failed c1=failed d1=failed", observations, () => {
+    set_peer("a1", :down, optional: true)
+    expect restripe("--timeout 1s --only vela") == CommandResult {
+      exit_code: 3,
+      stdout: """
+        vela: beyond repair
+          r0c0 (gone on b1) can't be rebuilt
+          r0c1 (gone on c1) can't be rebuilt
+          r1c0 (gone on d1) can't be rebuilt
+        draining a1: unknown, since some observations weren't named
+        0 fully protected, 0 merely readable, 1 beyond repair
+
+        """,
+    }
   })
 }
 
