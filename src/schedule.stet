@@ -136,6 +136,7 @@ fn ready_block(observation: Observation, in_progress: Set<Cell>, open: [Place]) 
   if observation.is_unsavable { return none }
 
   (damage, known) = (observation.damage(), observation.known_damage())
+  prove every cell in known.missing { cell < observation.blocks.size }
   wanted = known.missing.filter(
     cell => not in_progress.has(cell) and placement.has_room(observation, cell, open)
   )
@@ -466,7 +467,6 @@ pub fn Schedule.lose_servers(edit self, down: [ServerId], now: Moment) {
   }
 
   lost = Set.of(down.filter(server => not @scope.down.has(server)))
-  prove every server in down { @scope.down.has(server) or lost.has(server) }
   if lost.is_empty() { return }
 
   @scope.down.add_all(lost)
