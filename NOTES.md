@@ -19,8 +19,8 @@ None.
 8. An observation with a stripe recorded as wrong is never called fully protected.
 9. No copy is deleted unless this run has read another in full and matched its checksum, on a server
    that isn't draining, and that one is kept and listed in the saved manifest.
-10. A server is never called safe to retire while it may hold a listed copy, or while it's listed for
-    a missing block.
+10. A server is never called safe to retire while it may hold a listed copy, or while it's listed
+    for a missing block.
 11. Moves and removals never worsen an observation's verdict, wherever the run is killed.
 12. A DELETE that got no answer, even in a run that was killed, never takes the copy that a later
     run chose to keep.

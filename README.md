@@ -81,8 +81,8 @@ those.
 
 An upload or a DELETE that got no answer may still arrive, so the manifest's `unanswered_calls`
 lists it, and runs heed it for an hour. The same goes for a DELETE that's answered with 202, whose
-copy is left until a later run finds it gone. That list is restripe's own, so leave it as it is.
-Older builds keep the list, but don't heed it.
+copy counts as left until a later run finds it gone or removes it. That list is restripe's own, so
+leave it as it is. Older builds keep the list, but don't heed it.
 
 When a repair finds that a row or a column doesn't XOR to its recorded checksums, the manifest gets
 a field such as `"wrong_stripes": ["row 0", "column 1"]`. Every later run reports those and repairs
@@ -134,8 +134,8 @@ A copy also counts as left if it's damaged and its block can't be rebuilt, if it
 answer, or for an hour if an upload to it may still arrive. If a manifest was skipped, a server with
 no copies left is `unknown, since a manifest was skipped`.
 
-A server whose disk isn't mounted answers 404, just as if its blocks were lost. So a copy that's gone
-counts as left, in a dry run too, until its block is found or stored on another server. **If a
+A server whose disk isn't mounted answers 404, just as if its blocks were lost. So a copy that's
+gone counts as left, in a dry run too, until its block is found or stored on another server. **If a
 server's blocks are truly lost, mark it `failed`.**
 
 ## Rebalancing
@@ -262,8 +262,9 @@ Every proof below relies on these jobs, which are only tested:
   running the whole command against simulated servers that check every upload's contents and rack.
 - That no repair waits for a stalled read that it can do without, against a slow model on random
   grids with hidden damage.
-- With simulated servers too, how soon repairs begin beside a bad disk, that every block is asked about in the
-  end, that a failed save stops only its own observation, and which URLs count as the same.
+- With simulated servers too, how soon repairs begin beside a bad disk, that every block is asked
+  about in the end, that a failed save stops only its own observation, and which URLs count as the
+  same.
 - Which observations "may be recovered", against a slow model.
 - Draining and rebalancing against a slow model on random layouts, killed at each call, with
   simulated faults, and with DELETEs that arrive late. Each run against its dry run, on 400 layouts.

@@ -14,8 +14,8 @@ import ./survey
 // won't be offered again.
 data DeadEnd {}
 
-// One try at a job's block. `blocked` is woken when it fails, and every `stall` while a read of it
-// is stalled.
+// One try at a job's block. `blocked` is woken every `stall` while a read of it is stalled, and
+// both keys are if it fails.
 data Attempt {
   store: read Storage,
   job: read Job,

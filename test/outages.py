@@ -19,7 +19,8 @@ COUNT = int(sys.argv[1]) if len(sys.argv) > 1 else 600
 
 
 class Timed(Handler):
-    """Notes how long the first upload came after the last HEAD. Then the `dying` servers hang up."""
+    """Notes how long the first upload came after the last HEAD. From then on, the `dying`
+    servers hang up."""
 
     def parse_request(self):
         if not super().parse_request():
