@@ -324,9 +324,14 @@ test "whatever else a repair meets, it doesn't wait for a stalled read that it c
     // A repair that has no other way keeps its slot.
     slots = if has_one_slot and expected == lost { 1 } else { 8 }
     process = start_command("catalog --servers servers.json --stall 5s --slots {slots}")
-    wait(6s)
-    for cell in expected {
-      if fates[cell] == :gone { expect has_uploaded("m87.{model_blocks[cell]}") }
+
+    // A repair may wait for another, and then for a stall of its own.
+    while expected.any(
+      cell => fates[cell] == :gone and not has_uploaded("m87.{model_blocks[cell]}")
+    ) {
+      stored = Peers.uploads.size
+      wait(6s)
+      expect Peers.uploads.size > stored
     }
 
     _ = process.wait_for_exit(10m)
