@@ -8,11 +8,12 @@ import sim
 import tasks
 import server/scenarios {
   Behavior, Checkpoint, main_host, remove_file, set_peer_behavior, CommandResult, FakeResponse,
-  PeerResponse, Peers, run_command, checkpoint, set_disk_fault, holds, read_file, set_peer,
-  start_command, wait, write_file,
+  PeerResponse, Peers, run_command, checkpoint, set_disk_fault, read_file, set_peer, start_command,
+  HostProcess, wait, write_file,
 }
 import ./damage { Damage }
-import ./pictures { drawn, model_left_over }
+import ./grid { Grid }
+import ./pictures { model_left_over }
 import ./world { Racks, servers_file }
 
 with scenarios, Peers = Racks {}
@@ -27,21 +28,72 @@ fn with_archive(servers: Str, observations: [(Str, Str)], scene: fn()) {
   scenarios.run(main, autostart: false, files: files.map(file => (file.0[..], file.1.bytes)), scene)
 }
 
-fn restripe(flags: Str = "") -> CommandResult {
-  run_command("catalog --servers servers.json {flags}")
+// The observations are m0, m1 and so on.
+fn with_many(servers: Str, count: Int, picture: Str, scene: fn()) {
+  names = List.filled_by(count, number => "m{number}")
+  with_archive(servers, names.map(name => (name[..], picture)), scene)
+}
+
+fn list_servers(servers: Str) { write_file("servers.json", servers_file(servers)) }
+
+const operands = "catalog --servers servers.json"
+
+fn restripe(flags: Str = "") -> CommandResult { run_command("{operands} {flags}") }
+
+fn start_restripe(flags: Str = "") -> HostProcess { start_command("{operands} {flags}") }
+
+fn timed_repair(flags: Str = "") -> Duration {
+  start = Clock.monotonic()
+  expect restripe(flags).exit_code == 0
+  Clock.monotonic() - start
 }
 
 fn manifest_text(name: Str = "m87") -> Text {
   read_file("catalog/{name}.json") else panic("the manifest is gone")
 }
 
+fn write_manifest(name: Str, text: Str) { write_file("catalog/{name}.json", text) }
+
+fn replace_in_manifest(from: Str, to: Str) {
+  write_manifest("m87", manifest_text().replace(from, to))
+}
+
+// `value` is JSON.
+fn add_field(name: Str, field: Str, value: Str) {
+  write_manifest(name, "\{\"{field}\":{value},{manifest_text(name)[1..]}")
+}
+
+// Gives a block one more copy. `word` is as in the pictures of `Racks.add`.
+fn add_copy(block: Str, word: Str, name: Str = "m87") {
+  write_manifest(name, Peers.add_copy("{name}.{block}", word, manifest_text(name)))
+}
+
 // The servers that m87's manifest lists for a block, as in "a1 d1".
 fn listed(block: Str) -> Text { Peers.listed("m87.{block}", manifest_text()).join(" ") }
 
-// Gives a block of m87 one more copy. `word` is as in the pictures of `Racks.add`.
-fn add_copy(block: Str, word: Str) {
-  write_file("catalog/m87.json", Peers.add_copy("m87.{block}", word, manifest_text()))
+fn is_whole(name: Str) -> Bool { Peers.holds_all_of(name, manifest_text(name)) }
+
+fn has_uploaded(block: Str) -> Bool { Peers.uploads.any(upload => upload.starts_with("{block} ")) }
+
+// Joins each block's word into a picture of a grid with this many columns of data.
+fn picture_of(words: [Text], columns: Int) -> Text {
+  words.chunks(columns + 1).map(row => row.join(" ")).join(" / ")
 }
+
+// What a server has of a block that's listed on it. A generated copy is sound half of the time.
+type Soundness = sound | also_sound | gone | damaged
+
+// The word for such a copy in a picture.
+fn Soundness.word(self, server: Str) -> Text {
+  match self {
+    :sound | :also_sound => server
+    :gone => server.upper_ascii()
+    :damaged => "{server}!"
+  }
+}
+
+// The blocks of a 2 by 2 grid, in reading order.
+const square_blocks: List<Text> = ["r0c0", "r0c1", "r0c2", "r1c0", "r1c1", "r1c2", "r2c0", "r2c1"]
 
 const whole = "a1 b1 c1 / b1 c1 a1 / c1 a1"
 
@@ -106,17 +158,15 @@ test "the exit code is that of the worst observation, wherever it comes" {
 
 test "a copy that's gone is struck off if the block is sound elsewhere, with no repair" {
   with_archive("a1 b1 c1 d1", [("m87", "a1 b1 / c1")], () => {
-    manifest = read_file("catalog/m87.json") else panic("the manifest is gone")
-    write_file("catalog/m87.json", manifest.replace(`"a1"}`, `"a1"},{"server":"d1"}`))
+    add_copy("r0c0", "D1")
     expect restripe().exit_code == 0 and Peers.uploads == []
-    expect not holds(read_file("catalog/m87.json"), `"d1"`) and is_whole("m87")
+    expect not manifest_text().contains(`"d1"`) and is_whole("m87")
   })
 }
 
 test "a block that's listed on no server is missing, and is rebuilt" {
   with_archive("a1 b1 c1", [("m87", "A1 b1 / c1")], () => {
-    manifest = read_file("catalog/m87.json") else panic("the manifest is gone")
-    write_file("catalog/m87.json", manifest.replace(`{"server":"a1"}`, ""))
+    replace_in_manifest(`{"server":"a1"}`, "")
     expect restripe("--dry-run").stdout.contains("r0c0 (on no server) can be rebuilt")
     expect restripe().exit_code == 0 and is_whole("m87")
   })
@@ -126,14 +176,14 @@ test "the servers are surveyed at once" {
   servers = "abcdefghijklmnopqrst".char_list().map(rack => "{rack}1")
   pictures = List.filled_by(40, number => {
     on = List.filled_by(8, cell => servers[(8 * number + cell) % 20])
-    ("m{number}", "{on[..3].join(" ")} / {on[3..6].join(" ")} / {on[6..].join(" ")}")
+    ("m{number}", picture_of(on, columns: 2))
   })
 
   with_archive(servers.join(" "), pictures.map(pair => (pair.0[..], pair.1[..])), () => {
     for server in servers { set_peer(server, :slow(200ms)) }
 
     // Each has 16 blocks, and is asked about four at a time.
-    expect 800ms <= timed_repair("") < 1.6s
+    expect 800ms <= timed_repair() < 1.6s
   })
 }
 
@@ -143,7 +193,7 @@ test "repairs unlock one another, and the next run finds the blocks where they w
   with_archive("a1=failed b1 c1 d1", [("m87", "A1 B1 c1 / b1 c1 A1 / c1 A1")], () => {
     expect restripe().exit_code == 0
     expect Peers.uploads.sorted() == ["m87.r0c0 d1", "m87.r0c1 b1", "m87.r1c2 d1", "m87.r2c1 d1"]
-    expect not holds(read_file("catalog/m87.json"), `"server": "a1"`)
+    expect not manifest_text().contains(`"server": "a1"`)
 
     run = restripe("--verify")
     expect run.exit_code == 0 and run.stderr == "" and Peers.uploads.size == 4
@@ -188,9 +238,9 @@ test "a block with no rack is left out, and still unlocks another" {
 
 test "a dry run changes nothing" {
   with_archive("a1 b1 c1", [("m87", "A1 b1! c1 / b1 c1 a1 / c1 a1")], () => {
-    before = read_file("catalog/m87.json")
+    before = manifest_text()
     expect restripe("--dry-run --verify").exit_code == 1
-    expect Peers.uploads == [] and read_file("catalog/m87.json") == before
+    expect Peers.uploads == [] and manifest_text() == before
   })
 }
 
@@ -198,12 +248,6 @@ test "a dry run changes nothing" {
 
 // The row of r0c0 is shorter than its column, so it's tried first.
 const tall = "A1 b1 / b1 c1 / c1 d1 / d1"
-
-fn timed_repair(flags: Str) -> Duration {
-  start = Clock.monotonic()
-  expect restripe(flags).exit_code == 0
-  Clock.monotonic() - start
-}
 
 test "a slow read that hasn't stalled is waited for" {
   with_archive("a1 b1 c1 d1", [("m87", tall)], () => {
@@ -218,10 +262,8 @@ const large_block = "x".repeat(256 << 10)
 // Makes m87's blocks large. It has to have one block of data, so that all three are the same.
 fn enlarge() {
   digest = codec.hex(sha256.sha256(Peers.originals["m87.r0c0"].bytes))
-  manifest = (read_file("catalog/m87.json") else panic("the manifest is gone"))
-    .replace(":8,", ":{large_block.size},")
-    .replace(digest, codec.hex(sha256.sha256(large_block)))
-  write_file("catalog/m87.json", manifest)
+  replace_in_manifest(":8,", ":{large_block.size},")
+  replace_in_manifest(digest, codec.hex(sha256.sha256(large_block)))
   Peers.originals["m87.r0c0"].bytes = copy large_block.bytes
   for key in Peers.held.keys() { Peers.held[key] = copy large_block.bytes }
 }
@@ -278,7 +320,14 @@ test "the other direction is used even if it first met a damaged block" {
 }
 
 // All but `gone` look sound until they're read. One that's `doubled` has a second, sound copy.
-type Source = sound | also_sound | gone | damaged | unreadable | doubled
+table Flaw      | first_copy: Soundness {
+  flawless      | :sound
+  also_flawless | :sound
+  gone          | :gone
+  damaged       | :damaged
+  unreadable    | :sound
+  doubled       | :damaged
+}
 
 // The blocks that rows and columns can bring back, without reading or rebuilding the stalled one.
 fn model_without(stalled: Int, lost: [Int]) -> List<Int> {
@@ -295,39 +344,31 @@ fn model_without(stalled: Int, lost: [Int]) -> List<Int> {
 }
 
 test "whatever else a repair meets, it doesn't wait for a stalled read that it can do without" (
-  sources: [Source; 8],
+  generated: [Flaw; 8],
   stalled_at: u8,
   has_one_slot: Bool,
 ) {
   set_time_limit(120s)
   (stalled, cells) = (Int(stalled_at % 8), List.filled_by(8, cell => cell))
-  fates = cells.map(cell => if cell == stalled { Source.sound } else { sources[cell] })
-  words = cells.map(cell => {
-    server = eight_racks[3 * cell..3 * cell + 2]
-    match fates[cell] {
-      :gone => server.upper_ascii()
-      :damaged | :doubled => "{server}!"
-      :sound | :also_sound | :unreadable => Text(server)
-    }
-  })
-
-  lost = cells.filter(cell => fates[cell] is :gone | :damaged | :unreadable)
+  flaws = cells.map(cell => if cell == stalled { Flaw.flawless } else { generated[cell] })
+  words = cells.map(cell => flaws[cell].first_copy.word(eight_racks[3 * cell..3 * cell + 2]))
+  lost = cells.filter(cell => flaws[cell] is :gone | :damaged | :unreadable)
   expected = model_without(stalled, lost)
-  picture = "{words[..3].join(" ")} / {words[3..6].join(" ")} / {words[6..].join(" ")}"
+  picture = picture_of(words, columns: 2)
   with_archive("{eight_racks} z1=read_only", [("m87", picture)], () => {
-    for cell, block in model_blocks {
+    for cell, block in square_blocks {
       if cell == stalled { Peers.read_delays["m87.{block}"] = 1h }
-      if fates[cell] == :unreadable { Peers.on_bad_sectors.add("m87.{block}") }
-      if fates[cell] == :doubled { add_copy(block, "z1") }
+      if flaws[cell] == :unreadable { Peers.on_bad_sectors.add("m87.{block}") }
+      if flaws[cell] == :doubled { add_copy(block, "z1") }
     }
 
     // A repair that has no other way keeps its slot.
     slots = if has_one_slot and expected == lost { 1 } else { 8 }
-    process = start_command("catalog --servers servers.json --stall 5s --slots {slots}")
+    process = start_restripe("--stall 5s --slots {slots}")
 
     // A repair may wait for another, and then for a stall of its own.
     while expected.any(
-      cell => fates[cell] == :gone and not has_uploaded("m87.{model_blocks[cell]}")
+      cell => flaws[cell] == :gone and not has_uploaded("m87.{square_blocks[cell]}")
     ) {
       stored = Peers.uploads.size
       wait(6s)
@@ -343,7 +384,7 @@ test "a stalled direction isn't begun again, and gives way once its missing bloc
     // Only the first read of r1c1, for r0c1's own repair, gets an answer.
     Peers.read_delays["m87.r1c0"] = 1h
     Peers.read_delays["m87.r1c1"] = 20s
-    process = start_command("catalog --servers servers.json")
+    process = start_restripe()
     wait(1s)
     Peers.read_delays["m87.r1c1"] = 1h
     expect process.wait_for_exit(23s) == 0
@@ -370,7 +411,7 @@ test "the other direction is used once the answer that it needs has come" {
     // s.
     Peers.failed_look = FakeResponse { status: 403, delay_ms: 18_000 }
     Peers.read_delays["z-crab.r1c0"] = 1h
-    process = start_command("catalog --servers servers.json --timeout 20s")
+    process = start_restripe("--timeout 20s")
     wait(110s)
     expect Peers.reads.has("z-crab.r1c0") and not has_uploaded("z-crab.r0c0")
     wait(10s)
@@ -381,7 +422,7 @@ test "the other direction is used once the answer that it needs has come" {
 test "a move whose own read stalls is worked out, even if its row and column both met damage" {
   with_archive("{eight_racks} z1=draining", [("m87", "z1 b1! c1 / d1! e1 f1 / g1 h1")], () => {
     Peers.read_delays["m87.r0c0"] = 1h
-    process = start_command("catalog --servers servers.json --slots {each(1, 4)}")
+    process = start_restripe("--slots {each(1, 4)}")
     wait(1s)
     Peers.read_delays.clear()  // Its new copy has to be read back.
     wait(3s)
@@ -410,11 +451,6 @@ test "a slot with nothing to do stays, and takes up a loss as soon as another sl
 }
 
 // ## Bad servers
-
-fn with_many(servers: Str, count: Int, picture: Str, scene: fn()) {
-  names = List.filled_by(count, number => "m{number}")
-  with_archive(servers, names.map(name => (name[..], picture)), scene)
-}
 
 test "a silent server is waited for once, and not for each of its blocks" {
   with_many("a1 b1 c1 d1", 20, "a1 b1 / c1", () => {
@@ -456,7 +492,7 @@ test "however a whole server fails, more blocks on it don't mean more waiting" {
 test "a server that's unavailable for less than the timeout keeps its other blocks" {
   with_many("a1 b1 c1 d1", 40, "a1 b1 / c1", () => {
     set_peer("a1", :status(503))
-    process = start_command("catalog --servers servers.json --timeout 10s")
+    process = start_restripe("--timeout 10s")
     wait(8s)
     set_peer("a1", :ok)
 
@@ -506,10 +542,7 @@ test "servers that refuse, that have failed and that are listed many times are e
   with_archive(servers.join(" "), observations, () => {
     var vela = ""
     for (block, rack) in [("r0c0", "a"), ("r0c1", "b"), ("r1c0", "c")] {
-      for number in 4..=23 {
-        manifest = Peers.add_copy("vela.{block}", "{rack}{number}", manifest_text("vela"))
-        write_file("catalog/vela.json", manifest)
-      }
+      for number in 4..=23 { add_copy(block, "{rack}{number}", "vela") }
 
       findings = List.filled_by(21, at => "unreachable on {rack}{at + 3}")
       vela.add("  {block} ({findings.join(", ")}) can't be rebuilt\n")
@@ -552,18 +585,13 @@ test "an observation that's lost whatever comes back isn't said to be recoverabl
   })
 }
 
-fn record_as_wrong(name: Str, stripe: Str) {
-  manifest = read_file("catalog/{name}.json") else panic("the manifest is gone")
-  write_file("catalog/{name}.json", "\{\"wrong_stripes\":[\"{stripe}\"],{manifest[1..]}")
-}
-
 test "a copy that comes back is no help if its stripe is recorded as wrong" {
   (stripe, hope) = each(
     ("column 0", "  may be recovered if its unreachable or unreadable copies come back\n"),
     ("row 0", ""),
   )
   with_archive("a1=failed b1 c1=failed", [("vela", "a1 b1 / c1")], () => {
-    record_as_wrong("vela", stripe)
+    add_field("vela", "wrong_stripes", "[\"{stripe}\"]")
     set_peer("b1", :down)
     for flags in ["", "--dry-run"] {
       run = restripe("--timeout 1s {flags}")
@@ -599,7 +627,7 @@ test "a server that dies during the run has its blocks rebuilt, in every observa
   with_archive("a1 b1 c1 d1", [("m87", "A1 b1 / c1"), ("vela", "a1 b1 / c1")], () => {
     Peers.read_delays["m87.r0c1"] = 2s
     Peers.read_delays["m87.r1c0"] = 2s
-    process = start_command("catalog --servers servers.json")
+    process = start_restripe()
     wait(1s)
     set_peer("b1", :down)
     expect process.wait_for_exit(1m) == 0
@@ -636,13 +664,11 @@ fn with_bad_disk(count: Int, others: [(Str, Str)], scene: fn()) {
   })
 }
 
-fn has_uploaded(block: Str) -> Bool { Peers.uploads.any(upload => upload.starts_with("{block} ")) }
-
 test "a hung disk doesn't hold up the repair of an observation that has nothing on its server" {
   with_bad_disk(160, [("vela", "D1 b1 / c1")], () => {
     Peers.failed_look =
       each(Peers.failed_look, FakeResponse { status: 429 }, FakeResponse { status: 502 })
-    process = start_command("catalog --servers servers.json --timeout 1s")
+    process = start_restripe("--timeout 1s")
     wait(10s)
     expect has_uploaded("vela.r0c0")
     expect process.wait_for_exit(1m) == 0 and Peers.uploads.size == 161
@@ -670,7 +696,7 @@ test "however a disk fails, repairs that can do without it begin within ten time
     if disk == :fails_reads { Peers.on_bad_sectors = Peers.hung }
     if disk == :fails_twice { Peers.recovers_after = 2 }
     flags = if disk == :fails_reads { "--verify" } else { "" }
-    process = start_command("catalog --servers servers.json --timeout {timeout} {flags}")
+    process = start_restripe("--timeout {timeout} {flags}")
     while Peers.looks.is_empty() and Peers.reads.is_empty() { wait(5ms) }  // It loads the catalog.
     wait(timeout * 10)
     expect has_uploaded("vela.r0c0") and has_uploaded("z-crab.r0c0")
@@ -687,7 +713,7 @@ test "slow repairs of a bad disk's blocks don't hold up one that's just as endan
   with_bad_disk(40, [("vela", "D1 b1 / c1")], () => {
     Peers.failed_look = FakeResponse { status: 429 }
     for number in 0..40 { Peers.read_delays["bad{number}.r0c1"] = 900ms }
-    process = start_command("catalog --servers servers.json --timeout 1s --slots 1")
+    process = start_restripe("--timeout 1s --slots 1")
     wait(10s)
     expect has_uploaded("vela.r0c0") and process.wait_for_exit(1m) == 0
   })
@@ -724,15 +750,14 @@ test "a silent server's blocks are ranked as missing from the first repair" {
 test "what's found behind a bad disk is repaired, saved and reported" {
   others = [("x-damaged", "a1! b1 / c1"), ("y-doubled", "d1 b1 / c1"), ("z-lost", "A1 B1 / C1")]
   with_bad_disk(40, others, () => {
-    manifest = read_file("catalog/y-doubled.json") else panic("the manifest is gone")
-    write_file("catalog/y-doubled.json", manifest.replace(`"d1"}`, `"d1"},{"server":"a1"}`))
+    add_copy("r0c0", "A1", "y-doubled")
     Peers.on_bad_sectors = Peers.hung
     Peers.failed_read = Peers.failed_look
     run = restripe("--timeout 1s --verify")
     expect run.stderr.contains("the repairs won't wait for the rest of a1's answers")
     expect run.stdout.starts_with("z-lost: beyond repair\n  r0c0 (gone on a1) can't be rebuilt\n")
     expect run.stdout.ends_with("82 fully protected, 0 merely readable, 1 beyond repair\n")
-    expect is_whole("x-damaged") and not holds(read_file("catalog/y-doubled.json"), `"a1"`)
+    expect is_whole("x-damaged") and not manifest_text("y-doubled").contains(`"a1"`)
   })
 }
 
@@ -740,7 +765,7 @@ test "a repair starts as soon as the answer that it needs comes" {
   with_bad_disk(40, [("good0-weak", "a1 B1 / C1")], () => {
     // The survey of a1 gets past the bad disk after 13 s, and then hangs again until 20 s.
     for number in 10..40 { Peers.hung.add("good{number}.r0c0") }
-    process = start_command("catalog --servers servers.json --timeout 1s")
+    process = start_restripe("--timeout 1s")
     wait(15s)
     expect has_uploaded("good0-weak.r0c1") and process.exit_code() is none
     expect process.wait_for_exit(1m) == 0
@@ -757,7 +782,7 @@ test "a dry run waits for every answer" {
 
 test "a server that dies while the repairs go on counts for none of its blocks" {
   with_bad_disk(40, [], () => {
-    process = start_command("catalog --servers servers.json --timeout 1s")
+    process = start_restripe("--timeout 1s")
     wait(7s)
     set_peer("a1", :down)
     expect process.wait_for_exit(1m) == 0 and Peers.uploads.size == 80
@@ -776,10 +801,6 @@ test "late answers and repairs can come in any order" {
 }
 
 // ## Wrong contents
-
-fn is_whole(name: Str) -> Bool {
-  Peers.holds_all_of(name, read_file("catalog/{name}.json") else panic("the manifest is gone"))
-}
 
 test "a damaged block is never used, and is repaired too" {
   with_archive("a1 b1 c1", [("m87", "A1 b1! c1 / b1 c1 a1 / c1 a1")], () => {
@@ -802,7 +823,7 @@ test "damage that can't be repaired is remembered, and forgiven if the block tur
 
     Peers.held[("a1", "m87.r0c0")] = Peers.originals["m87.r0c0"].bytes
     expect restripe().exit_code == 0
-    expect not holds(read_file("catalog/m87.json"), "doubted_since")
+    expect not manifest_text().contains("doubted_since")
   })
 }
 
@@ -871,12 +892,12 @@ test "a block whose read hung and lost to the other direction is read by the nex
     expect run.exit_code == 1 and run.stdout.contains("r0c1 (unreadable on b1)")
 
     Peers.read_delays.clear()
-    expect restripe().exit_code == 0 and not holds(read_file("catalog/m87.json"), "doubted_since")
+    expect restripe().exit_code == 0 and not manifest_text().contains("doubted_since")
   })
 }
 
 fn is_doubted(cell: Int) -> Bool {
-  manifest = json.parse(read_file("catalog/m87.json") else panic("the manifest is gone"))
+  manifest = json.parse(manifest_text())
   first = manifest.at("blocks").item(cell / 3).item(cell % 3).at("copies").item(0)
   first.at("doubted_since").opt_text() is not none
 }
@@ -892,7 +913,7 @@ test "whatever ends a read that hangs, its copy is doubted, and a quick one neve
     () => {
       Peers.failed_read = FakeResponse { status: 403, delay_ms: 10_000 }
       for (cell, pace) in sources {
-        name = "m87.r{cell / 3}c{cell % 3}"
+        name = "m87.{square_blocks[cell]}"
         match pace {
           :quick => {}
           :late => Peers.read_delays[name] = 10s
@@ -903,7 +924,7 @@ test "whatever ends a read that hangs, its copy is doubted, and a quick one neve
 
       _ = restripe()
       for (cell, pace) in sources {
-        was_read = Peers.reads.has("m87.r{cell / 3}c{cell % 3}")
+        was_read = Peers.reads.has("m87.{square_blocks[cell]}")
         if pace == :hangs and was_read { expect is_doubted(cell) }
         if pace == :quick or not was_read { expect not is_doubted(cell) }
       }
@@ -927,8 +948,7 @@ test "a read that has got going again isn't doubted for losing" {
 // Replaces a block and its recorded checksum, as if it had been archived wrongly.
 fn miswrite(server: Str, name: Str) {
   right = codec.hex(sha256.sha256(Peers.originals[name].bytes))
-  manifest = read_file("catalog/m87.json") else panic("the manifest is gone")
-  write_file("catalog/m87.json", manifest.replace(right, codec.hex(sha256.sha256("mistaken"))))
+  replace_in_manifest(right, codec.hex(sha256.sha256("mistaken")))
   if Peers.held.has((server, name)) { Peers.held[(server, name)] = copy "mistaken".bytes }
 }
 
@@ -957,9 +977,8 @@ test "a wrong parity is reported by every later run, until an operator clears it
       }
     }
 
-    manifest = (read_file("catalog/m87.json") else panic("it's gone")).words().list().join(" ")
-    expect manifest.contains(`"wrong_stripes": [ "row 0" ]`)
-    write_file("catalog/m87.json", manifest.replace(`"row 0"`, ""))
+    expect manifest_text().words().list().join(" ").contains(`"wrong_stripes": [ "row 0" ]`)
+    replace_in_manifest(`"row 0"`, "")
     expect restripe().exit_code == 0
   })
 }
@@ -991,20 +1010,20 @@ test "slots that finish together don't share a spare rack" {
 test "slots that save one manifest together leave the latest of it" {
   with_archive("a1=failed b1 c1 d1", [("m87", "A1 b1 c1 / b1 c1 A1 / c1 A1")], () => {
     expect simulate(only: [], () => restripe()).exit_code == 0
-    expect is_whole("m87") and not holds(read_file("catalog/m87.json"), "doubted_since")
+    expect is_whole("m87") and not manifest_text().contains("doubted_since")
   })
 }
 
 test "an upload that arrives after its run was killed finds its rack still free" {
   with_archive("a1=failed b1 c1 d1", [("m87", "a1 b1 / c1")], () => {
     set_peer("d1", :slow(20s))
-    process = start_command("catalog --servers servers.json")
+    process = start_restripe()
     wait(1s)
     process.signal(:kill)
 
     // Then a1 comes back, and b1 is lost. The only rack that its block could go to looks empty.
     set_peer("d1", :ok)
-    write_file("servers.json", servers_file("a1 b1=failed c1=read_only d1"))
+    list_servers("a1 b1=failed c1=read_only d1")
     expect restripe().exit_code == 1 and Peers.uploads == []
     wait(1m)
     expect Peers.uploads == ["m87.r0c0 d1"]
@@ -1031,7 +1050,7 @@ test "an upload that may still arrive keeps its rack, even if a second attempt w
     expect listed("r0c0") == if first_answer.status == 500 { "e1" } else { "d1 e1" }
     wait(1h)
     expect restripe().exit_code == 0 and listed("r0c0") == "e1"
-    expect not holds(read_file("catalog/m87.json"), "unanswered_calls")
+    expect not manifest_text().contains("unanswered_calls")
   })
 }
 
@@ -1067,7 +1086,7 @@ test "nothing is uploaded if the catalog can't record it" {
 
 test "a manifest that's a symbolic link doesn't stop the other repairs, or the report" {
   with_archive("a1 b1 c1", ["a", "b", "c"].map(name => (name, "A1 b1 / c1")), () => {
-    write_file("catalog/a.v2", read_file("catalog/a.json") else panic("the manifest is gone"))
+    write_file("catalog/a.v2", manifest_text("a"))
     remove_file("catalog/a.json")
     main_host().edit_disk(disk => {
       with Fs, Disk, FileInfo, FileControl = edit disk {
@@ -1148,30 +1167,21 @@ test "flaky servers break no rule" {
   })
 }
 
-type Fate = kept | also_kept | gone | damaged
-
-// Returns the picture of these fates for `Racks.add`, and the damage that they amount to.
-fn grid_with(fates: [Fate; 11]) -> (Text, Damage) {
-  var picture = "", marks = ""
-  for cell, fate in fates {
-    server = ["a1", "b1", "c1", "d1"][(cell / 4 + cell % 4) % 4]
-    picture += match fate {
-      :kept | :also_kept => "{server} "
-      :gone => "{server.upper_ascii()} "
-      :damaged => "{server}! "
-    }
-
-    marks += if fate is :gone | :damaged { "x" } else { "." }
-    if cell % 4 == 3 { (picture, marks) = (picture + "/ ", marks + " ") }
-  }
-
-  (picture, drawn(marks))
+// Returns the picture of a 2 by 3 grid with these copies, and the damage that they amount to.
+fn grid_with(copies: [Soundness; 11]) -> (Text, Damage) {
+  cells = List<Size>.filled_by(11, cell => cell)
+  words = cells.map(cell => copies[cell].word(["a1", "b1", "c1", "d1"][(cell / 4 + cell % 4) % 4]))
+  missing = Set.of(cells.filter(cell => copies[cell] is :gone | :damaged))
+  (picture_of(words, columns: 3), Damage { grid: Grid { rows: 2, columns: 3 }, missing })
 }
 
 fn name_of(cell: Int) -> Text { "r{cell / 4}c{cell % 4}" }
 
-test "just the blocks that a slow model can rebuild are rebuilt" (fates: [Fate; 11], slots: u8) {
-  (picture, damage) = grid_with(fates)
+test "just the blocks that a slow model can rebuild are rebuilt" (
+  copies: [Soundness; 11],
+  slots: u8,
+) {
+  (picture, damage) = grid_with(copies)
   lost = model_left_over(damage)
   expected = damage.missing.keys().filter(cell => not lost.has(cell))
   with_archive("a1 b1 c1 d1", [("m87", picture)], () => {
@@ -1182,15 +1192,15 @@ test "just the blocks that a slow model can rebuild are rebuilt" (fates: [Fate; 
 }
 
 test "damage that's only found on the way keeps no block from being rebuilt" (
-  fates: [Fate; 11],
+  copies: [Soundness; 11],
   slots: u8,
 ) {
-  (picture, damage) = grid_with(fates)
+  (picture, damage) = grid_with(copies)
   lost = model_left_over(damage)
   with_archive("a1 b1 c1 d1", [("m87", picture)], () => {
     run = restripe("--slots {slots % 4 + 1}")
-    for cell, fate in fates {
-      if fate != :gone { continue }
+    for cell, held in copies {
+      if held != :gone { continue }
       is_rebuilt = Peers.uploads.any(upload => upload[4..8] == name_of(cell))
       expect is_rebuilt == not lost.has(cell)
       if not is_rebuilt { expect run.exit_code == 3 }
@@ -1241,7 +1251,7 @@ test "a server whose disk isn't mounted isn't safe to retire, unless it's marked
   with_archive("a1=draining b1=failed c1=failed d1=draining", [("vela", "A1 b1 / c1")], () => {
     flags = each("", "--dry-run", "--only vela")
     for (state, line) in [("draining", "draining a1: 1 copy left\n"), ("failed", "")] {
-      write_file("servers.json", servers_file("a1={state} b1=failed c1=failed d1=draining"))
+      list_servers("a1={state} b1=failed c1=failed d1=draining")
       expect restripe(flags) == CommandResult {
         exit_code: 3,
         stdout: """
@@ -1265,8 +1275,8 @@ test "a draining server that refuses connections has its copy left, even with a 
     if has_delete {
       call =
         `{"method": "delete", "block": "r0c0", "server": "a1", "until": "2099-01-01T00:00:00Z"}`
-      manifest = Peers.add_copy("vela.r0c0", "a2", manifest_text("vela"))
-      write_file("catalog/vela.json", "\{\"unanswered_calls\":[{call}],{manifest[1..]}")
+      add_copy("r0c0", "a2", "vela")
+      add_field("vela", "unanswered_calls", "[{call}]")
     }
 
     run = restripe("--timeout 1s")
@@ -1303,11 +1313,11 @@ test "a copy that's gone from a draining server counts again if the one that was
 test "a server isn't safe to retire while a killed run's upload may still arrive" {
   with_archive("a1=failed b1 c1 d1 e1", [("m87", "a1 b1 / c1")], () => {
     Peers.next_answers["PUT"] = [no_answers[0]]
-    process = start_command("catalog --servers servers.json")
+    process = start_restripe()
     wait(1s)
     process.signal(:kill)
 
-    write_file("servers.json", servers_file("a1=failed b1 c1 d1=draining e1"))
+    list_servers("a1=failed b1 c1 d1=draining e1")
     for (pause, code) in [(0s, 5), (59m, 5), (1m, 0)] {
       wait(pause)
       expect Int(restripe().exit_code) == code
@@ -1320,7 +1330,7 @@ test "a server isn't safe to retire while a killed run's upload may still arrive
 test "servers that don't answer are never safe to retire" {
   observations = [("lyra", "a1 b1 / c1"), ("vela", "b1 a1 / a1")]
   with_archive("z1=draining b1=failed a1=draining c1=read_only d1=draining", observations, () => {
-    write_file("catalog/lyra.json", Peers.add_copy("lyra.r0c0", "d1", manifest_text("lyra")))
+    add_copy("r0c0", "d1", "lyra")
     for server in ["z1", "a1", "c1", "d1"] { set_peer(server, :down, optional: true) }
     run = restripe("--timeout 1s {each("", "--dry-run")} {each("", "--rebalance")}")
     expect run.exit_code == 3 and run.stdout == """
@@ -1345,7 +1355,7 @@ test "servers that don't answer are never safe to retire" {
 
 test "a skipped manifest may list a copy on any draining server" {
   with_archive("a1=draining b1=failed c1=failed z1=draining", [("vela", "a1 b1 / c1")], () => {
-    write_file("catalog/lyra.json", "\{}")
+    write_manifest("lyra", "\{}")
     set_peer("a1", :down)
     run = restripe("--timeout 1s --dry-run")
     expect run.exit_code == 4 and run.stderr.contains("lyra.json") and run.stdout == """
@@ -1382,14 +1392,14 @@ test "a draining server's copy is removed, sound or damaged, once another has be
     }
 
     expect Peers.removals == ["m87.r0c0 a1"] and Peers.uploads == [] and listed("r0c0") == "d1"
-    expect not holds(manifest_text(), "a1")
+    expect not manifest_text().contains("a1")
   })
 }
 
 test "a damaged copy that an earlier run found is struck off at once, after its block is rebuilt" {
   with_archive("a1=read_only b1 c1", [("m87", "a1! b1 / c1")], () => {
     expect restripe("--verify").exit_code == 1
-    write_file("servers.json", servers_file("a1=draining b1 c1 d1"))
+    list_servers("a1=draining b1 c1 d1")
     expect restripe().stdout.starts_with(
       "m87: fully protected, 1 block rebuilt, 1 copy removed\ndraining a1: safe to retire\n"
     )
@@ -1451,7 +1461,7 @@ test "a draining server is emptied by reading its own blocks" {
 
     // Each is read from a1, and read back from a2.
     expect Peers.reads.size == 6 and Set.of(Peers.reads).size == 3
-    expect is_whole("m87") and not holds(manifest_text(), `"a1"`)
+    expect is_whole("m87") and not manifest_text().contains(`"a1"`)
     expect restripe().stdout == "m87: fully protected\ndraining a1: safe to retire\n{one_protected}"
   })
 }
@@ -1478,7 +1488,7 @@ test "a block whose own read stalls or fails is worked out, from the column if n
     if mishap == :stalls { Peers.read_delays["m87.r0c0"] = 1h }
     if mishap == :fails { Peers.on_bad_sectors.add("m87.r0c0") }
     if row_stalls { Peers.read_delays["m87.r0c1"] = 1h }
-    process = start_command("catalog --servers servers.json")
+    process = start_restripe()
     wait(1s)
     Peers.read_delays.swap_remove("m87.r0c0")
     expect process.wait_for_exit(6s) == 0 and listed("r0c0") == "d1"
@@ -1562,13 +1572,13 @@ test "a move waits for its own observation's repairs, and for no other's" {
 test "an observation's moves run at once" {
   with_archive("a1=draining a2 b1 c1", [("m87", whole)], () => {
     set_peer("a2", :slow(1s))
-    expect 2s <= timed_repair("") < 3s
+    expect 2s <= timed_repair() < 3s
   })
 }
 
 test "a block that's answered for late is moved too" {
   with_bad_disk(40, [], () => {
-    write_file("servers.json", servers_file("a1=draining b1 c1 d1 e1"))
+    list_servers("a1=draining b1 c1 d1 e1")
     run = restripe("--timeout 1s")
     expect run.stderr.contains("won't wait") and run.stdout.count("1 block moved") == 40
     expect run.exit_code == 0 and Peers.removals.size == 80
@@ -1664,7 +1674,7 @@ test "a removed copy stays listed, and keeps its server from retiring, while an 
     Peers.next_answers["PUT"] = [no_answers[0]]
     expect restripe().exit_code == 0 and listed("r0c0") == "d1"
 
-    write_file("servers.json", servers_file("a1=failed b1 c1 d1=draining e1"))
+    list_servers("a1=failed b1 c1 d1=draining e1")
     expect restripe().stdout.starts_with(
       "m87: fully protected, 1 block moved, 1 copy removed\ndraining d1: 1 copy left\n"
     )
@@ -1810,7 +1820,7 @@ type Cutoff = timed_out | dropped | proxied | killed
 fn lose_a_delete(cutoff: Cutoff, is_retried: Bool) {
   lost = no_answers[Int(cutoff) % 3]
   Peers.next_answers["DELETE"] = List.filled(if is_retried { 1 } else { 3 }, lost)
-  process = start_command("catalog --servers servers.json")
+  process = start_restripe()
   if cutoff == :killed {
     wait(1s)
     process.signal(:kill)
@@ -1832,7 +1842,7 @@ test "a late DELETE never takes the copy that a later run relies on" {
 
     // But for that DELETE, a1 would be the first choice to keep the block or to be sent it.
     wait(58m)
-    write_file("servers.json", servers_file("a1 b1 c1 d1={d1} e1"))
+    list_servers("a1 b1 c1 d1={d1} e1")
     run = restripe(flags)
     expect run.exit_code == 0
       and (flags == "--rebalance"
@@ -1857,7 +1867,7 @@ test "a block doesn't go back to a server that has only queued its DELETE" {
       {one_protected}
       """
 
-    write_file("servers.json", servers_file("a1 a2=draining b1 c1"))
+    list_servers("a1 a2=draining b1 c1")
     second = restripe()
     expect second.exit_code == 5 and second.stdout.contains("\ndraining a2: 1 copy left\n")
     _ = Peers.delete("a1", "m87.r0c0")
@@ -1881,7 +1891,7 @@ test "whatever follows an answer that leaves a DELETE open, it can't take the on
     expect run.stdout.starts_with("m87: fully protected\n  r0c0 should leave a1, but it couldn't")
 
     Peers.next_answers.clear()
-    write_file("servers.json", servers_file("a1 b1 c1 d1={d1} e1"))
+    list_servers("a1 b1 c1 d1={d1} e1")
     expect restripe(flags).exit_code == 0
     _ = Peers.delete("a1", "m87.r0c0")
     expect is_whole("m87") and listed("r0c0").contains(if d1 == "active" { "d1" } else { "e1" })
@@ -1894,7 +1904,7 @@ test "a server can keep the block again an hour after a lost DELETE, or at once 
     Peers.next_answers["DELETE"] =
       List.filled(3, FakeResponse { status: if is_lost { 0 } else { 500 } })
     expect restripe().exit_code == 5
-    write_file("servers.json", servers_file("a1 b1 c1 d1=draining"))
+    list_servers("a1 b1 c1 d1=draining")
     if is_lost {
       wait(59m)
       expect restripe().stdout.contains("r0c0 should leave d1, but no server on a free rack")
@@ -1916,14 +1926,12 @@ test "a manifest that lists a DELETE can be read back, however long the timeout"
 // ## Moves and removals against a slow model
 
 // The model has only the saved manifest and what the servers hold, for a grid of 2 by 2.
-const model_blocks: List<Text> = ["r0c0", "r0c1", "r0c2", "r1c0", "r1c1", "r1c2", "r2c0", "r2c1"]
-
 fn are_neighbors(a: Str, b: Str) -> Bool { a != b and (a[1] == b[1] or a[3] == b[3]) }
 
 // By block, the listed servers that hold it intact.
 fn intact_copies() -> Map<Text, List<Text>> {
   manifest = manifest_text()
-  Map.of(model_blocks, block => {
+  Map.of(square_blocks, block => {
     name = "m87.{block}"
     servers = Peers.listed(name, manifest)
     (block, servers.filter(server => Peers.held.get((server, name)) == Peers.originals[name].bytes))
@@ -1943,14 +1951,15 @@ fn shared_racks(copies: Map<Text, List<Text>>) -> List<[(Text, Text); 2]> {
 // 0 is beyond repair, 1 is merely readable and 2 is fully protected.
 fn model_verdict() -> Int {
   copies = intact_copies()
-  marks = model_blocks.map(block => if copies[block].is_empty() { "x" } else { "." })
-  damage = drawn("{marks[..3].join("")} {marks[3..6].join("")} {marks[6..].join("")}")
+  missing =
+    List<Size>.filled_by(8, cell => cell).filter(cell => copies[square_blocks[cell]].is_empty())
+  damage = Damage { grid: Grid { rows: 2, columns: 2 }, missing: Set.of(missing) }
   if model_left_over(damage).any(cell => cell / 3 < 2 and cell % 3 < 2) { return 0 }
   if damage.missing.is_empty() and shared_racks(copies).is_empty() { 2 } else { 1 }
 }
 
 fn has_free_rack(block: Str, active: [Text]) -> Bool {
-  taken = model_blocks.filter(other => are_neighbors(block, other)).map(other => listed(other))
+  taken = square_blocks.filter(other => are_neighbors(block, other)).map(other => listed(other))
   active.any(
     server => not taken.any(servers => servers.words().any(other => other[0] == server[0]))
   )
@@ -1958,16 +1967,10 @@ fn has_free_rack(block: Str, active: [Text]) -> Bool {
 
 type Host = a1 | a2 | b1 | b2 | c1 | d1 | e1 | f1
 type Role = active | also_active | read_only | draining
-data Holding { host: Host, fate: Fate }
+data Holding { host: Host, soundness: Soundness }
 data Layout { roles: [Role; 8], firsts: [Holding; 8], seconds: [Holding?; 8] }
 
-fn Holding.word(self) -> Text {
-  match @fate {
-    :kept | :also_kept => @host.name
-    :gone => @host.name.upper_ascii()
-    :damaged => "{@host.name}!"
-  }
-}
+fn Holding.word(self) -> Text { @soundness.word(@host.name) }
 
 fn Layout.hosts(self, roles: [Role]) -> List<Text> {
   Host.all.filter(host => roles.has(@roles[Int(host)])).map(host => Text(host.name))
@@ -1979,11 +1982,11 @@ fn servers_with(roles: [Role; 8]) -> Text {
 
 fn with_layout(layout: Layout, scene: fn()) {
   words = layout.firsts.map(first => first.word())
-  picture = "{words[..3].join(" ")} / {words[3..6].join(" ")} / {words[6..].join(" ")}"
+  picture = picture_of(words, columns: 2)
   with_archive(servers_with(layout.roles), [("m87", picture)], () => {
     for cell, second in layout.seconds {
       if second is some(extra) and extra.host != layout.firsts[cell].host {
-        add_copy(model_blocks[cell], extra.word())
+        add_copy(square_blocks[cell], extra.word())
       }
     }
 
@@ -2042,7 +2045,7 @@ test "runs do all the moves and removals that they can, and no others" (
     }
 
     for server in draining {
-      left = model_blocks.count(
+      left = square_blocks.count(
         block => Peers.held.has((server, "m87.{block}"))
           or (copies[block].is_empty() and listed(block).words().has(server))
       )
@@ -2057,7 +2060,7 @@ fn crowded_layout(seed: u64) -> Layout {
   var rng = random.new(seed)
   var layout = Layout {
     roles: [:active; 8],
-    firsts: [Holding { host: :a1, fate: :kept }; 8],
+    firsts: [Holding { host: :a1, soundness: :sound }; 8],
     seconds: [none; 8],
   }
 
@@ -2067,9 +2070,9 @@ fn crowded_layout(seed: u64) -> Layout {
     }
 
     layout.firsts[at].host = Host.all[rng.below(6)]
-    if rng.below(6) == 0 { layout.firsts[at].fate = Fate.all[rng.below(4)] }
+    if rng.below(6) == 0 { layout.firsts[at].soundness = Soundness.all[rng.below(4)] }
     if rng.below(3) == 0 {
-      layout.seconds[at] = Holding { host: Host.all[rng.below(8)], fate: :kept }
+      layout.seconds[at] = Holding { host: Host.all[rng.below(8)], soundness: :sound }
     }
   }
 
@@ -2116,7 +2119,7 @@ test "no server that's safe to retire is listed for a block that the report call
   set_time_limit(120s)
   with_layout(layout, () => {
     run = restripe(if flags[0] { "--dry-run" } else if flags[1] { "--verify" } else { "" })
-    for block in model_blocks.filter(it => run.stdout.contains("\n  {it} (")) {
+    for block in square_blocks.filter(it => run.stdout.contains("\n  {it} (")) {
       for server in listed(block).words() {
         expect not run.stdout.contains("draining {server}: safe to retire")
       }
@@ -2153,7 +2156,7 @@ test "wherever a run is killed, no verdict is worse, and the next run finishes t
   with_untidy(last, () => {
     verdict_before = model_verdict()
     since = checkpoint()
-    process = start_command("catalog --servers servers.json --rebalance --slots {slots}")
+    process = start_restripe("--rebalance --slots {slots}")
     while process.exit_code() is none and since.outgoing_calls("").size < calls {
       expect model_verdict() >= verdict_before and removals_are_covered()
       wait(1ms)
@@ -2293,7 +2296,7 @@ test "every name with no manifest is given, once" {
 test "a bad manifest is only remarked on if it's named" {
   bad = each("torn", "two words")
   with_archive(all_failed, [("vela", "a1 b1 / c1")], () => {
-    write_file("catalog/{bad}.json", "\{}\n")
+    write_manifest(bad, "\{}\n")
     expect restripe("--only vela") == CommandResult { exit_code: 3, stdout: vela_is_lost }
 
     warning = restripe().stderr
@@ -2348,7 +2351,7 @@ test "the exit code covers just those named, whatever a draining server holds of
 
 test "a bad manifest that isn't named may list a copy on any draining server" {
   with_archive("a1 b1 c1 z1=draining", [("crab", whole), ("vela", whole)], () => {
-    write_file("catalog/torn.json", "\{}")
+    write_manifest("torn", "\{}")
     (flags, code, reason) = each(
       ("--only crab --only vela", 0, "some observations weren't named"),
       ("--only torn --only vela", 4, "a manifest was skipped"),
@@ -2374,11 +2377,9 @@ fn Selection.names(self, are_named: Bool) -> List<Text> {
 fn Selection.flags(self) -> Text { "--only {@names(are_named: true).join(" --only ")}" }
 
 fn with_selection(selection: Selection, scene: fn()) {
-  pictures = selection.listings.map(listing => {
-    words = listing.blocks.map(held => held.word())
-    "{words[..3].join(" ")} / {words[3..].join(" ")}"
-  })
-
+  pictures = selection.listings.map(
+    listing => picture_of(listing.blocks.map(held => held.word()), columns: 2)
+  )
   observations = [0, 1, 2].map(at => (selection_names[at][..], pictures[at][..]))
   with_archive(servers_with(selection.roles), observations, scene)
 }
@@ -2411,7 +2412,7 @@ test "a run with --only is a run on a catalog of just those manifests" (
     }
 
     Peers.held = held_before
-    for name in named { write_file("catalog/{name}.json", manifests[name]) }
+    for name in named { write_manifest(name, manifests[name]) }
     for name in others { remove_file("catalog/{name}.json") }
     model = restripe(flags)
     safe = if others.is_empty() {
@@ -2465,7 +2466,7 @@ test "a bad manifest is named, and doesn't stop the others" {
 
 test "a manifest that records a stripe which its grid lacks is a bad one" {
   with_archive("a1 b1 c1", [("lyra", "a1 b1 / c1"), ("vela", "a1 b1 / c1")], () => {
-    record_as_wrong("lyra", "row 1")
+    add_field("lyra", "wrong_stripes", `["row 1"]`)
     expect restripe("--dry-run") == CommandResult {
       exit_code: 4,
       stdout: "vela: fully protected\n1 fully protected, 0 merely readable, 0 beyond repair\n",
