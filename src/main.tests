@@ -1,4 +1,6 @@
-// These tests run the real main against fake servers, on a simulated network, disk and clock.
+// The helpers that the tests of the whole command share. Those tests are in command/, with a file
+// for each subject. They run the real main against fake servers, on a simulated network, disk and
+// clock.
 import codec
 import file_details
 import json
@@ -7,9 +9,9 @@ import sha256
 import sim
 import tasks
 import server/scenarios {
-  Behavior, Checkpoint, main_host, remove_file, set_peer_behavior, CommandResult, FakeResponse,
-  PeerResponse, Peers, run_command, checkpoint, set_disk_fault, read_file, set_peer, start_command,
-  HostProcess, wait, write_file,
+  Behavior, Checkpoint, CommandResult, FakeResponse, HostProcess, PeerResponse, Peers, checkpoint,
+  main_host, read_file, remove_file, run_command, set_disk_fault, set_peer, set_peer_behavior,
+  start_command, wait, write_file,
 }
 import ./damage { Damage }
 import ./grid { Grid }
@@ -18,8 +20,34 @@ import ./world { Racks, servers_file }
 
 with scenarios, Peers = Racks {}
 
+// ## Archives
+
+pub const whole = "a1 b1 c1 / b1 c1 a1 / c1 a1"
+
+// The blocks of a 2 by 2 grid, in reading order.
+pub const square_blocks: List<Text> = [
+  "r0c0", "r0c1", "r0c2", "r1c0", "r1c1", "r1c2", "r2c0", "r2c1",
+]
+
+// What a server has of a block that's listed on it. A generated copy is sound half of the time.
+pub type Soundness = sound | also_sound | gone | damaged
+
+// The word for such a copy in a picture.
+pub fn Soundness.word(self, server: Str) -> Text {
+  match self {
+    :sound | :also_sound => server
+    :gone => server.upper_ascii()
+    :damaged => "{server}!"
+  }
+}
+
+// Joins each block's word into a picture of a grid with this many columns of data.
+pub fn picture_of(words: [Text], columns: Int) -> Text {
+  words.chunks(columns + 1).map(row => row.join(" ")).join(" / ")
+}
+
 // `observations` has names and pictures, as `Racks.add` takes them.
-fn with_archive(servers: Str, observations: [(Str, Str)], scene: fn()) {
+pub fn with_archive(servers: Str, observations: [(Str, Str)], scene: fn()) {
   var files = [("servers.json", servers_file(servers))].map(file => (Text(file.0), file.1))
   for (name, picture) in observations {
     files.push(("catalog/{name}.json", Peers.add(name, picture)))
@@ -29,238 +57,83 @@ fn with_archive(servers: Str, observations: [(Str, Str)], scene: fn()) {
 }
 
 // The observations are m0, m1 and so on.
-fn with_many(servers: Str, count: Int, picture: Str, scene: fn()) {
+pub fn with_many(servers: Str, count: Int, picture: Str, scene: fn()) {
   names = List.filled_by(count, number => "m{number}")
   with_archive(servers, names.map(name => (name[..], picture)), scene)
 }
 
-fn list_servers(servers: Str) { write_file("servers.json", servers_file(servers)) }
+// r0c0 is on a1, as `word` says, and on d1.
+pub fn with_spare(servers: Str, word: Str, scene: fn()) {
+  with_archive(servers, [("m87", "{word} b1 / c1")], () => {
+    add_copy("r0c0", "d1")
+    scene()
+  })
+}
+
+// Server a1 has a block of `count` observations on a bad disk, and then as many on a good one.
+pub fn with_bad_disk(count: Int, others: [(Str, Str)], scene: fn()) {
+  names = ["bad", "good"].flat_map(disk => List.filled_by(count, number => "{disk}{number}"))
+  with_archive("a1 b1 c1 d1 e1", names.map(name => (name[..], "a1 b1 / c1")) + others, () => {
+    for number in 0..count { Peers.hung.add("bad{number}.r0c0") }
+    scene()
+  })
+}
+
+pub fn list_servers(servers: Str) { write_file("servers.json", servers_file(servers)) }
+
+// Silence, a dropped connection, and a proxy's word that it got no answer.
+pub const no_answers: List<FakeResponse> = [
+  FakeResponse { delay_ms: 3_600_000 },
+  FakeResponse { status: 0 },
+  FakeResponse { status: 504 },
+]
+
+// ## Runs
 
 const operands = "catalog --servers servers.json"
 
-fn restripe(flags: Str = "") -> CommandResult { run_command("{operands} {flags}") }
+pub fn restripe(flags: Str = "") -> CommandResult { run_command("{operands} {flags}") }
 
-fn start_restripe(flags: Str = "") -> HostProcess { start_command("{operands} {flags}") }
+pub fn start_restripe(flags: Str = "") -> HostProcess { start_command("{operands} {flags}") }
 
-fn timed_repair(flags: Str = "") -> Duration {
+pub fn timed_repair(flags: Str = "") -> Duration {
   start = Clock.monotonic()
   expect restripe(flags).exit_code == 0
   Clock.monotonic() - start
 }
 
-fn manifest_text(name: Str = "m87") -> Text {
+pub const one_protected = "1 fully protected, 0 merely readable, 0 beyond repair\n"
+
+pub fn has_uploaded(block: Str) -> Bool {
+  Peers.uploads.any(upload => upload.starts_with("{block} "))
+}
+
+// ## Manifests
+
+pub fn manifest_text(name: Str = "m87") -> Text {
   read_file("catalog/{name}.json") else panic("the manifest is gone")
 }
 
-fn write_manifest(name: Str, text: Str) { write_file("catalog/{name}.json", text) }
+pub fn write_manifest(name: Str, text: Str) { write_file("catalog/{name}.json", text) }
 
-fn replace_in_manifest(from: Str, to: Str) {
+pub fn replace_in_manifest(from: Str, to: Str) {
   write_manifest("m87", manifest_text().replace(from, to))
 }
 
 // `value` is JSON.
-fn add_field(name: Str, field: Str, value: Str) {
+pub fn add_field(name: Str, field: Str, value: Str) {
   write_manifest(name, "\{\"{field}\":{value},{manifest_text(name)[1..]}")
 }
 
 // Gives a block one more copy. `word` is as in the pictures of `Racks.add`.
-fn add_copy(block: Str, word: Str, name: Str = "m87") {
+pub fn add_copy(block: Str, word: Str, name: Str = "m87") {
   write_manifest(name, Peers.add_copy("{name}.{block}", word, manifest_text(name)))
-}
-
-// The servers that m87's manifest lists for a block, as in "a1 d1".
-fn listed(block: Str) -> Text { Peers.listed("m87.{block}", manifest_text()).join(" ") }
-
-fn is_whole(name: Str) -> Bool { Peers.holds_all_of(name, manifest_text(name)) }
-
-fn has_uploaded(block: Str) -> Bool { Peers.uploads.any(upload => upload.starts_with("{block} ")) }
-
-// Joins each block's word into a picture of a grid with this many columns of data.
-fn picture_of(words: [Text], columns: Int) -> Text {
-  words.chunks(columns + 1).map(row => row.join(" ")).join(" / ")
-}
-
-// What a server has of a block that's listed on it. A generated copy is sound half of the time.
-type Soundness = sound | also_sound | gone | damaged
-
-// The word for such a copy in a picture.
-fn Soundness.word(self, server: Str) -> Text {
-  match self {
-    :sound | :also_sound => server
-    :gone => server.upper_ascii()
-    :damaged => "{server}!"
-  }
-}
-
-// The blocks of a 2 by 2 grid, in reading order.
-const square_blocks: List<Text> = ["r0c0", "r0c1", "r0c2", "r1c0", "r1c1", "r1c2", "r2c0", "r2c1"]
-
-const whole = "a1 b1 c1 / b1 c1 a1 / c1 a1"
-
-// ## The survey
-
-test "a whole archive is reported as protected" {
-  with_archive("a1 b1 c1", [("m87", whole)], () => {
-    expect restripe() == CommandResult {
-      stdout: "m87: fully protected\n1 fully protected, 0 merely readable, 0 beyond repair\n",
-    }
-  })
-}
-
-test "the survey finds blocks that are gone, unreachable or on a failed server" {
-  with_archive("a1 b1 c1 d1 e1=failed", [("m87", "A1 d1 c1 / e1 c1 a1 / c1 a1")], () => {
-    (fault, warning) = each(
-      (PeerResponse.down, "restripe: giving up on d1: "),
-      (PeerResponse.stall, "restripe: giving up on d1: "),
-      (PeerResponse.status(500), "restripe: d1 answered with status 500"),
-    )
-    set_peer("d1", fault)
-    run = restripe("--dry-run")
-    expect run.stderr.lines().size == 1 and run.stderr.starts_with(warning)
-    expect run == CommandResult {
-      exit_code: 1,
-      stderr: run.stderr,
-      stdout: """
-        m87: merely readable
-          r0c1 (unreachable on d1) can be rebuilt from column 1
-          r1c0 (gone on e1) can be rebuilt from row 1
-          r0c0 (gone on a1) can be rebuilt from row 0 after r0c1
-        0 fully protected, 1 merely readable, 0 beyond repair
-
-        """,
-    }
-  })
-}
-
-test "--verify finds damage that the survey otherwise can't see" {
-  with_archive("a1 b1 c1", [("m87", "a1! b1 c1! / b1 c1 a1 / c1! a1")], () => {
-    expect restripe().exit_code == 0
-    run = restripe("--verify")
-    expect run.exit_code == 3 and run.stdout.contains("r0c0 (damaged on a1) can't be rebuilt")
-  })
-}
-
-test "a block that was cut short is found without --verify, and replaced" {
-  with_archive("a1 b1 c1", [("m87", whole)], () => {
-    Peers.held[("b1", "m87.r0c1")].truncate(7)
-    expect restripe("--dry-run").stdout.contains("r0c1 (damaged on b1) can be rebuilt")
-    expect restripe().exit_code == 0 and is_whole("m87")
-  })
-}
-
-test "the exit code is that of the worst observation, wherever it comes" {
-  (picture, code) = each(("A1 b1 / c1", 1), ("A1 B1 / C1", 3))
-  name = each("a", "m", "z")
-  with_archive("a1 b1 c1", [("b", whole), (name, picture), ("y", whole)], () => {
-    expect Int(restripe("--dry-run").exit_code) == code
-  })
-}
-
-test "a copy that's gone is struck off if the block is sound elsewhere, with no repair" {
-  with_archive("a1 b1 c1 d1", [("m87", "a1 b1 / c1")], () => {
-    add_copy("r0c0", "D1")
-    expect restripe().exit_code == 0 and Peers.uploads == []
-    expect not manifest_text().contains(`"d1"`) and is_whole("m87")
-  })
-}
-
-test "a block that's listed on no server is missing, and is rebuilt" {
-  with_archive("a1 b1 c1", [("m87", "A1 b1 / c1")], () => {
-    replace_in_manifest(`{"server":"a1"}`, "")
-    expect restripe("--dry-run").stdout.contains("r0c0 (on no server) can be rebuilt")
-    expect restripe().exit_code == 0 and is_whole("m87")
-  })
-}
-
-test "the servers are surveyed at once" {
-  servers = "abcdefghijklmnopqrst".char_list().map(rack => "{rack}1")
-  pictures = List.filled_by(40, number => {
-    on = List.filled_by(8, cell => servers[(8 * number + cell) % 20])
-    ("m{number}", picture_of(on, columns: 2))
-  })
-
-  with_archive(servers.join(" "), pictures.map(pair => (pair.0[..], pair.1[..])), () => {
-    for server in servers { set_peer(server, :slow(200ms)) }
-
-    // Each has 16 blocks, and is asked about four at a time.
-    expect 800ms <= timed_repair() < 1.6s
-  })
-}
-
-// ## Repairs
-
-test "repairs unlock one another, and the next run finds the blocks where they were put" {
-  with_archive("a1=failed b1 c1 d1", [("m87", "A1 B1 c1 / b1 c1 A1 / c1 A1")], () => {
-    expect restripe().exit_code == 0
-    expect Peers.uploads.sorted() == ["m87.r0c0 d1", "m87.r0c1 b1", "m87.r1c2 d1", "m87.r2c1 d1"]
-    expect not manifest_text().contains(`"server": "a1"`)
-
-    run = restripe("--verify")
-    expect run.exit_code == 0 and run.stderr == "" and Peers.uploads.size == 4
-  })
-}
-
-test "the most endangered observation is repaired first" {
-  observations = [
-    ("a-lost", "A1 b1 C1 / b1 C1 a1 / C1 a1"),
-    ("b-scratched", "A1 b1 c1 / b1 C1 a1 / c1 a1"),
-    ("c-weak", "A1 b1 C1 / b1 c1 a1 / c1 a1"),
-  ]
-  with_archive("a1 b1 c1", observations, () => {
-    run = restripe("--slots 1")
-    expect run.stderr == """
-      stored c-weak.r0c0 on a1
-      stored b-scratched.r0c0 on a1
-      stored b-scratched.r1c1 on c1
-      stored c-weak.r0c2 on c1
-      stored a-lost.r1c1 on c1
-
-      """
-    expect run.exit_code == 3
-    expect run.stdout.ends_with("2 fully protected, 0 merely readable, 1 beyond repair\n")
-  })
-}
-
-test "a block with no rack is left out, and still unlocks another" {
-  with_archive("a1=failed b1 b2 c1", [("m87", "A1 B1 / c1")], () => {
-    expect restripe() == CommandResult {
-      exit_code: 1,
-      stdout: """
-        m87: merely readable, 1 block rebuilt
-          r0c0 (gone on a1) can be rebuilt from row 0, but no server on a free rack can take it
-        0 fully protected, 1 merely readable, 0 beyond repair
-
-        """,
-      stderr: "stored m87.r0c1 on b1\n",
-    }
-  })
-}
-
-test "a dry run changes nothing" {
-  with_archive("a1 b1 c1", [("m87", "A1 b1! c1 / b1 c1 a1 / c1 a1")], () => {
-    before = manifest_text()
-    expect restripe("--dry-run --verify").exit_code == 1
-    expect Peers.uploads == [] and manifest_text() == before
-  })
-}
-
-// ## Slow reads
-
-// The row of r0c0 is shorter than its column, so it's tried first.
-const tall = "A1 b1 / b1 c1 / c1 d1 / d1"
-
-test "a slow read that hasn't stalled is waited for" {
-  with_archive("a1 b1 c1 d1", [("m87", tall)], () => {
-    Peers.read_delays["m87.r0c1"] = 4s
-    expect 4s <= timed_repair("--stall 5s") < 5s
-    expect Peers.reads == ["m87.r0c1", "m87.r0c0"]
-  })
 }
 
 const large_block = "x".repeat(256 << 10)
 
 // Makes m87's blocks large. It has to have one block of data, so that all three are the same.
-fn enlarge() {
+pub fn enlarge() {
   digest = codec.hex(sha256.sha256(Peers.originals["m87.r0c0"].bytes))
   replace_in_manifest(":8,", ":{large_block.size},")
   replace_in_manifest(digest, codec.hex(sha256.sha256(large_block)))
@@ -268,187 +141,10 @@ fn enlarge() {
   for key in Peers.held.keys() { Peers.held[key] = copy large_block.bytes }
 }
 
-test "a read goes on if its small pieces add up to 64 KiB within each timeout" {
-  (send_duration, verdict) = each((3s, "merely readable"), (5s, "beyond repair"))
-  with_archive("a1 b1 c1", [("m87", "A1 b1 / C1")], () => {
-    enlarge()
-    set_peer_behavior("b1", Behavior { send_duration })
-    expect restripe("--dry-run --verify --timeout 1s").stdout.starts_with("m87: {verdict}\n")
-  })
-}
+// The servers that m87's manifest lists for a block, as in "a1 d1".
+pub fn listed(block: Str) -> Text { Peers.listed("m87.{block}", manifest_text()).join(" ") }
 
-test "a column that's shorter than the row is read instead" {
-  with_archive("a1 b1 c1", [("m87", "A1 b1 c1 / b1 c1")], () => {
-    expect restripe().exit_code == 0 and Peers.reads == ["m87.r1c0", "m87.r0c0"]
-  })
-}
-
-test "when a read stalls, the other direction is used" {
-  with_archive("a1 b1 c1 d1", [("m87", tall)], () => {
-    Peers.read_delays["m87.r0c1"] = 1h
-    expect 5s <= timed_repair("--stall 5s") < 6s
-    expect Peers.uploads == ["m87.r0c0 a1"]
-  })
-}
-
-test "a stalled read can still win, if the other direction is worse" {
-  with_archive("a1 b1 c1 d1", [("m87", tall)], () => {
-    Peers.read_delays["m87.r0c1"] = 12s
-    Peers.read_delays["m87.r2c0"] = 1h
-    expect 12s <= timed_repair("--stall 5s") < 13s
-  })
-}
-
-test "the other direction is used even if a block of it has to be rebuilt first" {
-  with_archive("a1 b1 c1=read_only d1=read_only", [("m87", "A1 b1 / b1 c1 / C1 d1 / d1")], () => {
-    Peers.read_delays["m87.r0c1"] = 1h
-    start = Clock.monotonic()
-    expect restripe().stdout.contains("r2c0 (gone on c1) can be rebuilt")
-    expect Peers.uploads == ["m87.r0c0 a1"] and Clock.monotonic() - start < 4s
-  })
-}
-
-const eight_racks = "a1 b1 c1 d1 e1 f1 g1 h1"
-
-test "the other direction is used even if it first met a damaged block" {
-  (delay, slots) = (each(16s, 1h), each(1, 4))
-  with_archive(eight_racks, [("m87", "A1 b1! c1 / d1 e1 f1 / g1 h1")], () => {
-    Peers.read_delays["m87.r1c0"] = delay
-    expect 3s <= timed_repair("--slots {slots}") < 4s
-    expect Peers.uploads.sorted() == ["m87.r0c0 a1", "m87.r0c1 b1"]
-  })
-}
-
-// All but `gone` look sound until they're read. One that's `doubled` has a second, sound copy.
-table Flaw      | first_copy: Soundness {
-  flawless      | :sound
-  also_flawless | :sound
-  gone          | :gone
-  damaged       | :damaged
-  unreadable    | :sound
-  doubled       | :damaged
-}
-
-// The blocks that rows and columns can bring back, without reading or rebuilding the stalled one.
-fn model_without(stalled: Int, lost: [Int]) -> List<Int> {
-  var left = lost + [stalled]
-  for _ in lost {
-    for stripe in [[0, 1, 2], [3, 4, 5], [0, 3, 6], [1, 4, 7]] {
-      if left.filter(cell => stripe.has(cell)) is [only] and only != stalled {
-        left.retain(cell => cell != only)
-      }
-    }
-  }
-
-  lost.filter(cell => not left.has(cell))
-}
-
-test "whatever else a repair meets, it doesn't wait for a stalled read that it can do without" (
-  generated: [Flaw; 8],
-  stalled_at: u8,
-  has_one_slot: Bool,
-) {
-  set_time_limit(120s)
-  (stalled, cells) = (Int(stalled_at % 8), List.filled_by(8, cell => cell))
-  flaws = cells.map(cell => if cell == stalled { Flaw.flawless } else { generated[cell] })
-  words = cells.map(cell => flaws[cell].first_copy.word(eight_racks[3 * cell..3 * cell + 2]))
-  lost = cells.filter(cell => flaws[cell] is :gone | :damaged | :unreadable)
-  expected = model_without(stalled, lost)
-  picture = picture_of(words, columns: 2)
-  with_archive("{eight_racks} z1=read_only", [("m87", picture)], () => {
-    for cell, block in square_blocks {
-      if cell == stalled { Peers.read_delays["m87.{block}"] = 1h }
-      if flaws[cell] == :unreadable { Peers.on_bad_sectors.add("m87.{block}") }
-      if flaws[cell] == :doubled { add_copy(block, "z1") }
-    }
-
-    // A repair that has no other way keeps its slot.
-    slots = if has_one_slot and expected == lost { 1 } else { 8 }
-    process = start_restripe("--stall 5s --slots {slots}")
-
-    // A repair may wait for another, and then for a stall of its own.
-    while expected.any(
-      cell => flaws[cell] == :gone and not has_uploaded("m87.{square_blocks[cell]}")
-    ) {
-      stored = Peers.uploads.size
-      wait(6s)
-      expect Peers.uploads.size > stored
-    }
-
-    _ = process.wait_for_exit(10m)
-  })
-}
-
-test "a stalled direction isn't begun again, and gives way once its missing block is stored" {
-  with_archive(eight_racks, [("m87", "A1 b1! c1 / d1 e1 f1 / g1 h1")], () => {
-    // Only the first read of r1c1, for r0c1's own repair, gets an answer.
-    Peers.read_delays["m87.r1c0"] = 1h
-    Peers.read_delays["m87.r1c1"] = 20s
-    process = start_restripe()
-    wait(1s)
-    Peers.read_delays["m87.r1c1"] = 1h
-    expect process.wait_for_exit(23s) == 0
-
-    // Each of the two repairs has read both, in one direction or the other.
-    for block in ["m87.r1c0", "m87.r1c1"] { expect Peers.reads.count(name => name == block) == 2 }
-  })
-}
-
-test "slots can race to work around stalls and damage" {
-  set_time_limit(120s)
-  sim.set_max_delay(50ms)
-  with_archive(eight_racks, [("m87", "A1 b1! c1 / d1 e1! f1 / g1 h1")], () => {
-    Peers.read_delays["m87.r2c0"] = 1h
-    start = Clock.monotonic()
-    expect simulate(only: [], () => restripe()).exit_code == 0 and is_whole("m87")
-    expect Clock.monotonic() - start < 20s
-  })
-}
-
-test "the other direction is used once the answer that it needs has come" {
-  with_bad_disk(24, [("z-crab", "D1 a1 / c1")], () => {
-    // The repairs begin after 98 s, and a1 gets to z-crab after 116 s. The column fails after 158
-    // s.
-    Peers.failed_look = FakeResponse { status: 403, delay_ms: 18_000 }
-    Peers.read_delays["z-crab.r1c0"] = 1h
-    process = start_restripe("--timeout 20s")
-    wait(110s)
-    expect Peers.reads.has("z-crab.r1c0") and not has_uploaded("z-crab.r0c0")
-    wait(10s)
-    expect has_uploaded("z-crab.r0c0") and process.wait_for_exit(10m) is not none
-  })
-}
-
-test "a move whose own read stalls is worked out, even if its row and column both met damage" {
-  with_archive("{eight_racks} z1=draining", [("m87", "z1 b1! c1 / d1! e1 f1 / g1 h1")], () => {
-    Peers.read_delays["m87.r0c0"] = 1h
-    process = start_restripe("--slots {each(1, 4)}")
-    wait(1s)
-    Peers.read_delays.clear()  // Its new copy has to be read back.
-    wait(3s)
-    expect has_uploaded("m87.r0c0") and process.wait_for_exit(10m) == 0
-  })
-}
-
-test "a stripe's blocks are read at once, and so are as many stripes as there are slots" {
-  (slots, rounds) = each((1, 4), (2, 2), (4, 1))
-  names = ["m1", "m2", "m3", "m4"]
-  with_archive("a1 b1 c1", names.map(name => (name, "a1 b1 C1 / b1 c1 a1 / c1 a1")), () => {
-    for name in names {
-      for column in 0..2 { Peers.read_delays["{name}.r0c{column}"] = 2s }
-    }
-
-    expect 2s * rounds <= timed_repair("--slots {slots}") < 2s * rounds + 1s
-  })
-}
-
-test "a slot with nothing to do stays, and takes up a loss as soon as another slot finds it" {
-  with_archive("a1 b1 c1", [("m87", "A1 b1! c1 / b1 c1 a1 / c1 a1")], () => {
-    for block in ["r0c2", "r1c0", "r1c1"] { Peers.read_delays["m87.{block}"] = 2s }
-    expect 2s <= timed_repair("--slots 2") < 3s
-    expect Peers.uploads.size == 2
-  })
-}
+pub fn is_whole(name: Str) -> Bool { Peers.holds_all_of(name, manifest_text(name)) }
 
 // ## Bad servers
 
@@ -654,15 +350,6 @@ test "a server that fails every other upload is still asked" {
 }
 
 // ## A bad disk in a live server
-
-// Server a1 has a block of `count` observations on a bad disk, and then as many on a good one.
-fn with_bad_disk(count: Int, others: [(Str, Str)], scene: fn()) {
-  names = ["bad", "good"].flat_map(disk => List.filled_by(count, number => "{disk}{number}"))
-  with_archive("a1 b1 c1 d1 e1", names.map(name => (name[..], "a1 b1 / c1")) + others, () => {
-    for number in 0..count { Peers.hung.add("bad{number}.r0c0") }
-    scene()
-  })
-}
 
 test "a hung disk doesn't hold up the repair of an observation that has nothing on its server" {
   with_bad_disk(160, [("vela", "D1 b1 / c1")], () => {
@@ -1030,13 +717,6 @@ test "an upload that arrives after its run was killed finds its rack still free"
   })
 }
 
-// Silence, a dropped connection, and a proxy's word that it got no answer.
-const no_answers: List<FakeResponse> = [
-  FakeResponse { delay_ms: 3_600_000 },
-  FakeResponse { status: 0 },
-  FakeResponse { status: 504 },
-]
-
 test "an upload that may still arrive keeps its rack, even if a second attempt was read back" {
   first_answer = each([FakeResponse { status: 500 }] + no_answers)
   with_archive("a1=failed b1 c1 d1 e1=read_only", [("m87", "a1 b1 / c1")], () => {
@@ -1164,47 +844,6 @@ test "flaky servers break no rule" {
 
     for server in servers.words() { set_peer(server, :ok, optional: true) }
     expect restripe().exit_code == 0 and is_whole("m87")
-  })
-}
-
-// Returns the picture of a 2 by 3 grid with these copies, and the damage that they amount to.
-fn grid_with(copies: [Soundness; 11]) -> (Text, Damage) {
-  cells = List<Size>.filled_by(11, cell => cell)
-  words = cells.map(cell => copies[cell].word(["a1", "b1", "c1", "d1"][(cell / 4 + cell % 4) % 4]))
-  missing = Set.of(cells.filter(cell => copies[cell] is :gone | :damaged))
-  (picture_of(words, columns: 3), Damage { grid: Grid { rows: 2, columns: 3 }, missing })
-}
-
-fn name_of(cell: Int) -> Text { "r{cell / 4}c{cell % 4}" }
-
-test "just the blocks that a slow model can rebuild are rebuilt" (
-  copies: [Soundness; 11],
-  slots: u8,
-) {
-  (picture, damage) = grid_with(copies)
-  lost = model_left_over(damage)
-  expected = damage.missing.keys().filter(cell => not lost.has(cell))
-  with_archive("a1 b1 c1 d1", [("m87", picture)], () => {
-    expect restripe("--verify --slots {slots % 4 + 1}").exit_code == if lost == [] { 0 } else { 3 }
-    expect Peers.uploads.map(upload => copy upload[4..8]).sorted()
-      == expected.map(cell => name_of(cell))
-  })
-}
-
-test "damage that's only found on the way keeps no block from being rebuilt" (
-  copies: [Soundness; 11],
-  slots: u8,
-) {
-  (picture, damage) = grid_with(copies)
-  lost = model_left_over(damage)
-  with_archive("a1 b1 c1 d1", [("m87", picture)], () => {
-    run = restripe("--slots {slots % 4 + 1}")
-    for cell, held in copies {
-      if held != :gone { continue }
-      is_rebuilt = Peers.uploads.any(upload => upload[4..8] == name_of(cell))
-      expect is_rebuilt == not lost.has(cell)
-      if not is_rebuilt { expect run.exit_code == 3 }
-    }
   })
 }
 
@@ -1373,16 +1012,6 @@ test "a skipped manifest may list a copy on any draining server" {
 }
 
 // ## Removals
-
-const one_protected = "1 fully protected, 0 merely readable, 0 beyond repair\n"
-
-// r0c0 is on a1, as `word` says, and on d1.
-fn with_spare(servers: Str, word: Str, scene: fn()) {
-  with_archive(servers, [("m87", "{word} b1 / c1")], () => {
-    add_copy("r0c0", "d1")
-    scene()
-  })
-}
 
 test "a draining server's copy is removed, sound or damaged, once another has been read" {
   with_spare("a1=draining b1 c1 d1={each("active", "read_only")}", each("a1", "a1!"), () => {
@@ -1925,11 +1554,10 @@ test "a manifest that lists a DELETE can be read back, however long the timeout"
 
 // ## Moves and removals against a slow model
 
-// The model has only the saved manifest and what the servers hold, for a grid of 2 by 2.
 fn are_neighbors(a: Str, b: Str) -> Bool { a != b and (a[1] == b[1] or a[3] == b[3]) }
 
 // By block, the listed servers that hold it intact.
-fn intact_copies() -> Map<Text, List<Text>> {
+pub fn intact_copies() -> Map<Text, List<Text>> {
   manifest = manifest_text()
   Map.of(square_blocks, block => {
     name = "m87.{block}"
@@ -1939,7 +1567,7 @@ fn intact_copies() -> Map<Text, List<Text>> {
 }
 
 // Each is two blocks, with their servers.
-fn shared_racks(copies: Map<Text, List<Text>>) -> List<[(Text, Text); 2]> {
+pub fn shared_racks(copies: Map<Text, List<Text>>) -> List<[(Text, Text); 2]> {
   all = copies.keys().flat_map(block => copies[block].map(server => (block, server)))
   all.flat_map(
     a => all
@@ -1949,7 +1577,7 @@ fn shared_racks(copies: Map<Text, List<Text>>) -> List<[(Text, Text); 2]> {
 }
 
 // 0 is beyond repair, 1 is merely readable and 2 is fully protected.
-fn model_verdict() -> Int {
+pub fn model_verdict() -> Int {
   copies = intact_copies()
   missing =
     List<Size>.filled_by(8, cell => cell).filter(cell => copies[square_blocks[cell]].is_empty())
@@ -1958,29 +1586,29 @@ fn model_verdict() -> Int {
   if damage.missing.is_empty() and shared_racks(copies).is_empty() { 2 } else { 1 }
 }
 
-fn has_free_rack(block: Str, active: [Text]) -> Bool {
+pub fn has_free_rack(block: Str, active: [Text]) -> Bool {
   taken = square_blocks.filter(other => are_neighbors(block, other)).map(other => listed(other))
   active.any(
     server => not taken.any(servers => servers.words().any(other => other[0] == server[0]))
   )
 }
 
-type Host = a1 | a2 | b1 | b2 | c1 | d1 | e1 | f1
-type Role = active | also_active | read_only | draining
-data Holding { host: Host, soundness: Soundness }
-data Layout { roles: [Role; 8], firsts: [Holding; 8], seconds: [Holding?; 8] }
+pub type Host = a1 | a2 | b1 | b2 | c1 | d1 | e1 | f1
+pub type Role = active | also_active | read_only | draining
+pub data Holding { host: Host, soundness: Soundness }
+pub data Layout { roles: [Role; 8], firsts: [Holding; 8], seconds: [Holding?; 8] }
 
-fn Holding.word(self) -> Text { @soundness.word(@host.name) }
+pub fn Holding.word(self) -> Text { @soundness.word(@host.name) }
 
-fn Layout.hosts(self, roles: [Role]) -> List<Text> {
+pub fn Layout.hosts(self, roles: [Role]) -> List<Text> {
   Host.all.filter(host => roles.has(@roles[Int(host)])).map(host => Text(host.name))
 }
 
-fn servers_with(roles: [Role; 8]) -> Text {
+pub fn servers_with(roles: [Role; 8]) -> Text {
   Host.all.map(host => "{host.name}={roles[Int(host)].name.trim_prefix("also_")}").join(" ")
 }
 
-fn with_layout(layout: Layout, scene: fn()) {
+pub fn with_layout(layout: Layout, scene: fn()) {
   words = layout.firsts.map(first => first.word())
   picture = picture_of(words, columns: 2)
   with_archive(servers_with(layout.roles), [("m87", picture)], () => {
@@ -2056,7 +1684,7 @@ test "runs do all the moves and removals that they can, and no others" (
 }
 
 // Few of its blocks are lost, and many have two copies or share a rack.
-fn crowded_layout(seed: u64) -> Layout {
+pub fn crowded_layout(seed: u64) -> Layout {
   var rng = random.new(seed)
   var layout = Layout {
     roles: [:active; 8],
