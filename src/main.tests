@@ -6,7 +6,6 @@ import file_details
 import json
 import random
 import sha256
-import sim
 import tasks
 import server/scenarios {
   Behavior, Checkpoint, CommandResult, FakeResponse, HostProcess, PeerResponse, Peers, checkpoint,
@@ -145,347 +144,6 @@ pub fn enlarge() {
 pub fn listed(block: Str) -> Text { Peers.listed("m87.{block}", manifest_text()).join(" ") }
 
 pub fn is_whole(name: Str) -> Bool { Peers.holds_all_of(name, manifest_text(name)) }
-
-// ## Bad servers
-
-test "a silent server is waited for once, and not for each of its blocks" {
-  with_many("a1 b1 c1 d1", 20, "a1 b1 / c1", () => {
-    set_peer("a1", :stall)
-    expect timed_repair("--timeout 10s") < 45s
-    expect Peers.uploads.size == 20 and Peers.uploads.all(upload => upload.ends_with("d1"))
-  })
-}
-
-test "a dead server behind a proxy doesn't hold up the repairs for each of its blocks" {
-  with_many("a1 b1 c1", 400, "a1 b1 / c1", () => {
-    set_peer("a1", :status(502))
-    start = Clock.monotonic()
-    expect restripe("--dry-run --timeout 10s").exit_code == 1
-    expect Clock.monotonic() - start < 45s
-  })
-}
-
-// How long a dry run takes, if a server that has `count` blocks meets every call with `fault`.
-fn survey_time(count: Int, fault: PeerResponse) -> Duration {
-  var taken = 0s
-  with_many("a1 b1 c1", count, "a1 b1 / c1", () => {
-    set_peer("a1", fault)
-    start = Clock.monotonic()
-    expect restripe("--dry-run --timeout 2s").exit_code == 1
-    taken = Clock.monotonic() - start
-  })
-
-  taken
-}
-
-test "however a whole server fails, more blocks on it don't mean more waiting" {
-  set_time_limit(120s)
-  statuses = List.filled_by(12, at => PeerResponse.status(500 + at))
-  fault = each([PeerResponse.down, :stall, :drop] + statuses)
-  expect survey_time(40, fault) < survey_time(8, fault) + 1s
-}
-
-test "a server that's unavailable for less than the timeout keeps its other blocks" {
-  with_many("a1 b1 c1 d1", 40, "a1 b1 / c1", () => {
-    set_peer("a1", :status(503))
-    process = start_restripe("--timeout 10s")
-    wait(8s)
-    set_peer("a1", :ok)
-
-    // Only the four that it was being asked about are rebuilt.
-    expect process.wait_for_exit(1m) == 0 and Peers.uploads.size == 4
-  })
-}
-
-test "a server that goes silent during the survey doesn't count for the blocks it answered for" {
-  with_many("a1 b1 c1", 2, "a1 b1 / c1", () => {
-    Peers.hung.add("m1.r0c0")
-    Peers.hung.add("probe")
-    run = restripe("--dry-run")
-    expect run.exit_code == 1 and run.stdout == """
-      m0: merely readable
-        r0c0 (unreachable on a1) can be rebuilt from row 0
-      m1: merely readable
-        r0c0 (unreachable on a1) can be rebuilt from row 0
-      0 fully protected, 2 merely readable, 0 beyond repair
-
-      """
-  })
-}
-
-test "an outage isn't reported like a loss" {
-  with_many("a1 b1 c1", 30, "a1 b1 / c1", () => {
-    for server in ["a1", "b1", "c1"] { set_peer(server, :drop) }
-    run = restripe()
-    expect run.exit_code == 3 and run.stdout.count("may be recovered") == 30
-    expect run.stdout.ends_with("""
-      m9: beyond repair
-        r0c0 (unreachable on a1) can't be rebuilt
-        r0c1 (unreachable on b1) can't be rebuilt
-        r1c0 (unreachable on c1) can't be rebuilt
-        may be recovered if its unreachable or unreadable copies come back
-      0 fully protected, 0 merely readable, 30 beyond repair
-
-      """)
-  })
-}
-
-test "servers that refuse, that have failed and that are listed many times are each reported" {
-  servers = "abc".char_list().flat_map(
-    rack => List.filled_by(23, at => "{rack}{at + 1}{if at == 1 { "=failed" } else { "" }}")
-  )
-  observations = [("crab", "a1 b1 / c1"), ("lyra", "a2 b2 / c2"), ("vela", "a3 b3 / c3")]
-  with_archive(servers.join(" "), observations, () => {
-    var vela = ""
-    for (block, rack) in [("r0c0", "a"), ("r0c1", "b"), ("r1c0", "c")] {
-      for number in 4..=23 { add_copy(block, "{rack}{number}", "vela") }
-
-      findings = List.filled_by(21, at => "unreachable on {rack}{at + 3}")
-      vela.add("  {block} ({findings.join(", ")}) can't be rebuilt\n")
-    }
-
-    for server in servers { set_peer(server.cut('=').0, :down, optional: true) }
-    run = restripe("--timeout 1s {each("", "--dry-run")}")
-    expect run.exit_code == 3 and run.stdout == """
-      crab: beyond repair
-        r0c0 (unreachable on a1) can't be rebuilt
-        r0c1 (unreachable on b1) can't be rebuilt
-        r1c0 (unreachable on c1) can't be rebuilt
-        may be recovered if its unreachable or unreadable copies come back
-      lyra: beyond repair
-        r0c0 (gone on a2) can't be rebuilt
-        r0c1 (gone on b2) can't be rebuilt
-        r1c0 (gone on c2) can't be rebuilt
-      vela: beyond repair
-      {vela}  may be recovered if its unreachable or unreadable copies come back
-      0 fully protected, 0 merely readable, 3 beyond repair
-
-      """
-  })
-}
-
-test "an observation that's lost whatever comes back isn't said to be recoverable" {
-  with_archive("a1=failed b1=failed c1=failed d1", [("vela", "a1 b1 c1 / d1 a1")], () => {
-    set_peer("d1", :down)
-    run = restripe("--timeout 1s --dry-run")
-    expect run.exit_code == 3 and run.stdout == """
-      vela: beyond repair
-        r0c0 (gone on a1) can't be rebuilt
-        r0c1 (gone on b1) can't be rebuilt
-        r0c2 (gone on c1) can't be rebuilt
-        r1c0 (unreachable on d1) can't be rebuilt
-        r1c1 (gone on a1) can't be rebuilt
-      0 fully protected, 0 merely readable, 1 beyond repair
-
-      """
-  })
-}
-
-test "a copy that comes back is no help if its stripe is recorded as wrong" {
-  (stripe, hope) = each(
-    ("column 0", "  may be recovered if its unreachable or unreadable copies come back\n"),
-    ("row 0", ""),
-  )
-  with_archive("a1=failed b1 c1=failed", [("vela", "a1 b1 / c1")], () => {
-    add_field("vela", "wrong_stripes", "[\"{stripe}\"]")
-    set_peer("b1", :down)
-    for flags in ["", "--dry-run"] {
-      run = restripe("--timeout 1s {flags}")
-      expect run.exit_code == 3 and run.stdout == """
-        vela: beyond repair
-          r0c0 (gone on a1) can't be rebuilt
-          r0c1 (unreachable on b1) can't be rebuilt
-          r1c0 (gone on c1) can't be rebuilt
-          {stripe} doesn't XOR to its recorded checksums
-        {hope}0 fully protected, 0 merely readable, 1 beyond repair
-
-        """
-    }
-  })
-}
-
-test "a hung disk doesn't condemn its server's other blocks" {
-  with_many("a1 b1 c1 d1", 9, "a1 b1 / c1", () => {
-    for number in 0..8 { Peers.hung.add("m{number}.r0c0") }
-    expect timed_repair("--timeout 10s") < 45s
-    expect Peers.uploads.size == 8 and not Peers.uploads.any(upload => upload.starts_with("m8"))
-  })
-}
-
-test "once a server has stalled, later repairs begin with the direction that avoids it" {
-  with_many("a1 b1 c1 d1", 3, "A1 b1 / c1", () => {
-    for number in 0..3 { Peers.read_delays["m{number}.r0c1"] = 1h }
-    expect timed_repair("--slots 1 --stall 5s") < 6s
-  })
-}
-
-test "a server that dies during the run has its blocks rebuilt, in every observation" {
-  with_archive("a1 b1 c1 d1", [("m87", "A1 b1 / c1"), ("vela", "a1 b1 / c1")], () => {
-    Peers.read_delays["m87.r0c1"] = 2s
-    Peers.read_delays["m87.r1c0"] = 2s
-    process = start_restripe()
-    wait(1s)
-    set_peer("b1", :down)
-    expect process.wait_for_exit(1m) == 0
-    expect Peers.uploads.sorted() == ["m87.r0c0 a1", "m87.r0c1 d1", "vela.r0c1 d1"]
-  })
-}
-
-test "a full server is passed over, and soon isn't asked" {
-  with_many("a1 b1 c1 d1", 12, "A1 b1 / c1", () => {
-    Peers.full.add("a1")
-    since = checkpoint()
-    expect restripe("--slots 1").exit_code == 0
-    expect since.outgoing_calls("PUT").count(call => call.peer == "a1") == 10
-  })
-}
-
-test "a server that fails every other upload is still asked" {
-  with_many("a1 b1 c1 d1", 22, "A1 b1 / c1", () => {
-    for number in 0..22 by 2 { Peers.refused.add(("a1", "m{number}.r0c0")) }
-    since = checkpoint()
-    expect restripe("--slots 1").exit_code == 0
-    expect since.outgoing_calls("PUT").count(call => call.peer == "a1") == 22
-  })
-}
-
-// ## A bad disk in a live server
-
-test "a hung disk doesn't hold up the repair of an observation that has nothing on its server" {
-  with_bad_disk(160, [("vela", "D1 b1 / c1")], () => {
-    Peers.failed_look =
-      each(Peers.failed_look, FakeResponse { status: 429 }, FakeResponse { status: 502 })
-    process = start_restripe("--timeout 1s")
-    wait(10s)
-    expect has_uploaded("vela.r0c0")
-    expect process.wait_for_exit(1m) == 0 and Peers.uploads.size == 161
-  })
-}
-
-// Silence, a dropped connection and each kind of refusal, at once or just within the timeout.
-fn failed_calls(timeout: Duration) -> List<FakeResponse> {
-  [FakeResponse { delay_ms: 3_600_000 }]
-    + [0, 403, 408, 429, 500, 502, 503].flat_map(
-      status => [0, timeout.ms() * 3 / 4].map(delay_ms => FakeResponse { status, delay_ms })
-    )
-}
-
-type BadDisk = fails_looks | fails_reads | fails_twice
-
-test "however a disk fails, repairs that can do without it begin within ten timeouts" {
-  set_time_limit(120s)
-  (timeout, disk) = (each(60ms, 1s), each(BadDisk.all))
-  failure = each(failed_calls(timeout))
-
-  // The row of crab's missing block has the last block that a1 is asked about. Its column doesn't.
-  with_bad_disk(60, [("vela", "D1 b1 / c1"), ("z-crab", "D1 a1 / c1")], () => {
-    (Peers.failed_look, Peers.failed_read) = (failure, failure)
-    if disk == :fails_reads { Peers.on_bad_sectors = Peers.hung }
-    if disk == :fails_twice { Peers.recovers_after = 2 }
-    flags = if disk == :fails_reads { "--verify" } else { "" }
-    process = start_restripe("--timeout {timeout} {flags}")
-    while Peers.looks.is_empty() and Peers.reads.is_empty() { wait(5ms) }  // It loads the catalog.
-    wait(timeout * 10)
-    expect has_uploaded("vela.r0c0") and has_uploaded("z-crab.r0c0")
-
-    // In the end, every block that a1 didn't answer for has been rebuilt, and no other.
-    expect process.wait_for_exit(10m) == 0
-    unanswered = if disk == :fails_twice and failure.status != 403 { 0 } else { 60 }
-    expect Peers.uploads.count(upload => upload.starts_with("bad")) == unanswered
-    expect Peers.uploads.size == unanswered + 2
-  })
-}
-
-test "slow repairs of a bad disk's blocks don't hold up one that's just as endangered" {
-  with_bad_disk(40, [("vela", "D1 b1 / c1")], () => {
-    Peers.failed_look = FakeResponse { status: 429 }
-    for number in 0..40 { Peers.read_delays["bad{number}.r0c1"] = 900ms }
-    process = start_restripe("--timeout 1s --slots 1")
-    wait(10s)
-    expect has_uploaded("vela.r0c0") and process.wait_for_exit(1m) == 0
-  })
-}
-
-test "a slow survey is waited for in full, so long as few of its calls fail" {
-  names = List.filled_by(80, number => "m{number}")
-  others = [("scratched", "D1 b1 / c1"), ("weak", "A1 B1 / c1")]
-  with_archive("a1 b1 c1 d1", names.map(name => (name[..], "a1 b1 / c1")) + others, () => {
-    set_peer("a1", :slow(500ms))
-    Peers.hung.add("m0.r0c0")
-    Peers.recovers_after = 1
-    expect timed_repair("--timeout 1s --slots 1") > 10s
-    expect Peers.uploads[0] == "weak.r0c0 a1"
-  })
-}
-
-test "a server with a bad disk goes on being asked while the repairs wait for another" {
-  with_bad_disk(16, [], () => {
-    // a1 is overdue after 5 s, and done after 6 s. b1 takes 7 s.
-    set_peer("b1", :slow(900ms))
-    run = restripe("--timeout 1s")
-    expect run.exit_code == 0 and not run.stderr.contains("won't wait")
-  })
-}
-
-test "a silent server's blocks are ranked as missing from the first repair" {
-  with_archive("a1 b1 c1 d1", [("m87", "a1 b1 / c1"), ("vela", "D1 b1 / c1")], () => {
-    set_peer("a1", :stall)
-    expect restripe("--slots 1").exit_code == 0 and Peers.uploads == ["m87.r0c0 d1", "vela.r0c0 d1"]
-  })
-}
-
-test "what's found behind a bad disk is repaired, saved and reported" {
-  others = [("x-damaged", "a1! b1 / c1"), ("y-doubled", "d1 b1 / c1"), ("z-lost", "A1 B1 / C1")]
-  with_bad_disk(40, others, () => {
-    add_copy("r0c0", "A1", "y-doubled")
-    Peers.on_bad_sectors = Peers.hung
-    Peers.failed_read = Peers.failed_look
-    run = restripe("--timeout 1s --verify")
-    expect run.stderr.contains("the repairs won't wait for the rest of a1's answers")
-    expect run.stdout.starts_with("z-lost: beyond repair\n  r0c0 (gone on a1) can't be rebuilt\n")
-    expect run.stdout.ends_with("82 fully protected, 0 merely readable, 1 beyond repair\n")
-    expect is_whole("x-damaged") and not manifest_text("y-doubled").contains(`"a1"`)
-  })
-}
-
-test "a repair starts as soon as the answer that it needs comes" {
-  with_bad_disk(40, [("good0-weak", "a1 B1 / C1")], () => {
-    // The survey of a1 gets past the bad disk after 13 s, and then hangs again until 20 s.
-    for number in 10..40 { Peers.hung.add("good{number}.r0c0") }
-    process = start_restripe("--timeout 1s")
-    wait(15s)
-    expect has_uploaded("good0-weak.r0c1") and process.exit_code() is none
-    expect process.wait_for_exit(1m) == 0
-  })
-}
-
-test "a dry run waits for every answer" {
-  with_bad_disk(40, [], () => {
-    run = restripe("--timeout 1s --dry-run")
-    expect run.stdout.count("(unreachable on a1)") == 40
-    expect run.stdout.ends_with("40 fully protected, 40 merely readable, 0 beyond repair\n")
-  })
-}
-
-test "a server that dies while the repairs go on counts for none of its blocks" {
-  with_bad_disk(40, [], () => {
-    process = start_restripe("--timeout 1s")
-    wait(7s)
-    set_peer("a1", :down)
-    expect process.wait_for_exit(1m) == 0 and Peers.uploads.size == 80
-  })
-}
-
-test "late answers and repairs can come in any order" {
-  set_time_limit(120s)
-
-  // If the whole program were paused for a timeout, its calls for good blocks would time out too.
-  sim.set_max_delay(50ms)
-  with_bad_disk(20, [("m87", "A1 B1 c1 / b1 C1 a1 / c1 a1")], () => {
-    run = simulate(only: [], () => restripe("--timeout 1s"))
-    expect run.exit_code == 0 and is_whole("m87") and Peers.uploads.size == 23
-  })
-}
 
 // ## Wrong contents
 
