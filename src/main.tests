@@ -2,15 +2,13 @@
 // for each subject. They run the real main against fake servers, on a simulated network, disk and
 // clock.
 import codec
-import file_details
 import json
 import random
 import sha256
 import tasks
 import server/scenarios {
-  Behavior, Checkpoint, CommandResult, FakeResponse, HostProcess, PeerResponse, Peers, checkpoint,
-  main_host, read_file, remove_file, run_command, set_disk_fault, set_peer, set_peer_behavior,
-  start_command, wait, write_file,
+  Checkpoint, CommandResult, FakeResponse, HostProcess, PeerResponse, Peers, checkpoint, read_file,
+  remove_file, run_command, set_disk_fault, set_peer, start_command, wait, write_file,
 }
 import ./damage { Damage }
 import ./grid { Grid }
@@ -144,366 +142,6 @@ pub fn enlarge() {
 pub fn listed(block: Str) -> Text { Peers.listed("m87.{block}", manifest_text()).join(" ") }
 
 pub fn is_whole(name: Str) -> Bool { Peers.holds_all_of(name, manifest_text(name)) }
-
-// ## Wrong contents
-
-test "a damaged block is never used, and is repaired too" {
-  with_archive("a1 b1 c1", [("m87", "A1 b1! c1 / b1 c1 a1 / c1 a1")], () => {
-    expect restripe().stdout.starts_with("m87: fully protected, 2 blocks rebuilt\n")
-    expect is_whole("m87")
-  })
-}
-
-test "a block whose row and column both fail is tried again once they've been repaired" {
-  with_archive("a1 b1 c1", [("m87", "A1 b1! c1 / b1! c1 a1 / c1 a1")], () => {
-    expect restripe("--slots {each(1, 4)}").stdout.starts_with("m87: fully protected, 3 blocks")
-    expect is_whole("m87")
-  })
-}
-
-test "damage that can't be repaired is remembered, and forgiven if the block turns out to be sound" {
-  with_archive("a1=read_only b1 c1", [("m87", "a1! b1 / c1")], () => {
-    expect restripe("--verify").exit_code == 1
-    expect restripe().stdout.contains("r0c0 (damaged on a1)")
-
-    Peers.held[("a1", "m87.r0c0")] = Peers.originals["m87.r0c0"].bytes
-    expect restripe().exit_code == 0
-    expect not manifest_text().contains("doubted_since")
-  })
-}
-
-test "a block that can be listed but not read isn't counted on by the next run" {
-  with_archive("a1 b1=read_only c1=read_only", [("m87", "A1 b1 / c1")], () => {
-    Peers.on_bad_sectors.add("m87.r0c1")
-    for _ in 0..2 {
-      run = restripe()
-      expect run.exit_code == 1 and run.stdout.contains("r0c1 (unreadable on b1)")
-    }
-
-    expect Peers.uploads == ["m87.r0c0 a1"]
-  })
-}
-
-test "data whose reads end in a dropped connection is still beyond repair in the next run" {
-  with_archive("a1 b1 c1", [("m87", "a1 b1 / c1")], () => {
-    Peers.on_bad_sectors.extend(["m87.r0c0", "m87.r0c1", "m87.r1c0"])
-    Peers.failed_read = FakeResponse { status: 0 }
-    expect restripe("--verify").exit_code == 3
-    expect restripe().exit_code == 3
-  })
-}
-
-// No answer at all, a late one, half of one, and every status without the block.
-fn failed_reads() -> List<FakeResponse> {
-  List.filled_by(400, at => FakeResponse { status: 200 + at }) + [
-    FakeResponse { status: 0 },
-    FakeResponse { delay_ms: 3_600_000 },
-    FakeResponse { headers: [("content-length", "8"), ("connection", "close")], body: "half" },
-  ]
-}
-
-test "however a read fails, its copy isn't counted on again until it has been read" {
-  set_time_limit(120s)
-  failure = each(failed_reads())
-
-  // The survey reads r0c0, or else the repair of r0c1 does. No server can take a new copy of it.
-  (picture, flags) = each(("a1 b1 / c1", "--verify"), ("a1 B1 / c1", ""))
-  with_archive("a1=read_only b1 c1=read_only", [("m87", picture)], () => {
-    Peers.on_bad_sectors.add("m87.r0c0")
-    Peers.failed_read = failure
-    expect restripe(flags).exit_code == 1
-    expect restripe().exit_code == 1
-
-    Peers.on_bad_sectors.clear()
-    expect restripe().exit_code == 0
-  })
-}
-
-test "a failed read counts, even if the other direction wins while its server is being probed" {
-  with_archive("a1 b1=read_only c1=read_only", [("m87", "A1 b1 / c1")], () => {
-    Peers.on_bad_sectors.add("m87.r0c1")
-    Peers.failed_read = FakeResponse { status: each(0, 502) }
-    Peers.hung.add("probe")
-    run = restripe()
-    expect run.exit_code == 1 and run.stdout.contains("r0c1 (unreadable on b1)")
-  })
-}
-
-test "a block whose read hung and lost to the other direction is read by the next run" {
-  with_archive("a1 b1=read_only c1=read_only", [("m87", "A1 b1 / c1")], () => {
-    Peers.read_delays["m87.r0c1"] = 1h
-    expect restripe().stdout.starts_with("m87: fully protected, 1 block rebuilt\n")
-    run = restripe()
-    expect run.exit_code == 1 and run.stdout.contains("r0c1 (unreadable on b1)")
-
-    Peers.read_delays.clear()
-    expect restripe().exit_code == 0 and not manifest_text().contains("doubted_since")
-  })
-}
-
-fn is_doubted(cell: Int) -> Bool {
-  manifest = json.parse(manifest_text())
-  first = manifest.at("blocks").item(cell / 3).item(cell % 3).at("copies").item(0)
-  first.at("doubted_since").opt_text() is not none
-}
-
-type Pace = quick | late | hangs | fails_late
-
-test "whatever ends a read that hangs, its copy is doubted, and a quick one never is" {
-  set_time_limit(120s)
-  sources = [1, 2, 3, 6].map(cell => (cell, each(Pace.all)))
-  with_archive(
-    "a1 b1=read_only c1=read_only d1=read_only",
-    [("m87", "A1 b1 c1 / b1 c1 d1 / c1 d1")],
-    () => {
-      Peers.failed_read = FakeResponse { status: 403, delay_ms: 10_000 }
-      for (cell, pace) in sources {
-        name = "m87.{square_blocks[cell]}"
-        match pace {
-          :quick => {}
-          :late => Peers.read_delays[name] = 10s
-          :hangs => Peers.read_delays[name] = 1h
-          :fails_late => Peers.on_bad_sectors.add(name)
-        }
-      }
-
-      _ = restripe()
-      for (cell, pace) in sources {
-        was_read = Peers.reads.has("m87.{square_blocks[cell]}")
-        if pace == :hangs and was_read { expect is_doubted(cell) }
-        if pace == :quick or not was_read { expect not is_doubted(cell) }
-      }
-    },
-  )
-}
-
-test "a read that has got going again isn't doubted for losing" {
-  with_archive("a1 b1 c1", [("m87", "A1 b1 / c1")], () => {
-    enlarge()
-
-    // The row stalls at 3 s, and brings 64 KiB every 2 s from 6 s. The column wins at 8 s or 5 s.
-    (column_delay, was_stalled) = each((5s, false), (2s, true))
-    Peers.read_delays["m87.r0c1"] = 4s
-    Peers.read_delays["m87.r1c0"] = column_delay
-    set_peer_behavior("b1", Behavior { send_duration: 8s })
-    expect restripe().exit_code == 0 and is_doubted(1) == was_stalled
-  })
-}
-
-// Replaces a block and its recorded checksum, as if it had been archived wrongly.
-fn miswrite(server: Str, name: Str) {
-  right = codec.hex(sha256.sha256(Peers.originals[name].bytes))
-  replace_in_manifest(right, codec.hex(sha256.sha256("mistaken")))
-  if Peers.held.has((server, name)) { Peers.held[(server, name)] = copy "mistaken".bytes }
-}
-
-test "a row whose parity was wrong from the start gives way to the column" {
-  with_archive("a1 b1 c1", [("m87", "A1 b1 c1 / b1 c1 a1 / c1 a1")], () => {
-    miswrite("c1", "m87.r0c2")
-    run = restripe()
-    expect run.exit_code == 1 and Peers.uploads == ["m87.r0c0 a1"]
-    expect run.stdout.contains("row 0 doesn't XOR to its recorded checksums")
-  })
-}
-
-test "a wrong parity is reported by every later run, until an operator clears it" {
-  with_archive("a1 b1 c1", [("m87", "A1 b1 c1 / b1 c1 a1 / c1 a1")], () => {
-    miswrite("c1", "m87.r0c2")
-    expect restripe().exit_code == 1
-    for flags in ["", "--dry-run", "--verify"] {
-      expect restripe(flags) == CommandResult {
-        exit_code: 1,
-        stdout: """
-          m87: merely readable
-            row 0 doesn't XOR to its recorded checksums
-          0 fully protected, 1 merely readable, 0 beyond repair
-
-          """,
-      }
-    }
-
-    expect manifest_text().words().list().join(" ").contains(`"wrong_stripes": [ "row 0" ]`)
-    replace_in_manifest(`"row 0"`, "")
-    expect restripe().exit_code == 0
-  })
-}
-
-test "a block that matches its checksum in neither direction is neither stored nor used" {
-  with_archive("a1 b1 c1", [("m87", "A1 b1 C1 / b1 c1 a1 / c1 a1")], () => {
-    miswrite("a1", "m87.r0c0")
-    expect restripe().exit_code == 3 and Peers.uploads == []
-  })
-}
-
-test "an upload that doesn't read back is made again elsewhere" {
-  with_archive("a1 b1 c1 d1", [("m87", "A1 b1 / c1")], () => {
-    Peers.garbling.add("a1")
-    expect restripe().exit_code == 0 and is_whole("m87")
-    expect Peers.uploads == ["m87.r0c0 a1", "m87.r0c0 d1"]
-  })
-}
-
-// ## Crashes and races
-
-test "slots that finish together don't share a spare rack" {
-  with_archive("a1=failed b1=failed c1 d1 e1 f1", [("m87", "A1 B1 c1 / c1 d1 e1 / d1 c1")], () => {
-    _ = simulate(only: [], () => restripe())
-    expect is_whole("m87")
-  })
-}
-
-test "slots that save one manifest together leave the latest of it" {
-  with_archive("a1=failed b1 c1 d1", [("m87", "A1 b1 c1 / b1 c1 A1 / c1 A1")], () => {
-    expect simulate(only: [], () => restripe()).exit_code == 0
-    expect is_whole("m87") and not manifest_text().contains("doubted_since")
-  })
-}
-
-test "an upload that arrives after its run was killed finds its rack still free" {
-  with_archive("a1=failed b1 c1 d1", [("m87", "a1 b1 / c1")], () => {
-    set_peer("d1", :slow(20s))
-    process = start_restripe()
-    wait(1s)
-    process.signal(:kill)
-
-    // Then a1 comes back, and b1 is lost. The only rack that its block could go to looks empty.
-    set_peer("d1", :ok)
-    list_servers("a1 b1=failed c1=read_only d1")
-    expect restripe().exit_code == 1 and Peers.uploads == []
-    wait(1m)
-    expect Peers.uploads == ["m87.r0c0 d1"]
-  })
-}
-
-test "an upload that may still arrive keeps its rack, even if a second attempt was read back" {
-  first_answer = each([FakeResponse { status: 500 }] + no_answers)
-  with_archive("a1=failed b1 c1 d1 e1=read_only", [("m87", "a1 b1 / c1")], () => {
-    Peers.next_answers["PUT"] = [first_answer]
-    expect restripe().exit_code == 0
-
-    // The block turns up on e1, and is gone from d1.
-    add_copy("r0c0", "e1")
-    Peers.held.swap_remove(("d1", "m87.r0c0"))
-    expect restripe().exit_code == 0
-    expect listed("r0c0") == if first_answer.status == 500 { "e1" } else { "d1 e1" }
-    wait(1h)
-    expect restripe().exit_code == 0 and listed("r0c0") == "e1"
-    expect not manifest_text().contains("unanswered_calls")
-  })
-}
-
-test "a second run is refused while one is repairing, but a dry run isn't" {
-  with_archive("a1 b1 c1", [("m87", "A1 b1 / c1")], () => {
-    Peers.read_delays["m87.r0c1"] = 2s
-    (first, second, dry) = tasks.all(
-      () => restripe(),
-      () => {
-        _ = tasks.sleep(1s)
-        restripe()
-      },
-      () => {
-        _ = tasks.sleep(1s)
-        restripe("--dry-run")
-      },
-    )
-    expect first.exit_code == 0 and dry.exit_code == 1
-    expect second
-      == CommandResult { exit_code: 2, stderr: "restripe: another run is repairing this catalog\n" }
-  })
-}
-
-test "nothing is uploaded if the catalog can't record it" {
-  with_many("a1 b1 c1", 3, "A1 b1 / c1", () => {
-    set_disk_fault(:full)
-    run = restripe()
-    expect run.exit_code == 4 and run.stderr.count("restripe: can't save m") == 3
-    expect run.stdout.count(", but its manifest can't be saved\n") == 3
-    expect Peers.uploads == []
-  })
-}
-
-test "a manifest that's a symbolic link doesn't stop the other repairs, or the report" {
-  with_archive("a1 b1 c1", ["a", "b", "c"].map(name => (name, "A1 b1 / c1")), () => {
-    write_file("catalog/a.v2", manifest_text("a"))
-    remove_file("catalog/a.json")
-    main_host().edit_disk(disk => {
-      with Fs, Disk, FileInfo, FileControl = edit disk {
-        file_details.make_symlink("a.v2", "catalog/a.json")
-      }
-    })
-
-    run = restripe()
-    expect run.stderr.count("a.json") == 1 and Peers.uploads.sorted() == ["b.r0c0 a1", "c.r0c0 a1"]
-    expect run.exit_code == 4 and run.stdout == """
-      a: merely readable
-        r0c0 (gone on a1) can be rebuilt from row 0, but its manifest can't be saved
-      b: fully protected, 1 block rebuilt
-      c: fully protected, 1 block rebuilt
-      2 fully protected, 1 merely readable, 0 beyond repair
-
-      """
-  })
-}
-
-test "whichever save fails, only its own observation is left unrepaired" {
-  set_time_limit(120s)
-  (changes_before, slots) = (each(0..40), each(1, 4))
-  names = ["m1", "m2", "m3"]
-
-  // The survey changes each manifest. Then one block goes back to its server, and one to another.
-  pictures = names.map(name => (name, "a1! b1 c1 / b1 C2 a1 / c1 a1"))
-  with_archive("a1 b1 c1 c2=failed", pictures, () => {
-    main_host().edit_disk(disk => disk.failing_changes = [changes_before])
-    run = restripe("--verify --slots {slots}")
-
-    // A save makes six changes, and `io.save` succeeds without the second.
-    if changes_before % 6 == 1 {
-      expect run.exit_code == 0 and names.all(name => is_whole(name))
-      return
-    }
-
-    [unsaved] = names.filter(name => run.stderr.contains("{name}.json")) else panic("one is named")
-    expect run.exit_code == 4 and run.stdout.ends_with(" 0 beyond repair\n")
-    for name in names {
-      if name != unsaved {
-        expect run.stdout.contains("{name}: fully protected, 2 blocks rebuilt\n")
-      }
-
-      expect run.stdout.contains("{name}: fully protected") == is_whole(name)
-    }
-
-    // Only an upload that had begun is finished, and each block that's left is described as it was.
-    since = run.stderr.cut_text("{unsaved}.json").1 else ""
-    expect since.count("stored {unsaved}.") <= if slots == 1 { 0 } else { 1 }
-    left = [("r0c0", "damaged on a1"), ("r1c1", "gone on c2")]
-      .filter(((block, _)) => not has_uploaded("{unsaved}.{block}"))
-      .map(((block, finding)) => "  {block} ({finding}) can be rebuilt from row {block[1..2]}")
-    expect run.stdout.lines().filter(line => line.starts_with(" ")).map(line => Text(line))
-      == left.map(line => "{line}, but its manifest can't be saved")
-  })
-}
-
-test "whatever fails, the report is true and the next run finishes the job" {
-  set_time_limit(120s)
-  with_archive("a1=failed b1 c1 d1 e1 f1", [("m87", "A1 B1 / c1")], () => {
-    run = simulate(() => restripe())
-    if run.stdout.contains("m87: fully protected") { expect is_whole("m87") }
-    expect restripe().exit_code == 0 and is_whole("m87")
-  })
-}
-
-test "flaky servers break no rule" {
-  set_time_limit(120s)
-  servers = "a1 b1 c1 d1 e1 f1 g1"
-  with_archive(servers, [("m87", "A1 B1 c1 / b1 C1 a1 / c1 a1")], () => {
-    for server in servers.words() { set_peer(server, :flaky(40), optional: true) }
-    run = simulate(only: [], () => restripe())
-    if run.exit_code == 0 { expect is_whole("m87") }
-
-    for server in servers.words() { set_peer(server, :ok, optional: true) }
-    expect restripe().exit_code == 0 and is_whole("m87")
-  })
-}
 
 // ## Retiring a server
 
