@@ -3,16 +3,13 @@
 // clock.
 import codec
 import json
-import random
 import sha256
 import tasks
 import server/scenarios {
   Checkpoint, CommandResult, FakeResponse, HostProcess, PeerResponse, Peers, checkpoint, read_file,
   remove_file, run_command, set_disk_fault, set_peer, start_command, wait, write_file,
 }
-import ./damage { Damage }
-import ./grid { Grid }
-import ./pictures { model_left_over }
+import ./command/layouts { Holding, Layout, Role, servers_with, with_layout }
 import ./world { Racks, servers_file }
 
 with scenarios, Peers = Racks {}
@@ -679,63 +676,6 @@ test "a moved block whose old copy can't be removed isn't moved again, and nor i
   })
 }
 
-// ## What a dry run names
-
-// The report's lines about copies that should go.
-fn leaving(run: CommandResult) -> List<Text> {
-  run.stdout.lines().filter(line => line.contains(" should leave ")).map(line => Text(line.trim()))
-}
-
-test "a copy that only becomes spare once its neighbor has moved waits for the next run" {
-  with_archive("a1=read_only a2 b1 c1 d1", [("m87", "a1 a2 / c1")], () => {
-    add_copy("r0c0", "b1")
-    expect leaving(restripe("--rebalance --dry-run")) == ["r0c1 should leave a2"]
-    run = restripe("--rebalance --slots {each(1, 4)}")
-    expect run.exit_code == 0 and Peers.removals == ["m87.r0c1 a2"]
-    expect leaving(run) == ["r0c0 should leave b1, but that waits for the next run"]
-  })
-}
-
-test "a block isn't moved in place of the neighbor that was named" {
-  with_archive("a1 a2 b1 c1", [("m87", "a1 b1 b1 a1 / b1 a1 a1")], () => {
-    expect leaving(restripe("--rebalance --dry-run"))
-      == ["r0c2 should leave b1", "r0c3 should leave a1", "r1c2 should leave a1"]
-    run = restripe("--rebalance --slots {each(1, 4)}")
-    expect run.exit_code == 1 and Peers.removals == ["m87.r0c2 b1"]
-    expect leaving(run) == [
-      "r0c3 should leave a1, but no server on a free rack can take it",
-      "r1c1 should leave a1, but that waits for the next run",
-    ]
-
-    _ = restripe("--rebalance")
-    expect Peers.removals == ["m87.r0c2 b1", "m87.r1c1 a1"]
-  })
-}
-
-test "a neighbor that wasn't named is moved if the one that was can't be stored" {
-  // Rack d suits r0c0, but has another neighbor of r0c1.
-  with_archive("a1 a2 c1 d1 e1", [("m87", "a1 a2 c1 / c1 d1")], () => {
-    expect leaving(restripe("--rebalance --dry-run")) == ["r0c1 should leave a2"]
-    Peers.full.add("e1")
-    expect restripe("--rebalance").exit_code == 0 and Peers.removals == ["m87.r0c0 a1"]
-  })
-}
-
-test "a copy that was named is kept if the other turns out to be damaged" {
-  with_spare("a1 b1 c1 d1", "a1!", () => {
-    expect leaving(restripe("--rebalance --dry-run")) == ["r0c0 should leave d1"]
-    expect restripe("--rebalance").exit_code == 0 and listed("r0c0") == "d1"
-  })
-}
-
-test "a move isn't said to wait for the next run if its only server was closed to uploads" {
-  with_many("a1=draining b1 c1 d1", 12, "a1 b1 / c1", () => {
-    Peers.full.add("d1")
-    expect leaving(restripe("--slots 1"))
-      == List.filled(12, Text("r0c0 should leave a1, but no server on a free rack can take it"))
-  })
-}
-
 // ## DELETEs that arrive late
 
 type Cutoff = timed_out | dropped | proxied | killed
@@ -850,192 +790,6 @@ test "a manifest that lists a DELETE can be read back, however long the timeout"
 
 // ## Moves and removals against a slow model
 
-fn are_neighbors(a: Str, b: Str) -> Bool { a != b and (a[1] == b[1] or a[3] == b[3]) }
-
-// By block, the listed servers that hold it intact.
-pub fn intact_copies() -> Map<Text, List<Text>> {
-  manifest = manifest_text()
-  Map.of(square_blocks, block => {
-    name = "m87.{block}"
-    servers = Peers.listed(name, manifest)
-    (block, servers.filter(server => Peers.held.get((server, name)) == Peers.originals[name].bytes))
-  })
-}
-
-// Each is two blocks, with their servers.
-pub fn shared_racks(copies: Map<Text, List<Text>>) -> List<[(Text, Text); 2]> {
-  all = copies.keys().flat_map(block => copies[block].map(server => (block, server)))
-  all.flat_map(
-    a => all
-      .filter(b => a.0 < b.0 and are_neighbors(a.0, b.0) and a.1[0] == b.1[0])
-      .map(b => [a, b])
-  )
-}
-
-// 0 is beyond repair, 1 is merely readable and 2 is fully protected.
-pub fn model_verdict() -> Int {
-  copies = intact_copies()
-  missing =
-    List<Size>.filled_by(8, cell => cell).filter(cell => copies[square_blocks[cell]].is_empty())
-  damage = Damage { grid: Grid { rows: 2, columns: 2 }, missing: Set.of(missing) }
-  if model_left_over(damage).any(cell => cell / 3 < 2 and cell % 3 < 2) { return 0 }
-  if damage.missing.is_empty() and shared_racks(copies).is_empty() { 2 } else { 1 }
-}
-
-pub fn has_free_rack(block: Str, active: [Text]) -> Bool {
-  taken = square_blocks.filter(other => are_neighbors(block, other)).map(other => listed(other))
-  active.any(
-    server => not taken.any(servers => servers.words().any(other => other[0] == server[0]))
-  )
-}
-
-pub type Host = a1 | a2 | b1 | b2 | c1 | d1 | e1 | f1
-pub type Role = active | also_active | read_only | draining
-pub data Holding { host: Host, soundness: Soundness }
-pub data Layout { roles: [Role; 8], firsts: [Holding; 8], seconds: [Holding?; 8] }
-
-pub fn Holding.word(self) -> Text { @soundness.word(@host.name) }
-
-pub fn Layout.hosts(self, roles: [Role]) -> List<Text> {
-  Host.all.filter(host => roles.has(@roles[Int(host)])).map(host => Text(host.name))
-}
-
-pub fn servers_with(roles: [Role; 8]) -> Text {
-  Host.all.map(host => "{host.name}={roles[Int(host)].name.trim_prefix("also_")}").join(" ")
-}
-
-pub fn with_layout(layout: Layout, scene: fn()) {
-  words = layout.firsts.map(first => first.word())
-  picture = picture_of(words, columns: 2)
-  with_archive(servers_with(layout.roles), [("m87", picture)], () => {
-    for cell, second in layout.seconds {
-      if second is some(extra) and extra.host != layout.firsts[cell].host {
-        add_copy(square_blocks[cell], extra.word())
-      }
-    }
-
-    scene()
-  })
-}
-
-test "runs do all the moves and removals that they can, and no others" (
-  layout: Layout,
-  rebalances: Bool,
-  slots: u8,
-) {
-  set_time_limit(120s)
-  (active, draining) = (layout.hosts([:active, :also_active]), layout.hosts([:draining]))
-  with_layout(layout, () => {
-    (verdict_before, copies_before) = (model_verdict(), intact_copies())
-    flags = "--verify --slots {slots % 4 + 1} {if rebalances { "--rebalance" } else { "" }}"
-    var run = restripe(flags)
-    while rebalances and run.stdout.contains("waits for the next run") { run = restripe(flags) }
-
-    copies = intact_copies()
-    expect model_verdict() >= verdict_before
-    expect run.stdout.starts_with(
-      "m87: {["beyond repair", "merely readable", "fully protected"][model_verdict()]}"
-    )
-
-    for removal in Peers.removals {
-      expect draining.has(removal[9..]) or (rebalances and active.has(removal[9..]))
-    }
-
-    for block, servers in copies {
-      (leaving, staying) =
-        (servers.filter(it => draining.has(it)), servers.filter(it => not draining.has(it)))
-      expect copies_before[block].is_empty() or not servers.is_empty()
-      for server in leaving {
-        expect staying.is_empty() and not has_free_rack(block, active)
-        expect run.stdout.contains("{block} should leave {server}, but no server on a free rack")
-      }
-
-      if not staying.is_empty() {
-        all = listed(block).words().map(server => Text(server))
-        expect not all.any(server => draining.has(server))
-        if rebalances { expect all.count(server => active.has(server)) <= 1 }
-      }
-
-      // A block that could stay where it was is only moved off a shared rack.
-      if copies_before[block].any(it => not draining.has(it)) and has_uploaded("m87.{block}") {
-        expect rebalances and shared_racks(copies_before).any(pair => pair.any(it => it.0 == block))
-      }
-    }
-
-    for pair in shared_racks(copies) {
-      for (block, server) in pair {
-        expect not (rebalances and active.has(server) and has_free_rack(block, active))
-      }
-    }
-
-    for server in draining {
-      left = square_blocks.count(
-        block => Peers.held.has((server, "m87.{block}"))
-          or (copies[block].is_empty() and listed(block).words().has(server))
-      )
-      outlook = if left == 0 { "safe to retire" } else { "{left.with_noun("copy", "copies")} left" }
-      expect run.stdout.contains("draining {server}: {outlook}\n")
-    }
-  })
-}
-
-// Few of its blocks are lost, and many have two copies or share a rack.
-pub fn crowded_layout(seed: u64) -> Layout {
-  var rng = random.new(seed)
-  var layout = Layout {
-    roles: [:active; 8],
-    firsts: [Holding { host: :a1, soundness: :sound }; 8],
-    seconds: [none; 8],
-  }
-
-  for at in 0..8 {
-    if rng.below(3) == 0 {
-      layout.roles[at] = if rng.below(4) == 0 { :draining } else { :read_only }
-    }
-
-    layout.firsts[at].host = Host.all[rng.below(6)]
-    if rng.below(6) == 0 { layout.firsts[at].soundness = Soundness.all[rng.below(4)] }
-    if rng.below(3) == 0 {
-      layout.seconds[at] = Holding { host: Host.all[rng.below(8)], soundness: :sound }
-    }
-  }
-
-  layout
-}
-
-test "a run only removes the sound copies that its dry run named, and says truly what's left" {
-  set_time_limit(120s)
-  run_as_written()
-  seed = each(0..400)
-  layout = crowded_layout(u64(seed))
-  active = layout.hosts([:active])
-  flags = "--verify --rebalance --slots {seed % 4 + 1}"
-  with_layout(layout, () => {
-    var named = leaving(restripe("{flags} --dry-run"))
-    loop {
-      sound = intact_copies()
-      (Peers.uploads, Peers.removals) = ([], [])
-      left = leaving(restripe(flags))
-      for removal in Peers.removals {
-        (block, server) = (Text(removal[4..8]), Text(removal[9..]))
-        expect named.has("{block} should leave {server}") or not sound[block].has(server)
-      }
-
-      // The report names all that the next run would, and only puts off what that run can do.
-      named = leaving(restripe("{flags} --dry-run"))
-      expect left.map(line => Text(line.cut(',').0)) == named
-      for line in left.filter(it => not it.ends_with(", but that waits for the next run")) {
-        expect line.ends_with(", but no server on a free rack can take it")
-        block = line[..4]
-        expect not has_free_rack(block, active.filter(it => not intact_copies()[block].has(it)))
-      }
-
-      if not left.any(line => line.ends_with("next run")) { break }
-      expect Peers.uploads.size + Peers.removals.size > 0
-    }
-  })
-}
-
 test "no server that's safe to retire is listed for a block that the report calls missing" (
   layout: Layout,
   flags: [Bool; 2],
@@ -1048,73 +802,6 @@ test "no server that's safe to retire is listed for a block that the report call
         expect not run.stdout.contains("draining {server}: safe to retire")
       }
     }
-  })
-}
-
-// r0c0 has to leave a1, r1c1 has a spare copy, and r2c0 and r2c1 may share a rack.
-fn with_untidy(last: Str, scene: fn()) {
-  with_archive(
-    "a1=draining b1 c1 d1 d2 e1 f1",
-    [("m87", "a1 b1 c1 / b1 c1 d1 / d1 {last}")],
-    () => {
-      add_copy("r1c1", "f1")
-      scene()
-    },
-  )
-}
-
-// Whatever has been removed is intact on a server that's listed, has been read and isn't draining.
-fn removals_are_covered() -> Bool {
-  copies = intact_copies()
-  Peers.removals.all(
-    removal => copies[removal[4..8]].any(
-      server => server != "a1" and Peers.served.has((server, removal[..8]))
-    )
-  )
-}
-
-test "wherever a run is killed, no verdict is worse, and the next run finishes the job" {
-  set_time_limit(120s)
-  (last, slots) = each(("d2", 1), ("e1", 4))
-  calls = each(9..20)  // The survey makes 9 calls, and the whole run up to 19.
-  with_untidy(last, () => {
-    verdict_before = model_verdict()
-    since = checkpoint()
-    process = start_restripe("--rebalance --slots {slots}")
-    while process.exit_code() is none and since.outgoing_calls("").size < calls {
-      expect model_verdict() >= verdict_before and removals_are_covered()
-      wait(1ms)
-    }
-
-    if process.exit_code() is none { process.signal(:kill) }
-    expect model_verdict() >= verdict_before and removals_are_covered()
-    expect restripe("--rebalance").exit_code == 0
-    expect model_verdict() == 2 and Peers.held.size == 8
-  })
-}
-
-test "whatever fails, moves and removals lose nothing, and the report is true" {
-  set_time_limit(120s)
-  with_untidy("e1", () => {
-    run = simulate(() => restripe("--rebalance"))
-    expect model_verdict() == 2 and removals_are_covered()
-    if run.stdout.contains("safe to retire") { expect not Peers.held.has(("a1", "m87.r0c0")) }
-    expect restripe("--rebalance").exit_code == 0 and model_verdict() == 2
-  })
-}
-
-test "repairs, moves and removals can race on flaky servers" {
-  set_time_limit(120s)
-  with_untidy("d2", () => {
-    Peers.held.swap_remove(("c1", "m87.r0c2"))
-    servers = ["a1", "b1", "c1", "d1", "d2", "e1", "f1"]
-    for server in servers { set_peer(server, :flaky(25), optional: true) }
-    _ = simulate(only: [], () => restripe("--rebalance"))
-    expect intact_copies().all((block, copies) => block == "r0c2" or not copies.is_empty())
-
-    for server in servers { set_peer(server, :ok, optional: true) }
-    wait(2h)
-    expect restripe("--rebalance").exit_code == 0 and model_verdict() == 2
   })
 }
 
