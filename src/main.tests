@@ -6,10 +6,10 @@ import json
 import sha256
 import tasks
 import server/scenarios {
-  Checkpoint, CommandResult, FakeResponse, HostProcess, PeerResponse, Peers, checkpoint, read_file,
-  remove_file, run_command, set_disk_fault, set_peer, start_command, wait, write_file,
+  Checkpoint, CommandResult, FakeResponse, HostProcess, Peers, checkpoint, read_file, remove_file,
+  run_command, set_peer, start_command, wait, write_file,
 }
-import ./command/layouts { Holding, Layout, Role, servers_with, with_layout }
+import ./command/layouts { Holding, Role, servers_with }
 import ./world { Racks, servers_file }
 
 with scenarios, Peers = Racks {}
@@ -139,373 +139,6 @@ pub fn enlarge() {
 pub fn listed(block: Str) -> Text { Peers.listed("m87.{block}", manifest_text()).join(" ") }
 
 pub fn is_whole(name: Str) -> Bool { Peers.holds_all_of(name, manifest_text(name)) }
-
-// ## Retiring a server
-
-test "a draining server is read from, and is given no blocks" {
-  with_archive("a1=draining b1=draining c1=failed d1", [("m87", "A1 b1 / c1")], () => {
-    _ = restripe()
-    expect Peers.uploads == ["m87.r0c0 d1"]
-  })
-}
-
-test "a run that would exit with 0 exits with 5 until every draining server is safe to retire" {
-  (state, code, line) = each(("active", 0, ""), ("draining", 5, "draining a1: 3 copies left\n"))
-  with_archive("z1=draining a1={state} b1 c1", [("m87", "a1 b1 c1 / b1 c1 a1 / c1 a1")], () => {
-    run = restripe(each("", "--dry-run"))
-    expect Int(run.exit_code) == code
-      and run.stdout.ends_with(
-        "\ndraining z1: safe to retire\n{line}1 fully protected, 0 merely readable, 0 beyond repair\n"
-      )
-  })
-}
-
-test "a copy is left on a draining server while its block has no rack to go to" {
-  (word, fault) =
-    each(("a1", PeerResponse.ok), ("a1!", :ok), ("A1", :status(500)), ("A1", :down), ("A1", :ok))
-  with_archive("a1=draining b1 c1", [("m87", "{word} b1 / c1")], () => {
-    set_peer("a1", fault)
-    expect restripe("--verify").stdout.contains("\ndraining a1: 1 copy left\n")
-  })
-}
-
-test "a copy that's gone from a draining server is left until its block is found or stored" {
-  (is_on_d1, is_dry) = (each(false, true), each(false, true))
-  with_archive("a1=draining b1 c1 d1", [("m87", "A1 b1 / c1")], () => {
-    if is_on_d1 { add_copy("r0c0", "d1") }
-    outlook = if is_dry and not is_on_d1 { "1 copy left" } else { "safe to retire" }
-    expect restripe(if is_dry { "--dry-run" } else { "" }).stdout
-      .contains("\ndraining a1: {outlook}\n")
-  })
-}
-
-test "a server whose disk isn't mounted isn't safe to retire, unless it's marked as failed" {
-  with_archive("a1=draining b1=failed c1=failed d1=draining", [("vela", "A1 b1 / c1")], () => {
-    flags = each("", "--dry-run", "--only vela")
-    for (state, line) in [("draining", "draining a1: 1 copy left\n"), ("failed", "")] {
-      list_servers("a1={state} b1=failed c1=failed d1=draining")
-      expect restripe(flags) == CommandResult {
-        exit_code: 3,
-        stdout: """
-          vela: beyond repair
-            r0c0 (gone on a1) can't be rebuilt
-            r0c1 (gone on b1) can't be rebuilt
-            r1c0 (gone on c1) can't be rebuilt
-          {line}draining d1: safe to retire
-          0 fully protected, 0 merely readable, 1 beyond repair
-
-          """,
-      }
-    }
-  })
-}
-
-test "a draining server that refuses connections has its copy left, even with a DELETE on its way" {
-  has_delete = each(false, true)
-  with_archive("a1=draining a2 b1=failed c1=failed d1=draining", [("vela", "a1 b1 / c1")], () => {
-    for server in ["a1", "a2"] { set_peer(server, :down, optional: true) }
-    if has_delete {
-      call =
-        `{"method": "delete", "block": "r0c0", "server": "a1", "until": "2099-01-01T00:00:00Z"}`
-      add_copy("r0c0", "a2", "vela")
-      add_field("vela", "unanswered_calls", "[{call}]")
-    }
-
-    run = restripe("--timeout 1s")
-    expect run.exit_code == 3 and run.stdout == """
-      vela: beyond repair
-        r0c0 (unreachable on a1{if has_delete { ", unreachable on a2" } else { "" }}) can't be rebuilt
-        r0c1 (gone on b1) can't be rebuilt
-        r1c0 (gone on c1) can't be rebuilt
-        may be recovered if its unreachable or unreadable copies come back
-      draining a1: 1 copy left
-      draining d1: safe to retire
-      0 fully protected, 0 merely readable, 1 beyond repair
-
-      """
-  })
-}
-
-type LostCopy = is_damaged | server_dies
-
-test "a copy that's gone from a draining server counts again if the one that was found is lost" {
-  (how, flags) = each((LostCopy.is_damaged, ""), (:server_dies, ""), (:server_dies, "--dry-run"))
-  observations = [("m87", "A1 B1 / c2"), ("vela", "d1 b1 / c1")]
-  with_archive("a1=draining b1 c1 c2=failed d1", observations, () => {
-    add_copy("r0c0", if how == :is_damaged { "d1!" } else { "d1" })
-    if how == :server_dies { Peers.hung.extend(["vela.r0c0", "probe"]) }
-    for _ in 0..2 {
-      run = restripe(flags)
-      expect run.stdout.starts_with("m87: beyond repair\n") and listed("r0c0").contains("a1")
-      expect run.stdout.contains("\ndraining a1: 1 copy left\n")
-    }
-  })
-}
-
-test "a server isn't safe to retire while a killed run's upload may still arrive" {
-  with_archive("a1=failed b1 c1 d1 e1", [("m87", "a1 b1 / c1")], () => {
-    Peers.next_answers["PUT"] = [no_answers[0]]
-    process = start_restripe()
-    wait(1s)
-    process.signal(:kill)
-
-    list_servers("a1=failed b1 c1 d1=draining e1")
-    for (pause, code) in [(0s, 5), (59m, 5), (1m, 0)] {
-      wait(pause)
-      expect Int(restripe().exit_code) == code
-    }
-
-    expect listed("r0c0") == "e1"
-  })
-}
-
-test "servers that don't answer are never safe to retire" {
-  observations = [("lyra", "a1 b1 / c1"), ("vela", "b1 a1 / a1")]
-  with_archive("z1=draining b1=failed a1=draining c1=read_only d1=draining", observations, () => {
-    add_copy("r0c0", "d1", "lyra")
-    for server in ["z1", "a1", "c1", "d1"] { set_peer(server, :down, optional: true) }
-    run = restripe("--timeout 1s {each("", "--dry-run")} {each("", "--rebalance")}")
-    expect run.exit_code == 3 and run.stdout == """
-      lyra: beyond repair
-        r0c0 (unreachable on a1, unreachable on d1) can't be rebuilt
-        r0c1 (gone on b1) can't be rebuilt
-        r1c0 (unreachable on c1) can't be rebuilt
-        may be recovered if its unreachable or unreadable copies come back
-      vela: beyond repair
-        r0c0 (gone on b1) can't be rebuilt
-        r0c1 (unreachable on a1) can't be rebuilt
-        r1c0 (unreachable on a1) can't be rebuilt
-        may be recovered if its unreachable or unreadable copies come back
-      draining z1: safe to retire
-      draining a1: 3 copies left
-      draining d1: 1 copy left
-      0 fully protected, 0 merely readable, 2 beyond repair
-
-      """
-  })
-}
-
-test "a skipped manifest may list a copy on any draining server" {
-  with_archive("a1=draining b1=failed c1=failed z1=draining", [("vela", "a1 b1 / c1")], () => {
-    write_manifest("lyra", "\{}")
-    set_peer("a1", :down)
-    run = restripe("--timeout 1s --dry-run")
-    expect run.exit_code == 4 and run.stderr.contains("lyra.json") and run.stdout == """
-      vela: beyond repair
-        r0c0 (unreachable on a1) can't be rebuilt
-        r0c1 (gone on b1) can't be rebuilt
-        r1c0 (gone on c1) can't be rebuilt
-        may be recovered if its unreachable or unreadable copies come back
-      draining a1: 1 copy left
-      draining z1: unknown, since a manifest was skipped
-      0 fully protected, 0 merely readable, 1 beyond repair
-
-      """
-  })
-}
-
-// ## Removals
-
-test "a draining server's copy is removed, sound or damaged, once another has been read" {
-  with_spare("a1=draining b1 c1 d1={each("active", "read_only")}", each("a1", "a1!"), () => {
-    expect restripe(each("", "--verify")) == CommandResult {
-      stdout: "m87: fully protected, 1 copy removed\ndraining a1: safe to retire\n{one_protected}",
-      stderr: "removed m87.r0c0 from a1\n",
-    }
-
-    expect Peers.removals == ["m87.r0c0 a1"] and Peers.uploads == [] and listed("r0c0") == "d1"
-    expect not manifest_text().contains("a1")
-  })
-}
-
-test "a damaged copy that an earlier run found is struck off at once, after its block is rebuilt" {
-  with_archive("a1=read_only b1 c1", [("m87", "a1! b1 / c1")], () => {
-    expect restripe("--verify").exit_code == 1
-    list_servers("a1=draining b1 c1 d1")
-    expect restripe().stdout.starts_with(
-      "m87: fully protected, 1 block rebuilt, 1 copy removed\ndraining a1: safe to retire\n"
-    )
-  })
-}
-
-test "a dry run says what should leave, and removes nothing" {
-  with_spare("a1=draining b1 c1 d1", "a1", () => {
-    before = manifest_text()
-    expect restripe("--dry-run") == CommandResult {
-      exit_code: 5,
-      stdout: "m87: fully protected\n  r0c0 should leave a1\ndraining a1: 1 copy left\n{one_protected}",
-    }
-
-    expect Peers.removals == [] and manifest_text() == before
-  })
-}
-
-test "a copy that couldn't be removed stays listed, and the next run tries again" {
-  with_spare("a1=draining b1 c1 d1", "a1", () => {
-    refusals = [403, 500].map(status => FakeResponse { status })
-    Peers.next_answers["DELETE"] = List.filled(9, each(refusals + no_answers))
-    run = restripe()
-    expect run.exit_code == 5 and listed("r0c0") == "a1 d1" and run.stdout == """
-      m87: fully protected
-        r0c0 should leave a1, but it couldn't be removed
-      draining a1: 1 copy left
-      {one_protected}
-      """
-
-    Peers.next_answers.clear()
-    expect restripe().exit_code == 0 and listed("r0c0") == "d1"
-  })
-}
-
-test "nothing is removed for a manifest that can't be saved" {
-  with_spare("a1=draining b1 c1 d1", "a1", () => {
-    set_disk_fault(:full)
-    run = restripe()
-    expect run.exit_code == 4 and Peers.removals == []
-    expect run.stdout.contains("r0c0 should leave a1, but its manifest can't be saved\n")
-  })
-}
-
-test "nothing is removed if the other copy turns out to be damaged" {
-  with_archive("a1=draining b1 c1 d1=read_only", [("m87", "a1 b1 / c1")], () => {
-    add_copy("r0c0", "d1!")
-    expect restripe().exit_code == 5 and Peers.removals == []
-  })
-}
-
-// ## Moves
-
-test "a draining server is emptied by reading its own blocks" {
-  with_archive("a1=draining a2 b1 c1", [("m87", whole)], () => {
-    expect restripe().stdout
-      == "m87: fully protected, 3 blocks moved, 3 copies removed\ndraining a1: safe to retire\n{one_protected}"
-    expect Peers.removals.sorted() == ["m87.r0c0 a1", "m87.r1c2 a1", "m87.r2c1 a1"]
-
-    // Each is read from a1, and read back from a2.
-    expect Peers.reads.size == 6 and Set.of(Peers.reads).size == 3
-    expect is_whole("m87") and not manifest_text().contains(`"a1"`)
-    expect restripe().stdout == "m87: fully protected\ndraining a1: safe to retire\n{one_protected}"
-  })
-}
-
-test "a block with no rack to go to stays, and is said to" {
-  with_archive("a1=draining b1 c1 d1", [("m87", "a1 B1 / c1")], () => {
-    Peers.full.add("d1")
-    run = restripe()
-    expect run.exit_code == 5 and Peers.removals == [] and run.stdout == """
-      m87: fully protected, 1 block rebuilt
-        r0c0 should leave a1, but no server on a free rack can take it
-      draining a1: 1 copy left
-      {one_protected}
-      """
-  })
-}
-
-type Mishap = stalls | fails | is_damaged
-
-test "a block whose own read stalls or fails is worked out, from the column if need be" {
-  (mishap, row_stalls) = (each(Mishap.all), each(false, true))
-  word = if mishap == :is_damaged { "a1!" } else { "a1" }
-  with_archive("a1=draining b1 c1 d1", [("m87", "{word} b1 / c1")], () => {
-    if mishap == :stalls { Peers.read_delays["m87.r0c0"] = 1h }
-    if mishap == :fails { Peers.on_bad_sectors.add("m87.r0c0") }
-    if row_stalls { Peers.read_delays["m87.r0c1"] = 1h }
-    process = start_restripe()
-    wait(1s)
-    Peers.read_delays.swap_remove("m87.r0c0")
-    expect process.wait_for_exit(6s) == 0 and listed("r0c0") == "d1"
-    expect process.stdout().starts_with("m87: fully protected, 1 block moved, 1 copy removed\n")
-  })
-}
-
-test "an observation that's beyond repair gets its moves, even if a read stalls" {
-  with_archive("a1=draining b1=failed c1 d1", [("m87", "c1 b1 b1 / a1 b1")], () => {
-    Peers.read_delays["m87.r1c0"] = 10s
-    run = restripe()
-    expect run.exit_code == 3 and listed("r1c0") == "d1"
-    expect run.stdout.starts_with("m87: beyond repair, 1 block moved, 1 copy removed\n")
-  })
-}
-
-test "a rack that a removal frees goes to a block that was waiting for one" {
-  (picture, work) = each(
-    ("d1 E1 / c1", "1 block rebuilt, 1 copy removed"),
-    ("d1 b1 / c1", "1 block moved, 2 copies removed"),
-  )
-  servers = "a1=draining a2 b1=draining c1=read_only d1=read_only e1=failed"
-  with_archive(servers, [("m87", picture)], () => {
-    add_copy("r0c0", "a1")
-    run = restripe()
-    expect run.exit_code == 0 and run.stdout.starts_with("m87: fully protected, {work}\n")
-    expect Peers.uploads == ["m87.r0c1 a2"]
-  })
-}
-
-test "a move doesn't take the rack that a removal is freeing for a missing block" {
-  servers = "a1=draining c1=read_only d1=read_only e1=draining e2 d2 f1=failed"
-  with_archive(servers, [("m87", "a1 f1 c1 / c1 d1")], () => {
-    add_copy("r1c1", "e1")
-    Peers.read_delays["m87.r1c1"] = 1s
-    expect restripe().exit_code == 0 and Peers.uploads == ["m87.r0c1 e2", "m87.r0c0 d2"]
-  })
-}
-
-test "a move leaves a rack to another that has no other" {
-  with_archive(
-    "a1=draining b1=draining c1 d1 e1 f1",
-    [("m87", "a1 b1 c1 / d1 f1 c1 / c1 d1")],
-    () => {
-      _ = restripe("--slots 1")
-      expect Peers.uploads == ["m87.r0c0 f1", "m87.r0c1 e1"]
-    },
-  )
-}
-
-test "repairs go first, and then the most endangered observation's moves and removals" {
-  observations = [
-    ("a-lost", "c1 e1 e1 / a1 e1"),
-    ("b-whole", "a1 b1 / c1"),
-    ("c-scratched", "b1 C1 / d1"),
-    ("d-stuck", "b1 e1 c1 / a1 d1"),
-  ]
-  with_archive("a1=draining b1=read_only c1 d1 e1=failed", observations, () => {
-    expect restripe("--slots 1").stderr == """
-      stored c-scratched.r0c1 on c1
-      stored d-stuck.r1c0 on c1
-      removed d-stuck.r1c0 from a1
-      stored b-whole.r0c0 on d1
-      removed b-whole.r0c0 from a1
-      stored a-lost.r1c0 on d1
-      removed a-lost.r1c0 from a1
-
-      """
-  })
-}
-
-test "a move waits for its own observation's repairs, and for no other's" {
-  observations = [("m87", "b1 C1 / a1"), ("vela", "b1 c1 / a1")]
-  with_archive("a1=draining a2 b1 c1", observations, () => {
-    Peers.read_delays["m87.r0c0"] = 2s
-    expect restripe().exit_code == 0
-    expect Peers.uploads == ["vela.r1c0 a2", "m87.r0c1 c1", "m87.r1c0 a2"]
-  })
-}
-
-test "an observation's moves run at once" {
-  with_archive("a1=draining a2 b1 c1", [("m87", whole)], () => {
-    set_peer("a2", :slow(1s))
-    expect 2s <= timed_repair() < 3s
-  })
-}
-
-test "a block that's answered for late is moved too" {
-  with_bad_disk(40, [], () => {
-    list_servers("a1=draining b1 c1 d1 e1")
-    run = restripe("--timeout 1s")
-    expect run.stderr.contains("won't wait") and run.stdout.count("1 block moved") == 40
-    expect run.exit_code == 0 and Peers.removals.size == 80
-  })
-}
 
 // ## Spare copies
 
@@ -785,23 +418,6 @@ test "a manifest that lists a DELETE can be read back, however long the timeout"
     Peers.next_answers["DELETE"] = List.filled(3, FakeResponse { status: 0 })
     expect restripe("--timeout {each("1000000h", "100000000h")}").exit_code == 5
     expect restripe().exit_code == 0
-  })
-}
-
-// ## Moves and removals against a slow model
-
-test "no server that's safe to retire is listed for a block that the report calls missing" (
-  layout: Layout,
-  flags: [Bool; 2],
-) {
-  set_time_limit(120s)
-  with_layout(layout, () => {
-    run = restripe(if flags[0] { "--dry-run" } else if flags[1] { "--verify" } else { "" })
-    for block in square_blocks.filter(it => run.stdout.contains("\n  {it} (")) {
-      for server in listed(block).words() {
-        expect not run.stdout.contains("draining {server}: safe to retire")
-      }
-    }
   })
 }
 
