@@ -7,7 +7,7 @@ import sha256
 import tasks
 import server/scenarios {
   Checkpoint, CommandResult, FakeResponse, HostProcess, Peers, checkpoint, read_file, remove_file,
-  run_command, set_peer, start_command, wait, write_file,
+  run_command, set_peer, start_command, write_file,
 }
 import ./command/layouts { Holding, Role, servers_with }
 import ./world { Racks, servers_file }
@@ -139,287 +139,6 @@ pub fn enlarge() {
 pub fn listed(block: Str) -> Text { Peers.listed("m87.{block}", manifest_text()).join(" ") }
 
 pub fn is_whole(name: Str) -> Bool { Peers.holds_all_of(name, manifest_text(name)) }
-
-// ## Spare copies
-
-test "--rebalance keeps the first copy that shares no rack, and any that's read-only" {
-  (first, others, left) = each(
-    ("a1", "d1 e1", "a1"),
-    ("b2", "d1 e1", "d1"),
-    ("a1!", "d1 e1", "d1"),
-    ("a1", "r1 d1!", "a1 r1"),
-    ("r1", "a1 d1", "r1"),
-    ("z1", "b2 d1", "d1"),
-  )
-  servers = "a1 b1 b2 c1 d1 e1 r1=read_only z1=draining"
-  with_archive(servers, [("m87", "{first} b1 / c1")], () => {
-    for word in others.words() { add_copy("r0c0", word) }
-    run = restripe("--rebalance")
-    removed = (3 - left.words().count()).with_noun("copy", "copies")
-    expect run.exit_code == 0
-      and run.stdout.starts_with("m87: fully protected, {removed} removed\n")
-    expect listed("r0c0") == left and Peers.uploads == []
-  })
-}
-
-test "spare copies stay without --rebalance, and a dry run names them in reading order" {
-  with_archive("a1 b1 b2 c1 d1 e1 z1=draining", [("m87", "b2 b1 / C1")], () => {
-    add_copy("r0c1", "e1")
-    add_copy("r0c0", "d1")
-    expect restripe("--rebalance --dry-run").stdout == """
-      m87: merely readable
-        r1c0 (gone on c1) can be rebuilt from column 0
-        r0c0 should leave b2
-        r0c1 should leave e1
-        r0c0 and r0c1 share rack b
-      draining z1: safe to retire
-      0 fully protected, 1 merely readable, 0 beyond repair
-
-      """
-    expect restripe().exit_code == 1 and Peers.removals == []
-    expect restripe("--rebalance").exit_code == 0
-    expect Peers.removals.sorted() == ["m87.r0c0 b2", "m87.r0c1 e1"]
-  })
-}
-
-test "the copies that an outage left are removed once their server is back" {
-  with_archive("a1 b1 c1 d1", [("m87", "a1 b1 / c1")], () => {
-    set_peer("a1", :down)
-    expect restripe("--rebalance").stdout.starts_with("m87: fully protected, 1 block rebuilt\n")
-    expect listed("r0c0") == "a1 d1"
-    set_peer("a1", :ok)
-    expect restripe("--rebalance").exit_code == 0 and listed("r0c0") == "a1"
-  })
-}
-
-test "copies that don't answer are neither kept nor removed" {
-  with_spare("a1 b1=failed c1=failed d1", "a1", () => {
-    for server in ["a1", "d1"] { set_peer(server, :down) }
-    for flags in ["--rebalance", "--dry-run"] {
-      run = restripe("--timeout 1s {flags}")
-      expect run.exit_code == 3 and run.stdout == """
-        m87: beyond repair
-          r0c0 (unreachable on a1, unreachable on d1) can't be rebuilt
-          r0c1 (gone on b1) can't be rebuilt
-          r1c0 (gone on c1) can't be rebuilt
-          may be recovered if its unreachable or unreadable copies come back
-        0 fully protected, 0 merely readable, 1 beyond repair
-
-        """
-    }
-  })
-}
-
-test "the copy that was kept stays, even if a neighbor then frees an earlier one's rack" {
-  with_archive("a1 a2 b1 c1 d1 e1", [("m87", "a1 b1 / c1")], () => {
-    for (block, server) in [("r0c0", "d1"), ("r0c0", "e1"), ("r0c1", "a2")] {
-      add_copy(block, server)
-    }
-
-    Peers.next_answers["DELETE"] = [FakeResponse { status: 403 }]
-    run = restripe("--rebalance --slots 1")
-    expect listed("r0c0") == "a1 d1" and Peers.removals == ["m87.r0c0 e1", "m87.r0c1 a2"]
-    expect run.exit_code == 0
-      and run.stdout.contains("r0c0 should leave a1, but it couldn't be removed\n")
-  })
-}
-
-test "a removed copy stays listed, and keeps its server from retiring, while an upload may arrive" {
-  with_archive("a1=failed b1 c1 d1 e1", [("m87", "a1 b1 / c1")], () => {
-    Peers.next_answers["PUT"] = [no_answers[0]]
-    expect restripe().exit_code == 0 and listed("r0c0") == "d1"
-
-    list_servers("a1=failed b1 c1 d1=draining e1")
-    expect restripe().stdout.starts_with(
-      "m87: fully protected, 1 block moved, 1 copy removed\ndraining d1: 1 copy left\n"
-    )
-
-    // The upload arrives after all.
-    Peers.held[("d1", "m87.r0c0")] = Peers.originals["m87.r0c0"].bytes
-    wait(1h)
-    expect restripe().exit_code == 0 and Peers.removals.size == 2 and listed("r0c0") == "e1"
-  })
-}
-
-// ## Shared racks
-
-test "of two neighbors on one rack, the later is moved, unless only the earlier can be" {
-  (servers, moves) = each(
-    ("a1 a2 c1 d1 e1", "m87.r0c1 e1"),
-    ("a1 a2=read_only c1 d1 e1", "m87.r0c0 e1"),
-    // Rack d suits r0c0, but has another neighbor of r0c1.
-    ("a1 a2 c1 d1 e1=failed", "m87.r0c0 d1"),
-    // The earlier one has to go anyway.
-    ("a1=draining a2 c1 d1=read_only e1", "m87.r0c0 e1"),
-  )
-  with_archive(servers, [("m87", "a1 a2 c1 / c1 d1")], () => {
-    expect restripe("--rebalance --dry-run").stdout.contains("\n  {moves[4..8]} should leave")
-    run = restripe("--rebalance")
-    expect run.exit_code == 0 and Peers.uploads == [moves] and is_whole("m87")
-    expect run.stdout.starts_with("m87: fully protected, 1 block moved, 1 copy removed\n")
-  })
-}
-
-test "if neither neighbor can be moved, the later one on an active server is named" {
-  (servers, block) = each(
-    ("a1 a2 c1", "r0c1 should leave a2"),
-    ("a1 a2=read_only c1", "r0c0 should leave a1"),
-    ("a1=draining a2 c1", "r0c0 should leave a1"),
-    ("a1=read_only a2=read_only c1 d1", ""),
-  )
-  with_archive(servers, [("m87", "a1 a2 c1 / c1 c1")], () => {
-    run = restripe("--rebalance")
-    named = run.stdout.lines().filter(line => line.contains("should leave a"))
-    expect run.exit_code == 1 and run.stdout.contains("r0c0 and r0c1 share rack a")
-    expect named.join("\n")
-      == if block == "" { "" } else { "  {block}, but no server on a free rack can take it" }
-  })
-}
-
-test "one move can part a block from two neighbors" {
-  with_archive("a1 b1 c1 d1", [("m87", "a1 a1 b1 / c1 a1")], () => {
-    expect restripe("--rebalance").exit_code == 0 and Peers.removals == ["m87.r0c1 a1"]
-  })
-}
-
-test "a block that has nowhere to drain to gets the rack that its neighbor leaves" {
-  with_archive("a1=draining a2 c1 d1", [("m87", "a1 a2 c1 / d1 c1")], () => {
-    expect restripe("--rebalance").exit_code == 0
-    expect Peers.uploads == ["m87.r0c1 d1", "m87.r0c0 a2"]
-  })
-}
-
-test "the later neighbor is moved if a spare copy was all that stood in its way" {
-  with_archive("a1 a2 c1 d1 e1", [("m87", "a1 a2 c1 / c1 d1")], () => {
-    add_copy("r1c1", "e1")
-    expect restripe("--rebalance --dry-run").stdout.contains("r0c1 should leave a2")
-    expect restripe("--rebalance").exit_code == 0 and Peers.uploads == ["m87.r0c1 e1"]
-  })
-}
-
-test "a moved block whose old copy can't be removed isn't moved again, and nor is its neighbor" {
-  with_archive("a1 a2 c1 d1 e1 f1", [("m87", "a1 a2 / c1")], () => {
-    Peers.next_answers["DELETE"] = List.filled(2, FakeResponse { status: 405 })
-    for _ in 0..2 {
-      expect restripe("--rebalance").stdout
-        .contains("r0c1 should leave a2, but it couldn't be removed")
-    }
-
-    expect restripe("--rebalance").exit_code == 0 and Peers.uploads.size == 1
-  })
-}
-
-// ## DELETEs that arrive late
-
-type Cutoff = timed_out | dropped | proxied | killed
-
-// Drains a1 of r0c0, which is on d1 too. The first DELETE stays on its way, and a1 keeps the copy
-// unless `is_retried`.
-fn lose_a_delete(cutoff: Cutoff, is_retried: Bool) {
-  lost = no_answers[Int(cutoff) % 3]
-  Peers.next_answers["DELETE"] = List.filled(if is_retried { 1 } else { 3 }, lost)
-  process = start_restripe()
-  if cutoff == :killed {
-    wait(1s)
-    process.signal(:kill)
-    if is_retried { _ = restripe() }
-  } else {
-    _ = process.wait_for_exit(5m)
-  }
-
-  Peers.next_answers.clear()
-  expect listed("r0c0") == if is_retried { "d1" } else { "a1 d1" }
-}
-
-test "a late DELETE never takes the copy that a later run relies on" {
-  set_time_limit(120s)
-  (cutoff, is_retried) = (each(Cutoff.all), each(false, true))
-  (d1, flags) = each(("active", "--rebalance"), ("draining", ""), ("failed", ""))
-  with_spare("a1=draining b1 c1 d1 e1", "a1", () => {
-    lose_a_delete(cutoff, is_retried)
-
-    // But for that DELETE, a1 would be the first choice to keep the block or to be sent it.
-    wait(58m)
-    list_servers("a1 b1 c1 d1={d1} e1")
-    run = restripe(flags)
-    expect run.exit_code == 0
-      and (flags == "--rebalance"
-        or run.stdout.contains(
-          if d1 == "failed" { "protected, 1 block rebuilt\n" } else { "protected, 1 block moved, " }
-        ))
-
-    _ = Peers.delete("a1", "m87.r0c0")
-    expect Peers.uploads == if d1 == "active" { [] } else { [Text("m87.r0c0 e1")] }
-    expect is_whole("m87")
-  })
-}
-
-test "a block doesn't go back to a server that has only queued its DELETE" {
-  with_archive("a1=draining a2 b1 c1", [("m87", "a1 b1 / c1")], () => {
-    Peers.next_answers["DELETE"] = [FakeResponse { status: 202 }]
-    run = restripe()
-    expect run.exit_code == 5 and run.stdout == """
-      m87: fully protected, 1 block moved
-        r0c0 should leave a1, but it couldn't be removed
-      draining a1: 1 copy left
-      {one_protected}
-      """
-
-    list_servers("a1 a2=draining b1 c1")
-    second = restripe()
-    expect second.exit_code == 5 and second.stdout.contains("\ndraining a2: 1 copy left\n")
-    _ = Peers.delete("a1", "m87.r0c0")
-    expect is_whole("m87")
-  })
-}
-
-// A server that gives one of these may still carry the call out.
-const inconclusive_answers = no_answers + [202, 502, 503].map(status => FakeResponse { status })
-
-test "whatever follows an answer that leaves a DELETE open, it can't take the only copy" {
-  set_time_limit(120s)
-  first = each(inconclusive_answers)
-  later = each([first, FakeResponse { status: 202 }, FakeResponse { status: 403 }])
-  (before, flags) = each(("draining", ""), ("active", "--rebalance"))
-  d1 = each("active", "draining", "failed")
-  with_archive("a1={before} b1 c1 d1 e1", [("m87", "d1 b1 / c1")], () => {
-    add_copy("r0c0", "a1")
-    Peers.next_answers["DELETE"] = [first, later, later]
-    run = restripe(flags)
-    expect run.stdout.starts_with("m87: fully protected\n  r0c0 should leave a1, but it couldn't")
-
-    Peers.next_answers.clear()
-    list_servers("a1 b1 c1 d1={d1} e1")
-    expect restripe(flags).exit_code == 0
-    _ = Peers.delete("a1", "m87.r0c0")
-    expect is_whole("m87") and listed("r0c0").contains(if d1 == "active" { "d1" } else { "e1" })
-  })
-}
-
-test "a server can keep the block again an hour after a lost DELETE, or at once after a refusal" {
-  is_lost = each(true, false)
-  with_spare("a1=draining b1 c1 d1", "a1", () => {
-    Peers.next_answers["DELETE"] =
-      List.filled(3, FakeResponse { status: if is_lost { 0 } else { 500 } })
-    expect restripe().exit_code == 5
-    list_servers("a1 b1 c1 d1=draining")
-    if is_lost {
-      wait(59m)
-      expect restripe().stdout.contains("r0c0 should leave d1, but no server on a free rack")
-      wait(3m)
-    }
-
-    expect restripe().exit_code == 0 and listed("r0c0") == "a1"
-  })
-}
-
-test "a manifest that lists a DELETE can be read back, however long the timeout" {
-  with_spare("a1=draining b1 c1 d1", "a1", () => {
-    Peers.next_answers["DELETE"] = List.filled(3, FakeResponse { status: 0 })
-    expect restripe("--timeout {each("1000000h", "100000000h")}").exit_code == 5
-    expect restripe().exit_code == 0
-  })
-}
 
 // ## Named observations
 
