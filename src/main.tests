@@ -15,6 +15,8 @@ with scenarios, Peers = Racks {}
 
 pub const whole = "a1 b1 c1 / b1 c1 a1 / c1 a1"
 
+pub const all_failed = "a1=failed b1=failed c1=failed"
+
 // The blocks of a 2 by 2 grid, in reading order.
 pub const square_blocks: List<Text> = [
   "r0c0", "r0c1", "r0c2", "r1c0", "r1c1", "r1c2", "r2c0", "r2c1",
@@ -94,6 +96,16 @@ pub fn timed_repair(flags: Str = "") -> Duration {
 }
 
 pub const one_protected = "1 fully protected, 0 merely readable, 0 beyond repair\n"
+
+// The report if vela is "a1 b1 / c1", and those servers have failed.
+pub const vela_is_lost = """
+  vela: beyond repair
+    r0c0 (gone on a1) can't be rebuilt
+    r0c1 (gone on b1) can't be rebuilt
+    r1c0 (gone on c1) can't be rebuilt
+  0 fully protected, 0 merely readable, 1 beyond repair
+
+  """
 
 pub fn has_uploaded(block: Str) -> Bool {
   Peers.uploads.any(upload => upload.starts_with("{block} "))

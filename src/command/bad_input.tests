@@ -1,7 +1,10 @@
 // Bad manifests, lists of servers and command lines.
 import json
-import server/scenarios { CommandResult, Peers, run_command, write_file }
-import ../main { add_field, restripe, whole, with_archive }
+import server/scenarios { CommandResult, Peers, remove_file, run_command, write_file }
+import ../main {
+  add_copy, add_field, all_failed, manifest_text, restripe, vela_is_lost, whole, with_archive,
+  write_manifest,
+}
 import ../world { Racks }
 
 with scenarios, Peers = Racks {}
@@ -11,6 +14,51 @@ test "a bad manifest is named, and doesn't stop the others" {
     run = restripe()
     expect run.exit_code == 4 and run.stdout.starts_with("m87: fully protected\n")
     expect run.stderr == "restripe: skipped vela.json: r0c1: \"z1\" isn't in the list of servers\n"
+  })
+}
+
+test "each kind of bad manifest is skipped" {
+  bad = ["corner", "short", "stranger", "twice", "two words"]
+  with_archive(all_failed, [("twice", "a1 b1 / c1"), ("vela", "a1 b1 / c1")], () => {
+    vela = manifest_text("vela")
+    write_manifest("corner", vela.replace("]]}", `,{"sha256":"","copies":[]}]]}`))
+    write_manifest("short", vela.replace(`"sha256":"`, `"sha256":"abc`))
+    write_manifest("stranger", vela.replace(`"b1"`, `"z9"`))
+    add_copy("r0c0", "a1", "twice")
+    write_manifest("two words", vela)
+
+    before = bad.map(name => manifest_text(name))
+    run = restripe("--timeout 1s")
+    expect run.exit_code == 4 and run.stdout == vela_is_lost and run.stderr == """
+      restripe: skipped corner.json: blocks must be rows of one length, and then a row that's one shorter
+      restripe: skipped short.json: r0c0: sha256 must be 64 hex digits
+      restripe: skipped stranger.json: r0c1: "z9" isn't in the list of servers
+      restripe: skipped twice.json: r0c0: "a1" is listed twice
+      restripe: skipped two words.json: a name may only have ASCII letters, digits and . _ + -
+
+      """
+    expect bad.map(name => manifest_text(name)) == before and manifest_text("vela") == vela
+  })
+}
+
+test "a manifest may repeat a wrong stripe, and list a call to a server that has left the list" {
+  with_archive(all_failed, [("vela", "a1 b1 / c1")], () => {
+    call = `{"method": "put", "block": "r0c0", "server": "z9", "until": "2099-01-01T00:00:00Z"}`
+    add_field("vela", "unanswered_calls", "[{call}]")
+    add_field("vela", "wrong_stripes", `["row 0", "column 0", "row 0"]`)
+    add_field("vela", "target", `{"dec": -45.18}`)
+    before = manifest_text("vela")
+    run = restripe("--timeout 1s")
+    expect run.exit_code == 3 and manifest_text("vela") == before and run.stdout == """
+      vela: beyond repair
+        r0c0 (gone on a1) can't be rebuilt
+        r0c1 (gone on b1) can't be rebuilt
+        r1c0 (gone on c1) can't be rebuilt
+        row 0 doesn't XOR to its recorded checksums
+        column 0 doesn't XOR to its recorded checksums
+      0 fully protected, 0 merely readable, 1 beyond repair
+
+      """
   })
 }
 
@@ -31,6 +79,25 @@ test "hidden files, and those that aren't JSON, are ignored" {
     write_file("catalog/notes.txt", "not one at all")
     run = restripe()
     expect run.exit_code == 0 and run.stderr == ""
+  })
+}
+
+test "a catalog that has only ignored files, or manifests in a subfolder, is refused" {
+  with_archive(all_failed, [("vela", "a1 b1 / c1")], () => {
+    for file in ["2026/vela.json", ".vela.json", "vela.txt"] {
+      write_file("catalog/{file}", manifest_text("vela"))
+    }
+
+    remove_file("catalog/vela.json")
+    expect restripe("--timeout 1s")
+      == CommandResult { exit_code: 2, stderr: "restripe: the catalog has no usable manifest\n" }
+  })
+}
+
+test "a server can't be listed twice, even if it has failed" {
+  with_archive("{all_failed} b1=failed", [("vela", "a1 b1 / c1")], () => {
+    expect restripe("--timeout 1s")
+      == CommandResult { exit_code: 2, stderr: "restripe: server b1 is listed twice\n" }
   })
 }
 
@@ -117,5 +184,14 @@ test "a bad command line stops the command" {
   with_archive("a1 b1 c1", [("m87", whole)], () => {
     expect restripe("--timeout 0s").exit_code == 2
     expect run_command("nowhere --servers servers.json").exit_code == 2
+  })
+}
+
+test "there may be up to 1,024 slots" {
+  with_archive(all_failed, [("vela", "a1 b1 / c1")], () => {
+    expect restripe("--timeout 1s --slots 1024")
+      == CommandResult { exit_code: 3, stdout: vela_is_lost }
+    run = restripe("--timeout 1s --slots 1025")
+    expect run.exit_code == 2 and run.stdout == "" and run.stderr.contains("--slots")
   })
 }

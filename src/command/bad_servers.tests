@@ -1,7 +1,8 @@
 // Servers that are silent, dead or full, and how an outage is reported.
 import server/scenarios { PeerResponse, Peers, checkpoint, set_peer, wait }
 import ../main {
-  add_copy, add_field, restripe, start_restripe, timed_repair, with_archive, with_many,
+  add_copy, add_field, all_failed, manifest_text, replace_in_manifest, restripe, start_restripe,
+  timed_repair, with_archive, with_many,
 }
 import ../world { Racks }
 
@@ -118,6 +119,25 @@ test "servers that refuse, that have failed and that are listed many times are e
       vela: beyond repair
       {vela}  may be recovered if its unreachable or unreadable copies come back
       0 fully protected, 0 merely readable, 3 beyond repair
+
+      """
+  })
+}
+
+test "a missing block is given with what was found on each of its servers, if it has any" {
+  with_archive("{all_failed} b2=read_only", [("m87", "a1 b2 / c1")], () => {
+    replace_in_manifest(`{"server":"a1"}`, "")
+    add_copy("r0c1", "b1")
+    set_peer("b2", :down)
+    before = manifest_text()
+    run = restripe("--timeout 1s")
+    expect run.exit_code == 3 and manifest_text() == before and run.stdout == """
+      m87: beyond repair
+        r0c0 (on no server) can't be rebuilt
+        r0c1 (unreachable on b2, gone on b1) can't be rebuilt
+        r1c0 (gone on c1) can't be rebuilt
+        may be recovered if its unreachable or unreadable copies come back
+      0 fully protected, 0 merely readable, 1 beyond repair
 
       """
   })

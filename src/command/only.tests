@@ -4,23 +4,13 @@ import server/scenarios {
   Checkpoint, CommandResult, Peers, checkpoint, remove_file, set_peer, write_file,
 }
 import ../main {
-  is_whole, manifest_text, picture_of, restripe, whole, with_archive, write_manifest,
+  all_failed, is_whole, manifest_text, picture_of, restripe, vela_is_lost, whole, with_archive,
+  write_manifest,
 }
 import ../world { Racks }
 import ./layouts { Holding, Role, servers_with }
 
 with scenarios, Peers = Racks {}
-
-const all_failed = "a1=failed b1=failed c1=failed"
-
-const vela_is_lost = """
-  vela: beyond repair
-    r0c0 (gone on a1) can't be rebuilt
-    r0c1 (gone on b1) can't be rebuilt
-    r1c0 (gone on c1) can't be rebuilt
-  0 fully protected, 0 merely readable, 1 beyond repair
-
-  """
 
 fn with_four_lost(scene: fn()) {
   observations = [
@@ -201,6 +191,23 @@ fn with_selection(selection: Selection, scene: fn()) {
   )
   observations = [0, 1, 2].map(at => (selection_names[at][..], pictures[at][..]))
   with_archive(servers_with(selection.roles), observations, scene)
+}
+
+test "a skipped manifest is the reason that's given, even if another that isn't named lists a copy" {
+  with_archive("{all_failed} z1=draining", [("crab", "z1 b1 / c1"), ("vela", "a1 b1 / c1")], () => {
+    write_manifest("torn", "\{}\n")
+    set_peer("z1", :down, optional: true)
+    run = restripe("--timeout 1s --only torn --only vela")
+    expect run.exit_code == 4 and run.stderr.contains("torn.json") and run.stdout == """
+      vela: beyond repair
+        r0c0 (gone on a1) can't be rebuilt
+        r0c1 (gone on b1) can't be rebuilt
+        r1c0 (gone on c1) can't be rebuilt
+      draining z1: unknown, since a manifest was skipped
+      0 fully protected, 0 merely readable, 1 beyond repair
+
+      """
+  })
 }
 
 test "a run with --only is a run on a catalog of just those manifests" (
