@@ -2,18 +2,15 @@
 """Expects an outage among 800 servers to cost little computing. An argument sets the number of
 observations."""
 
-import os
 import resource
 import string
 import subprocess
 import sys
 import time
 from itertools import islice
-from pathlib import Path
 
 sys.dont_write_bytecode = True
-sys.path.insert(0, str(Path(__file__).resolve().parent.parent / "demo"))
-from toy_archive import Archive, Handler
+from launch import Archive, Handler, run, running
 
 COUNT = int(sys.argv[1]) if len(sys.argv) > 1 else 600
 
@@ -54,20 +51,17 @@ def time_computed():
 
 def timed_run(archive, *flags):
     before = time_computed()
-    command = [os.environ["PROGRAM"], *archive.arguments(), *flags]
-    run = subprocess.run(command, capture_output=True, text=True, timeout=600)
-    assert run.returncode in (0, 1, 3), run.stderr[-2000:]
-    return run.stdout, time_computed() - before
+    result = run(archive, *flags, timeout=600)
+    assert result.returncode in (0, 1, 3), result.stderr[-2000:]
+    return result.stdout, time_computed() - before
 
 
 def repairs_begin_soon_after_the_survey():
     archive = large_archive("racks")
     archive.list_servers(refusing=in_racks(archive, 0, 5, 10, 15))
-    command = [os.environ["PROGRAM"], *archive.arguments()]
-    with subprocess.Popen(command, stdout=subprocess.DEVNULL, stderr=subprocess.DEVNULL) as run:
-        while archive.delay is None and run.poll() is None:
+    with running(archive) as process:
+        while archive.delay is None and process.poll() is None:
             time.sleep(0.1)
-        run.kill()
     print(f"four racks refuse: the first upload came after {archive.delay:.1f} s")
     assert archive.delay < 2
 
@@ -89,10 +83,8 @@ def servers_that_die_during_the_repairs_cost_little_each():
     _, dry_time = timed_run(archive, "--dry-run")
 
     before = time_computed()
-    command = [os.environ["PROGRAM"], *archive.arguments(), "--slots", "16"]
-    with subprocess.Popen(command, stdout=subprocess.DEVNULL, stderr=subprocess.PIPE) as run:
-        lost = list(islice((line for line in run.stderr if b"giving up on" in line), 150))
-        run.kill()
+    with running(archive, "--slots", "16", stderr=subprocess.PIPE) as process:
+        lost = list(islice((line for line in process.stderr if "giving up on" in line), 150))
     seconds = time_computed() - before
     print(f"four racks die: it computed for {seconds:.1f} s, and a dry run for {dry_time:.1f} s")
     assert len(lost) == 150 and seconds < 3.5 * dry_time

@@ -1,16 +1,13 @@
 #!/usr/bin/env python3
-"""Makes each call of a run trickle in turn, and expects the run to finish its repairs anyway."""
+"""Runs the built program against real sockets that answer slowly."""
 
-import os
 import subprocess
 import sys
 import time
 from concurrent.futures import ThreadPoolExecutor
-from pathlib import Path
 
 sys.dont_write_bytecode = True
-sys.path.insert(0, str(Path(__file__).resolve().parent.parent / "demo"))
-from toy_archive import Archive, Handler
+from launch import Archive, Handler, repair, run
 
 SIZE = 4096  # A trickle of this many bytes takes over 10 minutes.
 
@@ -41,7 +38,7 @@ class Trickling(Handler):
         return False
 
 
-def repair(folder, flags, slow_call=None, slow_part=None):
+def calls_of_a_repair(folder, flags, slow_call=None, slow_part=None):
     """Repairs a block of data, and a parity that has only one direction. Returns the calls."""
     archive = Archive(folder, racks=5)
     archive.RequestHandlerClass = Trickling
@@ -50,23 +47,76 @@ def repair(folder, flags, slow_call=None, slow_part=None):
     del archive.held[keys[0, 0]], archive.held[keys[1, 1]]
 
     case = f"the {slow_part} of {slow_call} with {flags}"
-    command = [os.environ["PROGRAM"], *archive.arguments(), "--timeout", "2s", *flags]
     try:
-        run = subprocess.run(command, capture_output=True, text=True, timeout=60)
+        result = run(archive, "--timeout", "2s", *flags)
     except subprocess.TimeoutExpired:
         raise AssertionError(f"the run waits for {case}") from None
-    assert run.returncode == 0, f"{case}:\n{run.stderr}{run.stdout}"
+    assert result.returncode == 0, f"{case}:\n{result.stderr}{result.stdout}"
     assert slow_call is None or slow_call in archive.calls, f"{case} was never asked for"
     return archive.calls
 
 
-cases = [
-    (flags, (method, path), part)
-    for name, flags in {"plain": [], "verify": ["--verify"]}.items()
-    for method, path in sorted(repair(name, flags))
-    for part in (["headers"] if method == "HEAD" else STARTS)
-]
-with ThreadPoolExecutor(len(cases)) as pool:
-    runs = [pool.submit(repair, f"case-{at}", *case) for at, case in enumerate(cases)]
-failures = [str(run.exception()) for run in runs if run.exception()]
-assert not failures, "\n".join([*failures, f"{len(failures)} of {len(cases)} cases failed"])
+def any_one_call_may_trickle():
+    cases = [
+        (flags, (method, path), part)
+        for name, flags in {"plain": [], "verify": ["--verify"]}.items()
+        for method, path in sorted(calls_of_a_repair(name, flags))
+        for part in (["headers"] if method == "HEAD" else STARTS)
+    ]
+    with ThreadPoolExecutor(len(cases)) as pool:
+        tries = [pool.submit(calls_of_a_repair, f"case-{n}", *case) for n, case in enumerate(cases)]
+    failures = [str(tried.exception()) for tried in tries if tried.exception()]
+    assert not failures, "\n".join([*failures, f"{len(failures)} of {len(cases)} cases failed"])
+
+
+def a_trickle_is_a_stall():
+    archive = Archive("trickle", racks=3)
+    keys = archive.add("m87", rows=2, columns=1, size=1 << 20)
+    del archive.held[keys[0, 0]]
+    archive.pace[keys[0, 1]] = (1, 0.05)  # This would take 14 hours.
+    repair(archive, "--stall", "500ms")
+
+
+def a_trickle_gives_way_to_a_row_that_met_damage():
+    archive = Archive("damage", racks=5)
+    keys = archive.add("vela", rows=2, columns=2, size=64)
+    del archive.held[keys[0, 0]]
+    archive.held[keys[0, 1]] = bytes(64)
+    archive.pace[keys[1, 0]] = (1, 1)  # This would take a minute.
+    start = time.monotonic()
+    repair(archive, "--stall", "500ms", "--slots", "1")
+    assert time.monotonic() - start < 20
+
+
+def a_trickle_in_the_survey_is_given_up_on():
+    archive = Archive("survey", racks=3)
+    keys = archive.add("m87", rows=1, columns=1, size=1 << 20)
+    archive.pace[keys[0, 1]] = (1, 0.05)  # This would take 14 hours.
+    lost = archive.add("vela", rows=1, columns=1, size=256)[0, 0]
+    del archive.held[lost]
+    result = run(archive, "--verify", "--timeout", "2s")
+    assert "vela: fully protected, 1 block rebuilt" in result.stdout, result.stdout + result.stderr
+
+
+def a_steady_read_may_outlast_the_timeout():
+    archive = Archive("steady", racks=3)
+    keys = archive.add("m87", rows=1, columns=1, size=4 << 20)
+    del archive.held[keys[0, 1]]
+    archive.pace[keys[0, 0]] = (64 << 10, 0.1)  # This takes 6 s, and there's no other direction.
+    repair(archive, "--timeout", "4s")
+
+
+def small_pieces_add_up_to_progress():
+    archive = Archive("pieces", racks=3)
+    keys = archive.add("m87", rows=1, columns=1, size=1 << 20)
+    archive.pace = {key: (8 << 10, 1 / 32) for key in archive.held}  # This is 256 KiB/s.
+    del archive.held[keys[0, 0]]
+    repair(archive, "--timeout", "1s")
+
+
+any_one_call_may_trickle()
+a_trickle_is_a_stall()
+a_trickle_gives_way_to_a_row_that_met_damage()
+a_trickle_in_the_survey_is_given_up_on()
+a_steady_read_may_outlast_the_timeout()
+small_pieces_add_up_to_progress()
