@@ -1,6 +1,6 @@
 // The schedule, as the repair slots share it.
 import tasks
-import ./copies { BlockCopy, Status }
+import ./copies { CopyId, Status }
 import ./grid { Cell }
 import ./health { Health }
 import ./schedule { Id, Job, Schedule }
@@ -47,11 +47,11 @@ pub fn finish(job: Job) {
   changed.wake_all()
 }
 
-pub fn note(job: Job, cell: Cell, seen: BlockCopy, status: Status) {
+pub fn note(job: Job, cell: Cell, seen: CopyId, status: Status) {
   Board.note(job.id, cell, seen, status, Clock.now())
   changed.wake_all()
 }
 
-pub fn note_answer(id: Id, cell: Cell, seen: BlockCopy, status: Status) {
+pub fn note_answer(id: Id, cell: Cell, seen: CopyId, status: Status) {
   if Board.note_answer(id, cell, seen, status, Clock.now()) { changed.wake_all() }
 }

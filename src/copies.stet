@@ -33,6 +33,18 @@ pub data BlockCopy {
   fate: Fate = :undecided,
 }
 
+// Says which copy of a block a call was about. This run's upload isn't the copy that it replaced
+// on the same server, so a slow read of the old one says nothing about the new.
+pub data CopyId { place: Place, was_sent: Bool }
+
+pub fn BlockCopy.id(self) -> CopyId {
+  claim result.place == @place and result.was_sent == @was_sent
+
+  CopyId { place: @place, was_sent: @was_sent }
+}
+
+pub fn upload_to(place: Place) -> CopyId { CopyId { place, was_sent: true } }
+
 // This run has read it in full and matched its checksum, to keep it or to confirm its upload.
 pub fn BlockCopy.was_read(self) -> Bool { @status == :sound and (@was_sent or @fate == :kept) }
 
@@ -153,7 +165,7 @@ pub fn Copies.begin_upload(edit self, place: Place, now: Moment, is_move: Bool =
 }
 
 // Records what a call found of `seen`, unless the block has been uploaded there since it began.
-pub fn Copies.note(edit self, seen: BlockCopy, status: Status, now: Moment) {
+pub fn Copies.note(edit self, seen: CopyId, status: Status, now: Moment) {
   // A place is forgotten only if the block is gone from it, and is safe somewhere else.
   claim every before in old @all {
     @lists(before.place)
@@ -167,23 +179,17 @@ pub fn Copies.note(edit self, seen: BlockCopy, status: Status, now: Moment) {
   }
 
   claim every held in @all {
-    any before in old @all {
-      before.place == held.place and before.was_sent == held.was_sent
-    }
+    any before in old @all { before.id() == held.id() }
   }
 
   // The copy that was seen gets this status, and the others stay as they were.
   claim every held in @all {
-    if held.place == seen.place and held.was_sent == seen.was_sent {
-      held.status == status
-    } else {
-      (old @all).has(held)
-    }
+    if held.id() == seen { held.status == status } else { (old @all).has(held) }
   }
 
   // A copy that was found to be damaged or unreadable is doubted.
   claim every held in @all {
-    if held.place == seen.place and held.was_sent == seen.was_sent {
+    if held.id() == seen {
       if status is :damaged | :unreadable { held.doubted_since is not none }
     }
   }
@@ -214,11 +220,9 @@ pub fn Copies.recall(edit self, gone: BlockCopy) {
 
 // Has the next run read `seen`, unless the block has been uploaded there since. Returns whether
 // that's news.
-pub fn Copies.doubt(edit self, seen: BlockCopy, now: Moment) -> Bool {
+pub fn Copies.doubt(edit self, seen: CopyId, now: Moment) -> Bool {
   claim every held in @all {
-    if held.place == seen.place and held.was_sent == seen.was_sent {
-      held.doubted_since is not none
-    }
+    if held.id() == seen { held.doubted_since is not none }
   }
 
   // What this run has found stays as it was.
@@ -279,9 +283,7 @@ pub fn Copies.end_removal(edit self, place: Place, is_gone: Bool, now: Moment) {
   }
 }
 
-fn Copies.position_of(self, seen: BlockCopy) -> Size? {
-  @all.find_where(held => held.place == seen.place and held.was_sent == seen.was_sent)
-}
+fn Copies.position_of(self, id: CopyId) -> Size? { @all.find_where(held => held.id() == id) }
 
 fn BlockCopy.is_gone_for_good(self, now: Moment) -> Bool {
   may_arrive = @was_sent or (@doubted_since is some(since) and now - since < call_lifetime)

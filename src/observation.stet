@@ -1,7 +1,7 @@
 // One observation's blocks, and where they are.
 import json
 import ./blocks { Record }
-import ./copies { BlockCopy, Copies, Method, Status }
+import ./copies { BlockCopy, Copies, CopyId, Method, Status }
 import ./damage { Damage }
 import ./fleet { Fleet, Place, ServerId }
 import ./grid { Cell, Grid, Stripe }
@@ -162,17 +162,13 @@ pub fn Observation.is_surveyed(self) -> Bool {
   not @blocks.any(block => block.copies.has_unanswered())
 }
 
-pub fn Observation.note(edit self, cell: Cell, seen: BlockCopy, status: Status, now: Moment) {
+pub fn Observation.note(edit self, cell: Cell, seen: CopyId, status: Status, now: Moment) {
   claim every other, block in old @blocks {
     if other != cell { @blocks[other] == block }
   }
 
   claim every held in @blocks[cell].copies.all {
-    if held.place == seen.place and held.was_sent == seen.was_sent {
-      held.status == status
-    } else {
-      (old @blocks)[cell].copies.all.has(held)
-    }
+    if held.id() == seen { held.status == status } else { (old @blocks)[cell].copies.all.has(held) }
   }
 
   before = @blocks[cell].copies.listing()
@@ -180,7 +176,7 @@ pub fn Observation.note(edit self, cell: Cell, seen: BlockCopy, status: Status, 
   if @blocks[cell].copies.listing() != before { @is_changed = true }
 }
 
-pub fn Observation.doubt(edit self, cell: Cell, seen: BlockCopy, now: Moment) {
+pub fn Observation.doubt(edit self, cell: Cell, seen: CopyId, now: Moment) {
   if @blocks[cell].copies.doubt(seen, now) { @is_changed = true }
 }
 
@@ -254,7 +250,7 @@ pub fn Observation.lose_servers(edit self, down: Set<ServerId>, now: Moment) {
         if left.status == :sound and down.has(left.place.server) { sound[at..].has(left) }
       }
 
-      if down.has(held.place.server) { @note(cell, held, :unreachable, now) }
+      if down.has(held.place.server) { @note(cell, held.id(), :unreachable, now) }
     }
   }
 }

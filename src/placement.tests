@@ -1,5 +1,5 @@
 import random
-import ./copies { BlockCopy }
+import ./copies { upload_to }
 import ./fleet { Fleet, Server }
 import ./samples { laid_out, place, sample_fleet }
 
@@ -31,7 +31,7 @@ test "a copy that was struck off isn't listed again on a rack that a neighbor ha
   (rack, is_listed) = each(("a2", false), ("e1", true))
   servers = Fleet(sample_fleet().servers.map(server => Server { ..server, state: :draining }))
   var m87 = laid_out("A1 B1 / c1")
-  rebuilt = BlockCopy { place: place("d1"), was_sent: true }
+  rebuilt = upload_to(place("d1"))
   expect m87.reserve(0, rebuilt.place, now)
   m87.note(0, rebuilt, :sound, now)
   expect m87.reserve(1, place(rack), now)
@@ -66,7 +66,7 @@ test "two spare racks can replace two lost ones, in whatever order the blocks co
 
 test "a server that couldn't give the block is its last choice" {
   var m87 = laid_out("a1 b1 / c1")
-  m87.note(0, m87.blocks[0].copies.all[0], each(:unreadable, :unreachable), now)
+  m87.note(0, m87.blocks[0].copies.all[0].id(), each(:unreadable, :unreachable), now)
   expect propose(m87, 0, places("a1 d1"), no_load) == place("d1")
   expect propose(m87, 0, places("a1"), no_load) == place("a1")
 }

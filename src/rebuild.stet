@@ -2,8 +2,8 @@
 import tasks
 import ./blocks { Verified }
 import ./board { Board }
+import ./copies { CopyId }
 import ./damage { Damage, Recipe, Step }
-import ./fleet { ServerId }
 import ./grid { Cell }
 import ./health { Health }
 import ./schedule { Job }
@@ -24,8 +24,8 @@ data Attempt {
   failed: tasks.Notify,
 }
 
-// A copy that a recipe reads. One that this run has sent isn't the one that it replaced.
-data Source { cell: Cell, server: ServerId, was_sent: Bool }
+// A block that a recipe reads, and the copy of it.
+type Source = (Cell, CopyId)
 
 // A read that stalls carries on, since the other direction may be no better. If it's still stalled
 // when it's canceled, it might never have come, so the next run has to read that copy.
@@ -35,7 +35,7 @@ fn Attempt.fetch(self, cell: Cell) -> Verified {
     trouble is :canceled | :out_of_connections or board.note(_, cell, _, _) called
   }
 
-  source = @job.observation.blocks[cell].copies.sound()[0]
+  source = @job.observation.blocks[cell].copies.sound()[0].id()
   progress = tasks.Notify.new()
   var is_stalled = false
   tasks.cancel_when_with(
@@ -88,16 +88,13 @@ fn Attempt.follow(self, recipe: Recipe) -> Verified {
 fn sources_of(job: Job, recipe: Recipe) -> List<Source> {
   (recipe.unlocking + [recipe.last])
     .flat_map(step => job.observation.grid.cells_of(step.stripe))
-    .filter_map(cell => {
-      held = try job.observation.blocks[cell].copies.sound().first()
-      Source { cell, server: held.place.server, was_sent: held.was_sent }
-    })
+    .filter_map(cell => (cell, (try job.observation.blocks[cell].copies.sound().first()).id()))
 }
 
 // How many of a recipe's reads are likely to stall, and how many there are in all.
 fn cost(job: Job, recipe: Recipe) -> (Int, Int) {
   sources = sources_of(job, recipe)
-  (sources.count(source => Health.condition(source.server) != :fine), sources.size)
+  (sources.count(((_, id)) => Health.condition(id.place.server) != :fine), sources.size)
 }
 
 // One for each direction that can work, the cheaper first.

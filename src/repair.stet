@@ -4,7 +4,7 @@ import tasks
 import ./blocks { Verified }
 import ./board { Board }
 import ./catalog
-import ./copies { BlockCopy, Status, call_lifetime }
+import ./copies { Status, call_lifetime, upload_to }
 import ./fleet { Fleet, Place, ServerId }
 import ./health { Health }
 import ./messages { progress, warn }
@@ -49,7 +49,7 @@ fn save(archive: Archive, id: Id) -> Observation? {
 fn restore_finding(job: Job, place: Place) {
   before =
     job.observation.blocks[job.cell].copies.all.first_where(held => held.place == place) else return
-  board.note(job, job.cell, BlockCopy { place, was_sent: true }, before.status)
+  board.note(job, job.cell, upload_to(place), before.status)
 }
 
 fn upload(store: Storage, job: Job, place: Place, block: Verified) -> Status {
@@ -108,7 +108,7 @@ fn place_block(archive: Archive, job: Job, block: Verified) {
     }
 
     status = upload(archive.store, job, place, block)
-    board.note(job, job.cell, BlockCopy { place, was_sent: true }, status)
+    board.note(job, job.cell, upload_to(place), status)
     Board.count_upload(place.server, status == :sound)
     server = archive.servers.name_of(place)
     if status == :sound { return progress("stored {block.record.name} on {server}") }
@@ -150,7 +150,7 @@ fn remove_copy(archive: Archive, job: Job, removal: Removal) {
   record = job.observation.record(job.cell)
   if not kept.was_read() {
     archive.store.verify(kept.place.server, record) catch trouble {
-      return board.note(job, job.cell, kept, survey.status_after_read(trouble))
+      return board.note(job, job.cell, kept.id(), survey.status_after_read(trouble))
     }
   }
 

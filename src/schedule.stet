@@ -1,6 +1,6 @@
 // The state of a run, and the rule for which job starts next. It does no input or output.
 import ./blocks { Record }
-import ./copies { BlockCopy, Method, Status }
+import ./copies { CopyId, Method, Status }
 import ./danger { Danger }
 import ./fleet { Fleet, Place, ServerId }
 import ./grid { Cell, Stripe }
@@ -329,7 +329,7 @@ pub fn Schedule.is_surveyed(self) -> Bool {
   @entries.all(entry => entry.is_surveyed)
 }
 
-pub fn Schedule.note(edit self, id: Id, cell: Cell, seen: BlockCopy, status: Status, now: Moment) {
+pub fn Schedule.note(edit self, id: Id, cell: Cell, seen: CopyId, status: Status, now: Moment) {
   if status != :sound { @forget_named(id) }
   @change(id, observation => observation.note(cell, seen, status, now))
 }
@@ -340,7 +340,7 @@ pub fn Schedule.note_answer(
   edit self,
   id: Id,
   cell: Cell,
-  seen: BlockCopy,
+  seen: CopyId,
   status: Status,
   now: Moment,
 ) -> Bool {
@@ -350,7 +350,7 @@ pub fn Schedule.note_answer(
   status != :sound or @entries[id].has(:repair) or @entries[id].has(:chore) or @is_surveyed()
 }
 
-pub fn Schedule.doubt(edit self, id: Id, cell: Cell, seen: BlockCopy, now: Moment) {
+pub fn Schedule.doubt(edit self, id: Id, cell: Cell, seen: CopyId, now: Moment) {
   @change(id, observation => observation.doubt(cell, seen, now))
 }
 

@@ -1,3 +1,4 @@
+import ./copies { upload_to }
 import ./fleet { Server }
 import ./samples { laid_out, place, sample_fleet }
 
@@ -11,7 +12,7 @@ fn Job.name(self) -> Text { @observation.record(@cell).name }
 
 fn Schedule.complete(edit self, job: Job) {
   chosen = @reserve(job.id, job.cell, now) else panic("a job's block has a rack")
-  @note(job.id, job.cell, BlockCopy { place: chosen, was_sent: true }, :sound, now)
+  @note(job.id, job.cell, upload_to(chosen), :sound, now)
   @finish_job(job.id, job.cell)
 }
 
@@ -51,7 +52,7 @@ test "a slot isn't kept empty for a repair that another has yet to unlock" {
 
 test "a loss that's found during the run moves its observation up" {
   var schedule = schedule_of([("first", "A1 b1 / c1"), ("second", "A1 b1 / c1")])
-  schedule.note(1, 1, schedule.observation(1).blocks[1].copies.all[0], :damaged, now)
+  schedule.note(1, 1, schedule.observation(1).blocks[1].copies.all[0].id(), :damaged, now)
   expect schedule.start_job()?.name() == "second.r0c0"
 }
 
@@ -109,7 +110,7 @@ test "blocks that are being sent count toward a server's load" {
 // ## Blocks that aren't answered for
 
 fn Schedule.answer(edit self, id: Id, cell: Cell, status: Status) {
-  _ = @note_answer(id, cell, @observation(id).blocks[cell].copies.all[0], status, now)
+  _ = @note_answer(id, cell, @observation(id).blocks[cell].copies.all[0].id(), status, now)
 }
 
 test "a block isn't ranked as missing until its server has answered" {

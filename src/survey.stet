@@ -119,7 +119,7 @@ pub fn run(
 
     for at, question in questions {
       status = answers[server][at] else continue
-      observations[question.observation].note(question.cell, question.held, status, now)
+      observations[question.observation].note(question.cell, question.held.id(), status, now)
     }
   }
 
@@ -136,7 +136,7 @@ pub fn finish(by_server: [List<Question>], store: Storage, reads_all: Bool) {
     tasks.map(questions, max_tasks: calls_per_server, question => {
       record = Board.record(question.observation, question.cell)
       status = ask(store, record, question.held, reads_all)
-      board.note_answer(question.observation, question.cell, question.held, status)
+      board.note_answer(question.observation, question.cell, question.held.id(), status)
     })
   })
 }
