@@ -97,7 +97,8 @@ pub fn Copies.listing(self) -> List<(Place, Moment?)> {
   @all.map(held => (held.place, held.doubted_since))
 }
 
-pub fn Copies.is_safe(self) -> Bool { @all.any(held => held.status == :sound) }
+// Some copy is sound, as far as this run knows.
+pub fn Copies.was_found(self) -> Bool { @all.any(held => held.status == :sound) }
 
 pub fn Copies.sound(self) -> List<BlockCopy> { @all.filter(held => held.status == :sound) }
 
@@ -126,11 +127,7 @@ pub fn Copies.is_uploading(self) -> Bool {
 pub fn Copies.may_get(self, method: Method, place: Place) -> Bool {
   claim result == any call in @calls { call.method == method and call.place == place }
 
-  has_call(@calls, method, place)
-}
-
-fn has_call(calls: [Call], method: Method, place: Place) -> Bool {
-  calls.any(call => call.method == method and call.place == place)
+  @calls.any(call => call.method == method and call.place == place)
 }
 
 // This run's call can no longer arrive. An earlier run's still may, and comes before it in the
@@ -166,7 +163,7 @@ pub fn Copies.begin_upload(edit self, place: Place, now: Moment, is_move: Bool =
 
 // Records what a call found of `seen`, unless the block has been uploaded there since it began.
 pub fn Copies.note(edit self, seen: CopyId, status: Status, now: Moment) {
-  // A place is forgotten only if the block is gone from it, and is safe somewhere else.
+  // A place is forgotten only if the block is gone from it, and was found somewhere else.
   claim every before in old @all {
     @lists(before.place)
       or ((any held in @all { held.status == :sound })
@@ -201,9 +198,10 @@ pub fn Copies.note(edit self, seen: CopyId, status: Status, now: Moment) {
     @all[at].doubted_since = now
   }
 
-  if @is_safe() {
-    gone =
-      @all.filter(held => held.is_gone_for_good(now) and not has_call(@calls, :put, held.place))
+  if @was_found() {
+    gone = @all.filter(
+      held => held.status == :absent and not @is_pinned(held) and not held.is_newly_doubted(now)
+    )
     @all.retain(held => not gone.has(held))
     @struck_off.append(gone)
   }
@@ -262,11 +260,11 @@ pub fn Copies.end_removal(edit self, place: Place, is_gone: Bool, now: Moment) {
   // The other copies stay as they were.
   claim every before in old @all { before.place == place or @all.has(before) }
 
-  // This one is struck off exactly if it's gone for good, and the block is safe somewhere else.
+  // This one is struck off exactly if it's gone for good, and the block was found somewhere else.
   claim if (old self).lists(place) {
     @lists(place)
       != (is_gone
-        and @is_safe()
+        and @was_found()
         and not (old self).lists_upload(place)
         and not @may_get(:put, place))
   }
@@ -276,7 +274,7 @@ pub fn Copies.end_removal(edit self, place: Place, is_gone: Bool, now: Moment) {
   if not is_gone { return }
 
   @all[at].status = :absent
-  if @all[at].was_sent or @may_get(:put, place) or not @is_safe() {
+  if @is_pinned(@all[at]) or not @was_found() {
     @all[at].doubted_since = @all[at].doubted_since else now
   } else {
     @all.remove(at)
@@ -285,7 +283,24 @@ pub fn Copies.end_removal(edit self, place: Place, is_gone: Bool, now: Moment) {
 
 fn Copies.position_of(self, id: CopyId) -> Size? { @all.find_where(held => held.id() == id) }
 
-fn BlockCopy.is_gone_for_good(self, now: Moment) -> Bool {
-  may_arrive = @was_sent or (@doubted_since is some(since) and now - since < call_lifetime)
-  @status == :absent and not may_arrive
+// ## Uploads that may still arrive
+// One that comes late puts a block back on a server that said it was gone. So it bears both on when
+// a copy is struck off and on when it's sent a DELETE.
+
+// This copy stays listed even if it's gone, however it went. A listed upload may yet bring it back,
+// and this run has to remember its own uploads, so that it tries each server once.
+fn Copies.is_pinned(self, held: BlockCopy) -> Bool { held.was_sent or @may_get(:put, held.place) }
+
+// A doubt may be for an upload that `calls` lacks, since older builds don't add to that list. So
+// `note` keeps such a copy listed too. `end_removal` doesn't, or removing a damaged copy would keep
+// its server from being retired for an hour.
+fn BlockCopy.is_newly_doubted(self, now: Moment) -> Bool {
+  @doubted_since is some(since) and now - since < call_lifetime
+}
+
+// A DELETE could overtake the upload and remove nothing, so it's left to a later run. This asks
+// less than `is_pinned`, since a copy that has arrived can be removed, and then just stays listed.
+pub fn Copies.is_too_soon_to_remove(self, held: BlockCopy) -> Bool {
+  if held.was_sent { return held.status is not :sound | :damaged }
+  held.status == :absent and @may_get(:put, held.place)
 }

@@ -6,11 +6,11 @@ fn on(name: Str) -> BlockCopy { BlockCopy { place: place(name) } }
 
 fn Copies.places(self) -> List<Place> { @all.map(held => held.place) }
 
-test "a block's old place is kept until the block is safe elsewhere" {
+test "a block's old place is kept until the block is found elsewhere" {
   var copies = Copies([on("a1")])
   copies.note(on("a1").id(), :absent, start)
   copies.begin_upload(place("b1"), start)
-  expect copies.places() == [place("a1"), place("b1")] and not copies.is_safe()
+  expect copies.places() == [place("a1"), place("b1")] and not copies.was_found()
 
   copies.note(upload_to(place("b1")), :sound, start)
   expect copies.places() == [place("b1")] and copies.all[0].doubted_since is none
@@ -38,7 +38,7 @@ test "a slow read of the old copy says nothing about the one that replaced it" {
   copies.begin_upload(place("a1"), start)
   copies.note(upload_to(place("a1")), :sound, start)
   copies.note(on("a1").id(), :damaged, start)
-  expect copies.is_safe()
+  expect copies.was_found()
 }
 
 test "a doubt keeps the time when it began" {
@@ -66,7 +66,7 @@ test "a removed copy stays listed if the one that was kept has been lost meanwhi
   expect copies.begin_removal(place("a1"), place("b1"), start + 1h)
   copies.note(on("b1").id(), :unreachable, start)
   copies.end_removal(place("a1"), true, start)
-  expect copies.places() == [place("a1"), place("b1")] and not copies.is_safe()
+  expect copies.places() == [place("a1"), place("b1")] and not copies.was_found()
 }
 
 test "an answer to this run's DELETE says nothing about an earlier run's" {

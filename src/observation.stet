@@ -128,7 +128,7 @@ pub fn Observation.damage(self) -> Damage {
       missing.has(other) == (other < cell and not @blocks[other].was_found())
     }
 
-    if not block.copies.is_safe() { missing.add(cell) }
+    if not block.copies.was_found() { missing.add(cell) }
   }
 
   Damage { grid: @grid, missing, bad_stripes: @bad_stripes }
@@ -263,7 +263,7 @@ pub fn Observation.recall_draining(edit self, servers: Fleet) {
   }
 
   for cell in 0..@blocks.size {
-    if @blocks[cell].copies.is_safe() { continue }
+    if @blocks[cell].copies.was_found() { continue }
     for gone in copy @blocks[cell].copies.struck_off {
       if servers.state_of(gone.place) == :draining { @recall(cell, gone) }
     }

@@ -37,7 +37,7 @@ pub fn verdict(observation: Observation) -> Verdict {
       and not observation.damage().can_rebuild(cell)
   }
 
-  is_whole = observation.blocks.all(block => block.copies.is_safe())
+  is_whole = observation.blocks.all(block => block.copies.was_found())
   if not is_whole {
     return if loses_data(observation.damage()) { :lost } else { :readable }
   }

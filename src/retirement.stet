@@ -28,7 +28,7 @@ fn may_hold(server: ServerId, block: Block) -> Bool {
   block.copies.all.any(
     held => held.place.server == server
       and (held.status != :absent
-        or not block.copies.is_safe()
+        or not block.copies.was_found()
         or block.copies.may_get(:put, held.place))
   )
 }

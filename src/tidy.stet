@@ -133,11 +133,7 @@ fn Tidier.surplus(self) -> List<Leaver> {
 fn Tidier.removal_of(self, leaver: Leaver) -> Removal? {
   held = leaver.held
   if held.fate == :dismissed or @scope.down.has(held.place.server) { return none }
-
-  // Unless an upload is known to have arrived, it's left to a later run.
-  is_awaited = @observation.blocks[leaver.cell].copies.may_get(:put, held.place)
-  if is_awaited and held.status == :absent { return none }
-  if held.was_sent and held.status is not :sound | :damaged { return none }
+  if @observation.blocks[leaver.cell].copies.is_too_soon_to_remove(held) { return none }
 
   Removal { place: held.place, kept: try leaver.kept }
 }
@@ -234,7 +230,7 @@ fn Tidier.first_move(self, leavers: [Leaver], busy: Set<Cell>) -> Chore? {
 fn Tidier.may_vanish(self, cell: Cell) -> Bool {
   copies = @observation.blocks[cell].copies
   not copies.calls.is_empty()
-    and copies.is_safe()
+    and copies.was_found()
     and copies.sound()
       .all(held => copies.may_get(:delete, held.place) and not @scope.is_draining(held.place))
 }
