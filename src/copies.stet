@@ -60,8 +60,9 @@ pub data Call { method: Method, place: Place, until: Moment }
 pub type Copies {
   pub readonly all: List<BlockCopy>,
   pub readonly calls: List<Call>,
-  // The copies that this run has struck off on their server's word, without a DELETE.
-  pub readonly struck_off: List<BlockCopy> = [],
+  // The copies that this run has struck off on their server's word, without a DELETE. That server's
+  // disk may only be unmounted, so they're kept for `recall`, in case the block is lost after all.
+  pub readonly recallable: List<BlockCopy> = [],
 }
   claim has_no_repeats(@all)
 
@@ -203,7 +204,7 @@ pub fn Copies.note(edit self, seen: CopyId, status: Status, now: Moment) {
       held => held.status == :absent and not @is_pinned(held) and not held.is_newly_doubted(now)
     )
     @all.retain(held => not gone.has(held))
-    @struck_off.append(gone)
+    @recallable.append(gone)
   }
 }
 

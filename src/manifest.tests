@@ -75,7 +75,7 @@ test "any doubt in an older build's manifest may be for an upload" {
 
 test "a doubt that's for a read isn't taken for an upload by the next run" {
   var m87 = laid_out("a1 b1 / c1")
-  m87.note(2, m87.blocks[2].copies.all[0].id(), :damaged, doubted_at)
+  m87.note(2, m87.blocks[2].copies.all[0].id(), :damaged, sample_fleet(), doubted_at)
   expect awaited(format(m87, sample_fleet()), 0s) == []
 }
 

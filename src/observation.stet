@@ -162,7 +162,20 @@ pub fn Observation.is_surveyed(self) -> Bool {
   not @blocks.any(block => block.copies.has_unanswered())
 }
 
-pub fn Observation.note(edit self, cell: Cell, seen: CopyId, status: Status, now: Moment) {
+// Records what a call found of `seen`.
+pub fn Observation.note(
+  edit self,
+  cell: Cell,
+  seen: CopyId,
+  status: Status,
+  servers: Fleet,
+  now: Moment,
+) {
+  @set_status(cell, seen, status, now)
+  @recall_if_lost(cell, servers)
+}
+
+fn Observation.set_status(edit self, cell: Cell, seen: CopyId, status: Status, now: Moment) {
   claim every other, block in old @blocks {
     if other != cell { @blocks[other] == block }
   }
@@ -197,7 +210,14 @@ pub fn Observation.begin_removal(
   true
 }
 
-pub fn Observation.end_removal(edit self, cell: Cell, place: Place, is_gone: Bool, now: Moment) {
+pub fn Observation.end_removal(
+  edit self,
+  cell: Cell,
+  place: Place,
+  is_gone: Bool,
+  servers: Fleet,
+  now: Moment,
+) {
   // While another copy is sound, a removal loses no block, and brings no two onto one rack.
   claim if any held in (old @blocks)[cell].copies.all {
     held.status == :sound and held.place != place
@@ -214,6 +234,7 @@ pub fn Observation.end_removal(edit self, cell: Cell, place: Place, is_gone: Boo
   @blocks[cell].copies.end_removal(place, is_gone, now)
   @is_changed = true
   if is_gone { @removed += 1 }
+  @recall_if_lost(cell, servers)
 }
 
 pub spec fn Block.counts_on(self, server: ServerId) -> Bool {
@@ -225,7 +246,7 @@ pub spec fn Observation.counts_on(self, server: ServerId) -> Bool {
 }
 
 // A server that has gone down no longer counts, even for the blocks that it was seen to have.
-pub fn Observation.lose_servers(edit self, down: Set<ServerId>, now: Moment) {
+pub fn Observation.lose_servers(edit self, down: Set<ServerId>, servers: Fleet, now: Moment) {
   claim every server in down { not @counts_on(server) }
   claim every other: ServerId {
     if @counts_on(other) { (old self).counts_on(other) }
@@ -250,23 +271,22 @@ pub fn Observation.lose_servers(edit self, down: Set<ServerId>, now: Moment) {
         if left.status == :sound and down.has(left.place.server) { sound[at..].has(left) }
       }
 
-      if down.has(held.place.server) { @note(cell, held.id(), :unreachable, now) }
+      if down.has(held.place.server) { @note(cell, held.id(), :unreachable, servers, now) }
     }
   }
 }
 
 // A draining server may have the last of a block whose other copies were found and then lost. So
-// it's listed again.
-pub fn Observation.recall_draining(edit self, servers: Fleet) {
+// it's listed again, which keeps it from being called safe to retire. Only `note` and `end_removal`
+// can lose a block, and both end with this.
+fn Observation.recall_if_lost(edit self, cell: Cell, servers: Fleet) {
   claim every server: ServerId {
     if @counts_on(server) { (old self).counts_on(server) }
   }
 
-  for cell in 0..@blocks.size {
-    if @blocks[cell].copies.was_found() { continue }
-    for gone in copy @blocks[cell].copies.struck_off {
-      if servers.state_of(gone.place) == :draining { @recall(cell, gone) }
-    }
+  if @blocks[cell].copies.was_found() { return }
+  for gone in copy @blocks[cell].copies.recallable {
+    if servers.state_of(gone.place) == :draining { @recall(cell, gone) }
   }
 }
 

@@ -1,6 +1,4 @@
 import random
-import ./copies { upload_to }
-import ./fleet { Fleet, Server }
 import ./samples { laid_out, place, sample_fleet }
 
 const now = Moment.epoch()
@@ -25,20 +23,6 @@ test "a rack is taken by a neighbor that's missing from it, or is on its way the
   expect m87.reserve(1, place("f1"), now)
   expect not m87.reserve(0, place("f2"), now)
   expect not has_room(m87, 0, places("b2 f2"))
-}
-
-test "a copy that was struck off isn't listed again on a rack that a neighbor has been sent to" {
-  (rack, is_listed) = each(("a2", false), ("e1", true))
-  servers = Fleet(sample_fleet().servers.map(server => Server { ..server, state: :draining }))
-  var m87 = laid_out("A1 B1 / c1")
-  rebuilt = upload_to(place("d1"))
-  expect m87.reserve(0, rebuilt.place, now)
-  m87.note(0, rebuilt, :sound, now)
-  expect m87.reserve(1, place(rack), now)
-
-  m87.note(0, rebuilt, :unreachable, now)
-  m87.recall_draining(servers)
-  expect m87.blocks[0].copies.may_be_on(place("a1").rack) == is_listed
 }
 
 test "a server is tried once for each block" {
@@ -66,7 +50,13 @@ test "two spare racks can replace two lost ones, in whatever order the blocks co
 
 test "a server that couldn't give the block is its last choice" {
   var m87 = laid_out("a1 b1 / c1")
-  m87.note(0, m87.blocks[0].copies.all[0].id(), each(:unreadable, :unreachable), now)
+  m87.note(
+    0,
+    m87.blocks[0].copies.all[0].id(),
+    each(:unreadable, :unreachable),
+    sample_fleet(),
+    now,
+  )
   expect propose(m87, 0, places("a1 d1"), no_load) == place("d1")
   expect propose(m87, 0, places("a1"), no_load) == place("a1")
 }

@@ -194,7 +194,6 @@ fn Entry.change(edit self, open: [Place], scope: Scope, f: fn(edit Observation))
   claim if @ready is none and @in_progress.is_empty() { is_finished(@observation, open) }
 
   f(edit @observation)
-  @observation.recall_draining(scope.servers)
   @danger = danger.assess(@observation.known_damage())
   @is_surveyed = @observation.is_surveyed()
   @find_ready(open, scope)
@@ -331,7 +330,11 @@ pub fn Schedule.is_surveyed(self) -> Bool {
 
 pub fn Schedule.note(edit self, id: Id, cell: Cell, seen: CopyId, status: Status, now: Moment) {
   if status != :sound { @forget_named(id) }
-  @change(id, observation => observation.note(cell, seen, status, now))
+  @entries[id].change(
+    @open,
+    @scope,
+    observation => observation.note(cell, seen, status, @scope.servers, now),
+  )
 }
 
 // Records an answer to the survey, which may have been on its way when its server was given up on.
@@ -421,7 +424,11 @@ pub fn Schedule.end_removal(
     @entries[id].observation.blocks[cell].copies.sound().any(held => held.place == place)
   if is_gone and was_counted { @load[place.server] -= 1 }
   if not is_gone { @forget_named(id) }
-  @change(id, observation => observation.end_removal(cell, place, is_gone, now))
+  @entries[id].change(
+    @open,
+    @scope,
+    observation => observation.end_removal(cell, place, is_gone, @scope.servers, now),
+  )
 }
 
 fn Schedule.close(edit self, server: ServerId) {
@@ -453,7 +460,7 @@ fn Entry.lose_servers(edit self, open: [Place], scope: Scope, lost: Set<ServerId
   claim every server in lost { not @observation.counts_on(server) }
 
   @named = none
-  @change(open, scope, observation => observation.lose_servers(lost, now))
+  @change(open, scope, observation => observation.lose_servers(lost, scope.servers, now))
 }
 
 // It takes one pass over the observations, however many of these servers are news.

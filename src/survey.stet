@@ -119,15 +119,18 @@ pub fn run(
 
     for at, question in questions {
       status = answers[server][at] else continue
-      observations[question.observation].note(question.cell, question.held.id(), status, now)
+      observations[question.observation].note(
+        question.cell,
+        question.held.id(),
+        status,
+        servers,
+        now,
+      )
     }
   }
 
   given_up = Set.of(Health.down_servers())
-  for edit observation in observations {
-    observation.lose_servers(given_up, now)
-    observation.recall_draining(servers)
-  }
+  for edit observation in observations { observation.lose_servers(given_up, servers, now) }
 }
 
 // Asks the questions that `run` left open, and tells the board of each answer as it comes.
