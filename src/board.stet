@@ -21,7 +21,7 @@ pub shared port Board = Schedule {
   end_removal,
   count_upload,
   lose_servers,
-  closed_servers,
+  current_scope,
   observation,
   record,
 }

@@ -7,7 +7,7 @@ import io
 import tasks
 import web { Http }
 import ./catalog { Loaded }
-import ./fleet { Fleet, ServerId }
+import ./fleet { Fleet }
 import ./health { Health }
 import ./messages { warn }
 import ./observation { Observation }
@@ -15,9 +15,9 @@ import ./options { Options }
 import ./repair { Archive }
 import ./report
 import ./retirement { Gap }
+import ./scope { Scope }
 import ./storage
 import ./survey
-import ./tidy { Scope }
 
 // Every upload goes through `Storage.store`, which takes only a verified block.
 claim never uses web.Http.send except [
@@ -119,23 +119,15 @@ fn run(given: Options) -> Exit {
     fail Stop { exit: :cannot_start, message: "the catalog has no usable manifest" }
   }
 
-  var closed = Set<ServerId>()
-  {
+  scope = {
     survey.run(edit observations, servers, store, given.verify, can_finish_later: not given.dry_run)
+    var latest = Scope(servers, given.rebalance, Health.down_servers())
     if not given.dry_run {
-      (observations, closed) = repair.run(
-        Archive {
-          folder,
-          servers,
-          store,
-          stall: given.stall,
-          reads_all: given.verify,
-          rebalances: given.rebalance,
-        },
-        observations,
-        given.slots,
-      )
+      archive = Archive { folder, servers, store, stall: given.stall, reads_all: given.verify }
+      (observations, latest) = repair.run(archive, observations, latest, given.slots)
     }
+
+    latest
   } catch e {
     reason = match e {
       storage.Trouble(:out_of_connections) =>
@@ -148,13 +140,6 @@ fn run(given: Options) -> Exit {
 
   has_skipped = not skipped.is_empty()
   gap: Gap? = if has_skipped { :skipped } else if has_unnamed { :unnamed } else { none }
-  scope = Scope {
-    servers,
-    rebalances: given.rebalance,
-    down: Set.of(Health.down_servers()),
-    closed,
-  }
-
   text = report.format(observations, scope, is_repaired: not given.dry_run, gap: gap)
   io.write_stdout(text) catch e {
     fail Stop { exit: :incomplete, message: "the report was lost: {e}" }

@@ -5,24 +5,17 @@ import ./blocks { Verified }
 import ./board { Board }
 import ./catalog
 import ./copies { Status, call_lifetime, upload_to }
-import ./fleet { Fleet, Place, ServerId }
-import ./health { Health }
+import ./fleet { Fleet, Place }
 import ./messages { progress, warn }
 import ./observation { Observation, is_free }
 import ./rebuild
 import ./schedule { Id, Job, Schedule }
+import ./scope { Scope }
 import ./storage { Storage, Trouble }
 import ./survey { Question }
 import ./tidy { Removal }
 
-pub data Archive {
-  folder: Path,
-  servers: Fleet,
-  store: Storage,
-  stall: Duration,
-  reads_all: Bool,
-  rebalances: Bool,
-}
+pub data Archive { folder: Path, servers: Fleet, store: Storage, stall: Duration, reads_all: Bool }
 
 // Saves take turns, or an older manifest could be the last to reach the disk.
 shared port Saving = Semaphore
@@ -202,22 +195,22 @@ fn finish_survey(archive: Archive, changed: [Id], by_server: [List<Question>]) {
   for id in Set.of(asked) { _ = save(archive, id) }
 }
 
-// Takes the observations as the survey has left them so far, and returns them as the repairs do,
-// with the servers that were closed to uploads.
+// Takes the observations and the scope as the survey has left them so far, and returns them as the
+// repairs do.
 pub fn run(
   archive: Archive,
   take observations: List<Observation>,
+  take scope: Scope,
   slots: Int,
-) -> (List<Observation>, Set<ServerId>) {
+) -> (List<Observation>, Scope) {
   ids = List<Id>.filled_by(observations.size, id => id)
   changed = ids.filter(id => observations[id].is_changed)
   questions = survey.open_questions(observations, archive.servers)
-  schedule = Schedule(observations, archive.servers, Health.down_servers(), archive.rebalances)
-  with Board = schedule, Saving = Semaphore.new(1) {
+  with Board = Schedule(observations, scope), Saving = Semaphore.new(1) {
     _ = tasks.all(
       () => tasks.each_index(slots, _ => run_slot(archive)),
       () => finish_survey(archive, changed, questions),
     )
-    (ids.map(id => Board.observation(id)), Board.closed_servers())
+    (ids.map(id => Board.observation(id)), Board.current_scope())
   }
 }

@@ -6,7 +6,8 @@ import ./grid { Cell, Grid }
 import ./observation { Observation }
 import ./placement
 import ./retirement { Gap }
-import ./tidy { Leaver, Scope, Tidier }
+import ./scope { Scope }
+import ./tidy { Leaver, Tidier }
 
 // From worst to best.
 pub table Verdict | words: Str {
@@ -76,11 +77,11 @@ fn obstacle_to(leaver: Leaver, tidier: Tidier) -> Obstacle {
   // Racks are blamed exactly if a move has no server to go to, and a DELETE only if it was tried.
   claim (result == :no_rack)
     == (leaver.kept is none
-      and every place in tidier.open { not tidier.observation.suits(leaver.cell, place) })
+      and every place in tidier.scope.open { not tidier.observation.suits(leaver.cell, place) })
   claim if result == :not_removed { leaver.held.fate == :dismissed }
 
   if leaver.kept is none {
-    if placement.has_room(tidier.observation, leaver.cell, tidier.open) {
+    if placement.has_room(tidier.observation, leaver.cell, tidier.scope.open) {
       :put_off
     } else {
       :no_rack
@@ -168,12 +169,11 @@ pub fn format(
   order.sort_by(at => Int(verdicts[at]))
 
   servers = scope.servers
-  open = scope.open()
   var text = ""
   for at in order {
     observation = observations[at]
     text.add("{observation.name}: {verdicts[at].words}{describe_work(observation)}\n")
-    for line in problems(Tidier { observation, scope, open, is_run_over: true }, is_repaired) {
+    for line in problems(Tidier { observation, scope, is_run_over: true }, is_repaired) {
       text.add("  {line}\n")
     }
   }

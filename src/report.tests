@@ -5,7 +5,7 @@ import ./observation { Block }
 import ./pictures { model_left_over }
 import ./samples { laid_out, place, sample_fleet }
 
-fn plain_scope() -> Scope { Scope { servers: sample_fleet() } }
+fn plain_scope() -> Scope { Scope(sample_fleet()) }
 
 test "the report puts the worst first, and explains each" {
   observations = [

@@ -2,11 +2,12 @@
 import ./blocks { Record }
 import ./copies { CopyId, Method, Status }
 import ./danger { Danger }
-import ./fleet { Fleet, Place, ServerId }
+import ./fleet { Place, ServerId }
 import ./grid { Cell, Stripe }
 import ./observation { Observation, is_free }
 import ./placement
-import ./tidy { Chore, Named, Removal, Scope, Task, Tidier }
+import ./scope { Scope }
+import ./tidy { Chore, Named, Removal, Task, Tidier }
 
 const max_failed_uploads = 10
 
@@ -42,24 +43,23 @@ type Entry {
 pub type Schedule {
   entries: List<Entry>,
   running: Size = 0,
-  // The servers that take blocks, and how many each server may hold or has been sent.
-  open: List<Place>,
+  // How many blocks each server may hold or has been sent.
   load: List<Int>,
   // How many uploads in a row each server has failed.
   failures: Map<ServerId, Int> = Map(),
   scope: Scope,
 }
   claim every entry in @entries {
-    entry.ready == ready_block(entry.observation, entry.in_progress, @open)
+    entry.ready == ready_block(entry.observation, entry.in_progress, @scope.open)
   }
 
   claim every entry in @entries {
     if entry.ready is none and entry.in_progress.is_empty() {
-      is_finished(entry.observation, @open)
+      is_finished(entry.observation, @scope.open)
     }
   }
 
-  claim every entry in @entries { entry.chore == entry.next_chore(@open, @scope) }
+  claim every entry in @entries { entry.chore == entry.next_chore(@scope) }
   claim @running == @entries.sum(entry => entry.in_progress.size)
 
   // Whatever the other slots do, a reservation stays listed.
@@ -68,18 +68,9 @@ pub type Schedule {
       and every id, entry in old @entries { @entries[id].observation.follows(entry.observation) }
   }
 
-// `down` has the servers that the survey gave up on, which the observations no longer count on.
-pub fn Schedule.new(
-  take observations: List<Observation>,
-  servers: Fleet,
-  down: [ServerId] = [],
-  rebalances: Bool = false,
-) -> Schedule {
-  claim every place in result.open { not down.has(place.server) }
-
-  scope = Scope { servers, rebalances, down: Set.of(down) }
-  open = scope.open()
-  var load = List.filled(servers.servers.size, 0), entries = List<Entry>()
+// The observations no longer count on the servers that `scope` has as down.
+pub fn Schedule.new(take observations: List<Observation>, take scope: Scope) -> Schedule {
+  var load = List.filled(scope.servers.servers.size, 0), entries = List<Entry>()
   for observation in take observations {
     for block in observation.blocks {
       for held in block.copies.all {
@@ -88,7 +79,7 @@ pub fn Schedule.new(
     }
 
     assessed = danger.assess(observation.known_damage())
-    ready = ready_block(observation, Set(), open)
+    ready = ready_block(observation, Set(), scope.open)
     is_surveyed = observation.is_surveyed()
     loses_ties = observation.blocks.any(
       block => block.copies.all.any(
@@ -104,12 +95,12 @@ pub fn Schedule.new(
       loses_ties,
     }
 
-    if rebalances and is_surveyed { entry.named = entry.tidier(open, scope).name_leavers() }
-    entry.chore = entry.next_chore(open, scope)
+    if scope.rebalances and is_surveyed { entry.named = entry.tidier(scope).name_leavers() }
+    entry.chore = entry.next_chore(scope)
     entries.push(entry)
   }
 
-  Schedule { entries, open, load, scope }
+  Schedule { entries, load, scope }
 }
 
 // The block to rebuild next. It needs a rack to go to, and it waits for the repairs that unlock it.
@@ -168,44 +159,42 @@ fn Entry.is_repairing(self) -> Bool {
   @in_progress.any(cell => not @tasks.has(cell))
 }
 
-fn Entry.tidier(self, open: [Place], scope: Scope) -> Tidier {
-  Tidier { observation: @observation, scope, open, named: @named }
+fn Entry.tidier(self, scope: Scope) -> Tidier {
+  Tidier { observation: @observation, scope, named: @named }
 }
 
 // Moves and removals wait for their own observation's repairs, which need its copies and racks.
-fn Entry.next_chore(self, open: [Place], scope: Scope) -> Chore? {
+fn Entry.next_chore(self, scope: Scope) -> Chore? {
   if @ready is not none or @is_repairing() { return none }
-  @tidier(open, scope).next_chore(@in_progress)
+  @tidier(scope).next_chore(@in_progress)
 }
 
-fn Entry.find_ready(edit self, open: [Place], scope: Scope) {
-  claim @chore == @next_chore(open, scope)
-  claim @ready == ready_block(@observation, @in_progress, open)
-  claim if @ready is none and @in_progress.is_empty() { is_finished(@observation, open) }
+fn Entry.find_ready(edit self, scope: Scope) {
+  claim @chore == @next_chore(scope)
+  claim @ready == ready_block(@observation, @in_progress, scope.open)
+  claim if @ready is none and @in_progress.is_empty() { is_finished(@observation, scope.open) }
 
-  @ready = ready_block(@observation, @in_progress, open)
-  @chore = @next_chore(open, scope)
+  @ready = ready_block(@observation, @in_progress, scope.open)
+  @chore = @next_chore(scope)
 }
 
 // Every change to an observation goes through here, so that it's ranked again.
-fn Entry.change(edit self, open: [Place], scope: Scope, f: fn(edit Observation)) {
-  claim @chore == @next_chore(open, scope)
-  claim @ready == ready_block(@observation, @in_progress, open)
-  claim if @ready is none and @in_progress.is_empty() { is_finished(@observation, open) }
+fn Entry.change(edit self, scope: Scope, f: fn(edit Observation)) {
+  claim @chore == @next_chore(scope)
+  claim @ready == ready_block(@observation, @in_progress, scope.open)
+  claim if @ready is none and @in_progress.is_empty() { is_finished(@observation, scope.open) }
 
   f(edit @observation)
   @danger = danger.assess(@observation.known_damage())
   @is_surveyed = @observation.is_surveyed()
-  @find_ready(open, scope)
+  @find_ready(scope)
 }
 
-fn Schedule.change(edit self, id: Id, f: fn(edit Observation)) {
-  @entries[id].change(@open, @scope, f)
-}
+fn Schedule.change(edit self, id: Id, f: fn(edit Observation)) { @entries[id].change(@scope, f) }
 
 // A call has failed or found damage, which no dry run could have foreseen.
 fn Schedule.forget_named(edit self, id: Id) {
-  if @entries[id].named.take() is not none { @entries[id].find_ready(@open, @scope) }
+  if @entries[id].named.take() is not none { @entries[id].find_ready(@scope) }
 }
 
 fn Entry.goes_before(self, other: Entry) -> Bool {
@@ -247,13 +236,13 @@ fn most_endangered(entries: [Entry], work: Work) -> Id? {
 pub fn Schedule.start_job(edit self) -> Job? {
   // A move or a removal only gets a slot that no repair can use.
   claim (result is some(job) and job.task is none) == any entry in old @entries {
-    ready_block(entry.observation, entry.in_progress, old @open) is not none
+    ready_block(entry.observation, entry.in_progress, old @scope.open) is not none
   }
 
   // No observation that has a repair to start is more endangered than the one that gets the slot.
   claim if result is some(job) {
     every entry in old @entries {
-      if ready_block(entry.observation, entry.in_progress, old @open) is not none {
+      if ready_block(entry.observation, entry.in_progress, old @scope.open) is not none {
         not danger.assess(entry.observation.known_damage())
           .outranks(danger.assess(job.observation.known_damage()))
       }
@@ -265,15 +254,15 @@ pub fn Schedule.start_job(edit self) -> Job? {
     job.id < @entries.size
       and not (old @entries)[job.id].is_repairing()
       and every entry in old @entries {
-        if entry.next_chore(old @open, old @scope) is not none {
+        if entry.next_chore(old @scope) is not none {
           not entry.danger.outranks((old @entries)[job.id].danger)
         }
       }
   }
 
   claim (result is none) == every entry in old @entries {
-    ready_block(entry.observation, entry.in_progress, old @open) is none
-      and entry.next_chore(old @open, old @scope) is none
+    ready_block(entry.observation, entry.in_progress, old @scope.open) is none
+      and entry.next_chore(old @scope) is none
   }
 
   // The job is that observation's ready block or its next chore, which no other slot has.
@@ -283,15 +272,16 @@ pub fn Schedule.start_job(edit self) -> Job? {
       and @entries[job.id].in_progress.has(job.cell)
       and @entries[job.id].tasks.get(job.cell) == job.task
       and if job.task is some(task) {
-        (old @entries)[job.id].next_chore(old @open, old @scope) == Chore { cell: job.cell, task }
+        (old @entries)[job.id].next_chore(old @scope) == Chore { cell: job.cell, task }
       } else {
-        ready_block(job.observation, (old @entries)[job.id].in_progress, old @open) == job.cell
+        ready_block(job.observation, (old @entries)[job.id].in_progress, old @scope.open)
+          == job.cell
       }
   }
 
   // The work only runs out once no block that can be rebuilt is wanted.
   claim if result is none and @running == 0 {
-    every entry in @entries { is_finished(entry.observation, @open) }
+    every entry in @entries { is_finished(entry.observation, @scope.open) }
   }
 
   id = try (most_endangered(@entries, :repair) else most_endangered(@entries, :chore))
@@ -299,7 +289,7 @@ pub fn Schedule.start_job(edit self) -> Job? {
   cell = @entries[id].ready else @entries[id].chore?.cell else panic("the entry has work to start")
   @entries[id].in_progress.add(cell)
   if task is some(chosen) { @entries[id].tasks[cell] = chosen }
-  @entries[id].find_ready(@open, @scope)
+  @entries[id].find_ready(@scope)
   @running += 1
   Job { id, cell, observation: @entries[id].observation, task }
 }
@@ -311,7 +301,7 @@ pub fn Schedule.finish_job(edit self, id: Id, cell: Cell) {
 
   @entries[id].tasks.swap_remove(cell)
   @entries[id].in_progress.swap_remove(cell)
-  @entries[id].find_ready(@open, @scope)
+  @entries[id].find_ready(@scope)
   @running -= 1
 }
 
@@ -331,7 +321,6 @@ pub fn Schedule.is_surveyed(self) -> Bool {
 pub fn Schedule.note(edit self, id: Id, cell: Cell, seen: CopyId, status: Status, now: Moment) {
   if status != :sound { @forget_named(id) }
   @entries[id].change(
-    @open,
     @scope,
     observation => observation.note(cell, seen, status, @scope.servers, now),
   )
@@ -373,8 +362,8 @@ pub fn Schedule.stop_saving(edit self, id: Id) {
 pub fn Schedule.reserve(edit self, id: Id, cell: Cell, now: Moment) -> Place? {
   // A block is only turned away if no open server suits it.
   claim (result is none)
-    == every place in old @open { not (old @entries)[id].observation.suits(cell, place) }
-  claim if result is some(place) { (old @open).has(place) }
+    == every place in old @scope.open { not (old @entries)[id].observation.suits(cell, place) }
+  claim if result is some(place) { (old @scope.open).has(place) }
   claim if result is some(place) {
     before = (old @entries)[id].observation
     is_free(before.grid, before.blocks, cell, place.rack)
@@ -384,8 +373,8 @@ pub fn Schedule.reserve(edit self, id: Id, cell: Cell, now: Moment) -> Place? {
 
   // A repair leaves no rack to a move.
   is_move = @entries[id].tasks.get(cell) is some(:move)
-  movers = if is_move { @entries[id].tidier(@open, @scope).movers() } else { [] }
-  place = try placement.propose(@entries[id].observation, cell, @open, @load, movers)
+  movers = if is_move { @entries[id].tidier(@scope).movers() } else { [] }
+  place = try placement.propose(@entries[id].observation, cell, @scope.open, @load, movers)
   @change(id, observation => {
     if not observation.reserve(cell, place, now, is_move) { panic("a taken rack was proposed") }
   })
@@ -425,19 +414,17 @@ pub fn Schedule.end_removal(
   if is_gone and was_counted { @load[place.server] -= 1 }
   if not is_gone { @forget_named(id) }
   @entries[id].change(
-    @open,
     @scope,
     observation => observation.end_removal(cell, place, is_gone, @scope.servers, now),
   )
 }
 
 fn Schedule.close(edit self, server: ServerId) {
-  if not @open.any(place => place.server == server) { return }
-  @open.retain(place => place.server != server)
-  @scope.closed.add(server)
+  if not @scope.is_open(server) { return }
+  @scope.close(server)
   for edit entry in @entries {
     entry.named = none
-    entry.find_ready(@open, @scope)
+    entry.find_ready(@scope)
   }
 }
 
@@ -448,19 +435,19 @@ pub fn Schedule.count_upload(edit self, server: ServerId, is_stored: Bool) {
     @failures.get(id) == if id == server { in_a_row } else { (old @failures).get(id) }
   }
 
-  claim @open == (old @open).filter(place => place.server != server or in_a_row < 10)
+  claim @scope.open == (old @scope.open).filter(place => place.server != server or in_a_row < 10)
 
   edit failures = @failures.get_or_insert(server, 0)
   failures = if is_stored { 0 } else { failures + 1 }
   if failures >= max_failed_uploads { @close(server) }
 }
 
-fn Entry.lose_servers(edit self, open: [Place], scope: Scope, lost: Set<ServerId>, now: Moment) {
+fn Entry.lose_servers(edit self, scope: Scope, lost: Set<ServerId>, now: Moment) {
   claim @observation.follows(old @observation)
   claim every server in lost { not @observation.counts_on(server) }
 
   @named = none
-  @change(open, scope, observation => observation.lose_servers(lost, scope.servers, now))
+  @change(scope, observation => observation.lose_servers(lost, scope.servers, now))
 }
 
 // It takes one pass over the observations, however many of these servers are news.
@@ -468,7 +455,7 @@ pub fn Schedule.lose_servers(edit self, down: [ServerId], now: Moment) {
   claim every server in down { @scope.down.has(server) }
   claim every server in down {
     if not (old @scope).down.has(server) {
-      (every place in @open { place.server != server })
+      (every place in @scope.open { place.server != server })
         and every entry in @entries { not entry.observation.counts_on(server) }
     }
   }
@@ -476,9 +463,8 @@ pub fn Schedule.lose_servers(edit self, down: [ServerId], now: Moment) {
   lost = Set.of(down.filter(server => not @scope.down.has(server)))
   if lost.is_empty() { return }
 
-  @scope.down.add_all(lost)
-  @open.retain(place => not lost.has(place.server))
-  for edit entry in @entries { entry.lose_servers(@open, @scope, lost, now) }
+  @scope.lose(lost)
+  for edit entry in @entries { entry.lose_servers(@scope, lost, now) }
   prove every server in lost {
     every entry in @entries { not entry.observation.counts_on(server) }
   }
@@ -490,6 +476,6 @@ pub fn Schedule.observation(self, id: Id) -> Observation {
   @entries[id].observation
 }
 
-pub fn Schedule.closed_servers(self) -> Set<ServerId> { @scope.closed }
+pub fn Schedule.current_scope(self) -> Scope { @scope }
 
 pub fn Schedule.record(self, id: Id, cell: Cell) -> Record { @entries[id].observation.record(cell) }

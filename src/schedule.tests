@@ -1,11 +1,11 @@
 import ./copies { upload_to }
-import ./fleet { Server }
+import ./fleet { Fleet, Server }
 import ./samples { laid_out, place, sample_fleet }
 
 const now = Moment.epoch()
 
 fn schedule_of(pictures: [(Str, Str)], servers: Fleet = sample_fleet()) -> Schedule {
-  Schedule(pictures.map(((name, picture)) => laid_out(picture, name: name)), servers)
+  Schedule(pictures.map(((name, picture)) => laid_out(picture, name: name)), Scope(servers))
 }
 
 fn Job.name(self) -> Text { @observation.record(@cell).name }

@@ -1,17 +1,10 @@
 // Decides which copies should go, and what to do next about them. It does no input or output.
 import ./copies { BlockCopy }
-import ./fleet { Fleet, Place, ServerId }
+import ./fleet { Place, ServerId }
 import ./grid { Cell }
 import ./observation { Observation }
 import ./placement
-
-// `down` has the servers that have been given up on, and `closed` those that kept failing uploads.
-pub data Scope {
-  servers: Fleet,
-  rebalances: Bool = false,
-  down: Set<ServerId> = Set(),
-  closed: Set<ServerId> = Set(),
-}
+import ./scope { Scope }
 
 // Removes the block's copy at `place`, and relies on `kept` instead.
 pub data Removal { place: Place, kept: BlockCopy }
@@ -30,24 +23,10 @@ pub type Named { all: CopySet, spare: CopySet }
 pub data Tidier {
   observation: read Observation,
   scope: read Scope,
-  // The servers that take blocks.
-  open: [Place],
   // If it's given, no other sound copy goes.
   named: read Named? = none,
   // The run has ended, so its choices no longer stand, and these are the next run's.
   is_run_over: Bool = false,
-}
-
-pub fn Scope.open(self) -> List<Place> {
-  @servers.active_places()
-    .filter(place => not @down.has(place.server) and not @closed.has(place.server))
-}
-
-fn Scope.is_draining(self, place: Place) -> Bool { @servers.state_of(place) == :draining }
-
-// Whether this run may remove copies from that server.
-fn Scope.may_remove_from(self, place: Place) -> Bool {
-  @is_draining(place) or (@rebalances and @servers.state_of(place) == :active)
 }
 
 type CopySet = Set<(Cell, ServerId)>
@@ -142,7 +121,7 @@ fn Tidier.removal_of(self, leaver: Leaver) -> Removal? {
 fn Tidier.will_have_room(self, cell: Cell, going: CopySet) -> Bool {
   taken = Set.of(@beside(cell, going).map(held => held.place.rack))
   copies = @observation.blocks[cell].copies
-  @open.any(place => not taken.has(place.rack) and copies.can_be_sent_to(place))
+  @scope.open.any(place => not taken.has(place.rack) and copies.can_be_sent_to(place))
 }
 
 // Every two sound copies of neighbors that are on one rack, the later first, in reading order.
@@ -217,7 +196,7 @@ fn movers_among(leavers: [Leaver]) -> List<Cell> {
 }
 
 fn Tidier.can_store(self, cell: Cell, busy: Set<Cell>) -> Bool {
-  not busy.has(cell) and placement.has_room(@observation, cell, @open)
+  not busy.has(cell) and placement.has_room(@observation, cell, @scope.open)
 }
 
 fn Tidier.first_move(self, leavers: [Leaver], busy: Set<Cell>) -> Chore? {
