@@ -77,6 +77,60 @@ fn lock_catalog(folder: Path) -> io.Lock {
   }
 }
 
+fn load_catalog(folder: Path, servers: Fleet, only: [Text]) -> Loaded {
+  loaded = catalog.load(folder, servers, only) catch e {
+    message = match e {
+      catalog.NoManifest(missing) =>
+        "the catalog has no manifest for {missing.names.map(name => "\"{name}\"").join(", ")}"
+      io.Error(failure) => "{failure}"
+    }
+
+    fail Stop { exit: :cannot_start, message }
+  }
+
+  for bad in loaded.skipped { warn("skipped {bad.file}: {bad.reason}") }
+
+  // An empty folder is more likely the wrong folder than a safe archive.
+  if loaded.observations.is_empty() {
+    fail Stop { exit: :cannot_start, message: "the catalog has no usable manifest" }
+  }
+
+  loaded
+}
+
+fn gap_in(loaded: Loaded) -> Gap? {
+  if not loaded.skipped.is_empty() { return :skipped }
+  if loaded.has_unnamed { :unnamed } else { none }
+}
+
+// A dry run stops after the survey.
+fn survey_and_repair(
+  given: Options,
+  archive: Archive,
+  take observations: List<Observation>,
+) -> (List<Observation>, Scope) {
+  {
+    survey.run(
+      edit observations,
+      archive.servers,
+      archive.store,
+      given.verify,
+      can_finish_later: not given.dry_run,
+    )
+    scope = Scope(archive.servers, given.rebalance, Health.down_servers())
+    if given.dry_run { return (observations, scope) }
+    repair.run(archive, observations, scope, given.slots)
+  } catch e {
+    reason = match e {
+      storage.Trouble(:out_of_connections) =>
+        "out of connections, so raise ulimit -n or lower --slots"
+      storage.Trouble(_) | tasks.CancelReason(_) => panic("only a failure cancels the work")
+    }
+
+    fail Stop { exit: :incomplete, message: "stopped early: {reason}" }
+  }
+}
+
 fn run(given: Options) -> Exit {
   claim if given.dry_run {
     storage.Storage.store never called
@@ -101,52 +155,21 @@ fn run(given: Options) -> Exit {
   }
 
   _lock = if given.dry_run { none } else { some(lock_catalog(folder)) }
-  only = given.only.map(name => name.text())
-  var Loaded { observations, skipped, has_unnamed } = catalog.load(folder, servers, only) catch e {
-    message = match e {
-      catalog.NoManifest(missing) =>
-        "the catalog has no manifest for {missing.names.map(name => "\"{name}\"").join(", ")}"
-      io.Error(failure) => "{failure}"
-    }
+  loaded = load_catalog(folder, servers, given.only.map(name => name.text()))
+  gap = gap_in(loaded)
+  archive = Archive { folder, servers, store, stall: given.stall, reads_all: given.verify }
+  (observations, scope) = survey_and_repair(given, archive, take loaded.observations)
 
-    fail Stop { exit: :cannot_start, message }
-  }
-
-  for bad in skipped { warn("skipped {bad.file}: {bad.reason}") }
-
-  // An empty folder is more likely the wrong folder than a safe archive.
-  if observations.is_empty() {
-    fail Stop { exit: :cannot_start, message: "the catalog has no usable manifest" }
-  }
-
-  scope = {
-    survey.run(edit observations, servers, store, given.verify, can_finish_later: not given.dry_run)
-    var latest = Scope(servers, given.rebalance, Health.down_servers())
-    if not given.dry_run {
-      archive = Archive { folder, servers, store, stall: given.stall, reads_all: given.verify }
-      (observations, latest) = repair.run(archive, observations, latest, given.slots)
-    }
-
-    latest
-  } catch e {
-    reason = match e {
-      storage.Trouble(:out_of_connections) =>
-        "out of connections, so raise ulimit -n or lower --slots"
-      storage.Trouble(_) | tasks.CancelReason(_) => panic("only a failure cancels the work")
-    }
-
-    fail Stop { exit: :incomplete, message: "stopped early: {reason}" }
-  }
-
-  has_skipped = not skipped.is_empty()
-  gap: Gap? = if has_skipped { :skipped } else if has_unnamed { :unnamed } else { none }
   text = report.format(observations, scope, is_repaired: not given.dry_run, gap: gap)
   io.write_stdout(text) catch e {
     fail Stop { exit: :incomplete, message: "the report was lost: {e}" }
   }
 
-  if has_skipped or observations.any(observation => observation.is_unsavable) { return :incomplete }
-  exit_for(observations, are_drained(observations, servers))
+  if gap == :skipped or observations.any(observation => observation.is_unsavable) {
+    return :incomplete
+  }
+
+  exit_for(observations, are_drained(observations, scope.servers))
 }
 
 fn main() -> u8 {
