@@ -1,27 +1,37 @@
 // Proposes a server for a block that's rebuilt or moved. `Observation.reserve` decides whether it's
 // allowed.
+import ./copies { Copies }
 import ./fleet { Place }
 import ./grid { Cell }
 import ./observation { Observation }
 
-// Of the `open` servers, those that are on a free rack and can be sent this block.
+// What keeps a block off a server: the racks of its neighbors, and what's known of its own copies.
+pub data Limits { taken_racks: Set<Size>, copies: read Copies }
+
+pub fn Limits.allow(self, place: Place) -> Bool {
+  not @taken_racks.has(place.rack) and @copies.can_be_sent_to(place)
+}
+
+fn limits_of(observation: Observation, cell: Cell) -> Limits {
+  Limits { taken_racks: observation.taken_racks(cell), copies: observation.blocks[cell].copies }
+}
+
+// The `open` servers that can be sent this block.
 fn choices(observation: Observation, cell: Cell, open: [Place]) -> List<Place> {
   claim every place: Place {
     result.has(place) == (open.has(place) and observation.suits(cell, place))
   }
 
-  taken = observation.taken_racks(cell)
-  copies = observation.blocks[cell].copies
-  open.filter(place => not taken.has(place.rack) and copies.can_be_sent_to(place))
+  limits = limits_of(observation, cell)
+  open.filter(place => limits.allow(place))
 }
 
 pub fn has_room(observation: Observation, cell: Cell, open: [Place]) -> Bool {
   claim result == any place in open { observation.suits(cell, place) }
 
   // This is asked of every missing block whenever a server is lost, so it stops at the first.
-  taken = observation.taken_racks(cell)
-  copies = observation.blocks[cell].copies
-  open.any(place => not taken.has(place.rack) and copies.can_be_sent_to(place))
+  limits = limits_of(observation, cell)
+  open.any(place => limits.allow(place))
 }
 
 // Lower is better. Going back to its own server or rack leaves the spare racks for other blocks.

@@ -3,7 +3,7 @@ import ./copies { BlockCopy }
 import ./fleet { Place, ServerId }
 import ./grid { Cell }
 import ./observation { Observation }
-import ./placement
+import ./placement { Limits }
 import ./scope { Scope }
 
 // Removes the block's copy at `place`, and relies on `kept` instead.
@@ -119,9 +119,12 @@ fn Tidier.removal_of(self, leaver: Leaver) -> Removal? {
 
 // Whether the block will have a server to go to, once these copies have gone.
 fn Tidier.will_have_room(self, cell: Cell, going: CopySet) -> Bool {
-  taken = Set.of(@beside(cell, going).map(held => held.place.rack))
-  copies = @observation.blocks[cell].copies
-  @scope.open.any(place => not taken.has(place.rack) and copies.can_be_sent_to(place))
+  limits = Limits {
+    taken_racks: Set.of(@beside(cell, going).map(held => held.place.rack)),
+    copies: @observation.blocks[cell].copies,
+  }
+
+  @scope.open.any(place => limits.allow(place))
 }
 
 // Every two sound copies of neighbors that are on one rack, the later first, in reading order.
