@@ -25,7 +25,7 @@ gives. A block's "neighbors" are the other blocks of its row and column.
 11. A DELETE that got no answer, even in a run that was killed, never takes the copy that a later
     run chose to keep.
 12. If nothing has changed since a dry run, no call fails and no new damage is found, a run removes
-    only sound copies that the dry run listed.
+    only sound copies that the dry run showed.
 13. With `--only`, the named observations are repaired and judged as in a full run. No server is
     asked about another's blocks, and its manifest isn't changed.
 
@@ -113,10 +113,10 @@ gives. A block's "neighbors" are the other blocks of its row and column.
   their sound ones is kept. A block keeps to its choice for the run, unless it's moved.
 - Each copy's removal is tried once a run. A 404 or a 410 counts as a removal. None is tried on a
   server that has been given up on, or for an upload of this run that isn't known to have arrived.
-- A run stops keeping to its dry run's list for an observation once one of its copies can't be read,
+- A run stops keeping to its dry run for an observation once one of its copies can't be read,
   stored or removed, or if its survey was left unfinished. It stops for all of them once a server is
   given up on, or closed to uploads, during the repairs.
-- The report lists the copies that the next run would choose to remove, but one whose removal failed
+- The report shows the copies that the next run would choose to remove, but one whose removal failed
   is still the one to go. One that has a place to go, or needs none, and wasn't tried "waits for the
   next run", which alone doesn't change the exit code. If neither of two neighbors can leave their
-  rack, it lists the later one that's on an active server, and never one on a read-only server.
+  rack, it shows the later one that's on an active server, and never one on a read-only server.

@@ -66,7 +66,7 @@ fn describe_missing(observation: Observation, cell: Cell, servers: Fleet) -> Tex
   "{observation.grid.name_of(cell)} ({where})"
 }
 
-// Why a run left something undone. It's `put_off` if the run's dry run wouldn't have named it.
+// Why a run left something undone. It's `put_off` if the run's dry run wouldn't have shown it.
 table Obstacle | words: Str {
   no_rack      | "no server on a free rack can take it"
   not_removed  | "it couldn't be removed"
@@ -173,7 +173,7 @@ pub fn format(
   for at in order {
     observation = observations[at]
     text.add("{observation.name}: {verdicts[at].words}{describe_work(observation)}\n")
-    for line in problems(Tidier { observation, scope, is_run_over: true }, is_repaired) {
+    for line in problems(Tidier { observation, scope, mode: :next_run }, is_repaired) {
       text.add("  {line}\n")
     }
   }

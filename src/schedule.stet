@@ -7,7 +7,7 @@ import ./grid { Cell, Stripe }
 import ./observation { Observation, is_free }
 import ./placement
 import ./scope { Scope }
-import ./tidy { Chore, Named, Removal, Task, Tidier }
+import ./tidy { Chore, Mode, Removal, Task, Tidier }
 
 const max_failed_uploads = 10
 
@@ -32,9 +32,9 @@ type Entry {
   // A live server failed the survey's call for one of its blocks. A bad disk may have any number of
   // those, so they don't get ahead of an observation that's just as endangered.
   loses_ties: Bool,
-  // What a dry run of --rebalance would have named. The run keeps to that until something goes
-  // wrong, when another copy may have to go instead.
-  named: Named? = none,
+  // With --rebalance, the run keeps to what a dry run would have shown. It chooses afresh once
+  // something goes wrong, since another copy may then have to go instead.
+  mode: Mode = :afresh,
 }
   claim @danger == danger.assess(@observation.known_damage())
   claim @is_surveyed == @observation.is_surveyed()
@@ -95,7 +95,10 @@ pub fn Schedule.new(take observations: List<Observation>, take scope: Scope) -> 
       loses_ties,
     }
 
-    if scope.rebalances and is_surveyed { entry.named = entry.tidier(scope).name_leavers() }
+    if scope.rebalances and is_surveyed {
+      entry.mode = :as_previewed(entry.tidier(scope).preview())
+    }
+
     entry.chore = entry.next_chore(scope)
     entries.push(entry)
   }
@@ -160,7 +163,7 @@ fn Entry.is_repairing(self) -> Bool {
 }
 
 fn Entry.tidier(self, scope: Scope) -> Tidier {
-  Tidier { observation: @observation, scope, named: @named }
+  Tidier { observation: @observation, scope, mode: @mode }
 }
 
 // Moves and removals wait for their own observation's repairs, which need its copies and racks.
@@ -193,8 +196,10 @@ fn Entry.change(edit self, scope: Scope, f: fn(edit Observation)) {
 fn Schedule.change(edit self, id: Id, f: fn(edit Observation)) { @entries[id].change(@scope, f) }
 
 // A call has failed or found damage, which no dry run could have foreseen.
-fn Schedule.forget_named(edit self, id: Id) {
-  if @entries[id].named.take() is not none { @entries[id].find_ready(@scope) }
+fn Schedule.drop_preview(edit self, id: Id) {
+  if @entries[id].mode is :afresh { return }
+  @entries[id].mode = :afresh
+  @entries[id].find_ready(@scope)
 }
 
 fn Entry.goes_before(self, other: Entry) -> Bool {
@@ -319,7 +324,7 @@ pub fn Schedule.is_surveyed(self) -> Bool {
 }
 
 pub fn Schedule.note(edit self, id: Id, cell: Cell, seen: CopyId, status: Status, now: Moment) {
-  if status != :sound { @forget_named(id) }
+  if status != :sound { @drop_preview(id) }
   @entries[id].change(
     @scope,
     observation => observation.note(cell, seen, status, @scope.servers, now),
@@ -412,7 +417,7 @@ pub fn Schedule.end_removal(
   was_counted =
     @entries[id].observation.blocks[cell].copies.sound().any(held => held.place == place)
   if is_gone and was_counted { @load[place.server] -= 1 }
-  if not is_gone { @forget_named(id) }
+  if not is_gone { @drop_preview(id) }
   @entries[id].change(
     @scope,
     observation => observation.end_removal(cell, place, is_gone, @scope.servers, now),
@@ -423,7 +428,7 @@ fn Schedule.close(edit self, server: ServerId) {
   if not @scope.is_open(server) { return }
   @scope.close(server)
   for edit entry in @entries {
-    entry.named = none
+    entry.mode = :afresh
     entry.find_ready(@scope)
   }
 }
@@ -446,7 +451,7 @@ fn Entry.lose_servers(edit self, scope: Scope, lost: Set<ServerId>, now: Moment)
   claim @observation.follows(old @observation)
   claim every server in lost { not @observation.counts_on(server) }
 
-  @named = none
+  @mode = :afresh
   @change(scope, observation => observation.lose_servers(lost, scope.servers, now))
 }
 

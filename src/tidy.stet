@@ -17,17 +17,16 @@ pub data Chore { cell: Cell, task: Task }
 // A listed copy that should go. If no copy can be `kept` in its place, the block has to be moved.
 pub data Leaver { cell: Cell, held: BlockCopy, kept: BlockCopy? }
 
-// The sound copies that a dry run names, and which of them are to go without a move.
-pub type Named { all: CopySet, spare: CopySet }
+// The sound copies that a dry run shows, and which of them are to go without a move.
+pub type Preview { all: CopySet, spare: CopySet }
 
-pub data Tidier {
-  observation: read Observation,
-  scope: read Scope,
-  // If it's given, no other sound copy goes.
-  named: read Named? = none,
-  // The run has ended, so its choices no longer stand, and these are the next run's.
-  is_run_over: Bool = false,
-}
+// Whose choices a Tidier makes.
+pub type Mode =
+  | afresh                 // This run's, by all that it knows now.
+  | as_previewed(Preview)  // This run's, but no sound copy goes unless it's in the preview.
+  | next_run               // The next run's, which this run's choices don't bind. It's for reports.
+
+pub data Tidier { observation: read Observation, scope: read Scope, mode: read Mode }
 
 type CopySet = Set<(Cell, ServerId)>
 
@@ -46,19 +45,21 @@ fn Tidier.beside(self, cell: Cell, going: CopySet) -> List<BlockCopy> {
 }
 
 fn Tidier.may_go(self, leaver: Leaver) -> Bool {
-  named = @named else return true
-  leaver.held.status != :sound or named.all.has(leaver.key())
+  :as_previewed(preview) = @mode else return true
+  leaver.held.status != :sound or preview.all.has(leaver.key())
 }
 
-// Lower is better to keep. A choice stands for the run, unless the block is moved.
-fn Tidier.standing(self, cell: Cell, held: BlockCopy) -> Int {
-  if @is_run_over {
-    return if held.fate == :dismissed { 1 } else { 0 }
-  }
+// From best to worst to keep. The first two make a run's choice stand, unless the block is moved.
+type Standing = just_stored | already_kept | undecided | meant_to_go
 
-  if held.was_sent { return 0 }
-  if held.fate == :kept { return 1 }
-  if @named is some(named) and named.spare.has((cell, held.place.server)) { 3 } else { 2 }
+fn Tidier.standing(self, cell: Cell, held: BlockCopy) -> Standing {
+  match @mode {
+    :next_run => if held.fate == :dismissed { :meant_to_go } else { :undecided }
+    :afresh | :as_previewed(_) if held.was_sent => :just_stored
+    :afresh | :as_previewed(_) if held.fate == :kept => :already_kept
+    :as_previewed(preview) if preview.spare.has((cell, held.place.server)) => :meant_to_go
+    :afresh | :as_previewed(_) => :undecided
+  }
 }
 
 // The copy that stays when the block's others go.
@@ -72,7 +73,7 @@ fn Tidier.keeper(self, cell: Cell, going: CopySet) -> BlockCopy? {
   candidates.min_by(held => {
     on_rack = beside.filter(other => other.place.rack == held.place.rack)
     shares_rack = on_rack.any(other => other.status == :sound)
-    (@standing(cell, held), shares_rack, not on_rack.is_empty())
+    (Int(@standing(cell, held)), shares_rack, not on_rack.is_empty())
   })
 }
 
@@ -184,9 +185,9 @@ pub fn Tidier.leavers(self) -> List<Leaver> {
   (surplus + @crowded(surplus)).sorted_by(leaver => leaver.cell)
 }
 
-pub fn Tidier.name_leavers(self) -> Named {
+pub fn Tidier.preview(self) -> Preview {
   sound = @leavers().filter(leaver => leaver.held.status == :sound)
-  Named { all: set_of(sound), spare: set_of(sound.filter(leaver => leaver.kept is not none)) }
+  Preview { all: set_of(sound), spare: set_of(sound.filter(leaver => leaver.kept is not none)) }
 }
 
 // The blocks that were found, but have to be stored somewhere else.
@@ -228,9 +229,11 @@ pub fn Tidier.next_chore(self, busy: Set<Cell>) -> Chore? {
     state == :draining or (state == :active and @scope.rebalances)
   }
 
-  // If copies were named, one that's removed is among them, or wasn't found to be sound.
-  claim if result is some(chore) and chore.task is :remove(removal) and @named is some(named) {
-    named.all.has((chore.cell, removal.place.server))
+  // With a preview, a copy that's removed is in it, or wasn't found to be sound.
+  claim if result is some(chore)
+      and chore.task is :remove(removal)
+      and @mode is :as_previewed(preview) {
+    preview.all.has((chore.cell, removal.place.server))
       or not @observation.blocks[chore.cell].copies.was_found_at(removal.place)
   }
 

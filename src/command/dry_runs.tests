@@ -1,4 +1,4 @@
-// A run of --rebalance keeps to the copies that its dry run lists.
+// A run of --rebalance keeps to the copies that its dry run shows.
 import server/scenarios { CommandResult, Peers }
 import ../main { add_copy, listed, restripe, with_archive, with_many, with_spare }
 import ../world { Racks }
@@ -22,7 +22,7 @@ test "a copy that only becomes spare once its neighbor has moved waits for the n
   })
 }
 
-test "a block isn't moved in place of the neighbor that was named" {
+test "a block isn't moved in place of the neighbor that the dry run showed" {
   with_archive("a1 a2 b1 c1", [("m87", "a1 b1 b1 a1 / b1 a1 a1")], () => {
     expect leaving(restripe("--rebalance --dry-run"))
       == ["r0c2 should leave b1", "r0c3 should leave a1", "r1c2 should leave a1"]
@@ -38,7 +38,7 @@ test "a block isn't moved in place of the neighbor that was named" {
   })
 }
 
-test "a neighbor that wasn't named is moved if the one that was can't be stored" {
+test "a neighbor that the dry run didn't show is moved if the one that was can't be stored" {
   // Rack d suits r0c0, but has another neighbor of r0c1.
   with_archive("a1 a2 c1 d1 e1", [("m87", "a1 a2 c1 / c1 d1")], () => {
     expect leaving(restripe("--rebalance --dry-run")) == ["r0c1 should leave a2"]
@@ -47,7 +47,7 @@ test "a neighbor that wasn't named is moved if the one that was can't be stored"
   })
 }
 
-test "a copy that was named is kept if the other turns out to be damaged" {
+test "a copy that the dry run showed is kept if the other turns out to be damaged" {
   with_spare("a1 b1 c1 d1", "a1!", () => {
     expect leaving(restripe("--rebalance --dry-run")) == ["r0c0 should leave d1"]
     expect restripe("--rebalance").exit_code == 0 and listed("r0c0") == "d1"
@@ -62,7 +62,7 @@ test "a move isn't said to wait for the next run if its only server was closed t
   })
 }
 
-test "a run only removes the sound copies that its dry run named, and says truly what's left" {
+test "a run only removes the sound copies that its dry run showed, and says truly what's left" {
   set_time_limit(120s)
   run_as_written()
   seed = each(0..400)
@@ -70,19 +70,19 @@ test "a run only removes the sound copies that its dry run named, and says truly
   active = layout.hosts([:active])
   flags = "--verify --rebalance --slots {seed % 4 + 1}"
   with_layout(layout, () => {
-    var named = leaving(restripe("{flags} --dry-run"))
+    var previewed = leaving(restripe("{flags} --dry-run"))
     loop {
       sound = intact_copies()
       (Peers.uploads, Peers.removals) = ([], [])
       left = leaving(restripe(flags))
       for removal in Peers.removals {
         (block, server) = (Text(removal[4..8]), Text(removal[9..]))
-        expect named.has("{block} should leave {server}") or not sound[block].has(server)
+        expect previewed.has("{block} should leave {server}") or not sound[block].has(server)
       }
 
-      // The report names all that the next run would, and only puts off what that run can do.
-      named = leaving(restripe("{flags} --dry-run"))
-      expect left.map(line => Text(line.cut(',').0)) == named
+      // The report shows all that the next run would, and only puts off what that run can do.
+      previewed = leaving(restripe("{flags} --dry-run"))
+      expect left.map(line => Text(line.cut(',').0)) == previewed
       for line in left.filter(it => not it.ends_with(", but that waits for the next run")) {
         expect line.ends_with(", but no server on a free rack can take it")
         block = line[..4]

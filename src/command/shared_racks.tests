@@ -22,7 +22,7 @@ test "of two neighbors on one rack, the later is moved, unless only the earlier 
   })
 }
 
-test "if neither neighbor can be moved, the later one on an active server is named" {
+test "if neither neighbor can be moved, the later one on an active server should leave" {
   (servers, block) = each(
     ("a1 a2 c1", "r0c1 should leave a2"),
     ("a1 a2=read_only c1", "r0c0 should leave a1"),
@@ -31,9 +31,9 @@ test "if neither neighbor can be moved, the later one on an active server is nam
   )
   with_archive(servers, [("m87", "a1 a2 c1 / c1 c1")], () => {
     run = restripe("--rebalance")
-    named = run.stdout.lines().filter(line => line.contains("should leave a"))
+    lines = run.stdout.lines().filter(line => line.contains("should leave a"))
     expect run.exit_code == 1 and run.stdout.contains("r0c0 and r0c1 share rack a")
-    expect named.join("\n")
+    expect lines.join("\n")
       == if block == "" { "" } else { "  {block}, but no server on a free rack can take it" }
   })
 }

@@ -25,7 +25,7 @@ test "--rebalance keeps the first copy that shares no rack, and any that's read-
   })
 }
 
-test "spare copies stay without --rebalance, and a dry run names them in reading order" {
+test "spare copies stay without --rebalance, and a dry run shows them in reading order" {
   with_archive("a1 b1 b2 c1 d1 e1 z1=draining", [("m87", "b2 b1 / C1")], () => {
     add_copy("r0c1", "e1")
     add_copy("r0c0", "d1")
