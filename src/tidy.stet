@@ -155,28 +155,38 @@ fn Tidier.crowded(self, surplus: [Leaver]) -> List<Leaver> {
   with_room = Set.of(pairs.flat_map(pair => [pair[0].cell, pair[1].cell]))
     .filter(cell => @will_have_room(cell, going))
 
-  // A draining server's copy that has nowhere to go is still in its neighbor's way.
-  var settled =
-    set_of(surplus.filter(leaver => leaver.kept is not none or with_room.has(leaver.cell)))
-  var crowded = List<Leaver>()
+  // First come the copies that can be moved. A draining server's copy that has nowhere to go is
+  // still in its neighbor's way, so it doesn't settle its pair here.
+  will_go = surplus.filter(leaver => leaver.kept is not none or with_room.has(leaver.cell))
+  movable = @one_of_each(pairs, set_of(will_go), leaver => with_room.has(leaver.cell))
 
-  // First come those that can be moved, and then one is named for each pair that's left.
-  for needs_room in [true, false] {
-    for pair in pairs {
-      if pair.any(leaver => settled.has(leaver.key())) { continue }
-      chosen = pair.first_where(
-        leaver => @scope.servers.state_of(leaver.held.place) == :active
-          and @may_go(leaver)
-          and (with_room.has(leaver.cell) or not needs_room)
-      ) else continue
-      settled.add(chosen.key())
-      crowded.push(chosen)
-    }
+  // The pairs that are left can't be parted now, so their copies are only for the report. It
+  // already says that all of the surplus should leave, and one copy of a pair is enough.
+  stuck = @one_of_each(pairs, set_of(surplus + movable), _ => true)
+  movable + stuck
+}
 
-    settled.add_all(set_of(surplus))
+// Chooses the first copy that `suits` from each pair, unless one of the two is among the `settled`
+// copies, or has been chosen for an earlier pair.
+fn Tidier.one_of_each(
+  self,
+  pairs: [[Leaver; 2]],
+  take settled: CopySet,
+  suits: fn(Leaver) -> Bool,
+) -> List<Leaver> {
+  var chosen = List<Leaver>()
+  for pair in pairs {
+    if pair.any(leaver => settled.has(leaver.key())) { continue }
+    first = pair.first_where(
+      leaver => @scope.servers.state_of(leaver.held.place) == :active
+        and @may_go(leaver)
+        and suits(leaver)
+    ) else continue
+    settled.add(first.key())
+    chosen.push(first)
   }
 
-  crowded
+  chosen
 }
 
 // Every copy that should go, in reading order.
