@@ -3,7 +3,8 @@ import tasks
 import ./copies { CopyId, Status }
 import ./grid { Cell }
 import ./health { Health }
-import ./schedule { Id, Job, Schedule }
+import ./jobs { Id, Job }
+import ./schedule { Schedule }
 
 pub shared port Board = Schedule {
   start_job,

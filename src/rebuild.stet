@@ -6,7 +6,7 @@ import ./copies { CopyId }
 import ./damage { Damage, Recipe, Step }
 import ./grid { Cell }
 import ./health { Health }
-import ./schedule { Job }
+import ./jobs { Job }
 import ./storage { Storage, Trouble }
 import ./survey
 

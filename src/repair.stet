@@ -6,14 +6,14 @@ import ./board { Board }
 import ./catalog
 import ./copies { Status, call_lifetime, upload_to }
 import ./fleet { Fleet, Place }
+import ./jobs { Id, Job, Removal }
 import ./messages { progress, warn }
 import ./observation { Observation, is_free }
 import ./rebuild
-import ./schedule { Id, Job, Schedule }
+import ./schedule { Schedule }
 import ./scope { Scope }
 import ./storage { Storage, Trouble }
 import ./survey { Question }
-import ./tidy { Removal }
 
 pub data Archive { folder: Path, servers: Fleet, store: Storage, stall: Duration, reads_all: Bool }
 
@@ -169,15 +169,15 @@ fn remove_copy(archive: Archive, job: Job, removal: Removal) {
 
 fn run_slot(archive: Archive) {
   while board.wait_for_job() is some(job) {
-    match job.task {
-      none => if rebuild.run(archive.store, job, archive.stall) is some(block) {
+    match job.kind {
+      :repair => if rebuild.run(archive.store, job, archive.stall) is some(block) {
         place_block(archive, job, block)
       }
-      some(:move | :back_up) => if rebuild.fetch_or_run(archive.store, job, archive.stall)
+      :move | :back_up => if rebuild.fetch_or_run(archive.store, job, archive.stall)
           is some(block) {
         place_block(archive, job, block)
       }
-      some(:remove(removal)) => remove_copy(archive, job, removal)
+      :remove(removal) => remove_copy(archive, job, removal)
     }
 
     board.finish(job)

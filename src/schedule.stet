@@ -4,30 +4,21 @@ import ./copies { CopyId, Method, Status }
 import ./danger { Danger }
 import ./fleet { Place, ServerId }
 import ./grid { Cell, Stripe }
+import ./jobs { Id, Job, Kind, Removal, Work }
 import ./observation { Observation, is_free }
 import ./placement
 import ./scope { Scope }
-import ./tidy { Chore, Mode, Removal, Task, Tidier }
+import ./tidy { Mode, Tidier }
 
 const max_failed_uploads = 10
 
-// An observation's position in the schedule.
-pub type Id = Size
-
-// One block to work on. With no `task`, it's a repair: the block is rebuilt and stored.
-// `observation` is a copy from when the job began.
-pub data Job { id: Id, cell: Cell, observation: Observation, task: Task? = none }
-
-// `danger`, `ready`, `chore` and `is_surveyed` follow from the rest. They're kept because every
-// choice looks at them all.
+// `danger`, `next` and `is_surveyed` follow from the rest. They're kept because every choice looks
+// at them all.
 type Entry {
   observation: Observation,
-  in_progress: Set<Cell>,
-  // The jobs in progress that aren't repairs.
-  tasks: Map<Cell, Task> = Map(),
+  in_progress: Map<Cell, Kind> = Map(),
   danger: Danger,
-  ready: Cell?,
-  chore: Chore? = none,
+  next: Work? = none,
   is_surveyed: Bool,
   // A live server failed the survey's call for one of its blocks. A bad disk may have any number of
   // those, so they don't get ahead of an observation that's just as endangered.
@@ -38,7 +29,6 @@ type Entry {
 }
   claim @danger == danger.assess(@observation.known_damage())
   claim @is_surveyed == @observation.is_surveyed()
-  claim every cell, _ in @tasks { @in_progress.has(cell) }
 
 pub type Schedule {
   entries: List<Entry>,
@@ -49,17 +39,13 @@ pub type Schedule {
   failures: Map<ServerId, Int> = Map(),
   scope: Scope,
 }
+  claim every entry in @entries { entry.next == entry.next_work(@scope) }
   claim every entry in @entries {
-    entry.ready == ready_block(entry.observation, entry.in_progress, @scope.open)
-  }
-
-  claim every entry in @entries {
-    if entry.ready is none and entry.in_progress.is_empty() {
+    if not entry.has_repair() and entry.in_progress.is_empty() {
       is_finished(entry.observation, @scope.open)
     }
   }
 
-  claim every entry in @entries { entry.chore == entry.next_chore(@scope) }
   claim @running == @entries.sum(entry => entry.in_progress.size)
 
   // Whatever the other slots do, a reservation stays listed.
@@ -79,27 +65,18 @@ pub fn Schedule.new(take observations: List<Observation>, take scope: Scope) -> 
     }
 
     assessed = danger.assess(observation.known_damage())
-    ready = ready_block(observation, Set(), scope.open)
     is_surveyed = observation.is_surveyed()
     loses_ties = observation.blocks.any(
       block => block.copies.all.any(
         held => held.status.may_come_back() and not scope.down.has(held.place.server)
       )
     )
-    var entry = Entry {
-      observation,
-      in_progress: Set(),
-      danger: assessed,
-      ready,
-      is_surveyed,
-      loses_ties,
-    }
-
+    var entry = Entry { observation, danger: assessed, is_surveyed, loses_ties }
     if scope.rebalances and is_surveyed {
       entry.mode = :as_previewed(entry.tidier(scope).preview())
     }
 
-    entry.chore = entry.next_chore(scope)
+    entry.find_next(scope)
     entries.push(entry)
   }
 
@@ -156,41 +133,52 @@ spec fn is_finished(observation: Observation, open: [Place]) -> Bool {
   }
 }
 
-fn Entry.is_repairing(self) -> Bool {
-  claim result == any cell in @in_progress { @tasks.get(cell) is none }
+// The blocks that slots are working on.
+fn Entry.busy(self) -> Set<Cell> {
+  claim every cell: Cell { result.has(cell) == @in_progress.has(cell) }
 
-  @in_progress.any(cell => not @tasks.has(cell))
+  Set.of(@in_progress.keys())
 }
+
+fn Entry.is_repairing(self) -> Bool {
+  claim result == any _, kind in @in_progress { kind is :repair }
+
+  @in_progress.any((_, kind) => kind is :repair)
+}
+
+fn Entry.has_repair(self) -> Bool { @next is some(work) and work.kind is :repair }
 
 fn Entry.tidier(self, scope: Scope) -> Tidier {
   Tidier { observation: @observation, scope, mode: @mode }
 }
 
 // Moves and removals wait for their own observation's repairs, which need its copies and racks.
-fn Entry.next_chore(self, scope: Scope) -> Chore? {
-  if @ready is not none or @is_repairing() { return none }
-  @tidier(scope).next_chore(@in_progress)
+fn Entry.next_work(self, scope: Scope) -> Work? {
+  busy = @busy()
+  if ready_block(@observation, busy, scope.open) is some(cell) {
+    return Work { cell, kind: :repair }
+  }
+
+  if @is_repairing() { return none }
+  @tidier(scope).next_work(busy)
 }
 
-fn Entry.find_ready(edit self, scope: Scope) {
-  claim @chore == @next_chore(scope)
-  claim @ready == ready_block(@observation, @in_progress, scope.open)
-  claim if @ready is none and @in_progress.is_empty() { is_finished(@observation, scope.open) }
+fn Entry.find_next(edit self, scope: Scope) {
+  claim @next == @next_work(scope)
+  claim if not @has_repair() and @in_progress.is_empty() { is_finished(@observation, scope.open) }
 
-  @ready = ready_block(@observation, @in_progress, scope.open)
-  @chore = @next_chore(scope)
+  @next = @next_work(scope)
 }
 
 // Every change to an observation goes through here, so that it's ranked again.
 fn Entry.change(edit self, scope: Scope, f: fn(edit Observation)) {
-  claim @chore == @next_chore(scope)
-  claim @ready == ready_block(@observation, @in_progress, scope.open)
-  claim if @ready is none and @in_progress.is_empty() { is_finished(@observation, scope.open) }
+  claim @next == @next_work(scope)
+  claim if not @has_repair() and @in_progress.is_empty() { is_finished(@observation, scope.open) }
 
   f(edit @observation)
   @danger = danger.assess(@observation.known_damage())
   @is_surveyed = @observation.is_surveyed()
-  @find_ready(scope)
+  @find_next(scope)
 }
 
 fn Schedule.change(edit self, id: Id, f: fn(edit Observation)) { @entries[id].change(@scope, f) }
@@ -199,37 +187,30 @@ fn Schedule.change(edit self, id: Id, f: fn(edit Observation)) { @entries[id].ch
 fn Schedule.drop_preview(edit self, id: Id) {
   if @entries[id].mode is :afresh { return }
   @entries[id].mode = :afresh
-  @entries[id].find_ready(@scope)
+  @entries[id].find_next(@scope)
 }
 
 fn Entry.goes_before(self, other: Entry) -> Bool {
-  if @danger == other.danger {
-    other.loses_ties and not @loses_ties
-  } else {
-    @danger.outranks(other.danger)
-  }
+  if @has_repair() != other.has_repair() { return @has_repair() }
+  if @danger != other.danger { return @danger.outranks(other.danger) }
+  other.loses_ties and not @loses_ties
 }
 
-type Work = repair | chore
-
-fn Entry.has(self, work: Work) -> Bool {
-  match work {
-    :repair => @ready is not none
-    :chore => @chore is not none
-  }
-}
-
-fn most_endangered(entries: [Entry], work: Work) -> Id? {
-  claim (result is none) == every entry in entries { not entry.has(work) }
+// The most endangered entry that has a repair to start, or if there's none, that has other work.
+fn first_in_line(entries: [Entry]) -> Id? {
+  claim (result is none) == every entry in entries { entry.next is none }
   claim if result is some(id) {
-    id < entries.size and entries[id].has(work) and every entry in entries {
-      if entry.has(work) { not entry.danger.outranks(entries[id].danger) }
+    id < entries.size and entries[id].next is not none and every entry in entries {
+      if entry.has_repair() or (entry.next is not none and not entries[id].has_repair()) {
+        entry.has_repair() == entries[id].has_repair()
+          and not entry.danger.outranks(entries[id].danger)
+      }
     }
   }
 
   var best: Id? = none
   for id, entry in entries {
-    if not entry.has(work) { continue }
+    if entry.next is none { continue }
     if best is some(leader) and not entry.goes_before(entries[leader]) { continue }
     best = id
   }
@@ -240,14 +221,14 @@ fn most_endangered(entries: [Entry], work: Work) -> Id? {
 // Gives a free slot its job, or none if nothing can start now.
 pub fn Schedule.start_job(edit self) -> Job? {
   // A move or a removal only gets a slot that no repair can use.
-  claim (result is some(job) and job.task is none) == any entry in old @entries {
-    ready_block(entry.observation, entry.in_progress, old @scope.open) is not none
+  claim (result is some(job) and job.kind is :repair) == any entry in old @entries {
+    ready_block(entry.observation, entry.busy(), old @scope.open) is not none
   }
 
   // No observation that has a repair to start is more endangered than the one that gets the slot.
   claim if result is some(job) {
     every entry in old @entries {
-      if ready_block(entry.observation, entry.in_progress, old @scope.open) is not none {
+      if ready_block(entry.observation, entry.busy(), old @scope.open) is not none {
         not danger.assess(entry.observation.known_damage())
           .outranks(danger.assess(job.observation.known_damage()))
       }
@@ -255,32 +236,30 @@ pub fn Schedule.start_job(edit self) -> Job? {
   }
 
   // The same goes for the others' moves and removals, and none starts beside its own repairs.
-  claim if result is some(job) and job.task is not none {
+  claim if result is some(job) and job.kind is not :repair {
     job.id < @entries.size
       and not (old @entries)[job.id].is_repairing()
       and every entry in old @entries {
-        if entry.next_chore(old @scope) is not none {
+        if entry.next_work(old @scope) is not none {
           not entry.danger.outranks((old @entries)[job.id].danger)
         }
       }
   }
 
   claim (result is none) == every entry in old @entries {
-    ready_block(entry.observation, entry.in_progress, old @scope.open) is none
-      and entry.next_chore(old @scope) is none
+    ready_block(entry.observation, entry.busy(), old @scope.open) is none
+      and entry.next_work(old @scope) is none
   }
 
-  // The job is that observation's ready block or its next chore, which no other slot has.
+  // The job is that observation's ready block or its next other work, which no other slot has.
   claim if result is some(job) {
     job.id < @entries.size
       and identical(job.observation, (old @entries)[job.id].observation)
-      and @entries[job.id].in_progress.has(job.cell)
-      and @entries[job.id].tasks.get(job.cell) == job.task
-      and if job.task is some(task) {
-        (old @entries)[job.id].next_chore(old @scope) == Chore { cell: job.cell, task }
+      and @entries[job.id].in_progress.get(job.cell) == job.kind
+      and if job.kind is :repair {
+        ready_block(job.observation, (old @entries)[job.id].busy(), old @scope.open) == job.cell
       } else {
-        ready_block(job.observation, (old @entries)[job.id].in_progress, old @scope.open)
-          == job.cell
+        (old @entries)[job.id].next_work(old @scope) == Work { cell: job.cell, kind: job.kind }
       }
   }
 
@@ -289,14 +268,12 @@ pub fn Schedule.start_job(edit self) -> Job? {
     every entry in @entries { is_finished(entry.observation, @scope.open) }
   }
 
-  id = try (most_endangered(@entries, :repair) else most_endangered(@entries, :chore))
-  task = @entries[id].chore?.task
-  cell = @entries[id].ready else @entries[id].chore?.cell else panic("the entry has work to start")
-  @entries[id].in_progress.add(cell)
-  if task is some(chosen) { @entries[id].tasks[cell] = chosen }
-  @entries[id].find_ready(@scope)
+  id = try first_in_line(@entries)
+  Work { cell, kind } = @entries[id].next else panic("the entry has work to start")
+  @entries[id].in_progress[cell] = kind
+  @entries[id].find_next(@scope)
   @running += 1
-  Job { id, cell, observation: @entries[id].observation, task }
+  Job { id, cell, kind, observation: @entries[id].observation }
 }
 
 // If the block is still missing, it's offered again for as long as there's a way left to try.
@@ -304,9 +281,8 @@ pub fn Schedule.finish_job(edit self, id: Id, cell: Cell) {
   require @entries[id].in_progress.has(cell)
   claim not @entries[id].in_progress.has(cell)
 
-  @entries[id].tasks.swap_remove(cell)
   @entries[id].in_progress.swap_remove(cell)
-  @entries[id].find_ready(@scope)
+  @entries[id].find_next(@scope)
   @running -= 1
 }
 
@@ -344,7 +320,7 @@ pub fn Schedule.note_answer(
   is_down = @scope.down.has(seen.place.server)
   @note(id, cell, seen, if is_down and status == :sound { :unreachable } else { status }, now)
   if status.may_come_back() and not is_down { @entries[id].loses_ties = true }
-  status != :sound or @entries[id].has(:repair) or @entries[id].has(:chore) or @is_surveyed()
+  status != :sound or @entries[id].next is not none or @is_surveyed()
 }
 
 pub fn Schedule.doubt(edit self, id: Id, cell: Cell, seen: CopyId, now: Moment) {
@@ -377,7 +353,7 @@ pub fn Schedule.reserve(edit self, id: Id, cell: Cell, now: Moment) -> Place? {
   }
 
   // A repair leaves no rack to a move.
-  is_move = @entries[id].tasks.get(cell) is some(:move)
+  is_move = @entries[id].in_progress.get(cell) is some(:move)
   movers = if is_move { @entries[id].tidier(@scope).movers() } else { [] }
   place = try placement.propose(@entries[id].observation, cell, @scope.open, @load, movers)
   @change(id, observation => {
@@ -429,7 +405,7 @@ fn Schedule.close(edit self, server: ServerId) {
   @scope.close(server)
   for edit entry in @entries {
     entry.mode = :afresh
-    entry.find_ready(@scope)
+    entry.find_next(@scope)
   }
 }
 

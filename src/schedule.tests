@@ -1,5 +1,6 @@
 import ./copies { upload_to }
 import ./fleet { Fleet, Server }
+import ./jobs { Job }
 import ./samples { laid_out, place, sample_fleet }
 
 const now = Moment.epoch()

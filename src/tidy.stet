@@ -2,17 +2,10 @@
 import ./copies { BlockCopy }
 import ./fleet { Place, ServerId }
 import ./grid { Cell }
+import ./jobs { Removal, Work }
 import ./observation { Observation }
 import ./placement { Limits }
 import ./scope { Scope }
-
-// Removes the block's copy at `place`, and relies on `kept` instead.
-pub data Removal { place: Place, kept: BlockCopy }
-
-// `back_up` stores another copy of a block, and counts as rebuilding it.
-pub type Task = move | back_up | remove(Removal)
-
-pub data Chore { cell: Cell, task: Task }
 
 // A listed copy that should go. If no copy can be `kept` in its place, the block has to be moved.
 pub data Leaver { cell: Cell, held: BlockCopy, kept: BlockCopy? }
@@ -213,9 +206,9 @@ fn Tidier.can_store(self, cell: Cell, busy: Set<Cell>) -> Bool {
   not busy.has(cell) and placement.has_room(@observation, cell, @scope.open)
 }
 
-fn Tidier.first_move(self, leavers: [Leaver], busy: Set<Cell>) -> Chore? {
+fn Tidier.first_move(self, leavers: [Leaver], busy: Set<Cell>) -> Work? {
   cell = try movers_among(leavers).first_where(mover => @can_store(mover, busy))
-  Chore { cell, task: :move }
+  Work { cell, kind: :move }
 }
 
 // The block was found, but a DELETE that got no answer may yet take each sound copy. One on a
@@ -230,38 +223,40 @@ fn Tidier.may_vanish(self, cell: Cell) -> Bool {
 
 // Removals go before moves, since they free racks. `busy` has the blocks that other slots are
 // working on.
-pub fn Tidier.next_chore(self, busy: Set<Cell>) -> Chore? {
-  claim if result is some(chore) { not busy.has(chore.cell) and not @observation.is_unsavable }
+pub fn Tidier.next_work(self, busy: Set<Cell>) -> Work? {
+  claim if result is some(work) {
+    work.kind is not :repair and not busy.has(work.cell) and not @observation.is_unsavable
+  }
 
   // Nothing is removed from a read-only server, or from an active one without --rebalance.
-  claim if result is some(chore) and chore.task is :remove(removal) {
+  claim if result is some(work) and work.kind is :remove(removal) {
     state = @scope.servers.servers.get(removal.place.server)?.state
     state == :draining or (state == :active and @scope.rebalances)
   }
 
   // With a preview, a copy that's removed is in it, or wasn't found to be sound.
-  claim if result is some(chore)
-      and chore.task is :remove(removal)
+  claim if result is some(work)
+      and work.kind is :remove(removal)
       and @mode is :as_previewed(preview) {
-    preview.all.has((chore.cell, removal.place.server))
-      or not @observation.blocks[chore.cell].copies.was_found_at(removal.place)
+    preview.all.has((work.cell, removal.place.server))
+      or not @observation.blocks[work.cell].copies.was_found_at(removal.place)
   }
 
   // Nothing is moved without a draining server or --rebalance.
-  claim if result is some(chore) and chore.task is :move {
+  claim if result is some(work) and work.kind is :move {
     @scope.rebalances or any server in @scope.servers.servers { server.state == :draining }
   }
 
   if @observation.is_unsavable or not @observation.is_surveyed() { return none }
 
   for cell in 0..@observation.blocks.size {
-    if @may_vanish(cell) and @can_store(cell, busy) { return Chore { cell, task: :back_up } }
+    if @may_vanish(cell) and @can_store(cell, busy) { return Work { cell, kind: :back_up } }
   }
 
   surplus = @surplus()
   for leaver in surplus {
     if not busy.has(leaver.cell) and @removal_of(leaver) is some(removal) {
-      return Chore { cell: leaver.cell, task: :remove(removal) }
+      return Work { cell: leaver.cell, kind: :remove(removal) }
     }
   }
 
@@ -270,7 +265,7 @@ pub fn Tidier.next_chore(self, busy: Set<Cell>) -> Chore? {
   is_removing = surplus.any(leaver => @removal_of(leaver) is not none)
   if is_removing and not @observation.damage().plan().is_empty() { return none }
 
-  if @first_move(surplus, busy) is some(chore) { return chore }
+  if @first_move(surplus, busy) is some(work) { return work }
 
   // Any other job may change which neighbors still share a rack, and which of them can be moved.
   if busy.is_empty() { @first_move(@crowded(surplus), busy) } else { none }
