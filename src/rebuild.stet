@@ -10,18 +10,20 @@ import ./jobs { Job }
 import ./storage { Storage, Trouble }
 import ./survey
 
-// This direction was canceled, or doesn't work. If it doesn't, the board has been told why, so it
-// won't be offered again.
+// How to get a job's block: read it from a server that has it, or work it out.
+type Way = read_itself | follow(Recipe)
+
+// An attempt was canceled, or didn't work. If it didn't, the board has been told why, so the same
+// sources won't be offered again. Its direction may be, with others.
 data DeadEnd {}
 
-// One try at a job's block. `blocked` is woken every `stall` while a read of it is stalled, and
-// both keys are if it fails.
+// One try at a job's block.
 data Attempt {
   store: read Storage,
   job: read Job,
   stall: Duration,
-  blocked: tasks.Notify,
-  failed: tasks.Notify,
+  stalled: tasks.Notify,  // It's woken every `stall` while one of the attempt's reads is stalled.
+  failed: tasks.Notify,   // It's woken once, if the attempt comes to a dead end.
 }
 
 // A block that a recipe reads, and the copy of it.
@@ -41,13 +43,13 @@ fn Attempt.fetch(self, cell: Cell) -> Verified {
   tasks.cancel_when_with(
     edit is_stalled,
     () => @store.fetch(source.place.server, @job.observation.record(cell), progress),
-    stalled => loop {
+    has_stalled => loop {
       match progress.wait(@stall) {
-        :woke => stalled = false
+        :woke => has_stalled = false
         :timed_out => {
-          stalled = true
+          has_stalled = true
           _ = Health.worsen(source.place.server, :stalls)
-          @blocked.wake_all()
+          @stalled.wake_all()
         }
         :canceled | :malformed => break
       }
@@ -79,7 +81,9 @@ fn Attempt.take_step(self, step: Step, unlocked: Map<Cell, Verified>) -> Verifie
   }
 }
 
-fn Attempt.follow(self, recipe: Recipe) -> Verified {
+fn Attempt.get(self, way: Way) -> Verified {
+  :follow(recipe) = way else return @fetch(@job.cell)
+
   var unlocked = Map<Cell, Verified>()
   for step in recipe.unlocking { unlocked[step.cell] = @take_step(step, unlocked) }
   @take_step(recipe.last, unlocked)
@@ -108,53 +112,49 @@ fn recipes(job: Job) -> List<Recipe> {
 // The job, with all that any slot has found or stored since it began.
 fn up_to_date(job: Job) -> Job { Job { ..job, observation: Board.observation(job.id) } }
 
-// While this attempt is stalled, tries each recipe that there is by then, but for those `begun`.
-// One that fails isn't offered again, though its direction may be, with other sources.
-fn Attempt.work_around(self, failure: tasks.Watch, begun: [Set<Source>]) -> Verified?
-    fails Trouble {
-  while not failure.was_woken() and @blocked.wait() is :woke {
-    while not failure.was_woken() and not tasks.is_canceled() {
-      job = up_to_date(@job)
-      recipe = recipes(job).first_where(it => not begun.has(Set.of(sources_of(job, it)))) else break
-      if pursue(@store, job, @stall, recipe, begun) is some(block) { return block }
-    }
-  }
-
-  none
+// Returns false once the attempt has failed or is canceled. `failure` watches `failed`.
+fn Attempt.wait_for_stall(self, failure: tasks.Watch) -> Bool {
+  not failure.was_woken() and tasks.cancel_on_wake(@failed, () => @stalled.wait()) is :woke
 }
 
-// Follows the recipe, or with none, reads the block itself. If that stalls, it races the other ways
-// to get the block. `earlier` has the sources of the attempts that this one is racing.
-fn pursue(
-  store: Storage,
-  job: Job,
-  stall: Duration,
-  recipe: Recipe?,
-  earlier: [Set<Source>] = [],
-) -> Verified? fails Trouble {
-  attempt = Attempt { store, job, stall, blocked: tasks.Notify.new(), failed: tasks.Notify.new() }
-  var begun = copy earlier
-  if recipe is some(chosen) { begun.push(Set.of(sources_of(job, chosen))) }
+// The cheapest recipe, by all that's known now, whose sources aren't among those `begun`. No detour
+// begins once the attempt has failed, though one that's under way may still win.
+fn Attempt.find_detour(self, failure: tasks.Watch, begun: [Set<Source>]) -> (Job, Recipe)? {
+  if failure.was_woken() or tasks.is_canceled() { return none }
 
-  (other, own) = attempt.failed.watch(
+  latest = up_to_date(@job)
+  recipe = try recipes(latest).first_where(it => not begun.has(Set.of(sources_of(latest, it))))
+  (latest, recipe)
+}
+
+// Tries to get the block in this way, and races a detour against it while it's stalled. A detour
+// may stall too, so it gets a race of its own, and `outer` has the sources of the attempts that
+// this one is a detour from.
+fn race(store: Storage, job: Job, stall: Duration, way: Way, outer: [Set<Source>] = []) -> Verified?
+    fails Trouble {
+  attempt = Attempt { store, job, stall, stalled: tasks.Notify.new(), failed: tasks.Notify.new() }
+  var begun = copy outer
+  if way is :follow(recipe) { begun.push(Set.of(sources_of(job, recipe))) }
+
+  (by_detour, by_attempt) = attempt.failed.watch(
     failure => tasks.all(
-      () => win(try attempt.work_around(failure, begun)),
       () => {
-        block = (if recipe is some(chosen) {
-          attempt.follow(chosen)
-        } else {
-          attempt.fetch(job.cell)
-        }) catch DeadEnd(_) {
-          attempt.failed.wake_all()
-          attempt.blocked.wake_all()
-          return none
+        while attempt.wait_for_stall(failure) {
+          while attempt.find_detour(failure, begun) is some((latest, recipe)) {
+            block = race(store, latest, stall, :follow(recipe), begun) else continue
+            return win(block)
+          }
         }
 
-        win(block)
+        none
+      },
+      () => win(attempt.get(way)) catch DeadEnd(_) {
+        attempt.failed.wake_all()
+        none
       },
     )
   )
-  (take own) else other
+  (take by_attempt) else by_detour
 }
 
 // The first to get the block cancels the other.
@@ -166,14 +166,14 @@ fn win(take block: Verified) -> Verified? {
 // Begins with the cheaper direction. Returns none if neither works.
 pub fn run(store: Storage, job: Job, stall: Duration) -> Verified? fails Trouble {
   first = try recipes(job).first()
-  if pursue(store, job, stall, first) is some(block) { return block }
+  if race(store, job, stall, :follow(first)) is some(block) { return block }
 
   latest = up_to_date(job)
   second = try recipes(latest).first_where(recipe => recipe.last.stripe != first.last.stripe)
-  pursue(store, latest, stall, second)
+  race(store, latest, stall, :follow(second))
 }
 
 // Reads a block that's being moved, and rebuilds it as well if that stalls or fails.
 pub fn fetch_or_run(store: Storage, job: Job, stall: Duration) -> Verified? fails Trouble {
-  pursue(store, job, stall, recipe: none) else run(store, up_to_date(job), stall)
+  race(store, job, stall, :read_itself) else run(store, up_to_date(job), stall)
 }
