@@ -1,4 +1,8 @@
 // The schedule, as the repair slots share it.
+//
+// A call on the port `Board` wakes nobody. That's enough for most of a job's changes, since the
+// idle slots look again when the job ends. But what a server says of a copy may give them work at
+// once. So a finding, and a job's end, go through the functions here that end in `_and_wake`.
 import tasks
 import ./copies { CopyId, Status }
 import ./grid { Cell }
@@ -43,16 +47,16 @@ pub fn wait_for_job() -> Job? {
   if changed.wait_for_item(next_turn) is :ok(:job(job)) { job } else { none }
 }
 
-pub fn finish(job: Job) {
+pub fn finish_and_wake(job: Job) {
   Board.finish_job(job.id, job.cell)
   changed.wake_all()
 }
 
-pub fn note(job: Job, cell: Cell, seen: CopyId, status: Status) {
+pub fn note_and_wake(job: Job, cell: Cell, seen: CopyId, status: Status) {
   Board.note(job.id, cell, seen, status, Clock.now())
   changed.wake_all()
 }
 
-pub fn note_answer(id: Id, cell: Cell, seen: CopyId, status: Status) {
+pub fn note_answer_and_wake(id: Id, cell: Cell, seen: CopyId, status: Status) {
   if Board.note_answer(id, cell, seen, status, Clock.now()) { changed.wake_all() }
 }

@@ -34,7 +34,7 @@ type Source = (Cell, CopyId)
 fn Attempt.fetch(self, cell: Cell) -> Verified {
   // The board is told of every read that failed, even if this direction is no longer needed.
   claim after Storage.fetch(_, _, _, _) failed trouble {
-    trouble is :canceled | :out_of_connections or board.note(_, cell, _, _) called
+    trouble is :canceled | :out_of_connections or board.note_and_wake(_, cell, _, _) called
   }
 
   source = @job.observation.blocks[cell].copies.sound()[0].id()
@@ -56,7 +56,7 @@ fn Attempt.fetch(self, cell: Cell) -> Verified {
     },
   ) catch trouble {
     if trouble != :canceled {
-      board.note(@job, cell, source, survey.status_after_read(trouble))
+      board.note_and_wake(@job, cell, source, survey.status_after_read(trouble))
     } else if is_stalled {
       Board.doubt(@job.id, cell, source, Clock.now())
     }

@@ -42,7 +42,7 @@ fn save(archive: Archive, id: Id) -> Observation? {
 fn restore_finding(job: Job, place: Place) {
   before =
     job.observation.blocks[job.cell].copies.all.first_where(held => held.place == place) else return
-  board.note(job, job.cell, upload_to(place), before.status)
+  board.note_and_wake(job, job.cell, upload_to(place), before.status)
 }
 
 fn upload(store: Storage, job: Job, place: Place, block: Verified) -> Status {
@@ -101,7 +101,7 @@ fn place_block(archive: Archive, job: Job, block: Verified) {
     }
 
     status = upload(archive.store, job, place, block)
-    board.note(job, job.cell, upload_to(place), status)
+    board.note_and_wake(job, job.cell, upload_to(place), status)
     Board.count_upload(place.server, status == :sound)
     server = archive.servers.name_of(place)
     if status == :sound { return progress("stored {block.record.name} on {server}") }
@@ -143,7 +143,7 @@ fn remove_copy(archive: Archive, job: Job, removal: Removal) {
   record = job.observation.record(job.cell)
   if not kept.was_read() {
     archive.store.verify(kept.place.server, record) catch trouble {
-      return board.note(job, job.cell, kept.id(), survey.status_after_read(trouble))
+      return board.note_and_wake(job, job.cell, kept.id(), survey.status_after_read(trouble))
     }
   }
 
@@ -180,7 +180,7 @@ fn run_slot(archive: Archive) {
       :remove(removal) => remove_copy(archive, job, removal)
     }
 
-    board.finish(job)
+    board.finish_and_wake(job)
     _ = save(archive, job.id)
   }
 }

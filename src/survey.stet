@@ -139,7 +139,7 @@ pub fn finish(by_server: [List<Question>], store: Storage, reads_all: Bool) {
     tasks.map(questions, max_tasks: calls_per_server, question => {
       record = Board.record(question.observation, question.cell)
       status = ask(store, record, question.held, reads_all)
-      board.note_answer(question.observation, question.cell, question.held.id(), status)
+      board.note_answer_and_wake(question.observation, question.cell, question.held.id(), status)
     })
   })
 }
