@@ -171,6 +171,16 @@ pub fn Observation.note(
   servers: Fleet,
   now: Moment,
 ) {
+  claim every other, block in old @blocks {
+    if other != cell { @blocks[other] == block }
+  }
+
+  claim every held in @blocks[cell].copies.all {
+    if held.status == :sound {
+      if held.id() == seen { status == :sound } else { (old @blocks)[cell].copies.all.has(held) }
+    }
+  }
+
   @set_status(cell, seen, status, now)
   @recall_if_lost(cell, servers)
 }
@@ -276,25 +286,37 @@ pub fn Observation.lose_servers(edit self, down: Set<ServerId>, servers: Fleet, 
   }
 }
 
+// Nothing has changed since `earlier`, except that this block may list more copies that are gone.
+spec fn Observation.has_only_recalled(self, cell: Cell, earlier: Observation) -> Bool {
+  @blocks.size == earlier.blocks.size and every other, block in earlier.blocks {
+    if other == cell {
+      (every held in block.copies.all { @blocks[cell].copies.all.has(held) })
+        and every held in @blocks[cell].copies.all {
+          held.status == :absent or block.copies.all.has(held)
+        }
+    } else {
+      @blocks[other] == block
+    }
+  }
+}
+
 // A draining server may have the last of a block whose other copies were found and then lost. So
 // it's listed again, which keeps it from being called safe to retire. Only `note` and `end_removal`
 // can lose a block, and both end with this.
 fn Observation.recall_if_lost(edit self, cell: Cell, servers: Fleet) {
-  claim every server: ServerId {
-    if @counts_on(server) { (old self).counts_on(server) }
-  }
+  claim @has_only_recalled(cell, old self)
 
   if @blocks[cell].copies.was_found() { return }
   for gone in copy @blocks[cell].copies.recallable {
+    invariant @has_only_recalled(cell, old self)
+
     if servers.state_of(gone.place) == :draining { @recall(cell, gone) }
   }
 }
 
 // It's too late if a neighbor has been sent to that rack.
 fn Observation.recall(edit self, cell: Cell, gone: BlockCopy) {
-  claim every server: ServerId {
-    if @counts_on(server) { (old self).counts_on(server) }
-  }
+  claim @has_only_recalled(cell, old self)
 
   for other, block in @blocks {
     was_sent = block.copies.all.any(held => held.was_sent and held.place.rack == gone.place.rack)

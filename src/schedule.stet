@@ -246,10 +246,7 @@ pub fn Schedule.start_job(edit self) -> Job? {
       }
   }
 
-  claim (result is none) == every entry in old @entries {
-    ready_block(entry.observation, entry.busy(), old @scope.open) is none
-      and entry.next_work(old @scope) is none
-  }
+  claim (result is none) == every entry in old @entries { entry.next_work(old @scope) is none }
 
   // The job is that observation's ready block or its next other work, which no other slot has.
   claim if result is some(job) {
