@@ -175,10 +175,14 @@ pub fn Observation.note(
     if other != cell { @blocks[other] == block }
   }
 
+  // It does no more than `set_status`, except that a lost block may get back copies that are gone.
   claim every held in @blocks[cell].copies.all {
-    if held.status == :sound {
-      if held.id() == seen { status == :sound } else { (old @blocks)[cell].copies.all.has(held) }
-    }
+    (held.status == :absent and not @blocks[cell].was_found())
+      or if held.id() == seen {
+        held.status == status
+      } else {
+        (old @blocks)[cell].copies.all.has(held)
+      }
   }
 
   @set_status(cell, seen, status, now)

@@ -107,12 +107,19 @@ fn ready_block(observation: Observation, in_progress: Set<Cell>, open: [Place]) 
   if observation.is_unsavable { return none }
 
   (damage, known) = (observation.damage(), observation.known_damage())
-  prove every cell in known.missing { cell < observation.blocks.size }
-  wanted = known.missing.filter(
-    cell => not in_progress.has(cell) and placement.has_room(observation, cell, open)
-  )
-  prove every cell in known.missing {
-    if not in_progress.has(cell) and is_wanted(observation, cell, open) { wanted.has(cell) }
+  var wanted = Set<Cell>()
+  for cell in known.missing {
+    invariant every other: Cell {
+      wanted.has(other)
+        == (known.missing.has(other)
+          and not _rest.has(other)
+          and not in_progress.has(other)
+          and any place in open { observation.suits(other, place) })
+    }
+
+    if not in_progress.has(cell) and placement.has_room(observation, cell, open) {
+      wanted.add(cell)
+    }
   }
 
   danger.weakest(known, damage.first_of(wanted, in_progress))
