@@ -31,26 +31,21 @@ gives. A block's "neighbors" are the other blocks of its row and column.
 
 ## Other rules
 
-### Verdicts
-- "Merely readable" means that all the data can be read or worked out, but a block is missing, a
-  stripe's parity is wrong, or two blocks of a row or column came sharing a rack.
-- "Beyond repair" means that some data can't be worked out from the servers that answered.
-
 ### The catalog
 - An observation's name may only have ASCII letters, digits and `. _ + -`. Hidden files, and those
   that don't end in `.json`, are ignored. A catalog with no usable manifest is an error.
 - `--only` takes the next argument as a name, even if it's empty or begins with a dash. If any name
   has no manifest, the error gives all such names, and no manifest is read.
-- One run at a time may repair a catalog, even if `--only` gives them different observations. Others
-  who edit manifests have to take the folder's flock.
+- One run at a time may repair a catalog, even if `--only` gives them different observations. It
+  takes the lock before it reads any manifest.
 - A manifest that fails to save isn't tried again in that run, though an upload that it already
   lists is finished. One that doesn't need saving, as in a dry run, isn't found to be at fault.
 
 ### Calls to servers
 - A call is attempted up to three times, and carries no credentials. A server is given up on for
-  the run if it then doesn't answer the probe, or only answers it with 502, 503 or 504 until
-  `--timeout` has passed. The probe is `HEAD URL/probe`. A server that was silent for a block but
-  answers the probe has no more of its timeouts retried.
+  the run if it then doesn't answer `HEAD URL/probe`, or only answers it with 502, 503 or 504 until
+  `--timeout` has passed. One that was silent for a block but answers the probe has no more of its
+  timeouts retried.
 - A block counts as lost when its server doesn't answer, even for a second. So a run during an
   outage makes extra copies, and the catalog lists the old ones too.
 - The survey asks 64 servers at a time, and a dry run waits for every answer. Repairs begin once
@@ -61,8 +56,8 @@ gives. A block's "neighbors" are the other blocks of its row and column.
   out from other blocks, or waits.
 - While a read is stalled, its job looks for another way every `--stall`, by all that's known by
   then. So a direction that met damage is tried again, with that block worked out in memory or read
-  from another copy. A stalled block isn't itself worked out, or read from a second copy. A job
-  that has no other way keeps its slot while it waits.
+  from another copy. A stalled block isn't itself worked out. A job that has no other way keeps its
+  slot while it waits.
 
 ### Order
 - The most endangered observation has the most blocks whose loss would destroy data, and after that
@@ -85,7 +80,8 @@ gives. A block's "neighbors" are the other blocks of its row and column.
   block seems to need more. With no rack to go to, it's only rebuilt, in memory, when another repair
   needs it.
 - An upload counts once it has been read back. Each server is tried once a run for each block, and
-  one that fails ten uploads in a row is closed to uploads for that run.
+  never for one that was found on it. A server that fails ten uploads in a row is closed to uploads
+  for that run.
 - A move is stored under all the rules for a rebuilt block, and counts as a move even if its block
   had to be worked out. A block that was already known to be missing counts as rebuilt.
 
